@@ -1,0 +1,54 @@
+// Helpers for the tests that run the real server on a simulated network, disk and clock. A scene
+// begins on 2027-03-01, just after 09:00 UTC.
+import json
+import server/scenarios { Reply, TestClient, anonymous, as_user }
+import ./geo { Coordinates }
+import ./main
+
+pub fn with_server(scene: fn()) { scenarios.run(main.main, scene) }
+
+pub fn sign_up(name: Str) -> TestClient {
+  as_user(name).with_login(anonymous().post("/join", "name={name}&password={name}+password", :form))
+}
+
+pub fn log_in(name: Str) -> TestClient {
+  as_user(name)
+    .with_login(anonymous().post("/login", "name={name}&password={name}+password", :form))
+}
+
+// A place that's so many hundredths of a degree, or about 1,112 m, from where the equator meets the
+// prime meridian.
+pub fn place(east: Int, north: Int = 0) -> Coordinates {
+  Coordinates { lat: F64(north) / 100.0, lon: F64(east) / 100.0 }
+}
+
+// A window on the scene's second day.
+pub fn between(earliest: Str, latest: Str) -> json.RawJson {
+  window = json.object()
+    .put("earliest", "2027-03-02T{earliest}:00Z")
+    .put("latest", "2027-03-02T{latest}:00Z")
+  raw(window.finish())
+}
+
+fn raw(text: Str) -> json.RawJson {
+  json.try_decode<json.RawJson>(text) else panic("it isn't JSON")
+}
+
+// By default the route runs due east, for 22 km.
+pub fn post_route(
+  driver: TestClient,
+  north: Int = 0,
+  seats: Int = 2,
+  max_detour: Int = 5_000,
+  earliest: Str = "07:30",
+  latest: Str = "08:00",
+  waypoints: Str? = none,
+) -> Reply {
+  due_east: List<Coordinates> = [place(0, north), place(10, north), place(20, north)]
+  body = json.object()
+    .put("waypoints", raw(waypoints else json.encode(due_east)))
+    .put("window", between(earliest, latest))
+    .put("seats", seats)
+    .put("max_detour_m", max_detour)
+  driver.post("/routes", body.finish())
+}
