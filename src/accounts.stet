@@ -1,11 +1,32 @@
-// Signing up, logging in and leaving.
+// Joining, logging in and leaving. Joining takes a code that was mailed to a staff address, so
+// everyone who is signed in has confirmed theirs.
+import error
+import json { Json }
+import settings
 import server/account
+import server/email_codes
 import server/http { Anyone, NoLimit, Request, Response, SignedIn }
 import server/members
+import server/saved_state { Draft }
 import server/verbs { Verbs }
+import ./mailer { Mailer }
 import ./state { database, State }
 
-pub fn add_routes(edit router: http.Router<Text>) {
+// With these, the library refuses to save a member whose address is unconfirmed.
+pub const options: members.Options = members.Options { names: :confirmed_emails }
+
+// The employer's mail domains, in lower case.
+pub type StaffDomains { names: List<Text> }
+
+pub fn staff_domains_from_settings() -> StaffDomains {
+  names = settings.list("STAFF_DOMAINS") else fail settings.invalid("STAFF_DOMAINS", "it isn't set")
+  StaffDomains { names: names.map(name => name.lower_ascii()) }
+}
+
+pub fn add_routes(edit router: http.Router<Text>, mailer: Mailer) {
+  from mailer
+
+  router.write("POST /codes", request_code)
   router.write("POST /logout", log_out)
 
   // These hash a password, so they get a longer time limit.
@@ -15,16 +36,54 @@ pub fn add_routes(edit router: http.Router<Text>) {
     group.write("DELETE /me", leave)
   })
 
+  router.background(() => email_codes.send_codes(database, (address, code) => {
+    mailer.send(
+      address,
+      "Your carpool code",
+      "To confirm your address, join with this code: {code}",
+    )
+  }))
+
   members.on_removed(edit router, database, State.remove_member)
 }
 
-// server/members limits these two itself.
-fn join(_: Anyone<NoLimit>, request: Request) -> Response {
-  members.sign_up_by_name(request, database)
+data CodeRequest is Json { email: Text }
+
+// The library limits this route, `join` and `log_in` itself.
+fn request_code(_: Anyone<NoLimit>, request: Request, wanted: CodeRequest) -> Response {
+  (_, domain) = wanted.email.cut('@')
+  if not (domain is some(name)
+      and settings.Given<StaffDomains>.get().names.has(name.lower_ascii())) {
+    fail error.forbidden("Use your work address.", code: "not_staff")
+  }
+
+  email_codes.request(request, wanted.email, database)
+  http.empty(202)
 }
 
-fn log_in(_: Anyone<NoLimit>, request: Request) -> Response {
-  members.log_in_by_name(request, database)
+data Joining is Json { email: Text, password: account.Password, code: Text }
+
+fn join(_: Anyone<NoLimit>, request: Request, form: Joining) -> Response {
+  // This comes first, so that only an address's owner can learn whether it has an account.
+  if not email_codes.is_valid(form.email, form.code, database) {
+    fail error.forbidden("That code is wrong, or has expired.", code: "bad_code")
+  }
+
+  login = members.Login(form.email, form.password)
+  members.sign_up_and_log_in(request, login, database, (Draft { tx, .. }, member) => {
+    email_codes.confirm(edit tx, member.owner(), form.code, database)
+    http.json_of(201, Account { email: member.name })
+  })
+}
+
+data Account is Json { email: Text }
+data Credentials is Json { email: Text, password: account.Password }
+
+fn log_in(_: Anyone<NoLimit>, request: Request, form: Credentials) -> Response {
+  login = members.Login(form.email, form.password)
+  members.log_in(request, login, database, (_, member) => {
+    http.json_of(200, Account { email: member.name })
+  })
 }
 
 fn log_out(caller: SignedIn<Text>, request: Request) -> Response {

@@ -1,7 +1,47 @@
-import server/scenarios { becomes_true, day, stored_rows, wait }
-import ./scene { post_route, sign_up, with_server }
+import server/scenarios { anonymous, becomes_true, checkpoint, stored_rows, wait }
+import ./scene { join_with, mailed_code, post_route, sign_up, with_server }
 
 with scenarios
+
+test "joining takes a current code that was mailed to that address" {
+  with_server(() => {
+    (anns, bos) = (mailed_code("ann@example.com"), mailed_code("bo@example.com"))
+    expect join_with("ann", each("", "aaaa-bbbb-cccc")).text_at("error") == "bad_code"
+    expect join_with("ann", bos).text_at("error") == "bad_code"
+    expect anonymous()
+        .post("/login", `{"email":"ann@example.com","password":"ann password"}`)
+        .status()
+      == 401
+    expect join_with("ann", anns).status() == 201
+
+    // Without the code, nobody can tell that Ann has joined.
+    expect join_with("ann", bos).text_at("error") == "bad_code"
+
+    wait(61m)
+    expect join_with("bo", bos).text_at("error") == "bad_code"
+  })
+}
+
+test "only a staff address is sent a code" {
+  with_server(() => {
+    since = checkpoint()
+    for email in [
+      "ann",
+      "eve@evil.test",
+      "eve@notexample.com",
+      "eve@example.com.evil.test",
+      "eve@example.com@evil.test",
+      "eve@evil.test@example.com",
+    ] {
+      expect anonymous().post("/codes", `{"email":"` + email + `"}`).text_at("error") == "not_staff"
+    }
+
+    expect anonymous().post("/codes", `{"email":"eve%evil.test@example.com"}`).status() == 400
+    expect anonymous().post("/codes", `{"email":"Ann@EXAMPLE.org"}`).status() == 202
+    wait(20s)
+    expect since.outgoing_calls("MAIL").size == 1
+  })
+}
 
 test "an old session needs the password to delete the account, and its rows go with it" {
   with_server(() => {

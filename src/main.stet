@@ -10,10 +10,13 @@ import server/members
 import server/saved_state
 import ./accounts
 import ./drivers
+import ./mailer { Mailer }
 import ./state { database }
 
-fn add_routes(edit router: http.Router<Text>) {
-  accounts.add_routes(edit router)
+fn add_routes(edit router: http.Router<Text>, mail: Mailer) {
+  from mail
+
+  accounts.add_routes(edit router, mail)
   drivers.add_routes(edit router)
   router.health("/healthz", () => true)
 }
@@ -35,17 +38,23 @@ fn main() {
 
   // Check the settings first, since opening the data may upgrade it, and that can't be undone.
   http_config.validate(host)
-  with saved_state.Store = database.open() {
+  staff_domains = accounts.staff_domains_from_settings()
+  _ = mailer.from_settings()
+
+  with saved_state.Store = database.open(saved_state.Options { members: accounts.options }) {
     cores.each(config.core_count(port), _ => {
-      http.serve(
-        host,
-        port,
-        http_config,
-        sign_in,
-        http.coded_errors,
-        add_routes,
-        store: database.upkeep(),
-      )
+      mail = mailer.from_settings()  // Each core has a relay of its own.
+      with settings.Given = settings.give(staff_domains) {
+        http.serve(
+          host,
+          port,
+          http_config,
+          sign_in,
+          http.coded_errors,
+          router => add_routes(edit router, mail),
+          store: database.upkeep(),
+        )
+      }
     })
   }
 }

@@ -1,19 +1,44 @@
 // Helpers for the tests that run the real server on a simulated network, disk and clock. A scene
 // begins on 2027-03-01, just after 09:00 UTC.
 import json
-import server/scenarios { Reply, TestClient, anonymous, as_user }
+import server/scenarios {
+  Reply, TestClient, anonymous, as_user, becomes_true, checkpoint, last_as_reply,
+  mail_relay_address,
+}
 import ./geo { Coordinates }
 import ./main
 
-pub fn with_server(scene: fn()) { scenarios.run(main.main, scene) }
+pub fn with_server(scene: fn()) {
+  scenarios.run(main.main, scene, settings: [
+    "SMTP={mail_relay_address("smtp")}",
+    "MAIL_FROM=carpool@example.com",
+    "STAFF_DOMAINS=example.com,Example.org",
+  ])
+}
+
+// Asks for a code, and reads it from the mail.
+pub fn mailed_code(email: Str) -> Text {
+  since = checkpoint()
+  expect anonymous().post("/codes", json.object().put("email", email).finish()).status() == 202
+  expect becomes_true(20s, () => not since.outgoing_calls("MAIL {email}").is_empty())
+  (_, code) = last_as_reply(since.outgoing_calls("MAIL {email}")).body.cut_last(':')
+  (code else "").trim()
+}
+
+pub fn join_with(name: Str, code: Str) -> Reply {
+  anonymous().post("/join", credentials(name).put("code", code).finish())
+}
 
 pub fn sign_up(name: Str) -> TestClient {
-  as_user(name).with_login(anonymous().post("/join", "name={name}&password={name}+password", :form))
+  as_user(name).with_login(join_with(name, mailed_code("{name}@example.com")))
 }
 
 pub fn log_in(name: Str) -> TestClient {
-  as_user(name)
-    .with_login(anonymous().post("/login", "name={name}&password={name}+password", :form))
+  as_user(name).with_login(anonymous().post("/login", credentials(name).finish()))
+}
+
+fn credentials(name: Str) -> json.Writer {
+  json.object().put("email", "{name}@example.com").put("password", "{name} password")
 }
 
 // A place that's so many hundredths of a degree, or about 1,112 m, from where the equator meets the

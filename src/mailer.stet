@@ -1,0 +1,25 @@
+// Sends mail through the employer's relay.
+import settings
+import smtp
+import server/jobs
+import server/mail
+
+pub type Mailer { relay: mail.Relay, sender: smtp.Address }
+
+pub fn from_settings() -> Mailer {
+  sender = settings.parsed("MAIL_FROM", text => smtp.Address.parse(text), "an email address")
+    else fail settings.invalid("MAIL_FROM", "it isn't set")
+  Mailer { relay: mail.relay("SMTP"), sender }
+}
+
+// Makes one try. Call it from a job, which tries again if it fails.
+pub fn Mailer.send(self, to: smtp.Address, subject: Str, text: Str) {
+  message = smtp.Mail {
+    sender: smtp.Mailbox { name: "Carpool", address: @sender },
+    to: [smtp.Mailbox { name: "", address: to }],
+    subject,
+    text,
+  }
+
+  jobs.require_sent(mail.try_send_smtp(@relay, "", message))
+}
