@@ -1,6 +1,7 @@
-// One car's journey.
+// One car's journey: who rides in it, where it stops and when it sets off.
 import server/store
 import ./geo { Point }
+import ./itinerary { Insertion, Stop, cheapest_insertion, filter_inserted, inserted, measure }
 import ./window { Window }
 
 pub type Seats = Int where 1 <= it <= 20
@@ -10,8 +11,94 @@ pub type DetourLimit = Int where 0 <= it <= 1_000_000  // meters
 pub data Offer { waypoints: List<Point>, window: Window, seats: Seats, max_detour: DetourLimit }
   where 2 <= waypoints.size <= 100
 
-pub type Car { pub readonly offer: Offer }
+fn Offer.usual_stops(self) -> List<Stop> { @waypoints.map(at => Stop { at, purpose: :waypoint }) }
+
+// What a rider asks for. The window is for when the car sets off.
+pub data Journey { pickup: Point, drop_off: Point, window: Window }
+
+pub data Rider { ride: Text, journey: Journey }
+
+fn Rider.pickup(self) -> Stop { Stop { at: @journey.pickup, purpose: :pickup(@ride) } }
+fn Rider.drop_off(self) -> Stop { Stop { at: @journey.drop_off, purpose: :drop_off(@ride) } }
+
+// These claims hold for every Car, and are tested again when one is read from the disk.
+pub type Car {
+  pub readonly offer: Offer,
+  pub readonly riders: List<Rider>,
+  pub readonly stops: List<Stop>,
+  pub readonly detour: Int,  // meters
+  pub readonly departure: Window,
+}
+  // It never has more riders than seats.
+  claim @riders.size <= @offer.seats
+  // Its detour is what the riders' stops add to the usual route, and is within the driver's limit.
+  claim measure(@stops) == measure(@offer.usual_stops()) + @detour
+  claim 0 <= @detour <= @offer.max_detour
+  // Each rider is picked up once, and later dropped off once, at the places that they asked for.
+  // allow(slow-guard): A car has at most 20 riders and 140 stops.
+  claim every rider in @riders {
+    @stops.filter(stop => stop.is_for(rider.ride)) == [rider.pickup(), rider.drop_off()]
+  }
+  // Its only other stops are the driver's waypoints, in their order, and it starts and ends at one.
+  // allow(slow-guard): The same.
+  claim every stop in @stops {
+    stop.purpose is :waypoint or any rider in @riders { stop.is_for(rider.ride) }
+  }
+  claim @stops.filter(stop => stop.purpose is :waypoint) == @offer.usual_stops()
+  claim 2 <= @stops.size
+    and @stops[0].purpose is :waypoint
+    and @stops[@stops.size - 1].purpose is :waypoint
+  // It sets off at a time that suits everyone in it.
+  claim @offer.window.includes(@departure)
+  claim every rider in @riders { rider.journey.window.includes(@departure) }
+
 pub Car is store.Row
 pub Car is Equal
 
-pub fn Car.new(take offer: Offer) -> Car { Car { offer } }
+pub fn Car.new(take offer: Offer) -> Car {
+  stops = offer.usual_stops()
+  Car { riders: [], stops, detour: 0, departure: offer.window, offer }
+}
+
+pub fn Car.free_seats(self) -> Int { @offer.seats - @riders.size }
+pub fn Car.carries(self, ride: Str) -> Bool { @riders.any(rider => rider.ride == ride) }
+
+// How a car would take one more rider.
+pub data Fit { insertion: Insertion, departure: Window }
+
+// Returns none if the car has no seat, no time still to come that suits, or too far to go.
+pub fn Car.fit(self, journey: Journey, now: Moment) -> Fit? {
+  if @free_seats() == 0 { return none }
+  departure = try @departure.shared_with(journey.window)
+  if departure.has_passed(now) { return none }
+  insertion = cheapest_insertion(@stops, journey.pickup, journey.drop_off)
+  if insertion.added > @offer.max_detour - @detour { return none }
+  Fit { insertion, departure }
+}
+
+// Adds the rider where their stops add the least distance. Returns false if they don't fit.
+pub fn Car.seat(edit self, take rider: Rider, now: Moment) -> Bool {
+  require not @carries(rider.ride)
+  claim result == ((old self).fit(rider.journey, now) is not none)
+  claim @riders == if result { old @riders + [rider] } else { old @riders }
+  claim @offer == old @offer
+
+  Fit { insertion, departure } = @fit(rider.journey, now) else return false
+  (i, j) = (insertion.pickup_before, insertion.drop_off_before)
+  (pickup, drop_off) = (rider.pickup(), rider.drop_off())
+
+  spec longer = inserted(@stops, i, pickup, j, drop_off)
+  proof itinerary.cost_is_added_length(@stops, i, pickup, j, drop_off)
+  proof filter_inserted(@stops, i, pickup, j, drop_off, stop => stop.purpose is :waypoint)
+  prove every one in @riders + [rider] {
+    longer.filter(stop => stop.is_for(one.ride)) == [one.pickup(), one.drop_off()]
+  } by {
+    filter_inserted(@stops, i, pickup, j, drop_off, stop => stop.is_for(one.ride))
+  }
+
+  @stops = @stops[..i] + [pickup] + @stops[i..j] + [drop_off] + @stops[j..]
+  @detour += insertion.added
+  @departure = departure
+  @riders.push(rider)
+  true
+}

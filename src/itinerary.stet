@@ -6,11 +6,31 @@ pub type Purpose = waypoint | pickup(Text) | drop_off(Text)
 
 pub data Stop { at: Point, purpose: Purpose }
 
+pub fn Stop.is_for(self, ride: Str) -> Bool {
+  match @purpose {
+    :waypoint => false
+    :pickup(id) | :drop_off(id) => id == ride
+  }
+}
+
 // The distance that a car drives, from the first stop to the last.
 pub spec fn length(stops: [Stop]) -> Int {
   if stops.size < 2 { return 0 }
   last = stops.size - 1
   length(stops[..last]) + distance(stops[last - 1].at, stops[last].at)
+}
+
+pub fn measure(stops: [Stop]) -> i128 {
+  claim result == length(stops)
+
+  var total: i128 = 0
+  for i, stop in stops {
+    invariant total == length(stops[..i]) and 0 <= total <= i * geo.longest_distance
+
+    if i > 0 { total += distance(stops[i - 1].at, stop.at) }
+  }
+
+  total
 }
 
 // A ride's stops go before those that are now at these positions, and add this many meters.
@@ -107,6 +127,7 @@ pub proof fn cost_is_added_length(stops: [Stop], i: Int, pickup: Stop, j: Int, d
   require 1 <= i <= j < stops.size
   claim length(inserted(stops, i, pickup, j, drop_off))
     == length(stops) + cost(stops, i, pickup.at, j, drop_off.at)
+  claim cost(stops, i, pickup.at, j, drop_off.at) >= 0
 
   spec half = stops[..j] + [drop_off] + stops[j..]
   one_more_stop(stops, j, drop_off)
@@ -116,16 +137,43 @@ pub proof fn cost_is_added_length(stops: [Stop], i: Int, pickup: Stop, j: Int, d
 
 proof fn one_more_stop(stops: [Stop], i: Int, stop: Stop) {
   require 1 <= i < stops.size
+  claim length(stops[..i] + [stop] + stops[i..]) >= length(stops)
   claim length(stops[..i] + [stop] + stops[i..])
     == length(stops)
       + distance(stops[i - 1].at, stop.at)
       + distance(stop.at, stops[i].at)
       - distance(stops[i - 1].at, stops[i].at)
 
+  geo.triangle_inequality(stops[i - 1].at, stop.at, stops[i].at)
   spec last = stops.size - 1
   if i < last {
     one_more_stop(stops[..last], i, stop)
   } else {
     prove length(stops[..i] + [stop]) == length(stops[..i]) + distance(stops[i - 1].at, stop.at)
   }
+}
+
+// ## What an insertion leaves alone
+
+pub proof fn filter_inserted(
+  stops: [Stop],
+  i: Int,
+  pickup: Stop,
+  j: Int,
+  drop_off: Stop,
+  keep: fn(Stop) -> Bool,
+) {
+  require 0 <= i <= j <= stops.size
+  claim if not keep(pickup) and not keep(drop_off) {
+    inserted(stops, i, pickup, j, drop_off).filter(keep) == stops.filter(keep)
+  }
+
+  claim if keep(pickup) and keep(drop_off) and (every stop in stops { not keep(stop) }) {
+    inserted(stops, i, pickup, j, drop_off).filter(keep) == [pickup, drop_off]
+  }
+
+  prove identical(stops, stops[..i] + stops[i..j] + stops[j..])
+
+  filter_join(stops[..i], stops[i..j], keep)
+  filter_join(stops[..i] + stops[i..j], stops[j..], keep)
 }

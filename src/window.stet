@@ -9,3 +9,13 @@ pub data Window is Json { earliest: Moment, latest: Moment }
     "must end no earlier than it begins, and within 24 hours"
 
 pub fn Window.has_passed(self, now: Moment) -> Bool { @latest < now }
+
+pub fn Window.includes(self, other: Window) -> Bool {
+  @earliest <= other.earliest and other.latest <= @latest
+}
+
+// The moments that are in both windows, if there are any.
+pub fn Window.shared_with(self, other: Window) -> Window? {
+  (earliest, latest) = (max(@earliest, other.earliest), min(@latest, other.latest))
+  if earliest <= latest { Window { earliest, latest } } else { none }
+}
