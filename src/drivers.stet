@@ -1,14 +1,20 @@
 // The requests that drivers make.
-import error
 import json { Json }
 import server/http { Created, Reply, Request, Response, SignedIn }
 import server/verbs { Verbs }
+import ./access
 import ./car { Car, DetourLimit, Offer, Seats }
 import ./geo { Coordinates, Point }
 import ./state { database, Route }
+import ./trips
+import ./views { RouteView }
 import ./window { Window }
 
-pub fn add_routes(edit router: http.Router<Text>) { router.write("POST /routes", post) }
+pub fn add_routes(edit router: http.Router<Text>) {
+  router.write("POST /routes", post)
+  router.read("GET /routes", list)
+  router.read("GET /routes/:id", show)
+}
 
 type Waypoints = List<Coordinates> where 2 <= it.size <= 100, "must have 2 to 100 places"
 
@@ -19,8 +25,6 @@ data NewRoute is Json {
   max_detour_m: DetourLimit,
 }
 
-data Posted is Json { id: Text }
-
 fn post(caller: SignedIn<Text>, request: Request, new: NewRoute) -> Response {
   offer = Offer {
     waypoints: new.waypoints.map(place => Point(place)),
@@ -30,12 +34,22 @@ fn post(caller: SignedIn<Text>, request: Request, new: NewRoute) -> Response {
   }
 
   database.write(request, caller, (state, tx) => {
-    if offer.window.has_passed(tx.now) {
-      fail error.conflict("That window has passed.", code: "window_passed")
-    }
-
+    trips.check_new(state, tx.user_id, offer.window, tx.now)
     id = tx.new_id()
-    state.routes.insert(id, Route { driver: tx.user_id, car: Car(offer) })
-    Created(Posted { id }).respond()
+    route = Route { driver: tx.user_id, car: Car(offer) }
+    state.routes.insert(id, route)
+    Created(views.route(id, route)).respond()
   })
+}
+
+data Routes is Json { routes: List<RouteView> }
+
+fn list(caller: SignedIn<Text>, request: Request) -> Routes {
+  database.read(request, state => Routes {
+    routes: access.own_routes(state, caller.id).map(((id, route)) => views.route(id, route)),
+  })
+}
+
+fn show(caller: SignedIn<Text>, request: Request, id: Str) -> RouteView {
+  database.read(request, state => views.route(id, access.own_route(state, caller.id, id)))
 }

@@ -2,6 +2,7 @@
 import server/saved_state { Tx }
 import server/store
 import ./car { Car }
+import ./window { Window }
 
 pub data Route { driver: Text, car: Car }
 
@@ -18,6 +19,11 @@ pub type State {
 pub State is store.Tables
 
 pub const database = saved_state.Database<State>.new()
+
+// The window of each of a member's trips.
+pub fn State.windows_of(self, member: Str) -> List<Window> {
+  @routes.all_with_key(it => it.driver, member).values().map(route => route.car.offer.window)
+}
 
 // Deletes a removed member's rows. The library calls it as that member.
 pub fn State.remove_member(edit self, edit tx: Tx, _member_id: Str) {

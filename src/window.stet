@@ -14,6 +14,10 @@ pub fn Window.includes(self, other: Window) -> Bool {
   @earliest <= other.earliest and other.latest <= @latest
 }
 
+pub fn Window.overlaps(self, other: Window) -> Bool {
+  @earliest <= other.latest and other.earliest <= @latest
+}
+
 // The moments that are in both windows, if there are any.
 pub fn Window.shared_with(self, other: Window) -> Window? {
   (earliest, latest) = (max(@earliest, other.earliest), min(@latest, other.latest))
