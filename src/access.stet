@@ -1,7 +1,7 @@
 // Who may see what. Handlers find rows only through these functions. Someone else's row gets 404,
 // as if it didn't exist.
 import error
-import ./state { Route, State }
+import ./state { Ride, Route, State }
 
 pub fn own_route(state: State, member: Str, id: Str) -> Route {
   claim if succeeds { result.driver == member }
@@ -17,4 +17,20 @@ pub fn own_routes(state: State, member: Str) -> List<(Text, Route)> {
     .all_with_key(it => it.driver, member)
     .to_list()
     .sorted_by(((_, route)) => route.car.offer.window.earliest)
+}
+
+pub fn own_ride(state: State, member: Str, id: Str) -> Ride {
+  claim if succeeds { result.rider == member }
+
+  ride = error.found(state.rides.get(id))
+  if ride.rider != member { fail error.not_found() }
+  ride
+}
+
+// In the order of their windows.
+pub fn own_rides(state: State, member: Str) -> List<(Text, Ride)> {
+  state.rides
+    .all_with_key(it => it.rider, member)
+    .to_list()
+    .sorted_by(((_, ride)) => ride.journey.window.earliest)
 }

@@ -5,6 +5,7 @@ import server/verbs { Verbs }
 import ./access
 import ./car { Car, DetourLimit, Offer, Seats }
 import ./geo { Coordinates, Point }
+import ./matching
 import ./state { database, Route }
 import ./trips
 import ./views { RouteView }
@@ -38,6 +39,7 @@ fn post(caller: SignedIn<Text>, request: Request, new: NewRoute) -> Response {
     id = tx.new_id()
     route = Route { driver: tx.user_id, car: Car(offer) }
     state.routes.insert(id, route)
+    matching.fill(edit state, edit tx, id)
     Created(views.route(id, route)).respond()
   })
 }

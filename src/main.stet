@@ -11,6 +11,7 @@ import server/saved_state
 import ./accounts
 import ./drivers
 import ./mailer { Mailer }
+import ./riders
 import ./state { database }
 
 fn add_routes(edit router: http.Router<Text>, mail: Mailer) {
@@ -18,6 +19,7 @@ fn add_routes(edit router: http.Router<Text>, mail: Mailer) {
 
   accounts.add_routes(edit router, mail)
   drivers.add_routes(edit router)
+  riders.add_routes(edit router)
   router.health("/healthz", () => true)
 }
 

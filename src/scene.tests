@@ -77,3 +77,22 @@ pub fn post_route(
     .put("max_detour_m", max_detour)
   driver.post("/routes", body.finish())
 }
+
+// By default the ride lies along the default route.
+pub fn ask_for_ride(
+  rider: TestClient,
+  pickup: Coordinates = place(5),
+  drop_off: Coordinates = place(20),
+  earliest: Str = "07:00",
+  latest: Str = "08:00",
+) -> Reply {
+  body = json.object().put("pickup", pickup).put("drop_off", drop_off)
+  rider.post("/rides", body.put("window", between(earliest, latest)).finish())
+}
+
+// The status of a rider's first ride, and its car's route if it has one.
+pub fn standing(rider: TestClient) -> Text {
+  rides = rider.get("/rides")
+  status = rides.text_at("rides.0.status")
+  if rides.contains(`"car"`) { "{status} {rides.text_at("rides.0.car.route")}" } else { status }
+}

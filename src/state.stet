@@ -1,19 +1,48 @@
 // The stored data, and the rules that every change to it follows.
 import server/saved_state { Tx }
 import server/store
-import ./car { Car }
+import ./car { Car, Journey }
 import ./window { Window }
 
 pub data Route { driver: Text, car: Car }
 
-pub data RouteIndexes { driver: store.Index<Text> }
+// `departs` has the last moment at which a car that has a free seat may set off.
+pub data RouteIndexes { driver: store.Index<Text>, departs: store.Index<Moment> }
 
 pub RouteIndexes is store.Indexes<Text, Route> {
-  fn add_keys(edit self, _id: Text, route: Route) { @driver.add(route.driver) }
+  fn add_keys(edit self, _id: Text, route: Route) {
+    @driver.add(route.driver)
+    if route.car.free_seats() > 0 { @departs.add(route.car.departure.latest) }
+  }
+}
+
+pub data Proposal { route: Text, answer_by: Moment }
+
+// A ride waits if no car can take it.
+pub type Status = waiting | proposed(Proposal)
+
+pub data Ride { rider: Text, journey: Journey, status: Status }
+
+// `waits_until` has the end of a waiting ride's window.
+pub data RideIndexes {
+  rider: store.Index<Text>,
+  proposed_to: store.Index<Text>,
+  waits_until: store.Index<Moment>,
+}
+
+pub RideIndexes is store.Indexes<Text, Ride> {
+  fn add_keys(edit self, _id: Text, ride: Ride) {
+    @rider.add(ride.rider)
+    match ride.status {
+      :waiting => @waits_until.add(ride.journey.window.latest)
+      :proposed(proposal) => @proposed_to.add(proposal.route)
+    }
+  }
 }
 
 pub type State {
   pub routes: store.Table<Text, Route, store.InMemory, RouteIndexes> = store.Table(),
+  pub rides: store.Table<Text, Ride, store.InMemory, RideIndexes> = store.Table(),
 }
 
 pub State is store.Tables
@@ -23,12 +52,25 @@ pub const database = saved_state.Database<State>.new()
 // The window of each of a member's trips.
 pub fn State.windows_of(self, member: Str) -> List<Window> {
   @routes.all_with_key(it => it.driver, member).values().map(route => route.car.offer.window)
+    + @rides.all_with_key(it => it.rider, member).values().map(ride => ride.journey.window)
 }
+
+// Returns the route whose id came from another row or an index.
+pub fn State.route(self, id: Str) -> Route { @routes.get(id) else panic("a stored id has a route") }
+
+pub fn State.ride(self, id: Str) -> Ride { @rides.get(id) else panic("a stored id has a ride") }
 
 // Deletes a removed member's rows. The library calls it as that member.
 pub fn State.remove_member(edit self, edit tx: Tx, _member_id: Str) {
-  State { routes: _ } = self  // A new table won't compile until it's listed here.
-  for id in @routes.all_with_key(it => it.driver, tx.user_id).keys() { @routes.remove(id) }
+  State { routes: _, rides: _ } = self  // A new table won't compile until it's listed here.
+  for id in @rides.all_with_key(it => it.rider, tx.user_id).keys() { @rides.remove(id) }
+  for id in @routes.all_with_key(it => it.driver, tx.user_id).keys() {
+    for ride in @rides.all_with_key(it => it.proposed_to, id).keys() {
+      _ = @rides.update(ride, row => { row.status = :waiting })
+    }
+
+    @routes.remove(id)
+  }
 }
 
 pub State is saved_state.Stored {
@@ -38,7 +80,7 @@ pub State is saved_state.Stored {
   // This runs after every change, whichever route or job made it. If a rule is broken, nothing is
   // saved.
   fn rules(before: State, after: State, edit tx: Tx) {
-    State { routes } = after  // A new table won't compile until it's listed here.
+    State { routes, rides } = after  // A new table won't compile until it's listed here.
 
     only_own_routes = routes.all_changes(before.routes, (_, was, now) => match (was, now) {
       (some(earlier), some(later)) =>
@@ -48,5 +90,17 @@ pub State is saved_state.Stored {
     })
 
     tx.guard_rule("only its driver posts or withdraws a route, and its terms stay", only_own_routes)
+
+    only_own_rides = rides.all_changes(before.rides, (_, was, now) => match (was, now) {
+      (some(earlier), some(later)) =>
+        earlier.rider == later.rider and earlier.journey == later.journey
+      (some(ride), none) | (none, some(ride)) => ride.rider == tx.user_id
+      (none, none) => true
+    })
+
+    tx.guard_rule(
+      "only its rider asks for or cancels a ride, and its journey stays",
+      only_own_rides,
+    )
   }
 }

@@ -15,10 +15,15 @@ fn route_of(driver: Str, window: Window = hour(8), seats: Int = 2) -> Route {
   Route { driver, car: Car(offer) }
 }
 
-// Dan has a route.
+fn ride_of(rider: Str, window: Window = hour(8)) -> Ride {
+  Ride { rider, journey: Journey { pickup: at(0.05), drop_off: at(0.2), window }, status: :waiting }
+}
+
+// Dan has a route, and Ann has asked for a ride.
 fn example() -> State {
   var state = State {}
   state.routes.insert("dan's", route_of("dan"))
+  state.rides.insert("ann's", ride_of("ann"))
   state
 }
 
@@ -38,4 +43,13 @@ test "only its driver posts or withdraws a route, and its terms stay" {
   expect broken_by("bo", state => state.routes.insert("new", route_of("dan", hour(17)))) == rule
   expect broken_by("bo", state => state.routes.put("dan's", route_of("bo"))) == rule
   expect broken_by("dan", state => state.routes.put("dan's", route_of("dan", seats: 3))) == rule
+}
+
+test "only its rider asks for or cancels a ride, and its journey stays" {
+  rule = "only its rider asks for or cancels a ride, and its journey stays"
+  expect broken_by("ann", state => state.rides.remove("ann's")) == ""
+  expect broken_by("dan", state => state.rides.remove("ann's")) == rule
+  expect broken_by("bo", state => state.rides.insert("new", ride_of("ann", hour(17)))) == rule
+  expect broken_by("bo", state => state.rides.put("ann's", ride_of("bo"))) == rule
+  expect broken_by("ann", state => state.rides.put("ann's", ride_of("ann", hour(9)))) == rule
 }

@@ -1,0 +1,64 @@
+import tasks
+import server/scenarios { anonymous }
+import ./scene { ask_for_ride, place, post_route, sign_up, standing, with_server }
+
+with scenarios
+
+test "only someone who has joined can ask for a ride, and only they can see it" {
+  with_server(() => {
+    expect ask_for_ride(anonymous()).status() == 401
+    (ann, bo) = (sign_up("ann"), sign_up("bo"))
+    id = ask_for_ride(ann).text_at("id")
+    expect ann.get("/rides/{id}").json_at("pickup") == `{"lat":0,"lon":0.05}`
+    expect bo.get("/rides/{id}").status() == 404
+    expect bo.get("/rides").int_at("rides.size") == 0
+  })
+}
+
+test "a ride is proposed to the car whose route it lengthens least" {
+  with_server(() => {
+    _ = post_route(sign_up("far"), north: 2)
+    near = post_route(sign_up("near"), north: 1).text_at("id")
+    _ = post_route(sign_up("further"), north: -3)
+    _ = post_route(sign_up("late"), earliest: "08:01", latest: "09:00")
+    ann = sign_up("ann")
+    expect ask_for_ride(ann).text_at("car.route") == near
+  })
+}
+
+test "rides wait for a car that can take them, and the oldest go first" {
+  with_server(() => {
+    (ann, bo, cy) = (sign_up("ann"), sign_up("bo"), sign_up("cy"))
+    expect ask_for_ride(ann, pickup: place(5, 30)).text_at("status") == "waiting"
+    expect ask_for_ride(bo, pickup: place(5, 1), latest: "09:00").text_at("status") == "waiting"
+    expect ask_for_ride(cy).text_at("status") == "waiting"
+
+    route = post_route(sign_up("dan"), seats: 1).text_at("id")
+    expect [standing(ann), standing(bo), standing(cy)] == ["waiting", "proposed {route}", "waiting"]
+  })
+}
+
+test "when two riders ask at once for the last seat, one gets the next best car" {
+  with_server(() => {
+    best = post_route(sign_up("dan"), seats: 1).text_at("id")
+    next = post_route(sign_up("eve"), north: 1).text_at("id")
+    riders = [sign_up("ann"), sign_up("bo")]
+    cars = simulate(
+      only: [],
+      () => tasks.map_index(2, i => ask_for_ride(riders[i]).text_at("car.route")),
+    )
+    expect cars.sorted() == [best, next]
+  })
+}
+
+test "nobody rides twice at the same time, or rides while they drive" {
+  with_server(() => {
+    (ann, dan) = (sign_up("ann"), sign_up("dan"))
+    statuses = simulate(only: [], () => tasks.map_index(2, _ => ask_for_ride(ann).status()))
+    expect statuses.sorted() == [201, 409]
+    expect post_route(ann).text_at("error") == "same_trip"
+    expect post_route(dan).status() == 201
+    expect ask_for_ride(dan).text_at("error") == "same_trip"
+    expect ask_for_ride(ann, earliest: "17:00", latest: "18:00").status() == 201
+  })
+}
