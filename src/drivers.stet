@@ -15,6 +15,8 @@ pub fn add_routes(edit router: http.Router<Text>) {
   router.write("POST /routes", post)
   router.read("GET /routes", list)
   router.read("GET /routes/:id", show)
+  router.write("POST /routes/:id/proposals/:ride/accept", accept)
+  router.write("POST /routes/:id/proposals/:ride/refuse", refuse)
 }
 
 type Waypoints = List<Coordinates> where 2 <= it.size <= 100, "must have 2 to 100 places"
@@ -40,18 +42,39 @@ fn post(caller: SignedIn<Text>, request: Request, new: NewRoute) -> Response {
     route = Route { driver: tx.user_id, car: Car(offer) }
     state.routes.insert(id, route)
     matching.fill(edit state, edit tx, id)
-    Created(views.route(id, route)).respond()
+    Created(views.route(state, tx.members, tx.now, id, route)).respond()
   })
 }
 
 data Routes is Json { routes: List<RouteView> }
 
 fn list(caller: SignedIn<Text>, request: Request) -> Routes {
-  database.read(request, state => Routes {
-    routes: access.own_routes(state, caller.id).map(((id, route)) => views.route(id, route)),
+  (members, now) = (database.members(), Clock.now())
+  database.read(request, state => {
+    own = access.own_routes(state, caller.id)
+    Routes { routes: own.map(((id, route)) => views.route(state, members, now, id, route)) }
   })
 }
 
 fn show(caller: SignedIn<Text>, request: Request, id: Str) -> RouteView {
-  database.read(request, state => views.route(id, access.own_route(state, caller.id, id)))
+  (members, now) = (database.members(), Clock.now())
+  database.read(request, state => {
+    views.route(state, members, now, id, access.own_route(state, caller.id, id))
+  })
+}
+
+fn accept(caller: SignedIn<Text>, request: Request, id: Str, ride: Str) -> Response {
+  database.write(request, caller, (state, tx) => {
+    _ = access.own_route(state, tx.user_id, id)
+    matching.accept(edit state, edit tx, id, ride)
+    http.json_of(200, views.route(state, tx.members, tx.now, id, state.route(id)))
+  })
+}
+
+fn refuse(caller: SignedIn<Text>, request: Request, id: Str, ride: Str) -> Response {
+  database.write(request, caller, (state, tx) => {
+    route = access.own_route(state, tx.user_id, id)
+    matching.refuse(edit state, edit tx, id, ride)
+    http.json_of(200, views.route(state, tx.members, tx.now, id, route))
+  })
 }

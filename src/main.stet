@@ -6,11 +6,13 @@ import system
 import server/auth
 import server/config
 import server/http
+import server/jobs
 import server/members
 import server/saved_state
 import ./accounts
 import ./drivers
 import ./mailer { Mailer }
+import ./matching
 import ./riders
 import ./state { database }
 
@@ -20,6 +22,10 @@ fn add_routes(edit router: http.Router<Text>, mail: Mailer) {
   accounts.add_routes(edit router, mail)
   drivers.add_routes(edit router)
   riders.add_routes(edit router)
+  router.background(() => {
+    jobs.when_due(database, state => state.rides.times(it => it.search_at), matching.search_again)
+  })
+
   router.health("/healthz", () => true)
 }
 

@@ -1,14 +1,15 @@
 // Pairs rides with cars. A ride is proposed to one driver at a time, and waits only while no car
 // can take it.
+import error
 import server/saved_state { Tx }
-import ./car { Car, Fit }
-import ./state { Proposal, State }
+import ./car { Car, Fit, Rider }
+import ./state { Proposal, Ride, State, Status }
 import ./window { longest_window }
 
 // Proposes a ride to the car whose route it lengthens least, or else leaves it waiting. That's
 // never the rider's own car, since one member's trips don't overlap.
 pub fn search(edit state: State, edit tx: Tx, ride_id: Str) {
-  var ride = state.ride(ride_id)
+  ride = state.ride(ride_id)
   window = ride.journey.window
   var best: (Text, Fit)? = none
   cars = state.routes.all_by(it => it.departs)
@@ -16,12 +17,62 @@ pub fn search(edit state: State, edit tx: Tx, ride_id: Str) {
     car = row.value().car
     fit = car.fit(ride.journey, tx.now) else continue
     if best is some((_, least)) and least.insertion.added <= fit.insertion.added { continue }
-    if open_seats(state, row.key(), car) > 0 { best = (row.key(), fit) }
+    if not ride.refused.has(row.key()) and open_seats(state, row.key(), car) > 0 {
+      best = (row.key(), fit)
+    }
   }
 
   if best is some((route_id, fit)) { return propose(edit state, edit tx, ride_id, route_id, fit) }
-  ride.status = :waiting
+  state.set_status(ride_id, :waiting)
+}
+
+// Runs in the background when a ride has lost its car, or its driver hasn't answered in time. One
+// change can put many rides out, and searching for them all there would hold up every other writer.
+pub fn search_again(edit state: State, edit tx: Tx, ride_id: Str) {
+  status = state.ride(ride_id).status
+  search(edit state, edit tx, ride_id)
+  if status is :proposed(proposal) { fill(edit state, edit tx, proposal.route) }
+}
+
+// Seats a ride that's proposed to this route.
+pub fn accept(edit state: State, edit tx: Tx, route_id: Str, ride_id: Str) {
+  ride = proposed_ride(state, route_id, ride_id)
+  var route = state.route(route_id)
+  if not route.car.seat(Rider { ride: ride_id, journey: ride.journey }, tx.now) {
+    // `review` withdraws a proposal that stops fitting for any other reason.
+    fail error.conflict("The time to set off has passed.", code: "window_passed")
+  }
+
+  state.routes.put(route_id, route)
+  state.set_status(ride_id, :seated(route_id))
+  review(edit state, edit tx, route_id)
+}
+
+// Turns a proposal down, for either side, and finds the ride its next best car.
+pub fn refuse(edit state: State, edit tx: Tx, route_id: Str, ride_id: Str) {
+  var ride = proposed_ride(state, route_id, ride_id)
+  ride.refused.push(route_id)
   state.rides.put(ride_id, ride)
+  search(edit state, edit tx, ride_id)
+  fill(edit state, edit tx, route_id)
+}
+
+fn proposed_ride(state: State, route_id: Str, ride_id: Str) -> Ride {
+  if state.rides.get(ride_id) is some(ride) and ride.is_proposed_to(route_id) { return ride }
+  fail error.new(404, "There's no such proposal, or it's no longer open.", code: "no_proposal")
+}
+
+// Brings a car's proposals up to date, after its riders have changed.
+fn review(edit state: State, edit tx: Tx, route_id: Str) {
+  car = state.route(route_id).car
+  for ride_id in state.proposals_to(route_id) {
+    state.set_status(ride_id, match car.fit(state.ride(ride_id).journey, tx.now) {
+      some(fit) => proposal_for(route_id, fit)
+      none => :searching(tx.now)
+    })
+  }
+
+  fill(edit state, edit tx, route_id)
 }
 
 // Proposes waiting rides to a car that may have gained room, with the oldest request first. No
@@ -35,7 +86,9 @@ pub fn fill(edit state: State, edit tx: Tx, route_id: Str) {
   waiting = state.rides.all_by(it => it.waits_until)
   window = car.departure
   for row in waiting.from(max(window.earliest, tx.now)).through(window.latest + longest_window) {
-    if car.fit(row.value().journey, tx.now) is some(fit) { fitting.push((row.key(), fit)) }
+    ride = row.value()
+    fit = car.fit(ride.journey, tx.now) else continue
+    if not ride.refused.has(route_id) { fitting.push((row.key(), fit)) }
   }
 
   fitting.sort_by(((id, _)) => id[..])  // Ids are made in order.
@@ -51,7 +104,9 @@ fn open_seats(state: State, route_id: Str, car: Car) -> Int {
 }
 
 fn propose(edit state: State, edit _tx: Tx, ride_id: Str, route_id: Str, fit: Fit) {
-  var ride = state.ride(ride_id)
-  ride.status = :proposed(Proposal { route: route_id, answer_by: fit.departure.latest })
-  state.rides.put(ride_id, ride)
+  state.set_status(ride_id, proposal_for(route_id, fit))
+}
+
+fn proposal_for(route_id: Str, fit: Fit) -> Status {
+  :proposed(Proposal { route: route_id, answer_by: fit.departure.latest })
 }

@@ -15,6 +15,7 @@ pub fn add_routes(edit router: http.Router<Text>) {
   router.write("POST /rides", ask)
   router.read("GET /rides", list)
   router.read("GET /rides/:id", show)
+  router.write("POST /rides/:id/proposals/:route/refuse", refuse)
 }
 
 data NewRide is Json { pickup: Coordinates, drop_off: Coordinates, window: Window }
@@ -26,18 +27,32 @@ fn ask(caller: SignedIn<Text>, request: Request, new: NewRide) -> Response {
     id = tx.new_id()
     state.rides.insert(id, Ride { rider: tx.user_id, journey, status: :waiting })
     matching.search(edit state, edit tx, id)
-    Created(views.ride(state, id, state.ride(id))).respond()
+    Created(views.ride(state, tx.members, tx.now, id, state.ride(id))).respond()
   })
 }
 
 data Rides is Json { rides: List<RideView> }
 
 fn list(caller: SignedIn<Text>, request: Request) -> Rides {
-  database.read(request, state => Rides {
-    rides: access.own_rides(state, caller.id).map(((id, ride)) => views.ride(state, id, ride)),
+  (members, now) = (database.members(), Clock.now())
+  database.read(request, state => {
+    own = access.own_rides(state, caller.id)
+    Rides { rides: own.map(((id, ride)) => views.ride(state, members, now, id, ride)) }
   })
 }
 
 fn show(caller: SignedIn<Text>, request: Request, id: Str) -> RideView {
-  database.read(request, state => views.ride(state, id, access.own_ride(state, caller.id, id)))
+  (members, now) = (database.members(), Clock.now())
+  database.read(request, state => {
+    views.ride(state, members, now, id, access.own_ride(state, caller.id, id))
+  })
+}
+
+// So a rider isn't stuck with a driver who doesn't answer.
+fn refuse(caller: SignedIn<Text>, request: Request, id: Str, route: Str) -> Response {
+  database.write(request, caller, (state, tx) => {
+    _ = access.own_ride(state, tx.user_id, id)
+    matching.refuse(edit state, edit tx, route, id)
+    http.json_of(200, views.ride(state, tx.members, tx.now, id, state.ride(id)))
+  })
 }

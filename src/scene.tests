@@ -96,3 +96,8 @@ pub fn standing(rider: TestClient) -> Text {
   status = rides.text_at("rides.0.status")
   if rides.contains(`"car"`) { "{status} {rides.text_at("rides.0.car.route")}" } else { status }
 }
+
+// The answer is "accept" or "refuse".
+pub fn answer(driver: TestClient, route: Str, ride: Str, word: Str) -> Reply {
+  driver.post("/routes/{route}/proposals/{ride}/{word}", "")
+}

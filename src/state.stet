@@ -18,24 +18,36 @@ pub RouteIndexes is store.Indexes<Text, Route> {
 
 pub data Proposal { route: Text, answer_by: Moment }
 
-// A ride waits if no car can take it.
-pub type Status = waiting | proposed(Proposal)
+// A ride is searching from when it loses its car until the search for another has run, and it waits
+// if no car can take it. A seated ride has its route's id.
+pub type Status = searching(Moment) | waiting | proposed(Proposal) | seated(Text)
 
-pub data Ride { rider: Text, journey: Journey, status: Status }
+// `refused` has the routes that it won't be proposed to again.
+pub data Ride { rider: Text, journey: Journey, status: Status, refused: List<Text> = [] }
+
+pub fn Ride.is_proposed_to(self, route_id: Str) -> Bool {
+  @status is :proposed(proposal) and proposal.route == route_id
+}
 
 // `waits_until` has the end of a waiting ride's window.
 pub data RideIndexes {
   rider: store.Index<Text>,
   proposed_to: store.Index<Text>,
   waits_until: store.Index<Moment>,
+  search_at: store.Due,
 }
 
 pub RideIndexes is store.Indexes<Text, Ride> {
   fn add_keys(edit self, _id: Text, ride: Ride) {
     @rider.add(ride.rider)
     match ride.status {
+      :searching(since) => @search_at.add(since)
       :waiting => @waits_until.add(ride.journey.window.latest)
-      :proposed(proposal) => @proposed_to.add(proposal.route)
+      :proposed(proposal) => {
+        @proposed_to.add(proposal.route)
+        @search_at.add(proposal.answer_by + 1ms)
+      }
+      :seated(_) => {}
     }
   }
 }
@@ -60,15 +72,23 @@ pub fn State.route(self, id: Str) -> Route { @routes.get(id) else panic("a store
 
 pub fn State.ride(self, id: Str) -> Ride { @rides.get(id) else panic("a stored id has a ride") }
 
+pub fn State.set_status(edit self, ride_id: Str, take status: Status) {
+  var ride = @ride(ride_id)
+  ride.status = status
+  @rides.put(ride_id, ride)
+}
+
+// The ids of the rides that a route's driver has yet to answer, oldest first.
+pub fn State.proposals_to(self, route_id: Str) -> List<Text> {
+  @rides.all_with_key(it => it.proposed_to, route_id).keys()
+}
+
 // Deletes a removed member's rows. The library calls it as that member.
 pub fn State.remove_member(edit self, edit tx: Tx, _member_id: Str) {
   State { routes: _, rides: _ } = self  // A new table won't compile until it's listed here.
   for id in @rides.all_with_key(it => it.rider, tx.user_id).keys() { @rides.remove(id) }
   for id in @routes.all_with_key(it => it.driver, tx.user_id).keys() {
-    for ride in @rides.all_with_key(it => it.proposed_to, id).keys() {
-      _ = @rides.update(ride, row => { row.status = :waiting })
-    }
-
+    for ride in @proposals_to(id) { @set_status(ride, :searching(tx.now)) }
     @routes.remove(id)
   }
 }

@@ -1,6 +1,7 @@
 // What clients are sent. These have their own types, so that a field that's added to a stored row
 // isn't shown by accident.
 import json { Json }
+import server/members { Members }
 import ./car { Car, Journey }
 import ./geo { Coordinates }
 import ./itinerary { Stop }
@@ -13,10 +14,24 @@ pub fn seats(car: Car) -> SeatCount {
   SeatCount { total: car.offer.seats, taken: car.riders.size, free: car.free_seats() }
 }
 
+// It's none for the moment between a member's leaving and the removal of their rows.
+fn email_of(members: Members, id: Str) -> Text? { members.get(id)?.name }
+
 // ## For a route's driver
 
 type StopKind = waypoint | pickup | drop_off
 data StopView { kind: StopKind, at: Coordinates, ride: Text? }
+data RiderView { ride: Text, email: Text? }
+
+// `added_m` is what accepting it now would add to the route.
+data ProposalView {
+  ride: Text,
+  email: Text?,
+  pickup: Coordinates,
+  drop_off: Coordinates,
+  added_m: Int,
+  departure: Window,
+}
 
 pub type RouteView {
   id: Text,
@@ -26,11 +41,13 @@ pub type RouteView {
   max_detour_m: Int,
   detour_m: Int,
   stops: List<StopView>,
+  riders: List<RiderView>,
+  proposals: List<ProposalView>,
 }
 
 pub RouteView is Json
 
-pub fn route(id: Str, shown: Route) -> RouteView {
+pub fn route(state: State, members: Members, now: Moment, id: Str, shown: Route) -> RouteView {
   car = shown.car
   RouteView {
     id,
@@ -40,6 +57,22 @@ pub fn route(id: Str, shown: Route) -> RouteView {
     max_detour_m: car.offer.max_detour,
     detour_m: car.detour,
     stops: car.stops.map(stop_view),
+    riders: car.riders.map(rider => RiderView {
+      ride: rider.ride,
+      email: email_of(members, state.ride(rider.ride).rider),
+    }),
+    proposals: state.proposals_to(id).filter_map(ride_id => {
+      Ride { rider, journey, .. } = state.ride(ride_id)
+      fit = try car.fit(journey, now)  // Its time may have just run out.
+      ProposalView {
+        ride: ride_id,
+        email: email_of(members, rider),
+        pickup: journey.pickup.coordinates(),
+        drop_off: journey.drop_off.coordinates(),
+        added_m: fit.insertion.added,
+        departure: fit.departure,
+      }
+    }),
   }
 }
 
@@ -54,10 +87,11 @@ fn stop_view(stop: Stop) -> StopView {
 
 // ## For a rider
 
-type RideStatus = waiting | proposed
+type RideStatus = searching | waiting | proposed | confirmed | expired
 
 // A rider isn't shown the car's stops, which are where the driver and the other riders live.
-data CarView { route: Text, departure: Window, seats: SeatCount }
+// They learn who the driver is once they've been accepted.
+data CarView { route: Text, driver: Text?, departure: Window, seats: SeatCount }
 
 pub type RideView {
   id: Text,
@@ -70,10 +104,17 @@ pub type RideView {
 
 pub RideView is Json
 
-pub fn ride(state: State, id: Str, shown: Ride) -> RideView {
+pub fn ride(state: State, members: Members, now: Moment, id: Str, shown: Ride) -> RideView {
   (status, car): (RideStatus, CarView?) = match shown.status {
-    :waiting => (:waiting, none)
-    :proposed(proposal) => (:proposed, car_view(state, proposal.route))
+    :searching(_) => (:searching, none)
+    :waiting => (if shown.journey.window.has_passed(now) { :expired } else { :waiting }, none)
+    :proposed(proposal) => (:proposed, car_view(state, proposal.route, driver: none))
+    :seated(route_id) => {
+      (
+        :confirmed,
+        car_view(state, route_id, driver: email_of(members, state.route(route_id).driver)),
+      )
+    }
   }
 
   Journey { pickup, drop_off, window } = shown.journey
@@ -87,7 +128,7 @@ pub fn ride(state: State, id: Str, shown: Ride) -> RideView {
   }
 }
 
-fn car_view(state: State, route_id: Str) -> CarView {
+fn car_view(state: State, route_id: Str, take driver: Text?) -> CarView {
   car = state.route(route_id).car
-  CarView { route: route_id, departure: car.departure, seats: seats(car) }
+  CarView { route: route_id, driver, departure: car.departure, seats: seats(car) }
 }

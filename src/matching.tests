@@ -1,0 +1,97 @@
+import tasks
+import server/scenarios { becomes_true, consistently, move_clock }
+import ./scene { answer, ask_for_ride, place, post_route, sign_up, standing, with_server }
+
+with scenarios
+
+test "a driver accepts a proposal, and both sides see the seat taken" {
+  with_server(() => {
+    (dan, ann) = (sign_up("dan"), sign_up("ann"))
+    route = post_route(dan).text_at("id")
+    asked = ask_for_ride(ann, pickup: place(5, 3), latest: "07:45")
+    expect asked.int_at("car.seats.free") == 2 and not asked.contains("dan@")
+    proposal = dan.get("/routes/{route}")
+    expect proposal.text_at("proposals.0.email") == "ann@example.com"
+
+    accepted = answer(dan, route, asked.text_at("id"), "accept")
+    expect accepted.int_at("detour_m") == proposal.int_at("proposals.0.added_m")
+    expect 1_846 <= accepted.int_at("detour_m") <= 1_850  // 2 * hypot(5, 3) - 10, times 1,112 m
+    expect List.filled_by(5, i => accepted.text_at("stops.{i}.kind"))
+      == ["waypoint", "pickup", "waypoint", "drop_off", "waypoint"]
+    expect accepted.text_at("departure.latest") == "2027-03-02T07:45:00.000Z"
+    expect accepted.int_at("proposals.size") == 0 and accepted.int_at("seats.free") == 1
+
+    expect standing(ann) == "confirmed {route}"
+    expect ann.get("/rides").int_at("rides.0.car.seats.free") == 1
+    expect ann.get("/rides").text_at("rides.0.car.driver") == "dan@example.com"
+    expect answer(dan, route, asked.text_at("id"), each("accept", "refuse")).status() == 404
+  })
+}
+
+test "only the driver who was asked can answer" {
+  with_server(() => {
+    (dan, eve, ann) = (sign_up("dan"), sign_up("eve"), sign_up("ann"))
+    (dans, eves) = (post_route(dan).text_at("id"), post_route(eve, north: 1).text_at("id"))
+    ride = ask_for_ride(ann).text_at("id")
+    for word in ["accept", "refuse"] {
+      expect answer(ann, dans, ride, word).status() == 404
+      expect answer(eve, dans, ride, word).status() == 404
+      expect answer(eve, eves, ride, word).status() == 404
+    }
+
+    expect eve.post("/rides/{ride}/proposals/{dans}/refuse", "").status() == 404
+    expect standing(ann) == "proposed {dans}"
+  })
+}
+
+test "a refused ride goes to the next best car, and its place to a waiting ride" {
+  with_server(() => {
+    (dan, eve, ann, bo) = (sign_up("dan"), sign_up("eve"), sign_up("ann"), sign_up("bo"))
+    dans = post_route(dan, seats: 1).text_at("id")
+    eves = post_route(eve, north: 1, earliest: "07:00", latest: "07:10").text_at("id")
+    ride = ask_for_ride(ann).text_at("id")
+    expect ask_for_ride(bo, earliest: "07:30").text_at("status") == "waiting"
+
+    expect answer(dan, dans, ride, "refuse").text_at("proposals.0.email") == "bo@example.com"
+    expect standing(ann) == "proposed {eves}"
+    expect ann.post("/rides/{ride}/proposals/{eves}/refuse", "").text_at("status") == "waiting"
+  })
+}
+
+test "when two proposals are accepted at once and only one fits, the other moves on" {
+  with_server(() => {
+    (dan, riders) = (sign_up("dan"), [sign_up("ann"), sign_up("bo")])
+    dans = post_route(dan, max_detour: 3_000).text_at("id")
+    rides = [
+      ask_for_ride(riders[0], pickup: place(5, 3)).text_at("id"),
+      ask_for_ride(riders[1], pickup: place(15, -3)).text_at("id"),
+    ]
+
+    eves = post_route(sign_up("eve")).text_at("id")
+    statuses = simulate(
+      only: [],
+      () => tasks.map_index(2, i => answer(dan, dans, rides[i], "accept").status()),
+    )
+    expect statuses.sorted() == [200, 404]
+    expect becomes_true(
+      5s,
+      () => riders.map(standing).sorted() == ["confirmed {dans}", "proposed {eves}"],
+    )
+  })
+}
+
+test "a proposal that isn't answered before the car leaves goes to a later car, and then expires" {
+  with_server(() => {
+    (dan, ann) = (sign_up("dan"), sign_up("ann"))
+    early = post_route(dan).text_at("id")
+    late = post_route(sign_up("eve"), north: 1, earliest: "08:30", latest: "09:00").text_at("id")
+    ride = ask_for_ride(ann, latest: "09:00").text_at("id")
+    move_clock(22h + 58m)
+    expect consistently(5s, () => standing(ann) == "proposed {early}")
+    move_clock(2m)
+    expect answer(dan, early, ride, "accept").status() is 404 | 409  // It may not have moved yet.
+    expect becomes_true(5s, () => standing(ann) == "proposed {late}")
+    move_clock(1h)
+    expect becomes_true(5s, () => standing(ann) == "expired")
+  })
+}
