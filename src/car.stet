@@ -1,7 +1,9 @@
 // One car's journey: who rides in it, where it stops and when it sets off.
 import server/store
 import ./geo { Point }
-import ./itinerary { Insertion, Stop, cheapest_insertion, filter_inserted, inserted, measure }
+import ./itinerary {
+  Insertion, Stop, cheapest_insertion, filter_inserted, filter_twice, inserted, measure,
+}
 import ./window { Window }
 
 pub type Seats = Int where 1 <= it <= 20
@@ -101,4 +103,54 @@ pub fn Car.seat(edit self, take rider: Rider, now: Moment) -> Bool {
   @departure = departure
   @riders.push(rider)
   true
+}
+
+// Takes a rider and their stops out. The other stops keep their order.
+pub fn Car.unseat(edit self, ride: Str, now: Moment) {
+  claim @riders == (old @riders).filter(rider => rider.ride != ride)
+  claim @offer == old @offer
+
+  // Nobody's leaving makes the drive longer.
+  claim @detour <= old @detour
+
+  riders = @riders.filter(rider => rider.ride != ride)
+  stops = @stops.filter(stop => not stop.is_for(ride))
+
+  proof itinerary.fewer_stops_are_no_longer(@stops, stop => not stop.is_for(ride))
+  proof itinerary.fewer_stops_are_no_longer(stops, stop => stop.purpose is :waypoint)
+  proof filter_twice(@stops, stop => not stop.is_for(ride), stop => stop.purpose is :waypoint)
+  prove every one in riders {
+    stops.filter(stop => stop.is_for(one.ride)) == [one.pickup(), one.drop_off()]
+  } by {
+    filter_twice(@stops, stop => not stop.is_for(ride), stop => stop.is_for(one.ride))
+  }
+
+  detour = Int(measure(stops) - measure(@offer.usual_stops()))
+
+  // A car that has set off mustn't be offered again, as it could be if its window grew.
+  departure = if @departure.has_passed(now) {
+    @departure
+  } else {
+    widest(@offer, riders, @departure)
+  }
+
+  self = Car { offer: @offer, riders, stops, detour, departure }
+}
+
+// All of the times that suit the driver and the riders, given some that do.
+fn widest(offer: Offer, riders: [Rider], agreed: Window) -> Window {
+  require offer.window.includes(agreed)
+  require every rider in riders { rider.journey.window.includes(agreed) }
+  claim offer.window.includes(result)
+  claim every rider in riders { rider.journey.window.includes(result) }
+
+  var window = offer.window
+  for done, rider in riders {
+    invariant offer.window.includes(window) and window.includes(agreed)
+    invariant every earlier in riders[..done] { earlier.journey.window.includes(window) }
+
+    window = window.shared_with(rider.journey.window) else panic("both include what was agreed")
+  }
+
+  window
 }

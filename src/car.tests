@@ -62,3 +62,23 @@ test "a car sets off at a time that suits everyone, and hasn't passed" {
   expect car.seat(rider("bo", at(-3), at(3), between(20, 60)), minute(20))
   expect car.departure == between(20, 20)
 }
+
+test "when a rider leaves, the others' stops stay, and the car has its room back" {
+  (ann, bo) =
+    (rider("ann", at(-2, 2), at(4), between(0, 20)), rider("bo", at(-3), at(3), between(15, 60)))
+  var car = car_with()
+  expect car.seat(ann, minute(0)) and car.seat(bo, minute(0))
+  car.unseat("ann", minute(0))
+  expect car.stops.map(stop => stop.at) == [at(-4), at(-3), at(0), at(3), at(4)]
+  expect (car.free_seats(), car.departure) == (1, between(15, 50))
+  expect car.detour == 2  // Bo is on the road, but adds two legs, and each is rounded up.
+  car.unseat("bo", minute(0))
+  expect car == car_with()
+}
+
+test "a car that has set off takes nobody else, even if its rider cancels" {
+  var car = car_with()
+  expect car.seat(rider("ann", at(-3), at(3), between(0, 20)), minute(0))
+  car.unseat("ann", minute(21))
+  expect not car.seat(rider("bo", at(-3), at(3)), minute(21))
+}

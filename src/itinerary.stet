@@ -177,3 +177,37 @@ pub proof fn filter_inserted(
   filter_join(stops[..i], stops[i..j], keep)
   filter_join(stops[..i] + stops[i..j], stops[j..], keep)
 }
+
+// ## Taking stops out
+
+pub proof fn fewer_stops_are_no_longer(stops: [Stop], keep: fn(Stop) -> Bool) {
+  claim length(stops.filter(keep)) <= length(stops)
+
+  if stops.size > 0 {
+    spec last = stops.size - 1
+    no_longer_to(stops[..last], keep, stops[last])
+    prove identical(stops[..last] + [stops[last]], stops)
+    filter_join(stops[..last], [stops[last]], keep)
+  }
+}
+
+// The same for the way to one more stop, which is what the induction needs.
+proof fn no_longer_to(stops: [Stop], keep: fn(Stop) -> Bool, end: Stop) {
+  claim length(stops.filter(keep) + [end]) <= length(stops + [end])
+
+  if stops.size > 0 {
+    spec last = stops.size - 1
+    spec kept = stops[..last].filter(keep)
+    no_longer_to(stops[..last], keep, stops[last])
+    prove identical(stops[..last] + [stops[last]], stops)
+    filter_join(stops[..last], [stops[last]], keep)
+    if kept.size > 0 {
+      geo.triangle_inequality(kept[kept.size - 1].at, stops[last].at, end.at)
+    }
+  }
+}
+
+pub proof fn filter_twice(stops: [Stop], wide: fn(Stop) -> Bool, narrow: fn(Stop) -> Bool) {
+  require every stop in stops { wide(stop) or not narrow(stop) }
+  claim stops.filter(wide).filter(narrow) == stops.filter(narrow)
+}
