@@ -10,7 +10,8 @@ import server/members
 import server/saved_state { Draft }
 import server/verbs { Verbs }
 import ./mailer { Mailer }
-import ./state { database, State }
+import ./state { database }
+import ./trips
 
 // With these, the library refuses to save a member whose address is unconfirmed.
 pub const options: members.Options = members.Options { names: :confirmed_emails }
@@ -44,7 +45,7 @@ pub fn add_routes(edit router: http.Router<Text>, mailer: Mailer) {
     )
   }))
 
-  members.on_removed(edit router, database, State.remove_member)
+  members.on_removed(edit router, database, trips.remove_all)
 }
 
 data CodeRequest is Json { email: Text }

@@ -1,5 +1,5 @@
 import server/scenarios { anonymous, becomes_true, checkpoint, stored_rows, wait }
-import ./scene { join_with, mailed_code, post_route, sign_up, with_server }
+import ./scene { join_with, mailed_code, post_route, seat, sign_up, with_server }
 
 with scenarios
 
@@ -45,11 +45,14 @@ test "only a staff address is sent a code" {
 
 test "an old session needs the password to delete the account, and its rows go with it" {
   with_server(() => {
-    dan = sign_up("dan")
-    expect post_route(dan).status() == 201
+    (dan, eve) = (sign_up("dan"), sign_up("eve"))
+    eves = post_route(eve).text_at("id")
+    _ = seat(dan, eve, eves)
+    expect post_route(dan, earliest: "17:00", latest: "18:00").status() == 201
     wait(1h)
     expect dan.delete("/me").status() == 403
     expect dan.call("DELETE", "/me", `{"password":"dan password"}`).status() == 204
-    expect becomes_true(10s, () => stored_rows("routes").is_empty())
+    expect becomes_true(10s, () => stored_rows("rides").is_empty())
+    expect stored_rows("routes").size == 1 and eve.get("/routes/{eves}").int_at("seats.taken") == 0
   })
 }

@@ -15,6 +15,7 @@ pub fn add_routes(edit router: http.Router<Text>) {
   router.write("POST /routes", post)
   router.read("GET /routes", list)
   router.read("GET /routes/:id", show)
+  router.write("DELETE /routes/:id", withdraw)
   router.write("POST /routes/:id/proposals/:ride/accept", accept)
   router.write("POST /routes/:id/proposals/:ride/refuse", refuse)
 }
@@ -60,6 +61,14 @@ fn show(caller: SignedIn<Text>, request: Request, id: Str) -> RouteView {
   (members, now) = (database.members(), Clock.now())
   database.read(request, state => {
     views.route(state, members, now, id, access.own_route(state, caller.id, id))
+  })
+}
+
+fn withdraw(caller: SignedIn<Text>, request: Request, id: Str) -> Response {
+  database.write(request, caller, (state, tx) => {
+    _ = access.own_route(state, tx.user_id, id)
+    matching.withdraw(edit state, edit tx, id)
+    http.empty(204)
   })
 }
 

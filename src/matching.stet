@@ -57,6 +57,29 @@ pub fn refuse(edit state: State, edit tx: Tx, route_id: Str, ride_id: Str) {
   fill(edit state, edit tx, route_id)
 }
 
+// Removes a ride, and offers any room that it had to others.
+pub fn cancel(edit state: State, edit tx: Tx, ride_id: Str) {
+  status = state.ride(ride_id).status
+  state.rides.remove(ride_id)
+  match status {
+    :searching(_) | :waiting => {}
+    :proposed(proposal) => fill(edit state, edit tx, proposal.route)
+    :seated(route_id) => {
+      var route = state.route(route_id)
+      route.car.unseat(ride_id, tx.now)
+      state.routes.put(route_id, route)
+      review(edit state, edit tx, route_id)
+    }
+  }
+}
+
+// Removes a route. Its riders, and those who were proposed to it, look for another car.
+pub fn withdraw(edit state: State, edit tx: Tx, route_id: Str) {
+  for rider in state.route(route_id).car.riders { state.set_status(rider.ride, :searching(tx.now)) }
+  for ride_id in state.proposals_to(route_id) { state.set_status(ride_id, :searching(tx.now)) }
+  state.routes.remove(route_id)
+}
+
 fn proposed_ride(state: State, route_id: Str, ride_id: Str) -> Ride {
   if state.rides.get(ride_id) is some(ride) and ride.is_proposed_to(route_id) { return ride }
   fail error.new(404, "There's no such proposal, or it's no longer open.", code: "no_proposal")

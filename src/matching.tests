@@ -1,6 +1,6 @@
 import tasks
 import server/scenarios { becomes_true, consistently, move_clock }
-import ./scene { answer, ask_for_ride, place, post_route, sign_up, standing, with_server }
+import ./scene { answer, ask_for_ride, place, post_route, seat, sign_up, standing, with_server }
 
 with scenarios
 
@@ -93,5 +93,51 @@ test "a proposal that isn't answered before the car leaves goes to a later car, 
     expect becomes_true(5s, () => standing(ann) == "proposed {late}")
     move_clock(1h)
     expect becomes_true(5s, () => standing(ann) == "expired")
+  })
+}
+
+test "when a rider leaves, their seat is offered to someone who's waiting" {
+  with_server(() => {
+    (dan, ann, bo, cy) = (sign_up("dan"), sign_up("ann"), sign_up("bo"), sign_up("cy"))
+    route = post_route(dan, seats: 1).text_at("id")
+    anns = seat(ann, dan, route)
+    bos = ask_for_ride(bo).text_at("id")
+    expect ask_for_ride(cy).text_at("status") == "waiting"
+
+    expect dan.delete("/rides/{anns}").status() == 404
+    expect ann.delete("/rides/{anns}").status() == 204
+    shown = dan.get("/routes/{route}")
+    expect shown.int_at("seats.free") == 1 and shown.int_at("stops.size") == 3
+    expect [standing(bo), standing(cy)] == ["proposed {route}", "waiting"]
+
+    expect bo.delete("/rides/{bos}").status() == 204
+    expect standing(cy) == "proposed {route}"
+  })
+}
+
+test "when a rider cancels as the driver accepts, the seat stays free" {
+  with_server(() => {
+    (dan, ann) = (sign_up("dan"), sign_up("ann"))
+    route = post_route(dan).text_at("id")
+    ride = ask_for_ride(ann).text_at("id")
+    (_, canceled) = simulate(only: [], () => {
+      tasks.all(() => answer(dan, route, ride, "accept"), () => ann.delete("/rides/{ride}"))
+    })
+
+    expect canceled.status() == 204 and dan.get("/routes/{route}").int_at("seats.taken") == 0
+  })
+}
+
+test "when a driver withdraws or leaves, their riders look for another car" {
+  with_server(() => {
+    (dan, ann, bo) = (sign_up("dan"), sign_up("ann"), sign_up("bo"))
+    dans = post_route(dan).text_at("id")
+    _ = seat(ann, dan, dans)
+    _ = ask_for_ride(bo)
+    eves = post_route(sign_up("eve"), north: 1).text_at("id")
+
+    expect ann.delete("/routes/{dans}").status() == 404
+    expect dan.delete(each("/routes/{dans}", "/me")).status() == 204
+    expect becomes_true(10s, () => [ann, bo].all(rider => standing(rider) == "proposed {eves}"))
   })
 }

@@ -15,6 +15,7 @@ pub fn add_routes(edit router: http.Router<Text>) {
   router.write("POST /rides", ask)
   router.read("GET /rides", list)
   router.read("GET /rides/:id", show)
+  router.write("DELETE /rides/:id", cancel)
   router.write("POST /rides/:id/proposals/:route/refuse", refuse)
 }
 
@@ -45,6 +46,14 @@ fn show(caller: SignedIn<Text>, request: Request, id: Str) -> RideView {
   (members, now) = (database.members(), Clock.now())
   database.read(request, state => {
     views.ride(state, members, now, id, access.own_ride(state, caller.id, id))
+  })
+}
+
+fn cancel(caller: SignedIn<Text>, request: Request, id: Str) -> Response {
+  database.write(request, caller, (state, tx) => {
+    _ = access.own_ride(state, tx.user_id, id)
+    matching.cancel(edit state, edit tx, id)
+    http.empty(204)
   })
 }
 

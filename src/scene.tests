@@ -101,3 +101,10 @@ pub fn standing(rider: TestClient) -> Text {
 pub fn answer(driver: TestClient, route: Str, ride: Str, word: Str) -> Reply {
   driver.post("/routes/{route}/proposals/{ride}/{word}", "")
 }
+
+// Has a rider ask for the default ride and the driver accept it. Returns the ride's id.
+pub fn seat(rider: TestClient, driver: TestClient, route: Str) -> Text {
+  ride = ask_for_ride(rider).text_at("id")
+  expect answer(driver, route, ride, "accept").status() == 200
+  ride
+}

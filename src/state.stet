@@ -83,16 +83,6 @@ pub fn State.proposals_to(self, route_id: Str) -> List<Text> {
   @rides.all_with_key(it => it.proposed_to, route_id).keys()
 }
 
-// Deletes a removed member's rows. The library calls it as that member.
-pub fn State.remove_member(edit self, edit tx: Tx, _member_id: Str) {
-  State { routes: _, rides: _ } = self  // A new table won't compile until it's listed here.
-  for id in @rides.all_with_key(it => it.rider, tx.user_id).keys() { @rides.remove(id) }
-  for id in @routes.all_with_key(it => it.driver, tx.user_id).keys() {
-    for ride in @proposals_to(id) { @set_status(ride, :searching(tx.now)) }
-    @routes.remove(id)
-  }
-}
-
 pub State is saved_state.Stored {
   keeps_members = true
   keeps_jobs = true

@@ -1,5 +1,7 @@
-// Whether a member may add a trip, which is a route that they drive or a ride that they ask for.
+// A member's trips, which are the routes that they drive and the rides that they ask for.
 import error
+import server/saved_state { Tx }
+import ./matching
 import ./state { State }
 import ./window { Window }
 
@@ -17,5 +19,17 @@ pub fn check_new(state: State, member: Str, window: Window, now: Moment) {
 
   if windows.size >= max_trips_per_member {
     fail error.conflict("You have too many trips.", code: "too_many_trips")
+  }
+}
+
+// Ends the trips of a member who has left. The library calls it as that member.
+pub fn remove_all(edit state: State, edit tx: Tx, member: Str) {
+  State { routes: _, rides: _ } = state  // A new table won't compile until it's listed here.
+  for id in state.rides.all_with_key(it => it.rider, member).keys() {
+    matching.cancel(edit state, edit tx, id)
+  }
+
+  for id in state.routes.all_with_key(it => it.driver, member).keys() {
+    matching.withdraw(edit state, edit tx, id)
   }
 }
