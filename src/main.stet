@@ -15,6 +15,7 @@ import ./mailer { Mailer }
 import ./matching
 import ./riders
 import ./state { database }
+import ./trips
 
 fn add_routes(edit router: http.Router<Text>, mail: Mailer) {
   from mail
@@ -22,6 +23,7 @@ fn add_routes(edit router: http.Router<Text>, mail: Mailer) {
   accounts.add_routes(edit router, mail)
   drivers.add_routes(edit router)
   riders.add_routes(edit router)
+  trips.remove_when_old(edit router)
   router.background(() => {
     jobs.when_due(database, state => state.rides.times(it => it.search_at), matching.search_again)
   })

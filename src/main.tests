@@ -25,7 +25,7 @@ fn set_up_customer(name: Str) -> Customer {
   _ = asking.delete("/rides/{passed}")
   _ = ask_at(asking, north)
   Customer {
-    people: [driver, seated, asking],
+    people: [driver, asking, seated],
     leavers: [(spare, spare.new_request("POST", "/logout", ""))],
   }
 }

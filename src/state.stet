@@ -4,14 +4,24 @@ import server/store
 import ./car { Car, Journey }
 import ./window { Window }
 
+// A trip says where someone lives, so it's deleted this long after its window ends.
+const kept_for = 48h
+
+pub data Expiry {}
+
 pub data Route { driver: Text, car: Car }
 
 // `departs` has the last moment at which a car that has a free seat may set off.
-pub data RouteIndexes { driver: store.Index<Text>, departs: store.Index<Moment> }
+pub data RouteIndexes {
+  driver: store.Index<Text>,
+  departs: store.Index<Moment>,
+  expires: store.Due<Expiry>,
+}
 
 pub RouteIndexes is store.Indexes<Text, Route> {
   fn add_keys(edit self, _id: Text, route: Route) {
     @driver.add(route.driver)
+    @expires.add(route.car.offer.window.latest + kept_for)
     if route.car.free_seats() > 0 { @departs.add(route.car.departure.latest) }
   }
 }
@@ -35,11 +45,15 @@ pub data RideIndexes {
   proposed_to: store.Index<Text>,
   waits_until: store.Index<Moment>,
   search_at: store.Due,
+  expires: store.Due<Expiry>,
 }
 
 pub RideIndexes is store.Indexes<Text, Ride> {
   fn add_keys(edit self, _id: Text, ride: Ride) {
     @rider.add(ride.rider)
+
+    // A seated ride goes with its route.
+    if ride.status is not :seated(_) { @expires.add(ride.journey.window.latest + kept_for) }
     match ride.status {
       :searching(since) => @search_at.add(since)
       :waiting => @waits_until.add(ride.journey.window.latest)
@@ -95,7 +109,8 @@ pub State is saved_state.Stored {
     only_own_routes = routes.all_changes(before.routes, (_, was, now) => match (was, now) {
       (some(earlier), some(later)) =>
         earlier.driver == later.driver and earlier.car.offer == later.car.offer
-      (some(route), none) | (none, some(route)) => route.driver == tx.user_id
+      (none, some(route)) => route.driver == tx.user_id
+      (some(route), none) => route.driver == tx.user_id or route.car.offer.window.has_passed(tx.now)
       (none, none) => true
     })
 
@@ -104,7 +119,8 @@ pub State is saved_state.Stored {
     only_own_rides = rides.all_changes(before.rides, (_, was, now) => match (was, now) {
       (some(earlier), some(later)) =>
         earlier.rider == later.rider and earlier.journey == later.journey
-      (some(ride), none) | (none, some(ride)) => ride.rider == tx.user_id
+      (none, some(ride)) => ride.rider == tx.user_id
+      (some(ride), none) => ride.rider == tx.user_id or ride.journey.window.has_passed(tx.now)
       (none, none) => true
     })
 

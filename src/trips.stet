@@ -1,8 +1,10 @@
 // A member's trips, which are the routes that they drive and the rides that they ask for.
 import error
+import server/http
+import server/jobs
 import server/saved_state { Tx }
 import ./matching
-import ./state { State }
+import ./state { database, State }
 import ./window { Window }
 
 const max_trips_per_member = 200
@@ -32,4 +34,20 @@ pub fn remove_all(edit state: State, edit tx: Tx, member: Str) {
   for id in state.routes.all_with_key(it => it.driver, member).keys() {
     matching.withdraw(edit state, edit tx, id)
   }
+}
+
+pub fn remove_when_old(edit router: http.Router<Text>) {
+  router.background(() => {
+    jobs.when_due(database, state => state.rides.times(it => it.expires), matching.cancel)
+  })
+
+  router.background(() => {
+    jobs.when_due(database, state => state.routes.times(it => it.expires), remove_old_route)
+  })
+}
+
+fn remove_old_route(edit state: State, edit tx: Tx, id: Str) {
+  riders = state.route(id).car.riders
+  matching.withdraw(edit state, edit tx, id)
+  for rider in riders { state.rides.remove(rider.ride) }
 }
