@@ -35,6 +35,11 @@ pub type Status = searching(Moment) | waiting | proposed(Proposal) | seated(Text
 // `refused` has the routes that it won't be proposed to again.
 pub data Ride { rider: Text, journey: Journey, status: Status, refused: List<Text> = [] }
 
+// The route that it's seated in.
+pub fn Ride.seat(self) -> Text? {
+  if @status is :seated(route_id) { route_id } else { none }
+}
+
 pub fn Ride.is_proposed_to(self, route_id: Str) -> Bool {
   @status is :proposed(proposal) and proposal.route == route_id
 }
@@ -128,5 +133,53 @@ pub State is saved_state.Stored {
       "only its rider asks for or cancels a ride, and its journey stays",
       only_own_rides,
     )
+
+    is_accepted = rides.all_changes(before.rides, (_, was, now) => {
+      route_id = now?.seat() else return true
+      ride = was else return false
+      ride.seat() == route_id
+        or (ride.is_proposed_to(route_id) and routes.get(route_id)?.driver == tx.user_id)
+    })
+
+    tx.guard_rule("a ride is seated only by the driver that it was proposed to", is_accepted)
+
+    // A ride has one seat at most, so this keeps it out of a second car. Either table can break it.
+    cars_agree = routes.all_changes(before.routes, (id, was, now) => {
+      [was, now].all(row => {
+        route = row else return true
+        route.car.riders.all(rider => after.agrees_on(id, rider.ride))
+      })
+    })
+
+    rides_agree = rides.all_changes(before.rides, (id, was, now) => {
+      [was?.seat(), now?.seat()].all(seat => after.agrees_on(seat else return true, id))
+    })
+
+    tx.guard_rule("a car carries just the rides that are seated in it", cars_agree and rides_agree)
+
+    // A trip's window never changes, so only a new one needs testing. It overlaps itself.
+    routes_apart = routes.all_new_values(
+      before.routes,
+      route => (route.driver, route.car.offer.window),
+      ((member, window)) => after.trips_during(member, window) == 1,
+    )
+
+    rides_apart = rides.all_new_values(
+      before.rides,
+      ride => (ride.rider, ride.journey.window),
+      ((member, window)) => after.trips_during(member, window) == 1,
+    )
+
+    tx.guard_rule("nobody has two trips at the same time", routes_apart and rides_apart)
   }
+}
+
+// Whether the car and the ride both say that it's seated there, or neither does.
+fn State.agrees_on(self, route_id: Str, ride_id: Str) -> Bool {
+  is_carried = @routes.get(route_id) is some(route) and route.car.carries(ride_id)
+  is_carried == (@rides.get(ride_id)?.seat() == route_id)
+}
+
+fn State.trips_during(self, member: Str, window: Window) -> Int {
+  @windows_of(member).count(other => other.overlaps(window))
 }

@@ -1,6 +1,6 @@
 // These tests break each rule in `State.rules` on purpose. The routes never do, so nothing else
 // would notice if a rule were weakened or removed.
-import ./car { Offer }
+import ./car { Offer, Rider }
 import ./geo { Coordinates, Point }
 import ./window { Window }
 
@@ -19,12 +19,26 @@ fn ride_of(rider: Str, window: Window = hour(8)) -> Ride {
   Ride { rider, journey: Journey { pickup: at(0.05), drop_off: at(0.2), window }, status: :waiting }
 }
 
-// Dan has a route, and Ann has asked for a ride.
+// Dan and Eve have routes. Ann's ride is proposed to Dan, Cy sits in Eve's car, and Di is waiting.
 fn example() -> State {
   var state = State {}
-  state.routes.insert("dan's", route_of("dan"))
-  state.rides.insert("ann's", ride_of("ann"))
+  for driver in ["dan", "eve"] { state.routes.insert("{driver}'s", route_of(driver)) }
+  for rider in ["ann", "cy", "di"] { state.rides.insert("{rider}'s", ride_of(rider)) }
+  state.set_status("ann's", :proposed(Proposal { route: "dan's", answer_by: hour(8).latest }))
+  put_in_car(edit state, "eve's", "cy's")
+  state.set_status("cy's", :seated("eve's"))
   state
+}
+
+fn put_in_car(edit state: State, route_id: Str, ride: Str) {
+  var route = state.route(route_id)
+  expect route.car.seat(Rider { ride, journey: state.ride(ride).journey }, Moment.epoch())
+  state.routes.put(route_id, route)
+}
+
+fn seat(edit state: State, route_id: Str, ride: Str) {
+  put_in_car(edit state, route_id, ride)
+  state.set_status(ride, :seated(route_id))
 }
 
 // Returns the name of the rule that stops `user_id` making this edit to the example, or else "".
@@ -52,4 +66,30 @@ test "only its rider asks for or cancels a ride, and its journey stays" {
   expect broken_by("bo", state => state.rides.insert("new", ride_of("ann", hour(17)))) == rule
   expect broken_by("bo", state => state.rides.put("ann's", ride_of("bo"))) == rule
   expect broken_by("ann", state => state.rides.put("ann's", ride_of("ann", hour(9)))) == rule
+}
+
+test "a ride is seated only by the driver that it was proposed to" {
+  rule = "a ride is seated only by the driver that it was proposed to"
+  expect broken_by("dan", state => seat(edit state, "dan's", "ann's")) == ""
+  expect broken_by("ann", state => seat(edit state, "dan's", "ann's")) == rule
+  expect broken_by("eve", state => seat(edit state, "eve's", "ann's")) == rule
+  expect broken_by("dan", state => seat(edit state, "dan's", "di's")) == rule
+}
+
+test "a car carries just the rides that are seated in it" {
+  rule = "a car carries just the rides that are seated in it"
+  expect broken_by("dan", state => put_in_car(edit state, "dan's", "cy's")) == rule
+  expect broken_by("dan", state => state.set_status("ann's", :seated("dan's"))) == rule
+  expect broken_by("cy", state => state.set_status("cy's", :waiting)) == rule
+  expect broken_by("cy", state => state.rides.remove("cy's")) == rule
+  expect broken_by("eve", state => state.routes.remove("eve's")) == rule
+  expect broken_by("eve", state => state.routes.put("eve's", route_of("eve"))) == rule
+}
+
+test "nobody has two trips at the same time" {
+  rule = "nobody has two trips at the same time"
+  member = each("dan", "ann")
+  expect broken_by(member, state => state.rides.insert("new", ride_of(member))) == rule
+  expect broken_by(member, state => state.routes.insert("new", route_of(member))) == rule
+  expect broken_by(member, state => state.rides.insert("new", ride_of(member, hour(9)))) == ""
 }
