@@ -13,6 +13,7 @@ import ./accounts
 import ./drivers
 import ./mailer { Mailer }
 import ./matching
+import ./notices
 import ./riders
 import ./state { database }
 import ./trips
@@ -24,6 +25,7 @@ fn add_routes(edit router: http.Router<Text>, mail: Mailer) {
   drivers.add_routes(edit router)
   riders.add_routes(edit router)
   trips.remove_when_old(edit router)
+  router.background(() => notices.send_all(mail))
   router.background(() => {
     jobs.when_due(database, state => state.rides.times(it => it.search_at), matching.search_again)
   })

@@ -3,6 +3,7 @@
 import error
 import server/saved_state { Tx }
 import ./car { Car, Fit, Rider }
+import ./notices
 import ./state { Proposal, Ride, State, Status }
 import ./window { longest_window }
 
@@ -45,6 +46,7 @@ pub fn accept(edit state: State, edit tx: Tx, route_id: Str, ride_id: Str) {
 
   state.routes.put(route_id, route)
   state.set_status(ride_id, :seated(route_id))
+  notices.queue(state, edit tx, :confirmed, route_id, ride_id)
   review(edit state, edit tx, route_id)
 }
 
@@ -68,6 +70,7 @@ pub fn cancel(edit state: State, edit tx: Tx, ride_id: Str) {
       var route = state.route(route_id)
       route.car.unseat(ride_id, tx.now)
       state.routes.put(route_id, route)
+      notices.queue(state, edit tx, :left, route_id, ride_id)
       review(edit state, edit tx, route_id)
     }
   }
@@ -75,7 +78,11 @@ pub fn cancel(edit state: State, edit tx: Tx, ride_id: Str) {
 
 // Removes a route. Its riders, and those who were proposed to it, look for another car.
 pub fn withdraw(edit state: State, edit tx: Tx, route_id: Str) {
-  for rider in state.route(route_id).car.riders { state.set_status(rider.ride, :searching(tx.now)) }
+  for rider in state.route(route_id).car.riders {
+    state.set_status(rider.ride, :searching(tx.now))
+    notices.queue(state, edit tx, :withdrawn, route_id, rider.ride)
+  }
+
   for ride_id in state.proposals_to(route_id) { state.set_status(ride_id, :searching(tx.now)) }
   state.routes.remove(route_id)
 }
@@ -126,8 +133,9 @@ fn open_seats(state: State, route_id: Str, car: Car) -> Int {
   car.free_seats() - state.rides.count_by(it => it.proposed_to, route_id)
 }
 
-fn propose(edit state: State, edit _tx: Tx, ride_id: Str, route_id: Str, fit: Fit) {
+fn propose(edit state: State, edit tx: Tx, ride_id: Str, route_id: Str, fit: Fit) {
   state.set_status(ride_id, proposal_for(route_id, fit))
+  notices.queue(state, edit tx, :proposed, route_id, ride_id)
 }
 
 fn proposal_for(route_id: Str, fit: Fit) -> Status {

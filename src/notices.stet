@@ -1,0 +1,121 @@
+// The mail that tells drivers and riders what has happened. Each is queued in the change that
+// causes it. A job holds only ids, so its mail is written from the rows as they are when it's sent.
+import error
+import json { Json }
+import smtp
+import server/jobs
+import server/members { Members }
+import server/saved_state { Tx }
+import ./geo { Point }
+import ./mailer { Mailer }
+import ./state { database, State }
+import ./window { Window }
+
+// The driver is told that a ride is proposed, or that a rider has left. The rider is told that
+// their seat is confirmed, or that the route has been withdrawn.
+pub type Event = proposed | left | confirmed | withdrawn
+
+data Notice { to: Text, event: Event, route: Text, ride: Text }
+Notice is Json { is_saved = true }
+
+data Notices {}
+
+Notices is jobs.Queue {
+  name = "notices"
+  Value = Notice
+}
+
+// Call this while the route is still there, and the ride too if the mail is for its rider.
+pub fn queue(state: State, edit tx: Tx, event: Event, route: Str, ride: Str) {
+  to = match event {
+    :proposed | :left => state.route(route).driver
+    :confirmed | :withdrawn => state.ride(ride).rider
+  }
+
+  Notices {}.add(edit tx, to, Notice { to, event, route, ride })
+}
+
+// Sends the queued mail until the server stops.
+pub fn send_all(mailer: Mailer) {
+  Notices {}.run_calls(database, :one_peer, job => {
+    (state, members) = (database.state(), database.members())
+    recipient = members.get(job.value.to) else return
+    Letter { subject, text } = write(state, members, Clock.now(), job.value) else return
+    address = smtp.Address.parse_international(recipient.name)
+      else fail jobs.give_up(error.other("bad address"))
+    mailer.send(address, subject, text)
+  })
+}
+
+data Letter { subject: Text, text: Text }
+
+// Returns none if the notice is no longer true.
+fn write(state: State, members: Members, now: Moment, notice: Notice) -> Letter? {
+  match notice.event {
+    :proposed => proposal(state, members, now, notice)
+    :left => rider_left(state, notice)
+    :confirmed => confirmation(state, members, notice)
+    :withdrawn => withdrawal(state, notice)
+  }
+}
+
+fn proposal(state: State, members: Members, now: Moment, notice: Notice) -> Letter? {
+  ride = try state.rides.get(notice.ride)
+  if not ride.is_proposed_to(notice.route) { return none }
+  car = state.route(notice.route).car
+  fit = try car.fit(ride.journey, now)
+  rider = try members.get(ride.rider)
+  path = "/routes/{notice.route}/proposals/{notice.ride}"
+  text = """
+    {rider.name} would like a ride from {place(ride.journey.pickup)} to {place(ride.journey.drop_off)}.
+    It would add {fit.insertion.added} m to your route, for a detour of {car.detour + fit.insertion.added} m in all.
+    You would set off {during(fit.departure)}.
+
+    To accept: POST {path}/accept
+    To refuse: POST {path}/refuse
+    """
+  Letter { subject: "A colleague would like a ride", text }
+}
+
+fn rider_left(state: State, notice: Notice) -> Letter? {
+  route = try state.routes.get(notice.route)
+  text = """
+    A rider has left the car that you offered to drive {during(route.car.offer.window)}.
+
+    For your stops as they are now: GET /routes/{notice.route}
+    """
+  Letter { subject: "A rider has left your car", text }
+}
+
+fn confirmation(state: State, members: Members, notice: Notice) -> Letter? {
+  ride = try state.rides.get(notice.ride)
+  if ride.seat() != notice.route { return none }
+  route = state.route(notice.route)
+  driver = try members.get(route.driver)
+  text = """
+    {driver.name} will take you from {place(ride.journey.pickup)} to {place(ride.journey.drop_off)}.
+    The car sets off {during(route.car.departure)}. That may change within your own window, as others join or leave.
+
+    For the latest: GET /rides/{notice.ride}
+    """
+  Letter { subject: "Your ride is confirmed", text }
+}
+
+fn withdrawal(state: State, notice: Notice) -> Letter? {
+  ride = try state.rides.get(notice.ride)
+  if ride.seat() is not none { return none }  // They have another car already.
+  text = """
+    The driver who was to take you {during(ride.journey.window)} has withdrawn.
+    You'll get another mail if a new driver accepts you.
+
+    For the latest: GET /rides/{notice.ride}
+    """
+  Letter { subject: "Your driver has withdrawn", text }
+}
+
+fn place(point: Point) -> Text {
+  at = point.coordinates()
+  "({at.lat.to_fixed(6)}, {at.lon.to_fixed(6)})"
+}
+
+fn during(window: Window) -> Text { "between {window.earliest} and {window.latest}" }
