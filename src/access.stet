@@ -2,6 +2,7 @@
 // as if it didn't exist.
 import error
 import ./state { Ride, Route, State }
+import ./views { SeatCount }
 
 pub fn own_route(state: State, member: Str, id: Str) -> Route {
   claim if succeeds { result.driver == member }
@@ -33,4 +34,15 @@ pub fn own_rides(state: State, member: Str) -> List<(Text, Ride)> {
     .all_with_key(it => it.rider, member)
     .to_list()
     .sorted_by(((_, ride)) => ride.journey.window.earliest)
+}
+
+// A car's seats are shown to its driver, its riders and those who are proposed to it.
+pub fn seat_count(state: State, member: Str, route_id: Str) -> SeatCount {
+  route = error.found(state.routes.get(route_id))
+  rides = route.car.riders.map(rider => rider.ride) + state.proposals_to(route_id)
+  if route.driver != member and not rides.any(id => state.ride(id).rider == member) {
+    fail error.not_found()
+  }
+
+  views.seats(route.car)
 }

@@ -15,6 +15,7 @@ import ./mailer { Mailer }
 import ./matching
 import ./notices
 import ./riders
+import ./seats
 import ./state { database }
 import ./trips
 
@@ -24,6 +25,7 @@ fn add_routes(edit router: http.Router<Text>, mail: Mailer) {
   accounts.add_routes(edit router, mail)
   drivers.add_routes(edit router)
   riders.add_routes(edit router)
+  seats.add_routes(edit router)
   trips.remove_when_old(edit router)
   router.background(() => notices.send_all(mail))
   router.background(() => {
