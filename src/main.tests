@@ -1,8 +1,8 @@
 // Tests of the whole server, which find each route by themselves.
 import server/access_test { Customer }
 import server/request_search
-import server/scenarios { TestClient }
-import ./scene { answer, ask_for_ride, log_in, place, post_route, sign_up, with_server }
+import server/scenarios { TestClient, becomes_true, checkpoint, wait }
+import ./scene { answer, ask_for_ride, log_in, place, post_route, sign_up, standing, with_server }
 
 with scenarios
 
@@ -43,4 +43,27 @@ test "each route keeps strangers apart" {
 // a panic or gets a 500.
 test "no sequence of requests breaks a rule" (seed: request_search.Seed) {
   request_search.run(with_server, seed, set_up_customer)
+}
+
+// This runs many times, each with a different fault: a crash, a power loss, a full disk, a failed
+// sync or a lost call to the mail relay.
+test "whatever fails, a retried acceptance takes one seat, and the rider is mailed" {
+  set_time_limit(5m)
+  with_server(() => {
+    (dan, ann) = (sign_up("dan").with_header("idempotency-key", "k"), sign_up("ann"))
+    route = post_route(dan.with_header("idempotency-key", "route")).text_at("id")
+    ride = ask_for_ride(ann).text_at("id")
+    wait(5s)
+    since = checkpoint()
+    reply = simulate(() => {
+      first = answer(dan, route, ride, "accept")
+      wait(2s)
+      first
+    })
+
+    if reply.end is :status(200) { expect standing(ann) == "confirmed {route}" }
+    expect answer(dan, route, ride, "accept").int_at("seats.taken") == 1
+    expect standing(ann) == "confirmed {route}"
+    expect becomes_true(20m, () => not since.outgoing_calls("MAIL ann@example.com").is_empty())
+  })
 }

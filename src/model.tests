@@ -1,0 +1,219 @@
+// Plays random commutes against the matching code, and judges each step by a slow, plain reading of
+// the spec. Of the planner's code, the judge uses only `distance`.
+import error
+import random
+import server/saved_state { Tx }
+import ./car { Car, Journey, Offer }
+import ./geo { Coordinates, distance, Point }
+import ./matching
+import ./state { Ride, Route, State }
+import ./trips
+import ./window { Window }
+
+// Everything comes from a few values, so that people compete for seats and costs tie.
+type Few = Int where 0 <= it <= 3
+type Person = Int where 0 <= it <= 7
+data Spot { east: Few, north: Few }
+data Slot { start: Few, length: Few }
+
+type Step =
+  | post(Person, Spot, Spot, Spot, Slot, Few, Few)
+  | ask(Person, Spot, Spot, Slot)
+  | accept(Person)
+  | refuse(Person)
+  | cancel(Person)
+  | withdraw(Person)
+  | leave(Person)
+  | pass_time
+
+fn Spot.point(self) -> Point {
+  Point(Coordinates { lat: 51.0 + F64(@north) / 100.0, lon: F64(@east) / 100.0 })
+}
+
+fn Slot.window(self) -> Window {
+  earliest = Moment.epoch() + 10m * @start
+  Window { earliest, latest: earliest + 20m * @length }
+}
+
+// ## The judge
+
+fn driven(points: [Point]) -> Int {
+  var total = 0
+  for i in 1..points.size { total += distance(points[i - 1], points[i]) }
+  total
+}
+
+// The least that a journey adds to a car's drive, or none if the car can't take it.
+fn cost(state: State, car: Car, journey: Journey, now: Moment) -> Int? {
+  if car.riders.size >= car.offer.seats { return none }
+  windows = car.riders.map(rider => state.ride(rider.ride).journey.window) + [car.offer.window]
+  if car.departure.latest < now { return none }  // It has gone.
+  all = windows + [journey.window]
+  if all.any(a => a.latest < now or all.any(b => a.latest < b.earliest)) { return none }
+
+  points = car.stops.map(stop => stop.at)
+  var lengths = List<Int>()
+  for i in 1..points.size {
+    for j in i..points.size {
+      var longer = copy points
+      longer.insert(j, journey.drop_off)
+      longer.insert(i, journey.pickup)
+      lengths.push(driven(longer))
+    }
+  }
+
+  shortest = try lengths.min()
+  if shortest - driven(car.offer.waypoints) > car.offer.max_detour { return none }
+  shortest - driven(points)
+}
+
+fn asked_about(state: State, route_id: Str) -> Int {
+  state.rides.all().values().count(ride => ride.status is :proposed(p) and p.route == route_id)
+}
+
+// What a ride would add to each car that could still be asked about it.
+fn choices(state: State, ride: Ride, now: Moment) -> List<Int> {
+  state.routes.all().to_list().filter_map(((id, route)) => {
+    is_taken = route.car.riders.size + asked_about(state, id) >= route.car.offer.seats
+    if is_taken or ride.refused.has(id) { none } else { cost(state, route.car, ride.journey, now) }
+  })
+}
+
+fn judge(before: State, state: State, now: Moment) {
+  for (id, route) in state.routes.all().to_list() {
+    car = route.car
+    expect car.riders.size + asked_about(state, id) <= car.offer.seats
+    expect driven(car.stops.map(stop => stop.at)) - driven(car.offer.waypoints) == car.detour
+    expect car.riders.all(rider => state.ride(rider.ride).journey == rider.journey)
+  }
+
+  for (id, ride) in state.rides.all().to_list() {
+    match ride.status {
+      :waiting => expect choices(state, ride, now).is_empty()
+      :proposed(proposal) => {
+        if proposal.answer_by < now { continue }  // Its search is due.
+        route = state.route(proposal.route)
+        expect route.driver != ride.rider and not ride.refused.has(proposal.route)
+        added = cost(state, route.car, ride.journey, now) else panic("the proposal doesn't fit")
+        is_new = not (before.rides.get(id) is some(was) and was.is_proposed_to(proposal.route))
+        if is_new {
+          expect choices(state, ride, now).all(other => added <= other)
+        }
+      }
+      :searching(_) | :seated(_) => {}
+    }
+  }
+}
+
+// ## The game
+
+type World { state: State = State {}, now: Moment = Moment.epoch(), next_id: Int = 0 }
+
+// Makes one change as the store would, and judges it. A refusal changes nothing.
+fn World.change(edit self, member: Str, make: fn(edit State, edit Tx) fails error.Error) {
+  var after = copy @state, tx = saved_state.fake_tx(member, @now)
+  make(edit after, edit tx) catch e {
+    expect e.status == 409
+    return
+  }
+
+  saved_state.run_rules(@state, after, edit tx)
+  expect tx.broken_rule is none
+  judge(@state, after, @now)
+  @state = after
+}
+
+fn pick<T: Copy>(rows: [T], number: Person) -> T? {
+  if rows.is_empty() { none } else { rows[number % rows.size] }
+}
+
+fn World.play(edit self, step: Step) {
+  @next_id += 1
+  id = @next_id.zero_pad(6)
+  proposals = @state.rides.all().to_list().filter_map(((ride_id, ride)) => {
+    if ride.status is :proposed(proposal) { (proposal.route, ride_id) } else { none }
+  })
+
+  match step {
+    :post(person, a, b, c, slot, seats, detour) => @change("{person}", (state, tx) => {
+      waypoints = [a, b, c].map(spot => spot.point())
+      offer = Offer {
+        waypoints,
+        window: slot.window(),
+        seats: seats + 1,
+        max_detour: detour * 2_500,
+      }
+
+      trips.check_new(state, tx.user_id, offer.window, tx.now)
+      state.routes.insert(id, Route { driver: tx.user_id, car: Car(offer) })
+      matching.fill(edit state, edit tx, id)
+    })
+    :ask(person, from, to, slot) => @change("{person}", (state, tx) => {
+      journey = Journey { pickup: from.point(), drop_off: to.point(), window: slot.window() }
+      trips.check_new(state, tx.user_id, journey.window, tx.now)
+      state.rides.insert(id, Ride { rider: tx.user_id, journey, status: :waiting })
+      matching.search(edit state, edit tx, id)
+    })
+    :accept(number) => {
+      (route, ride) = pick(proposals, number) else return
+      @change(
+        @state.route(route).driver,
+        (state, tx) => matching.accept(edit state, edit tx, route, ride),
+      )
+      expect @state.ride(ride).seat() == route
+    }
+    :refuse(number) => {
+      (route, ride) = pick(proposals, number) else return
+      @change(
+        @state.route(route).driver,
+        (state, tx) => matching.refuse(edit state, edit tx, route, ride),
+      )
+    }
+    :cancel(number) => {
+      (ride_id, ride) = pick(@state.rides.all().to_list(), number) else return
+      @change(ride.rider, (state, tx) => matching.cancel(edit state, edit tx, ride_id))
+    }
+    :withdraw(number) => {
+      (route_id, route) = pick(@state.routes.all().to_list(), number) else return
+      @change(route.driver, (state, tx) => matching.withdraw(edit state, edit tx, route_id))
+    }
+    :leave(person) => {
+      @change("{person}", (state, tx) => trips.remove_all(edit state, edit tx, "{person}"))
+    }
+    :pass_time => @now += 10m
+  }
+
+  // The background searches.
+  for ride in @state.rides.all_by(it => it.search_at.index).through(@now).keys() {
+    @change("", (state, tx) => matching.search_again(edit state, edit tx, ride))
+  }
+}
+
+test "each proposal is the best one open, and nobody waits whom a car could take" (
+  steps: List<Step>,
+) {
+  var world = World {}
+  for step in steps { world.play(step) }
+}
+
+// Generated lists are short, so this one plays long, crowded mornings.
+test "the same holds through a busy morning" (seed: u32) {
+  var world = World {}, rng = random.new(seed)
+  for _ in 0..80 {
+    (a, b, c) = (any_spot(edit rng), any_spot(edit rng), any_spot(edit rng))
+    slot = Slot { start: rng.below(4), length: rng.below(4) }
+    person = rng.below(8)
+    world.play(match rng.below(30) {
+      0..=3 => :post(person, a, b, c, slot, rng.below(4), rng.below(4))
+      4..=14 => :ask(person, a, b, slot)
+      15..=21 => :accept(person)
+      22..=23 => :refuse(person)
+      24..=26 => :cancel(person)
+      27 => :withdraw(person)
+      28 => :leave(person)
+      else => :pass_time
+    })
+  }
+}
+
+fn any_spot(edit rng: random.Rng) -> Spot { Spot { east: rng.below(4), north: rng.below(4) } }
