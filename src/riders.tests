@@ -62,3 +62,12 @@ test "nobody rides twice at the same time, or rides while they drive" {
     expect ask_for_ride(ann, earliest: "17:00", latest: "18:00").status() == 201
   })
 }
+
+test "a rider can ask 300 times in an hour" {
+  with_server(() => {
+    ann = sign_up("ann")
+    for _ in 0..300 { _ = ann.delete("/rides/{ask_for_ride(ann).text_at("id")}") }
+    expect ask_for_ride(ann).status() == 429
+    expect ask_for_ride(sign_up("bo")).status() == 201
+  })
+}
