@@ -141,3 +141,14 @@ test "when a driver withdraws or leaves, their riders look for another car" {
     expect becomes_true(10s, () => [ann, bo].all(rider => standing(rider) == "proposed {eves}"))
   })
 }
+
+test "a proposal that runs out of time makes room for a waiting ride" {
+  with_server(() => {
+    (ann, bo) = (sign_up("ann"), sign_up("bo"))
+    route = post_route(sign_up("dan"), seats: 1).text_at("id")
+    _ = ask_for_ride(ann, latest: "07:40")
+    expect ask_for_ride(bo).text_at("status") == "waiting"
+    move_clock(22h + 45m)
+    expect becomes_true(5s, () => [standing(ann), standing(bo)] == ["expired", "proposed {route}"])
+  })
+}
