@@ -4,7 +4,7 @@ import error
 import server/saved_state { Tx }
 import ./car { Car, Fit, Rider }
 import ./notices
-import ./state { Proposal, Ride, State, Status }
+import ./state { Proposal, Ride, Route, State, Status }
 import ./window { longest_window }
 
 // Proposes a ride to the car whose route it lengthens least, or else leaves it waiting. That's
@@ -15,10 +15,10 @@ pub fn search(edit state: State, edit tx: Tx, ride_id: Str) {
   var best: (Text, Fit)? = none
   cars = state.routes.all_by(it => it.departs)
   for row in cars.from(max(window.earliest, tx.now)).through(window.latest + longest_window) {
-    car = row.value().car
+    Route { driver, car } = row.value()
     fit = car.fit(ride.journey, tx.now) else continue
     if best is some((_, least)) and least.insertion.added <= fit.insertion.added { continue }
-    if not ride.refused.has(row.key()) and open_seats(state, row.key(), car) > 0 {
+    if not ride.refused.has(driver) and open_seats(state, row.key(), car) > 0 {
       best = (row.key(), fit)
     }
   }
@@ -39,6 +39,8 @@ pub fn search_again(edit state: State, edit tx: Tx, ride_id: Str) {
 pub fn accept(edit state: State, edit tx: Tx, route_id: Str, ride_id: Str) {
   ride = proposed_ride(state, route_id, ride_id)
   var route = state.route(route_id)
+
+  // allow(slow-guard): It looks through at most 20 riders.
   if not route.car.seat(Rider { ride: ride_id, journey: ride.journey }, tx.now) {
     // `review` withdraws a proposal that stops fitting for any other reason.
     fail error.conflict("The time to set off has passed.", code: "window_passed")
@@ -53,7 +55,7 @@ pub fn accept(edit state: State, edit tx: Tx, route_id: Str, ride_id: Str) {
 // Turns a proposal down, for either side, and finds the ride its next best car.
 pub fn refuse(edit state: State, edit tx: Tx, route_id: Str, ride_id: Str) {
   var ride = proposed_ride(state, route_id, ride_id)
-  ride.refused.push(route_id)
+  ride.refused.push(state.route(route_id).driver)
   state.rides.put(ride_id, ride)
   search(edit state, edit tx, ride_id)
   fill(edit state, edit tx, route_id)
@@ -108,7 +110,7 @@ fn review(edit state: State, edit tx: Tx, route_id: Str) {
 // Proposes waiting rides to a car that may have gained room, with the oldest request first. No
 // other car can take them, so this one is their best.
 pub fn fill(edit state: State, edit tx: Tx, route_id: Str) {
-  car = state.route(route_id).car
+  Route { driver, car } = state.route(route_id)
   open = open_seats(state, route_id, car)
   if open <= 0 { return }
 
@@ -118,7 +120,7 @@ pub fn fill(edit state: State, edit tx: Tx, route_id: Str) {
   for row in waiting.from(max(window.earliest, tx.now)).through(window.latest + longest_window) {
     ride = row.value()
     fit = car.fit(ride.journey, tx.now) else continue
-    if not ride.refused.has(route_id) { fitting.push((row.key(), fit)) }
+    if not ride.refused.has(driver) { fitting.push((row.key(), fit)) }
   }
 
   fitting.sort_by(((id, _)) => id[..])  // Ids are made in order.

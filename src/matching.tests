@@ -55,6 +55,10 @@ test "a refused ride goes to the next best car, and its place to a waiting ride"
     expect answer(dan, dans, ride, "refuse").text_at("proposals.0.email") == "bo@example.com"
     expect standing(ann) == "proposed {eves}"
     expect ann.post("/rides/{ride}/proposals/{eves}/refuse", "").text_at("status") == "waiting"
+
+    // Posting the route again doesn't get round that.
+    _ = eve.delete("/routes/{eves}")
+    expect post_route(eve).int_at("proposals.size") == 0
   })
 }
 

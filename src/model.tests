@@ -75,7 +75,11 @@ fn asked_about(state: State, route_id: Str) -> Int {
 fn choices(state: State, ride: Ride, now: Moment) -> List<Int> {
   state.routes.all().to_list().filter_map(((id, route)) => {
     is_taken = route.car.riders.size + asked_about(state, id) >= route.car.offer.seats
-    if is_taken or ride.refused.has(id) { none } else { cost(state, route.car, ride.journey, now) }
+    if is_taken or ride.refused.has(route.driver) {
+      none
+    } else {
+      cost(state, route.car, ride.journey, now)
+    }
   })
 }
 
@@ -93,7 +97,7 @@ fn judge(before: State, state: State, now: Moment) {
       :proposed(proposal) => {
         if proposal.answer_by < now { continue }  // Its search is due.
         route = state.route(proposal.route)
-        expect route.driver != ride.rider and not ride.refused.has(proposal.route)
+        expect route.driver != ride.rider and not ride.refused.has(route.driver)
         added = cost(state, route.car, ride.journey, now) else panic("the proposal doesn't fit")
         is_new = not (before.rides.get(id) is some(was) and was.is_proposed_to(proposal.route))
         if is_new {

@@ -32,7 +32,7 @@ pub data Proposal { route: Text, answer_by: Moment }
 // if no car can take it. A seated ride has its route's id.
 pub type Status = searching(Moment) | waiting | proposed(Proposal) | seated(Text)
 
-// `refused` has the routes that it won't be proposed to again.
+// `refused` has the drivers that it won't be proposed to again, even if they post a new route.
 pub data Ride { rider: Text, journey: Journey, status: Status, refused: List<Text> = [] }
 
 // The route that it's seated in.
