@@ -10,6 +10,9 @@ import ./window { longest_window }
 // Proposes a ride to the car whose route it lengthens least, or else leaves it waiting. That's
 // never the rider's own car, since one member's trips don't overlap.
 pub fn search(edit state: State, edit tx: Tx, ride_id: Str) {
+  require state.rides.get(ride_id)?.seat() is none
+  claim state.has_seats_of(old state)
+
   ride = state.ride(ride_id)
   window = ride.journey.window
   var best: (Text, Fit)? = none
@@ -37,6 +40,8 @@ pub fn search_again(edit state: State, edit tx: Tx, ride_id: Str) {
 
 // Seats a ride that's proposed to this route.
 pub fn accept(edit state: State, edit tx: Tx, route_id: Str, ride_id: Str) {
+  claim if succeeds and (old state).seats_agree() { state.seats_agree() }
+
   ride = proposed_ride(state, route_id, ride_id)
   var route = state.route(route_id)
 
@@ -63,6 +68,8 @@ pub fn refuse(edit state: State, edit tx: Tx, route_id: Str, ride_id: Str) {
 
 // Removes a ride, and offers any room that it had to others.
 pub fn cancel(edit state: State, edit tx: Tx, ride_id: Str) {
+  claim if (old state).seats_agree() { state.seats_agree() }
+
   status = state.ride(ride_id).status
   state.rides.remove(ride_id)
   match status {
@@ -80,12 +87,28 @@ pub fn cancel(edit state: State, edit tx: Tx, ride_id: Str) {
 
 // Removes a route. Its riders, and those who were proposed to it, look for another car.
 pub fn withdraw(edit state: State, edit tx: Tx, route_id: Str) {
-  for rider in state.route(route_id).car.riders {
+  claim if (old state).seats_agree() { state.seats_agree() }
+
+  for ride_id in state.proposals_to(route_id) {
+    invariant state.has_seats_of(old state)
+
+    state.set_status(ride_id, :searching(tx.now))
+  }
+
+  riders = state.route(route_id).car.riders
+  for done, rider in riders {
+    invariant identical(state.routes, (old state).routes)
+    invariant every route: Text {
+      every ride: Text {
+        state.is_seated(route, ride)
+          == ((old state).is_seated(route, ride) and every i in 0..done { riders[i].ride != ride })
+      }
+    }
+
     state.set_status(rider.ride, :searching(tx.now))
     notices.queue(state, edit tx, :withdrawn, route_id, rider.ride)
   }
 
-  for ride_id in state.proposals_to(route_id) { state.set_status(ride_id, :searching(tx.now)) }
   state.routes.remove(route_id)
 }
 
@@ -96,6 +119,8 @@ fn proposed_ride(state: State, route_id: Str, ride_id: Str) -> Ride {
 
 // Brings a car's proposals up to date, after its riders have changed.
 fn review(edit state: State, edit tx: Tx, route_id: Str) {
+  claim state.has_seats_of(old state)
+
   car = state.route(route_id).car
   for ride_id in state.proposals_to(route_id) {
     state.set_status(ride_id, match car.fit(state.ride(ride_id).journey, tx.now) {
@@ -110,6 +135,8 @@ fn review(edit state: State, edit tx: Tx, route_id: Str) {
 // Proposes waiting rides to a car that may have gained room, with the oldest request first. No
 // other car can take them, so this one is their best.
 pub fn fill(edit state: State, edit tx: Tx, route_id: Str) {
+  claim state.has_seats_of(old state)
+
   Route { driver, car } = state.route(route_id)
   open = open_seats(state, route_id, car)
   if open <= 0 { return }
@@ -125,6 +152,8 @@ pub fn fill(edit state: State, edit tx: Tx, route_id: Str) {
 
   fitting.sort_by(((id, _)) => id[..])  // Ids are made in order.
   for (ride_id, fit) in fitting.first_items(open) {
+    invariant state.has_seats_of(old state)
+
     propose(edit state, edit tx, ride_id, route_id, fit)
   }
 }
@@ -136,6 +165,8 @@ fn open_seats(state: State, route_id: Str, car: Car) -> Int {
 }
 
 fn propose(edit state: State, edit tx: Tx, ride_id: Str, route_id: Str, fit: Fit) {
+  require state.rides.get(ride_id)?.seat() is none
+
   state.set_status(ride_id, proposal_for(route_id, fit))
   notices.queue(state, edit tx, :proposed, route_id, ride_id)
 }

@@ -171,6 +171,11 @@ pub State is saved_state.Stored {
     )
 
     tx.guard_rule("nobody has two trips at the same time", routes_apart and rides_apart)
+
+    // The agreement of cars and rides is proved too, for every route and job.
+    if not tx.skips_proof {
+      proved require if before.seats_agree() { after.seats_agree() }
+    }
   }
 }
 
@@ -182,4 +187,36 @@ fn State.agrees_on(self, route_id: Str, ride_id: Str) -> Bool {
 
 fn State.trips_during(self, member: Str, window: Window) -> Int {
   @windows_of(member).count(other => other.overlaps(window))
+}
+
+// ## Why no ride is in two cars
+
+pub spec fn State.carries(self, route_id: Str, ride_id: Str) -> Bool {
+  @routes.row(route_id) is some(route) and any rider in route.car.riders { rider.ride == ride_id }
+}
+
+pub spec fn State.is_seated(self, route_id: Str, ride_id: Str) -> Bool {
+  @rides.row(ride_id) is some(ride) and ride.status is :seated(id) and id == route_id
+}
+
+pub spec fn State.seats_agree(self) -> Bool {
+  every route_id: Text {
+    every ride_id: Text { @carries(route_id, ride_id) == @is_seated(route_id, ride_id) }
+  }
+}
+
+// No car has changed, and no ride has gained or lost a seat.
+pub spec fn State.has_seats_of(self, before: State) -> Bool {
+  identical(@routes, before.routes) and every route_id: Text {
+    every ride_id: Text {
+      @is_seated(route_id, ride_id) == before.is_seated(route_id, ride_id)
+    }
+  }
+}
+
+pub proof fn seats_agree_at_first() { claim State {}.seats_agree() }
+
+pub proof fn no_ride_is_in_two_cars(state: State, ride_id: Text, one: Text, other: Text) {
+  require state.seats_agree(), state.carries(one, ride_id), state.carries(other, ride_id)
+  claim one == other
 }
