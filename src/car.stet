@@ -70,6 +70,14 @@ pub data Fit { insertion: Insertion, departure: Window }
 
 // Returns none if the car has no seat, no time still to come that suits, or too far to go.
 pub fn Car.fit(self, journey: Journey, now: Moment) -> Fit? {
+  claim if result is none and @riders.size < @offer.seats {
+    min(@departure.latest, journey.window.latest)
+        < max(max(@departure.earliest, journey.window.earliest), now)
+      or every i in 1..@stops.size {
+        every j in i..@stops.size { @detour_with(journey, i, j) > @offer.max_detour }
+      }
+  }
+
   if @free_seats() == 0 { return none }
   departure = try @departure.shared_with(journey.window)
   if departure.has_passed(now) { return none }
@@ -78,12 +86,22 @@ pub fn Car.fit(self, journey: Journey, now: Moment) -> Fit? {
   Fit { insertion, departure }
 }
 
+// The detour if the journey's stops went before those that are now at `i` and `j`.
+spec fn Car.detour_with(self, journey: Journey, i: Int, j: Int) -> Int {
+  @detour + itinerary.cost(@stops, i, journey.pickup, j, journey.drop_off)
+}
+
 // Adds the rider where their stops add the least distance. Returns false if they don't fit.
 pub fn Car.seat(edit self, take rider: Rider, now: Moment) -> Bool {
   require not @carries(rider.ride)
   claim result == ((old self).fit(rider.journey, now) is not none)
   claim @riders == if result { old @riders + [rider] } else { old @riders }
   claim @offer == old @offer
+  claim if result {
+    every i in 1..old @stops.size {
+      every j in i..old @stops.size { @detour <= (old self).detour_with(rider.journey, i, j) }
+    }
+  }
 
   Fit { insertion, departure } = @fit(rider.journey, now) else return false
   (i, j) = (insertion.pickup_before, insertion.drop_off_before)
