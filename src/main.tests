@@ -24,6 +24,11 @@ fn set_up_customer(name: Str) -> Customer {
   _ = asking.post("/rides/{passed}/proposals/{route}/refuse", "")
   _ = asking.delete("/rides/{passed}")
   _ = ask_at(asking, north)
+
+  // In the evening the driver is a rider.
+  home = post_route(seated, north, earliest: "17:00", latest: "18:00").text_at("id")
+  evening = ask_for_ride(driver, place(5, north), place(20, north), "17:00", "18:00").text_at("id")
+  _ = answer(seated, home, evening, "accept")
   Customer {
     people: [driver, asking, seated],
     leavers: [(spare, spare.new_request("POST", "/logout", ""))],
@@ -42,6 +47,7 @@ test "each route keeps strangers apart" {
 // This sends thousands of generated requests, and fails if one breaks a rule in state.stet, causes
 // a panic or gets a 500.
 test "no sequence of requests breaks a rule" (seed: request_search.Seed) {
+  set_time_limit(5m)
   request_search.run(with_server, seed, set_up_customer)
 }
 

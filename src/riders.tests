@@ -1,6 +1,6 @@
 import tasks
 import server/scenarios { anonymous }
-import ./scene { ask_for_ride, place, post_route, sign_up, standing, with_server }
+import ./scene { answer, ask_for_ride, place, post_route, seat, sign_up, standing, with_server }
 
 with scenarios
 
@@ -69,5 +69,22 @@ test "a rider can ask 300 times in an hour" {
     for _ in 0..300 { _ = ann.delete("/rides/{ask_for_ride(ann).text_at("id")}") }
     expect ask_for_ride(ann).status() == 429
     expect ask_for_ride(sign_up("bo")).status() == 201
+  })
+}
+
+test "a rider isn't shown where the driver or another rider lives" {
+  with_server(() => {
+    (dan, ann, bo) = (sign_up("dan"), sign_up("ann"), sign_up("bo"))
+    waypoints = `[{"lat":0.001234,"lon":0},{"lat":0,"lon":0.2}]`
+    route = post_route(dan, waypoints: waypoints).text_at("id")
+    anns = ask_for_ride(ann, pickup: Coordinates { lat: 0.004321, lon: 0.05 }).text_at("id")
+    _ = answer(dan, route, anns, "accept")
+    bos = seat(bo, dan, route)
+
+    secrets = ["0.001234", "0.004321", "ann@"]
+    expect secrets.all(secret => dan.get("/routes/{route}").contains(secret))
+    for path in ["/rides", "/rides/{bos}", "/rides/{anns}", "/routes", "/routes/{route}"] {
+      expect not secrets.any(secret => bo.get(path).contains(secret))
+    }
   })
 }
