@@ -7,6 +7,7 @@ import server/account
 import server/email_codes
 import server/http { Anyone, NoLimit, Request, Response, SignedIn }
 import server/members
+import server/password_reset
 import server/saved_state { Draft }
 import server/verbs { Verbs }
 import ./mailer { Mailer }
@@ -28,29 +29,41 @@ pub fn add_routes(edit router: http.Router<Text>, mailer: Mailer) {
   from mailer
 
   router.write("POST /codes", request_code)
+  router.write("POST /forgot", request_reset)
   router.write("POST /logout", log_out)
 
   // These hash a password, so they get a longer time limit.
   router.with(members.slow, group => {
     group.write("POST /join", join)
     group.write("POST /login", log_in)
+    group.write("POST /reset", reset)
     group.write("DELETE /me", leave)
   })
 
   router.background(() => email_codes.send_codes(database, (address, code) => {
     mailer.send(
-      address,
+      address.as_str(),
       "Your carpool code",
       "To confirm your address, join with this code: {code}",
     )
   }))
+
+  router.background(
+    () => password_reset.send_codes(database, goes_to_name: true, (member, code) => {
+      mailer.send(
+        member.name,
+        "Reset your carpool password",
+        "To choose a new password, use this code: {code}",
+      )
+    })
+  )
 
   members.on_removed(edit router, database, trips.remove_all)
 }
 
 data CodeRequest is Json { email: Text }
 
-// The library limits this route, `join` and `log_in` itself.
+// The library limits this and the other public routes itself.
 fn request_code(_: Anyone<NoLimit>, request: Request, wanted: CodeRequest) -> Response {
   (_, domain) = wanted.email.cut('@')
   if not (domain is some(name)
@@ -85,6 +98,17 @@ fn log_in(_: Anyone<NoLimit>, request: Request, form: Credentials) -> Response {
   members.log_in(request, login, database, (_, member) => {
     http.json_of(200, Account { email: member.name })
   })
+}
+
+fn request_reset(_: Anyone<NoLimit>, request: Request, wanted: CodeRequest) -> Response {
+  password_reset.request_code(request, wanted.email, database)
+  http.empty(202)
+}
+
+data Reset is Json { code: Text, password: account.Password }
+
+fn reset(_: Anyone<NoLimit>, request: Request, form: Reset) -> Response {
+  password_reset.finish(request, form.code, form.password, database, (_, _) => http.empty(204))
 }
 
 fn log_out(caller: SignedIn<Text>, request: Request) -> Response {

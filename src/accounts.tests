@@ -1,5 +1,5 @@
 import server/scenarios { anonymous, becomes_true, checkpoint, stored_rows, wait }
-import ./scene { join_with, mailed_code, post_route, seat, sign_up, with_server }
+import ./scene { join_with, mailed_code, post_route, reset_password, seat, sign_up, with_server }
 
 with scenarios
 
@@ -40,6 +40,19 @@ test "only a staff address is sent a code" {
     expect anonymous().post("/codes", `{"email":"Ann@EXAMPLE.org"}`).status() == 202
     wait(20s)
     expect since.outgoing_calls("MAIL").size == 1
+  })
+}
+
+test "a mailed code sets a new password once, and ends the old sessions" {
+  with_server(() => {
+    ann = sign_up("ann")
+    code = mailed_code("ann@example.com", "/forgot")
+    expect reset_password("a guess", "a new password").status() == 403
+    expect reset_password(code, "a new password").status() == 204
+    expect reset_password(code, "another password").status() == 403
+    expect ann.get("/rides").status() == 401
+    login = `{"email":"ann@example.com","password":"a new password"}`
+    expect anonymous().post("/login", login).status() == 200
   })
 }
 

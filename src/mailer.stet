@@ -1,4 +1,5 @@
 // Sends mail through the employer's relay.
+import error
 import settings
 import smtp
 import server/jobs
@@ -13,10 +14,11 @@ pub fn from_settings() -> Mailer {
 }
 
 // Makes one try. Call it from a job, which tries again if it fails.
-pub fn Mailer.send(self, to: smtp.Address, subject: Str, text: Str) {
+pub fn Mailer.send(self, to: Str, subject: Str, text: Str) {
+  address = smtp.Address.parse_international(to) else fail jobs.give_up(error.other("bad address"))
   message = smtp.Mail {
     sender: smtp.Mailbox { name: "Carpool", address: @sender },
-    to: [smtp.Mailbox { name: "", address: to }],
+    to: [smtp.Mailbox { name: "", address }],
     subject,
     text,
   }

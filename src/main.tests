@@ -2,15 +2,20 @@
 import server/access_test { Customer }
 import server/request_search
 import server/scenarios { TestClient, becomes_true, checkpoint, wait }
-import ./scene { answer, ask_for_ride, log_in, place, post_route, sign_up, standing, with_server }
+import ./scene {
+  answer, ask_for_ride, log_in, mailed_code, place, post_route, reset_password, sign_up, standing,
+  with_server,
+}
 
 with scenarios
 
 // A customer is a driver and the riders in their car. Each drives far from the others, so that they
 // are never matched with each other's riders.
 fn set_up_customer(name: Str) -> Customer {
-  north = 100 * (access_test.names.find(name) else panic("the test uses these names"))
-  (driver, spare) = (sign_up(name), log_in(name))
+  north = 37 + 100 * (access_test.names.find(name) else panic("the test uses these names"))
+  _ = sign_up(name)
+  _ = reset_password(mailed_code("{name}@example.com", "/forgot"), "{name} password")
+  (driver, spare) = (log_in(name), log_in(name))
   (seated, asking) = (sign_up("{name}1"), sign_up("{name}2"))
   withdrawn = post_route(driver, north).text_at("id")
   _ = driver.delete("/routes/{withdrawn}")

@@ -1,8 +1,6 @@
 // The mail that tells drivers and riders what has happened. Each is queued in the change that
 // causes it. A job holds only ids, so its mail is written from the rows as they are when it's sent.
-import error
 import json { Json }
-import smtp
 import server/jobs
 import server/members { Members }
 import server/saved_state { Tx }
@@ -41,9 +39,7 @@ pub fn send_all(mailer: Mailer) {
     (state, members) = (database.state(), database.members())
     recipient = members.get(job.value.to) else return
     Letter { subject, text } = write(state, members, Clock.now(), job.value) else return
-    address = smtp.Address.parse_international(recipient.name)
-      else fail jobs.give_up(error.other("bad address"))
-    mailer.send(address, subject, text)
+    mailer.send(recipient.name, subject, text)
   })
 }
 

@@ -17,9 +17,9 @@ pub fn with_server(scene: fn()) {
 }
 
 // Asks for a code, and reads it from the mail.
-pub fn mailed_code(email: Str) -> Text {
+pub fn mailed_code(email: Str, path: Str = "/codes") -> Text {
   since = checkpoint()
-  expect anonymous().post("/codes", json.object().put("email", email).finish()).status() == 202
+  expect anonymous().post(path, json.object().put("email", email).finish()).status() == 202
   expect becomes_true(20s, () => not since.outgoing_calls("MAIL {email}").is_empty())
   (_, code) = last_as_reply(since.outgoing_calls("MAIL {email}")).body.cut_last(':')
   (code else "").trim()
@@ -35,6 +35,10 @@ pub fn sign_up(name: Str) -> TestClient {
 
 pub fn log_in(name: Str) -> TestClient {
   as_user(name).with_login(anonymous().post("/login", credentials(name).finish()))
+}
+
+pub fn reset_password(code: Str, password: Str) -> Reply {
+  anonymous().post("/reset", json.object().put("code", code).put("password", password).finish())
 }
 
 fn credentials(name: Str) -> json.Writer {
