@@ -17,3 +17,26 @@
 5. Nobody gets into a car unless its driver accepted them.
 6. Nobody asks for a ride before they have confirmed their address.
 7. Only a rider and the driver who is asked to take them can see where that rider is picked up.
+
+## Other rules
+- Everyone confirms their address as they join, and anyone may both drive and ride. A code lasts an hour.
+- A route has 2 to 100 waypoints, 1 to 20 seats and a detour limit of up to 1,000 km. A window
+  includes both of its ends, is at most 24 hours long, and mustn't have passed.
+- Each leg is rounded up to a whole meter, so even a stop that's right on the road can add a few.
+- Stops go between the driver's first and last waypoints. A rider holds a seat for the whole drive.
+- A car sets off within its driver's window and all of its riders'. So its departure window narrows
+  as riders join, and widens as they leave, unless it has passed.
+- A ride is proposed to one driver at a time, and isn't moved if a better car is posted later. Of
+  two cars that it lengthens equally, it goes to the one whose departure window ends first.
+- A proposal doesn't take a seat, but a car never has more open proposals than free seats.
+- A ride that no car can take waits, and is proposed as soon as one can. The oldest request goes first.
+- A proposal moves to the next best car if either side refuses it, if it stops fitting once another
+  rider is accepted, or if its time to set off passes. A refusal keeps that driver from that ride for good.
+- A route or a ride can't be edited: remove it and add another. A driver can't put out one accepted
+  rider. If they withdraw the route, its riders are mailed, and look for another car.
+- A driver is mailed when a rider leaves. Mail that's no longer true isn't sent, and after a crash a
+  mail may arrive twice.
+- A rider never sees the car's stops or its other riders, and sees the driver's address once accepted.
+  A car's seats can be watched by its driver, its riders and those who are proposed to it.
+- A trip is deleted 48 hours after its window ends, and a seated ride goes with its route.
+- A member has at most 200 trips, and can ask for a ride 300 times in an hour.

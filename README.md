@@ -1,3 +1,82 @@
 # Carpool
 
 An HTTP service that pairs an employer's staff who need a ride with colleagues who drive their way.
+A driver posts a route, and a rider asks for a ride. The service proposes it to the car whose route
+it lengthens least, and the driver accepts or refuses. Both are told by mail, and can watch the
+car's seats fill. NOTES.md has the open questions and the finer rules.
+
+## Running it
+
+    stet build
+    SMTP=log MAIL_FROM=carpool@example.com STAFF_DOMAINS=example.com tmp/main
+
+| Setting | Meaning |
+|-|-|
+| `STAFF_DOMAINS` | The mail domains that may join, with commas between them. Required |
+| `SMTP` | The mail relay's HOST:PORT, or `log` to print mail in the log instead. Required |
+| `MAIL_FROM` | The address that mail comes from. Required |
+| `HOST`, `PORT` | Where it listens, which is 127.0.0.1:8080 by default |
+| `HOSTS` | The names that it answers to, once it's deployed |
+| `DATA` | The folder for its data, which is data/ by default |
+
+Join with the code that's mailed to you, which gives you a token. Do that for Dan and for Ann:
+
+    curl 127.0.0.1:8080/codes --json '{"email": "dan@example.com"}'
+    curl 127.0.0.1:8080/join --json '{"email": "dan@example.com", "password": "a long password", "code": "CODE"}'
+
+Dan posts a route, Ann asks for a ride, and Dan accepts it. ROUTE and RIDE are the ids that come back:
+
+    curl 127.0.0.1:8080/routes -H 'Authorization: Bearer DANS_TOKEN' --json '{
+      "waypoints": [{"lat": 51.75, "lon": -1.26}, {"lat": 51.57, "lon": -1.31}],
+      "window": {"earliest": "2035-03-05T07:30:00Z", "latest": "2035-03-05T08:00:00Z"},
+      "seats": 3, "max_detour_m": 5000}'
+    curl 127.0.0.1:8080/rides -H 'Authorization: Bearer ANNS_TOKEN' --json '{
+      "pickup": {"lat": 51.67, "lon": -1.24}, "drop_off": {"lat": 51.57, "lon": -1.31},
+      "window": {"earliest": "2035-03-05T07:00:00Z", "latest": "2035-03-05T07:45:00Z"}}'
+    curl -X POST 127.0.0.1:8080/routes/ROUTE/proposals/RIDE/accept -H 'Authorization: Bearer DANS_TOKEN'
+    curl -N 127.0.0.1:8080/routes/ROUTE/seats -H 'Authorization: Bearer ANNS_TOKEN'
+
+## Requests
+
+| Request | What it does |
+|-|-|
+| `POST /codes`, `POST /join` | Mails a code to `email`, and joins with `email`, `password` and `code` |
+| `POST /login`, `POST /logout` | Starts a session with `email` and `password`, and ends one |
+| `POST /forgot`, `POST /reset` | Mails a code to `email`, and sets a new `password` with that `code` |
+| `DELETE /me` | Deletes the account and its trips. Ten minutes after logging in, it takes the `password` |
+| `POST /routes` | Posts a route |
+| `GET /routes`, `GET /routes/:id` | The driver's routes, with their stops, detour, riders and proposals |
+| `POST /routes/:id/proposals/:ride/accept`, `…/refuse` | The driver's answer |
+| `DELETE /routes/:id` | Withdraws a route |
+| `POST /rides` | Asks for a ride |
+| `GET /rides`, `GET /rides/:id` | The rider's rides, each `searching`, `waiting`, `proposed`, `confirmed` or `expired` |
+| `POST /rides/:id/proposals/:route/refuse` | The rider turns a proposed car down |
+| `DELETE /rides/:id` | Cancels a ride, and leaves its car |
+| `GET /routes/:id/seats` | Server-sent events: `seats` has `total`, `taken` and `free`, and `ended` says that the caller may no longer watch |
+| `GET /healthz` | Whether the server is ready |
+
+A refusal has a code and a sentence, as in `{"error": "same_trip", "message": "…"}`. A write that
+repeats an `Idempotency-Key` header gets its first reply.
+
+## What's proved, checked and tested
+
+**Proved,** taking the store's library on trust:
+- A car's detour is its length with its riders' stops minus its length without them, and is never
+  over the driver's limit. A rider's leaving never makes it longer.
+- A car never has more riders than the seats that were offered.
+- Each rider in a car is picked up once, and later dropped off once. The driver's waypoints keep
+  their order.
+- A car's departure window lies within the driver's window and each of its riders'.
+- A new rider's stops go where they add the least distance, with the other stops left in order. A car
+  is found not to fit a ride only if it's full, has no time left that suits, or would go over its limit.
+- No ride is ever in two cars.
+
+**Checked at every change,** which isn't saved if it fails:
+- Nobody has two trips whose windows overlap. With the last proof above, that keeps a rider to one
+  car for a trip.
+- A ride is seated only by the driver that it was proposed to.
+- Only its owner adds a trip, or removes one that's still to come.
+
+**Only tested:** choosing the best car and finding cars for waiting rides (against a slow model),
+turning latitudes and longitudes into meters, confirming addresses, who sees what, the replies, the
+mail, the live counts and recovery from crashes.
