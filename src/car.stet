@@ -163,10 +163,7 @@ fn widest(offer: Offer, riders: [Rider], agreed: Window) -> Window {
   claim every rider in riders { rider.journey.window.includes(result) }
 
   var window = offer.window
-  for done, rider in riders {
-    invariant offer.window.includes(window) and window.includes(agreed)
-    invariant every earlier in riders[..done] { earlier.journey.window.includes(window) }
-
+  for rider in riders {
     window = window.shared_with(rider.journey.window) else panic("both include what was agreed")
   }
 

@@ -13,8 +13,7 @@ const earth_radius = 6_371_000
 // Meters from the Earth's center, along one axis.
 type Axis = Int where -earth_radius <= it <= earth_radius
 
-pub const longest_distance = 4 * earth_radius
-pub type Distance = Int where 0 <= it <= longest_distance
+pub type Distance = Int where 0 <= it <= 4 * earth_radius
 
 // A place as it's stored. Its degrees are kept to show back, and distances use x, y and z, so they
 // are exact sums of integers, with no special case at a pole or the date line.

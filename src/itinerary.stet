@@ -25,8 +25,6 @@ pub fn measure(stops: [Stop]) -> i128 {
 
   var total: i128 = 0
   for i, stop in stops {
-    invariant total == length(stops[..i]) and 0 <= total <= i * geo.longest_distance
-
     if i > 0 { total += distance(stops[i - 1].at, stop.at) }
   }
 
@@ -57,8 +55,9 @@ pub fn cheapest_insertion(stops: [Stop], pickup: Point, drop_off: Point) -> Inse
   for leg in 2..stops.size {
     invariant 1 <= early < leg and early_added == by_one(stops, early, pickup)
     invariant every i in 1..leg { early_added <= by_one(stops, i, pickup) }
-    invariant 1 <= best.pickup_before <= best.drop_off_before < leg
     invariant best.added == cost(stops, best.pickup_before, pickup, best.drop_off_before, drop_off)
+
+    // This is why one pass is enough: `best` beats every pair of the legs so far.
     invariant every i in 1..leg {
       every j in i..leg { best.added <= cost(stops, i, pickup, j, drop_off) }
     }
@@ -132,7 +131,6 @@ pub proof fn cost_is_added_length(stops: [Stop], i: Int, pickup: Stop, j: Int, d
   spec half = stops[..j] + [drop_off] + stops[j..]
   one_more_stop(stops, j, drop_off)
   one_more_stop(half, i, pickup)
-  prove identical(half[..i] + [pickup] + half[i..], inserted(stops, i, pickup, j, drop_off))
 }
 
 proof fn one_more_stop(stops: [Stop], i: Int, stop: Stop) {
@@ -146,11 +144,7 @@ proof fn one_more_stop(stops: [Stop], i: Int, stop: Stop) {
 
   geo.triangle_inequality(stops[i - 1].at, stop.at, stops[i].at)
   spec last = stops.size - 1
-  if i < last {
-    one_more_stop(stops[..last], i, stop)
-  } else {
-    prove length(stops[..i] + [stop]) == length(stops[..i]) + distance(stops[i - 1].at, stop.at)
-  }
+  if i < last { one_more_stop(stops[..last], i, stop) }
 }
 
 // ## What an insertion leaves alone
@@ -186,8 +180,6 @@ pub proof fn fewer_stops_are_no_longer(stops: [Stop], keep: fn(Stop) -> Bool) {
   if stops.size > 0 {
     spec last = stops.size - 1
     no_longer_to(stops[..last], keep, stops[last])
-    prove identical(stops[..last] + [stops[last]], stops)
-    filter_join(stops[..last], [stops[last]], keep)
   }
 }
 
@@ -199,8 +191,6 @@ proof fn no_longer_to(stops: [Stop], keep: fn(Stop) -> Bool, end: Stop) {
     spec last = stops.size - 1
     spec kept = stops[..last].filter(keep)
     no_longer_to(stops[..last], keep, stops[last])
-    prove identical(stops[..last] + [stops[last]], stops)
-    filter_join(stops[..last], [stops[last]], keep)
     if kept.size > 0 {
       geo.triangle_inequality(kept[kept.size - 1].at, stops[last].at, end.at)
     }

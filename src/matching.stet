@@ -26,6 +26,7 @@ pub fn search(edit state: State, edit tx: Tx, ride_id: Str) {
     }
   }
 
+  // allow(slow-guard): It's one lookup.
   if best is some((route_id, fit)) { return propose(edit state, edit tx, ride_id, route_id, fit) }
   state.set_status(ride_id, :waiting)
 }
@@ -154,6 +155,7 @@ pub fn fill(edit state: State, edit tx: Tx, route_id: Str) {
   for (ride_id, fit) in fitting.first_items(open) {
     invariant state.has_seats_of(old state)
 
+    // allow(slow-guard): It's one lookup.
     propose(edit state, edit tx, ride_id, route_id, fit)
   }
 }

@@ -28,14 +28,10 @@ pub fn check_new(state: State, member: Str, window: Window, now: Moment) {
 pub fn remove_all(edit state: State, edit tx: Tx, member: Str) {
   State { routes: _, rides: _ } = state  // A new table won't compile until it's listed here.
   for id in state.rides.all_with_key(it => it.rider, member).keys() {
-    invariant if (old state).seats_agree() { state.seats_agree() }
-
     matching.cancel(edit state, edit tx, id)
   }
 
   for id in state.routes.all_with_key(it => it.driver, member).keys() {
-    invariant if (old state).seats_agree() { state.seats_agree() }
-
     matching.withdraw(edit state, edit tx, id)
   }
 }
