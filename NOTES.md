@@ -8,6 +8,9 @@
   confirm theirs too, since they are mailed where riders want to be picked up.
 - **Distances along roads?** The spec gives no map, so each leg of a route is a straight line. There
   are no travel times either, so a rider's window is for when the car sets off.
+- **Are all staff trusted as drivers?** Anyone with a staff address can post a route, and is then
+  shown the pickups of the rides that are proposed to it. Nobody vets drivers, and nothing closes the
+  account of someone who leaves the company.
 
 ## Rules that must always hold
 1. A driver never has to go further out of their way than they said they would.

@@ -67,9 +67,11 @@ repeats an `Idempotency-Key` header gets its first reply.
 - Each rider in a car is picked up once, and later dropped off once. The driver's waypoints keep
   their order.
 - A car's departure window lies within the driver's window and each of its riders'.
-- A new rider's stops go where they add the least distance, with the other stops left in order. A car
-  is found not to fit a ride only if it's full, has no time left that suits, or would go over its limit.
-- No ride is ever in two cars.
+- A new rider's stops go where they add the least distance, between the route's ends and with the
+  other stops left in order. A car is found not to fit a ride only if it's full, has no time left that
+  suits, or would go over its limit.
+- No ride is ever in two cars. That rests on a check, at every call, that a ride has no seat when a
+  car is sought for it or offered it.
 
 **Checked at every change,** which isn't saved if it fails:
 - Nobody has two trips whose windows overlap. With the last proof above, that keeps a rider to one

@@ -88,3 +88,13 @@ test "a rider isn't shown where the driver or another rider lives" {
     }
   })
 }
+
+test "a window may be 24 hours long and in any time zone, but no longer" {
+  with_server(() => {
+    ann = sign_up("ann")
+    start = `{"pickup":{"lat":0,"lon":0},"drop_off":{"lat":0,"lon":1},"window":{`
+      + `"earliest":"9999-12-30T07:00:00+01:00","latest":"9999-12-31T06:00:`
+    expect ann.post("/rides", start + `01Z"}}`).contains("within 24 hours")
+    expect ann.post("/rides", start + `00Z"}}`).text_at("status") == "waiting"
+  })
+}
