@@ -34,7 +34,8 @@ Dan posts a route, Ann asks for a ride, and Dan accepts it. ROUTE and RIDE are t
       "pickup": {"lat": 51.67, "lon": -1.24}, "drop_off": {"lat": 51.57, "lon": -1.31},
       "window": {"earliest": "2035-03-05T07:00:00Z", "latest": "2035-03-05T07:45:00Z"}}'
     curl -X POST 127.0.0.1:8080/routes/ROUTE/proposals/RIDE/accept -H 'Authorization: Bearer DANS_TOKEN'
-    curl -N 127.0.0.1:8080/routes/ROUTE/seats -H 'Authorization: Bearer ANNS_TOKEN'
+    curl 127.0.0.1:8080/routes/ROUTE/seats -H 'Authorization: Bearer ANNS_TOKEN'
+    curl -N 127.0.0.1:8080/routes/ROUTE/seats/changes -H 'Authorization: Bearer ANNS_TOKEN'
 
 ## Requests
 
@@ -52,7 +53,8 @@ Dan posts a route, Ann asks for a ride, and Dan accepts it. ROUTE and RIDE are t
 | `GET /rides`, `GET /rides/:id` | The rider's rides, each `searching`, `waiting`, `proposed`, `confirmed` or `expired` |
 | `POST /rides/:id/proposals/:route/refuse` | The rider turns a proposed car down |
 | `DELETE /rides/:id` | Cancels a ride, and leaves its car |
-| `GET /routes/:id/seats` | Server-sent events: `seats` has `total`, `taken` and `free`, and `ended` says that the caller may no longer watch |
+| `GET /routes/:id/seats` | A car's `total`, `taken` and `free` seats |
+| `GET /routes/:id/seats/changes` | Server-sent events: `changed` comes at once and whenever a rider joins or leaves, to say that the seats should be read again |
 | `GET /healthz` | Whether the server is ready |
 
 A refusal has a code and a sentence, as in `{"error": "same_trip", "message": "…"}`. A write that

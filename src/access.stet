@@ -36,13 +36,12 @@ pub fn own_rides(state: State, member: Str) -> List<(Text, Ride)> {
     .sorted_by(((_, ride)) => ride.journey.window.earliest)
 }
 
-// A car's seats are shown to its driver, its riders and those who are proposed to it.
-pub fn seat_count(state: State, member: Str, route_id: Str) -> SeatCount {
-  route = error.found(state.routes.get(route_id))
-  rides = route.car.riders.map(rider => rider.ride) + state.proposals_to(route_id)
-  if route.driver != member and not rides.any(id => state.ride(id).rider == member) {
-    fail error.not_found()
-  }
+pub data Seats { count: SeatCount, changes: Int }
 
-  views.seats(route.car)
+// A car's seats are shown to its driver, its riders and those who are proposed to it.
+pub fn seats(state: State, member: Str, route_id: Str) -> Seats? {
+  route = try state.routes.get(route_id)
+  rides = route.car.riders.map(rider => rider.ride) + state.proposals_to(route_id)
+  if route.driver != member and not rides.any(id => state.ride(id).rider == member) { return none }
+  Seats { count: views.seats(route.car), changes: route.seat_changes }
 }

@@ -18,7 +18,7 @@ pub fn search(edit state: State, edit tx: Tx, ride_id: Str) {
   var best: (Text, Fit)? = none
   cars = state.routes.all_by(it => it.departs)
   for row in cars.from(max(window.earliest, tx.now)).through(window.latest + longest_window) {
-    Route { driver, car } = row.value()
+    Route { driver, car, .. } = row.value()
     fit = car.fit(ride.journey, tx.now) else continue
     if best is some((_, least)) and least.insertion.added <= fit.insertion.added { continue }
     if not ride.refused.has(driver) and open_seats(state, row.key(), car) > 0 {
@@ -52,6 +52,7 @@ pub fn accept(edit state: State, edit tx: Tx, route_id: Str, ride_id: Str) {
     fail error.conflict("The time to set off has passed.", code: "window_passed")
   }
 
+  route.seat_changes += 1
   state.routes.put(route_id, route)
   state.set_status(ride_id, :seated(route_id))
   notices.queue(state, edit tx, :confirmed, route_id, ride_id)
@@ -79,6 +80,7 @@ pub fn cancel(edit state: State, edit tx: Tx, ride_id: Str) {
     :seated(route_id) => {
       var route = state.route(route_id)
       route.car.unseat(ride_id, tx.now)
+      route.seat_changes += 1
       state.routes.put(route_id, route)
       notices.queue(state, edit tx, :left, route_id, ride_id)
       review(edit state, edit tx, route_id)
@@ -138,7 +140,7 @@ fn review(edit state: State, edit tx: Tx, route_id: Str) {
 pub fn fill(edit state: State, edit tx: Tx, route_id: Str) {
   claim state.has_seats_of(old state)
 
-  Route { driver, car } = state.route(route_id)
+  Route { driver, car, .. } = state.route(route_id)
   open = open_seats(state, route_id, car)
   if open <= 0 { return }
 

@@ -1,35 +1,26 @@
-// Live seat counts, as server-sent events.
-import json
-import sse
+// Live seat counts. A client listens for changes, and reads the count again at each one.
+import error
 import server/http { Request, SignedIn }
-import server/rules
 import server/updates
 import server/verbs { Verbs }
 import ./access
 import ./state { database }
 import ./views { SeatCount }
 
-pub fn add_routes(edit router: http.Router<Text>) { router.stream("GET /routes/:id/seats", watch) }
+pub fn add_routes(edit router: http.Router<Text>) {
+  router.read("GET /routes/:id/seats", show)
+  router.stream("GET /routes/:id/seats/changes", watch)
+}
 
-// Sends the count at once, and again whenever it changes. The stream ends when the caller has
-// nothing more to do with the car.
+fn show(caller: SignedIn<Text>, id: Str) -> SeatCount {
+  error.found(access.seats(database.state(), caller.id, id)).count
+}
+
+// Sends an event at once, and again whenever a rider joins or leaves. The stream ends when the
+// caller has nothing more to do with the car.
 fn watch(caller: SignedIn<Text>, edit out: http.Stream, request: Request, id: Str) {
-  nothing_sent: SeatCount? = none
-  updates.stream(
-    request,
-    rules.caller(caller),
-    updates.Options { final_event: sse.Event { name: "ended", data: "\{}" } },
-    edit out,
-    nothing_sent,
-    () => (database.state(), database.members()),
-    (state, last_sent, events) => {
-      count = access.seat_count(state, caller.id, id)
-      if last_sent != count {
-        events.push(sse.Event { name: "seats", data: json.encode(count) })
-      }
-
-      last_sent = count
-      :wait
-    },
-  )
+  _ = show(caller, id)  // So a stranger gets 404, as elsewhere.
+  updates.notify_on_change(request, caller.id, edit out, () => {
+    access.seats(database.state(), caller.id, id)?.changes
+  })
 }

@@ -9,7 +9,8 @@ const kept_for = 48h
 
 pub data Expiry {}
 
-pub data Route { driver: Text, car: Car }
+// `seat_changes` goes up whenever a rider joins or leaves, so that a watcher misses neither.
+pub data Route { driver: Text, car: Car, seat_changes: Int = 0 }
 
 // `departs` has the last moment at which a car that has a free seat may set off.
 pub data RouteIndexes {
