@@ -4,6 +4,10 @@
 - **What is a trip?** The spec speaks of a driver's "usual route" and of "any trip". Here a route is
   posted for one dated departure window, so a driver posts it again for each day. Should it repeat
   by itself? Two of one person's trips count as the same trip if their windows share a moment.
+- **When has a car set off?** Nobody tells the service, so it takes a car to have gone once its
+  departure window has passed. A driver who withdraws during that window is taken not to be driving,
+  and one who withdraws after it to have driven. If they never came, their riders aren't told, and
+  have to cancel and ask again. Should a driver say when they leave?
 - **Which address does a rider confirm?** Here it's their email address, by a mailed code. Drivers
   confirm theirs too, since they are mailed where riders want to be picked up.
 - **Distances along roads?** The spec gives no map, so each leg of a route is a straight line. There
@@ -37,6 +41,8 @@
   rider is accepted, or if its time to set off passes. A refusal keeps that driver from that ride for good.
 - A route or a ride can't be edited: remove it and add another. A driver can't put out one accepted
   rider. If they withdraw the route, its riders are mailed, and look for another car.
+- If a route is removed after its car has set off, its rides are `departed`. Their riders aren't
+  mailed or found another car, and the ride counts as their trip until they cancel it.
 - A driver is mailed when a rider leaves. Mail that's no longer true isn't sent, and after a crash a
   mail may arrive twice.
 - A rider never sees the car's stops or its other riders, and sees the driver's address once accepted.

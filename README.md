@@ -50,7 +50,7 @@ Dan posts a route, Ann asks for a ride, and Dan accepts it. ROUTE and RIDE are t
 | `POST /routes/:id/proposals/:ride/accept`, `…/refuse` | The driver's answer |
 | `DELETE /routes/:id` | Withdraws a route |
 | `POST /rides` | Asks for a ride |
-| `GET /rides`, `GET /rides/:id` | The rider's rides, each `searching`, `waiting`, `proposed`, `confirmed` or `expired` |
+| `GET /rides`, `GET /rides/:id` | The rider's rides, each `searching`, `waiting`, `proposed`, `confirmed`, `departed` or `expired` |
 | `POST /rides/:id/proposals/:route/refuse` | The rider turns a proposed car down |
 | `DELETE /rides/:id` | Cancels a ride, and leaves its car |
 | `GET /routes/:id/seats` | A car's `total`, `taken` and `free` seats |

@@ -75,7 +75,7 @@ pub fn cancel(edit state: State, edit tx: Tx, ride_id: Str) {
   status = state.ride(ride_id).status
   state.rides.remove(ride_id)
   match status {
-    :searching(_) | :waiting => {}
+    :searching(_) | :waiting | :departed => {}
     :proposed(proposal) => fill(edit state, edit tx, proposal.route)
     :seated(route_id) => {
       var route = state.route(route_id)
@@ -88,7 +88,8 @@ pub fn cancel(edit state: State, edit tx: Tx, ride_id: Str) {
   }
 }
 
-// Removes a route. Its riders, and those who were proposed to it, look for another car.
+// Removes a route. Those who were proposed to it look for another car. So do its riders, unless it
+// has set off, since that would be their second car for the trip.
 pub fn withdraw(edit state: State, edit tx: Tx, route_id: Str) {
   claim if (old state).seats_agree() { state.seats_agree() }
 
@@ -98,7 +99,8 @@ pub fn withdraw(edit state: State, edit tx: Tx, route_id: Str) {
     state.set_status(ride_id, :searching(tx.now))
   }
 
-  riders = state.route(route_id).car.riders
+  car = state.route(route_id).car
+  riders = car.riders
   for done, rider in riders {
     invariant identical(state.routes, (old state).routes)
     invariant every route: Text {
@@ -108,8 +110,12 @@ pub fn withdraw(edit state: State, edit tx: Tx, route_id: Str) {
       }
     }
 
-    state.set_status(rider.ride, :searching(tx.now))
-    notices.queue(state, edit tx, :withdrawn, route_id, rider.ride)
+    if car.departure.has_passed(tx.now) {
+      state.set_status(rider.ride, :departed)
+    } else {
+      state.set_status(rider.ride, :searching(tx.now))
+      notices.queue(state, edit tx, :withdrawn, route_id, rider.ride)
+    }
   }
 
   state.routes.remove(route_id)

@@ -1,5 +1,5 @@
 import tasks
-import server/scenarios { becomes_true, consistently, move_clock }
+import server/scenarios { becomes_true, checkpoint, consistently, move_clock }
 import ./scene { answer, ask_for_ride, place, post_route, seat, sign_up, standing, with_server }
 
 with scenarios
@@ -143,6 +143,43 @@ test "when a driver withdraws or leaves, their riders look for another car" {
     expect ann.delete("/routes/{dans}").status() == 404
     expect dan.delete(each("/routes/{dans}", "/me")).status() == 204
     expect becomes_true(10s, () => [ann, bo].all(rider => standing(rider) == "proposed {eves}"))
+  })
+}
+
+test "a rider whose car has set off isn't found another, or mailed, if its route is removed" {
+  with_server(() => {
+    (dan, eve, ann, bo) = (sign_up("dan"), sign_up("eve"), sign_up("ann"), sign_up("bo"))
+    dans = post_route(dan, latest: "08:30").text_at("id")
+    anns = ask_for_ride(ann, latest: "09:00").text_at("id")
+    _ = answer(dan, dans, anns, "accept")
+    _ = seat(bo, dan, dans)  // His window ends at 08:00, so the car has gone by then.
+    _ = post_route(eve, earliest: "08:30", latest: "09:00")
+    move_clock(23h + 1m)
+
+    // Ten minutes after logging in, leaving takes the password.
+    since = checkpoint()
+    removed = dan.call("DELETE", each("/routes/{dans}", "/me"), `{"password":"dan password"}`)
+    expect removed.status() == 204
+    expect becomes_true(10s, () => standing(ann) == "departed")
+    expect consistently(10s, () => [ann, bo].all(rider => standing(rider) == "departed"))
+    expect since.outgoing_calls("MAIL").is_empty()
+
+    // If the car never came, she can cancel that trip and ask again.
+    expect ask_for_ride(ann, latest: "09:00").text_at("error") == "same_trip"
+    expect ann.delete("/rides/{anns}").status() == 204
+    expect ask_for_ride(ann, latest: "09:00").text_at("status") == "proposed"
+  })
+}
+
+test "until its last moment to set off, a withdrawn car's riders look for another" {
+  with_server(() => {
+    (dan, ann) = (sign_up("dan"), sign_up("ann"))
+    dans = post_route(dan).text_at("id")
+    _ = seat(ann, dan, dans)
+    eves = post_route(sign_up("eve")).text_at("id")
+    move_clock(22h + 58m)
+    expect dan.delete("/routes/{dans}").status() == 204
+    expect becomes_true(10s, () => standing(ann) == "proposed {eves}")
   })
 }
 

@@ -104,7 +104,7 @@ fn judge(before: State, state: State, now: Moment) {
           expect choices(state, ride, now).all(other => added <= other)
         }
       }
-      :searching(_) | :seated(_) => {}
+      :searching(_) | :seated(_) | :departed => {}
     }
   }
 }

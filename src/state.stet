@@ -30,8 +30,9 @@ pub RouteIndexes is store.Indexes<Text, Route> {
 pub data Proposal { route: Text, answer_by: Moment }
 
 // A ride is searching from when it loses its car until the search for another has run, and it waits
-// if no car can take it. A seated ride has its route's id.
-pub type Status = searching(Moment) | waiting | proposed(Proposal) | seated(Text)
+// if no car can take it. A seated ride has its route's id. It has departed if that route was
+// removed after the car set off.
+pub type Status = searching(Moment) | waiting | proposed(Proposal) | seated(Text) | departed
 
 // `refused` has the drivers that it won't be proposed to again, even if they post a new route.
 pub data Ride { rider: Text, journey: Journey, status: Status, refused: List<Text> = [] }
@@ -67,7 +68,7 @@ pub RideIndexes is store.Indexes<Text, Ride> {
         @proposed_to.add(proposal.route)
         @search_at.add(proposal.answer_by + 1ms)
       }
-      :seated(_) => {}
+      :seated(_) | :departed => {}
     }
   }
 }
@@ -144,6 +145,15 @@ pub State is saved_state.Stored {
 
     tx.guard_rule("a ride is seated only by the driver that it was proposed to", is_accepted)
 
+    stays_gone = rides.all_changes(before.rides, (_, was, now) => {
+      (earlier, later) = (was else return true, now else return true)
+      not before.has_set_off(earlier, tx.now)
+        or later.status == earlier.status
+        or later.status is :departed
+    })
+
+    tx.guard_rule("a ride whose car has set off never looks for another", stays_gone)
+
     // A ride has one seat at most, so this keeps it out of a second car. Either table can break it.
     cars_agree = routes.all_changes(before.routes, (id, was, now) => {
       [was, now].all(row => {
@@ -184,6 +194,11 @@ pub State is saved_state.Stored {
 fn State.agrees_on(self, route_id: Str, ride_id: Str) -> Bool {
   is_carried = @routes.get(route_id) is some(route) and route.car.carries(ride_id)
   is_carried == (@rides.get(ride_id)?.seat() == route_id)
+}
+
+fn State.has_set_off(self, ride: Ride, now: Moment) -> Bool {
+  route_id = ride.seat() else return ride.status is :departed
+  @routes.get(route_id) is some(route) and route.car.departure.latest < now
 }
 
 fn State.trips_during(self, member: Str, window: Window) -> Int {

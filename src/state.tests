@@ -43,8 +43,11 @@ fn seat(edit state: State, route_id: Str, ride: Str) {
 
 // Returns the name of the rule that stops `user_id` making this edit to the example, or else "".
 fn broken_by(user_id: Str, make_edit: fn(edit State)) -> Text {
-  before = example()
-  var after = copy before, tx = saved_state.fake_tx(user_id, Moment.epoch())
+  broken_at(Moment.epoch(), example(), user_id, make_edit)
+}
+
+fn broken_at(now: Moment, before: State, user_id: Str, make_edit: fn(edit State)) -> Text {
+  var after = copy before, tx = saved_state.fake_tx(user_id, now)
   make_edit(edit after)
   saved_state.run_rules(before, after, edit tx)
   if tx.broken_rule is some(rule) { "{rule.text()}" } else { "" }
@@ -74,6 +77,25 @@ test "a ride is seated only by the driver that it was proposed to" {
   expect broken_by("ann", state => seat(edit state, "dan's", "ann's")) == rule
   expect broken_by("eve", state => seat(edit state, "eve's", "ann's")) == rule
   expect broken_by("dan", state => seat(edit state, "dan's", "di's")) == rule
+}
+
+fn withdraw_eves(edit state: State, cys: Status) {
+  state.routes.remove("eve's")
+  state.set_status("cy's", cys)
+}
+
+test "a ride whose car has set off never looks for another" {
+  rule = "a ride whose car has set off never looks for another"
+  (last, late) = (hour(8).latest, hour(8).latest + 1ms)
+  looking = each(Status.waiting, Status.searching(last))
+  expect broken_at(last, example(), "eve", state => withdraw_eves(edit state, looking)) == ""
+  expect broken_at(late, example(), "eve", state => withdraw_eves(edit state, looking)) == rule
+  expect broken_at(late, example(), "eve", state => withdraw_eves(edit state, :departed)) == ""
+
+  // That stays so if the clock is set back.
+  var gone = example()
+  withdraw_eves(edit gone, :departed)
+  expect broken_at(last, gone, "cy", state => state.set_status("cy's", looking)) == rule
 }
 
 test "a car carries just the rides that are seated in it" {

@@ -23,6 +23,19 @@ test "trips are deleted two days after their windows end" {
   })
 }
 
+test "so is a ride whose route was removed after it set off" {
+  with_server(() => {
+    (dan, ann) = (sign_up("dan"), sign_up("ann"))
+    route = post_route(dan).text_at("id")
+    _ = seat(ann, dan, route)
+    move_clock(day * 2 + 22h + 58m)
+    _ = dan.delete("/routes/{route}")
+    expect consistently(5s, () => standing(ann) == "departed")
+    move_clock(2m)
+    expect becomes_true(5s, () => stored_rows("rides").is_empty())
+  })
+}
+
 test "a server that was down for a week clears up what fell due" {
   with_server(() => {
     dan = sign_up("dan")

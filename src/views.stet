@@ -87,7 +87,7 @@ fn stop_view(stop: Stop) -> StopView {
 
 // ## For a rider
 
-type RideStatus = searching | waiting | proposed | confirmed | expired
+type RideStatus = searching | waiting | proposed | confirmed | departed | expired
 
 // A rider isn't shown the car's stops, which are where the driver and the other riders live.
 // They learn who the driver is once they've been accepted.
@@ -108,6 +108,7 @@ pub fn ride(state: State, members: Members, now: Moment, id: Str, shown: Ride) -
   (status, car): (RideStatus, CarView?) = match shown.status {
     :searching(_) => (:searching, none)
     :waiting => (if shown.journey.window.has_passed(now) { :expired } else { :waiting }, none)
+    :departed => (:departed, none)
     :proposed(proposal) => (:proposed, car_view(state, proposal.route, driver: none))
     :seated(route_id) => {
       (
