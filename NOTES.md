@@ -43,8 +43,9 @@
   rider. If they withdraw the route, its riders are mailed, and look for another car.
 - If a route is removed after its car has set off, its rides are `departed`. Their riders aren't
   mailed or found another car, and the ride counts as their trip until they cancel it.
-- A driver is mailed when a rider leaves. Mail that's no longer true isn't sent, and after a crash a
-  mail may arrive twice.
+- A driver is mailed when a rider leaves. Mail that's no longer true isn't sent, such as a
+  confirmation once the car has set off, or a withdrawal once the rider has another car or their
+  window has passed. After a crash a mail may arrive twice.
 - A rider never sees the car's stops or its other riders, and sees the driver's address once accepted.
   A car's seats can be watched by its driver, its riders and those who are proposed to it.
 - A trip is deleted 48 hours after its window ends, and a seated ride goes with its route.

@@ -50,8 +50,8 @@ fn write(state: State, members: Members, now: Moment, notice: Notice) -> Letter?
   match notice.event {
     :proposed => proposal(state, members, now, notice)
     :left => rider_left(state, notice)
-    :confirmed => confirmation(state, members, notice)
-    :withdrawn => withdrawal(state, notice)
+    :confirmed => confirmation(state, members, now, notice)
+    :withdrawn => withdrawal(state, now, notice)
   }
 }
 
@@ -83,10 +83,11 @@ fn rider_left(state: State, notice: Notice) -> Letter? {
   Letter { subject: "A rider has left your car", text }
 }
 
-fn confirmation(state: State, members: Members, notice: Notice) -> Letter? {
+fn confirmation(state: State, members: Members, now: Moment, notice: Notice) -> Letter? {
   ride = try state.rides.get(notice.ride)
   if ride.seat() != notice.route { return none }
   route = state.route(notice.route)
+  if route.car.departure.has_passed(now) { return none }
   driver = try members.get(route.driver)
   text = """
     {driver.name} will take you from {place(ride.journey.pickup)} to {place(ride.journey.drop_off)}.
@@ -97,9 +98,10 @@ fn confirmation(state: State, members: Members, notice: Notice) -> Letter? {
   Letter { subject: "Your ride is confirmed", text }
 }
 
-fn withdrawal(state: State, notice: Notice) -> Letter? {
+fn withdrawal(state: State, now: Moment, notice: Notice) -> Letter? {
   ride = try state.rides.get(notice.ride)
-  if ride.seat() is not none { return none }  // They have another car already.
+  if ride.status is :seated(_) | :departed { return none }  // They found another car.
+  if ride.journey.window.has_passed(now) { return none }
   text = """
     The driver who was to take you {during(ride.journey.window)} has withdrawn.
     You'll get another mail if a new driver accepts you.

@@ -1,4 +1,4 @@
-import server/scenarios { checkpoint, last_as_reply, power_loss, set_peer, start, wait }
+import server/scenarios { checkpoint, last_as_reply, move_clock, power_loss, set_peer, start, wait }
 import ./scene { answer, ask_for_ride, post_route, seat, sign_up, with_server }
 
 with scenarios
@@ -67,5 +67,58 @@ test "mail outlasts an outage and a power failure, but isn't sent once it's untr
     expect subjects(since, "bo") == ["Your ride is confirmed"]
     expect subjects(since, "dan") == ["A rider has left your car"]
     expect subjects(since, "ann") == []
+  })
+}
+
+// Ends an outage of the relay once the clock has moved on, and gives the queued mail time to go.
+fn end_outage_after(time: Duration) -> scenarios.Checkpoint {
+  wait(5s)
+  move_clock(time)
+  since = checkpoint()
+  set_peer("smtp", :ok)
+  wait(20m)
+  since
+}
+
+test "a proposal or a confirmation that's held up isn't sent once the car has set off" {
+  with_server(() => {
+    (dan, ann, bo) = (sign_up("dan"), sign_up("ann"), sign_up("bo"))
+    route = post_route(dan).text_at("id")
+    set_peer("smtp", :down)
+    _ = answer(dan, route, ask_for_ride(ann, latest: "09:00").text_at("id"), "accept")
+    _ = ask_for_ride(bo, latest: "09:00")
+
+    has_set_off = each(false, true)
+    since = end_outage_after(if has_set_off { 23h + 1m } else { 22h })
+    expect subjects(since, "ann") == if has_set_off { [] } else { ["Your ride is confirmed"] }
+    expect subjects(since, "dan")
+      == if has_set_off { [] } else { ["A colleague would like a ride"] }
+  })
+}
+
+test "a withdrawal that's held up is sent only while a new driver could still accept the rider" {
+  with_server(() => {
+    (dan, eve) = (sign_up("dan"), sign_up("eve"))
+    (ann, bo, cy, di) = (sign_up("ann"), sign_up("bo"), sign_up("cy"), sign_up("di"))
+    dans = post_route(dan, seats: 4).text_at("id")
+    set_peer("smtp", :down)
+    _ = seat(ann, dan, dans)
+    rides = [bo, cy, di].map(rider => ask_for_ride(rider, latest: "09:00").text_at("id"))
+    for ride in rides { _ = answer(dan, dans, ride, "accept") }
+    _ = dan.delete("/routes/{dans}")
+
+    // Ann's window ends. Bo leaves in Eve's car, Cy has a later car, and only Di is looking.
+    eves = post_route(eve, seats: 1, earliest: "08:01", latest: "08:02").text_at("id")
+    wait(5s)
+    expect answer(eve, eves, rides[0], "accept").status() == 200
+    later = post_route(dan, seats: 1, earliest: "08:50", latest: "09:00").text_at("id")
+    expect answer(dan, later, rides[1], "accept").status() == 200
+    move_clock(23h + 3m)
+    _ = eve.delete("/routes/{eves}")
+
+    since = end_outage_after(1m)
+    expect subjects(since, "ann") == [] and subjects(since, "bo") == []
+    expect subjects(since, "cy") == ["Your ride is confirmed"]
+    expect subjects(since, "di") == ["Your driver has withdrawn"]
   })
 }
