@@ -34,7 +34,8 @@
 - A car sets off within its driver's window and all of its riders'. So its departure window narrows
   as riders join, and widens as they leave, unless it has passed.
 - A ride is proposed to one driver at a time, and isn't moved if a better car is posted later. Of
-  two cars that it lengthens equally, it goes to the one whose departure window ends first.
+  two cars that it lengthens equally, it goes to the one whose departure window ends first, and
+  then to the one that was posted first.
 - A proposal doesn't take a seat, but a car never has more open proposals than free seats.
 - A ride that no car can take waits, and is proposed as soon as one can. The oldest request goes first.
 - A proposal moves to the next best car if either side refuses it, if it stops fitting once another

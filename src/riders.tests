@@ -26,6 +26,16 @@ test "a ride is proposed to the car whose route it lengthens least" {
   })
 }
 
+test "of cars that it lengthens equally, a ride goes to the first to leave, and then the oldest" {
+  with_server(() => {
+    late = post_route(sign_up("dan"), seats: 1, earliest: "07:00").text_at("id")
+    older = post_route(sign_up("eve"), seats: 1, latest: "07:50").text_at("id")
+    newer = post_route(sign_up("fay"), seats: 1, latest: "07:50").text_at("id")
+    cars = ["ann", "bo", "cy"].map(name => ask_for_ride(sign_up(name)).text_at("car.route"))
+    expect cars == [older, newer, late]
+  })
+}
+
 test "rides wait for a car that can take them, and the oldest go first" {
   with_server(() => {
     (ann, bo, cy) = (sign_up("ann"), sign_up("bo"), sign_up("cy"))
