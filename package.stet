@@ -8,3 +8,6 @@ limits src/main.stet
   may edit ($DATA or data) including $MORE_DATA
   may connect to $SMTP
   nobody may use saved_state.Tx.skip_proof
+  // A place can be shown only in a view or a mail, and a view is made only for someone who may see it.
+  only src/views, src/notices may use src/geo.Point.coordinates
+  only src/replies may use src/views.route, src/views.ride

@@ -6,6 +6,7 @@ import ./access
 import ./car { Car, DetourLimit, Offer, Seats }
 import ./geo { Coordinates, Point }
 import ./matching
+import ./replies { Routes }
 import ./state { database, Route }
 import ./trips
 import ./views { RouteView }
@@ -40,28 +41,20 @@ fn post(caller: SignedIn<Text>, request: Request, new: NewRoute) -> Response {
   database.write(request, caller, (state, tx) => {
     trips.check_new(state, tx.user_id, offer.window, tx.now)
     id = tx.new_id()
-    route = Route { driver: tx.user_id, car: Car(offer) }
-    state.routes.insert(id, route)
+    state.routes.insert(id, Route { driver: tx.user_id, car: Car(offer) })
     matching.fill(edit state, edit tx, id)
-    Created(views.route(state, tx.members, tx.now, id, route)).respond()
+    Created(replies.route(state, tx.members, tx.now, tx.user_id, id)).respond()
   })
 }
 
-data Routes is Json { routes: List<RouteView> }
-
 fn list(caller: SignedIn<Text>, request: Request) -> Routes {
   (members, now) = (database.members(), Clock.now())
-  database.read(request, state => {
-    own = access.own_routes(state, caller.id)
-    Routes { routes: own.map(((id, route)) => views.route(state, members, now, id, route)) }
-  })
+  database.read(request, state => replies.routes(state, members, now, caller.id))
 }
 
 fn show(caller: SignedIn<Text>, request: Request, id: Str) -> RouteView {
   (members, now) = (database.members(), Clock.now())
-  database.read(request, state => {
-    views.route(state, members, now, id, access.own_route(state, caller.id, id))
-  })
+  database.read(request, state => replies.route(state, members, now, caller.id, id))
 }
 
 fn withdraw(caller: SignedIn<Text>, request: Request, id: Str) -> Response {
@@ -76,14 +69,14 @@ fn accept(caller: SignedIn<Text>, request: Request, id: Str, ride: Str) -> Respo
   database.write(request, caller, (state, tx) => {
     _ = access.own_route(state, tx.user_id, id)
     matching.accept(edit state, edit tx, id, ride)
-    http.json_of(200, views.route(state, tx.members, tx.now, id, state.route(id)))
+    http.json_of(200, replies.route(state, tx.members, tx.now, tx.user_id, id))
   })
 }
 
 fn refuse(caller: SignedIn<Text>, request: Request, id: Str, ride: Str) -> Response {
   database.write(request, caller, (state, tx) => {
-    route = access.own_route(state, tx.user_id, id)
+    _ = access.own_route(state, tx.user_id, id)
     matching.refuse(edit state, edit tx, id, ride)
-    http.json_of(200, views.route(state, tx.members, tx.now, id, route))
+    http.json_of(200, replies.route(state, tx.members, tx.now, tx.user_id, id))
   })
 }

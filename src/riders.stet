@@ -7,6 +7,7 @@ import ./access
 import ./car { Journey }
 import ./geo { Coordinates, Point }
 import ./matching
+import ./replies { Rides }
 import ./state { database, Ride }
 import ./trips
 import ./views { RideView }
@@ -33,25 +34,18 @@ fn ask(caller: SignedIn<Text>, request: Request, new: NewRide) -> Response {
     id = tx.new_id()
     state.rides.insert(id, Ride { rider: tx.user_id, journey, status: :waiting })
     matching.search(edit state, edit tx, id)
-    Created(views.ride(state, tx.members, tx.now, id, state.ride(id))).respond()
+    Created(replies.ride(state, tx.members, tx.now, tx.user_id, id)).respond()
   })
 }
 
-data Rides is Json { rides: List<RideView> }
-
 fn list(caller: SignedIn<Text>, request: Request) -> Rides {
   (members, now) = (database.members(), Clock.now())
-  database.read(request, state => {
-    own = access.own_rides(state, caller.id)
-    Rides { rides: own.map(((id, ride)) => views.ride(state, members, now, id, ride)) }
-  })
+  database.read(request, state => replies.rides(state, members, now, caller.id))
 }
 
 fn show(caller: SignedIn<Text>, request: Request, id: Str) -> RideView {
   (members, now) = (database.members(), Clock.now())
-  database.read(request, state => {
-    views.ride(state, members, now, id, access.own_ride(state, caller.id, id))
-  })
+  database.read(request, state => replies.ride(state, members, now, caller.id, id))
 }
 
 fn cancel(caller: SignedIn<Text>, request: Request, id: Str) -> Response {
@@ -67,6 +61,6 @@ fn refuse(caller: SignedIn<Text>, request: Request, id: Str, route: Str) -> Resp
   database.write(request, caller, (state, tx) => {
     _ = access.own_ride(state, tx.user_id, id)
     matching.refuse(edit state, edit tx, route, id)
-    http.json_of(200, views.ride(state, tx.members, tx.now, id, state.ride(id)))
+    http.json_of(200, replies.ride(state, tx.members, tx.now, tx.user_id, id))
   })
 }

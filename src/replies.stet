@@ -1,0 +1,29 @@
+// What a member is told of routes and rides, as a function of the stored data. Every handler
+// answers with one of these, or with `access.seats`, so put any new logic here.
+import json { Json }
+import server/members { Members }
+import ./access
+import ./state { State }
+import ./views { RideView, RouteView }
+
+pub fn route(state: State, members: Members, now: Moment, viewer: Str, id: Str) -> RouteView {
+  views.route(state, members, now, id, access.own_route(state, viewer, id))
+}
+
+pub data Routes is Json { routes: List<RouteView> }
+
+pub fn routes(state: State, members: Members, now: Moment, viewer: Str) -> Routes {
+  own = access.own_routes(state, viewer)
+  Routes { routes: own.map(((id, shown)) => views.route(state, members, now, id, shown)) }
+}
+
+pub fn ride(state: State, members: Members, now: Moment, viewer: Str, id: Str) -> RideView {
+  views.ride(state, members, now, id, access.own_ride(state, viewer, id))
+}
+
+pub data Rides is Json { rides: List<RideView> }
+
+pub fn rides(state: State, members: Members, now: Moment, viewer: Str) -> Rides {
+  own = access.own_rides(state, viewer)
+  Rides { rides: own.map(((id, shown)) => views.ride(state, members, now, id, shown)) }
+}
