@@ -74,10 +74,11 @@ repeats an `Idempotency-Key` header gets its first reply.
   suits, or would go over its limit.
 - No ride is ever in two cars. That rests on a check, at every call, that a ride has no seat when a
   car is sought for it or offered it.
+- Nobody has two trips whose windows overlap, and a car's stops are the ones that its rides asked
+  for. So nobody is in two cars that may set off at the same moment, as a rider or a driver.
 
 **Checked at every change,** which isn't saved if it fails:
-- Nobody has two trips whose windows overlap. With the last proof above, that keeps a rider to one
-  car for a trip.
+- A ride whose car has set off never looks for another.
 - A ride is seated only by the driver that it was proposed to.
 - Only its owner adds a trip, or removes one that's still to come.
 

@@ -71,6 +71,8 @@ pub fn refuse(edit state: State, edit tx: Tx, route_id: Str, ride_id: Str) {
 // Removes a ride, and offers any room that it had to others.
 pub fn cancel(edit state: State, edit tx: Tx, ride_id: Str) {
   claim if (old state).seats_agree() { state.seats_agree() }
+  claim if (old state).journeys_agree() { state.journeys_agree() }
+  claim state.has_only_trips_of(old state)
 
   status = state.ride(ride_id).status
   state.rides.remove(ride_id)
@@ -92,6 +94,8 @@ pub fn cancel(edit state: State, edit tx: Tx, ride_id: Str) {
 // has set off, since that would be their second car for the trip.
 pub fn withdraw(edit state: State, edit tx: Tx, route_id: Str) {
   claim if (old state).seats_agree() { state.seats_agree() }
+  claim if (old state).journeys_agree() { state.journeys_agree() }
+  claim state.has_only_trips_of(old state)
 
   for ride_id in state.proposals_to(route_id) {
     invariant state.has_seats_of(old state)

@@ -10,6 +10,8 @@ import ./window { Window }
 const max_trips_per_member = 200
 
 pub fn check_new(state: State, member: Str, window: Window, now: Moment) {
+  claim if succeeds { state.is_free(member, window) }
+
   if window.has_passed(now) {
     fail error.conflict("That window has passed.", code: "window_passed")
   }
@@ -26,6 +28,9 @@ pub fn check_new(state: State, member: Str, window: Window, now: Moment) {
 
 // Ends the trips of a member who has left. The library calls it as that member.
 pub fn remove_all(edit state: State, edit tx: Tx, member: Str) {
+  claim if (old state).journeys_agree() { state.journeys_agree() }
+  claim state.has_only_trips_of(old state)
+
   State { routes: _, rides: _ } = state  // A new table won't compile until it's listed here.
   for id in state.rides.all_with_key(it => it.rider, member).keys() {
     matching.cancel(edit state, edit tx, id)
