@@ -72,14 +72,13 @@ repeats an `Idempotency-Key` header gets its first reply.
 - A new rider's stops go where they add the least distance, between the route's ends and with the
   other stops left in order. A car is found not to fit a ride only if it's full, has no time left that
   suits, or would go over its limit.
-- No ride is ever in two cars. That rests on a check, at every call, that a ride has no seat when a
-  car is sought for it or offered it.
+- No ride is ever in two cars, and one whose car has set off never looks for another. These rest on
+  a check, at every call, that a ride still needs a car when one is sought for it or offered it.
+- A ride is seated only by the driver that it was proposed to.
 - Nobody has two trips whose windows overlap, and a car's stops are the ones that its rides asked
   for. So nobody is in two cars that may set off at the same moment, as a rider or a driver.
 
 **Checked at every change,** which isn't saved if it fails:
-- A ride whose car has set off never looks for another.
-- A ride is seated only by the driver that it was proposed to.
 - Only its owner adds a trip, or removes one that's still to come.
 
 **Only tested:** choosing the best car and finding cars for waiting rides (against a slow model),

@@ -131,6 +131,9 @@ pub fn Car.unseat(edit self, ride: Str, now: Moment) {
   // Nobody's leaving makes the drive longer.
   claim @detour <= old @detour
 
+  // A car that has set off stays so.
+  claim if (old @departure).latest < now { @departure == old @departure }
+
   riders = @riders.filter(rider => rider.ride != ride)
   stops = @stops.filter(stop => not stop.is_for(ride))
 

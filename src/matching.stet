@@ -10,7 +10,7 @@ import ./window { longest_window }
 // Proposes a ride to the car whose route it lengthens least, or else leaves it waiting. That's
 // never the rider's own car, since one member's trips don't overlap.
 pub fn search(edit state: State, edit tx: Tx, ride_id: Str) {
-  require state.rides.get(ride_id)?.seat() is none
+  require state.rides.get(ride_id)?.needs_car() != false
   claim state.has_seats_of(old state)
 
   ride = state.ride(ride_id)
@@ -72,7 +72,8 @@ pub fn refuse(edit state: State, edit tx: Tx, route_id: Str, ride_id: Str) {
 pub fn cancel(edit state: State, edit tx: Tx, ride_id: Str) {
   claim if (old state).seats_agree() { state.seats_agree() }
   claim if (old state).journeys_agree() { state.journeys_agree() }
-  claim state.has_only_trips_of(old state)
+  claim if (old state).seats_agree() { state.keeps_gone(old state, tx.now) }
+  claim state.adds_nothing_to(old state)
 
   status = state.ride(ride_id).status
   state.rides.remove(ride_id)
@@ -95,7 +96,8 @@ pub fn cancel(edit state: State, edit tx: Tx, ride_id: Str) {
 pub fn withdraw(edit state: State, edit tx: Tx, route_id: Str) {
   claim if (old state).seats_agree() { state.seats_agree() }
   claim if (old state).journeys_agree() { state.journeys_agree() }
-  claim state.has_only_trips_of(old state)
+  claim if (old state).seats_agree() { state.keeps_gone(old state, tx.now) }
+  claim state.adds_nothing_to(old state)
 
   for ride_id in state.proposals_to(route_id) {
     invariant state.has_seats_of(old state)
@@ -107,6 +109,7 @@ pub fn withdraw(edit state: State, edit tx: Tx, route_id: Str) {
   riders = car.riders
   for done, rider in riders {
     invariant identical(state.routes, (old state).routes)
+    invariant if (old state).seats_agree() { state.keeps_gone(old state, tx.now) }
     invariant every route: Text {
       every ride: Text {
         state.is_seated(route, ride)
@@ -179,7 +182,7 @@ fn open_seats(state: State, route_id: Str, car: Car) -> Int {
 }
 
 fn propose(edit state: State, edit tx: Tx, ride_id: Str, route_id: Str, fit: Fit) {
-  require state.rides.get(ride_id)?.seat() is none
+  require state.rides.get(ride_id)?.needs_car() != false
 
   state.set_status(ride_id, proposal_for(route_id, fit))
   notices.queue(state, edit tx, :proposed, route_id, ride_id)

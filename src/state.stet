@@ -42,6 +42,9 @@ pub fn Ride.seat(self) -> Text? {
   if @status is :seated(route_id) { route_id } else { none }
 }
 
+// Whether it has had no car yet, or has lost one that hadn't set off.
+pub fn Ride.needs_car(self) -> Bool { @status is :searching(_) | :waiting | :proposed(_) }
+
 pub fn Ride.is_proposed_to(self, route_id: Str) -> Bool {
   @status is :proposed(proposal) and proposal.route == route_id
 }
@@ -143,7 +146,9 @@ pub State is saved_state.Stored {
         or (ride.is_proposed_to(route_id) and routes.get(route_id)?.driver == tx.user_id)
     })
 
-    tx.guard_rule("a ride is seated only by the driver that it was proposed to", is_accepted)
+    kept_is_accepted =
+      tx.keeps_rule("a ride is seated only by the driver that it was proposed to", is_accepted)
+    proved require kept_is_accepted
 
     stays_gone = rides.all_changes(before.rides, (_, was, now) => {
       (earlier, later) = (was else return true, now else return true)
@@ -186,6 +191,7 @@ pub State is saved_state.Stored {
     // These are proved too, for every route and job.
     if not tx.skips_proof {
       proved require if before.seats_agree() { after.seats_agree() }
+      proved require if before.seats_agree() { stays_gone }
       proved require if before.trips_are_apart() { after.trips_are_apart() }
       proved require if before.seats_agree() and before.journeys_agree() { after.journeys_agree() }
     }
@@ -223,11 +229,14 @@ pub spec fn State.seats_agree(self) -> Bool {
   }
 }
 
-// No car has changed, and no ride has been added, edited its journey, or gained or lost a seat.
+// The cars and the trips are the same, and only rides that still need a car have a new status.
 pub spec fn State.has_seats_of(self, before: State) -> Bool {
-  identical(@routes, before.routes) and @has_only_trips_of(before) and every route_id: Text {
-    every ride_id: Text {
-      @is_seated(route_id, ride_id) == before.is_seated(route_id, ride_id)
+  identical(@routes, before.routes) and every id: Text {
+    match (before.rides.row(id), @rides.row(id)) {
+      (some(was), some(ride)) => was.rider == ride.rider
+        and identical(was.journey, ride.journey)
+        and (identical(was.status, ride.status) or (was.needs_car() and ride.needs_car()))
+      (was, ride) => was is none and ride is none
     }
   }
 }
@@ -275,8 +284,8 @@ pub spec fn State.trips_are_apart(self) -> Bool {
   }
 }
 
-// No trip has been added, or has changed its owner or its terms.
-pub spec fn State.has_only_trips_of(self, before: State) -> Bool {
+// No trip has been added, or has changed its owner or its terms, and no ride has gained a seat.
+pub spec fn State.adds_nothing_to(self, before: State) -> Bool {
   every id: Text {
     (if @routes.row(id) is some(route) {
       before.routes.row(id) is some(was)
@@ -287,7 +296,19 @@ pub spec fn State.has_only_trips_of(self, before: State) -> Bool {
         before.rides.row(id) is some(was)
           and was.rider == ride.rider
           and identical(was.journey, ride.journey)
+          and (ride.status is not :seated(_) or identical(was.status, ride.status))
       })
+  }
+}
+
+// Each ride whose car had set off is still in it, has departed or has been removed.
+pub spec fn State.keeps_gone(self, before: State, now: Moment) -> Bool {
+  every id: Text {
+    if before.rides.row(id) is some(was) and @rides.row(id) is some(ride) {
+      if before.has_set_off(was, now) {
+        ride.status is :departed or (identical(ride.status, was.status) and @has_set_off(ride, now))
+      }
+    }
   }
 }
 

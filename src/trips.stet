@@ -29,7 +29,8 @@ pub fn check_new(state: State, member: Str, window: Window, now: Moment) {
 // Ends the trips of a member who has left. The library calls it as that member.
 pub fn remove_all(edit state: State, edit tx: Tx, member: Str) {
   claim if (old state).journeys_agree() { state.journeys_agree() }
-  claim state.has_only_trips_of(old state)
+  claim if (old state).seats_agree() { state.keeps_gone(old state, tx.now) }
+  claim state.adds_nothing_to(old state)
 
   State { routes: _, rides: _ } = state  // A new table won't compile until it's listed here.
   for id in state.rides.all_with_key(it => it.rider, member).keys() {
