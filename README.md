@@ -72,6 +72,9 @@ repeats an `Idempotency-Key` header gets its first reply.
 - A new rider's stops go where they add the least distance, between the route's ends and with the
   other stops left in order. A car is found not to fit a ride only if it's full, has no time left that
   suits, or would go over its limit.
+- A search proposes a ride to the car that it lengthens least, of those that it fits and whose
+  driver may be asked. A tie goes to the departure window that ends first, and then to the lower id.
+  The ride is left waiting only if there's no such car.
 - No ride is ever in two cars, and one whose car has set off never looks for another. These rest on
   a check, at every call, that a ride still needs a car when one is sought for it or offered it.
 - A ride is seated only by the driver that it was proposed to.
@@ -81,6 +84,6 @@ repeats an `Idempotency-Key` header gets its first reply.
 **Checked at every change,** which isn't saved if it fails:
 - Only its owner adds a trip, or removes one that's still to come.
 
-**Only tested:** choosing the best car and finding cars for waiting rides (against a slow model),
+**Only tested:** finding cars for waiting rides (against a slow model),
 turning latitudes and longitudes into meters, confirming addresses, who sees what, the replies, the
 mail, the live counts and recovery from crashes.

@@ -78,6 +78,24 @@ pub fn Car.fit(self, journey: Journey, now: Moment) -> Fit? {
       }
   }
 
+  claim if result is some(fit) {
+    @riders.size < @offer.seats
+      and @detour + fit.insertion.added <= @offer.max_detour
+      and fit.departure.earliest == max(@departure.earliest, journey.window.earliest)
+      and fit.departure.latest == min(@departure.latest, journey.window.latest)
+      and now <= fit.departure.latest
+  }
+
+  // What it says is added is the least that could be.
+  claim if result is some(Fit { insertion, .. }) {
+    1 <= insertion.pickup_before <= insertion.drop_off_before < @stops.size
+      and @detour + insertion.added
+        == @detour_with(journey, insertion.pickup_before, insertion.drop_off_before)
+      and every i in 1..@stops.size {
+        every j in i..@stops.size { @detour + insertion.added <= @detour_with(journey, i, j) }
+      }
+  }
+
   if @free_seats() == 0 { return none }
   departure = try @departure.shared_with(journey.window)
   if departure.has_passed(now) { return none }

@@ -7,28 +7,76 @@ import ./notices
 import ./state { Proposal, Ride, Route, State, Status }
 import ./window { longest_window }
 
+// Cars are compared by the meters that a ride adds, then by the end of their departure window, and
+// then by their route's id, which is lower for an older one.
+type Rank = (Int, Moment, Text)
+
 // Proposes a ride to the car whose route it lengthens least, or else leaves it waiting. That's
 // never the rider's own car, since one member's trips don't overlap.
 pub fn search(edit state: State, edit tx: Tx, ride_id: Str) {
   require state.rides.get(ride_id)?.needs_car() != false
   claim state.has_seats_of(old state)
+  claim state.rides.differs_only_at(old state.rides, ride_id)
+  claim (old state).rides.row(ride_id) is some(ride) and match state.rides.row(ride_id)?.status {
+    some(:proposed(proposal)) => is_best(old state, proposal.route, ride, tx.now)
+    some(:waiting) => every id: Text { rank_of(old state, id, ride, tx.now) is none }
+    else => false
+  }
 
-  ride = state.ride(ride_id)
+  match best_car(state, state.ride(ride_id), tx.now) {
+    // allow(slow-guard): It's one lookup.
+    some(((_, _, route_id), fit)) => propose(edit state, edit tx, ride_id, route_id, fit)
+    none => state.set_status(ride_id, :waiting)
+  }
+}
+
+fn best_car(state: State, ride: Ride, now: Moment) -> (Rank, Fit)? {
+  claim if result is some(((_, _, route_id), _)) { is_best(state, route_id, ride, now) }
+  claim if result is none {
+    every id: Text { rank_of(state, id, ride, now) is none }
+  }
+
   window = ride.journey.window
-  var best: (Text, Fit)? = none
-  cars = state.routes.all_by(it => it.departs)
-  for row in cars.from(max(window.earliest, tx.now)).through(window.latest + longest_window) {
-    Route { driver, car, .. } = row.value()
-    fit = car.fit(ride.journey, tx.now) else continue
-    if best is some((_, least)) and least.insertion.added <= fit.insertion.added { continue }
-    if not ride.refused.has(driver) and open_seats(state, row.key(), car) > 0 {
-      best = (row.key(), fit)
+  (first, last) = (max(window.earliest, now), window.latest + longest_window)
+  cars = state.routes.all_by(it => it.departs).from(first).through(last)
+
+  // That part of the index has every car that could take the ride.
+  prove every id: Text {
+    if rank_of(state, id, ride, now) is not none {
+      state.routes.row(id) is some(Route { car, .. })
+        and car.free_seats() > 0
+        and first <= car.departure.latest <= last
     }
   }
 
-  // allow(slow-guard): It's one lookup.
-  if best is some((route_id, fit)) { return propose(edit state, edit tx, ride_id, route_id, fit) }
-  state.set_status(ride_id, :waiting)
+  prove every id: Text {
+    if state.routes.row(id) is some(Route { car, .. })
+        and car.free_seats() > 0
+        and first <= car.departure.latest <= last {
+      cars.rows_left().has(id)
+    }
+  }
+
+  var best: (Rank, Fit)? = none
+  for row in cars {
+    invariant if best is some((rank, _)) {
+      identical(rank_of(state, rank.2, ride, now), some(rank))
+    }
+
+    invariant every id: Text {
+      if rank_of(state, id, ride, now) is some(other) and not _rest.rows_left().has(id) {
+        best is some((rank, _)) and rank <= other
+      }
+    }
+
+    Route { driver, car, .. } = row.value()
+    fit = car.fit(ride.journey, now) else continue
+    rank = (fit.insertion.added, car.departure.latest, row.key())
+    if best is some((least, _)) and least <= rank { continue }
+    if not ride.refused.has(driver) and open_seats(state, row.key(), car) > 0 { best = (rank, fit) }
+  }
+
+  best
 }
 
 // Runs in the background when a ride has lost its car, or its driver hasn't answered in time. One
@@ -190,4 +238,25 @@ fn propose(edit state: State, edit tx: Tx, ride_id: Str, route_id: Str, fit: Fit
 
 fn proposal_for(route_id: Str, fit: Fit) -> Status {
   :proposed(Proposal { route: route_id, answer_by: fit.departure.latest })
+}
+
+// ## What the claims mean by the best car
+
+spec fn open_proposals(state: State, route_id: Str) -> Int {
+  state.rides.rows_with(it => it.proposed_to, route_id).size()
+}
+
+// A car's rank for a ride, or none if the ride doesn't fit or the driver may not be asked.
+spec fn rank_of(state: State, route_id: Text, ride: Ride, now: Moment) -> Rank? {
+  Route { driver, car, .. } = try state.routes.row(route_id)
+  if ride.refused.has(driver) { return none }
+  if car.riders.size + open_proposals(state, route_id) >= car.offer.seats { return none }
+  fit = try car.fit(ride.journey, now)
+  (fit.insertion.added, car.departure.latest, route_id)
+}
+
+spec fn is_best(state: State, route_id: Text, ride: Ride, now: Moment) -> Bool {
+  rank_of(state, route_id, ride, now) is some(chosen) and every id: Text {
+    if rank_of(state, id, ride, now) is some(other) { chosen <= other }
+  }
 }
