@@ -75,6 +75,8 @@ repeats an `Idempotency-Key` header gets its first reply.
 - A search proposes a ride to the car that it lengthens least, of those that it fits and whose
   driver may be asked. A tie goes to the departure window that ends first, and then to the lower id.
   The ride is left waiting only if there's no such car.
+- When a car is offered to waiting rides, it's proposed only those that it could take, no more than
+  it has room for, and none ahead of one with a lower id.
 - No ride is ever in two cars, and one whose car has set off never looks for another. These rest on
   a check, at every call, that a ride still needs a car when one is sought for it or offered it.
 - A ride is seated only by the driver that it was proposed to.

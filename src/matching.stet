@@ -200,27 +200,101 @@ fn review(edit state: State, edit tx: Tx, route_id: Str) {
 // other car can take them, so this one is their best.
 pub fn fill(edit state: State, edit tx: Tx, route_id: Str) {
   claim state.has_seats_of(old state)
-
-  Route { driver, car, .. } = state.route(route_id)
-  open = open_seats(state, route_id, car)
-  if open <= 0 { return }
-
-  var fitting = List<(Text, Fit)>()
-  waiting = state.rides.all_by(it => it.waits_until)
-  window = car.departure
-  for row in waiting.from(max(window.earliest, tx.now)).through(window.latest + longest_window) {
-    ride = row.value()
-    fit = car.fit(ride.journey, tx.now) else continue
-    if not ride.refused.has(driver) { fitting.push((row.key(), fit)) }
+  claim if next_in_line(old state, route_id, tx.now) returns line {
+    every id: Text {
+      if any (next, _) in line { next == id } {
+        is_proposed(state, route_id, id)
+      } else {
+        identical(state.rides.row(id), (old state).rides.row(id))
+      }
+    }
   }
 
-  fitting.sort_by(((id, _)) => id[..])  // Ids are made in order.
-  for (ride_id, fit) in fitting.first_items(open) {
+  line = next_in_line(state, route_id, tx.now)
+  for done, (ride_id, fit) in line {
     invariant state.has_seats_of(old state)
+    invariant every i in 0..done { is_proposed(state, route_id, line[i].0) }
+    invariant every id: Text {
+      identical(state.rides.row(id), (old state).rides.row(id))
+        or any i in 0..done { line[i].0 == id }
+    }
 
     // allow(slow-guard): It's one lookup.
     propose(edit state, edit tx, ride_id, route_id, fit)
   }
+}
+
+// The oldest of the waiting rides that a car could take, as many as it has room for.
+fn next_in_line(state: State, route_id: Str, now: Moment) -> List<(Text, Fit)> {
+  claim result.size <= max(room_in(state, route_id), 0)
+  claim every (id, _) in result { is_waiting_for(state, route_id, id, now) }
+
+  // A ride is passed over only if older requests have taken all of the room. That the index gives
+  // none of them twice is only tested.
+  claim every id: Text {
+    if is_waiting_for(state, route_id, id, now) and every (next, _) in result { next != id } {
+      result.size >= room_in(state, route_id) and every (next, _) in result { next < id }
+    }
+  }
+
+  route = state.route(route_id)
+  open = open_seats(state, route_id, route.car)
+  if open <= 0 { return [] }
+  var line = waiting_for(state, route, now)
+  line.truncate(open)
+  line
+}
+
+// The waiting rides that a car could take, with the oldest request first.
+fn waiting_for(state: State, route: Route, now: Moment) -> List<(Text, Fit)> {
+  claim every (id, _) in result { waits_for(state, route, id, now) }
+  claim every id: Text {
+    if waits_for(state, route, id, now) {
+      any (found, _) in result { found == id }
+    }
+  }
+
+  claim every j in 0..result.size {
+    every i in 0..j { result[i].0 <= result[j].0 }
+  }
+
+  Route { driver, car, .. } = route
+  (first, last) = (max(car.departure.earliest, now), car.departure.latest + longest_window)
+  waiting = state.rides.all_by(it => it.waits_until).from(first).through(last)
+
+  // That part of the index has every ride that the car could take.
+  prove every id: Text {
+    if waits_for(state, route, id, now) {
+      state.rides.row(id) is some(ride)
+        and ride.status is :waiting
+        and first <= ride.journey.window.latest <= last
+    }
+  }
+
+  prove every id: Text {
+    if state.rides.row(id) is some(ride)
+        and ride.status is :waiting
+        and first <= ride.journey.window.latest <= last {
+      waiting.rows_left().has(id)
+    }
+  }
+
+  var fitting = List<(Text, Fit)>()
+  for row in waiting {
+    invariant every (id, _) in fitting { waits_for(state, route, id, now) }
+    invariant every id: Text {
+      if waits_for(state, route, id, now) {
+        _rest.rows_left().has(id) or any (found, _) in fitting { found == id }
+      }
+    }
+
+    ride = row.value()
+    fit = car.fit(ride.journey, now) else continue
+    if not ride.refused.has(driver) { fitting.push((row.key(), fit)) }
+  }
+
+  fitting.sort_by(((id, _)) => id[..])  // Ids are made in order.
+  fitting
 }
 
 // A driver is never asked about more riders than they have seats for. Otherwise the best car would
@@ -240,7 +314,7 @@ fn proposal_for(route_id: Str, fit: Fit) -> Status {
   :proposed(Proposal { route: route_id, answer_by: fit.departure.latest })
 }
 
-// ## What the claims mean by the best car
+// ## The terms of the claims
 
 spec fn open_proposals(state: State, route_id: Str) -> Int {
   state.rides.rows_with(it => it.proposed_to, route_id).size()
@@ -249,8 +323,7 @@ spec fn open_proposals(state: State, route_id: Str) -> Int {
 // A car's rank for a ride, or none if the ride doesn't fit or the driver may not be asked.
 spec fn rank_of(state: State, route_id: Text, ride: Ride, now: Moment) -> Rank? {
   Route { driver, car, .. } = try state.routes.row(route_id)
-  if ride.refused.has(driver) { return none }
-  if car.riders.size + open_proposals(state, route_id) >= car.offer.seats { return none }
+  if ride.refused.has(driver) or room_in(state, route_id) <= 0 { return none }
   fit = try car.fit(ride.journey, now)
   (fit.insertion.added, car.departure.latest, route_id)
 }
@@ -259,4 +332,25 @@ spec fn is_best(state: State, route_id: Text, ride: Ride, now: Moment) -> Bool {
   rank_of(state, route_id, ride, now) is some(chosen) and every id: Text {
     if rank_of(state, id, ride, now) is some(other) { chosen <= other }
   }
+}
+
+// The seats that are neither taken nor proposed to anyone.
+spec fn room_in(state: State, route_id: Str) -> Int {
+  Route { car, .. } = state.routes.row(route_id) else return 0
+  car.offer.seats - car.riders.size - open_proposals(state, route_id)
+}
+
+spec fn is_proposed(state: State, route_id: Str, ride_id: Str) -> Bool {
+  state.rides.row(ride_id)?.status is some(:proposed(proposal)) and proposal.route == route_id
+}
+
+spec fn waits_for(state: State, route: Route, ride_id: Str, now: Moment) -> Bool {
+  state.rides.row(ride_id) is some(ride)
+    and ride.status is :waiting
+    and not ride.refused.has(route.driver)
+    and route.car.fit(ride.journey, now) is not none
+}
+
+spec fn is_waiting_for(state: State, route_id: Str, ride_id: Str, now: Moment) -> Bool {
+  state.routes.row(route_id) is some(route) and waits_for(state, route, ride_id, now)
 }
