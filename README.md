@@ -82,6 +82,8 @@ repeats an `Idempotency-Key` header gets its first reply.
 - A ride is seated only by the driver that it was proposed to.
 - Nobody has two trips whose windows overlap, and a car's stops are the ones that its rides asked
   for. So nobody is in two cars that may set off at the same moment, as a rider or a driver.
+- No reply about a route, a ride or seats, no refusal of such a read and no mail about a trip depends
+  on a place that its reader may not see.
 
 **Checked at every change,** which isn't saved if it fails:
 - Only its owner adds a trip, or removes one that's still to come.

@@ -2,7 +2,7 @@
 // as if it didn't exist.
 import error
 import ./state { Ride, Route, State }
-import ./views { SeatCount }
+import ./views { OwnRoute, SeatCount }
 
 pub fn own_route(state: State, member: Str, id: Str) -> Route {
   claim if succeeds { result.driver == member }
@@ -12,12 +12,18 @@ pub fn own_route(state: State, member: Str, id: Str) -> Route {
   route
 }
 
-// In the order of their windows.
-pub fn own_routes(state: State, member: Str) -> List<(Text, Route)> {
-  state.routes
-    .all_with_key(it => it.driver, member)
-    .to_list()
-    .sorted_by(((_, route)) => route.car.offer.window.earliest)
+pub fn own_routes(state: State, member: Str) -> List<OwnRoute> {
+  state.routes_of(member).map(id => with_rides(state, id, state.route(id)))
+}
+
+// A route's driver may see the rides that it carries, and those that are proposed to it.
+pub fn with_rides(state: State, id: Str, route: Route) -> OwnRoute {
+  OwnRoute {
+    id,
+    car: route.car,
+    riders: route.car.riders.map(rider => (rider.ride, state.ride(rider.ride).rider)),
+    proposed: state.proposals_to(id).map(ride_id => (ride_id, state.ride(ride_id))),
+  }
 }
 
 pub fn own_ride(state: State, member: Str, id: Str) -> Ride {
@@ -28,12 +34,8 @@ pub fn own_ride(state: State, member: Str, id: Str) -> Ride {
   ride
 }
 
-// In the order of their windows.
 pub fn own_rides(state: State, member: Str) -> List<(Text, Ride)> {
-  state.rides
-    .all_with_key(it => it.rider, member)
-    .to_list()
-    .sorted_by(((_, ride)) => ride.journey.window.earliest)
+  state.rides_of(member).map(id => (id, state.ride(id)))
 }
 
 pub data Seats { count: SeatCount, changes: Int }

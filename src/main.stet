@@ -20,6 +20,7 @@ import ./drivers
 import ./mailer { Mailer }
 import ./matching
 import ./notices
+import ./privacy
 import ./riders
 import ./seats
 import ./state { database }

@@ -6,14 +6,14 @@ import server/members { Members }
 import server/saved_state { Tx }
 import ./geo { Point }
 import ./mailer { Mailer }
-import ./state { database, State }
+import ./state { database, Route, State }
 import ./window { Window }
 
 // The driver is told that a ride is proposed, or that a rider has left. The rider is told that
 // their seat is confirmed, or that the route has been withdrawn.
 pub type Event = proposed | left | confirmed | withdrawn
 
-data Notice { to: Text, event: Event, route: Text, ride: Text }
+pub data Notice { to: Text, event: Event, route: Text, ride: Text }
 Notice is Json { is_saved = true }
 
 data Notices {}
@@ -43,10 +43,10 @@ pub fn send_all(mailer: Mailer) {
   })
 }
 
-data Letter { subject: Text, text: Text }
+pub data Letter { subject: Text, text: Text }
 
 // Returns none if the notice is no longer true.
-fn write(state: State, members: Members, now: Moment, notice: Notice) -> Letter? {
+pub fn write(state: State, members: Members, now: Moment, notice: Notice) -> Letter? {
   match notice.event {
     :proposed => proposal(state, members, now, notice)
     :left => rider_left(state, notice)
@@ -58,7 +58,8 @@ fn write(state: State, members: Members, now: Moment, notice: Notice) -> Letter?
 fn proposal(state: State, members: Members, now: Moment, notice: Notice) -> Letter? {
   ride = try state.rides.get(notice.ride)
   if not ride.is_proposed_to(notice.route) { return none }
-  car = state.route(notice.route).car
+  Route { driver, car, .. } = state.route(notice.route)
+  if notice.to != driver { panic("a proposal is mailed to the driver who is asked") }
   fit = try car.fit(ride.journey, now)
   rider = try members.get(ride.rider)
   path = "/routes/{notice.route}/proposals/{notice.ride}"
@@ -86,6 +87,7 @@ fn rider_left(state: State, notice: Notice) -> Letter? {
 fn confirmation(state: State, members: Members, now: Moment, notice: Notice) -> Letter? {
   ride = try state.rides.get(notice.ride)
   if ride.seat() != notice.route { return none }
+  if notice.to != ride.rider { panic("a confirmation is mailed to its rider") }
   route = state.route(notice.route)
   if route.car.departure.has_passed(now) { return none }
   driver = try members.get(route.driver)

@@ -7,14 +7,14 @@ import ./state { State }
 import ./views { RideView, RouteView }
 
 pub fn route(state: State, members: Members, now: Moment, viewer: Str, id: Str) -> RouteView {
-  views.route(state, members, now, id, access.own_route(state, viewer, id))
+  views.route(members, now, access.with_rides(state, id, access.own_route(state, viewer, id)))
 }
 
 pub data Routes is Json { routes: List<RouteView> }
 
 pub fn routes(state: State, members: Members, now: Moment, viewer: Str) -> Routes {
-  own = access.own_routes(state, viewer)
-  Routes { routes: own.map(((id, shown)) => views.route(state, members, now, id, shown)) }
+  own = access.own_routes(state, viewer).sorted_by(shown => shown.car.offer.window.earliest)
+  Routes { routes: own.map(shown => views.route(members, now, shown)) }
 }
 
 pub fn ride(state: State, members: Members, now: Moment, viewer: Str, id: Str) -> RideView {
@@ -24,6 +24,6 @@ pub fn ride(state: State, members: Members, now: Moment, viewer: Str, id: Str) -
 pub data Rides is Json { rides: List<RideView> }
 
 pub fn rides(state: State, members: Members, now: Moment, viewer: Str) -> Rides {
-  own = access.own_rides(state, viewer)
+  own = access.own_rides(state, viewer).sorted_by(((_, shown)) => shown.journey.window.earliest)
   Rides { rides: own.map(((id, shown)) => views.ride(state, members, now, id, shown)) }
 }

@@ -106,7 +106,33 @@ pub fn State.set_status(edit self, ride_id: Str, take status: Status) {
 
 // The ids of the rides that a route's driver has yet to answer, oldest first.
 pub fn State.proposals_to(self, route_id: Str) -> List<Text> {
+  claim every id: Text {
+    result.has(id) == (@rides.row(id) is some(ride) and ride.is_proposed_to(route_id))
+  }
+
+  claim is_ascending(result)
+
   @rides.all_with_key(it => it.proposed_to, route_id).keys()
+}
+
+pub fn State.routes_of(self, member: Str) -> List<Text> {
+  claim every id: Text { result.has(id) == (@routes.row(id)?.driver == member) }
+  claim is_ascending(result)
+
+  @routes.all_with_key(it => it.driver, member).keys()
+}
+
+pub fn State.rides_of(self, member: Str) -> List<Text> {
+  claim every id: Text { result.has(id) == (@rides.row(id)?.rider == member) }
+  claim is_ascending(result)
+
+  @rides.all_with_key(it => it.rider, member).keys()
+}
+
+pub spec fn is_ascending(ids: [Text]) -> Bool {
+  every j in 0..ids.size {
+    every i in 0..j { ids[i] < ids[j] }
+  }
 }
 
 pub State is saved_state.Stored {

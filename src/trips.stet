@@ -33,13 +33,9 @@ pub fn remove_all(edit state: State, edit tx: Tx, member: Str) {
   claim state.adds_nothing_to(old state)
 
   State { routes: _, rides: _ } = state  // A new table won't compile until it's listed here.
-  for id in state.rides.all_with_key(it => it.rider, member).keys() {
-    matching.cancel(edit state, edit tx, id)
-  }
+  for id in state.rides_of(member) { matching.cancel(edit state, edit tx, id) }
 
-  for id in state.routes.all_with_key(it => it.driver, member).keys() {
-    matching.withdraw(edit state, edit tx, id)
-  }
+  for id in state.routes_of(member) { matching.withdraw(edit state, edit tx, id) }
 }
 
 pub fn remove_when_old(edit router: http.Router<Text>) {

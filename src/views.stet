@@ -5,7 +5,7 @@ import server/members { Members }
 import ./car { Car, Journey }
 import ./geo { Coordinates }
 import ./itinerary { Stop }
-import ./state { Ride, Route, State }
+import ./state { Ride, State }
 import ./window { Window }
 
 pub data SeatCount is Json { total: Int, taken: Int, free: Int }
@@ -18,6 +18,9 @@ pub fn seats(car: Car) -> SeatCount {
 fn email_of(members: Members, id: Str) -> Text? { members.get(id)?.name }
 
 // ## For a route's driver
+
+// All that a view of a route is made from. `riders` has each seated ride's id and its rider's.
+pub data OwnRoute { id: Text, car: Car, riders: List<(Text, Text)>, proposed: List<(Text, Ride)> }
 
 type StopKind = waypoint | pickup | drop_off
 data StopView { kind: StopKind, at: Coordinates, ride: Text? }
@@ -47,8 +50,8 @@ pub type RouteView {
 
 pub RouteView is Json
 
-pub fn route(state: State, members: Members, now: Moment, id: Str, shown: Route) -> RouteView {
-  car = shown.car
+pub fn route(members: Members, now: Moment, shown: OwnRoute) -> RouteView {
+  OwnRoute { id, car, riders, proposed } = shown
   RouteView {
     id,
     window: car.offer.window,
@@ -57,12 +60,11 @@ pub fn route(state: State, members: Members, now: Moment, id: Str, shown: Route)
     max_detour_m: car.offer.max_detour,
     detour_m: car.detour,
     stops: car.stops.map(stop_view),
-    riders: car.riders.map(rider => RiderView {
-      ride: rider.ride,
-      email: email_of(members, state.ride(rider.ride).rider),
+    riders: riders.map(((ride_id, rider)) => RiderView {
+      ride: ride_id,
+      email: email_of(members, rider),
     }),
-    proposals: state.proposals_to(id).filter_map(ride_id => {
-      Ride { rider, journey, .. } = state.ride(ride_id)
+    proposals: proposed.filter_map(((ride_id, Ride { rider, journey, .. })) => {
       fit = try car.fit(journey, now)  // Its time may have just run out.
       ProposalView {
         ride: ride_id,
