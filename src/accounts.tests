@@ -1,5 +1,9 @@
-import server/scenarios { anonymous, becomes_true, checkpoint, stored_rows, wait }
-import ./scene { join_with, mailed_code, post_route, reset_password, seat, sign_up, with_server }
+import json
+import tasks
+import server/scenarios { anonymous, as_user, becomes_true, checkpoint, stored_rows, wait }
+import ./scene {
+  join_with, standing, mailed_code, post_route, reset_password, seat, sign_up, with_server,
+}
 
 with scenarios
 
@@ -53,6 +57,49 @@ test "a mailed code sets a new password once, and ends the old sessions" {
     expect ann.get("/rides").status() == 401
     login = `{"email":"ann@example.com","password":"a new password"}`
     expect anonymous().post("/login", login).status() == 200
+  })
+}
+
+// The request search can't read a mailed code, so this sends generated input with a good one.
+test "with a good code, any password is either saved, or refused with nothing changed" (
+  password: Text,
+) {
+  with_server(() => {
+    (dan, ann) = (sign_up("dan"), sign_up("ann"))
+    route = post_route(dan).text_at("id")
+    _ = seat(ann, dan, route)
+    log_in = json.object().put("email", "bo@example.com").put("password", password)
+
+    joined =
+      anonymous().post("/join", (copy log_in).put("code", mailed_code("bo@example.com")).finish())
+    is_taken = joined.status() == 201
+    expect is_taken or joined.status() == 400
+    bo = anonymous().post("/login", log_in.finish())
+    expect (bo.status() == 200) == is_taken
+
+    reset = reset_password(mailed_code("ann@example.com", "/forgot"), password)
+    expect reset.status() == if is_taken { 204 } else { 400 }
+    current = json.object()
+      .put("email", "ann@example.com")
+      .put("password", if is_taken { password } else { "ann password" })
+    again = as_user("ann").with_login(anonymous().post("/login", current.finish()))
+    expect standing(again) == "confirmed {route}"
+    expect ann.get("/rides").status() == if is_taken { 401 } else { 200 }
+  })
+}
+
+test "a code that's sent twice at once works once" {
+  with_server(() => {
+    code = mailed_code("ann@example.com")
+    joins = simulate(only: [], () => tasks.map_index(2, _ => join_with("ann", code).status()))
+    expect joins.sorted() == [201, 409]
+
+    reset = mailed_code("ann@example.com", "/forgot")
+    resets = simulate(
+      only: [],
+      () => tasks.map_index(2, i => reset_password(reset, "new password {i}").status()),
+    )
+    expect resets.sorted() == [204, 403]
   })
 }
 

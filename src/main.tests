@@ -19,16 +19,22 @@ fn set_up_customer(name: Str) -> Customer {
   (seated, asking) = (sign_up("{name}1"), sign_up("{name}2"))
   withdrawn = post_route(driver, north).text_at("id")
   _ = driver.delete("/routes/{withdrawn}")
-  route = post_route(driver, north).text_at("id")
-
+  route = post_route(driver, north, seats: 3).text_at("id")
   _ = answer(driver, route, ask_at(seated, north), "accept")
-  refused = ask_at(asking, north)
-  _ = answer(driver, route, refused, "refuse")
-  _ = asking.delete("/rides/{refused}")
-  passed = ask_at(asking, north)
+
+  // The request search repeats stretches of this. So each answer is to a ride that's then canceled,
+  // and the rider's time and the car's last seat are left free for it to be asked for again.
+  for word in ["accept", "refuse"] {
+    ride = ask_at(asking, north, earliest: "07:45")
+    _ = answer(driver, route, ride, word)
+    _ = asking.delete("/rides/{ride}")
+  }
+
+  passed = ask_at(asking, north, earliest: "07:45")
   _ = asking.post("/rides/{passed}/proposals/{route}/refuse", "")
   _ = asking.delete("/rides/{passed}")
-  _ = ask_at(asking, north)
+  _ = ask_at(asking, north, latest: "07:40")
+  _ = driver.get("/routes/{route}")
 
   // In the evening the driver is a rider.
   home = post_route(seated, north, earliest: "17:00", latest: "18:00").text_at("id")
@@ -40,8 +46,8 @@ fn set_up_customer(name: Str) -> Customer {
   }
 }
 
-fn ask_at(rider: TestClient, north: Int) -> Text {
-  ask_for_ride(rider, pickup: place(5, north), drop_off: place(20, north)).text_at("id")
+fn ask_at(rider: TestClient, north: Int, earliest: Str = "07:00", latest: Str = "08:00") -> Text {
+  ask_for_ride(rider, place(5, north), place(20, north), earliest, latest).text_at("id")
 }
 
 test "each route keeps strangers apart" {
@@ -50,10 +56,10 @@ test "each route keeps strangers apart" {
 }
 
 // This sends thousands of generated requests, and fails if one breaks a rule in state.stet, causes
-// a panic or gets a 500.
+// a panic or gets a 500. It can't read a mailed code, so accounts.tests tries those that need one.
 test "no sequence of requests breaks a rule" (seed: request_search.Seed) {
   set_time_limit(5m)
-  request_search.run(with_server, seed, set_up_customer)
+  request_search.run(with_server, seed, set_up_customer, except: ["POST /join", "POST /reset"])
 }
 
 // This runs many times, each with a different fault: a crash, a power loss, a full disk, a failed
