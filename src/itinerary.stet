@@ -55,6 +55,8 @@ pub fn cheapest_insertion(stops: [Stop], pickup: Point, drop_off: Point) -> Inse
   for leg in 2..stops.size {
     invariant 1 <= early < leg and early_added == by_one(stops, early, pickup)
     invariant every i in 1..leg { early_added <= by_one(stops, i, pickup) }
+
+    // `best` is what its pair of legs really adds.
     invariant best.added == cost(stops, best.pickup_before, pickup, best.drop_off_before, drop_off)
 
     // This is why one pass is enough: `best` beats every pair of the legs so far.

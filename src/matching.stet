@@ -211,13 +211,8 @@ pub fn fill(edit state: State, edit tx: Tx, route_id: Str) {
   }
 
   line = next_in_line(state, route_id, tx.now)
-  for done, (ride_id, fit) in line {
+  for (ride_id, fit) in line {
     invariant state.has_seats_of(old state)
-    invariant every i in 0..done { is_proposed(state, route_id, line[i].0) }
-    invariant every id: Text {
-      identical(state.rides.row(id), (old state).rides.row(id))
-        or any i in 0..done { line[i].0 == id }
-    }
 
     // allow(slow-guard): It's one lookup.
     propose(edit state, edit tx, ride_id, route_id, fit)

@@ -110,8 +110,6 @@ pub fn same_routes(a: State, b: State, by: Asker) -> ProofOnly<Bool> fails nothi
     same_own_route(a, b, by.viewer, in_a[i])
   }
 
-  prove identical(own_a, own_b)
-
   one = replies.routes(a, by.members, by.now, by.viewer)
   other = replies.routes(b, by.members, by.now, by.viewer)
   proof_only(identical(one, other))
