@@ -87,6 +87,7 @@ repeats an `Idempotency-Key` header gets its first reply.
 
 **Checked at every change,** which isn't saved if it fails:
 - Only its owner adds a trip, or removes one that's still to come.
+- A ride is never proposed again to a driver who refused it, or whom its rider refused.
 
 **Only tested:** finding cars for waiting rides (against a slow model),
 turning latitudes and longitudes into meters, confirming addresses, who sees what, the replies, the

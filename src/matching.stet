@@ -109,6 +109,15 @@ pub fn accept(edit state: State, edit tx: Tx, route_id: Str, ride_id: Str) {
 
 // Turns a proposal down, for either side, and finds the ride its next best car.
 pub fn refuse(edit state: State, edit tx: Tx, route_id: Str, ride_id: Str) {
+  // The driver loses sight of the ride, even if they have another car that it would fit.
+  claim if succeeds {
+    every id: Text {
+      if is_proposed(state, id, ride_id) {
+        state.routes.row(id)?.driver != state.routes.row(route_id)?.driver
+      }
+    }
+  }
+
   var ride = proposed_ride(state, route_id, ride_id)
   ride.refused.push(state.route(route_id).driver)
   state.rides.put(ride_id, ride)

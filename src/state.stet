@@ -178,6 +178,18 @@ pub State is saved_state.Stored {
       tx.keeps_rule("a ride is seated only by the driver that it was proposed to", is_accepted)
     proved require kept_is_accepted
 
+    refusals_last = rides.all_changes(before.rides, (_, was, now) => {
+      ride = now else return true
+      if was is some(earlier) and not earlier.refused.all(driver => ride.refused.has(driver)) {
+        return false
+      }
+
+      :proposed(proposal) = ride.status else return true
+      routes.get(proposal.route) is some(route) and not ride.refused.has(route.driver)
+    })
+
+    tx.guard_rule("a refusal keeps that driver from that ride for good", refusals_last)
+
     stays_gone = rides.all_changes(before.rides, (_, was, now) => {
       (earlier, later) = (was else return true, now else return true)
       not before.has_set_off(earlier, tx.now)

@@ -24,10 +24,14 @@ fn example() -> State {
   var state = State {}
   for driver in ["dan", "eve"] { state.routes.insert("{driver}'s", route_of(driver)) }
   for rider in ["ann", "cy", "di"] { state.rides.insert("{rider}'s", ride_of(rider)) }
-  state.set_status("ann's", :proposed(Proposal { route: "dan's", answer_by: hour(8).latest }))
+  propose(edit state, "dan's", "ann's")
   put_in_car(edit state, "eve's", "cy's")
   state.set_status("cy's", :seated("eve's"))
   state
+}
+
+fn propose(edit state: State, route: Str, ride: Str) {
+  state.set_status(ride, :proposed(Proposal { route, answer_by: hour(8).latest }))
 }
 
 fn put_in_car(edit state: State, route_id: Str, ride: Str) {
@@ -77,6 +81,16 @@ test "a ride is seated only by the driver that it was proposed to" {
   expect broken_by("ann", state => seat(edit state, "dan's", "ann's")) == rule
   expect broken_by("eve", state => seat(edit state, "eve's", "ann's")) == rule
   expect broken_by("dan", state => seat(edit state, "dan's", "di's")) == rule
+}
+
+test "a refusal keeps that driver from that ride for good" {
+  rule = "a refusal keeps that driver from that ride for good"
+  var refused = example()
+  refused.rides.put("di's", Ride { ..ride_of("di"), refused: ["dan"] })
+  now = Moment.epoch()
+  expect broken_at(now, refused, "", state => propose(edit state, "eve's", "di's")) == ""
+  expect broken_at(now, refused, "", state => propose(edit state, "dan's", "di's")) == rule
+  expect broken_at(now, refused, "di", state => state.rides.put("di's", ride_of("di"))) == rule
 }
 
 fn withdraw_eves(edit state: State, cys: Status) {
