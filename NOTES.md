@@ -15,6 +15,9 @@
 - **Are all staff trusted as drivers?** Anyone with a staff address can post a route, and is then
   shown the pickups of the rides that are proposed to it. Nobody vets drivers, and nothing closes the
   account of someone who leaves the company.
+- **May a match hint at where others live?** Whether a ride fits a car depends on that car's stops.
+  So a member who asks from many places could work out roughly where it goes. Only the limit on
+  requests slows that down.
 
 ## Rules that must always hold
 1. A driver never has to go further out of their way than they said they would.
@@ -49,5 +52,7 @@
   window has passed. After a crash a mail may arrive twice.
 - A rider never sees the car's stops or its other riders, and sees the driver's address once accepted.
   A car's seats can be watched by its driver, its riders and those who are proposed to it.
+- A driver stops seeing a pickup once its ride leaves their car or their proposals. They keep the mail,
+  and a write that repeats its `Idempotency-Key` still gets its first reply.
 - A trip is deleted 48 hours after its window ends, and a seated ride goes with its route.
 - A member has at most 200 trips, and can ask for a ride 300 times in an hour.

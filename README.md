@@ -62,33 +62,56 @@ repeats an `Idempotency-Key` header gets its first reply.
 
 ## What's proved, checked and tested
 
-**Proved,** taking the store's library on trust:
-- A car's detour is its length with its riders' stops minus its length without them, and is never
-  over the driver's limit. A rider's leaving never makes it longer.
-- A car never has more riders than the seats that were offered.
-- Each rider in a car is picked up once, and later dropped off once. The driver's waypoints keep
-  their order.
-- A car's departure window lies within the driver's window and each of its riders'.
+**Proved,** taking the store's library on trust.
+
+Of a car:
+- Its detour is its length with its riders' stops minus its length without them, and is never over
+  the driver's limit. A rider's leaving never makes it longer.
+- It never has more riders than the seats that were offered.
+- Each rider in it is picked up once, and later dropped off once, at the places that their ride asked
+  for. The driver's waypoints keep their order.
+- Its departure window lies within the driver's window and each of its riders'.
 - A new rider's stops go where they add the least distance, between the route's ends and with the
   other stops left in order. A car is found not to fit a ride only if it's full, has no time left that
   suits, or would go over its limit.
-- A search proposes a ride to the car that it lengthens least, of those that it fits and whose
-  driver may be asked. A tie goes to the departure window that ends first, and then to the lower id.
-  The ride is left waiting only if there's no such car.
-- When a car is offered to waiting rides, it's proposed only those that it could take, no more than
-  it has room for, and none ahead of one with a lower id.
-- No ride is ever in two cars, and one whose car has set off never looks for another. These rest on
-  a check, at every call, that a ride still needs a car when one is sought for it or offered it.
+
+Of every request and job, starting from an empty store:
+- No ride is in two cars, and nobody has two trips whose windows overlap. So nobody is in two cars
+  that may set off at the same moment, as a rider or a driver.
+- A ride whose car has set off never looks for another.
 - A ride is seated only by the driver that it was proposed to.
-- Nobody has two trips whose windows overlap, and a car's stops are the ones that its rides asked
-  for. So nobody is in two cars that may set off at the same moment, as a rider or a driver.
-- No reply about a route, a ride or seats, no refusal of such a read and no mail about a trip depends
-  on a place that its reader may not see.
+- These rest on a check, at every call, that a ride still needs a car when one is sought for it or
+  offered it.
+
+Of matching, for one search or one offer of a car:
+- A search proposes a ride to the car that it lengthens least, of those that it fits, that have room
+  for a proposal and whose driver it hasn't refused or been refused by. A tie goes to the departure
+  window that ends first, and then to the lower id. The ride waits only if there's no such car.
+- A car that's offered to waiting rides is proposed only those that it could take, no more than it
+  has room for, and none ahead of one with a lower id.
+- After a refusal, the ride isn't proposed to any car of that driver's.
+- That these run whenever they should, that ids go in order of age, and that a car's room is then
+  all used, are only tested.
+
+Of who sees a pickup:
+- What a member is told of routes, rides and seats doesn't depend on the places of anyone else's ride,
+  unless it's in their car or proposed to it, or on the waypoints, stops or detour of anyone else's
+  car. That covers the refusal of a read, and the mail about trips, whose recipient is checked
+  whenever a letter names a place.
+- The proof compares stores that have the same people in the same cars, so it doesn't cover what
+  being matched gives away (see NOTES.md). Nor does it cover timing. That each handler passes its
+  real caller, and what a write's refusal or the log says, are only tested.
 
 **Checked at every change,** which isn't saved if it fails:
 - Only its owner adds a trip, or removes one that's still to come.
 - A ride is never proposed again to a driver who refused it, or whom its rider refused.
 
-**Only tested:** finding cars for waiting rides (against a slow model),
-turning latitudes and longitudes into meters, confirming addresses, who sees what, the replies, the
-mail, the live counts and recovery from crashes.
+**Only tested:**
+- Random days are played through the server, beside a slow model that says which car each ride has,
+  who is mailed and who sees each pickup.
+- Scenes that differ in one pickup are compared on every route about trips, for riders in the same car,
+  a refused driver and a driver who wasn't asked.
+- A search of generated requests looks for a broken rule or a 500. It can't read a mailed code, so
+  joining and resetting a password have tests of their own.
+- Examples cover turning latitudes and longitudes into meters, confirming addresses, dropping mail
+  that's no longer true, the live counts and recovery from crashes.

@@ -1,10 +1,11 @@
 // A carpool service for one employer's staff. NOTES.md lists the rules that must always hold, and
 // this is where each is kept:
 // - The detour, the seats and the order of the stops: the claims on `Car`, in car.stet.
-// - One car for a trip, and only with its driver's say: `State.rules`, in state.stet.
+// - One car for a trip, and only with its driver's say: `State.rules`, in state.stet, and
+//   seating.stet.
 // - A confirmed address: accounts.stet, where nobody can join without one.
 // - Who sees where a rider is picked up: access.stet finds the rows, and views.stet and
-//   notices.stet choose what's shown of them.
+//   notices.stet choose what's shown of them. privacy.stet proves that nothing else gets through.
 
 import cores
 import settings
