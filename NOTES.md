@@ -30,6 +30,7 @@
 
 ## Other rules
 - Everyone confirms their address as they join, and anyone may both drive and ride. A code lasts an hour.
+- A member's password can't be their own address.
 - A route has 2 to 100 waypoints, 1 to 20 seats and a detour limit of up to 1,000 km. A window
   includes both of its ends, is at most 24 hours long, and mustn't have passed.
 - Each leg is rounded up to a whole meter, so even a stop that's right on the road can add a few.

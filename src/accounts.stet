@@ -105,10 +105,27 @@ fn request_reset(_: Anyone<NoLimit>, request: Request, wanted: CodeRequest) -> R
   http.empty(202)
 }
 
-data Reset is Json { code: Text, password: account.Password }
+// Its password is a Text so that it can be compared with the address. Never log or save it.
+data Reset is Json { code: Text, password: Text }
 
 fn reset(_: Anyone<NoLimit>, request: Request, form: Reset) -> Response {
-  password_reset.finish(request, form.code, form.password, database, (_, _) => http.empty(204))
+  password_reset.finish(
+    request,
+    form.code,
+    account.Password.new(form.password),
+    database,
+    (_, member) => {
+      // The library refuses this when a member joins, but not here.
+      if form.password.equals_no_case_ascii(member.name) {
+        fail error.bad_request(
+          "the password can't be the name that you sign in with",
+          code: "bad_password",
+        )
+      }
+
+      http.empty(204)
+    },
+  )
 }
 
 fn log_out(caller: SignedIn<Text>, request: Request) -> Response {

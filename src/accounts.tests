@@ -60,31 +60,42 @@ test "a mailed code sets a new password once, and ends the old sessions" {
   })
 }
 
+// Ann resets her password to this one, and then leaves and joins again with it. Both have to save
+// it, or both refuse it and change nothing. Returns whether it was saved.
+fn try_password(password: Str) -> Bool {
+  (dan, ann) = (sign_up("dan"), sign_up("ann"))
+  route = post_route(dan).text_at("id")
+  _ = seat(ann, dan, route)
+  given = json.object().put("email", "ann@example.com").put("password", password)
+
+  reset = reset_password(mailed_code("ann@example.com", "/forgot"), password)
+  is_saved = reset.status() == 204
+  expect is_saved or reset.status() == 400
+  expect ann.get("/rides").status() == if is_saved { 401 } else { 200 }
+  login = anonymous().post("/login", (copy given).finish())
+  expect (login.status() == 200) == is_saved
+  current = if is_saved { as_user("ann").with_login(login) } else { scene.log_in("ann") }
+  expect standing(current) == "confirmed {route}"
+
+  expect current.delete("/me").status() == 204
+  wait(5m)
+  joining = (copy given).put("code", mailed_code("ann@example.com"))
+  expect anonymous().post("/join", joining.finish()).status() == if is_saved { 201 } else { 400 }
+  expect (anonymous().post("/login", given.finish()).status() == 200) == is_saved
+  is_saved
+}
+
 // The request search can't read a mailed code, so this sends generated input with a good one.
 test "with a good code, any password is either saved, or refused with nothing changed" (
   password: Text,
 ) {
+  with_server(() => { _ = try_password(password) })
+}
+
+test "a password may be someone else's address, but not one's own" {
+  address = each("ann@example.com", "Ann@Example.com", "bo@example.com")
   with_server(() => {
-    (dan, ann) = (sign_up("dan"), sign_up("ann"))
-    route = post_route(dan).text_at("id")
-    _ = seat(ann, dan, route)
-    log_in = json.object().put("email", "bo@example.com").put("password", password)
-
-    joined =
-      anonymous().post("/join", (copy log_in).put("code", mailed_code("bo@example.com")).finish())
-    is_taken = joined.status() == 201
-    expect is_taken or joined.status() == 400
-    bo = anonymous().post("/login", log_in.finish())
-    expect (bo.status() == 200) == is_taken
-
-    reset = reset_password(mailed_code("ann@example.com", "/forgot"), password)
-    expect reset.status() == if is_taken { 204 } else { 400 }
-    current = json.object()
-      .put("email", "ann@example.com")
-      .put("password", if is_taken { password } else { "ann password" })
-    again = as_user("ann").with_login(anonymous().post("/login", current.finish()))
-    expect standing(again) == "confirmed {route}"
-    expect ann.get("/rides").status() == if is_taken { 401 } else { 200 }
+    expect try_password(address) == (address == "bo@example.com")
   })
 }
 
@@ -114,5 +125,13 @@ test "an old session needs the password to delete the account, and its rows go w
     expect dan.call("DELETE", "/me", `{"password":"dan password"}`).status() == 204
     expect becomes_true(10s, () => stored_rows("rides").is_empty())
     expect stored_rows("routes").size == 1 and eve.get("/routes/{eves}").int_at("seats.taken") == 0
+  })
+}
+
+test "a password may have a NUL in it, and is never logged" {
+  with_server(() => {
+    since = checkpoint()
+    expect try_password("two\x00halves")
+    expect not since.was_logged("halves") and scenarios.count_writes_containing("halves") == 0
   })
 }
