@@ -1,6 +1,9 @@
 import tasks
-import server/scenarios { becomes_true, checkpoint, consistently, move_clock }
-import ./scene { answer, ask_for_ride, place, post_route, seat, sign_up, standing, with_server }
+import server/scenarios { as_user, becomes_true, checkpoint, consistently, move_clock }
+import ./scene {
+  answer, ask_for_ride, join_with, mailed_code, place, post_route, seat, sign_up, standing,
+  with_server,
+}
 
 with scenarios
 
@@ -59,6 +62,28 @@ test "a refused ride goes to the next best car, and its place to a waiting ride"
     // Posting the route again doesn't get round that.
     _ = eve.delete("/routes/{eves}")
     expect post_route(eve).int_at("proposals.size") == 0
+  })
+}
+
+test "a refused driver can't get the ride back with a new account" {
+  name = each("dan", "DAN", "dan+2")
+  with_server(() => {
+    (dan, ann) = (sign_up("dan"), sign_up("ann"))
+    route = post_route(dan).text_at("id")
+    ride = ask_for_ride(ann).text_at("id")
+    expect ann.post("/rides/{ride}/proposals/{route}/refuse", "").status() == 200
+    expect dan.delete("/me").status() == 204
+
+    joined = join_with(name, mailed_code("{name.lower_ascii()}@example.com"))
+    again = as_user("dan again").with_login(joined)
+    expect post_route(again).int_at("proposals.size") == 0
+
+    // Nor does a search find him, though it finds a colleague with a longer name.
+    dana = sign_up("dana")
+    danas = post_route(dana, north: 1).text_at("id")
+    expect standing(ann) == "proposed {danas}"
+    expect answer(dana, danas, ride, "refuse").status() == 200
+    expect standing(ann) == "waiting"
   })
 }
 
