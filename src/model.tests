@@ -24,6 +24,7 @@ type Step =
   | cancel(Person)
   | withdraw(Person)
   | leave(Person)
+  | leave_and_repost(Person)
   | pass_time
 
 fn Spot.point(self) -> Point {
@@ -36,6 +37,16 @@ fn Slot.window(self) -> Window {
 }
 
 // ## The judge
+
+// Someone who leaves comes back as a new member, so person 3 is "3.0" and then "3.1".
+fn person_of(member: Str) -> Str { member.cut('.').0 }
+
+// The judge's own list of each ride's id, with a person who mustn't be asked about it again.
+type Refusals = List<(Text, Text)>
+
+fn is_refused(refusals: Refusals, ride_id: Str, route: Route) -> Bool {
+  refusals.any(((id, person)) => id == ride_id and person == person_of(route.driver))
+}
 
 fn driven(points: [Point]) -> Int {
   var total = 0
@@ -72,18 +83,18 @@ fn asked_about(state: State, route_id: Str) -> Int {
 }
 
 // What a ride would add to each car that could still be asked about it.
-fn choices(state: State, ride: Ride, now: Moment) -> List<Int> {
+fn choices(state: State, refusals: Refusals, ride_id: Str, now: Moment) -> List<Int> {
   state.routes.all().to_list().filter_map(((id, route)) => {
     is_taken = route.car.riders.size + asked_about(state, id) >= route.car.offer.seats
-    if is_taken or ride.refused.has(route.driver) {
+    if is_taken or is_refused(refusals, ride_id, route) {
       none
     } else {
-      cost(state, route.car, ride.journey, now)
+      cost(state, route.car, state.ride(ride_id).journey, now)
     }
   })
 }
 
-fn judge(before: State, state: State, now: Moment) {
+fn judge(before: State, state: State, refusals: Refusals, now: Moment) {
   for (id, route) in state.routes.all().to_list() {
     car = route.car
     expect car.riders.size + asked_about(state, id) <= car.offer.seats
@@ -93,15 +104,15 @@ fn judge(before: State, state: State, now: Moment) {
 
   for (id, ride) in state.rides.all().to_list() {
     match ride.status {
-      :waiting => expect choices(state, ride, now).is_empty()
+      :waiting => expect choices(state, refusals, id, now).is_empty()
       :proposed(proposal) => {
         if proposal.answer_by < now { continue }  // Its search is due.
         route = state.route(proposal.route)
-        expect route.driver != ride.rider and not ride.refused.has(route.driver)
+        expect route.driver != ride.rider and not is_refused(refusals, id, route)
         added = cost(state, route.car, ride.journey, now) else panic("the proposal doesn't fit")
         is_new = not (before.rides.get(id) is some(was) and was.is_proposed_to(proposal.route))
         if is_new {
-          expect choices(state, ride, now).all(other => added <= other)
+          expect choices(state, refusals, id, now).all(other => added <= other)
         }
       }
       :searching(_) | :seated(_) | :departed => {}
@@ -111,7 +122,15 @@ fn judge(before: State, state: State, now: Moment) {
 
 // ## The game
 
-type World { state: State = State {}, now: Moment = Moment.epoch(), next_id: Int = 0 }
+type World {
+  state: State = State {},
+  now: Moment = Moment.epoch(),
+  next_id: Int = 0,
+  times_left: [Int; 8] = [0; 8],
+  refusals: Refusals = [],
+}
+
+fn World.member(self, person: Person) -> Text { "{person}.{@times_left[person]}" }
 
 // Makes one change as the store would, and judges it. A refusal changes nothing.
 fn World.change(edit self, member: Str, make: fn(edit State, edit Tx) fails error.Error) {
@@ -123,12 +142,26 @@ fn World.change(edit self, member: Str, make: fn(edit State, edit Tx) fails erro
 
   saved_state.run_rules(@state, after, edit tx)
   expect tx.broken_rule is none
-  judge(@state, after, @now)
+  judge(@state, after, @refusals, @now)
   @state = after
 }
 
 fn pick<T: Copy>(rows: [T], number: Person) -> T? {
   if rows.is_empty() { none } else { rows[number % rows.size] }
+}
+
+fn World.post(edit self, person: Person, id: Str, offer: Offer) {
+  @change(@member(person), (state, tx) => {
+    trips.check_new(state, tx.user_id, offer.window, tx.now)
+    state.routes.insert(id, Route { driver: tx.user_id, car: Car(offer) })
+    matching.fill(edit state, edit tx, id)
+  })
+}
+
+fn World.leave(edit self, person: Person) {
+  member = @member(person)
+  @change(member, (state, tx) => trips.remove_all(edit state, edit tx, member))
+  @times_left[person] += 1
 }
 
 fn World.play(edit self, step: Step) {
@@ -139,20 +172,13 @@ fn World.play(edit self, step: Step) {
   })
 
   match step {
-    :post(person, a, b, c, slot, seats, detour) => @change("{person}", (state, tx) => {
-      waypoints = [a, b, c].map(spot => spot.point())
-      offer = Offer {
-        waypoints,
-        window: slot.window(),
-        seats: seats + 1,
-        max_detour: detour * 2_500,
-      }
-
-      trips.check_new(state, tx.user_id, offer.window, tx.now)
-      state.routes.insert(id, Route { driver: tx.user_id, car: Car(offer) })
-      matching.fill(edit state, edit tx, id)
+    :post(person, a, b, c, slot, seats, detour) => @post(person, id, Offer {
+      waypoints: [a, b, c].map(spot => spot.point()),
+      window: slot.window(),
+      seats: seats + 1,
+      max_detour: detour * 2_500,
     })
-    :ask(person, from, to, slot) => @change("{person}", (state, tx) => {
+    :ask(person, from, to, slot) => @change(@member(person), (state, tx) => {
       journey = Journey { pickup: from.point(), drop_off: to.point(), window: slot.window() }
       trips.check_new(state, tx.user_id, journey.window, tx.now)
       state.rides.insert(id, Ride { rider: tx.user_id, journey, status: :waiting })
@@ -168,10 +194,9 @@ fn World.play(edit self, step: Step) {
     }
     :refuse(number) => {
       (route, ride) = pick(proposals, number) else return
-      @change(
-        @state.route(route).driver,
-        (state, tx) => matching.refuse(edit state, edit tx, route, ride),
-      )
+      driver = copy @state.route(route).driver
+      @refusals.push((ride, person_of(driver)))
+      @change(driver, (state, tx) => matching.refuse(edit state, edit tx, route, ride))
     }
     :cancel(number) => {
       (ride_id, ride) = pick(@state.rides.all().to_list(), number) else return
@@ -181,8 +206,12 @@ fn World.play(edit self, step: Step) {
       (route_id, route) = pick(@state.routes.all().to_list(), number) else return
       @change(route.driver, (state, tx) => matching.withdraw(edit state, edit tx, route_id))
     }
-    :leave(person) => {
-      @change("{person}", (state, tx) => trips.remove_all(edit state, edit tx, "{person}"))
+    :leave(person) => @leave(person)
+    :leave_and_repost(number) => {
+      route = pick(@state.routes.all().values(), number) else return
+      person = Person(person_of(route.driver).to_int() else panic("a person is a number"))
+      @leave(person)
+      @post(person, id, route.car.offer)
     }
     :pass_time => @now += 10m
   }
@@ -207,7 +236,7 @@ test "the same holds through a busy morning" (seed: u32) {
     (a, b, c) = (any_spot(edit rng), any_spot(edit rng), any_spot(edit rng))
     slot = Slot { start: rng.below(4), length: rng.below(4) }
     person = rng.below(8)
-    world.play(match rng.below(30) {
+    world.play(match rng.below(32) {
       0..=3 => :post(person, a, b, c, slot, rng.below(4), rng.below(4))
       4..=14 => :ask(person, a, b, slot)
       15..=21 => :accept(person)
@@ -215,6 +244,7 @@ test "the same holds through a busy morning" (seed: u32) {
       24..=26 => :cancel(person)
       27 => :withdraw(person)
       28 => :leave(person)
+      29..=30 => :leave_and_repost(person)
       else => :pass_time
     })
   }
