@@ -43,7 +43,8 @@
 - A proposal doesn't take a seat, but a car never has more open proposals than free seats.
 - A ride that no car can take waits, and is proposed as soon as one can. The oldest request goes first.
 - A proposal moves to the next best car if either side refuses it, if it stops fitting once another
-  rider is accepted, or if its time to set off passes. A refusal keeps that driver from that ride for good.
+  rider is accepted, or if its time to set off passes. A refusal keeps that driver from that ride for good,
+  even if they join again with that address, in any case or with a +tag.
 - A route or a ride can't be edited: remove it and add another. A driver can't put out one accepted
   rider. If they withdraw the route, its riders are mailed, and look for another car.
 - If a route is removed after its car has set off, its rides are `departed`. Their riders aren't

@@ -5,6 +5,7 @@ import server/verbs { Verbs }
 import ./access
 import ./car { Car, DetourLimit, Offer, Seats }
 import ./geo { Coordinates, Point }
+import ./mailbox
 import ./matching
 import ./replies { Routes }
 import ./state { database, Route }
@@ -41,7 +42,12 @@ fn post(caller: SignedIn<Text>, request: Request, new: NewRoute) -> Response {
   database.write(request, caller, (state, tx) => {
     trips.check_new(state, tx.user_id, offer.window, tx.now)
     id = tx.new_id()
-    state.routes.insert(id, Route { driver: tx.user_id, car: Car(offer) })
+    state.routes.insert(id, Route {
+      driver: tx.user_id,
+      car: Car(offer),
+      mailbox: mailbox.of(tx.members, tx.user_id),
+    })
+
     matching.fill(edit state, edit tx, id)
     Created(replies.route(state, tx.members, tx.now, tx.user_id, id)).respond()
   })

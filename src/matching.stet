@@ -69,11 +69,12 @@ fn best_car(state: State, ride: Ride, now: Moment) -> (Rank, Fit)? {
       }
     }
 
-    Route { driver, car, .. } = row.value()
+    route = row.value()
+    car = route.car
     fit = car.fit(ride.journey, now) else continue
     rank = (fit.insertion.added, car.departure.latest, row.key())
     if best is some((least, _)) and least <= rank { continue }
-    if not ride.refused.has(driver) and open_seats(state, row.key(), car) > 0 { best = (rank, fit) }
+    if not ride.has_refused(route) and open_seats(state, row.key(), car) > 0 { best = (rank, fit) }
   }
 
   best
@@ -109,17 +110,23 @@ pub fn accept(edit state: State, edit tx: Tx, route_id: Str, ride_id: Str) {
 
 // Turns a proposal down, for either side, and finds the ride its next best car.
 pub fn refuse(edit state: State, edit tx: Tx, route_id: Str, ride_id: Str) {
-  // The driver loses sight of the ride, even if they have another car that it would fit.
+  // The driver loses sight of the ride, even if they have another car that it would fit, or another
+  // account.
   claim if succeeds {
     every id: Text {
       if is_proposed(state, id, ride_id) {
         state.routes.row(id)?.driver != state.routes.row(route_id)?.driver
+          and (if state.routes.row(route_id)?.mailbox is some(mailbox) {
+            state.routes.row(id)?.mailbox != mailbox
+          })
       }
     }
   }
 
   var ride = proposed_ride(state, route_id, ride_id)
-  ride.refused.push(state.route(route_id).driver)
+  route = state.route(route_id)
+  ride.refused.push(route.driver)
+  if route.mailbox is some(mailbox) { ride.refused.push(mailbox) }
   state.rides.put(ride_id, ride)
   search(edit state, edit tx, ride_id)
   fill(edit state, edit tx, route_id)
@@ -262,7 +269,7 @@ fn waiting_for(state: State, route: Route, now: Moment) -> List<(Text, Fit)> {
     every i in 0..j { result[i].0 <= result[j].0 }
   }
 
-  Route { driver, car, .. } = route
+  car = route.car
   (first, last) = (max(car.departure.earliest, now), car.departure.latest + longest_window)
   waiting = state.rides.all_by(it => it.waits_until).from(first).through(last)
 
@@ -294,7 +301,7 @@ fn waiting_for(state: State, route: Route, now: Moment) -> List<(Text, Fit)> {
 
     ride = row.value()
     fit = car.fit(ride.journey, now) else continue
-    if not ride.refused.has(driver) { fitting.push((row.key(), fit)) }
+    if not ride.has_refused(route) { fitting.push((row.key(), fit)) }
   }
 
   fitting.sort_by(((id, _)) => id[..])  // Ids are made in order.
@@ -326,10 +333,10 @@ spec fn open_proposals(state: State, route_id: Str) -> Int {
 
 // A car's rank for a ride, or none if the ride doesn't fit or the driver may not be asked.
 spec fn rank_of(state: State, route_id: Text, ride: Ride, now: Moment) -> Rank? {
-  Route { driver, car, .. } = try state.routes.row(route_id)
-  if ride.refused.has(driver) or room_in(state, route_id) <= 0 { return none }
-  fit = try car.fit(ride.journey, now)
-  (fit.insertion.added, car.departure.latest, route_id)
+  route = try state.routes.row(route_id)
+  if ride.has_refused(route) or room_in(state, route_id) <= 0 { return none }
+  fit = try route.car.fit(ride.journey, now)
+  (fit.insertion.added, route.car.departure.latest, route_id)
 }
 
 spec fn is_best(state: State, route_id: Text, ride: Ride, now: Moment) -> Bool {
@@ -351,7 +358,7 @@ spec fn is_proposed(state: State, route_id: Str, ride_id: Str) -> Bool {
 spec fn waits_for(state: State, route: Route, ride_id: Str, now: Moment) -> Bool {
   state.rides.row(ride_id) is some(ride)
     and ride.status is :waiting
-    and not ride.refused.has(route.driver)
+    and not ride.has_refused(route)
     and route.car.fit(ride.journey, now) is not none
 }
 

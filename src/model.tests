@@ -153,7 +153,7 @@ fn pick<T: Copy>(rows: [T], number: Person) -> T? {
 fn World.post(edit self, person: Person, id: Str, offer: Offer) {
   @change(@member(person), (state, tx) => {
     trips.check_new(state, tx.user_id, offer.window, tx.now)
-    state.routes.insert(id, Route { driver: tx.user_id, car: Car(offer) })
+    state.routes.insert(id, Route { driver: tx.user_id, car: Car(offer), mailbox: "{person}" })
     matching.fill(edit state, edit tx, id)
   })
 }

@@ -12,7 +12,8 @@ const kept_for = 48h
 pub data Expiry {}
 
 // `seat_changes` goes up whenever a rider joins or leaves, so that a watcher misses neither.
-pub data Route { driver: Text, car: Car, seat_changes: Int = 0 }
+// `mailbox` is the driver's key from mailbox.stet, which routes saved by older builds don't have.
+pub data Route { driver: Text, car: Car, seat_changes: Int = 0, mailbox: Text? = none }
 
 // `departs` has the last moment at which a car that has a free seat may set off.
 pub data RouteIndexes {
@@ -36,8 +37,13 @@ pub data Proposal { route: Text, answer_by: Moment }
 // removed after the car set off.
 pub type Status = searching(Moment) | waiting | proposed(Proposal) | seated(Text) | departed
 
-// `refused` has the drivers that it won't be proposed to again, even if they post a new route.
+// `refused` has the id and the mailbox of each driver that it won't be proposed to again.
 pub data Ride { rider: Text, journey: Journey, status: Status, refused: List<Text> = [] }
+
+// A refusal covers the driver's other routes, even those that they post from a new account.
+pub fn Ride.has_refused(self, route: Route) -> Bool {
+  @refused.has(route.driver) or (route.mailbox is some(mailbox) and @refused.has(mailbox))
+}
 
 // The route that it's seated in.
 pub fn Ride.seat(self) -> Text? {
@@ -145,8 +151,9 @@ pub State is saved_state.Stored {
     State { routes, rides } = after  // A new table won't compile until it's listed here.
 
     only_own_routes = routes.all_changes(before.routes, (_, was, now) => match (was, now) {
-      (some(earlier), some(later)) =>
-        earlier.driver == later.driver and earlier.car.offer == later.car.offer
+      (some(earlier), some(later)) => earlier.driver == later.driver
+        and earlier.mailbox == later.mailbox
+        and earlier.car.offer == later.car.offer
       (none, some(route)) => route.driver == tx.user_id
       (some(route), none) => route.driver == tx.user_id or route.car.offer.window.has_passed(tx.now)
       (none, none) => true
@@ -185,7 +192,7 @@ pub State is saved_state.Stored {
       }
 
       :proposed(proposal) = ride.status else return true
-      routes.get(proposal.route) is some(route) and not ride.refused.has(route.driver)
+      routes.get(proposal.route) is some(route) and not ride.has_refused(route)
     })
 
     tx.guard_rule("a refusal keeps that driver from that ride for good", refusals_last)

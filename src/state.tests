@@ -64,6 +64,9 @@ test "only its driver posts or withdraws a route, and its terms stay" {
   expect broken_by("bo", state => state.routes.insert("new", route_of("dan", hour(17)))) == rule
   expect broken_by("bo", state => state.routes.put("dan's", route_of("bo"))) == rule
   expect broken_by("dan", state => state.routes.put("dan's", route_of("dan", seats: 3))) == rule
+
+  renamed = Route { ..route_of("dan"), mailbox: "another" }
+  expect broken_by("dan", state => state.routes.put("dan's", renamed)) == rule
 }
 
 test "only its rider asks for or cancels a ride, and its journey stays" {
@@ -91,6 +94,11 @@ test "a refusal keeps that driver from that ride for good" {
   expect broken_at(now, refused, "", state => propose(edit state, "eve's", "di's")) == ""
   expect broken_at(now, refused, "", state => propose(edit state, "dan's", "di's")) == rule
   expect broken_at(now, refused, "di", state => state.rides.put("di's", ride_of("di"))) == rule
+
+  // Eve's account turns out to be a second one of Dan's.
+  refused.routes.put("eve's", Route { ..refused.route("eve's"), mailbox: "dan's mailbox" })
+  refused.rides.put("di's", Ride { ..ride_of("di"), refused: ["dan", "dan's mailbox"] })
+  expect broken_at(now, refused, "", state => propose(edit state, "eve's", "di's")) == rule
 }
 
 fn withdraw_eves(edit state: State, cys: Status) {
