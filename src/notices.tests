@@ -1,4 +1,7 @@
-import server/scenarios { checkpoint, last_as_reply, move_clock, power_loss, set_peer, start, wait }
+import server/scenarios {
+  checkpoint, last_as_reply, listen_at, mail_relay_address, move_clock, power_loss, set_peer, start,
+  wait,
+}
 import ./scene { answer, ask_for_ride, post_route, seat, sign_up, with_server }
 
 with scenarios
@@ -120,5 +123,75 @@ test "a withdrawal that's held up is sent only while a new driver could still ac
     expect subjects(since, "ann") == [] and subjects(since, "bo") == []
     expect subjects(since, "cy") == ["Your ride is confirmed"]
     expect subjects(since, "di") == ["Your driver has withdrawn"]
+  })
+}
+
+// Queues one mail, and has something happen while the relay is slow to greet the server. Returns
+// whether that try then completed the mail.
+fn is_sent_by_slow_relay(queue_mail: fn(), meanwhile: fn()) -> Bool {
+  wait(5s)
+  listen_at("relay", 465)
+  start(["SMTP=127.0.0.1:465"])
+  queue_mail()
+  wait(3s)
+  meanwhile()
+  for line in ["220 hello", "250 hello", "250 sender", "250 recipient"] {
+    expect not scenarios.write("relay", "{line}\r\n", 2s)[0].body.is_empty()
+  }
+
+  scenarios.write("relay", "354 go on\r\n", 2s).any(sent => sent.body.ends_with("\r\n.\r\n"))
+}
+
+test "a confirmation isn't sent if it stops being true while the relay is slow" {
+  event = each("nothing", "withdrawal", "setting off")
+  with_server(() => {
+    dan = sign_up("dan")
+    route = post_route(dan).text_at("id")
+    ride = ask_for_ride(sign_up("ann")).text_at("id")
+    is_sent = is_sent_by_slow_relay(
+      () => { _ = answer(dan, route, ride, "accept") },
+      () => {
+        if event == "withdrawal" { _ = dan.delete("/routes/{route}") }
+        if event == "setting off" { move_clock(23h + 1m) }
+      },
+    )
+
+    expect is_sent == (event == "nothing")
+  })
+}
+
+test "a pickup isn't mailed to a driver who is refused while the relay is slow" {
+  is_refused = each(false, true)
+  with_server(() => {
+    ann = sign_up("ann")
+    route = post_route(sign_up("dan")).text_at("id")
+    is_sent = is_sent_by_slow_relay(
+      () => { _ = ask_for_ride(ann) },
+      () => {
+        ride = ann.get("/rides").text_at("rides.0.id")
+        if is_refused { _ = ann.post("/rides/{ride}/proposals/{route}/refuse", "") }
+      },
+    )
+
+    expect is_sent == not is_refused
+  })
+}
+
+test "a mail that changes while the relay is slow is written again, and sent" {
+  with_server(() => {
+    (dan, ann, bo) = (sign_up("dan"), sign_up("ann"), sign_up("bo"))
+    route = post_route(dan).text_at("id")
+    anns = ask_for_ride(ann).text_at("id")
+    bos = ask_for_ride(bo, latest: "07:40").text_at("id")
+    expect not is_sent_by_slow_relay(
+      () => { _ = answer(dan, route, anns, "accept") },
+      () => { _ = answer(dan, route, bos, "accept") },
+    )
+
+    since = checkpoint()
+    start(["SMTP={mail_relay_address("smtp")}"])
+    wait(1m)
+    expect subjects(since, "ann") == ["Your ride is confirmed"]
+    expect last_text(since, "ann").contains("2027-03-02T07:40:00")
   })
 }
