@@ -15,6 +15,11 @@ pub fn from_settings() -> Mailer {
 
 // Makes one try. Call it from a job, which tries again if it fails.
 pub fn Mailer.send(self, to: Str, subject: Str, text: Str) {
+  @send_if(to, subject, text, () => true)
+}
+
+// The same, but the try fails unless `is_still_true` says so just before the relay takes the mail.
+pub fn Mailer.send_if(self, to: Str, subject: Str, text: Str, is_still_true: fn() -> Bool) {
   address = smtp.Address.parse_international(to) else fail jobs.give_up(error.other("bad address"))
   message = smtp.Mail {
     sender: smtp.Mailbox { name: "Carpool", address: @sender },
@@ -23,5 +28,5 @@ pub fn Mailer.send(self, to: Str, subject: Str, text: Str) {
     text,
   }
 
-  jobs.require_sent(mail.try_send_smtp(@relay, "", message))
+  jobs.require_sent(mail.try_send_smtp_if(@relay, "", message, confirm: () => is_still_true()))
 }

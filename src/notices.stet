@@ -33,14 +33,18 @@ pub fn queue(state: State, edit tx: Tx, event: Event, route: Str, ride: Str) {
   Notices {}.add(edit tx, to, Notice { to, event, route, ride })
 }
 
-// Sends the queued mail until the server stops.
+// Sends the queued mail until the server stops. A relay can be slow, so if a letter is out of date
+// by the time that it would be taken, it's left for the next try to write again or drop.
 pub fn send_all(mailer: Mailer) {
   Notices {}.run_calls(database, :one_peer, job => {
-    (state, members) = (database.state(), database.members())
-    recipient = members.get(job.value.to) else return
-    Letter { subject, text } = write(state, members, Clock.now(), job.value) else return
-    mailer.send(recipient.name, subject, text)
+    address = database.members().get(job.value.to)?.name else return
+    letter = write_now(job.value) else return
+    mailer.send_if(address, letter.subject, letter.text, () => write_now(job.value) == letter)
   })
+}
+
+fn write_now(notice: Notice) -> Letter? {
+  write(database.state(), database.members(), Clock.now(), notice)
 }
 
 pub data Letter { subject: Text, text: Text }
