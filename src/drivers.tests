@@ -1,6 +1,6 @@
 import tasks
-import server/scenarios { anonymous, day, move_clock }
-import ./scene { post_route, sign_up, with_server }
+import server/scenarios { anonymous, becomes_true, day, move_clock }
+import ./scene { answer, ask_for_ride, post_route, sign_up, with_server }
 
 with scenarios
 
@@ -65,5 +65,21 @@ test "a member has at most 200 trips" {
         expect reply.text_at("error") == "too_many_trips"
       }
     }
+  })
+}
+
+// Each round would mail Ann a confirmation and a withdrawal.
+test "a driver can post, accept and withdraw only 300 times in an hour" {
+  with_server(() => {
+    dan = sign_up("dan")
+    ride = ask_for_ride(sign_up("ann")).text_at("id")
+    for _ in 0..300 {
+      route = post_route(dan).text_at("id")
+      expect becomes_true(5s, () => answer(dan, route, ride, "accept").status() == 200)
+      expect dan.delete("/routes/{route}").status() == 204
+    }
+
+    expect post_route(dan).status() == 429
+    expect post_route(sign_up("eve")).status() == 201
   })
 }
