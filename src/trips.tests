@@ -1,7 +1,7 @@
 import server/scenarios {
-  becomes_true, consistently, day, kill, move_clock, start, stored_rows, wait,
+  becomes_true, checkpoint, consistently, day, kill, move_clock, start, stored_rows, wait,
 }
-import ./scene { ask_for_ride, place, post_route, seat, sign_up, standing, with_server }
+import ./scene { answer, ask_for_ride, place, post_route, seat, sign_up, standing, with_server }
 
 with scenarios
 
@@ -49,5 +49,43 @@ test "a server that was down for a week clears up what fell due" {
     })
 
     expect stored_rows("routes").is_empty() and stored_rows("rides").is_empty()
+  })
+}
+
+// Every mail to a colleague starts with a new trip. Dan drives Ann in the morning, asks her for a
+// ride in the evening, or takes turns, and halfway through he may change accounts.
+test "whichever trips someone adds and from whichever account, a colleague's mail is bounded" {
+  set_time_limit(5m)
+  (roles, next_name) = (each("d", "r", "dr"), each("", "dan", "dan+2"))
+  with_server(() => {
+    ann = sign_up("ann")
+    anns = ask_for_ride(ann).text_at("id")
+    _ = post_route(ann, earliest: "17:00", latest: "18:00")
+    var dan = sign_up("dan"), added = 0
+    since = checkpoint()
+    for round in 0..305 {
+      if round == 150 and next_name != "" {
+        expect dan.call("DELETE", "/me", `{"password":"dan password"}`).status() == 204
+        dan = sign_up(next_name)
+      }
+
+      drives = roles[round % roles.size] == 'd'
+      reply = if drives {
+        post_route(dan)
+      } else {
+        ask_for_ride(dan, earliest: "17:00", latest: "18:00")
+      }
+
+      if reply.status() == 429 { continue }
+      added += 1
+      id = reply.text_at("id")
+      if drives { expect answer(dan, id, anns, "accept").status() == 200 }
+      wait(1s)
+      expect dan.delete(if drives { "/routes/{id}" } else { "/rides/{id}" }).status() == 204
+      wait(1s)
+    }
+
+    expect added == 300
+    expect 300 <= since.outgoing_calls("MAIL ann@example.com").size <= 600
   })
 }
