@@ -57,4 +57,5 @@
 - A driver stops seeing a pickup once its ride leaves their car or their proposals. They keep the mail,
   and a write that repeats its `Idempotency-Key` still gets its first reply.
 - A trip is deleted 48 hours after its window ends, and a seated ride goes with its route.
-- A member has at most 200 trips, and can ask for a ride 300 times in an hour.
+- A member has at most 200 trips, and can try to add 300 in an hour, counting routes and rides
+  together. Joining again doesn't reset that count, but restarting the server does.

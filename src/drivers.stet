@@ -32,6 +32,7 @@ data NewRoute is Json {
 }
 
 fn post(caller: SignedIn<Text>, request: Request, new: NewRoute) -> Response {
+  trips.limit_rate(caller.id)
   offer = Offer {
     waypoints: new.waypoints.map(place => Point(place)),
     window: new.window,

@@ -1,7 +1,6 @@
 // The requests that riders make.
 import json { Json }
 import server/http { Created, Reply, Request, Response, SignedIn }
-import server/rate
 import server/verbs { Verbs }
 import ./access
 import ./car { Journey }
@@ -23,11 +22,8 @@ pub fn add_routes(edit router: http.Router<Text>) {
 
 data NewRide is Json { pickup: Coordinates, drop_off: Coordinates, window: Window }
 
-// Each request may mail a driver, so asking and canceling in a loop would fill their inbox.
-const asking = rate.Rate { name: "ride requests", n: 300, per: 1h }
-
 fn ask(caller: SignedIn<Text>, request: Request, new: NewRide) -> Response {
-  rate.enforce(asking, caller.id)
+  trips.limit_rate(caller.id)
   journey = Journey { pickup: Point(new.pickup), drop_off: Point(new.drop_off), window: new.window }
   database.write(request, caller, (state, tx) => {
     trips.check_new(state, tx.user_id, journey.window, tx.now)

@@ -2,12 +2,21 @@
 import error
 import server/http
 import server/jobs
+import server/rate
 import server/saved_state { Tx }
+import ./mailbox
 import ./matching
 import ./state { database, State }
 import ./window { Window }
 
 const max_trips_per_member = 200
+
+// Each trip may mail colleagues, so adding and removing one in a loop would fill their inboxes.
+const adding = rate.Rate { name: "new trips", n: 300, per: 1h }
+
+pub fn limit_rate(member: Str) {
+  rate.enforce(adding, mailbox.of(database.members(), member) else member)
+}
 
 pub fn check_new(state: State, member: Str, window: Window, now: Moment) {
   claim if succeeds { state.is_free(member, window) }
