@@ -108,3 +108,14 @@ test "a window may be 24 hours long and in any time zone, but no longer" {
     expect ann.post("/rides", start + `00Z"}}`).text_at("status") == "waiting"
   })
 }
+
+test "a rider who is at the limit still gets the first reply to a repeat" {
+  with_server(() => {
+    ann = sign_up("ann")
+    for _ in 0..299 { _ = ann.delete("/rides/{ask_for_ride(ann).text_at("id")}") }
+    keyed = ann.with_header("idempotency-key", "k")
+    first = ask_for_ride(keyed)
+    again = ask_for_ride(keyed)
+    expect again.status() == 201 and again.body == first.body
+  })
+}
