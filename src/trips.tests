@@ -1,5 +1,6 @@
 import server/scenarios {
-  becomes_true, checkpoint, consistently, day, kill, move_clock, start, stored_rows, wait,
+  Reply, TestClient, becomes_true, checkpoint, consistently, day, kill, move_clock, start,
+  stored_rows, wait,
 }
 import ./scene { answer, ask_for_ride, place, post_route, seat, sign_up, standing, with_server }
 
@@ -87,5 +88,47 @@ test "whichever trips someone adds and from whichever account, a colleague's mai
 
     expect added == 300
     expect 300 <= since.outgoing_calls("MAIL ann@example.com").size <= 600
+  })
+}
+
+// Makes every kind of write about trips, each with a key of its own, and returns the replies.
+fn write_everything(dan: TestClient, ann: TestClient) -> List<(Int, Text)> {
+  var replies: List<Reply> = [post_route(keyed(dan, "post"))]
+  route = replies[0].text_at("id")
+  for word in ["accept", "refuse", "pass"] {
+    asked = ask_for_ride(keyed(ann, "ask-{word}"))
+    ride = asked.text_at("id")
+    replies.push(asked)
+    replies.push(
+      if word == "pass" {
+        keyed(ann, word).post("/rides/{ride}/proposals/{route}/refuse", "")
+      } else {
+        answer(keyed(dan, word), route, ride, word)
+      }
+    )
+
+    replies.push(keyed(ann, "cancel-{word}").delete("/rides/{ride}"))
+  }
+
+  replies.push(keyed(dan, "withdraw").delete("/routes/{route}"))
+  replies.map(reply => (Int(reply.status()), reply.body))
+}
+
+fn keyed(client: TestClient, key: Str) -> TestClient { client.with_header("idempotency-key", key) }
+
+test "every write about trips gives a repeat its first reply, whatever would refuse it now" {
+  event = each("allowance spent", "window passed")
+  with_server(() => {
+    (dan, ann) = (sign_up("dan"), sign_up("ann"))
+    first = write_everything(dan, ann)
+    expect first.all(((status, _)) => status < 300)
+    if event == "window passed" {
+      move_clock(23h + 1m)
+    } else {
+      for _ in 0..300 { _ = (post_route(dan), ask_for_ride(ann)) }
+      expect post_route(dan).status() == 429 and ask_for_ride(ann).status() == 429
+    }
+
+    expect write_everything(dan, ann) == first
   })
 }
