@@ -57,8 +57,8 @@ Dan posts a route, Ann asks for a ride, and Dan accepts it. ROUTE and RIDE are t
 | `GET /routes/:id/seats/changes` | Server-sent events: `changed` comes at once and whenever a rider joins or leaves, to say that the seats should be read again |
 | `GET /healthz` | Whether the server is ready |
 
-A refusal has a code and a sentence, as in `{"error": "same_trip", "message": "…"}`. A write that
-repeats an `Idempotency-Key` header gets its first reply.
+A refusal has a code and a sentence, as in `{"error": "same_trip", "message": "…"}`. A write about
+a route or a ride gets its first reply if it repeats an `Idempotency-Key` header within a day.
 
 ## What's proved, checked and tested
 

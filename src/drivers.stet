@@ -32,7 +32,7 @@ data NewRoute is Json {
 }
 
 fn post(caller: SignedIn<Text>, request: Request, new: NewRoute) -> Response {
-  trips.limit_rate(caller.id)
+  over_limit = trips.count_try(caller.id)
   offer = Offer {
     waypoints: new.waypoints.map(place => Point(place)),
     window: new.window,
@@ -41,6 +41,7 @@ fn post(caller: SignedIn<Text>, request: Request, new: NewRoute) -> Response {
   }
 
   database.write(request, caller, (state, tx) => {
+    if over_limit is some(refusal) { fail refusal }
     trips.check_new(state, tx.user_id, offer.window, tx.now)
     id = tx.new_id()
     state.routes.insert(id, Route {

@@ -23,9 +23,10 @@ pub fn add_routes(edit router: http.Router<Text>) {
 data NewRide is Json { pickup: Coordinates, drop_off: Coordinates, window: Window }
 
 fn ask(caller: SignedIn<Text>, request: Request, new: NewRide) -> Response {
-  trips.limit_rate(caller.id)
+  over_limit = trips.count_try(caller.id)
   journey = Journey { pickup: Point(new.pickup), drop_off: Point(new.drop_off), window: new.window }
   database.write(request, caller, (state, tx) => {
+    if over_limit is some(refusal) { fail refusal }
     trips.check_new(state, tx.user_id, journey.window, tx.now)
     id = tx.new_id()
     state.rides.insert(id, Ride { rider: tx.user_id, journey, status: :waiting })

@@ -77,7 +77,8 @@ test "a rider can ask 300 times in an hour" {
   with_server(() => {
     ann = sign_up("ann")
     for _ in 0..300 { _ = ann.delete("/rides/{ask_for_ride(ann).text_at("id")}") }
-    expect ask_for_ride(ann).status() == 429
+    refused = ask_for_ride(ann)
+    expect refused.status() == 429 and refused.header("retry-after").to_int() is some(1..=3_700)
     expect ask_for_ride(sign_up("bo")).status() == 201
   })
 }

@@ -14,8 +14,11 @@ const max_trips_per_member = 200
 // Each trip may mail colleagues, so adding and removing one in a loop would fill their inboxes.
 const adding = rate.Rate { name: "new trips", n: 300, per: 1h }
 
-pub fn limit_rate(member: Str) {
-  rate.enforce(adding, mailbox.of(database.members(), member) else member)
+// Counts a try at adding a trip, and returns its refusal if it's over the limit. Fail with that
+// inside the write, so that a repeat of an earlier try still gets its first reply.
+pub fn count_try(member: Str) -> error.Error? {
+  key = mailbox.of(database.members(), member) else member
+  if rate.spend(adding, key, 1) { none } else { rate.over_limit_error(adding, key) }
 }
 
 pub fn check_new(state: State, member: Str, window: Window, now: Moment) {
