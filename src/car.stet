@@ -13,7 +13,13 @@ pub type DetourLimit = Int where 0 <= it <= 1_000_000  // meters
 pub data Offer { waypoints: List<Point>, window: Window, seats: Seats, max_detour: DetourLimit }
   where 2 <= waypoints.size <= 100
 
-fn Offer.usual_stops(self) -> List<Stop> { @waypoints.map(at => Stop { at, purpose: :waypoint }) }
+// A car's claims are in terms of this, so it needs claims of its own.
+fn Offer.usual_stops(self) -> List<Stop> {
+  claim result.size == @waypoints.size
+  claim every i in 0..result.size { identical(result[i].at, @waypoints[i]) }
+
+  @waypoints.map(at => Stop { at, purpose: :waypoint })
+}
 
 // What a rider asks for. The window is for when the car sets off.
 pub data Journey { pickup: Point, drop_off: Point, window: Window }
@@ -58,6 +64,8 @@ pub Car is store.Row
 pub Car is Equal
 
 pub fn Car.new(take offer: Offer) -> Car {
+  claim is_widest(result.offer, result.riders, result.departure)
+
   stops = offer.usual_stops()
   Car { riders: [], stops, detour: 0, departure: offer.window, offer }
 }
@@ -115,6 +123,10 @@ pub fn Car.seat(edit self, take rider: Rider, now: Moment) -> Bool {
   claim result == ((old self).fit(rider.journey, now) is not none)
   claim @riders == if result { old @riders + [rider] } else { old @riders }
   claim @offer == old @offer
+  claim if is_widest(old @offer, old @riders, old @departure) {
+    is_widest(@offer, @riders, @departure)
+  }
+
   claim if result {
     every i in 1..old @stops.size {
       every j in i..old @stops.size { @detour <= (old self).detour_with(rider.journey, i, j) }
@@ -152,6 +164,9 @@ pub fn Car.unseat(edit self, ride: Str, now: Moment) {
   // A car that has set off stays so.
   claim if (old @departure).latest < now { @departure == old @departure }
 
+  // One that hasn't gets back the times that only this rider ruled out.
+  claim if now <= (old @departure).latest { is_widest(@offer, @riders, @departure) }
+
   riders = @riders.filter(rider => rider.ride != ride)
   stops = @stops.filter(stop => not stop.is_for(ride))
 
@@ -176,12 +191,21 @@ pub fn Car.unseat(edit self, ride: Str, now: Moment) {
   self = Car { offer: @offer, riders, stops, detour, departure }
 }
 
+// Each end of the window is someone's own limit, so no time that suits them all is left out.
+spec fn is_widest(offer: Offer, riders: [Rider], window: Window) -> Bool {
+  (window.earliest == offer.window.earliest
+      or any rider in riders { window.earliest == rider.journey.window.earliest })
+    and (window.latest == offer.window.latest
+      or any rider in riders { window.latest == rider.journey.window.latest })
+}
+
 // All of the times that suit the driver and the riders, given some that do.
 fn widest(offer: Offer, riders: [Rider], agreed: Window) -> Window {
   require offer.window.includes(agreed)
   require every rider in riders { rider.journey.window.includes(agreed) }
   claim offer.window.includes(result)
   claim every rider in riders { rider.journey.window.includes(result) }
+  claim is_widest(offer, riders, result)
 
   var window = offer.window
   for rider in riders {
