@@ -4,6 +4,7 @@
 - **What is a trip?** The spec speaks of a driver's "usual route" and of "any trip". Here a route is
   posted for one dated departure window, so a driver posts it again for each day. Should it repeat
   by itself? Two of one person's trips count as the same trip if their windows share a moment.
+  So a rider who asks for 07:00 to 07:29 and for 07:30 to 08:00 can hold a seat in two cars.
 - **When has a car set off?** Nobody tells the service, so it takes a car to have gone once its
   departure window has passed. A driver who withdraws during that window is taken not to be driving,
   and one who withdraws after it to have driven. If they never came, their riders aren't told, and
@@ -13,11 +14,22 @@
 - **Distances along roads?** The spec gives no map, so each leg of a route is a straight line. There
   are no travel times either, so a rider's window is for when the car sets off.
 - **Are all staff trusted as drivers?** Anyone with a staff address can post a route, and is then
-  shown the pickups of the rides that are proposed to it. Nobody vets drivers, and nothing closes the
-  account of someone who leaves the company.
-- **May a match hint at where others live?** Whether a ride fits a car depends on that car's stops.
-  So a member who asks from many places could work out roughly where it goes. Only the limit on
-  requests slows that down.
+  shown the pickups of the rides that are proposed to it. With a 1,000 km detour limit, and refusing
+  each in turn, that's every waiting ride. A rider learns who the driver is only once accepted, and if
+  they then cancel and ask again, may get the same one. Nobody vets drivers, and nothing closes the
+  account of someone who leaves the company. Should a rider be able to block a driver?
+- **May a match give away where others live?** Whether a ride fits a car depends on that car's stops,
+  so a member who asks from many places can work them out, despite rule 7. Knowing a car's two
+  waypoints and its limit, 128 requests found its one rider's pickup to about a meter, and 300 are
+  allowed in an hour. Should there be far fewer, or should pickups be public meeting points?
+- **May one person have several addresses?** dan@, dan+2@ and an alias are separate members, who can
+  each have a trip at the same time. An alias or a second domain also escapes a refusal.
+- **How long may a driver take to answer?** Here it's until the last moment to set off. So a silent
+  driver keeps a ride from other cars that leave by then, unless its rider turns them down, and
+  nobody is mailed when a ride expires. Should a proposal move on sooner?
+- **Should a late withdrawal always be mailed?** It's dropped once the rider has another car. If the
+  relay is down until that car has set off, so is its confirmation, and the rider's last mail still
+  says that the first driver is coming.
 
 ## Rules that must always hold
 1. A driver never has to go further out of their way than they said they would.

@@ -62,7 +62,8 @@ a route or a ride gets its first reply if it repeats an `Idempotency-Key` header
 
 ## What's proved, checked and tested
 
-**Proved,** taking the store's library on trust.
+**Proved,** taking the store's library on trust. These say what can't happen. That a request does
+what it asks, with the places, times and limits that were sent, is only tested.
 
 Of a car:
 - Its detour is its length with its riders' stops minus its length without them, and is never over
@@ -70,7 +71,8 @@ Of a car:
 - It never has more riders than the seats that were offered.
 - Each rider in it is picked up once, and later dropped off once, at the places that their ride asked
   for. The driver's waypoints keep their order.
-- Its departure window lies within the driver's window and each of its riders'.
+- Its departure window lies within the driver's window and each of its riders'. Until it sets off,
+  a rider's joining or leaving keeps every time that suits them all.
 - A new rider's stops go where they add the least distance, between the route's ends and with the
   other stops left in order. A car is found not to fit a ride only if it's full, has no time left that
   suits, or would go over its limit.
@@ -89,7 +91,8 @@ Of matching, for one search or one offer of a car:
   window that ends first, and then to the lower id. The ride waits only if there's no such car.
 - A car that's offered to waiting rides is proposed only those that it could take, no more than it
   has room for, and none ahead of one with a lower id.
-- After a refusal, the ride isn't proposed to any car of that driver's.
+- After a refusal, the ride isn't proposed to any car of that driver's. Recognizing their new account
+  by its address is only tested.
 - That these run whenever they should, that ids go in order of age, and that a car's room is then
   all used, are only tested.
 
@@ -99,8 +102,9 @@ Of who sees a pickup:
   car. That covers the refusal of a read, and the mail about trips, whose recipient is checked
   whenever a letter names a place.
 - The proof compares stores that have the same people in the same cars, so it doesn't cover what
-  being matched gives away (see NOTES.md). Nor does it cover timing. That each handler passes its
-  real caller, and what a write's refusal or the log says, are only tested.
+  being matched gives away, which can be enough to find a pickup (see NOTES.md). Nor does it cover
+  timing. That each handler passes its real caller, and what a write's refusal or the log says, are
+  only tested.
 
 **Checked at every change,** which isn't saved if it fails:
 - Only its owner adds a trip, or removes one that's still to come.
@@ -114,4 +118,5 @@ Of who sees a pickup:
 - A search of generated requests looks for a broken rule or a 500. It can't read a mailed code, so
   joining and resetting a password have tests of their own.
 - Examples cover turning latitudes and longitudes into meters, confirming addresses, dropping mail
-  that's no longer true, the live counts and recovery from crashes.
+  that's no longer true, the limit on new trips, repeated writes, the live counts and recovery from
+  crashes.
