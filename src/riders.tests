@@ -1,6 +1,10 @@
 import tasks
-import server/scenarios { anonymous }
-import ./scene { answer, ask_for_ride, place, post_route, seat, sign_up, standing, with_server }
+import server/scenarios { anonymous, as_user, checkpoint, wait }
+import ./oxford { dans_home }
+import ./scene {
+  answer, ask_for_ride, asked, join_with, mailed_code, place, post_route, seat, sign_up, standing,
+  with_server,
+}
 
 with scenarios
 
@@ -118,5 +122,49 @@ test "a rider who is at the limit still gets the first reply to a repeat" {
     first = ask_for_ride(keyed)
     again = ask_for_ride(keyed)
     expect again.status() == 201 and again.body == first.body
+  })
+}
+
+test "a rider sees who has been shown their pickup, even if that driver refuses and leaves" {
+  with_server(() => {
+    (ann, mal, dan) = (sign_up("ann"), sign_up("mal"), sign_up("dan"))
+    ride = oxford.ask(ann)
+    expect standing(ann) == "waiting" and asked(ann) == []
+
+    mals = oxford.drive(mal, dans_home, max_detour: 1_000_000)
+    expect answer(mal, mals, ride, "refuse").status() == 200
+    expect mal.delete("/me").status() == 204
+    wait(5s)
+    expect standing(ann) == "waiting" and asked(ann) == ["mal@example.com"]
+
+    since = checkpoint()
+    dans = oxford.drive(dan, dans_home)
+    expect ann.get("/rides/{ride}").text_at("car.driver") == "dan@example.com"
+    expect asked(ann) == ["mal@example.com", "dan@example.com"]
+
+    wait(5s)
+    shown = [dan.get("/routes"), dan.get("/routes/{dans}"), answer(dan, dans, ride, "accept")]
+    expect shown.all(reply => reply.contains("ann@") and not reply.contains("mal@"))
+    expect since.outgoing_calls("MAIL dan@").map(mail => mail.contains("mal@")) == [false]
+  })
+}
+
+test "a driver who is asked again from a new account is listed once for each address" {
+  name = each("dan", "DAN", "dan+2")
+  with_server(() => {
+    (ann, dan) = (sign_up("ann"), sign_up("dan"))
+    _ = (post_route(dan), ask_for_ride(ann))
+    expect dan.delete("/me").status() == 204
+
+    joined = join_with(name, mailed_code("{name.lower_ascii()}@example.com"))
+    route = post_route(as_user("dan again").with_login(joined)).text_at("id")
+    wait(5s)
+    expect standing(ann) == "proposed {route}"
+    expect asked(ann)
+      == if name == "dan+2" {
+        ["dan@example.com", "dan+2@example.com"]
+      } else {
+        ["dan@example.com"]
+      }
   })
 }

@@ -101,6 +101,12 @@ pub fn standing(rider: TestClient) -> Text {
   if rides.contains(`"car"`) { "{status} {rides.text_at("rides.0.car.route")}" } else { status }
 }
 
+// The addresses of the drivers who have been asked about a rider's first ride.
+pub fn asked(rider: TestClient) -> List<Text> {
+  rides = rider.get("/rides")
+  List.filled_by(rides.int_at("rides.0.asked.size"), i => rides.text_at("rides.0.asked.{i}"))
+}
+
 // The answer is "accept" or "refuse".
 pub fn answer(driver: TestClient, route: Str, ride: Str, word: Str) -> Reply {
   driver.post("/routes/{route}/proposals/{ride}/{word}", "")
