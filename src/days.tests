@@ -41,6 +41,7 @@ data Ride {
   window: Hours,
   standing: Standing = :searching,
   refused: List<Int> = [],
+  asked: List<Int> = [],
 }
 
 // The cars and the rides are oldest first, and `hour` is the first that hasn't passed.
@@ -109,6 +110,7 @@ fn Model.propose_or_wait(edit self, at: Int) {
   }
 
   @rides[at].standing = :proposed(@cars[best].id)
+  @rides[at].asked.push_unique(@cars[best].driver)
   @mail.push((@cars[best].driver, "A colleague would like a ride"))
 }
 
@@ -163,8 +165,10 @@ fn Model.may_see(self, person: Int, ride: Ride) -> Bool {
 
 const names: List<Text> = ["ann", "bo", "cy", "dan", "eve", "fay", "gus", "hal", "ida", "jo"]
 
-// `asked` has every pickup so far, including those of canceled rides.
-type Game { people: List<TestClient>, model: Model = Model {}, asked: List<Coordinates> = [] }
+fn address(person: Int) -> Text { "{names[person]}@example.com" }
+
+// `pickups` has every one so far, including those of canceled rides.
+type Game { people: List<TestClient>, model: Model = Model {}, pickups: List<Coordinates> = [] }
 
 fn at(east: Int, north: Int, millionths: Int = 0) -> Coordinates {
   Coordinates { lat: F64(51_000_000 + north * 10_000 + millionths) / 1e6, lon: F64(east) / 100.0 }
@@ -197,12 +201,12 @@ fn expect_refusal(reply: Reply, code: Str) { expect reply.text_at("error") == co
 
 // Each pickup has a latitude of its own, by which a leak is recognized.
 fn Game.ask(edit self, rider: Int, window: Hours, edit rng: random.Rng) {
-  pickup = at(rng.below(4), rng.below(4) - 1, 10 * @asked.size + 7)
+  pickup = at(rng.below(4), rng.below(4) - 1, 10 * @pickups.size + 7)
   drop_off = at(3 + rng.below(4), rng.below(2))
   reply = ask_for_ride(@people[rider], pickup, drop_off, clock(window.first), clock(window.last))
   if @model.refusal(rider, window) is some(code) { return expect_refusal(reply, code) }
 
-  @asked.push(pickup)
+  @pickups.push(pickup)
   @model.rides.push(Ride { id: reply.text_at("id"), rider, pickup, drop_off, window })
 }
 
@@ -313,8 +317,10 @@ fn Model.check_rides(self, person: Int, listed: Reply) {
       :departed => "departed"
     }
 
+    expect listed.json_at("rides.{i}.asked") == json.encode(ride.asked.map(address))
     if ride.car() is some(route) {
       expect listed.text_at("rides.{i}.car.route") == route
+      expect listed.text_at("rides.{i}.car.driver") == address(@cars[@car_at(route)].driver)
       expect listed.int_at("rides.{i}.car.seats.taken") == @count(:confirmed(route))
     }
   }
@@ -344,15 +350,20 @@ fn Game.check(self, since: scenarios.Checkpoint) {
     @model.check_rides(person, rides)
     @model.check_routes(person, routes)
 
-    mail =
-      since.outgoing_calls("MAIL {names[person]}@example.com").map(call => last_as_reply([call]))
+    mail = since.outgoing_calls("MAIL {address(person)}").map(call => last_as_reply([call]))
     owed = @model.mail.filter(((to, _)) => to == person).map(((_, subject)) => subject)
     expect mail.map(letter => letter.header("subject")).sorted() == owed.sorted()
 
     sent = rides.body + routes.body + mail.map(letter => letter.body).join("")
-    for pickup in @asked {
+    for pickup in @pickups {
       may_see = @model.rides.any(ride => ride.pickup == pickup and @model.may_see(person, ride))
       expect sent.contains("{pickup.lat}") == may_see
+    }
+
+    // However they came to be sent a pickup, its rider is told.
+    for ride in @model.rides {
+      if ride.rider == person or not sent.contains("{ride.pickup.lat}") { continue }
+      expect @people[ride.rider].get("/rides/{ride.id}").json_at("asked").contains(address(person))
     }
   }
 }
