@@ -15,8 +15,8 @@
   are no travel times either, so a rider's window is for when the car sets off.
 - **Are all staff trusted as drivers?** Anyone with a staff address can post a route, and is then
   shown the pickups of the rides that are proposed to it. With a 1,000 km detour limit, and refusing
-  each in turn, that's every waiting ride. A rider learns who the driver is only once accepted, and if
-  they then cancel and ask again, may get the same one. Nobody vets drivers, and nothing closes the
+  each in turn, that's every waiting ride. If a rider who has been accepted
+  cancels and asks again, they may get the same one. Nobody vets drivers, and nothing closes the
   account of someone who leaves the company. Should a rider be able to block a driver?
 - **May a match give away where others live?** Whether a ride fits a car depends on that car's stops,
   so a member who asks from many places can work them out, despite rule 7. Knowing a car's two
@@ -39,6 +39,7 @@
 5. Nobody gets into a car unless its driver accepted them.
 6. Nobody asks for a ride before they have confirmed their address.
 7. Only a rider and the driver who is asked to take them can see where that rider is picked up.
+8. No driver is shown a rider's pickup without appearing in that ride's `asked`.
 
 ## Other rules
 - Everyone confirms their address as they join, and anyone may both drive and ride. A code lasts an hour.
@@ -64,8 +65,11 @@
 - A driver is mailed when a rider leaves. Mail that's no longer true isn't sent, such as a
   confirmation once the car has set off, or a withdrawal once the rider has another car or their
   window has passed. After a crash a mail may arrive twice.
-- A rider never sees the car's stops or its other riders, and sees the driver's address once accepted.
-  A car's seats can be watched by its driver, its riders and those who are proposed to it.
+- A ride's `asked` has the address of each driver that it has been proposed to, once each whatever
+  its case, in the order first asked. Only its rider sees it, and an address stays until the ride is
+  deleted. A ride from before there was such a list starts with the driver that it has now.
+- A rider never sees the car's stops or its other riders, and sees the driver's address from the
+  proposal on. A car's seats can be watched by its driver, its riders and those who are proposed to it.
 - A driver stops seeing a pickup once its ride leaves their car or their proposals. They keep the mail,
   and a write that repeats its `Idempotency-Key` still gets its first reply.
 - A trip is deleted 48 hours after its window ends, and a seated ride goes with its route.

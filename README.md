@@ -50,7 +50,7 @@ Dan posts a route, Ann asks for a ride, and Dan accepts it. ROUTE and RIDE are t
 | `POST /routes/:id/proposals/:ride/accept`, `…/refuse` | The driver's answer |
 | `DELETE /routes/:id` | Withdraws a route |
 | `POST /rides` | Asks for a ride |
-| `GET /rides`, `GET /rides/:id` | The rider's rides, each `searching`, `waiting`, `proposed`, `confirmed`, `departed` or `expired` |
+| `GET /rides`, `GET /rides/:id` | The rider's rides, each `searching`, `waiting`, `proposed`, `confirmed`, `departed` or `expired`. `asked` lists the drivers who have been shown the pickup |
 | `POST /rides/:id/proposals/:route/refuse` | The rider turns a proposed car down |
 | `DELETE /rides/:id` | Cancels a ride, and leaves its car |
 | `GET /routes/:id/seats` | A car's `total`, `taken` and `free` seats |
@@ -109,6 +109,7 @@ Of who sees a pickup:
 **Checked at every change,** which isn't saved if it fails:
 - Only its owner adds a trip, or removes one that's still to come.
 - A ride is never proposed again to a driver who refused it, or whom its rider refused.
+- A ride's `asked` has each driver that it's proposed to, and never loses one.
 
 **Only tested:**
 - Random days are played through the server, beside a slow model that says which car each ride has,

@@ -2,7 +2,7 @@
 // as if it didn't exist.
 import error
 import ./state { Ride, Route, State }
-import ./views { OwnRoute, SeatCount }
+import ./views { OwnRoute, ProposedRide, SeatCount }
 
 pub fn own_route(state: State, member: Str, id: Str) -> Route {
   claim if succeeds { result.driver == member }
@@ -22,8 +22,13 @@ pub fn with_rides(state: State, id: Str, route: Route) -> OwnRoute {
     id,
     car: route.car,
     riders: route.car.riders.map(rider => (rider.ride, state.ride(rider.ride).rider)),
-    proposed: state.proposals_to(id).map(ride_id => (ride_id, state.ride(ride_id))),
+    proposed: state.proposals_to(id).map(ride_id => proposed_ride(state, ride_id)),
   }
+}
+
+fn proposed_ride(state: State, id: Str) -> ProposedRide {
+  Ride { rider, journey, .. } = state.ride(id)
+  ProposedRide { id, rider, journey }
 }
 
 pub fn own_ride(state: State, member: Str, id: Str) -> Ride {

@@ -48,6 +48,7 @@ fn post(caller: SignedIn<Text>, request: Request, new: NewRoute) -> Response {
       driver: tx.user_id,
       car: Car(offer),
       mailbox: mailbox.of(tx.members, tx.user_id),
+      address: tx.members.get(tx.user_id)?.name,
     })
 
     matching.fill(edit state, edit tx, id)

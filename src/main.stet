@@ -6,6 +6,7 @@
 // - A confirmed address: accounts.stet, where nobody can join without one.
 // - Who sees where a rider is picked up: access.stet finds the rows, and views.stet and
 //   notices.stet choose what's shown of them. privacy.stet proves that nothing else gets through.
+// - A rider knows who has seen their pickup: `State.rules`, and upgrade.stet for older rides.
 
 import cores
 import settings
@@ -26,6 +27,7 @@ import ./riders
 import ./seats
 import ./state { database }
 import ./trips
+import ./upgrade
 
 fn add_routes(edit router: http.Router<Text>, mail: Mailer) {
   from mail
@@ -64,6 +66,7 @@ fn main() {
   _ = mailer.from_settings()
 
   with saved_state.Store = database.open(saved_state.Options { members: accounts.options }) {
+    upgrade.run()
     cores.each(config.core_count(port), _ => {
       mail = mailer.from_settings()  // Each core has a relay of its own.
       with settings.Given = settings.give(staff_domains) {

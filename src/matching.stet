@@ -74,7 +74,7 @@ fn best_car(state: State, ride: Ride, now: Moment) -> (Rank, Fit)? {
     fit = car.fit(ride.journey, now) else continue
     rank = (fit.insertion.added, car.departure.latest, row.key())
     if best is some((least, _)) and least <= rank { continue }
-    if not ride.has_refused(route) and open_seats(state, row.key(), car) > 0 { best = (rank, fit) }
+    if ride.may_ask(route) and open_seats(state, row.key(), car) > 0 { best = (rank, fit) }
   }
 
   best
@@ -301,7 +301,7 @@ fn waiting_for(state: State, route: Route, now: Moment) -> List<(Text, Fit)> {
 
     ride = row.value()
     fit = car.fit(ride.journey, now) else continue
-    if not ride.has_refused(route) { fitting.push((row.key(), fit)) }
+    if ride.may_ask(route) { fitting.push((row.key(), fit)) }
   }
 
   fitting.sort_by(((id, _)) => id[..])  // Ids are made in order.
@@ -317,7 +317,10 @@ fn open_seats(state: State, route_id: Str, car: Car) -> Int {
 fn propose(edit state: State, edit tx: Tx, ride_id: Str, route_id: Str, fit: Fit) {
   require state.rides.get(ride_id)?.needs_car() != false
 
-  state.set_status(ride_id, proposal_for(route_id, fit))
+  var ride = state.ride(ride_id)
+  ride.status = proposal_for(route_id, fit)
+  ride.note_asked(state.route(route_id))
+  state.rides.put(ride_id, ride)
   notices.queue(state, edit tx, :proposed, route_id, ride_id)
 }
 
@@ -334,7 +337,7 @@ spec fn open_proposals(state: State, route_id: Str) -> Int {
 // A car's rank for a ride, or none if the ride doesn't fit or the driver may not be asked.
 spec fn rank_of(state: State, route_id: Text, ride: Ride, now: Moment) -> Rank? {
   route = try state.routes.row(route_id)
-  if ride.has_refused(route) or room_in(state, route_id) <= 0 { return none }
+  if not ride.may_ask(route) or room_in(state, route_id) <= 0 { return none }
   fit = try route.car.fit(ride.journey, now)
   (fit.insertion.added, route.car.departure.latest, route_id)
 }
@@ -358,7 +361,7 @@ spec fn is_proposed(state: State, route_id: Str, ride_id: Str) -> Bool {
 spec fn waits_for(state: State, route: Route, ride_id: Str, now: Moment) -> Bool {
   state.rides.row(ride_id) is some(ride)
     and ride.status is :waiting
-    and not ride.has_refused(route)
+    and ride.may_ask(route)
     and route.car.fit(ride.journey, now) is not none
 }
 

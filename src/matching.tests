@@ -12,7 +12,7 @@ test "a driver accepts a proposal, and both sides see the seat taken" {
     (dan, ann) = (sign_up("dan"), sign_up("ann"))
     route = post_route(dan).text_at("id")
     asked = ask_for_ride(ann, pickup: place(5, 3), latest: "07:45")
-    expect asked.int_at("car.seats.free") == 2 and not asked.contains("dan@")
+    expect asked.int_at("car.seats.free") == 2 and asked.text_at("car.driver") == "dan@example.com"
     proposal = dan.get("/routes/{route}")
     expect proposal.text_at("proposals.0.email") == "ann@example.com"
 

@@ -153,7 +153,8 @@ fn pick<T: Copy>(rows: [T], number: Person) -> T? {
 fn World.post(edit self, person: Person, id: Str, offer: Offer) {
   @change(@member(person), (state, tx) => {
     trips.check_new(state, tx.user_id, offer.window, tx.now)
-    state.routes.insert(id, Route { driver: tx.user_id, car: Car(offer), mailbox: "{person}" })
+    route = Route { driver: tx.user_id, car: Car(offer), mailbox: "{person}", address: "{person}" }
+    state.routes.insert(id, route)
     matching.fill(edit state, edit tx, id)
   })
 }

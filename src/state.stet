@@ -1,6 +1,7 @@
 // The stored data, and the rules that every change to it follows.
 part seating
 
+import unicode
 import server/saved_state { Tx }
 import server/store
 import ./car { Car, Journey }
@@ -13,7 +14,14 @@ pub data Expiry {}
 
 // `seat_changes` goes up whenever a rider joins or leaves, so that a watcher misses neither.
 // `mailbox` is the driver's key from mailbox.stet, which routes saved by older builds don't have.
-pub data Route { driver: Text, car: Car, seat_changes: Int = 0, mailbox: Text? = none }
+// upgrade.stet gives those an `address`, which is the driver's too, unless the driver has left.
+pub data Route {
+  driver: Text,
+  car: Car,
+  seat_changes: Int = 0,
+  mailbox: Text? = none,
+  address: Text? = none,
+}
 
 // `departs` has the last moment at which a car that has a free seat may set off.
 pub data RouteIndexes {
@@ -38,11 +46,35 @@ pub data Proposal { route: Text, answer_by: Moment }
 pub type Status = searching(Moment) | waiting | proposed(Proposal) | seated(Text) | departed
 
 // `refused` has the id and the mailbox of each driver that it won't be proposed to again.
-pub data Ride { rider: Text, journey: Journey, status: Status, refused: List<Text> = [] }
+// `asked` has the address of each driver that it has been proposed to, in the order first asked.
+pub data Ride {
+  rider: Text,
+  journey: Journey,
+  status: Status,
+  refused: List<Text> = [],
+  asked: List<Text> = [],
+}
 
 // A refusal covers the driver's other routes, even those that they post from a new account.
 pub fn Ride.has_refused(self, route: Route) -> Bool {
   @refused.has(route.driver) or (route.mailbox is some(mailbox) and @refused.has(mailbox))
+}
+
+// Addresses that differ only in case are one member's.
+pub fn Ride.has_asked(self, route: Route) -> Bool {
+  address = route.address else return false
+  @asked.has(address) or @asked.any(other => unicode.equals_no_case(other, address))
+}
+
+pub fn Ride.note_asked(edit self, route: Route) {
+  if not @has_asked(route) {
+    @asked.push(route.address else panic("the driver has an address"))
+  }
+}
+
+// Whether it may be proposed to this route's driver. One with no address couldn't be listed.
+pub fn Ride.may_ask(self, route: Route) -> Bool {
+  route.address is not none and not @has_refused(route)
 }
 
 // The route that it's seated in.
@@ -153,6 +185,7 @@ pub State is saved_state.Stored {
     only_own_routes = routes.all_changes(before.routes, (_, was, now) => match (was, now) {
       (some(earlier), some(later)) => earlier.driver == later.driver
         and earlier.mailbox == later.mailbox
+        and (earlier.address is none or earlier.address == later.address)
         and earlier.car.offer == later.car.offer
       (none, some(route)) => route.driver == tx.user_id
       (some(route), none) => route.driver == tx.user_id or route.car.offer.window.has_passed(tx.now)
@@ -196,6 +229,20 @@ pub State is saved_state.Stored {
     })
 
     tx.guard_rule("a refusal keeps that driver from that ride for good", refusals_last)
+
+    // A ride is seated only where it was proposed, so this covers a car's riders too.
+    asked_are_listed = rides.all_changes(before.rides, (_, was, now) => {
+      ride = now else return true
+      if was is some(earlier) and ride.asked.first_items(earlier.asked.size) != earlier.asked {
+        return false
+      }
+
+      :proposed(proposal) = ride.status else return true
+      was?.is_proposed_to(proposal.route) == true
+        or (routes.get(proposal.route) is some(route) and ride.has_asked(route))
+    })
+
+    tx.guard_rule("a ride lists every driver that it has been proposed to", asked_are_listed)
 
     stays_gone = rides.all_changes(before.rides, (_, was, now) => {
       (earlier, later) = (was else return true, now else return true)

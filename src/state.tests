@@ -12,7 +12,7 @@ fn hour(number: Int) -> Window {
 
 fn route_of(driver: Str, window: Window = hour(8), seats: Int = 2) -> Route {
   offer = Offer { waypoints: [at(0.0), at(0.2)], window, seats, max_detour: 1_000 }
-  Route { driver, car: Car(offer) }
+  Route { driver, car: Car(offer), address: "{driver}@" }
 }
 
 fn ride_of(rider: Str, window: Window = hour(8)) -> Ride {
@@ -31,6 +31,12 @@ fn example() -> State {
 }
 
 fn propose(edit state: State, route: Str, ride: Str) {
+  propose_unlisted(edit state, route, ride)
+  asked = state.route(route)
+  expect state.rides.update(ride, row => row.note_asked(asked))
+}
+
+fn propose_unlisted(edit state: State, route: Str, ride: Str) {
   state.set_status(ride, :proposed(Proposal { route, answer_by: hour(8).latest }))
 }
 
@@ -65,7 +71,10 @@ test "only its driver posts or withdraws a route, and its terms stay" {
   expect broken_by("bo", state => state.routes.put("dan's", route_of("bo"))) == rule
   expect broken_by("dan", state => state.routes.put("dan's", route_of("dan", seats: 3))) == rule
 
-  renamed = Route { ..route_of("dan"), mailbox: "another" }
+  renamed = each(
+    Route { ..route_of("dan"), mailbox: "another" },
+    Route { ..route_of("dan"), address: "another" },
+  )
   expect broken_by("dan", state => state.routes.put("dan's", renamed)) == rule
 }
 
@@ -99,6 +108,19 @@ test "a refusal keeps that driver from that ride for good" {
   refused.routes.put("eve's", Route { ..refused.route("eve's"), mailbox: "dan's mailbox" })
   refused.rides.put("di's", Ride { ..ride_of("di"), refused: ["dan", "dan's mailbox"] })
   expect broken_at(now, refused, "", state => propose(edit state, "eve's", "di's")) == rule
+}
+
+fn list_on_anns(edit state: State, take asked: List<Text>) {
+  state.rides.put("ann's", Ride { ..state.ride("ann's"), asked })
+}
+
+test "a ride lists every driver that it has been proposed to" {
+  rule = "a ride lists every driver that it has been proposed to"
+  expect broken_by("", state => propose(edit state, "eve's", "ann's")) == ""
+  expect broken_by("", state => propose_unlisted(edit state, "eve's", "ann's")) == rule
+  expect broken_by("", state => propose_unlisted(edit state, "dan's", "di's")) == rule
+  expect broken_by("", state => list_on_anns(edit state, [])) == rule
+  expect broken_by("", state => list_on_anns(edit state, ["eve@", "dan@"])) == rule
 }
 
 fn withdraw_eves(edit state: State, cys: Status) {

@@ -5,7 +5,7 @@ import server/members { Members }
 import ./car { Car, Journey }
 import ./geo { Coordinates }
 import ./itinerary { Stop }
-import ./state { Ride, State }
+import ./state { Ride, Route, State }
 import ./window { Window }
 
 pub data SeatCount is Json { total: Int, taken: Int, free: Int }
@@ -20,7 +20,10 @@ fn email_of(members: Members, id: Str) -> Text? { members.get(id)?.name }
 // ## For a route's driver
 
 // All that a view of a route is made from. `riders` has each seated ride's id and its rider's.
-pub data OwnRoute { id: Text, car: Car, riders: List<(Text, Text)>, proposed: List<(Text, Ride)> }
+pub data OwnRoute { id: Text, car: Car, riders: List<(Text, Text)>, proposed: List<ProposedRide> }
+
+// This leaves out which other drivers have been asked.
+pub data ProposedRide { id: Text, rider: Text, journey: Journey }
 
 type StopKind = waypoint | pickup | drop_off
 data StopView { kind: StopKind, at: Coordinates, ride: Text? }
@@ -64,7 +67,7 @@ pub fn route(members: Members, now: Moment, shown: OwnRoute) -> RouteView {
       ride: ride_id,
       email: email_of(members, rider),
     }),
-    proposals: proposed.filter_map(((ride_id, Ride { rider, journey, .. })) => {
+    proposals: proposed.filter_map((ProposedRide { id: ride_id, rider, journey }) => {
       fit = try car.fit(journey, now)  // Its time may have just run out.
       ProposalView {
         ride: ride_id,
@@ -92,7 +95,6 @@ fn stop_view(stop: Stop) -> StopView {
 type RideStatus = searching | waiting | proposed | confirmed | departed | expired
 
 // A rider isn't shown the car's stops, which are where the driver and the other riders live.
-// They learn who the driver is once they've been accepted.
 data CarView { route: Text, driver: Text?, departure: Window, seats: SeatCount }
 
 pub type RideView {
@@ -102,6 +104,7 @@ pub type RideView {
   window: Window,
   status: RideStatus,
   car: CarView?,
+  asked: List<Text>,
 }
 
 pub RideView is Json
@@ -111,13 +114,8 @@ pub fn ride(state: State, members: Members, now: Moment, id: Str, shown: Ride) -
     :searching(_) => (:searching, none)
     :waiting => (if shown.journey.window.has_passed(now) { :expired } else { :waiting }, none)
     :departed => (:departed, none)
-    :proposed(proposal) => (:proposed, car_view(state, proposal.route, driver: none))
-    :seated(route_id) => {
-      (
-        :confirmed,
-        car_view(state, route_id, driver: email_of(members, state.route(route_id).driver)),
-      )
-    }
+    :proposed(proposal) => (:proposed, car_view(state, members, proposal.route))
+    :seated(route_id) => (:confirmed, car_view(state, members, route_id))
   }
 
   Journey { pickup, drop_off, window } = shown.journey
@@ -128,10 +126,16 @@ pub fn ride(state: State, members: Members, now: Moment, id: Str, shown: Ride) -
     window,
     status,
     car,
+    asked: shown.asked,
   }
 }
 
-fn car_view(state: State, route_id: Str, take driver: Text?) -> CarView {
-  car = state.route(route_id).car
-  CarView { route: route_id, driver, departure: car.departure, seats: seats(car) }
+fn car_view(state: State, members: Members, route_id: Str) -> CarView {
+  Route { driver, car, .. } = state.route(route_id)
+  CarView {
+    route: route_id,
+    driver: email_of(members, driver),
+    departure: car.departure,
+    seats: seats(car),
+  }
 }

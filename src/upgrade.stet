@@ -1,0 +1,34 @@
+// Brings what an older build saved up to date, before any request is served.
+import server/rules
+import ./state { database, State }
+
+// Each has at most 20 rides, so this keeps one change to under 10,000 rows.
+const routes_per_change = 400
+
+pub fn run() {
+  saved = database.state()
+  ids = saved.routes.all().keys().filter(id => saved.route(id).address is none)
+
+  for some_ids in ids.chunks(routes_per_change) {
+    database.change(rules.no_caller(), (state, tx) => {
+      for id in some_ids {
+        // A driver who has left can be shown nothing, and their route is about to be removed.
+        driver = tx.members.get(state.route(id).driver) else continue
+        add_address(edit state, id, driver.name)
+      }
+    })
+  }
+}
+
+// Gives a route its driver's address, and lists that on the rides whose pickups they can see.
+fn add_address(edit state: State, route_id: Str, address: Str) {
+  var route = state.route(route_id)
+  route.address = address
+  for ride_id in route.car.riders.map(rider => rider.ride) + state.proposals_to(route_id) {
+    var ride = state.ride(ride_id)
+    ride.note_asked(route)
+    state.rides.put(ride_id, ride)
+  }
+
+  state.routes.put(route_id, route)
+}
