@@ -1,0 +1,257 @@
+// Drivers who don't answer. A scene's first day is a Monday, as is the 8th.
+import tasks
+import server/scenarios {
+  Checkpoint, TestClient, checkpoint, kill, last_as_reply, move_clock, start, wait,
+}
+import ./oxford { dans_home, eves_home, is_about, set_clock }
+import ./scene { answer, ask_for_ride, asked, place, post_route, sign_up, standing, with_server }
+
+with scenarios
+
+fn has_deadline(rider: TestClient, expected: Str) -> Bool {
+  is_about(rider.get("/rides"), "rides.0.car.answer_by", expected)
+}
+
+fn mails_to(since: Checkpoint, name: Str) -> Int {
+  wait(3s)
+  since.outgoing_calls("MAIL {name}@example.com").size
+}
+
+test "a driver has half the time that's left, from 5 minutes to 12 hours, until the car leaves" {
+  (asked_at, expected) = each(
+    ("08T18:00", "09T01:00"),
+    ("01T18:00", "02T06:00"),
+    ("09T07:52", "09T07:57"),
+    ("09T07:58", "09T08:00"),
+  )
+
+  with_server(() => {
+    (dan, ann) = (sign_up("dan"), sign_up("ann"))
+    (dans, _) = (oxford.drive(dan, dans_home), oxford.drive(sign_up("eve"), eves_home))
+    set_clock(asked_at)
+    since = checkpoint()
+    _ = oxford.ask(ann)
+    expect standing(ann) == "proposed {dans}" and has_deadline(ann, expected)
+
+    answer_by = ann.get("/rides").text_at("rides.0.car.answer_by")
+    shown = dan.get("/routes/{dans}")
+    expect shown.text_at("proposals.0.answer_by") == answer_by
+    expect shown.int_at("proposals.0.added_m") == 817
+    expect mails_to(since, "dan") == 1
+    expect last_as_reply(since.outgoing_calls("MAIL dan@")).body.contains("answer by {answer_by}")
+  })
+}
+
+// Ann asks on Monday at 18:00, and is proposed to Dan.
+data Evening {
+  ann: TestClient,
+  dan: TestClient,
+  eve: TestClient,
+  ride: Text,
+  dans: Text,
+  eves: Text,
+}
+
+fn monday_evening() -> Evening {
+  (ann, dan, eve) = (sign_up("ann"), sign_up("dan"), sign_up("eve"))
+  (dans, eves) = (oxford.drive(dan, dans_home), oxford.drive(eve, eves_home))
+  set_clock("08T18:00")
+  ride = oxford.ask(ann)
+  wait(3s)
+  Evening { ann, dan, eve, ride, dans, eves }
+}
+
+test "a ride moves on from a silent driver, with or without a restart" {
+  restarts = each(false, true)
+  with_server(() => {
+    Evening { ann, dan, eve, ride, dans, eves } = monday_evening()
+    since = checkpoint()
+    set_clock("09T00:00")
+    if restarts {
+      kill()
+      start([])
+    }
+
+    set_clock("09T00:59")
+    wait(59s)
+    expect standing(ann) == "proposed {dans}"
+
+    wait(3s)
+    expect standing(ann) == "proposed {eves}" and has_deadline(ann, "09T04:30")
+    expect mails_to(since, "eve") == 1
+    expect eve.get("/routes/{eves}").int_at("proposals.0.added_m") == 1_907
+    expect dan.get("/routes/{dans}").int_at("proposals.size") == 0
+    late = answer(dan, dans, ride, "accept")
+    expect late.status() == 404 and late.text_at("error") == "no_proposal"
+    expect asked(ann) == ["dan@example.com", "eve@example.com"]
+  })
+}
+
+test "a late answer loses to another car, even before the ride has been moved" {
+  with_server(() => {
+    Evening { ann, dan, ride, dans, eves, .. } = monday_evening()
+    set_clock("09T01:01")
+    expect answer(dan, dans, ride, "accept").text_at("error") == "no_proposal"
+    wait(3s)
+    expect standing(ann) == "proposed {eves}"
+  })
+}
+
+test "once every driver has been asked, the last proposal stays open until something happens" {
+  event = each("accept", "new car", "refuse", "withdraw")
+  with_server(() => {
+    fay = sign_up("fay")
+    Evening { ann, eve, ride, dans, eves, .. } = monday_evening()
+    since = checkpoint()
+    for time in ["09T01:00", "09T05:00"] {
+      set_clock(time)
+      wait(3s)
+      expect standing(ann) == "proposed {eves}" and has_deadline(ann, "09T04:30")
+    }
+
+    expect mails_to(since, "dan") == 0
+    if event == "accept" {
+      expect answer(eve, eves, ride, "accept").status() == 200
+      expect standing(ann) == "confirmed {eves}" and not ann.get("/rides").contains("answer_by")
+    } else if event == "new car" {
+      fays = oxford.drive(fay, eves_home)
+      expect standing(ann) == "proposed {fays}"
+    } else {
+      _ = if event == "refuse" {
+        answer(eve, eves, ride, event)
+      } else {
+        eve.delete("/routes/{eves}")
+      }
+
+      expect mails_to(since, "dan") == 1
+      expect standing(ann) == "proposed {dans}" and has_deadline(ann, "09T06:30")
+      expect asked(ann) == ["dan@example.com", "eve@example.com"]
+    }
+  })
+}
+
+// ## On the other scenes' road, where a proposal that's made at the start is overdue by the evening
+
+fn pass_deadlines() {
+  move_clock(12h)
+  wait(3s)
+}
+
+test "a silent driver's other route doesn't count as another car" {
+  with_server(() => {
+    (dan, ann) = (sign_up("dan"), sign_up("ann"))
+    first = post_route(dan).text_at("id")
+    _ = ask_for_ride(ann, latest: "09:00")
+    pass_deadlines()
+    second = post_route(dan, earliest: "08:30", latest: "09:00").text_at("id")
+    expect standing(ann) == "proposed {first}"
+
+    // Once the first has left, she has lost her car.
+    move_clock(11h + 1m)
+    wait(3s)
+    expect standing(ann) == "proposed {second}" and asked(ann) == ["dan@example.com"]
+  })
+}
+
+test "a deadline stays as others join and leave, but a proposal ends when its car leaves" {
+  has_left = each(false, true)
+  with_server(() => {
+    (dan, ann, bo) = (sign_up("dan"), sign_up("ann"), sign_up("bo"))
+    route = post_route(dan, latest: "09:00").text_at("id")
+    bos = ask_for_ride(bo, latest: "07:40").text_at("id")
+    set_clock("02T07:00")
+    _ = ask_for_ride(ann, latest: "09:00")
+    expect answer(dan, route, bos, "accept").status() == 200
+    if has_left { _ = bo.delete("/rides/{bos}") }
+    expect has_deadline(ann, "02T08:00")
+
+    set_clock("02T07:41")
+    wait(3s)
+    expect standing(ann) == if has_left { "proposed {route}" } else { "waiting" }
+  })
+}
+
+test "overdue and waiting rides queue together, and the oldest request goes first" {
+  is_overdue_older = each(false, true)
+  with_server(() => {
+    (ann, bo) = (sign_up("ann"), sign_up("bo"))
+    dans = post_route(sign_up("dan"), seats: 1, earliest: "07:00", latest: "07:10").text_at("id")
+    if is_overdue_older { _ = ask_for_ride(ann) }
+    _ = ask_for_ride(bo, earliest: "07:30")
+    if not is_overdue_older { _ = ask_for_ride(ann) }
+    pass_deadlines()
+
+    eves = post_route(sign_up("eve"), seats: 1).text_at("id")
+    expect [standing(ann), standing(bo)]
+      == if is_overdue_older {
+        ["proposed {eves}", "waiting"]
+      } else {
+        ["proposed {dans}", "proposed {eves}"]
+      }
+  })
+}
+
+test "the room that overdue rides leave goes to the oldest request, in its best car" {
+  with_server(() => {
+    far = post_route(sign_up("dan"), north: 1, seats: 1).text_at("id")
+    near = post_route(sign_up("eve"), seats: 1).text_at("id")
+    riders = ["ann", "bo", "cy", "di", "ed"].map(name => sign_up(name))
+    for i, rider in riders {
+      _ = ask_for_ride(rider, pickup: place(5, if i == 0 { 2 } else { 0 }))
+    }
+
+    pass_deadlines()
+
+    fays = post_route(sign_up("fay")).text_at("id")
+    expect riders.map(standing)
+      == ["proposed {fays}", "proposed {fays}", "proposed {near}", "proposed {far}", "waiting"]
+  })
+}
+
+// Each ride that moves makes room for the next, for longer than one change goes on.
+test "one new seat moves a long line of overdue rides, even if the server is killed meanwhile" {
+  set_time_limit(2m)
+  is_killed = each(false, true)
+  with_server(() => {
+    var routes = List<Text>(), riders = List<TestClient>()
+    for i in 0..16 {
+      routes.push(post_route(sign_up("driver{i}"), seats: 1).text_at("id"))
+      riders.push(sign_up("rider{i}"))
+      _ = ask_for_ride(riders[i])
+      wait(10m, jumps: 2)  // Sign-ups are limited.
+    }
+
+    pass_deadlines()
+    routes.insert(0, post_route(sign_up("eve"), seats: 1).text_at("id"))
+    if is_killed {
+      kill()
+      start([])
+    }
+
+    wait(5s)
+    for i, rider in riders { expect standing(rider) == "proposed {routes[i]}" }
+  })
+}
+
+test "when a late driver accepts as another car is posted, the ride ends up in just one" {
+  with_server(() => {
+    (dan, eve, ann) = (sign_up("dan"), sign_up("eve"), sign_up("ann"))
+    dans = post_route(dan).text_at("id")
+    ride = ask_for_ride(ann).text_at("id")
+    pass_deadlines()
+    (accepted, posted) = simulate(only: [], () => {
+      tasks.all(() => answer(dan, dans, ride, "accept"), () => post_route(eve))
+    })
+
+    seen = (
+      accepted.status(),
+      dan.get("/routes/{dans}").int_at("seats.taken"),
+      posted.int_at("proposals.size"),
+    )
+    if standing(ann) == "confirmed {dans}" {
+      expect seen == (200, 1, 0)
+    } else {
+      expect seen == (404, 0, 1) and standing(ann) == "proposed {posted.text_at("id")}"
+    }
+  })
+}
