@@ -3,6 +3,7 @@
 // the server's code, it uses only `distance`.
 import json { Json }
 import random
+import time
 import server/scenarios {
   Reply, TestClient, checkpoint, kill, last_as_reply, move_clock, start, wait,
 }
@@ -17,6 +18,10 @@ with scenarios
 data Hours { first: Int, last: Int }
 
 fn clock(hour: Int) -> Text { "{hour.zero_pad(2)}:00" }
+
+fn on_the_hour(hour: Int) -> Moment {
+  time.parse("2027-03-02T{clock(hour)}:00Z") else panic("that isn't an hour")
+}
 
 data Stop is Json { kind: Text, at: Coordinates, ride: Text? }
 
@@ -42,13 +47,23 @@ data Ride {
   standing: Standing = :searching,
   refused: List<Int> = [],
   asked: List<Int> = [],
+  answer_by: Moment = Moment.epoch(),
+  is_overdue: Bool = false,
 }
+
+fn Ride.stand(edit self, take standing: Standing) {
+  @standing = standing
+  @is_overdue = false
+}
+
+fn Ride.is_in_line(self) -> Bool { @standing is :waiting or @is_overdue }
 
 // The cars and the rides are oldest first, and `hour` is the first that hasn't passed.
 type Model {
   cars: List<Car> = [],
   rides: List<Ride> = [],
   hour: Int = 0,
+  now: Moment = Moment.epoch(),
   mail: List<(Int, Text)> = [],
 }
 
@@ -96,46 +111,79 @@ fn Model.cost(self, car: Car, ride: Ride) -> Int? {
   shortest - length(car.stops)
 }
 
-fn Model.propose_or_wait(edit self, at: Int) {
-  ride = @rides[at]
+// The last hour at which a car could set off with a ride.
+fn last_hour(car: Car, ride: Ride) -> Int { min(car.departure.last, ride.window.last) }
+
+// `held` has a route for each seat that mustn't be offered yet.
+fn Model.best_car(self, ride: Ride, held: [Text] = []) -> Car? {
   choices = @cars.filter_map(car => {
-    if ride.refused.has(car.driver) { return none }
-    if @count(:confirmed(car.id)) + @count(:proposed(car.id)) >= car.seats { return none }
+    if ride.refused.has(car.driver) or (ride.is_overdue and ride.asked.has(car.driver)) {
+      return none
+    }
+
+    taken = @count(:confirmed(car.id)) + @count(:proposed(car.id)) + held.count(id => id == car.id)
+    if taken >= car.seats { return none }
     (try @cost(car, ride), car.departure.last, @car_at(car.id))
   })
 
-  (_, _, best) = choices.sorted().first() else {
-    @rides[at].standing = :waiting
-    return
-  }
-
-  @rides[at].standing = :proposed(@cars[best].id)
-  @rides[at].asked.push_unique(@cars[best].driver)
-  @mail.push((@cars[best].driver, "A colleague would like a ride"))
+  @cars[(try choices.sorted().first()).2]
 }
 
-fn Model.serve_waiting(edit self) {
+// With hours like these, a driver never has as little as 5 minutes or as much as 12 hours.
+fn Model.propose(edit self, at: Int, car: Car) {
+  edit ride = @rides[at]
+  ride.stand(:proposed(car.id))
+  ride.answer_by = @now + (on_the_hour(last_hour(car, ride)) - @now) / 2
+  ride.asked.push_unique(car.driver)
+  @mail.push((car.driver, "A colleague would like a ride"))
+}
+
+fn Model.propose_or_wait(edit self, at: Int) {
+  @rides[at].stand(:waiting)
+  if @best_car(@rides[at]) is some(car) { @propose(at, car) }
+}
+
+// Gives out the room that there is, and then any that overdue rides leave behind them.
+fn Model.serve_line(edit self) {
+  var held = List<Text>()
   for at in 0..@rides.size {
-    if @rides[at].standing is :waiting { @propose_or_wait(at) }
+    ride = @rides[at]
+    if ride.is_in_line() and @best_car(ride, held) is some(car) {
+      if ride.car() is some(route) { held.push(route) }
+      @propose(at, car)
+    }
+  }
+
+  while @rides.find_where(ride => ride.is_in_line() and @best_car(ride) is not none) is some(at) {
+    @propose(at, @best_car(@rides[at]) else panic("it has just been found"))
   }
 }
 
-// Finds a car for each ride that needs one, oldest first.
+// When a ride next needs looking at, and whether it will then have lost its car.
+fn Model.next_look(self, ride: Ride) -> (Moment, Bool)? {
+  :proposed(route) = ride.standing
+    else return if ride.standing is :searching { (@now, true) } else { none }
+  last = on_the_hour(last_hour(@cars[@car_at(route)], ride))
+  (if ride.is_overdue { last } else { min(last, ride.answer_by) }, last < @now)
+}
+
+// Deals with all that's due, in order of time and then of age.
 fn Model.settle(edit self) {
-  for at in 0..@rides.size {
-    needs_car = match @rides[at].standing {
-      :searching => true
-      :proposed(id) => @cost(@cars[@car_at(id)], @rides[at]) is none
-      else => false
+  loop {
+    @serve_line()
+    looks = @rides.filter_map(ride => (try @next_look(ride), try @rides.find(ride)))
+    ((time, has_lost_car), at) = looks.sorted().first() else return
+    if time > @now { return }
+    if @rides[at].standing is :proposed(_) and @rides[at].answer_by < @now {
+      @rides[at].is_overdue = true
+      if @best_car(@rides[at]) is some(car) {
+        @propose(at, car)
+        continue
+      }
     }
 
-    if needs_car {
-      @propose_or_wait(at)
-      @serve_waiting()
-    }
+    if has_lost_car { @propose_or_wait(at) }
   }
-
-  @serve_waiting()
 }
 
 // Why a new trip is refused, if it is.
@@ -220,9 +268,15 @@ fn Game.accept(edit self, at: Int, route: Str) {
   expect length(stops) - length(car.stops) == @model.cost(car, ride)
 
   @model.mail.push((ride.rider, "Your ride is confirmed"))
-  @model.rides[at].standing = :confirmed(route)
+  @model.rides[at].stand(:confirmed(route))
   @model.cars[car_at].stops = stops
   @model.set_departure(car_at)
+  for other in 0..@model.rides.size {
+    fits = @model.cost(@model.cars[car_at], @model.rides[other]) is not none
+    if @model.rides[other].standing == :proposed(route) and not fits {
+      @model.rides[other].stand(:searching)
+    }
+  }
 }
 
 fn Game.refuse(edit self, at: Int, route: Str, is_by_rider: Bool) {
@@ -235,7 +289,7 @@ fn Game.refuse(edit self, at: Int, route: Str, is_by_rider: Bool) {
   }
 
   @model.rides[at].refused.push(driver)
-  @model.rides[at].standing = :searching
+  @model.propose_or_wait(at)
 }
 
 fn Game.cancel(edit self, at: Int) {
@@ -253,18 +307,19 @@ fn Game.withdraw(edit self, at: Int) {
   expect @people[car.driver].delete("/routes/{car.id}").status() == 204
   for edit ride in @model.rides {
     if ride.standing == :confirmed(car.id) and car.departure.last < @model.hour {
-      ride.standing = :departed
+      ride.stand(:departed)
     } else if ride.car() == car.id {
       if ride.standing is :confirmed(_) {
         @model.mail.push((ride.rider, "Your driver has withdrawn"))
       }
 
-      ride.standing = :searching
+      ride.stand(:searching)
     }
   }
 }
 
 fn Game.play(edit self, edit rng: random.Rng) {
+  @model.now = Moment.from_ms(checkpoint().at)
   person = rng.below(names.size)
   first = max(@model.hour - 1 + rng.below(3), 0)
   window = Hours { first: min(first, 23), last: min(first + rng.below(4), 23) }
@@ -285,6 +340,7 @@ fn Game.play(edit self, edit rng: random.Rng) {
     46..=48 => {
       move_clock(1h)
       @model.hour += 1
+      @model.now += 1h
     }
     else => {
       kill()
@@ -304,7 +360,7 @@ fn shown(hours: Hours) -> Text {
     .finish()
 }
 
-fn Model.check_rides(self, person: Int, listed: Reply) {
+fn Model.check_rides(edit self, person: Int, listed: Reply) {
   rides = @rides.filter(ride => ride.rider == person).sorted_by(ride => ride.window.first)
   expect listed.int_at("rides.size") == rides.size
   for i, ride in rides {
@@ -322,6 +378,15 @@ fn Model.check_rides(self, person: Int, listed: Reply) {
       expect listed.text_at("rides.{i}.car.route") == route
       expect listed.text_at("rides.{i}.car.driver") == address(@cars[@car_at(route)].driver)
       expect listed.int_at("rides.{i}.car.seats.taken") == @count(:confirmed(route))
+    }
+
+    // A proposal is made a moment after the step begins. The model takes the server's deadline if
+    // it's that close, since its milliseconds decide which ride moves first.
+    if ride.standing is :proposed(_) {
+      answer_by =
+        time.parse(listed.text_at("rides.{i}.car.answer_by")) else panic("that isn't a time")
+      expect -1ms <= answer_by - ride.answer_by <= 2s
+      @rides[@rides.find(ride) else panic("it's one of them")].answer_by = answer_by
     }
   }
 }
@@ -344,7 +409,7 @@ fn Model.check_routes(self, person: Int, listed: Reply) {
   }
 }
 
-fn Game.check(self, since: scenarios.Checkpoint) {
+fn Game.check(edit self, since: scenarios.Checkpoint) {
   for person, client in @people {
     (rides, routes) = (client.get("/rides"), client.get("/routes"))
     @model.check_rides(person, rides)
