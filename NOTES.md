@@ -1,6 +1,9 @@
 # Notes
 
 ## Open questions
+- **Should an overdue proposal still use up a car's room?** A car never has more open proposals than
+  free seats, and here overdue ones count. So a car that's full of them can't take another ride, and
+  two overdue rides in two such cars don't swap, though each driver is new to the other ride.
 - **What is a trip?** The spec speaks of a driver's "usual route" and of "any trip". Here a route is
   posted for one dated departure window, so a driver posts it again for each day. Should it repeat
   by itself? Two of one person's trips count as the same trip if their windows share a moment.
@@ -24,9 +27,6 @@
   allowed in an hour. Should there be far fewer, or should pickups be public meeting points?
 - **May one person have several addresses?** dan@, dan+2@ and an alias are separate members, who can
   each have a trip at the same time. An alias or a second domain also escapes a refusal.
-- **How long may a driver take to answer?** Here it's until the last moment to set off. So a silent
-  driver keeps a ride from other cars that leave by then, unless its rider turns them down, and
-  nobody is mailed when a ride expires. Should a proposal move on sooner?
 - **Should a late withdrawal always be mailed?** It's dropped once the rider has another car. If the
   relay is down until that car has set off, so is its confirmation, and the rider's last mail still
   says that the first driver is coming.
@@ -40,6 +40,8 @@
 6. Nobody asks for a ride before they have confirmed their address.
 7. Only a rider and the driver who is asked to take them can see where that rider is picked up.
 8. No driver is shown a rider's pickup without appearing in that ride's `asked`.
+9. An overdue proposal never keeps a ride from a car that could take it and whose driver hasn't
+   been asked.
 
 ## Other rules
 - Everyone confirms their address as they join, and anyone may both drive and ride. A code lasts an hour.
@@ -54,7 +56,18 @@
   two cars that it lengthens equally, it goes to the one whose departure window ends first, and
   then to the one that was posted first.
 - A proposal doesn't take a seat, but a car never has more open proposals than free seats.
-- A ride that no car can take waits, and is proposed as soon as one can. The oldest request goes first.
+- A proposal's `answer_by` is fixed when it's made. It's half the time then left until the car's last
+  moment to set off with that rider, but at least 5 minutes, at most 12 hours, and never past that
+  moment. If a later rider brings that moment forward, the proposal ends then, whatever its
+  `answer_by`. A proposal from before there were deadlines has that last moment as its own.
+- Once `answer_by` passes, the proposal is overdue, and the ride moves to the best car whose driver
+  isn't in its `asked`. If there's none, the proposal stays open and can still be accepted.
+- Silence isn't a refusal. If a ride loses its car or is refused, a silent driver may be asked again.
+- A ride that no car can take waits. Waiting and overdue rides stand in one line, and each is
+  proposed as soon as a car can take it. The oldest request goes first.
+- A car that gains room takes all that it can from the line, and then the room that overdue rides
+  left for it is offered. If that moves many rides it takes a while, and a request that comes
+  meanwhile may get a seat ahead of them.
 - A proposal moves to the next best car if either side refuses it, if it stops fitting once another
   rider is accepted, or if its time to set off passes. A refusal keeps that driver from that ride for good,
   even if they join again with that address, in any case or with a +tag.

@@ -2,8 +2,9 @@
 
 An HTTP service that pairs an employer's staff who need a ride with colleagues who drive their way.
 A driver posts a route, and a rider asks for a ride. The service proposes it to the car whose route
-it lengthens least, and the driver accepts or refuses. Both are told by mail, and can watch the
-car's seats fill. NOTES.md has the open questions and the finer rules.
+it lengthens least, and the driver accepts or refuses. If they haven't by the proposal's `answer_by`,
+it moves to another car. Both are told by mail, and can watch the car's seats fill. NOTES.md has the
+open questions and the finer rules.
 
 ## Running it
 
@@ -46,7 +47,7 @@ Dan posts a route, Ann asks for a ride, and Dan accepts it. ROUTE and RIDE are t
 | `POST /forgot`, `POST /reset` | Mails a code to `email`, and sets a new `password` with that `code` |
 | `DELETE /me` | Deletes the account and its trips. Ten minutes after logging in, it takes the `password` |
 | `POST /routes` | Posts a route |
-| `GET /routes`, `GET /routes/:id` | The driver's routes, with their stops, detour, riders and proposals |
+| `GET /routes`, `GET /routes/:id` | The driver's routes, with their stops, detour, riders and proposals. Each proposal has an `answer_by` |
 | `POST /routes/:id/proposals/:ride/accept`, `…/refuse` | The driver's answer |
 | `DELETE /routes/:id` | Withdraws a route |
 | `POST /rides` | Asks for a ride |

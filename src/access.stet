@@ -27,8 +27,9 @@ pub fn with_rides(state: State, id: Str, route: Route) -> OwnRoute {
 }
 
 fn proposed_ride(state: State, id: Str) -> ProposedRide {
-  Ride { rider, journey, .. } = state.ride(id)
-  ProposedRide { id, rider, journey }
+  Ride { rider, journey, status, .. } = state.ride(id)
+  :proposed(proposal) = status else panic("it's one of a route's proposals")
+  ProposedRide { id, rider, journey, answer_by: proposal.answer_by }
 }
 
 pub fn own_ride(state: State, member: Str, id: Str) -> Ride {

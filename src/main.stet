@@ -7,6 +7,8 @@
 // - Who sees where a rider is picked up: access.stet finds the rows, and views.stet and
 //   notices.stet choose what's shown of them. privacy.stet proves that nothing else gets through.
 // - A rider knows who has seen their pickup: `State.rules`, and upgrade.stet for older rides.
+// - An overdue proposal keeps no ride from another car: `search_again` and `fill`, in
+//   matching.stet.
 
 import cores
 import settings
@@ -40,6 +42,14 @@ fn add_routes(edit router: http.Router<Text>, mail: Mailer) {
   router.background(() => notices.send_all(mail))
   router.background(() => {
     jobs.when_due(database, state => state.rides.times(it => it.search_at), matching.search_again)
+  })
+
+  router.background(() => {
+    jobs.when_due(
+      database,
+      state => state.vacancies.times(it => it.offer_at),
+      matching.pass_on_more,
+    )
   })
 
   router.health("/healthz", () => true)

@@ -1,32 +1,38 @@
-// Pairs rides with cars. A ride is proposed to one driver at a time, and waits only while no car
-// can take it.
+// Pairs rides with cars. A ride is proposed to one driver at a time. It waits, or stays with a
+// driver who is overdue, only while no other car can take it.
 import error
 import server/saved_state { Tx }
 import ./car { Car, Fit, Rider }
 import ./notices
-import ./state { Proposal, Ride, Route, State, Status }
+import ./state { Proposal, Ride, Route, State, Status, Vacancy }
 import ./window { longest_window }
 
 // Cars are compared by the meters that a ride adds, then by the end of their departure window, and
 // then by their route's id, which is lower for an older one.
 type Rank = (Int, Moment, Text)
 
-// Proposes a ride to the car whose route it lengthens least, or else leaves it waiting. That's
+// Proposes a ride to the car whose route it lengthens least, or else leaves it in line. That's
 // never the rider's own car, since one member's trips don't overlap.
 pub fn search(edit state: State, edit tx: Tx, ride_id: Str) {
   require state.rides.get(ride_id)?.needs_car() != false
   claim state.has_seats_of(old state)
   claim state.rides.differs_only_at(old state.rides, ride_id)
   claim (old state).rides.row(ride_id) is some(ride) and match state.rides.row(ride_id)?.status {
-    some(:proposed(proposal)) => is_best(old state, proposal.route, ride, tx.now)
-    some(:waiting) => every id: Text { rank_of(old state, id, ride, tx.now) is none }
-    else => false
+    some(:proposed(proposal)) if not proposal.is_overdue =>
+      is_best(old state, proposal.route, ride, tx.now)
+    some(status) => (if ride.is_overdue() {
+      identical(status, ride.status)
+    } else {
+      status is :waiting
+    }) and every id: Text { rank_of(old state, id, ride, tx.now) is none }
+    none => false
   }
 
-  match best_car(state, state.ride(ride_id), tx.now) {
+  ride = state.ride(ride_id)
+  match best_car(state, ride, tx.now) {
     // allow(slow-guard): It's one lookup.
     some(((_, _, route_id), fit)) => propose(edit state, edit tx, ride_id, route_id, fit)
-    none => state.set_status(ride_id, :waiting)
+    none => if not ride.is_overdue() { state.set_status(ride_id, :waiting) }
   }
 }
 
@@ -83,9 +89,31 @@ fn best_car(state: State, ride: Ride, now: Moment) -> (Rank, Fit)? {
 // Runs in the background when a ride has lost its car, or its driver hasn't answered in time. One
 // change can put many rides out, and searching for them all there would hold up every other writer.
 pub fn search_again(edit state: State, edit tx: Tx, ride_id: Str) {
-  status = state.ride(ride_id).status
-  search(edit state, edit tx, ride_id)
-  if status is :proposed(proposal) { fill(edit state, edit tx, proposal.route) }
+  :proposed(proposal) = state.ride(ride_id).status else return search(edit state, edit tx, ride_id)
+  if proposal.answer_by < tx.now {
+    state.set_status(ride_id, overdue(proposal))
+    search(edit state, edit tx, ride_id)
+  }
+
+  if state.ride(ride_id).is_proposed_to(proposal.route) {
+    if tx.now <= proposal.last_moment() { return }
+
+    // The car has left, so drivers who were silent may be asked again.
+    state.set_status(ride_id, :searching(tx.now))
+    search(edit state, edit tx, ride_id)
+  }
+
+  fill(edit state, edit tx, proposal.route)
+}
+
+fn overdue(proposal: Proposal) -> Status { :proposed(Proposal { ..proposal, is_overdue: true }) }
+
+// Whether the driver has lost the ride, though `search_again` hasn't yet run to move it.
+fn is_about_to_move(state: State, ride: Ride, now: Moment) -> Bool {
+  ride.status is :proposed(proposal)
+    and proposal.answer_by < now
+    and not proposal.is_overdue
+    and best_car(state, Ride { ..ride, status: overdue(proposal) }, now) is not none
 }
 
 // Seats a ride that's proposed to this route.
@@ -93,6 +121,7 @@ pub fn accept(edit state: State, edit tx: Tx, route_id: Str, ride_id: Str) {
   claim if succeeds and (old state).seats_agree() { state.seats_agree() }
 
   ride = proposed_ride(state, route_id, ride_id)
+  if is_about_to_move(state, ride, tx.now) { fail no_proposal() }
   var route = state.route(route_id)
 
   // allow(slow-guard): It looks through at most 20 riders.
@@ -127,6 +156,7 @@ pub fn refuse(edit state: State, edit tx: Tx, route_id: Str, ride_id: Str) {
   route = state.route(route_id)
   ride.refused.push(route.driver)
   if route.mailbox is some(mailbox) { ride.refused.push(mailbox) }
+  ride.status = :searching(tx.now)
   state.rides.put(ride_id, ride)
   search(edit state, edit tx, ride_id)
   fill(edit state, edit tx, route_id)
@@ -190,11 +220,16 @@ pub fn withdraw(edit state: State, edit tx: Tx, route_id: Str) {
   }
 
   state.routes.remove(route_id)
+  state.vacancies.remove(route_id)
 }
 
 fn proposed_ride(state: State, route_id: Str, ride_id: Str) -> Ride {
   if state.rides.get(ride_id) is some(ride) and ride.is_proposed_to(route_id) { return ride }
-  fail error.new(404, "There's no such proposal, or it's no longer open.", code: "no_proposal")
+  fail no_proposal()
+}
+
+fn no_proposal() -> error.Error {
+  error.new(404, "There's no such proposal, or it's no longer open.", code: "no_proposal")
 }
 
 // Brings a car's proposals up to date, after its riders have changed.
@@ -203,8 +238,10 @@ fn review(edit state: State, edit tx: Tx, route_id: Str) {
 
   car = state.route(route_id).car
   for ride_id in state.proposals_to(route_id) {
-    state.set_status(ride_id, match car.fit(state.ride(ride_id).journey, tx.now) {
-      some(fit) => proposal_for(route_id, fit)
+    Ride { journey, status, .. } = state.ride(ride_id)
+    :proposed(proposal) = status else panic("it's one of the route's proposals")
+    state.set_status(ride_id, match car.fit(journey, tx.now) {
+      some(fit) => :proposed(Proposal { ..proposal, lapses_after: fit.departure.latest })
       none => :searching(tx.now)
     })
   }
@@ -212,9 +249,21 @@ fn review(edit state: State, edit tx: Tx, route_id: Str) {
   fill(edit state, edit tx, route_id)
 }
 
-// Proposes waiting rides to a car that may have gained room, with the oldest request first. No
-// other car can take them, so this one is their best.
+// Offers the line a car that may have gained room, and then the room that overdue rides leave for
+// it.
 pub fn fill(edit state: State, edit tx: Tx, route_id: Str) {
+  claim state.has_seats_of(old state)
+
+  // If the background is already passing room on, it's left to that. So a change that fills many
+  // cars doesn't take a turn for each.
+  is_underway = state.vacancies.size() > 0
+  offer(edit state, edit tx, route_id)
+  if not is_underway { pass_on(edit state, edit tx) }
+}
+
+// Proposes rides in line to a car, with the oldest request first. No other car can take them, so
+// this one is their best.
+fn offer(edit state: State, edit tx: Tx, route_id: Str) {
   claim state.has_seats_of(old state)
   claim if next_in_line(old state, route_id, tx.now) returns line {
     every id: Text {
@@ -230,12 +279,51 @@ pub fn fill(edit state: State, edit tx: Tx, route_id: Str) {
   for (ride_id, fit) in line {
     invariant state.has_seats_of(old state)
 
+    note_vacancy(edit state, tx.now, ride_id)
+
     // allow(slow-guard): It's one lookup.
     propose(edit state, edit tx, ride_id, route_id, fit)
   }
 }
 
-// The oldest of the waiting rides that a car could take, as many as it has room for.
+// Call this before a ride in line is given a car, since an overdue one leaves another.
+fn note_vacancy(edit state: State, now: Moment, ride_id: Str) {
+  if state.ride(ride_id).status is :proposed(proposal) {
+    state.vacancies.put(proposal.route, Vacancy { offer_at: now + 1ms })
+  }
+}
+
+// Each overdue ride that moves can make room for another, so one new seat may move them all. Other
+// writers would wait for that, so a change walks the line this many times and leaves the rest.
+const walks_per_change = 12
+
+// Finds the oldest ride in line that a vacancy could take, moves it to its best car, and so on.
+fn pass_on(edit state: State, edit tx: Tx) {
+  claim state.has_seats_of(old state)
+
+  for _ in 0..walks_per_change {
+    (route_id, vacancy) =
+      state.vacancies.all().to_list().min_by(((_, it)) => it.first[..]) else return
+    (ride_id, _) = next_in_line(state, route_id, tx.now).first() else {
+      state.vacancies.remove(route_id)
+      continue
+    }
+
+    state.vacancies.put(route_id, Vacancy { ..vacancy, first: ride_id })
+    if state.vacancies.all().values().all(other => ride_id <= other.first) {
+      note_vacancy(edit state, tx.now, ride_id)
+      search(edit state, edit tx, ride_id)
+    }
+  }
+}
+
+// Runs in the background for as long as there's a vacancy.
+pub fn pass_on_more(edit state: State, edit tx: Tx, route_id: Str) {
+  _ = state.vacancies.update(route_id, vacancy => { vacancy.offer_at = tx.now + 1ms })
+  pass_on(edit state, edit tx)
+}
+
+// The oldest of the rides in line that a car could take, as many as it has room for.
 fn next_in_line(state: State, route_id: Str, now: Moment) -> List<(Text, Fit)> {
   claim result.size <= max(room_in(state, route_id), 0)
   claim every (id, _) in result { is_waiting_for(state, route_id, id, now) }
@@ -256,7 +344,7 @@ fn next_in_line(state: State, route_id: Str, now: Moment) -> List<(Text, Fit)> {
   line
 }
 
-// The waiting rides that a car could take, with the oldest request first.
+// The rides in line that a car could take, with the oldest request first.
 fn waiting_for(state: State, route: Route, now: Moment) -> List<(Text, Fit)> {
   claim every (id, _) in result { waits_for(state, route, id, now) }
   claim every id: Text {
@@ -277,14 +365,14 @@ fn waiting_for(state: State, route: Route, now: Moment) -> List<(Text, Fit)> {
   prove every id: Text {
     if waits_for(state, route, id, now) {
       state.rides.row(id) is some(ride)
-        and ride.status is :waiting
+        and ride.is_in_line()
         and first <= ride.journey.window.latest <= last
     }
   }
 
   prove every id: Text {
     if state.rides.row(id) is some(ride)
-        and ride.status is :waiting
+        and ride.is_in_line()
         and first <= ride.journey.window.latest <= last {
       waiting.rows_left().has(id)
     }
@@ -318,14 +406,19 @@ fn propose(edit state: State, edit tx: Tx, ride_id: Str, route_id: Str, fit: Fit
   require state.rides.get(ride_id)?.needs_car() != false
 
   var ride = state.ride(ride_id)
-  ride.status = proposal_for(route_id, fit)
+  last = fit.departure.latest
+  ride.status =
+    :proposed(Proposal { route: route_id, answer_by: deadline(tx.now, last), lapses_after: last })
   ride.note_asked(state.route(route_id))
   state.rides.put(ride_id, ride)
   notices.queue(state, edit tx, :proposed, route_id, ride_id)
 }
 
-fn proposal_for(route_id: Str, fit: Fit) -> Status {
-  :proposed(Proposal { route: route_id, answer_by: fit.departure.latest })
+// When a driver who is asked now has to answer, given the last moment to set off. It's in whole
+// milliseconds, as it's shown.
+fn deadline(now: Moment, last: Moment) -> Moment {
+  half = ((last - now) / 2).round_down(1ms)
+  min(now + half.clamp(5m, 12h), last)
 }
 
 // ## The terms of the claims
@@ -360,7 +453,7 @@ spec fn is_proposed(state: State, route_id: Str, ride_id: Str) -> Bool {
 
 spec fn waits_for(state: State, route: Route, ride_id: Str, now: Moment) -> Bool {
   state.rides.row(ride_id) is some(ride)
-    and ride.status is :waiting
+    and ride.is_in_line()
     and ride.may_ask(route)
     and route.car.fit(ride.journey, now) is not none
 }

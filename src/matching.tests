@@ -114,8 +114,9 @@ test "a proposal that isn't answered before the car leaves goes to a later car, 
     (dan, ann) = (sign_up("dan"), sign_up("ann"))
     early = post_route(dan).text_at("id")
     late = post_route(sign_up("eve"), north: 1, earliest: "08:30", latest: "09:00").text_at("id")
+    move_clock(22h + 56m)  // So Dan has until he leaves to answer.
     ride = ask_for_ride(ann, latest: "09:00").text_at("id")
-    move_clock(22h + 58m)
+    move_clock(2m)
     expect consistently(5s, () => standing(ann) == "proposed {early}")
     move_clock(2m)
     expect answer(dan, early, ride, "accept").status() is 404 | 409  // It may not have moved yet.

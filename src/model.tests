@@ -82,15 +82,34 @@ fn asked_about(state: State, route_id: Str) -> Int {
   state.rides.all().values().count(ride => ride.status is :proposed(p) and p.route == route_id)
 }
 
-// What a ride would add to each car that could still be asked about it.
-fn choices(state: State, refusals: Refusals, ride_id: Str, now: Moment) -> List<Int> {
+// What a ride would add to each car that could still be asked about it, but for these people's.
+fn choices(
+  state: State,
+  refusals: Refusals,
+  ride_id: Str,
+  now: Moment,
+  but: [Text] = [],
+) -> List<Int> {
   state.routes.all().to_list().filter_map(((id, route)) => {
     is_taken = route.car.riders.size + asked_about(state, id) >= route.car.offer.seats
-    if is_taken or is_refused(refusals, ride_id, route) {
+    if is_taken or is_refused(refusals, ride_id, route) or but.has(person_of(route.driver)) {
       none
     } else {
       cost(state, route.car, state.ride(ride_id).journey, now)
     }
+  })
+}
+
+// The drivers whom a change takes an overdue ride from. Rides that moved first couldn't have its
+// room.
+fn left_by_overdue(before: State, state: State) -> List<Text> {
+  before.rides.all().to_list().filter_map(((id, was)) => {
+    :proposed(proposal) = was.status else return none
+    if not proposal.is_overdue or state.rides.get(id)?.is_proposed_to(proposal.route) == true {
+      return none
+    }
+
+    person_of(before.route(proposal.route).driver)
   })
 }
 
@@ -104,18 +123,35 @@ fn judge(before: State, state: State, refusals: Refusals, now: Moment) {
 
   for (id, ride) in state.rides.all().to_list() {
     match ride.status {
-      :waiting => expect choices(state, refusals, id, now).is_empty()
+      :waiting => expect choices(state, refusals, id, now).is_empty() or state.vacancies.size() > 0
       :proposed(proposal) => {
-        if proposal.answer_by < now { continue }  // Its search is due.
+        if proposal.last_moment() < now { continue }  // Its search is due.
         route = state.route(proposal.route)
         expect route.driver != ride.rider and not is_refused(refusals, id, route)
         added = cost(state, route.car, ride.journey, now) else panic("the proposal doesn't fit")
-        is_new = not (before.rides.get(id) is some(was) and was.is_proposed_to(proposal.route))
-        if is_new {
-          expect choices(state, refusals, id, now).all(other => added <= other)
+        expect ride.asked.has(person_of(route.driver))
+        was = before.rides.get(id)
+        if was?.status is some(:proposed(earlier)) and earlier.route == proposal.route {
+          expect proposal.answer_by == earlier.answer_by
+          continue
         }
+
+        is_late = was?.status is some(:proposed(earlier)) and earlier.answer_by < now
+        silent = if is_late and was is some(earlier) { earlier.asked } else { [] }
+        but = silent + left_by_overdue(before, state)
+        expect choices(state, refusals, id, now, but).all(other => added <= other)
       }
       :searching(_) | :seated(_) | :departed => {}
+    }
+  }
+}
+
+// Once the background has caught up, no ride is kept from a car that could take it.
+fn judge_line(state: State, refusals: Refusals, now: Moment) {
+  for (id, ride) in state.rides.all().to_list() {
+    if ride.status is :waiting { expect choices(state, refusals, id, now).is_empty() }
+    if ride.status is :proposed(proposal) and proposal.answer_by < now {
+      expect choices(state, refusals, id, now, but: ride.asked).is_empty()
     }
   }
 }
@@ -218,9 +254,15 @@ fn World.play(edit self, step: Step) {
   }
 
   // The background searches.
-  for ride in @state.rides.all_by(it => it.search_at.index).through(@now).keys() {
+  while @state.rides.all_by(it => it.search_at.index).through(@now).keys().first() is some(ride) {
     @change("", (state, tx) => matching.search_again(edit state, edit tx, ride))
   }
+
+  while @state.vacancies.all().keys().first() is some(route) {
+    @change("", (state, tx) => matching.pass_on_more(edit state, edit tx, route))
+  }
+
+  judge_line(@state, @refusals, @now)
 }
 
 test "each proposal is the best one open, and nobody waits whom a car could take" (

@@ -6,7 +6,7 @@ import server/members { Members }
 import server/saved_state { Tx }
 import ./geo { Point }
 import ./mailer { Mailer }
-import ./state { database, Route, State }
+import ./state { database, Proposal, Route, State }
 import ./window { Window }
 
 // The driver is told that a ride is proposed, or that a rider has left. The rider is told that
@@ -61,7 +61,8 @@ pub fn write(state: State, members: Members, now: Moment, notice: Notice) -> Let
 
 fn proposal(state: State, members: Members, now: Moment, notice: Notice) -> Letter? {
   ride = try state.rides.get(notice.ride)
-  if not ride.is_proposed_to(notice.route) { return none }
+  :proposed(Proposal { route, answer_by, .. }) = ride.status else return none
+  if route != notice.route { return none }
   Route { driver, car, .. } = state.route(notice.route)
   if notice.to != driver { panic("a proposal is mailed to the driver who is asked") }
   fit = try car.fit(ride.journey, now)
@@ -71,6 +72,7 @@ fn proposal(state: State, members: Members, now: Moment, notice: Notice) -> Lett
     {rider.name} would like a ride from {place(ride.journey.pickup)} to {place(ride.journey.drop_off)}.
     It would add {fit.insertion.added} m to your route, for a detour of {car.detour + fit.insertion.added} m in all.
     You would set off {during(fit.departure)}.
+    Please answer by {answer_by}. After that, the ride goes to another driver if there is one.
 
     To accept: POST {path}/accept
     To refuse: POST {path}/refuse

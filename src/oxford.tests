@@ -22,7 +22,9 @@ pub fn ask(rider: TestClient) -> Text {
 }
 
 // A day of March 2027 and a time, such as "09T07:30".
-fn moment(text: Str) -> Moment { time.parse("2027-03-{text}:00Z") else panic("that isn't a time") }
+fn moment(text: Str) -> Moment {
+  time.parse("2027-03-{text}:00Z") else panic("that isn't a time")
+}
 
 pub fn set_clock(to: Str) { move_clock(moment(to) - Moment.from_ms(checkpoint().at)) }
 

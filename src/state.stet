@@ -38,7 +38,17 @@ pub RouteIndexes is store.Indexes<Text, Route> {
   }
 }
 
-pub data Proposal { route: Text, answer_by: Moment }
+// `answer_by` never changes, and the search that follows it sets `is_overdue`. `lapses_after` is
+// the car's last moment to set off with this rider, which moves as others join and leave.
+pub data Proposal {
+  route: Text,
+  answer_by: Moment,
+  lapses_after: Moment? = none,
+  is_overdue: Bool = false,
+}
+
+// An older build gave the driver until then to answer, and saved only that.
+pub fn Proposal.last_moment(self) -> Moment { @lapses_after else @answer_by }
 
 // A ride is searching from when it loses its car until the search for another has run, and it waits
 // if no car can take it. A seated ride has its route's id. It has departed if that route was
@@ -72,10 +82,18 @@ pub fn Ride.note_asked(edit self, route: Route) {
   }
 }
 
-// Whether it may be proposed to this route's driver. One with no address couldn't be listed.
+// Whether it may be proposed to this route's driver. One with no address couldn't be listed, and an
+// overdue ride moves only to a driver who is new to it.
 pub fn Ride.may_ask(self, route: Route) -> Bool {
-  route.address is not none and not @has_refused(route)
+  route.address is not none
+    and not @has_refused(route)
+    and not (@is_overdue() and @has_asked(route))
 }
+
+pub fn Ride.is_overdue(self) -> Bool { @status is :proposed(proposal) and proposal.is_overdue }
+
+// Whether it's offered each car that gains room.
+pub fn Ride.is_in_line(self) -> Bool { @status is :waiting or @is_overdue() }
 
 // The route that it's seated in.
 pub fn Ride.seat(self) -> Text? {
@@ -89,7 +107,7 @@ pub fn Ride.is_proposed_to(self, route_id: Str) -> Bool {
   @status is :proposed(proposal) and proposal.route == route_id
 }
 
-// `waits_until` has the end of a waiting ride's window.
+// `waits_until` has the end of the window of each ride that's in line.
 pub data RideIndexes {
   rider: store.Index<Text>,
   proposed_to: store.Index<Text>,
@@ -104,21 +122,33 @@ pub RideIndexes is store.Indexes<Text, Ride> {
 
     // A seated ride goes with its route.
     if ride.status is not :seated(_) { @expires.add(ride.journey.window.latest + kept_for) }
+    if ride.is_in_line() { @waits_until.add(ride.journey.window.latest) }
     match ride.status {
       :searching(since) => @search_at.add(since)
-      :waiting => @waits_until.add(ride.journey.window.latest)
       :proposed(proposal) => {
         @proposed_to.add(proposal.route)
-        @search_at.add(proposal.answer_by + 1ms)
+        last = proposal.last_moment()
+        @search_at.add(1ms + if proposal.is_overdue { last } else { min(proposal.answer_by, last) })
       }
-      :seated(_) | :departed => {}
+      :waiting | :seated(_) | :departed => {}
     }
   }
+}
+
+// Room that an overdue ride has left in a car, and that has yet to be offered to the line. It's
+// kept under the route's id. The car can take no ride in line whose id is lower than `first`.
+pub data Vacancy { offer_at: Moment, first: Text = "" }
+
+pub data VacancyIndexes { offer_at: store.Due }
+
+pub VacancyIndexes is store.Indexes<Text, Vacancy> {
+  fn add_keys(edit self, _id: Text, vacancy: Vacancy) { @offer_at.add(vacancy.offer_at) }
 }
 
 pub type State {
   pub routes: store.Table<Text, Route, store.InMemory, RouteIndexes> = store.Table(),
   pub rides: store.Table<Text, Ride, store.InMemory, RideIndexes> = store.Table(),
+  pub vacancies: store.Table<Text, Vacancy, store.InMemory, VacancyIndexes> = store.Table(),
 }
 
 pub State is store.Tables
@@ -180,7 +210,8 @@ pub State is saved_state.Stored {
   // This runs after every change, whichever route or job made it. If a rule is broken, nothing is
   // saved.
   fn rules(before: State, after: State, edit tx: Tx) {
-    State { routes, rides } = after  // A new table won't compile until it's listed here.
+    // A new table won't compile until it's listed here.
+    State { routes, rides, vacancies: _ } = after
 
     only_own_routes = routes.all_changes(before.routes, (_, was, now) => match (was, now) {
       (some(earlier), some(later)) => earlier.driver == later.driver

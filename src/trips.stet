@@ -44,7 +44,8 @@ pub fn remove_all(edit state: State, edit tx: Tx, member: Str) {
   claim if (old state).seats_agree() { state.keeps_gone(old state, tx.now) }
   claim state.adds_nothing_to(old state)
 
-  State { routes: _, rides: _ } = state  // A new table won't compile until it's listed here.
+  // A new table won't compile until it's listed here.
+  State { routes: _, rides: _, vacancies: _ } = state
   for id in state.rides_of(member) { matching.cancel(edit state, edit tx, id) }
 
   for id in state.routes_of(member) { matching.withdraw(edit state, edit tx, id) }

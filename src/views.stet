@@ -23,7 +23,7 @@ fn email_of(members: Members, id: Str) -> Text? { members.get(id)?.name }
 pub data OwnRoute { id: Text, car: Car, riders: List<(Text, Text)>, proposed: List<ProposedRide> }
 
 // This leaves out which other drivers have been asked.
-pub data ProposedRide { id: Text, rider: Text, journey: Journey }
+pub data ProposedRide { id: Text, rider: Text, journey: Journey, answer_by: Moment }
 
 type StopKind = waypoint | pickup | drop_off
 data StopView { kind: StopKind, at: Coordinates, ride: Text? }
@@ -37,6 +37,7 @@ data ProposalView {
   drop_off: Coordinates,
   added_m: Int,
   departure: Window,
+  answer_by: Moment,
 }
 
 pub type RouteView {
@@ -67,7 +68,7 @@ pub fn route(members: Members, now: Moment, shown: OwnRoute) -> RouteView {
       ride: ride_id,
       email: email_of(members, rider),
     }),
-    proposals: proposed.filter_map((ProposedRide { id: ride_id, rider, journey }) => {
+    proposals: proposed.filter_map((ProposedRide { id: ride_id, rider, journey, answer_by }) => {
       fit = try car.fit(journey, now)  // Its time may have just run out.
       ProposalView {
         ride: ride_id,
@@ -76,6 +77,7 @@ pub fn route(members: Members, now: Moment, shown: OwnRoute) -> RouteView {
         drop_off: journey.drop_off.coordinates(),
         added_m: fit.insertion.added,
         departure: fit.departure,
+        answer_by,
       }
     }),
   }
@@ -95,7 +97,7 @@ fn stop_view(stop: Stop) -> StopView {
 type RideStatus = searching | waiting | proposed | confirmed | departed | expired
 
 // A rider isn't shown the car's stops, which are where the driver and the other riders live.
-data CarView { route: Text, driver: Text?, departure: Window, seats: SeatCount }
+data CarView { route: Text, driver: Text?, departure: Window, seats: SeatCount, answer_by: Moment? }
 
 pub type RideView {
   id: Text,
@@ -114,8 +116,8 @@ pub fn ride(state: State, members: Members, now: Moment, id: Str, shown: Ride) -
     :searching(_) => (:searching, none)
     :waiting => (if shown.journey.window.has_passed(now) { :expired } else { :waiting }, none)
     :departed => (:departed, none)
-    :proposed(proposal) => (:proposed, car_view(state, members, proposal.route))
-    :seated(route_id) => (:confirmed, car_view(state, members, route_id))
+    :proposed(proposal) => (:proposed, car_view(state, members, proposal.route, proposal.answer_by))
+    :seated(route_id) => (:confirmed, car_view(state, members, route_id, answer_by: none))
   }
 
   Journey { pickup, drop_off, window } = shown.journey
@@ -130,12 +132,13 @@ pub fn ride(state: State, members: Members, now: Moment, id: Str, shown: Ride) -
   }
 }
 
-fn car_view(state: State, members: Members, route_id: Str) -> CarView {
+fn car_view(state: State, members: Members, route_id: Str, answer_by: Moment?) -> CarView {
   Route { driver, car, .. } = state.route(route_id)
   CarView {
     route: route_id,
     driver: email_of(members, driver),
     departure: car.departure,
     seats: seats(car),
+    answer_by,
   }
 }
