@@ -1,6 +1,6 @@
 import tasks
-import server/scenarios { anonymous, as_user, checkpoint, wait }
-import ./oxford { dans_home }
+import server/scenarios { anonymous, as_user, checkpoint, last_as_reply, wait }
+import ./oxford { dans_home, eves_home, set_clock }
 import ./scene {
   answer, ask_for_ride, asked, join_with, mailed_code, place, post_route, seat, sign_up, standing,
   with_server,
@@ -166,5 +166,64 @@ test "a driver who is asked again from a new account is listed once for each add
       } else {
         ["dan@example.com"]
       }
+  })
+}
+
+test "a rider can turn down a driver who has accepted them, for good" {
+  with_server(() => {
+    (ann, dan, eve) = (sign_up("ann"), sign_up("dan"), sign_up("eve"))
+    (dans, eves) = (oxford.drive(dan, dans_home), oxford.drive(eve, eves_home))
+    ride = oxford.ask(ann)
+    expect answer(dan, dans, ride, "accept").int_at("detour_m") == 817
+    live = dan.stream("/routes/{dans}/seats/changes")
+    expect live.read_for(2s).size == 1
+    expect ann.post("/rides/{ride}/proposals/{eves}/refuse", "").text_at("error") == "no_proposal"
+
+    since = checkpoint()
+    refused = ann.post("/rides/{ride}/proposals/{dans}/refuse", "")
+    expect refused.status() == 200 and refused.text_at("id") == ride
+    expect refused.text_at("status") == "proposed" and refused.text_at("car.route") == eves
+    expect live.read_for(5s).size == 1
+    expect last_as_reply(since.outgoing_calls("MAIL dan@")).header("subject")
+      == "A rider has left your car"
+    shown = dan.get("/routes/{dans}")
+    expect shown.int_at("detour_m") == 0 and shown.int_at("seats.free") == 3
+
+    expect answer(eve, eves, ride, "refuse").status() == 200
+    expect standing(ann) == "waiting"
+  })
+}
+
+test "a rider can't turn down a car that has set off, and its driver can't put them out" {
+  with_server(() => {
+    (ann, dan) = (sign_up("ann"), sign_up("dan"))
+    (dans, _) = (oxford.drive(dan, dans_home), oxford.drive(sign_up("eve"), eves_home))
+    ride = oxford.ask(ann)
+    accepted = answer(dan, dans, ride, "accept")
+    put_out = answer(dan, dans, ride, "refuse")
+    expect put_out.status() == 404 and put_out.text_at("error") == "no_proposal"
+
+    set_clock("09T08:01")
+    refused = ann.post("/rides/{ride}/proposals/{dans}/refuse", "")
+    expect refused.status() == 409 and refused.text_at("error") == "window_passed"
+    expect standing(ann) == "confirmed {dans}" and dan.get("/routes/{dans}").body == accepted.body
+  })
+}
+
+test "when a rider refuses as the driver accepts, the seat goes to someone who's waiting" {
+  with_server(() => {
+    (dan, ann, bo) = (sign_up("dan"), sign_up("ann"), sign_up("bo"))
+    route = post_route(dan, seats: 1).text_at("id")
+    ride = ask_for_ride(ann).text_at("id")
+    _ = ask_for_ride(bo)
+    (_, refused) = simulate(only: [], () => {
+      tasks.all(
+        () => answer(dan, route, ride, "accept"),
+        () => ann.post("/rides/{ride}/proposals/{route}/refuse", ""),
+      )
+    })
+
+    expect refused.status() == 200 and dan.get("/routes/{route}").int_at("seats.taken") == 0
+    expect [standing(ann), standing(bo)] == ["waiting", "proposed {route}"]
   })
 }
