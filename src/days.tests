@@ -201,6 +201,13 @@ fn Model.set_departure(edit self, at: Int) {
   @cars[at].departure = shared_hours(riders.map(ride => ride.window) + [car.window])
 }
 
+fn Model.leave_car(edit self, route: Str, ride_id: Str) {
+  at = @car_at(route)
+  @cars[at].stops.retain(stop => stop.ride != ride_id)
+  @set_departure(at)
+  @mail.push((@cars[at].driver, "A rider has left your car"))
+}
+
 fn Ride.car(self) -> Text? {
   if @standing is :proposed(id) | :confirmed(id) { id } else { none }
 }
@@ -295,11 +302,21 @@ fn Game.refuse(edit self, at: Int, route: Str, is_by_rider: Bool) {
 fn Game.cancel(edit self, at: Int) {
   ride = @model.rides.remove(at)
   expect @people[ride.rider].delete("/rides/{ride.id}").status() == 204
-  :confirmed(route) = ride.standing else return
-  car_at = @model.car_at(route)
-  @model.cars[car_at].stops.retain(stop => stop.ride != ride.id)
-  @model.set_departure(car_at)
-  @model.mail.push((@model.cars[car_at].driver, "A rider has left your car"))
+  if ride.standing is :confirmed(route) { @model.leave_car(route, ride.id) }
+}
+
+// A rider refuses any car, whether or not it's theirs and however far their ride has got.
+fn Game.turn_down(edit self, at: Int, car: Car) {
+  ride = @model.rides[at]
+  if ride.standing == :proposed(car.id) { return @refuse(at, car.id, is_by_rider: true) }
+  reply = @people[ride.rider].post("/rides/{ride.id}/proposals/{car.id}/refuse", "")
+  if ride.standing != :confirmed(car.id) { return expect_refusal(reply, "no_proposal") }
+  if car.departure.last < @model.hour { return expect_refusal(reply, "window_passed") }
+
+  expect reply.status() == 200
+  @model.rides[at].refused.push(car.driver)
+  @model.propose_or_wait(at)
+  @model.leave_car(car.id, ride.id)
 }
 
 fn Game.withdraw(edit self, at: Int) {
@@ -328,7 +345,7 @@ fn Game.play(edit self, edit rng: random.Rng) {
     (try @model.rides.find(ride), route)
   })
 
-  match rng.below(50) {
+  match rng.below(54) {
     0..=8 => @post(person, window, edit rng)
     9..=25 => @ask(person, window, edit rng)
     26..=34 => if rng.choice(proposals) is some((at, route)) { @accept(at, route) }
@@ -341,6 +358,11 @@ fn Game.play(edit self, edit rng: random.Rng) {
       move_clock(1h)
       @model.hour += 1
       @model.now += 1h
+    }
+    49..=52 => if @model.rides.size > 0 and rng.choice(@model.cars) is some(any_car) {
+      at = rng.below(@model.rides.size)
+      own = @model.cars.first_where(car => car.id == @model.rides[at].car())
+      @turn_down(at, if rng.below(4) == 0 { any_car } else { own else any_car })
     }
     else => {
       kill()
