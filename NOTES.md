@@ -73,6 +73,8 @@
   even if they join again with that address, in any case or with a +tag.
 - A route or a ride can't be edited: remove it and add another. A driver can't put out one accepted
   rider. If they withdraw the route, its riders are mailed, and look for another car.
+- A rider can refuse a driver who has accepted them. They leave the car as if they had cancelled, and
+  the same ride looks for its next best car. Once the car has set off, that gets 409 `window_passed`.
 - If a route is removed after its car has set off, its rides are `departed`. Their riders aren't
   mailed or found another car, and the ride counts as their trip until they cancel it.
 - A driver is mailed when a rider leaves. Mail that's no longer true isn't sent, such as a

@@ -52,7 +52,7 @@ Dan posts a route, Ann asks for a ride, and Dan accepts it. ROUTE and RIDE are t
 | `DELETE /routes/:id` | Withdraws a route |
 | `POST /rides` | Asks for a ride |
 | `GET /rides`, `GET /rides/:id` | The rider's rides, each `searching`, `waiting`, `proposed`, `confirmed`, `departed` or `expired`. `asked` lists the drivers who have been shown the pickup |
-| `POST /rides/:id/proposals/:route/refuse` | The rider turns a proposed car down |
+| `POST /rides/:id/proposals/:route/refuse` | The rider turns their car down, even once accepted, until it sets off |
 | `DELETE /rides/:id` | Cancels a ride, and leaves its car |
 | `GET /routes/:id/seats` | A car's `total`, `taken` and `free` seats |
 | `GET /routes/:id/seats/changes` | Server-sent events: `changed` comes at once and whenever a rider joins or leaves, to say that the seats should be read again |

@@ -127,7 +127,7 @@ pub fn accept(edit state: State, edit tx: Tx, route_id: Str, ride_id: Str) {
   // allow(slow-guard): It looks through at most 20 riders.
   if not route.car.seat(Rider { ride: ride_id, journey: ride.journey }, tx.now) {
     // `review` withdraws a proposal that stops fitting for any other reason.
-    fail error.conflict("The time to set off has passed.", code: "window_passed")
+    fail window_passed()
   }
 
   route.seat_changes += 1
@@ -139,27 +139,35 @@ pub fn accept(edit state: State, edit tx: Tx, route_id: Str, ride_id: Str) {
 
 // Turns a proposal down, for either side, and finds the ride its next best car.
 pub fn refuse(edit state: State, edit tx: Tx, route_id: Str, ride_id: Str) {
-  // The driver loses sight of the ride, even if they have another car that it would fit, or another
-  // account.
-  claim if succeeds {
-    every id: Text {
-      if is_proposed(state, id, ride_id) {
-        state.routes.row(id)?.driver != state.routes.row(route_id)?.driver
-          and (if state.routes.row(route_id)?.mailbox is some(mailbox) {
-            state.routes.row(id)?.mailbox != mailbox
-          })
-      }
-    }
+  claim if succeeds { is_rid_of(state, route_id, ride_id) }
+
+  _ = proposed_ride(state, route_id, ride_id)
+  search_elsewhere(edit state, edit tx, route_id, ride_id)
+  fill(edit state, edit tx, route_id)
+}
+
+// A rider's refusal, which also takes them out of a car that has accepted them.
+pub fn refuse_as_rider(edit state: State, edit tx: Tx, route_id: Str, ride_id: Str) {
+  claim if succeeds { is_rid_of(state, route_id, ride_id) }
+
+  if state.ride(ride_id).seat() != route_id {
+    return refuse(edit state, edit tx, route_id, ride_id)
   }
 
-  var ride = proposed_ride(state, route_id, ride_id)
+  if state.route(route_id).car.departure.has_passed(tx.now) { fail window_passed() }
+  unseat(edit state, edit tx, route_id, ride_id)
+  search_elsewhere(edit state, edit tx, route_id, ride_id)
+  review(edit state, edit tx, route_id)
+}
+
+fn search_elsewhere(edit state: State, edit tx: Tx, route_id: Str, ride_id: Str) {
+  var ride = state.ride(ride_id)
   route = state.route(route_id)
   ride.refused.push(route.driver)
   if route.mailbox is some(mailbox) { ride.refused.push(mailbox) }
   ride.status = :searching(tx.now)
   state.rides.put(ride_id, ride)
   search(edit state, edit tx, ride_id)
-  fill(edit state, edit tx, route_id)
 }
 
 // Removes a ride, and offers any room that it had to others.
@@ -175,14 +183,19 @@ pub fn cancel(edit state: State, edit tx: Tx, ride_id: Str) {
     :searching(_) | :waiting | :departed => {}
     :proposed(proposal) => fill(edit state, edit tx, proposal.route)
     :seated(route_id) => {
-      var route = state.route(route_id)
-      route.car.unseat(ride_id, tx.now)
-      route.seat_changes += 1
-      state.routes.put(route_id, route)
-      notices.queue(state, edit tx, :left, route_id, ride_id)
+      unseat(edit state, edit tx, route_id, ride_id)
       review(edit state, edit tx, route_id)
     }
   }
+}
+
+// Takes a rider out of a car, and tells its driver. The caller sees to the ride.
+fn unseat(edit state: State, edit tx: Tx, route_id: Str, ride_id: Str) {
+  var route = state.route(route_id)
+  route.car.unseat(ride_id, tx.now)
+  route.seat_changes += 1
+  state.routes.put(route_id, route)
+  notices.queue(state, edit tx, :left, route_id, ride_id)
 }
 
 // Removes a route. Those who were proposed to it look for another car. So do its riders, unless it
@@ -230,6 +243,10 @@ fn proposed_ride(state: State, route_id: Str, ride_id: Str) -> Ride {
 
 fn no_proposal() -> error.Error {
   error.new(404, "There's no such proposal, or it's no longer open.", code: "no_proposal")
+}
+
+fn window_passed() -> error.Error {
+  error.conflict("The time to set off has passed.", code: "window_passed")
 }
 
 // Brings a car's proposals up to date, after its riders have changed.
@@ -449,6 +466,19 @@ spec fn room_in(state: State, route_id: Str) -> Int {
 
 spec fn is_proposed(state: State, route_id: Str, ride_id: Str) -> Bool {
   state.rides.row(ride_id)?.status is some(:proposed(proposal)) and proposal.route == route_id
+}
+
+// The route's driver has lost sight of the ride, even if they have another car that it would fit,
+// or another account.
+spec fn is_rid_of(state: State, route_id: Str, ride_id: Str) -> Bool {
+  state.rides.row(ride_id)?.needs_car() == true and every id: Text {
+    if is_proposed(state, id, ride_id) {
+      state.routes.row(id)?.driver != state.routes.row(route_id)?.driver
+        and (if state.routes.row(route_id)?.mailbox is some(mailbox) {
+          state.routes.row(id)?.mailbox != mailbox
+        })
+    }
+  }
 }
 
 spec fn waits_for(state: State, route: Route, ride_id: Str, now: Moment) -> Bool {

@@ -21,6 +21,7 @@ type Step =
   | ask(Person, Spot, Spot, Slot)
   | accept(Person)
   | refuse(Person)
+  | turn_down(Person)
   | cancel(Person)
   | withdraw(Person)
   | leave(Person)
@@ -235,6 +236,19 @@ fn World.play(edit self, step: Step) {
       @refusals.push((ride, person_of(driver)))
       @change(driver, (state, tx) => matching.refuse(edit state, edit tx, route, ride))
     }
+    :turn_down(number) => {
+      seated = @state.rides.all().to_list().filter(((_, ride)) => ride.seat() is not none)
+      (ride_id, ride) = pick(seated, number) else return
+      route_id = ride.seat() else panic("it's seated")
+      route = @state.route(route_id)
+      has_gone = route.car.departure.latest < @now
+      if not has_gone { @refusals.push((ride_id, person_of(route.driver))) }
+      @change(
+        ride.rider,
+        (state, tx) => matching.refuse_as_rider(edit state, edit tx, route_id, ride_id),
+      )
+      expect @state.route(route_id).car.carries(ride_id) == has_gone
+    }
     :cancel(number) => {
       (ride_id, ride) = pick(@state.rides.all().to_list(), number) else return
       @change(ride.rider, (state, tx) => matching.cancel(edit state, edit tx, ride_id))
@@ -279,7 +293,7 @@ test "the same holds through a busy morning" (seed: u32) {
     (a, b, c) = (any_spot(edit rng), any_spot(edit rng), any_spot(edit rng))
     slot = Slot { start: rng.below(4), length: rng.below(4) }
     person = rng.below(8)
-    world.play(match rng.below(32) {
+    world.play(match rng.below(34) {
       0..=3 => :post(person, a, b, c, slot, rng.below(4), rng.below(4))
       4..=14 => :ask(person, a, b, slot)
       15..=21 => :accept(person)
@@ -288,6 +302,7 @@ test "the same holds through a busy morning" (seed: u32) {
       27 => :withdraw(person)
       28 => :leave(person)
       29..=30 => :leave_and_repost(person)
+      31..=32 => :turn_down(person)
       else => :pass_time
     })
   }

@@ -53,11 +53,10 @@ fn cancel(caller: SignedIn<Text>, request: Request, id: Str) -> Response {
   })
 }
 
-// So a rider isn't stuck with a driver who doesn't answer.
 fn refuse(caller: SignedIn<Text>, request: Request, id: Str, route: Str) -> Response {
   database.write(request, caller, (state, tx) => {
     _ = access.own_ride(state, tx.user_id, id)
-    matching.refuse(edit state, edit tx, route, id)
+    matching.refuse_as_rider(edit state, edit tx, route, id)
     http.json_of(200, replies.ride(state, tx.members, tx.now, tx.user_id, id))
   })
 }
