@@ -2,7 +2,8 @@ import server/scenarios {
   checkpoint, last_as_reply, listen_at, mail_relay_address, move_clock, power_loss, set_peer, start,
   wait,
 }
-import ./scene { answer, ask_for_ride, post_route, seat, sign_up, with_server }
+import ./oxford { dans_home, eves_home, set_clock }
+import ./scene { answer, ask_for_ride, post_route, seat, sign_up, standing, with_server }
 
 with scenarios
 
@@ -123,6 +124,45 @@ test "a withdrawal that's held up is sent only while a new driver could still ac
     expect subjects(since, "ann") == [] and subjects(since, "bo") == []
     expect subjects(since, "cy") == ["Your ride is confirmed"]
     expect subjects(since, "di") == ["Your driver has withdrawn"]
+  })
+}
+
+test "riders are told if a route is removed within two hours after its car's last moment" {
+  (removed_at, is_told) = each(("09T08:05", true), ("09T09:59", true), ("09T10:01", false))
+  with_server(() => {
+    (dan, ann) = (sign_up("dan"), sign_up("ann"))
+    (dans, _) = (oxford.drive(dan, dans_home), oxford.drive(sign_up("eve"), eves_home))
+    ride = oxford.ask(ann)
+    _ = answer(dan, dans, ride, "accept")
+    wait(5s)
+    set_clock(removed_at)
+    since = checkpoint()
+    expect dan.delete("/routes/{dans}").status() == 204
+    expect subjects(since, "ann") == if is_told { ["Your driver has withdrawn"] } else { [] }
+    expect standing(ann) == "departed" and subjects(since, "eve") == []
+    if is_told {
+      expect last_text(since, "ann")
+        .contains("If you weren't picked up, cancel this ride and ask again")
+      expect last_text(since, "ann").contains("DELETE /rides/{ride}")
+    }
+  })
+}
+
+test "a late withdrawal that's held up is dropped if the ride is canceled, or the two hours pass" {
+  is_in_time = each(false, true)
+  with_server(() => {
+    (dan, ann, bo) = (sign_up("dan"), sign_up("ann"), sign_up("bo"))
+    route = post_route(dan, latest: "09:00").text_at("id")
+    _ = answer(dan, route, ask_for_ride(ann, latest: "09:00").text_at("id"), "accept")
+    bos = seat(bo, dan, route)  // The two hours begin when his window ends, at 08:00.
+    wait(5s)
+    set_clock("02T09:00")
+    set_peer("smtp", :down)
+    _ = (dan.delete("/routes/{route}"), bo.delete("/rides/{bos}"))
+
+    since = end_outage_after(if is_in_time { 58m } else { 61m })
+    expect subjects(since, "ann") == if is_in_time { ["Your driver has withdrawn"] } else { [] }
+    expect subjects(since, "bo") == []
   })
 }
 
