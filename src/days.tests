@@ -323,15 +323,13 @@ fn Game.withdraw(edit self, at: Int) {
   car = @model.cars.remove(at)
   expect @people[car.driver].delete("/routes/{car.id}").status() == 204
   for edit ride in @model.rides {
-    if ride.standing == :confirmed(car.id) and car.departure.last < @model.hour {
-      ride.stand(:departed)
-    } else if ride.car() == car.id {
-      if ride.standing is :confirmed(_) {
-        @model.mail.push((ride.rider, "Your driver has withdrawn"))
-      }
-
-      ride.stand(:searching)
+    if ride.car() != car.id { continue }
+    is_rider = ride.standing is :confirmed(_)
+    if is_rider and @model.now <= on_the_hour(car.departure.last) + 2h {
+      @model.mail.push((ride.rider, "Your driver has withdrawn"))
     }
+
+    ride.stand(if is_rider and car.departure.last < @model.hour { :departed } else { :searching })
   }
 }
 

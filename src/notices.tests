@@ -148,6 +148,34 @@ test "riders are told if a route is removed within two hours after its car's las
   })
 }
 
+// The car's last moment to set off is 07:40, and the minutes fall on each side of every window's
+// end.
+test "whenever and however a route goes, each rider who may be waiting for it is told once" {
+  (minutes, deletes_account) = (each(-60, -1, 0, 19, 20, 119, 120, 300), each(false, true))
+  with_server(() => {
+    (dan, names) = (sign_up("dan"), ["ann", "bo", "cy"])
+    route = post_route(dan, seats: 3).text_at("id")
+    for i, latest in ["07:40", "08:00", "12:00"] {
+      _ = answer(
+        dan,
+        route,
+        ask_for_ride(sign_up(names[i]), latest: latest).text_at("id"),
+        "accept",
+      )
+    }
+
+    wait(5s)
+    set_clock("02T07:40")
+    move_clock(1m * minutes + 30s)
+    since = checkpoint()
+    path = if deletes_account { "/me" } else { "/routes/{route}" }
+    expect dan.call("DELETE", path, `{"password":"dan password"}`).status() == 204
+    for name in names {
+      expect subjects(since, name) == if minutes < 120 { ["Your driver has withdrawn"] } else { [] }
+    }
+  })
+}
+
 test "a late withdrawal that's held up is dropped if the ride is canceled, or the two hours pass" {
   is_in_time = each(false, true)
   with_server(() => {
