@@ -10,8 +10,8 @@
   So a rider who asks for 07:00 to 07:29 and for 07:30 to 08:00 can hold a seat in two cars.
 - **When has a car set off?** Nobody tells the service, so it takes a car to have gone once its
   departure window has passed. A driver who withdraws during that window is taken not to be driving,
-  and one who withdraws after it to have driven. If they never came, their riders aren't told, and
-  have to cancel and ask again. Should a driver say when they leave?
+  and one who withdraws after it to have driven.
+  Should a driver say when they leave?
 - **Which address does a rider confirm?** Here it's their email address, by a mailed code. Drivers
   confirm theirs too, since they are mailed where riders want to be picked up.
 - **Distances along roads?** The spec gives no map, so each leg of a route is a straight line. There
@@ -76,10 +76,13 @@
 - A rider can refuse a driver who has accepted them. They leave the car as if they had cancelled, and
   the same ride looks for its next best car. Once the car has set off, that gets 409 `window_passed`.
 - If a route is removed after its car has set off, its rides are `departed`. Their riders aren't
-  mailed or found another car, and the ride counts as their trip until they cancel it.
+  found another car, and the ride counts as their trip until they cancel it.
+- If that's within two hours after the car's last moment to set off, each rider is mailed to cancel
+  and ask again if they weren't picked up, even if their own window has passed. That mail is dropped
+  if the ride is cancelled, or the two hours pass, before it's sent.
 - A driver is mailed when a rider leaves. Mail that's no longer true isn't sent, such as a
-  confirmation once the car has set off, or a withdrawal once the rider has another car or their
-  window has passed. After a crash a mail may arrive twice.
+  confirmation once the car has set off, or an ordinary withdrawal once the rider has another car or
+  their window has passed. After a crash a mail may arrive twice.
 - A ride's `asked` has the address of each driver that it has been proposed to, once each whatever
   its case, in the order first asked. Only its rider sees it, and an address stays until the ride is
   deleted. A ride from before there was such a list starts with the driver that it has now.

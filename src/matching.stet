@@ -199,7 +199,7 @@ fn unseat(edit state: State, edit tx: Tx, route_id: Str, ride_id: Str) {
 }
 
 // Removes a route. Those who were proposed to it look for another car. So do its riders, unless it
-// has set off, since that would be their second car for the trip.
+// has set off, since that would be their second car for the trip. They are told either way.
 pub fn withdraw(edit state: State, edit tx: Tx, route_id: Str) {
   claim if (old state).seats_agree() { state.seats_agree() }
   claim if (old state).journeys_agree() { state.journeys_agree() }
@@ -226,6 +226,7 @@ pub fn withdraw(edit state: State, edit tx: Tx, route_id: Str) {
 
     if car.departure.has_passed(tx.now) {
       state.set_status(rider.ride, :departed)
+      notices.queue(state, edit tx, :withdrawn_late(car.departure.latest), route_id, rider.ride)
     } else {
       state.set_status(rider.ride, :searching(tx.now))
       notices.queue(state, edit tx, :withdrawn, route_id, rider.ride)

@@ -172,7 +172,7 @@ test "when a driver withdraws or leaves, their riders look for another car" {
   })
 }
 
-test "a rider whose car has set off isn't found another, or mailed, if its route is removed" {
+test "a rider whose car has set off isn't found another if its route is removed" {
   with_server(() => {
     (dan, eve, ann, bo) = (sign_up("dan"), sign_up("eve"), sign_up("ann"), sign_up("bo"))
     dans = post_route(dan, latest: "08:30").text_at("id")
@@ -188,7 +188,7 @@ test "a rider whose car has set off isn't found another, or mailed, if its route
     expect removed.status() == 204
     expect becomes_true(10s, () => standing(ann) == "departed")
     expect consistently(10s, () => [ann, bo].all(rider => standing(rider) == "departed"))
-    expect since.outgoing_calls("MAIL").is_empty()
+    expect ["ann@", "bo@", ""].map(to => since.outgoing_calls("MAIL {to}").size) == [1, 1, 2]
 
     // If the car never came, she can cancel that trip and ask again.
     expect ask_for_ride(ann, latest: "09:00").text_at("error") == "same_trip"

@@ -10,8 +10,12 @@ import ./state { database, Proposal, Route, State }
 import ./window { Window }
 
 // The driver is told that a ride is proposed, or that a rider has left. The rider is told that
-// their seat is confirmed, or that the route has been withdrawn.
-pub type Event = proposed | left | confirmed | withdrawn
+// their seat is confirmed, or that the route has been withdrawn. A late withdrawal has the last
+// moment at which its car could have set off.
+pub type Event = proposed | left | confirmed | withdrawn | withdrawn_late(Moment)
+
+// For this long after a car should have set off, its riders may still be waiting for it.
+const late_withdrawal_matters_for = 2h
 
 pub data Notice { to: Text, event: Event, route: Text, ride: Text }
 Notice is Json { is_saved = true }
@@ -27,7 +31,7 @@ Notices is jobs.Queue {
 pub fn queue(state: State, edit tx: Tx, event: Event, route: Str, ride: Str) {
   to = match event {
     :proposed | :left => state.route(route).driver
-    :confirmed | :withdrawn => state.ride(ride).rider
+    :confirmed | :withdrawn | :withdrawn_late(_) => state.ride(ride).rider
   }
 
   Notices {}.add(edit tx, to, Notice { to, event, route, ride })
@@ -56,6 +60,7 @@ pub fn write(state: State, members: Members, now: Moment, notice: Notice) -> Let
     :left => rider_left(state, notice)
     :confirmed => confirmation(state, members, now, notice)
     :withdrawn => withdrawal(state, now, notice)
+    :withdrawn_late(last_moment) => late_withdrawal(state, now, notice, last_moment)
   }
 }
 
@@ -115,6 +120,18 @@ fn withdrawal(state: State, now: Moment, notice: Notice) -> Letter? {
     You'll get another mail if a new driver accepts you.
 
     For the latest: GET /rides/{notice.ride}
+    """
+  Letter { subject: "Your driver has withdrawn", text }
+}
+
+fn late_withdrawal(state: State, now: Moment, notice: Notice, last_moment: Moment) -> Letter? {
+  ride = try state.rides.get(notice.ride)
+  if now > last_moment + late_withdrawal_matters_for { return none }
+  text = """
+    The driver who was to take you {during(ride.journey.window)} has withdrawn.
+    If you weren't picked up, cancel this ride and ask again.
+
+    To cancel: DELETE /rides/{notice.ride}
     """
   Letter { subject: "Your driver has withdrawn", text }
 }

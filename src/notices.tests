@@ -121,7 +121,9 @@ test "a withdrawal that's held up is sent only while a new driver could still ac
     _ = eve.delete("/routes/{eves}")
 
     since = end_outage_after(1m)
-    expect subjects(since, "ann") == [] and subjects(since, "bo") == []
+    expect subjects(since, "ann") == []
+    expect subjects(since, "bo") == ["Your driver has withdrawn"]  // That's Eve, and not Dan.
+    expect last_text(since, "bo").contains("If you weren't picked up")
     expect subjects(since, "cy") == ["Your ride is confirmed"]
     expect subjects(since, "di") == ["Your driver has withdrawn"]
   })
