@@ -4,32 +4,6 @@
 - **Should an overdue proposal still use up a car's room?** A car never has more open proposals than
   free seats, and here overdue ones count. So a car that's full of them can't take another ride, and
   two overdue rides in two such cars don't swap, though each driver is new to the other ride.
-- **What is a trip?** The spec speaks of a driver's "usual route" and of "any trip". Here a route is
-  posted for one dated departure window, so a driver posts it again for each day. Should it repeat
-  by itself? Two of one person's trips count as the same trip if their windows share a moment.
-  So a rider who asks for 07:00 to 07:29 and for 07:30 to 08:00 can hold a seat in two cars.
-- **When has a car set off?** Nobody tells the service, so it takes a car to have gone once its
-  departure window has passed. A driver who withdraws during that window is taken not to be driving,
-  and one who withdraws after it to have driven.
-  Should a driver say when they leave?
-- **Which address does a rider confirm?** Here it's their email address, by a mailed code. Drivers
-  confirm theirs too, since they are mailed where riders want to be picked up.
-- **Distances along roads?** The spec gives no map, so each leg of a route is a straight line. There
-  are no travel times either, so a rider's window is for when the car sets off.
-- **Are all staff trusted as drivers?** Anyone with a staff address can post a route, and is then
-  shown the pickups of the rides that are proposed to it. With a 1,000 km detour limit, and refusing
-  each in turn, that's every waiting ride. If a rider who has been accepted
-  cancels and asks again, they may get the same one. Nobody vets drivers, and nothing closes the
-  account of someone who leaves the company. Should a rider be able to block a driver?
-- **May a match give away where others live?** Whether a ride fits a car depends on that car's stops,
-  so a member who asks from many places can work them out, despite rule 7. Knowing a car's two
-  waypoints and its limit, 128 requests found its one rider's pickup to about a meter, and 300 are
-  allowed in an hour. Should there be far fewer, or should pickups be public meeting points?
-- **May one person have several addresses?** dan@, dan+2@ and an alias are separate members, who can
-  each have a trip at the same time. An alias or a second domain also escapes a refusal.
-- **Should a late withdrawal always be mailed?** It's dropped once the rider has another car. If the
-  relay is down until that car has set off, so is its confirmation, and the rider's last mail still
-  says that the first driver is coming.
 
 ## Rules that must always hold
 1. A driver never has to go further out of their way than they said they would.
@@ -44,11 +18,25 @@
    been asked.
 
 ## Other rules
-- Everyone confirms their address as they join, and anyone may both drive and ride. A code lasts an hour.
+- An address is an email address. Everyone confirms theirs by a mailed code as they join, and anyone
+  may both drive and ride. A code lasts an hour.
+- Each address is a separate member. So dan@, dan+2@ and an alias can each have a trip at the same
+  time, and an alias or a second domain escapes a refusal.
+- Staff are trusted. Nobody vets drivers, so anyone can post a route and be shown the pickups that
+  are proposed to it. Nothing closes the account of someone who leaves the company.
+- Whether a ride fits a car depends on that car's stops, so matching can give a pickup away, despite
+  rule 7, to someone who isn't in its `asked`. Knowing a car's two waypoints and its limit, 128
+  requests can find its one rider's pickup to about a meter.
+- A route is posted for one dated departure window, so a driver posts it again for each day.
+- Two of a member's trips are the same trip only if their windows share a moment. So a rider who asks
+  for 07:00 to 07:29 and for 07:30 to 08:00 can hold a seat in two cars.
+- Drivers don't report leaving, so a car has set off once its departure window has passed. There are
+  no travel times, so a rider's window is for when the car sets off.
 - A member's password can't be their own address.
 - A route has 2 to 100 waypoints, 1 to 20 seats and a detour limit of up to 1,000 km. A window
   includes both of its ends, is at most 24 hours long, and mustn't have passed.
-- Each leg is rounded up to a whole meter, so even a stop that's right on the road can add a few.
+- Each leg is a straight line, rounded up to a whole meter, so even a stop that's right on the road
+  can add a few.
 - Stops go between the driver's first and last waypoints. A rider holds a seat for the whole drive.
 - A car sets off within its driver's window and all of its riders'. So its departure window narrows
   as riders join, and widens as they leave, unless it has passed.
@@ -82,7 +70,9 @@
   if the ride is cancelled, or the two hours pass, before it's sent.
 - A driver is mailed when a rider leaves. Mail that's no longer true isn't sent, such as a
   confirmation once the car has set off, or an ordinary withdrawal once the rider has another car or
-  their window has passed. After a crash a mail may arrive twice.
+  their window has passed. So if the relay is down until that other car has set off, the rider's
+  last mail still names the first driver. After a crash a mail may arrive twice.
+- Nobody is mailed when a ride expires.
 - A ride's `asked` has the address of each driver that it has been proposed to, once each whatever
   its case, in the order first asked. Only its rider sees it, and an address stays until the ride is
   deleted. A ride from before there was such a list starts with the driver that it has now.

@@ -6,6 +6,9 @@ it lengthens least, and the driver accepts or refuses. If they haven't by the pr
 it moves to another car. Both are told by mail, and can watch the car's seats fill. NOTES.md has the
 open questions and the finer rules.
 
+**Riders should name a public meeting point as their pickup, and not their home.** Each driver who is
+asked is shown it, and a colleague who asks for many rides can work it out from which ones fit.
+
 ## Running it
 
     stet build
