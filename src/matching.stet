@@ -16,6 +16,7 @@ type Rank = (Int, Moment, Text)
 pub fn search(edit state: State, edit tx: Tx, ride_id: Str) {
   require state.rides.get(ride_id)?.needs_car() != false
   claim state.has_seats_of(old state)
+  claim heeds_refusals(state, old state)
   claim state.rides.differs_only_at(old state.rides, ride_id)
   claim (old state).rides.row(ride_id) is some(ride) and match state.rides.row(ride_id)?.status {
     some(:proposed(proposal)) if not proposal.is_overdue =>
@@ -161,6 +162,8 @@ pub fn refuse_as_rider(edit state: State, edit tx: Tx, route_id: Str, ride_id: S
 }
 
 fn search_elsewhere(edit state: State, edit tx: Tx, route_id: Str, ride_id: Str) {
+  claim is_rid_of(state, route_id, ride_id)
+
   var ride = state.ride(ride_id)
   route = state.route(route_id)
   ride.refused.push(route.driver)
@@ -253,6 +256,7 @@ fn window_passed() -> error.Error {
 // Brings a car's proposals up to date, after its riders have changed.
 fn review(edit state: State, edit tx: Tx, route_id: Str) {
   claim state.has_seats_of(old state)
+  claim heeds_refusals(state, old state)
 
   car = state.route(route_id).car
   for ride_id in state.proposals_to(route_id) {
@@ -271,6 +275,7 @@ fn review(edit state: State, edit tx: Tx, route_id: Str) {
 // it.
 pub fn fill(edit state: State, edit tx: Tx, route_id: Str) {
   claim state.has_seats_of(old state)
+  claim heeds_refusals(state, old state)
 
   // If the background is already passing room on, it's left to that. So a change that fills many
   // cars doesn't take a turn for each.
@@ -283,6 +288,7 @@ pub fn fill(edit state: State, edit tx: Tx, route_id: Str) {
 // this one is their best.
 fn offer(edit state: State, edit tx: Tx, route_id: Str) {
   claim state.has_seats_of(old state)
+  claim heeds_refusals(state, old state)
   claim if next_in_line(old state, route_id, tx.now) returns line {
     every id: Text {
       if any (next, _) in line { next == id } {
@@ -296,6 +302,7 @@ fn offer(edit state: State, edit tx: Tx, route_id: Str) {
   line = next_in_line(state, route_id, tx.now)
   for (ride_id, fit) in line {
     invariant state.has_seats_of(old state)
+    invariant heeds_refusals(state, old state)
 
     note_vacancy(edit state, tx.now, ride_id)
 
@@ -318,6 +325,7 @@ const walks_per_change = 12
 // Finds the oldest ride in line that a vacancy could take, moves it to its best car, and so on.
 fn pass_on(edit state: State, edit tx: Tx) {
   claim state.has_seats_of(old state)
+  claim heeds_refusals(state, old state)
 
   for _ in 0..walks_per_change {
     (route_id, vacancy) =
@@ -469,14 +477,29 @@ spec fn is_proposed(state: State, route_id: Str, ride_id: Str) -> Bool {
   state.rides.row(ride_id)?.status is some(:proposed(proposal)) and proposal.route == route_id
 }
 
-// The route's driver has lost sight of the ride, even if they have another car that it would fit,
-// or another account.
+// The ride needs a car, and the route's driver has lost sight of it for good, even if they have
+// another car that it would fit, or another account.
 spec fn is_rid_of(state: State, route_id: Str, ride_id: Str) -> Bool {
-  state.rides.row(ride_id)?.needs_car() == true and every id: Text {
-    if is_proposed(state, id, ride_id) {
-      state.routes.row(id)?.driver != state.routes.row(route_id)?.driver
-        and (if state.routes.row(route_id)?.mailbox is some(mailbox) {
-          state.routes.row(id)?.mailbox != mailbox
+  ride = state.rides.row(ride_id) else return false
+  refused = state.routes.row(route_id) else return false
+  ride.needs_car()
+    and ride.refused.has(refused.driver)
+    and (if refused.mailbox is some(mailbox) { ride.refused.has(mailbox) })
+    and (if ride.status is :proposed(proposal) {
+      state.routes.row(proposal.route) is some(route)
+        and route.driver != refused.driver
+        and (if refused.mailbox is not none { route.mailbox != refused.mailbox })
+    })
+}
+
+// No refusal has changed, and no ride has been proposed in spite of one.
+spec fn heeds_refusals(state: State, before: State) -> Bool {
+  every id: Text {
+    if before.rides.row(id) is some(was) and state.rides.row(id) is some(ride) {
+      identical(ride.refused, was.refused)
+        and (if ride.status is :proposed(proposal) {
+          was.is_proposed_to(proposal.route)
+            or (before.routes.row(proposal.route) is some(route) and not was.has_refused(route))
         })
     }
   }
