@@ -92,19 +92,24 @@ Of every request and job, starting from an empty store:
 Of matching, for one search or one offer of a car:
 - A search proposes a ride to the car that it lengthens least, of those that it fits, that have room
   for a proposal and whose driver it hasn't refused or been refused by. A tie goes to the departure
-  window that ends first, and then to the lower id. The ride waits only if there's no such car.
-- A car that's offered to waiting rides is proposed only those that it could take, no more than it
-  has room for, and none ahead of one with a lower id.
-- After a refusal, the ride isn't proposed to any car of that driver's. Recognizing their new account
-  by its address is only tested.
-- That these run whenever they should, that ids go in order of age, and that a car's room is then
-  all used, are only tested.
+  window that ends first, and then to the lower id. For an overdue ride, it leaves out the drivers
+  in its `asked` too. The ride waits, or stays with its overdue driver, only if there's no such car.
+- The search at a deadline leaves a ride with its driver only if no such car can take it.
+- The deadline that's worked out is half the time left, from 5 minutes to 12 hours, and never past
+  the last moment. That a proposal is given it, and keeps it, is only tested.
+- A car that's offered to waiting and overdue rides is proposed only those that it could take, no
+  more than it has room for, and none ahead of one with a lower id.
+- After a refusal by either side, the ride is in no car, and isn't proposed to any car of that
+  driver's. Recognizing their new account by its address is only tested.
+- That these run whenever they should, that ids go in order of age, that a car's room is then all
+  used, and that the room an overdue ride leaves is passed on in order, are only tested.
 
 Of who sees a pickup:
 - What a member is told of routes, rides and seats doesn't depend on the places of anyone else's ride,
   unless it's in their car or proposed to it, or on the waypoints, stops or detour of anyone else's
   car. That covers the refusal of a read, and the mail about trips, whose recipient is checked
   whenever a letter names a place.
+- Nor does it depend on the `asked` of anyone else's ride.
 - The proof compares stores that have the same people in the same cars, so it doesn't cover what
   being matched gives away, which can be enough to find a pickup (see NOTES.md). Nor does it cover
   timing. That each handler passes its real caller, and what a write's refusal or the log says, are
@@ -113,15 +118,17 @@ Of who sees a pickup:
 **Checked at every change,** which isn't saved if it fails:
 - Only its owner adds a trip, or removes one that's still to come.
 - A ride is never proposed again to a driver who refused it, or whom its rider refused.
-- A ride's `asked` has each driver that it's proposed to, and never loses one.
+- A ride's `asked` has each driver that it's proposed to, and never loses one. That the address is the
+  driver's own, and that rides from an older build list their present driver, are only tested.
 
 **Only tested:**
 - Random days are played through the server, beside a slow model that says which car each ride has,
-  who is mailed and who sees each pickup.
+  its deadline, who is mailed, who sees each pickup and whom its rider is told of.
 - Scenes that differ in one pickup are compared on every route about trips, for riders in the same car,
   a refused driver and a driver who wasn't asked.
 - A search of generated requests looks for a broken rule or a 500. It can't read a mailed code, so
   joining and resetting a password have tests of their own.
-- Examples cover turning latitudes and longitudes into meters, confirming addresses, dropping mail
-  that's no longer true, the limit on new trips, repeated writes, the live counts and recovery from
-  crashes.
+- Examples cover turning latitudes and longitudes into meters, confirming addresses, the mail about a
+  late withdrawal, dropping mail that's no longer true, the limit on new trips, repeated writes, the
+  live counts and recovery from crashes.
+- slow/overdue.py, which is run by hand, has one new car move 3,000 overdue rides.

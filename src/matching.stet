@@ -1,6 +1,7 @@
 // Pairs rides with cars. A ride is proposed to one driver at a time. It waits, or stays with a
 // driver who is overdue, only while no other car can take it.
 import error
+import unicode
 import server/saved_state { Tx }
 import ./car { Car, Fit, Rider }
 import ./notices
@@ -17,7 +18,13 @@ pub fn search(edit state: State, edit tx: Tx, ride_id: Str) {
   require state.rides.get(ride_id)?.needs_car() != false
   claim state.has_seats_of(old state)
   claim heeds_refusals(state, old state)
+  claim gives_time(state, old state, tx.now)
   claim state.rides.differs_only_at(old state.rides, ride_id)
+  claim if state.rides.row(ride_id)?.is_overdue() == true { identical(state, old state) }
+  claim if state.rides.row(ride_id)?.status is some(:proposed(proposal)) {
+    proposal.is_overdue or tx.now <= proposal.answer_by
+  }
+
   claim (old state).rides.row(ride_id) is some(ride) and match state.rides.row(ride_id)?.status {
     some(:proposed(proposal)) if not proposal.is_overdue =>
       is_best(old state, proposal.route, ride, tx.now)
@@ -39,6 +46,7 @@ pub fn search(edit state: State, edit tx: Tx, ride_id: Str) {
 
 fn best_car(state: State, ride: Ride, now: Moment) -> (Rank, Fit)? {
   claim if result is some(((_, _, route_id), _)) { is_best(state, route_id, ride, now) }
+  claim if result is some((_, fit)) { now <= fit.departure.latest }
   claim if result is none {
     every id: Text { rank_of(state, id, ride, now) is none }
   }
@@ -66,6 +74,7 @@ fn best_car(state: State, ride: Ride, now: Moment) -> (Rank, Fit)? {
 
   var best: (Rank, Fit)? = none
   for row in cars {
+    invariant if best is some((_, fit)) { now <= fit.departure.latest }
     invariant if best is some((rank, _)) {
       identical(rank_of(state, rank.2, ride, now), some(rank))
     }
@@ -90,6 +99,14 @@ fn best_car(state: State, ride: Ride, now: Moment) -> (Rank, Fit)? {
 // Runs in the background when a ride has lost its car, or its driver hasn't answered in time. One
 // change can put many rides out, and searching for them all there would hold up every other writer.
 pub fn search_again(edit state: State, edit tx: Tx, ride_id: Str) {
+  // It's left with a driver whose time is up only if no new driver could take it, and is then in
+  // line.
+  claim if state.rides.row(ride_id) is some(ride)
+      and ride.status is :proposed(proposal)
+      and proposal.answer_by < tx.now {
+    proposal.is_overdue and every id: Text { rank_of(state, id, ride, tx.now) is none }
+  }
+
   :proposed(proposal) = state.ride(ride_id).status else return search(edit state, edit tx, ride_id)
   if proposal.answer_by < tx.now {
     state.set_status(ride_id, overdue(proposal))
@@ -257,6 +274,7 @@ fn window_passed() -> error.Error {
 fn review(edit state: State, edit tx: Tx, route_id: Str) {
   claim state.has_seats_of(old state)
   claim heeds_refusals(state, old state)
+  claim gives_time(state, old state, tx.now)
 
   car = state.route(route_id).car
   for ride_id in state.proposals_to(route_id) {
@@ -276,6 +294,7 @@ fn review(edit state: State, edit tx: Tx, route_id: Str) {
 pub fn fill(edit state: State, edit tx: Tx, route_id: Str) {
   claim state.has_seats_of(old state)
   claim heeds_refusals(state, old state)
+  claim gives_time(state, old state, tx.now)
 
   // If the background is already passing room on, it's left to that. So a change that fills many
   // cars doesn't take a turn for each.
@@ -289,6 +308,7 @@ pub fn fill(edit state: State, edit tx: Tx, route_id: Str) {
 fn offer(edit state: State, edit tx: Tx, route_id: Str) {
   claim state.has_seats_of(old state)
   claim heeds_refusals(state, old state)
+  claim gives_time(state, old state, tx.now)
   claim if next_in_line(old state, route_id, tx.now) returns line {
     every id: Text {
       if any (next, _) in line { next == id } {
@@ -303,6 +323,7 @@ fn offer(edit state: State, edit tx: Tx, route_id: Str) {
   for (ride_id, fit) in line {
     invariant state.has_seats_of(old state)
     invariant heeds_refusals(state, old state)
+    invariant gives_time(state, old state, tx.now)
 
     note_vacancy(edit state, tx.now, ride_id)
 
@@ -326,6 +347,7 @@ const walks_per_change = 12
 fn pass_on(edit state: State, edit tx: Tx) {
   claim state.has_seats_of(old state)
   claim heeds_refusals(state, old state)
+  claim gives_time(state, old state, tx.now)
 
   for _ in 0..walks_per_change {
     (route_id, vacancy) =
@@ -353,6 +375,7 @@ pub fn pass_on_more(edit state: State, edit tx: Tx, route_id: Str) {
 fn next_in_line(state: State, route_id: Str, now: Moment) -> List<(Text, Fit)> {
   claim result.size <= max(room_in(state, route_id), 0)
   claim every (id, _) in result { is_waiting_for(state, route_id, id, now) }
+  claim every (_, fit) in result { now <= fit.departure.latest }
 
   // A ride is passed over only if older requests have taken all of the room. That the index gives
   // none of them twice is only tested.
@@ -373,6 +396,7 @@ fn next_in_line(state: State, route_id: Str, now: Moment) -> List<(Text, Fit)> {
 // The rides in line that a car could take, with the oldest request first.
 fn waiting_for(state: State, route: Route, now: Moment) -> List<(Text, Fit)> {
   claim every (id, _) in result { waits_for(state, route, id, now) }
+  claim every (_, fit) in result { now <= fit.departure.latest }
   claim every id: Text {
     if waits_for(state, route, id, now) {
       any (found, _) in result { found == id }
@@ -406,6 +430,7 @@ fn waiting_for(state: State, route: Route, now: Moment) -> List<(Text, Fit)> {
 
   var fitting = List<(Text, Fit)>()
   for row in waiting {
+    invariant every (_, fit) in fitting { now <= fit.departure.latest }
     invariant every (id, _) in fitting { waits_for(state, route, id, now) }
     invariant every id: Text {
       if waits_for(state, route, id, now) {
@@ -443,6 +468,12 @@ fn propose(edit state: State, edit tx: Tx, ride_id: Str, route_id: Str, fit: Fit
 // When a driver who is asked now has to answer, given the last moment to set off. It's in whole
 // milliseconds, as it's shown.
 fn deadline(now: Moment, last: Moment) -> Moment {
+  claim result <= last and result <= now + 12h
+  claim if last - now <= 5m { result == last } else { result >= now + 5m }
+  claim if 5m <= last - now <= 10m { result == now + 5m }
+  claim if 10m <= last - now <= 24h { 0s <= (last - now) - (result - now) * 2 < 2ms }
+  claim if last - now >= 24h { result == now + 12h }
+
   half = ((last - now) / 2).round_down(1ms)
   min(now + half.clamp(5m, 12h), last)
 }
@@ -453,10 +484,21 @@ spec fn open_proposals(state: State, route_id: Str) -> Int {
   state.rides.rows_with(it => it.proposed_to, route_id).size()
 }
 
+// This doesn't call `may_ask`, or a slip there would change the rule along with the code.
+spec fn is_open_to(ride: Ride, route: Route) -> Bool {
+  address = route.address else return false
+  not ride.has_refused(route)
+    and (if ride.status is :proposed(proposal) and proposal.is_overdue {
+      every other in ride.asked {
+        other != address and not unicode.equals_no_case(other, address)
+      }
+    })
+}
+
 // A car's rank for a ride, or none if the ride doesn't fit or the driver may not be asked.
 spec fn rank_of(state: State, route_id: Text, ride: Ride, now: Moment) -> Rank? {
   route = try state.routes.row(route_id)
-  if not ride.may_ask(route) or room_in(state, route_id) <= 0 { return none }
+  if not is_open_to(ride, route) or room_in(state, route_id) <= 0 { return none }
   fit = try route.car.fit(ride.journey, now)
   (fit.insertion.added, route.car.departure.latest, route_id)
 }
@@ -505,10 +547,21 @@ spec fn heeds_refusals(state: State, before: State) -> Bool {
   }
 }
 
+// No proposal is made with a deadline that has already passed.
+spec fn gives_time(state: State, before: State, now: Moment) -> Bool {
+  every id: Text {
+    if state.rides.row(id)?.status is some(:proposed(proposal)) and proposal.answer_by < now {
+      before.rides.row(id)?.status is some(:proposed(earlier))
+        and earlier.route == proposal.route
+        and earlier.answer_by == proposal.answer_by
+    }
+  }
+}
+
 spec fn waits_for(state: State, route: Route, ride_id: Str, now: Moment) -> Bool {
   state.rides.row(ride_id) is some(ride)
-    and ride.is_in_line()
-    and ride.may_ask(route)
+    and (ride.status is :waiting or (ride.status is :proposed(proposal) and proposal.is_overdue))
+    and is_open_to(ride, route)
     and route.car.fit(ride.journey, now) is not none
 }
 

@@ -33,12 +33,14 @@ spec fn routes_look_alike(a: Route, b: Route) -> Bool {
 }
 
 // Both have the same people in the same cars. But the rides that the viewer may not see can begin
-// and end anywhere, and other drivers' cars can have any waypoints, stops and detours.
+// and end anywhere, and other drivers' cars can have any waypoints, stops and detours. Any ride but
+// the viewer's own can have asked and refused any drivers.
 spec fn are_alike_to(viewer: Str, a: State, b: State) -> Bool {
   rides_match = every id: Text {
     match (a.rides.row(id), b.rides.row(id)) {
-      (some(x), some(y)) =>
-        rides_look_alike(x, y) and (identical(x, y) or not may_see(a, viewer, x))
+      (some(x), some(y)) => rides_look_alike(x, y)
+        and (identical(x.journey, y.journey) or not may_see(a, viewer, x))
+        and (identical(x, y) or x.rider != viewer)
       (x, y) => x is none and y is none
     }
   }
@@ -161,7 +163,9 @@ proof fn same_own_route(a: State, b: State, viewer: Str, id: Str) {
   if a.proposals_to(id) returns in_a and b.proposals_to(id) returns in_b {
     same_ids(in_a, in_b)
     prove if a.routes.row(id)?.driver == viewer {
-      every ride in in_a { identical(a.rides.row(ride), b.rides.row(ride)) }
+      every ride in in_a {
+        identical(a.rides.row(ride)?.journey, b.rides.row(ride)?.journey)
+      }
     }
   }
 }
