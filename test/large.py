@@ -73,6 +73,14 @@ with Server() as server:
     server.kill()
     server.start()
     assert server.call(200, "GET", f"/routes/{full['id']}", token=bus) == full
+
+    # A rider turns the full car down, and is searched for among all the others.
+    leaver = full["riders"][0]
+    token = staff[int(leaver["email"].removeprefix("staff").split("@")[0]) - 1]
+    path = f"/rides/{leaver['ride']}/proposals/{full['id']}/refuse"
+    ride = server.call(200, "POST", path, token=token)
+    assert ride["status"] in ("proposed", "waiting") and ride["asked"][0] == "staff0@example.com"
+    assert server.call(200, "GET", f"/routes/{full['id']}/seats", token=bus)["free"] == 1
     server.call(204, "DELETE", f"/routes/{full['id']}", token=bus)
 
     # A ride that one acceptance puts out goes to another driver, so this takes a few rounds.
