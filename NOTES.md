@@ -54,8 +54,8 @@
 - A ride that no car can take waits. Waiting and overdue rides stand in one line, and each is
   proposed as soon as a car can take it. The oldest request goes first.
 - A car that gains room takes all that it can from the line, and then the room that overdue rides
-  left for it is offered. If that moves many rides it takes a while, and a request that comes
-  meanwhile may get a seat ahead of them.
+  left for it is offered. If that moves many rides it takes a while, and a ride that's asked for, loses
+  its car or becomes overdue meanwhile may get a seat ahead of them.
 - A proposal moves to the next best car if either side refuses it, if it stops fitting once another
   rider is accepted, or if its time to set off passes. A refusal keeps that driver from that ride for good,
   even if they join again with that address, in any case or with a +tag.

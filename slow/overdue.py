@@ -7,6 +7,7 @@ PROGRAM and PORT set as for the scripts in test/.
 import os
 import sys
 import time
+from collections import Counter
 from concurrent.futures import ThreadPoolExecutor
 from datetime import datetime, timedelta, timezone
 
@@ -45,8 +46,20 @@ with Server() as server:
     def ride_of(token):
         return server.call(200, "GET", "/rides", token=token)["rides"][0]
 
-    def write_once():
-        server.call(404, "DELETE", "/rides/none", token=bus)
+    def cpu_ticks():
+        with open(f"/proc/{server.process.pid}/stat") as stat:
+            return sum(map(int, stat.read().split()[13:15]))
+
+    def until_idle(label, not_before):
+        """No request says when the background has caught up, so this watches the server's CPU time."""
+        began, longest, is_busy = time.monotonic(), 0, True
+        while is_busy or datetime.now(timezone.utc) < not_before:
+            ticks = cpu_ticks()
+            longest = max(longest, timed(lambda: server.call(404, "DELETE", "/rides/none", token=bus)))
+            time.sleep(3)
+            is_busy = cpu_ticks() - ticks > 10
+        print(f"{label} in {time.monotonic() - began:.0f} s, and a write waited up to {longest:.2f} s")
+        assert longest < 2
 
     bus, *staff = at_once(join, range(1 + DRIVERS + RIDERS + STRANDED))
     drivers, riders, stranded = staff[:DRIVERS], staff[DRIVERS:-STRANDED], staff[-STRANDED:]
@@ -56,22 +69,20 @@ with Server() as server:
     # The oldest requests fit no car, so every walk of the line has to pass them.
     at_once(post, drivers)
     at_once(lambda token: ask(token, FAR_AWAY), stranded)
-    answer_by = max(ride["car"]["answer_by"] for ride in at_once(ask, riders))
-    overdue = datetime.fromisoformat(answer_by.replace("Z", "+00:00")) + timedelta(seconds=10)
-    waits = []
-    while datetime.now(timezone.utc) < overdue:
-        waits.append(timed(write_once))
-        time.sleep(0.2)
-    print(f"as the deadlines passed, a write waited up to {max(waits):.2f} s")
+    asked = sorted(at_once(ask, riders), key=lambda ride: ride["id"])
+    deadlines = [datetime.fromisoformat(ride["car"]["answer_by"].replace("Z", "+00:00")) for ride in asked]
+    time.sleep((min(deadlines) - datetime.now(timezone.utc)).total_seconds())
+    until_idle("the deadlines passed", not_before=max(deadlines))
     assert all(len(ride["asked"]) == 1 for ride in at_once(ride_of, riders))
 
-    began = time.monotonic()
-    waits = [timed(lambda: post(bus, seats=20))]
-    while len(ride_of(riders[-1])["asked"]) < 2:
-        waits.append(timed(write_once))
-        time.sleep(0.2)
-    print(f"the line moved in {time.monotonic() - began:.0f} s, and a write waited up to {max(waits):.2f} s")
-    time.sleep(5)
-    rides = at_once(ride_of, riders)
-    assert all(ride["status"] == "proposed" and len(ride["asked"]) == 2 for ride in rides)
-    assert max(waits) < 2
+    assert timed(lambda: post(bus, seats=20)) < 2
+    until_idle("the line moved", not_before=max(deadlines))
+    moved = sorted(at_once(ride_of, riders), key=lambda ride: ride["id"])
+    assert all(ride["status"] == "proposed" and len(ride["asked"]) == 2 for ride in moved)
+
+    # The oldest took the new car, and each of the others a seat that an older one had left.
+    room = Counter({moved[0]["car"]["route"]: 20})
+    for before, after in zip(asked, moved):
+        room[after["car"]["route"]] -= 1
+        assert room[after["car"]["route"]] >= 0
+        room[before["car"]["route"]] += 1
