@@ -352,7 +352,7 @@ fn pass_on(edit state: State, edit tx: Tx) {
   for _ in 0..walks_per_change {
     (route_id, vacancy) =
       state.vacancies.all().to_list().min_by(((_, it)) => it.first[..]) else return
-    (ride_id, _) = next_in_line(state, route_id, tx.now).first() else {
+    ride_id = first_in_line(state, route_id, vacancy, tx.now) else {
       state.vacancies.remove(route_id)
       continue
     }
@@ -363,6 +363,25 @@ fn pass_on(edit state: State, edit tx: Tx) {
       search(edit state, edit tx, ride_id)
     }
   }
+}
+
+// Every vacancy asks this again after each move, so it tries only the rides that could be the
+// answer.
+fn first_in_line(state: State, route_id: Str, vacancy: Vacancy, now: Moment) -> Text? {
+  route = state.route(route_id)
+  car = route.car
+  if open_seats(state, route_id, car) <= 0 { return none }
+
+  var oldest: Text? = none
+  (first, last) = (max(car.departure.earliest, now), car.departure.latest + longest_window)
+  for row in state.rides.all_by(it => it.waits_until).from(first).through(last) {
+    id = row.key()
+    if id < vacancy.first or (oldest is some(found) and found < id) { continue }
+    ride = row.value()
+    if ride.may_ask(route) and car.fit(ride.journey, now) is not none { oldest = id }
+  }
+
+  oldest
 }
 
 // Runs in the background for as long as there's a vacancy.
