@@ -1,21 +1,22 @@
 # Notes
 
 ## Open questions
-- **Should an overdue proposal still use up a car's room?** A car never has more open proposals than
-  free seats, and here overdue ones count. So a car that's full of them can't take another ride, and
-  two overdue rides in two such cars don't swap, though each driver is new to the other ride.
+None.
 
 ## Rules that must always hold
 1. A driver never has to go further out of their way than they said they would.
 2. A car never has more riders than its driver offered seats.
 3. A rider is always picked up before they are dropped off.
 4. Nobody is in two cars for the same trip.
-5. Nobody gets into a car unless its driver accepted them.
+5. Nobody gets into a car unless its driver accepted that ride, or they were that driver's regular
+   when they were seated.
 6. Nobody asks for a ride before they have confirmed their address.
 7. Only a rider and the driver who is asked to take them can see where that rider is picked up.
 8. No driver is shown a rider's pickup without appearing in that ride's `asked`.
 9. An overdue proposal never keeps a ride from a car that could take it and whose driver hasn't
    been asked.
+10. A regular never goes without a seat that their driver's car could give them.
+11. A commute never makes two trips for one day, or brings back one that was removed.
 
 ## Other rules
 - An address is an email address. Everyone confirms theirs by a mailed code as they join, and anyone
@@ -27,7 +28,6 @@
 - Whether a ride fits a car depends on that car's stops, so matching can give a pickup away, despite
   rule 7, to someone who isn't in its `asked`. Knowing a car's two waypoints and its limit, 128
   requests can find its one rider's pickup to about a meter.
-- A route is posted for one dated departure window, so a driver posts it again for each day.
 - Two of a member's trips are the same trip only if their windows share a moment. So a rider who asks
   for 07:00 to 07:29 and for 07:30 to 08:00 can hold a seat in two cars.
 - Drivers don't report leaving, so a car has set off once its departure window has passed. There are
@@ -43,7 +43,8 @@
 - A ride is proposed to one driver at a time, and isn't moved if a better car is posted later. Of
   two cars that it lengthens equally, it goes to the one whose departure window ends first, and
   then to the one that was posted first.
-- A proposal doesn't take a seat, but a car never has more open proposals than free seats.
+- A proposal doesn't take a seat, but a car never has more open proposals than free seats. Overdue
+  ones count, so two overdue rides in two cars that have no other room don't swap.
 - A proposal's `answer_by` is fixed when it's made. It's half the time then left until the car's last
   moment to set off with that rider, but at least 5 minutes, at most 12 hours, and never past that
   moment. If a later rider brings that moment forward, the proposal ends then, whatever its
@@ -73,13 +74,52 @@
   their window has passed. So if the relay is down until that other car has set off, the rider's
   last mail still names the first driver. After a crash a mail may arrive twice.
 - Nobody is mailed when a ride expires.
-- A ride's `asked` has the address of each driver that it has been proposed to, once each whatever
-  its case, in the order first asked. Only its rider sees it, and an address stays until the ride is
-  deleted. A ride from before there was such a list starts with the driver that it has now.
+- A ride's `asked` has the address of each driver that it has been proposed to or seated with, once
+  each whatever its case, in the order first asked. Only its rider sees it, and an address stays
+  until the ride is deleted. A ride from before there was such a list starts with the driver that it
+  has now.
 - A rider never sees the car's stops or its other riders, and sees the driver's address from the
   proposal on. A car's seats can be watched by its driver, its riders and those who are proposed to it.
 - A driver stops seeing a pickup once its ride leaves their car or their proposals. They keep the mail,
   and a write that repeats its `Idempotency-Key` still gets its first reply.
 - A trip is deleted 48 hours after its window ends, and a seated ride goes with its route.
 - A member has at most 200 trips, and can try to add 300 in an hour, counting routes and rides
-  together. Joining again doesn't reset that count, but restarting the server does.
+  together, and a commute as ten. Joining again doesn't reset that count, but restarting the server
+  does.
+
+### Commutes
+- A member has at most 10 commutes, and a new one mustn't share a moment with another of theirs in
+  the next 168 hours, even on a day that they're away.
+- A commute's times are local, and written as 07:30. A `latest` before `earliest` is on the next day,
+  and a trip's day is the one on which its window opens. When the clocks change, the window keeps its
+  usual length, and an `earliest` that's skipped or repeated takes the old offset.
+- A day's route is made 192 hours before its window opens, and its ride 168. Days that are already
+  due are made at once, on posting or after downtime, unless their windows have passed.
+- A day is skipped for good if, when it's to be made, it clashes with another of the member's trips or
+  they have 200. So is a day whose trip is removed.
+- Being `away` skips the days from `first` to `last`, and removes their trips whose windows haven't
+  opened. A new `away` replaces the old one, but brings back no day that was already due, and no trip
+  that was removed.
+- Deleting a commute ends its regulars, with no mail about that, and removes its trips whose windows
+  haven't opened. A trip that stays still shows the `commute` id, but `?always=true` treats it as a
+  dated trip.
+- If a commute's ride has no seat 12 hours before its window opens, its rider is warned once, unless
+  it was made later than that. The warning is dropped if the ride gets a seat, or its window passes,
+  before it's sent.
+
+### Regulars
+- Being a regular is between two commutes, so it doesn't cover either member's other trips.
+- A regular's ride that needs a car, even one that's proposed, is confirmed at once in the best route
+  of its drivers' commutes that it fits, unless either refused the other for that ride. It isn't moved
+  if a better one comes later. Regulars who want the same car go in the order that its driver first
+  accepted them.
+- Their rider is mailed only if that ride had lost a seat, even by their own refusal, or they were
+  warned about it. The driver isn't mailed.
+- Regulars go ahead of open proposals, and never of seated riders. Proposals that are left without
+  room move on, with the newest request first.
+- A regular's ride is made early, as soon as a route of their driver's commute shares a moment with
+  its window, whether or not it fits. So a new route seats its regulars before anyone is proposed.
+- A refusal with `?always=true` keeps that driver from all of that commute's rides for good, in any of
+  their cars, and ends every regular between the two. If it's the rider's, they also leave that
+  driver's cars that haven't set off. If it's the driver's, seats already given stay.
+- Ending a regular does the same, and mails the other side.
