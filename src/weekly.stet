@@ -1,0 +1,54 @@
+// When a commute runs: on some days of the week, between two local times.
+import json { Json }
+import time { Date, TimeOfDay }
+import tzdata
+import zone { LocalTime, Zone }
+import ./window { Window }
+
+pub type Weekday = mon | tue | wed | thu | fri | sat | sun
+pub type Weekdays = List<Weekday> where not it.is_empty(), "must have at least one day"
+pub type ClockTime = Text where is_clock_time(it), "must be a time such as 07:30"
+
+fn is_clock_time(text: Str) -> Bool { text.size == 5 and TimeOfDay.parse(text) is not none }
+
+// The zone has no `where`, since that would parse it again for every row that's read from the disk.
+pub data Weekly is Json { days: Weekdays, earliest: ClockTime, latest: ClockTime, zone: Text }
+
+pub fn Weekly.has_known_zone(self) -> Bool { tzdata.load(@zone) is not none }
+
+// One day of a commute. `date` is the local date on which its window opens.
+pub data Day { date: Date, window: Window }
+
+// The days whose windows have a moment from `first` to `last`, in order.
+pub fn Weekly.days_between(self, first: Moment, last: Moment) -> List<Day> {
+  clocks = tzdata.load(@zone) else panic("the zone was checked when the commute was posted")
+
+  // A window lasts under a day, and a date in UTC is within a day of the local one.
+  dates = time.date(first - 48h).through(time.date(last + 24h))
+  dates
+    .filter(date => @days.has(Weekday.all[date.weekday() - 1]))
+    .map(date => Day { date, window: @window_on(date, clocks) })
+    .filter(day => first <= day.window.latest and day.window.earliest <= last)
+}
+
+fn Weekly.window_on(self, date: Date, clocks: Zone) -> Window {
+  (opens, closes) = (time_of(@earliest), time_of(@latest))
+
+  // When the clocks change, these are the moments that the old offset gives.
+  earliest = match clocks.to_moment(LocalTime { date, time: opens }) {
+    :unique(moment) | :ambiguous(moment, _) | :skipped(_, moment) => moment
+  }
+
+  length = Duration.from_ms(closes.ms_since_midnight() - opens.ms_since_midnight())
+  Window { earliest, latest: earliest + if length < 0s { length + 24h } else { length } }
+}
+
+fn time_of(text: ClockTime) -> TimeOfDay {
+  TimeOfDay.parse(text) else panic("its type says that it's a time")
+}
+
+// Whether the two share a moment in the coming week.
+pub fn Weekly.overlaps(self, other: Weekly, now: Moment) -> Bool {
+  others = other.days_between(now, now + 168h)
+  @days_between(now, now + 168h).any(day => others.any(it => it.window.overlaps(day.window)))
+}
