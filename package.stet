@@ -10,4 +10,4 @@ limits src/main.stet
   nobody may use saved_state.Tx.skip_proof
   // A place can be shown only in a view or a mail, and a view is made only for someone who may see it.
   only src/views, src/notices may use src/geo.Point.coordinates
-  only src/replies may use src/views.route, src/views.ride
+  only src/replies may use src/views.route, src/views.ride, src/views.commute

@@ -1,7 +1,7 @@
 // Who may see what. Handlers find rows only through these functions. Someone else's row gets 404,
 // as if it didn't exist.
 import error
-import ./state { Ride, Route, State }
+import ./state { Commute, Ride, Route, State }
 import ./views { OwnRoute, ProposedRide, SeatCount }
 
 pub fn own_route(state: State, member: Str, id: Str) -> Route {
@@ -42,6 +42,18 @@ pub fn own_ride(state: State, member: Str, id: Str) -> Ride {
 
 pub fn own_rides(state: State, member: Str) -> List<(Text, Ride)> {
   state.rides_of(member).map(id => (id, state.ride(id)))
+}
+
+pub fn own_commute(state: State, member: Str, id: Str) -> Commute {
+  claim if succeeds { result.owner == member }
+
+  commute = error.found(state.commutes.get(id))
+  if commute.owner != member { fail error.not_found() }
+  commute
+}
+
+pub fn own_commutes(state: State, member: Str) -> List<(Text, Commute)> {
+  state.commutes_of(member).map(id => (id, state.commute(id)))
 }
 
 pub data Seats { count: SeatCount, changes: Int }

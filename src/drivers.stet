@@ -22,7 +22,7 @@ pub fn add_routes(edit router: http.Router<Text>) {
   router.write("POST /routes/:id/proposals/:ride/refuse", refuse)
 }
 
-type Waypoints = List<Coordinates> where 2 <= it.size <= 100, "must have 2 to 100 places"
+pub type Waypoints = List<Coordinates> where 2 <= it.size <= 100, "must have 2 to 100 places"
 
 data NewRoute is Json {
   waypoints: Waypoints,

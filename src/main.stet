@@ -20,6 +20,7 @@ import server/jobs
 import server/members
 import server/saved_state
 import ./accounts
+import ./commutes
 import ./drivers
 import ./mailer { Mailer }
 import ./matching
@@ -37,6 +38,7 @@ fn add_routes(edit router: http.Router<Text>, mail: Mailer) {
   accounts.add_routes(edit router, mail)
   drivers.add_routes(edit router)
   riders.add_routes(edit router)
+  commutes.add_routes(edit router)
   seats.add_routes(edit router)
   trips.remove_when_old(edit router)
   router.background(() => notices.send_all(mail))

@@ -1,4 +1,5 @@
 // Tests of the whole server, which find each route by themselves.
+import json
 import server/access_test { Customer }
 import server/request_search
 import server/scenarios { TestClient, becomes_true, checkpoint, wait }
@@ -6,6 +7,7 @@ import ./scene {
   answer, ask_for_ride, log_in, mailed_code, place, post_route, reset_password, sign_up, standing,
   with_server,
 }
+import ./week
 
 with scenarios
 
@@ -40,10 +42,21 @@ fn set_up_customer(name: Str) -> Customer {
   home = post_route(seated, north, earliest: "17:00", latest: "18:00").text_at("id")
   evening = ask_for_ride(driver, place(5, north), place(20, north), "17:00", "18:00").text_at("id")
   _ = answer(seated, home, evening, "accept")
+  set_up_commutes(driver, asking, north)
   Customer {
     people: [driver, asking, seated],
     leavers: [(spare, spare.new_request("POST", "/logout", ""))],
   }
+}
+
+// At noon on Wednesdays, the driver takes the rider.
+fn set_up_commutes(driver: TestClient, rider: TestClient, north: Int) {
+  (home, office) = (json.encode(place(0, north)), json.encode(place(20, north)))
+  noon = week.weekly(`"wed"`, "12:00", "12:30")
+  _ = week.post(driver, week.car(home, office: office), noon)
+  deleted = week.post(rider, week.rider(home, office), noon).text_at("id")
+  _ = rider.delete("/commutes/{deleted}")
+  _ = week.post(rider, week.rider(home, office), noon)
 }
 
 fn ask_at(rider: TestClient, north: Int, earliest: Str = "07:00", latest: Str = "08:00") -> Text {

@@ -5,8 +5,8 @@ import server/scenarios { Reply, TestClient, checkpoint, move_clock }
 
 pub const dans_home = `{"lat":51.75,"lon":-1.26}`
 pub const eves_home = `{"lat":51.75,"lon":-1.30}`
-const anns_home = `{"lat":51.67,"lon":-1.24}`
-const office = `{"lat":51.57,"lon":-1.31}`
+pub const anns_home = `{"lat":51.67,"lon":-1.24}`
+pub const office = `{"lat":51.57,"lon":-1.31}`
 const window = `{"earliest":"2027-03-09T07:30:00Z","latest":"2027-03-09T08:00:00Z"}`
 
 // Returns the route's id.

@@ -1,10 +1,10 @@
-// What a member is told of routes and rides, as a function of the stored data. Every handler
-// answers with one of these, or with `access.seats`, so put any new logic here.
+// What a member is told of routes, rides and commutes, as a function of the stored data. Every
+// handler answers with one of these, or with `access.seats`, so put any new logic here.
 import json { Json }
 import server/members { Members }
 import ./access
 import ./state { State }
-import ./views { RideView, RouteView }
+import ./views { CommuteView, RideView, RouteView }
 
 pub fn route(state: State, members: Members, now: Moment, viewer: Str, id: Str) -> RouteView {
   views.route(members, now, access.with_rides(state, id, access.own_route(state, viewer, id)))
@@ -26,4 +26,15 @@ pub data Rides is Json { rides: List<RideView> }
 pub fn rides(state: State, members: Members, now: Moment, viewer: Str) -> Rides {
   own = access.own_rides(state, viewer).sorted_by(((_, shown)) => shown.journey.window.earliest)
   Rides { rides: own.map(((id, shown)) => views.ride(state, members, now, id, shown)) }
+}
+
+pub fn commute(state: State, viewer: Str, id: Str) -> CommuteView {
+  views.commute(id, access.own_commute(state, viewer, id))
+}
+
+pub data Commutes is Json { commutes: List<CommuteView> }
+
+pub fn commutes(state: State, viewer: Str) -> Commutes {
+  own = access.own_commutes(state, viewer)
+  Commutes { commutes: own.map(((id, shown)) => views.commute(id, shown)) }
 }

@@ -1,10 +1,12 @@
 // The stored data, and the rules that every change to it follows.
-part seating
+part commuting, seating
 
 import unicode
 import server/saved_state { Tx }
 import server/store
-import ./car { Car, Journey }
+import ./car { Car, DetourLimit, Journey, Seats }
+import ./geo { Point }
+import ./weekly { Weekly }
 import ./window { Window }
 
 // A trip says where someone lives, so it's deleted this long after its window ends.
@@ -149,6 +151,7 @@ pub type State {
   pub routes: store.Table<Text, Route, store.InMemory, RouteIndexes> = store.Table(),
   pub rides: store.Table<Text, Ride, store.InMemory, RideIndexes> = store.Table(),
   pub vacancies: store.Table<Text, Vacancy, store.InMemory, VacancyIndexes> = store.Table(),
+  pub commutes: store.Table<Text, Commute, store.InMemory, CommuteIndexes> = store.Table(),
 }
 
 pub State is store.Tables
@@ -211,7 +214,7 @@ pub State is saved_state.Stored {
   // saved.
   fn rules(before: State, after: State, edit tx: Tx) {
     // A new table won't compile until it's listed here.
-    State { routes, rides, vacancies: _ } = after
+    State { routes, rides, vacancies: _, commutes: _ } = after
 
     only_own_routes = routes.all_changes(before.routes, (_, was, now) => match (was, now) {
       (some(earlier), some(later)) => earlier.driver == later.driver
@@ -312,6 +315,7 @@ pub State is saved_state.Stored {
     )
 
     tx.guard_rule("nobody has two trips at the same time", routes_apart and rides_apart)
+    guard_commutes(before, after, edit tx)
 
     // These are proved too, for every route and job.
     if not tx.skips_proof {

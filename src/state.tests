@@ -159,3 +159,34 @@ test "nobody has two trips at the same time" {
   expect broken_by(member, state => state.routes.insert("new", route_of(member))) == rule
   expect broken_by(member, state => state.rides.insert("new", ride_of(member, hour(9)))) == ""
 }
+
+// ## Commutes
+
+fn commute_of(owner: Str) -> Commute {
+  Commute {
+    owner,
+    mailbox: none,
+    address: "{owner}@",
+    plan: :riding(Riding { pickup: at(0.05), drop_off: at(0.2) }),
+    weekly: Weekly { days: [:thu], earliest: "08:00", latest: "08:30", zone: "UTC" },
+  }
+}
+
+test "only its owner posts or deletes a commute, and its terms stay" {
+  rule = "only its owner posts or deletes a commute, and its terms stay"
+  expect broken_by("bo", state => state.commutes.insert("bo's", commute_of("bo"))) == ""
+  expect broken_by("cy", state => state.commutes.insert("bo's", commute_of("bo"))) == rule
+
+  var posted = example()
+  posted.commutes.insert("bo's", commute_of("bo"))
+  now = Moment.epoch()
+  expect broken_at(now, posted, "bo", state => state.commutes.remove("bo's")) == ""
+  expect broken_at(now, posted, "cy", state => state.commutes.remove("bo's")) == rule
+  moved = Commute {
+    ..commute_of("bo"),
+    plan: :riding(Riding { pickup: at(0.0), drop_off: at(0.2) }),
+  }
+
+  changed = each(commute_of("cy"), moved)
+  expect broken_at(now, posted, "bo", state => state.commutes.put("bo's", changed)) == rule
+}

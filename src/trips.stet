@@ -14,11 +14,11 @@ const max_trips_per_member = 200
 // Each trip may mail colleagues, so adding and removing one in a loop would fill their inboxes.
 const adding = rate.Rate { name: "new trips", n: 300, per: 1h }
 
-// Counts a try at adding a trip, and returns its refusal if it's over the limit. Fail with that
+// Counts a try at adding trips, and returns its refusal if it's over the limit. Fail with that
 // inside the write, so that a repeat of an earlier try still gets its first reply.
-pub fn count_try(member: Str) -> error.Error? {
+pub fn count_try(member: Str, trips: Int = 1) -> error.Error? {
   key = mailbox.of(database.members(), member) else member
-  if rate.spend(adding, key, 1) { none } else { rate.over_limit_error(adding, key) }
+  if rate.spend(adding, key, trips) { none } else { rate.over_limit_error(adding, key, trips) }
 }
 
 pub fn check_new(state: State, member: Str, window: Window, now: Moment) {
@@ -38,14 +38,16 @@ pub fn check_new(state: State, member: Str, window: Window, now: Moment) {
   }
 }
 
-// Ends the trips of a member who has left. The library calls it as that member.
+// Ends the commutes and the trips of a member who has left. The library calls it as that member.
 pub fn remove_all(edit state: State, edit tx: Tx, member: Str) {
   claim if (old state).journeys_agree() { state.journeys_agree() }
   claim if (old state).seats_agree() { state.keeps_gone(old state, tx.now) }
   claim state.adds_nothing_to(old state)
 
   // A new table won't compile until it's listed here.
-  State { routes: _, rides: _, vacancies: _ } = state
+  State { routes: _, rides: _, vacancies: _, commutes: _ } = state
+  for id in state.commutes_of(member) { state.commutes.remove(id) }
+
   for id in state.rides_of(member) { matching.cancel(edit state, edit tx, id) }
 
   for id in state.routes_of(member) { matching.withdraw(edit state, edit tx, id) }

@@ -5,7 +5,8 @@ import server/members { Members }
 import ./car { Car, Journey }
 import ./geo { Coordinates }
 import ./itinerary { Stop }
-import ./state { Ride, Route, State }
+import ./state { Commute, Ride, Route, State }
+import ./weekly { Weekly }
 import ./window { Window }
 
 pub data SeatCount is Json { total: Int, taken: Int, free: Int }
@@ -140,5 +141,36 @@ fn car_view(state: State, members: Members, route_id: Str, answer_by: Moment?) -
     departure: car.departure,
     seats: seats(car),
     answer_by,
+  }
+}
+
+// ## For a commute's owner
+
+pub type CommuteView {
+  id: Text,
+  waypoints: List<Coordinates>? = none,
+  seats: Int? = none,
+  max_detour_m: Int? = none,
+  pickup: Coordinates? = none,
+  drop_off: Coordinates? = none,
+  weekly: Weekly,
+}
+
+pub CommuteView is Json
+
+pub fn commute(id: Str, shown: Commute) -> CommuteView {
+  common = CommuteView { id, weekly: shown.weekly }
+  match shown.plan {
+    :driving(plan) => CommuteView {
+      ..common,
+      waypoints: plan.waypoints.map(at => at.coordinates()),
+      seats: plan.seats,
+      max_detour_m: plan.max_detour,
+    }
+    :riding(plan) => CommuteView {
+      ..common,
+      pickup: plan.pickup.coordinates(),
+      drop_off: plan.drop_off.coordinates(),
+    }
   }
 }

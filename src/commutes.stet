@@ -1,0 +1,99 @@
+// The requests about commutes, which are trips that repeat each week.
+import error
+import json { Json }
+import server/http { Created, Reply, Request, Response, SignedIn }
+import server/verbs { Verbs }
+import ./access
+import ./car { DetourLimit, Seats }
+import ./drivers { Waypoints }
+import ./geo { Coordinates, Point }
+import ./mailbox
+import ./replies { Commutes }
+import ./state { Commute, database, Driving, Plan, Riding, State }
+import ./trips
+import ./views { CommuteView }
+import ./weekly { Weekly }
+
+const max_commutes_per_member = 10
+
+// What posting one counts as, toward the hourly limit on new trips.
+const trips_per_post = 10
+
+pub fn add_routes(edit router: http.Router<Text>) {
+  router.write("POST /commutes", post)
+  router.read("GET /commutes", list)
+  router.read("GET /commutes/:id", show)
+  router.write("DELETE /commutes/:id", delete)
+}
+
+// It has a route's three fields or a ride's two, and none of the other's.
+data NewCommute is Json {
+  waypoints: Waypoints?,
+  seats: Seats?,
+  max_detour_m: DetourLimit?,
+  pickup: Coordinates?,
+  drop_off: Coordinates?,
+  weekly: Weekly,
+}
+
+fn NewCommute.plan(self) -> Plan {
+  match (@waypoints, @seats, @max_detour_m, @pickup, @drop_off) {
+    (some(places), some(seats), some(max_detour), none, none) =>
+      :driving(Driving { waypoints: places.map(place => Point(place)), seats, max_detour })
+    (none, none, none, some(pickup), some(drop_off)) =>
+      :riding(Riding { pickup: Point(pickup), drop_off: Point(drop_off) })
+    else => fail error.bad_request(
+      "Send either waypoints, seats and max_detour_m, or pickup and drop_off."
+    )
+  }
+}
+
+fn post(caller: SignedIn<Text>, request: Request, new: NewCommute) -> Response {
+  plan = new.plan()
+  if not new.weekly.has_known_zone() {
+    fail error.bad_request("weekly.zone must be a time zone such as Europe/London.")
+  }
+
+  over_limit = trips.count_try(caller.id, trips_per_post)
+  database.write(request, caller, (state, tx) => {
+    if over_limit is some(refusal) { fail refusal }
+    check_new(state, tx.user_id, new.weekly, tx.now)
+    id = tx.new_id()
+    state.commutes.insert(id, Commute {
+      owner: tx.user_id,
+      mailbox: mailbox.of(tx.members, tx.user_id),
+      address: tx.members.get(tx.user_id)?.name,
+      plan,
+      weekly: new.weekly,
+    })
+
+    Created(replies.commute(state, tx.user_id, id)).respond()
+  })
+}
+
+fn check_new(state: State, member: Str, weekly: Weekly, now: Moment) {
+  others = state.commutes_of(member)
+  if others.any(id => state.commute(id).weekly.overlaps(weekly, now)) {
+    fail error.conflict("You already have a commute at that time.", code: "same_trip")
+  }
+
+  if others.size >= max_commutes_per_member {
+    fail error.conflict("You have too many commutes.", code: "too_many_commutes")
+  }
+}
+
+fn list(caller: SignedIn<Text>, request: Request) -> Commutes {
+  database.read(request, state => replies.commutes(state, caller.id))
+}
+
+fn show(caller: SignedIn<Text>, request: Request, id: Str) -> CommuteView {
+  database.read(request, state => replies.commute(state, caller.id, id))
+}
+
+fn delete(caller: SignedIn<Text>, request: Request, id: Str) -> Response {
+  database.write(request, caller, (state, tx) => {
+    _ = access.own_commute(state, tx.user_id, id)
+    state.commutes.remove(id)
+    http.empty(204)
+  })
+}

@@ -1,0 +1,85 @@
+import server/scenarios { becomes_true, stored_rows }
+import ./scene { ask_for_ride, sign_up, with_server }
+import ./week { car, from_sunday, rider, weekly }
+
+with scenarios
+
+fn is_conflict(reply: scenarios.Reply, code: Str) -> Bool {
+  reply.status() == 409 and reply.text_at("error") == code
+}
+
+test "a commute is shown as it was posted, and only to its owner" {
+  plan = each(car(), rider())
+  from_sunday(() => {
+    (dan, ann) = (sign_up("dan"), sign_up("ann"))
+    posted = week.post(dan, plan)
+    id = posted.text_at("id")
+    expect posted.status() == 201 and posted.body == "\{\"id\":\"{id}\",{plan},{weekly()}}"
+    expect dan.get("/commutes/{id}").body == posted.body
+    expect dan.get("/commutes").body == "\{\"commutes\":[{posted.body}]}"
+
+    expect ann.get("/commutes").int_at("commutes.size") == 0
+    expect ann.get("/commutes/{id}").status() == 404
+    expect ann.delete("/commutes/{id}").status() == 404
+    expect dan.delete("/commutes/{id}").status() == 204
+    expect dan.get("/commutes/{id}").status() == 404
+  })
+}
+
+test "a bad schedule, or a body that's neither a route's nor a ride's, gets 400" {
+  from_sunday(() => {
+    dan = sign_up("dan")
+    schedules = [
+      weekly(days: ""),
+      weekly(days: `"monday"`),
+      weekly(earliest: "24:00"),
+      weekly(latest: "8:00"),
+      weekly(zone: "Europe/Oxford"),
+      weekly(zone: ""),
+    ]
+    for schedule in schedules { expect week.post(dan, car(), schedule).status() == 400 }
+
+    plans = ["{car()},{rider()}", "{rider()},\"seats\":3", car(seats: 21), copy `"seats":3`]
+    for plan in plans { expect week.post(dan, plan).status() == 400 }
+
+    expect dan.get("/commutes").int_at("commutes.size") == 0
+  })
+}
+
+test "a member has at most ten commutes, and no two that overlap" {
+  from_sunday(() => {
+    dan = sign_up("dan")
+    expect week.post(dan, car()).status() == 201
+    expect is_conflict(week.post(dan, car()), "same_trip")
+    expect is_conflict(week.post(dan, rider(), weekly(`"sun"`, "23:00", "07:30")), "same_trip")
+    for hour in 11..20 {
+      expect week.post(dan, rider(), weekly(`"sat"`, "{hour}:00", "{hour}:30")).status() == 201
+    }
+
+    expect is_conflict(week.post(dan, car(), weekly(`"sun"`)), "too_many_commutes")
+    expect week.post(sign_up("eve"), car()).status() == 201
+  })
+}
+
+test "posting a commute counts as ten trips toward the hourly limit" {
+  with_server(() => {
+    ann = sign_up("ann")
+    for _ in 0..29 {
+      expect week.post(ann, car(), weekly(`"sat"`)).status() != 429
+    }
+
+    expect ask_for_ride(ann).status() == 201
+    expect week.post(ann, car(), weekly(`"sun"`)).status() == 429
+    for _ in 0..9 { expect is_conflict(ask_for_ride(ann), "same_trip") }
+    expect ask_for_ride(ann).status() == 429
+  })
+}
+
+test "deleting an account removes its commutes" {
+  from_sunday(() => {
+    dan = sign_up("dan")
+    _ = (week.post(dan, car()), week.post(dan, rider(), weekly(`"sat"`)))
+    expect dan.call("DELETE", "/me", `{"password":"dan password"}`).status() == 204
+    expect becomes_true(5s, () => stored_rows("commutes").is_empty())
+  })
+}
