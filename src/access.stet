@@ -20,6 +20,7 @@ pub fn own_routes(state: State, member: Str) -> List<OwnRoute> {
 pub fn with_rides(state: State, id: Str, route: Route) -> OwnRoute {
   OwnRoute {
     id,
+    commute: route.origin?.commute,
     car: route.car,
     riders: route.car.riders.map(rider => (rider.ride, state.ride(rider.ride).rider)),
     proposed: state.proposals_to(id).map(ride_id => proposed_ride(state, ride_id)),

@@ -9,10 +9,11 @@ import ./drivers { Waypoints }
 import ./geo { Coordinates, Point }
 import ./mailbox
 import ./replies { Commutes }
+import ./schedule
 import ./state { Commute, database, Driving, Plan, Riding, State }
 import ./trips
 import ./views { CommuteView }
-import ./weekly { Weekly }
+import ./weekly { oldest_open_date, Weekly }
 
 const max_commutes_per_member = 10
 
@@ -65,8 +66,10 @@ fn post(caller: SignedIn<Text>, request: Request, new: NewCommute) -> Response {
       address: tx.members.get(tx.user_id)?.name,
       plan,
       weekly: new.weekly,
+      next: new.weekly.day(oldest_open_date(tx.now)),
     })
 
+    schedule.catch_up(edit state, edit tx, id)
     Created(replies.commute(state, tx.user_id, id)).respond()
   })
 }
@@ -93,7 +96,7 @@ fn show(caller: SignedIn<Text>, request: Request, id: Str) -> CommuteView {
 fn delete(caller: SignedIn<Text>, request: Request, id: Str) -> Response {
   database.write(request, caller, (state, tx) => {
     _ = access.own_commute(state, tx.user_id, id)
-    state.commutes.remove(id)
+    schedule.delete(edit state, edit tx, id)
     http.empty(204)
   })
 }

@@ -4,18 +4,50 @@ part of state
 pub data Driving { waypoints: List<Point>, seats: Seats, max_detour: DetourLimit }
   where 2 <= waypoints.size <= 100
 
+pub fn Driving.offer(self, window: Window) -> Offer {
+  Offer { waypoints: @waypoints, window, seats: @seats, max_detour: @max_detour }
+}
+
 pub data Riding { pickup: Point, drop_off: Point }
+
+pub fn Riding.journey(self, window: Window) -> Journey {
+  Journey { pickup: @pickup, drop_off: @drop_off, window }
+}
 
 // A route or a ride, without its window.
 pub type Plan = driving(Driving) | riding(Riding)
 
-// `mailbox` and `address` are the owner's, as on a route.
-pub data Commute { owner: Text, mailbox: Text?, address: Text?, plan: Plan, weekly: Weekly }
+// `mailbox` and `address` are the owner's, as on a route. Each day before `next` has been made or
+// skipped for good.
+pub data Commute {
+  owner: Text,
+  mailbox: Text?,
+  address: Text?,
+  plan: Plan,
+  weekly: Weekly,
+  next: Day,
+}
 
-pub data CommuteIndexes { owner: store.Index<Text> }
+// When the next day is to be made. Routes have a day's start, so that rides find them there.
+pub fn Commute.due_at(self) -> Moment {
+  @next.window.earliest - match @plan {
+    :driving(_) => 192h
+    :riding(_) => 168h
+  }
+}
+
+pub fn Commute.is_done_with(self, date: Date) -> Bool { date < @next.date }
+
+// The commute that made a trip, and for which day. A trip can outlast its commute.
+pub data Origin { commute: Text, date: Date }
+
+pub data CommuteIndexes { owner: store.Index<Text>, due_at: store.Due }
 
 pub CommuteIndexes is store.Indexes<Text, Commute> {
-  fn add_keys(edit self, _id: Text, commute: Commute) { @owner.add(commute.owner) }
+  fn add_keys(edit self, _id: Text, commute: Commute) {
+    @owner.add(commute.owner)
+    @due_at.add(commute.due_at())
+  }
 }
 
 pub fn State.commute(self, id: Str) -> Commute {
@@ -30,6 +62,42 @@ pub fn State.commutes_of(self, member: Str) -> List<Text> {
   @commutes.all_with_key(it => it.owner, member).keys()
 }
 
+// The ids of the routes that a commute has made, oldest first.
+pub fn State.routes_from(self, commute_id: Str) -> List<Text> {
+  @routes.all_with_key(it => it.commute, commute_id).keys()
+}
+
+pub fn State.rides_from(self, commute_id: Str) -> List<Text> {
+  @rides.all_with_key(it => it.commute, commute_id).keys()
+}
+
+// Whether a route is on the terms of a commute that its driver posted.
+fn State.has_planned_route(self, route: Route) -> Bool {
+  origin = route.origin else return false
+  Commute { owner, plan, .. } = @commutes.get(origin.commute) else return false
+  offer = route.car.offer
+  owner == route.driver and plan is :driving(driving) and driving.offer(offer.window) == offer
+}
+
+fn State.has_planned_ride(self, ride: Ride) -> Bool {
+  origin = ride.origin else return false
+  Commute { owner, plan, .. } = @commutes.get(origin.commute) else return false
+  journey = ride.journey
+  owner == ride.rider and plan is :riding(riding) and riding.journey(journey.window) == journey
+}
+
+fn State.is_done_with(self, day: Origin) -> Bool {
+  @commutes.get(day.commute) is some(commute) and commute.is_done_with(day.date)
+}
+
+// Whether a new trip is its day's only one, and its commute now counts that day as done.
+fn is_first_for(origin: Origin?, before: State, after: State) -> Bool {
+  day = origin else return true
+  trips = after.routes_from(day.commute).count(id => after.route(id).origin == origin)
+    + after.rides_from(day.commute).count(id => after.ride(id).origin == origin)
+  trips == 1 and after.is_done_with(day) and not before.is_done_with(day)
+}
+
 fn guard_commutes(before: State, after: State, edit tx: Tx) {
   only_own = after.commutes.all_changes(before.commutes, (_, was, now) => match (was, now) {
     (some(earlier), some(later)) => earlier.owner == later.owner
@@ -42,4 +110,22 @@ fn guard_commutes(before: State, after: State, edit tx: Tx) {
   })
 
   tx.guard_rule("only its owner posts or deletes a commute, and its terms stay", only_own)
+
+  days_stay_done = after.commutes.all_changes(before.commutes, (_, was, now) => {
+    (earlier, later) = (was else return true, now else return true)
+    earlier.next.date <= later.next.date
+  })
+
+  made_once = after.routes.all_new_values(
+    before.routes,
+    it => it.origin,
+    it => is_first_for(it, before, after),
+  )
+    and after.rides.all_new_values(
+      before.rides,
+      it => it.origin,
+      it => is_first_for(it, before, after),
+    )
+
+  tx.guard_rule("a commute makes each day at most once", days_stay_done and made_once)
 }

@@ -27,6 +27,7 @@ import ./matching
 import ./notices
 import ./privacy
 import ./riders
+import ./schedule
 import ./seats
 import ./state { database }
 import ./trips
@@ -52,6 +53,10 @@ fn add_routes(edit router: http.Router<Text>, mail: Mailer) {
       state => state.vacancies.times(it => it.offer_at),
       matching.pass_on_more,
     )
+  })
+
+  router.background(() => {
+    jobs.when_due(database, state => state.commutes.times(it => it.due_at), schedule.make_next)
   })
 
   router.health("/healthz", () => true)

@@ -1,12 +1,13 @@
 // The stored data, and the rules that every change to it follows.
 part commuting, seating
 
+import time { Date }
 import unicode
 import server/saved_state { Tx }
 import server/store
-import ./car { Car, DetourLimit, Journey, Seats }
+import ./car { Car, DetourLimit, Journey, Offer, Seats }
 import ./geo { Point }
-import ./weekly { Weekly }
+import ./weekly { Day, Weekly }
 import ./window { Window }
 
 // A trip says where someone lives, so it's deleted this long after its window ends.
@@ -23,11 +24,13 @@ pub data Route {
   seat_changes: Int = 0,
   mailbox: Text? = none,
   address: Text? = none,
+  origin: Origin? = none,
 }
 
 // `departs` has the last moment at which a car that has a free seat may set off.
 pub data RouteIndexes {
   driver: store.Index<Text>,
+  commute: store.Index<Text>,
   departs: store.Index<Moment>,
   expires: store.Due<Expiry>,
 }
@@ -35,6 +38,7 @@ pub data RouteIndexes {
 pub RouteIndexes is store.Indexes<Text, Route> {
   fn add_keys(edit self, _id: Text, route: Route) {
     @driver.add(route.driver)
+    if route.origin is some(origin) { @commute.add(origin.commute) }
     @expires.add(route.car.offer.window.latest + kept_for)
     if route.car.free_seats() > 0 { @departs.add(route.car.departure.latest) }
   }
@@ -65,6 +69,7 @@ pub data Ride {
   status: Status,
   refused: List<Text> = [],
   asked: List<Text> = [],
+  origin: Origin? = none,
 }
 
 // A refusal covers the driver's other routes, even those that they post from a new account.
@@ -112,6 +117,7 @@ pub fn Ride.is_proposed_to(self, route_id: Str) -> Bool {
 // `waits_until` has the end of the window of each ride that's in line.
 pub data RideIndexes {
   rider: store.Index<Text>,
+  commute: store.Index<Text>,
   proposed_to: store.Index<Text>,
   waits_until: store.Index<Moment>,
   search_at: store.Due,
@@ -121,6 +127,7 @@ pub data RideIndexes {
 pub RideIndexes is store.Indexes<Text, Ride> {
   fn add_keys(edit self, _id: Text, ride: Ride) {
     @rider.add(ride.rider)
+    if ride.origin is some(origin) { @commute.add(origin.commute) }
 
     // A seated ride goes with its route.
     if ride.status is not :seated(_) { @expires.add(ride.journey.window.latest + kept_for) }
@@ -221,7 +228,8 @@ pub State is saved_state.Stored {
         and earlier.mailbox == later.mailbox
         and (earlier.address is none or earlier.address == later.address)
         and earlier.car.offer == later.car.offer
-      (none, some(route)) => route.driver == tx.user_id
+        and earlier.origin == later.origin
+      (none, some(route)) => route.driver == tx.user_id or after.has_planned_route(route)
       (some(route), none) => route.driver == tx.user_id or route.car.offer.window.has_passed(tx.now)
       (none, none) => true
     })
@@ -229,9 +237,10 @@ pub State is saved_state.Stored {
     tx.guard_rule("only its driver posts or withdraws a route, and its terms stay", only_own_routes)
 
     only_own_rides = rides.all_changes(before.rides, (_, was, now) => match (was, now) {
-      (some(earlier), some(later)) =>
-        earlier.rider == later.rider and earlier.journey == later.journey
-      (none, some(ride)) => ride.rider == tx.user_id
+      (some(earlier), some(later)) => earlier.rider == later.rider
+        and earlier.journey == later.journey
+        and earlier.origin == later.origin
+      (none, some(ride)) => ride.rider == tx.user_id or after.has_planned_ride(ride)
       (some(ride), none) => ride.rider == tx.user_id or ride.journey.window.has_passed(tx.now)
       (none, none) => true
     })

@@ -1,6 +1,6 @@
 // These tests break each rule in `State.rules` on purpose. The routes never do, so nothing else
 // would notice if a rule were weakened or removed.
-import ./car { Offer, Rider }
+import ./car { Rider }
 import ./geo { Coordinates, Point }
 import ./window { Window }
 
@@ -169,17 +169,19 @@ fn commute_of(owner: Str) -> Commute {
     address: "{owner}@",
     plan: :riding(Riding { pickup: at(0.05), drop_off: at(0.2) }),
     weekly: Weekly { days: [:thu], earliest: "08:00", latest: "08:30", zone: "UTC" },
+    next: Day { date: thursday(0), window: hour(8) },
   }
 }
+
+// The epoch is a Thursday.
+fn thursday(week: Int) -> Date { time.date(Moment.epoch() + 168h * week) }
 
 test "only its owner posts or deletes a commute, and its terms stay" {
   rule = "only its owner posts or deletes a commute, and its terms stay"
   expect broken_by("bo", state => state.commutes.insert("bo's", commute_of("bo"))) == ""
   expect broken_by("cy", state => state.commutes.insert("bo's", commute_of("bo"))) == rule
 
-  var posted = example()
-  posted.commutes.insert("bo's", commute_of("bo"))
-  now = Moment.epoch()
+  (now, posted) = (Moment.epoch(), with_bos_commute())
   expect broken_at(now, posted, "bo", state => state.commutes.remove("bo's")) == ""
   expect broken_at(now, posted, "cy", state => state.commutes.remove("bo's")) == rule
   moved = Commute {
@@ -189,4 +191,52 @@ test "only its owner posts or deletes a commute, and its terms stay" {
 
   changed = each(commute_of("cy"), moved)
   expect broken_at(now, posted, "bo", state => state.commutes.put("bo's", changed)) == rule
+}
+
+fn with_bos_commute() -> State {
+  var state = example()
+  state.commutes.insert("bo's", commute_of("bo"))
+  state
+}
+
+fn set_next(edit state: State, week: Int) {
+  expect state.commutes.update("bo's", commute => { commute.next.date = thursday(week) })
+}
+
+// Adds a ride for the first day of Bo's commute.
+fn make_day(edit state: State, id: Str, ride: Ride = ride_of("bo")) {
+  state.rides.insert(id, Ride { ..ride, origin: Origin { commute: "bo's", date: thursday(0) } })
+  set_next(edit state, 1)
+}
+
+test "a commute makes trips only for its owner, and on its terms" {
+  rule = "only its rider asks for or cancels a ride, and its journey stays"
+  (now, before) = (Moment.epoch(), with_bos_commute())
+  expect broken_at(now, before, "", state => make_day(edit state, "new")) == ""
+  elsewhere = Journey { pickup: at(0.0), drop_off: at(0.2), window: hour(8) }
+  wrong = each(ride_of("fay"), Ride { ..ride_of("bo"), journey: elsewhere })
+  expect broken_at(now, before, "", state => make_day(edit state, "new", wrong)) == rule
+
+  route = Route { ..route_of("bo"), origin: Origin { commute: "bo's", date: thursday(0) } }
+  expect broken_at(now, before, "", state => state.routes.insert("new", route))
+    == "only its driver posts or withdraws a route, and its terms stay"
+}
+
+test "a commute makes each day at most once" {
+  rule = "a commute makes each day at most once"
+  (now, before) = (Moment.epoch(), with_bos_commute())
+  expect rule == broken_at(now, before, "", state => {
+    make_day(edit state, "one")
+    make_day(edit state, "two", ride_of("bo", hour(9)))
+  })
+
+  expect rule == broken_at(now, before, "", state => {
+    make_day(edit state, "one")
+    set_next(edit state, 0)
+  })
+
+  var removed = copy before
+  set_next(edit removed, 1)
+  expect broken_at(now, removed, "", state => make_day(edit state, "back")) == rule
+  expect broken_at(now, removed, "", state => set_next(edit state, 0)) == rule
 }

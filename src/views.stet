@@ -21,7 +21,13 @@ fn email_of(members: Members, id: Str) -> Text? { members.get(id)?.name }
 // ## For a route's driver
 
 // All that a view of a route is made from. `riders` has each seated ride's id and its rider's.
-pub data OwnRoute { id: Text, car: Car, riders: List<(Text, Text)>, proposed: List<ProposedRide> }
+pub data OwnRoute {
+  id: Text,
+  commute: Text?,
+  car: Car,
+  riders: List<(Text, Text)>,
+  proposed: List<ProposedRide>,
+}
 
 // This leaves out which other drivers have been asked.
 pub data ProposedRide { id: Text, rider: Text, journey: Journey, answer_by: Moment }
@@ -43,6 +49,7 @@ data ProposalView {
 
 pub type RouteView {
   id: Text,
+  commute: Text?,
   window: Window,
   departure: Window,
   seats: SeatCount,
@@ -56,9 +63,10 @@ pub type RouteView {
 pub RouteView is Json
 
 pub fn route(members: Members, now: Moment, shown: OwnRoute) -> RouteView {
-  OwnRoute { id, car, riders, proposed } = shown
+  OwnRoute { id, commute, car, riders, proposed } = shown
   RouteView {
     id,
+    commute,
     window: car.offer.window,
     departure: car.departure,
     seats: seats(car),
@@ -102,6 +110,7 @@ data CarView { route: Text, driver: Text?, departure: Window, seats: SeatCount, 
 
 pub type RideView {
   id: Text,
+  commute: Text?,
   pickup: Coordinates,
   drop_off: Coordinates,
   window: Window,
@@ -124,6 +133,7 @@ pub fn ride(state: State, members: Members, now: Moment, id: Str, shown: Ride) -
   Journey { pickup, drop_off, window } = shown.journey
   RideView {
     id,
+    commute: shown.origin?.commute,
     pickup: pickup.coordinates(),
     drop_off: drop_off.coordinates(),
     window,

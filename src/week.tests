@@ -1,7 +1,9 @@
 // Helpers for scenes of commutes from Oxford, which begin at 12:00 UTC on Sunday 4 March 2035. Ann
 // adds 817 m to Dan's route, and 1,907 m to Eve's.
 import time
-import server/scenarios { Reply, TestClient, checkpoint, move_clock, wait }
+import server/scenarios {
+  Checkpoint, Reply, TestClient, checkpoint, last_as_reply, move_clock, wait,
+}
 import ./oxford
 import ./scene { with_server }
 
@@ -42,4 +44,75 @@ pub fn weekly(
 
 pub fn post(owner: TestClient, plan: Str, schedule: Str = weekly()) -> Reply {
   owner.post("/commutes", "\{{plan},{schedule}}")
+}
+
+// These return the commute's id.
+pub fn drive(driver: TestClient, home: Str = oxford.dans_home, seats: Int = 3) -> Text {
+  post(driver, car(home, seats)).text_at("id")
+}
+
+pub fn ride(owner: TestClient) -> Text { post(owner, rider()).text_at("id") }
+
+// A trip for one day of March, such as "07". `kind` is "routes" or "rides". Returns its id.
+pub fn dated(
+  owner: TestClient,
+  kind: Str,
+  day: Str,
+  earliest: Str = "07:30",
+  latest: Str = "08:00",
+) -> Text {
+  plan = if kind == "routes" { car() } else { rider() }
+  ends = "\"earliest\":\"2035-03-{day}T{earliest}:00Z\",\"latest\":\"2035-03-{day}T{latest}:00Z\""
+  owner.post("/{kind}", "\{{plan},\"window\":\{{ends}}}").text_at("id")
+}
+
+// ## What a member sees
+
+// The day of the month of each of their "routes" or "rides", as in "05 06".
+pub fn days(owner: TestClient, kind: Str) -> Text { days_in(owner.get("/{kind}"), kind).join(" ") }
+
+fn days_in(listed: Reply, kind: Str) -> List<Text> {
+  List.filled_by(listed.int_at("{kind}.size"), i => {
+    copy listed.text_at("{kind}.{i}.window.earliest")[8..10]
+  })
+}
+
+// Reads their first route or ride on that day.
+pub fn trip(owner: TestClient, kind: Str, day: Str) -> Reply {
+  listed = owner.get("/{kind}")
+  i = days_in(listed, kind).find(day) else panic("there's no trip that day")
+  owner.get("/{kind}/{listed.text_at("{kind}.{i}.id")}")
+}
+
+pub fn remove(owner: TestClient, kind: Str, day: Str) {
+  expect owner.delete("/{kind}/{trip(owner, kind, day).text_at("id")}").status() == 204
+}
+
+// How their rides stand once the background has caught up, with like ones together. An example is
+// "05 06 confirmed dan, 07 waiting".
+pub fn standings(owner: TestClient) -> Text {
+  wait(3s)
+  listed = owner.get("/rides")
+  var rows = List<(Text, Text)>()
+  for i, day in days_in(listed, "rides") {
+    var standing = listed.text_at("rides.{i}.status")
+    if standing == "proposed" or standing == "confirmed" {
+      standing += " {listed.text_at("rides.{i}.car.driver").cut('@').0}"
+    }
+
+    rows.push((day, standing))
+  }
+
+  var groups = List<Text>()
+  for group in rows.chunks_by(row => row.1[..]) {
+    groups.push("{group.map(row => row.0).join(" ")} {group[0].1}")
+  }
+
+  groups.join(", ")
+}
+
+// The subjects of the mail that someone has been sent since a checkpoint.
+pub fn subjects(since: Checkpoint, name: Str) -> List<Text> {
+  wait(5s)
+  since.outgoing_calls("MAIL {name}@").map(call => last_as_reply([call]).header("subject"))
 }

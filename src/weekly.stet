@@ -19,16 +19,27 @@ pub fn Weekly.has_known_zone(self) -> Bool { tzdata.load(@zone) is not none }
 // One day of a commute. `date` is the local date on which its window opens.
 pub data Day { date: Date, window: Window }
 
-// The days whose windows have a moment from `first` to `last`, in order.
-pub fn Weekly.days_between(self, first: Moment, last: Moment) -> List<Day> {
-  clocks = tzdata.load(@zone) else panic("the zone was checked when the commute was posted")
+pub fn Weekly.runs_on(self, date: Date) -> Bool { @days.has(Weekday.all[date.weekday() - 1]) }
 
-  // A window lasts under a day, and a date in UTC is within a day of the local one.
-  dates = time.date(first - 48h).through(time.date(last + 24h))
-  dates
-    .filter(date => @days.has(Weekday.all[date.weekday() - 1]))
+// A date's window, whether or not the commute runs then.
+pub fn Weekly.day(self, date: Date) -> Day { Day { date, window: @window_on(date, @clocks()) } }
+
+// The windows of all earlier dates have passed by then, in any zone. That's because a window lasts
+// under a day, and a date in UTC is within a day of the local one.
+pub fn oldest_open_date(now: Moment) -> Date { time.date(now - 48h) }
+
+// The days that it runs on whose windows have a moment from `first` to `last`, in order.
+pub fn Weekly.days_between(self, first: Moment, last: Moment) -> List<Day> {
+  clocks = @clocks()
+  oldest_open_date(first)
+    .through(time.date(last + 24h))
+    .filter(date => @runs_on(date))
     .map(date => Day { date, window: @window_on(date, clocks) })
     .filter(day => first <= day.window.latest and day.window.earliest <= last)
+}
+
+fn Weekly.clocks(self) -> Zone {
+  tzdata.load(@zone) else panic("the zone was checked when the commute was posted")
 }
 
 fn Weekly.window_on(self, date: Date, clocks: Zone) -> Window {

@@ -1,0 +1,68 @@
+// Turns each day of a commute into an ordinary trip, when it falls due.
+import server/saved_state { Tx }
+import ./car { Car }
+import ./matching
+import ./state { Commute, Origin, Ride, Route, State }
+import ./trips
+import ./weekly { Day, oldest_open_date }
+
+// Makes all of a commute's days that are due.
+pub fn catch_up(edit state: State, edit tx: Tx, id: Str) {
+  while state.commute(id).due_at() <= tx.now { make_next(edit state, edit tx, id) }
+}
+
+// Runs in the background. It moves on by just one date, even if the commute doesn't run then. So
+// after downtime all commutes catch up in step, and each day's routes are made ahead of its rides.
+pub fn make_next(edit state: State, edit tx: Tx, id: Str) {
+  commute = state.commute(id)
+  following = commute.next.date.plus_days(1) else panic("the year is before 10000")
+  next = commute.weekly.day(max(following, oldest_open_date(tx.now)))
+  state.commutes.put(id, Commute { ..commute, next })
+  if not commute.weekly.runs_on(commute.next.date) { return }
+
+  trip_id = add_trip(edit state, edit tx, id, commute, commute.next) else return
+  match commute.plan {
+    :driving(_) => matching.fill(edit state, edit tx, trip_id)
+    // allow(slow-guard): It's one lookup.
+    :riding(_) => matching.search(edit state, edit tx, trip_id)
+  }
+}
+
+// Returns the new trip's id, or none if the day is skipped. The caller sees to its matching.
+fn add_trip(edit state: State, edit tx: Tx, id: Str, commute: Commute, day: Day) -> Text? {
+  trips.check_new(state, commute.owner, day.window, tx.now) catch _ { return none }
+  (trip_id, origin) = (tx.new_id(), Origin { commute: id, date: day.date })
+  match commute.plan {
+    :driving(plan) => state.routes.insert(trip_id, Route {
+      driver: commute.owner,
+      car: Car(plan.offer(day.window)),
+      mailbox: commute.mailbox,
+      address: commute.address,
+      origin,
+    })
+    :riding(plan) => state.rides.insert(trip_id, Ride {
+      rider: commute.owner,
+      journey: plan.journey(day.window),
+      status: :searching(tx.now),
+      origin,
+    })
+  }
+
+  trip_id
+}
+
+// Removes a commute, and its trips whose windows haven't opened.
+pub fn delete(edit state: State, edit tx: Tx, id: Str) {
+  state.commutes.remove(id)
+  for ride_id in state.rides_from(id) {
+    if tx.now < state.ride(ride_id).journey.window.earliest {
+      matching.cancel(edit state, edit tx, ride_id)
+    }
+  }
+
+  for route_id in state.routes_from(id) {
+    if tx.now < state.route(route_id).car.offer.window.earliest {
+      matching.withdraw(edit state, edit tx, route_id)
+    }
+  }
+}
