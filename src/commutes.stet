@@ -13,7 +13,7 @@ import ./schedule
 import ./state { Commute, database, Driving, Plan, Riding, State }
 import ./trips
 import ./views { CommuteView }
-import ./weekly { oldest_open_date, Weekly }
+import ./weekly { Away, oldest_open_date, Weekly }
 
 const max_commutes_per_member = 10
 
@@ -24,6 +24,7 @@ pub fn add_routes(edit router: http.Router<Text>) {
   router.write("POST /commutes", post)
   router.read("GET /commutes", list)
   router.read("GET /commutes/:id", show)
+  router.write("PUT /commutes/:id/away", set_away)
   router.write("DELETE /commutes/:id", delete)
 }
 
@@ -91,6 +92,14 @@ fn list(caller: SignedIn<Text>, request: Request) -> Commutes {
 
 fn show(caller: SignedIn<Text>, request: Request, id: Str) -> CommuteView {
   database.read(request, state => replies.commute(state, caller.id, id))
+}
+
+fn set_away(caller: SignedIn<Text>, request: Request, id: Str, away: Away) -> Response {
+  database.write(request, caller, (state, tx) => {
+    _ = access.own_commute(state, tx.user_id, id)
+    schedule.set_away(edit state, edit tx, id, away)
+    http.json_of(200, replies.commute(state, tx.user_id, id))
+  })
 }
 
 fn delete(caller: SignedIn<Text>, request: Request, id: Str) -> Response {

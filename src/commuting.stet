@@ -26,6 +26,11 @@ pub data Commute {
   plan: Plan,
   weekly: Weekly,
   next: Day,
+  away: Away? = none,
+}
+
+pub fn Commute.wants(self, date: Date) -> Bool {
+  @weekly.runs_on(date) and not (@away is some(away) and away.covers(date))
 }
 
 // When the next day is to be made. Routes have a day's start, so that rides find them there.

@@ -56,7 +56,8 @@ fn set_up_commutes(driver: TestClient, rider: TestClient, north: Int) {
   _ = week.post(driver, week.car(home, office: office), noon)
   deleted = week.post(rider, week.rider(home, office), noon).text_at("id")
   _ = rider.delete("/commutes/{deleted}")
-  _ = week.post(rider, week.rider(home, office), noon)
+  riding = week.post(rider, week.rider(home, office), noon).text_at("id")
+  _ = week.away(rider, riding, "09", "14")
 }
 
 fn ask_at(rider: TestClient, north: Int, earliest: Str = "07:00", latest: Str = "08:00") -> Text {

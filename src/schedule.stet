@@ -1,10 +1,11 @@
 // Turns each day of a commute into an ordinary trip, when it falls due.
+import time { Date }
 import server/saved_state { Tx }
 import ./car { Car }
 import ./matching
 import ./state { Commute, Origin, Ride, Route, State }
 import ./trips
-import ./weekly { Day, oldest_open_date }
+import ./weekly { Away, Day, oldest_open_date }
 
 // Makes all of a commute's days that are due.
 pub fn catch_up(edit state: State, edit tx: Tx, id: Str) {
@@ -18,7 +19,7 @@ pub fn make_next(edit state: State, edit tx: Tx, id: Str) {
   following = commute.next.date.plus_days(1) else panic("the year is before 10000")
   next = commute.weekly.day(max(following, oldest_open_date(tx.now)))
   state.commutes.put(id, Commute { ..commute, next })
-  if not commute.weekly.runs_on(commute.next.date) { return }
+  if not commute.wants(commute.next.date) { return }
 
   trip_id = add_trip(edit state, edit tx, id, commute, commute.next) else return
   match commute.plan {
@@ -51,17 +52,30 @@ fn add_trip(edit state: State, edit tx: Tx, id: Str, commute: Commute, day: Day)
   trip_id
 }
 
-// Removes a commute, and its trips whose windows haven't opened.
+pub fn set_away(edit state: State, edit tx: Tx, id: Str, away: Away) {
+  // The background may be behind, and days that are already due go by the old dates.
+  catch_up(edit state, edit tx, id)
+  state.commutes.put(id, Commute { ..state.commute(id), away })
+  remove_unopened(edit state, edit tx, id, date => away.covers(date))
+}
+
 pub fn delete(edit state: State, edit tx: Tx, id: Str) {
   state.commutes.remove(id)
+  remove_unopened(edit state, edit tx, id, _ => true)
+}
+
+// Removes a commute's trips for some dates, unless their windows have opened.
+fn remove_unopened(edit state: State, edit tx: Tx, id: Str, is_unwanted: fn(Date) -> Bool) {
   for ride_id in state.rides_from(id) {
-    if tx.now < state.ride(ride_id).journey.window.earliest {
+    Ride { origin, journey, .. } = state.ride(ride_id)
+    if origin is some(day) and is_unwanted(day.date) and tx.now < journey.window.earliest {
       matching.cancel(edit state, edit tx, ride_id)
     }
   }
 
   for route_id in state.routes_from(id) {
-    if tx.now < state.route(route_id).car.offer.window.earliest {
+    Route { origin, car, .. } = state.route(route_id)
+    if origin is some(day) and is_unwanted(day.date) and tx.now < car.offer.window.earliest {
       matching.withdraw(edit state, edit tx, route_id)
     }
   }

@@ -125,3 +125,54 @@ test "deleting a commute removes just its trips whose windows haven't opened" {
     expect days(dan, kind) == "05 10"
   })
 }
+
+test "being away skips those days, and removes their trips whose windows haven't opened" {
+  (kind, plan) = each(("routes", car()), ("rides", rider()))
+  from_sunday(() => {
+    dan = sign_up("dan")
+    id = week.post(dan, plan).text_at("id")
+    set_clock("05T07:30")
+    expect week.away(dan, id, "05", "06").status() == 200
+    expect days(dan, kind).starts_with("05 07 08 09 12")
+
+    reply = week.away(dan, id, "09", "14")
+    expect reply.json_at("away") == `{"first":"2035-03-09","last":"2035-03-14"}`
+    expect dan.get("/commutes/{id}").body == reply.body
+    set_clock("08T09:00")
+    expect days(dan, kind).starts_with("07 08 15")
+  })
+}
+
+test "another away replaces the first, for days that aren't yet due" {
+  from_sunday(() => {
+    dan = sign_up("dan")
+    id = week.drive(dan)
+    _ = week.away(dan, id, "09", "14")
+    set_clock("05T07:29")
+    move_clock(1m)  // The 13th falls due, whether or not the background has seen that yet.
+    _ = week.away(dan, id, "15", "15")
+    set_clock("08T09:00")
+    expect days(dan, "routes") == "07 08 14 16"
+  })
+}
+
+test "away goes by local dates" {
+  from_sunday(() => {
+    dan = sign_up("dan")
+    id = week.post(dan, car(), weekly(`"tue","wed"`, zone: "Pacific/Auckland")).text_at("id")
+    expect days(dan, "routes") == "05 06"
+    _ = week.away(dan, id, "06", "06")
+    expect days(dan, "routes") == "06"
+  })
+}
+
+test "only its owner sets a commute's away, with real dates that are in order" {
+  from_sunday(() => {
+    dan = sign_up("dan")
+    id = week.drive(dan)
+    expect week.away(sign_up("ann"), id, "09", "14").status() == 404
+    expect week.away(dan, id, "09", "08").status() == 400
+    expect week.away(dan, id, "09", "32").status() == 400
+    expect not dan.get("/commutes/{id}").contains("away")
+  })
+}

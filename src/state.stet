@@ -7,7 +7,7 @@ import server/saved_state { Tx }
 import server/store
 import ./car { Car, DetourLimit, Journey, Offer, Seats }
 import ./geo { Point }
-import ./weekly { Day, Weekly }
+import ./weekly { Away, Day, Weekly }
 import ./window { Window }
 
 // A trip says where someone lives, so it's deleted this long after its window ends.

@@ -6,7 +6,7 @@ import ./car { Car, Journey }
 import ./geo { Coordinates }
 import ./itinerary { Stop }
 import ./state { Commute, Ride, Route, State }
-import ./weekly { Weekly }
+import ./weekly { Away, Weekly }
 import ./window { Window }
 
 pub data SeatCount is Json { total: Int, taken: Int, free: Int }
@@ -164,12 +164,13 @@ pub type CommuteView {
   pickup: Coordinates? = none,
   drop_off: Coordinates? = none,
   weekly: Weekly,
+  away: Away?,
 }
 
 pub CommuteView is Json
 
 pub fn commute(id: Str, shown: Commute) -> CommuteView {
-  common = CommuteView { id, weekly: shown.weekly }
+  common = CommuteView { id, weekly: shown.weekly, away: shown.away }
   match shown.plan {
     :driving(plan) => CommuteView {
       ..common,

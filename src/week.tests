@@ -66,6 +66,12 @@ pub fn dated(
   owner.post("/{kind}", "\{{plan},\"window\":\{{ends}}}").text_at("id")
 }
 
+// The days are in March.
+pub fn away(owner: TestClient, commute: Str, first: Str, last: Str) -> Reply {
+  dates = "\"first\":\"2035-03-{first}\",\"last\":\"2035-03-{last}\""
+  owner.put("/commutes/{commute}/away", "\{{dates}}")
+}
+
 // ## What a member sees
 
 // The day of the month of each of their "routes" or "rides", as in "05 06".

@@ -63,3 +63,9 @@ pub fn Weekly.overlaps(self, other: Weekly, now: Moment) -> Bool {
   others = other.days_between(now, now + 168h)
   @days_between(now, now + 168h).any(day => others.any(it => it.window.overlaps(day.window)))
 }
+
+// The local dates on which a commute is skipped. Both ends are included.
+pub data Away is Json { first: Date, last: Date }
+  where first <= last, "must end no earlier than it begins"
+
+pub fn Away.covers(self, date: Date) -> Bool { @first <= date <= @last }
