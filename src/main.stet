@@ -59,6 +59,10 @@ fn add_routes(edit router: http.Router<Text>, mail: Mailer) {
     jobs.when_due(database, state => state.commutes.times(it => it.due_at), schedule.make_next)
   })
 
+  router.background(() => {
+    jobs.when_due(database, state => state.rides.times(it => it.warn_at), schedule.warn)
+  })
+
   router.health("/healthz", () => true)
 }
 

@@ -10,9 +10,9 @@ import ./state { database, Proposal, Route, State }
 import ./window { Window }
 
 // The driver is told that a ride is proposed, or that a rider has left. The rider is told that
-// their seat is confirmed, or that the route has been withdrawn. A late withdrawal has the last
-// moment at which its car could have set off.
-pub type Event = proposed | left | confirmed | withdrawn | withdrawn_late(Moment)
+// their seat is confirmed, that the route has been withdrawn, or that they still have no seat,
+// which names no route. A late withdrawal has the last moment at which its car could have set off.
+pub type Event = proposed | left | confirmed | withdrawn | withdrawn_late(Moment) | no_seat
 
 // For this long after a car should have set off, its riders may still be waiting for it.
 const late_withdrawal_matters_for = 2h
@@ -31,7 +31,7 @@ Notices is jobs.Queue {
 pub fn queue(state: State, edit tx: Tx, event: Event, route: Str, ride: Str) {
   to = match event {
     :proposed | :left => state.route(route).driver
-    :confirmed | :withdrawn | :withdrawn_late(_) => state.ride(ride).rider
+    :confirmed | :withdrawn | :withdrawn_late(_) | :no_seat => state.ride(ride).rider
   }
 
   Notices {}.add(edit tx, to, Notice { to, event, route, ride })
@@ -61,6 +61,7 @@ pub fn write(state: State, members: Members, now: Moment, notice: Notice) -> Let
     :confirmed => confirmation(state, members, now, notice)
     :withdrawn => withdrawal(state, now, notice)
     :withdrawn_late(last_moment) => late_withdrawal(state, now, notice, last_moment)
+    :no_seat => warning(state, now, notice)
   }
 }
 
@@ -134,6 +135,18 @@ fn late_withdrawal(state: State, now: Moment, notice: Notice, last_moment: Momen
     To cancel: DELETE /rides/{notice.ride}
     """
   Letter { subject: "Your driver has withdrawn", text }
+}
+
+fn warning(state: State, now: Moment, notice: Notice) -> Letter? {
+  ride = try state.rides.get(notice.ride)
+  if not ride.needs_car() or ride.journey.window.has_passed(now) { return none }
+  text = """
+    You have no seat yet for your ride {during(ride.journey.window)}.
+    You'll get another mail if a driver takes you.
+
+    For the latest: GET /rides/{notice.ride}
+    """
+  Letter { subject: "You have no seat yet", text }
 }
 
 fn place(point: Point) -> Text {

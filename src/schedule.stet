@@ -3,9 +3,11 @@ import time { Date }
 import server/saved_state { Tx }
 import ./car { Car }
 import ./matching
+import ./notices
 import ./state { Commute, Origin, Ride, Route, State }
 import ./trips
 import ./weekly { Away, Day, oldest_open_date }
+import ./window { Window }
 
 // Makes all of a commute's days that are due.
 pub fn catch_up(edit state: State, edit tx: Tx, id: Str) {
@@ -46,10 +48,25 @@ fn add_trip(edit state: State, edit tx: Tx, id: Str, commute: Commute, day: Day)
       journey: plan.journey(day.window),
       status: :searching(tx.now),
       origin,
+      warn_at: warning_time(day.window, tx.now),
     })
   }
 
   trip_id
+}
+
+// A ride that's made later than this gets no warning.
+fn warning_time(window: Window, now: Moment) -> Moment? {
+  at = window.earliest - 12h
+  if now <= at { at } else { none }
+}
+
+// Runs in the background, once for each ride that has a `warn_at`.
+pub fn warn(edit state: State, edit tx: Tx, ride_id: Str) {
+  var ride = state.ride(ride_id)
+  ride.warn_at = none
+  if ride.needs_car() { notices.queue(state, edit tx, :no_seat, "", ride_id) }
+  state.rides.put(ride_id, ride)
 }
 
 pub fn set_away(edit state: State, edit tx: Tx, id: Str, away: Away) {

@@ -1,7 +1,7 @@
-import server/scenarios { kill, move_clock, start, wait }
+import server/scenarios { checkpoint, kill, last_as_reply, move_clock, set_peer, start, wait }
 import ./oxford { eves_home }
 import ./scene { sign_up }
-import ./week { car, days, from_sunday, rider, set_clock, standings, trip, weekly }
+import ./week { car, days, from_sunday, rider, set_clock, standings, subjects, trip, weekly }
 
 with scenarios
 
@@ -174,5 +174,59 @@ test "only its owner sets a commute's away, with real dates that are in order" {
     expect week.away(dan, id, "09", "08").status() == 400
     expect week.away(dan, id, "09", "32").status() == 400
     expect not dan.get("/commutes/{id}").contains("away")
+  })
+}
+
+const no_seat = "You have no seat yet"
+
+test "a rider is warned once if they have no seat 12 hours before their window opens" {
+  standing = each("waiting", "proposed", "confirmed")
+  from_sunday(() => {
+    (dan, ann) = (sign_up("dan"), sign_up("ann"))
+    if standing != "waiting" { _ = week.drive(dan) }
+    _ = week.ride(ann)
+    if standing == "confirmed" { _ = week.answer(dan, ann, "05", "accept") }
+    wait(5s)
+    since = checkpoint()
+    set_clock("04T19:29")
+    expect subjects(since, "ann") == []
+    set_clock("04T19:30")
+    expect subjects(since, "ann") == if standing == "confirmed" { [] } else { [no_seat] }
+
+    restart()
+    set_clock("05T07:00")
+    expect subjects(since, "ann").size == if standing == "confirmed" { 0 } else { 1 }
+    if standing != "confirmed" {
+      expect last_as_reply(since.outgoing_calls("MAIL ann@")).body.contains("2035-03-05T07:30")
+    }
+  })
+}
+
+test "there's no warning for a dated ride, or for one that's made too late" {
+  from_sunday(() => {
+    (ann, bob) = (sign_up("ann"), sign_up("bob"))
+    since = checkpoint()
+    _ = week.dated(bob, "rides", "05")
+    set_clock("04T19:30")
+    _ = week.ride(ann)
+    set_clock("05T07:00")
+    expect subjects(since, "ann") == [] and subjects(since, "bob") == []
+  })
+}
+
+test "a warning that's held up is dropped once the ride has a seat, or its window has passed" {
+  (event, expected) = each(("nothing", no_seat), ("seat", "Your ride is confirmed"), ("passed", ""))
+  from_sunday(() => {
+    (dan, ann) = (sign_up("dan"), sign_up("ann"))
+    _ = (week.drive(dan), week.ride(ann))
+    wait(5s)
+    set_peer("smtp", :down)
+    set_clock("04T19:30")
+    if event == "seat" { _ = week.answer(dan, ann, "05", "accept") }
+    set_clock(if event == "passed" { "05T08:01" } else { "05T07:00" })
+    since = checkpoint()
+    set_peer("smtp", :ok)
+    wait(20m)
+    expect subjects(since, "ann").join(", ") == expected
   })
 }

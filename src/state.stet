@@ -14,6 +14,7 @@ import ./window { Window }
 const kept_for = 48h
 
 pub data Expiry {}
+pub data Warning {}
 
 // `seat_changes` goes up whenever a rider joins or leaves, so that a watcher misses neither.
 // `mailbox` is the driver's key from mailbox.stet, which routes saved by older builds don't have.
@@ -63,6 +64,7 @@ pub type Status = searching(Moment) | waiting | proposed(Proposal) | seated(Text
 
 // `refused` has the id and the mailbox of each driver that it won't be proposed to again.
 // `asked` has the address of each driver that it has been proposed to, in the order first asked.
+// `warn_at` is when to warn the rider if it has no seat, until that time has come.
 pub data Ride {
   rider: Text,
   journey: Journey,
@@ -70,6 +72,7 @@ pub data Ride {
   refused: List<Text> = [],
   asked: List<Text> = [],
   origin: Origin? = none,
+  warn_at: Moment? = none,
 }
 
 // A refusal covers the driver's other routes, even those that they post from a new account.
@@ -121,12 +124,14 @@ pub data RideIndexes {
   proposed_to: store.Index<Text>,
   waits_until: store.Index<Moment>,
   search_at: store.Due,
+  warn_at: store.Due<Warning>,
   expires: store.Due<Expiry>,
 }
 
 pub RideIndexes is store.Indexes<Text, Ride> {
   fn add_keys(edit self, _id: Text, ride: Ride) {
     @rider.add(ride.rider)
+    @warn_at.add(ride.warn_at)
     if ride.origin is some(origin) { @commute.add(origin.commute) }
 
     // A seated ride goes with its route.

@@ -66,6 +66,12 @@ pub fn dated(
   owner.post("/{kind}", "\{{plan},\"window\":\{{ends}}}").text_at("id")
 }
 
+// A driver answers about a rider's ride that day. `word` is "accept" or "refuse", with any query.
+pub fn answer(driver: TestClient, owner: TestClient, day: Str, word: Str) -> Reply {
+  shown = trip(owner, "rides", day)
+  scene.answer(driver, shown.text_at("car.route"), shown.text_at("id"), word)
+}
+
 // The days are in March.
 pub fn away(owner: TestClient, commute: Str, first: Str, last: Str) -> Reply {
   dates = "\"first\":\"2035-03-{first}\",\"last\":\"2035-03-{last}\""
