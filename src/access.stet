@@ -2,7 +2,7 @@
 // as if it didn't exist.
 import error
 import ./state { Commute, Ride, Route, State }
-import ./views { OwnRoute, ProposedRide, SeatCount }
+import ./views { OwnCommute, OwnRoute, ProposedRide, SeatCount }
 
 pub fn own_route(state: State, member: Str, id: Str) -> Route {
   claim if succeeds { result.driver == member }
@@ -53,8 +53,14 @@ pub fn own_commute(state: State, member: Str, id: Str) -> Commute {
   commute
 }
 
-pub fn own_commutes(state: State, member: Str) -> List<(Text, Commute)> {
-  state.commutes_of(member).map(id => (id, state.commute(id)))
+pub fn own_commutes(state: State, member: Str) -> List<OwnCommute> {
+  state.commutes_of(member).map(id => with_regulars(state, id, state.commute(id)))
+}
+
+// A commute's owner may see whose its regulars are, and nothing else of those commutes.
+pub fn with_regulars(state: State, id: Str, commute: Commute) -> OwnCommute {
+  others = state.regulars_of(id).map(pair => pair.other_than(id))
+  OwnCommute { id, commute, regulars: others.map(other => (other, state.commute(other).owner)) }
 }
 
 pub data Seats { count: SeatCount, changes: Int }

@@ -64,14 +64,14 @@ fn post(caller: SignedIn<Text>, request: Request, new: NewCommute) -> Response {
     state.commutes.insert(id, Commute {
       owner: tx.user_id,
       mailbox: mailbox.of(tx.members, tx.user_id),
-      address: tx.members.get(tx.user_id)?.name,
+      address: error.found(tx.members.get(tx.user_id)).name,
       plan,
       weekly: new.weekly,
       next: new.weekly.day(oldest_open_date(tx.now)),
     })
 
     schedule.catch_up(edit state, edit tx, id)
-    Created(replies.commute(state, tx.user_id, id)).respond()
+    Created(replies.commute(state, tx.members, tx.user_id, id)).respond()
   })
 }
 
@@ -87,18 +87,20 @@ fn check_new(state: State, member: Str, weekly: Weekly, now: Moment) {
 }
 
 fn list(caller: SignedIn<Text>, request: Request) -> Commutes {
-  database.read(request, state => replies.commutes(state, caller.id))
+  members = database.members()
+  database.read(request, state => replies.commutes(state, members, caller.id))
 }
 
 fn show(caller: SignedIn<Text>, request: Request, id: Str) -> CommuteView {
-  database.read(request, state => replies.commute(state, caller.id, id))
+  members = database.members()
+  database.read(request, state => replies.commute(state, members, caller.id, id))
 }
 
 fn set_away(caller: SignedIn<Text>, request: Request, id: Str, away: Away) -> Response {
   database.write(request, caller, (state, tx) => {
     _ = access.own_commute(state, tx.user_id, id)
     schedule.set_away(edit state, edit tx, id, away)
-    http.json_of(200, replies.commute(state, tx.user_id, id))
+    http.json_of(200, replies.commute(state, tx.members, tx.user_id, id))
   })
 }
 

@@ -14,7 +14,8 @@ test "a commute is shown as it was posted, and only to its owner" {
     (dan, ann) = (sign_up("dan"), sign_up("ann"))
     posted = week.post(dan, plan)
     id = posted.text_at("id")
-    expect posted.status() == 201 and posted.body == "\{\"id\":\"{id}\",{plan},{weekly()}}"
+    expect posted.status() == 201
+    expect posted.body == "\{\"id\":\"{id}\",{plan},{weekly()},\"regulars\":[]}"
     expect dan.get("/commutes/{id}").body == posted.body
     expect dan.get("/commutes").body == "\{\"commutes\":[{posted.body}]}"
 

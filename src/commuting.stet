@@ -1,4 +1,4 @@
-// The stored commutes, and the rules that every change to them follows.
+// The stored commutes and regulars, and the rules that every change to them follows.
 part of state
 
 pub data Driving { waypoints: List<Point>, seats: Seats, max_detour: DetourLimit }
@@ -22,7 +22,7 @@ pub type Plan = driving(Driving) | riding(Riding)
 pub data Commute {
   owner: Text,
   mailbox: Text?,
-  address: Text?,
+  address: Text,
   plan: Plan,
   weekly: Weekly,
   next: Day,
@@ -53,6 +53,43 @@ pub CommuteIndexes is store.Indexes<Text, Commute> {
     @owner.add(commute.owner)
     @due_at.add(commute.due_at())
   }
+}
+
+// The ids of a driver's commute and a rider's.
+pub data Pair { driving: Text, riding: Text }
+pub Pair is Ordered
+
+pub fn Pair.other_than(self, commute_id: Str) -> Text {
+  if @driving == commute_id { @riding } else { @driving }
+}
+
+// It's kept under its Pair. `order` is an id, so it's lower for one that was accepted earlier.
+pub data Regular { order: Text }
+
+pub data RegularIndexes { commute: store.Index<Text> }
+
+pub RegularIndexes is store.Indexes<Pair, Regular> {
+  fn add_keys(edit self, pair: Pair, _regular: Regular) {
+    @commute.add(pair.driving)
+    @commute.add(pair.riding)
+  }
+}
+
+// The regulars that a commute is on either side of, in the order accepted.
+pub fn State.regulars_of(self, commute_id: Str) -> List<Pair> {
+  rows = @regulars.all_with_key(it => it.commute, commute_id).to_list()
+  rows.sorted_by(((_, regular)) => regular.order[..]).map(((pair, _)) => pair)
+}
+
+pub fn State.is_regular(self, ride: Ride, route: Route) -> Bool {
+  (driving, riding) = (route.origin else return false, ride.origin else return false)
+  @regulars.has(Pair { driving: driving.commute, riding: riding.commute })
+}
+
+// Its trips stay.
+pub fn State.remove_commute(edit self, id: Str) {
+  for pair in @regulars_of(id) { @regulars.remove(pair) }
+  @commutes.remove(id)
 }
 
 pub fn State.commute(self, id: Str) -> Commute {
@@ -133,4 +170,29 @@ fn guard_commutes(before: State, after: State, edit tx: Tx) {
     )
 
   tx.guard_rule("a commute makes each day at most once", days_stay_done and made_once)
+}
+
+fn guard_regulars(before: State, after: State, edit tx: Tx) {
+  by_accepting = after.regulars.all_changes(before.regulars, (pair, was, now) => {
+    if now is none { return true }
+    was is none and after.rides_from(pair.riding).any(id => {
+      route_id = after.ride(id).seat() else return false
+      before.rides.get(id)?.is_proposed_to(route_id) == true
+        and after.routes.get(route_id) is some(route)
+        and route.driver == tx.user_id
+        and route.origin?.commute == pair.driving
+    })
+  })
+
+  tx.guard_rule("only a driver makes a regular, by accepting one of their rides", by_accepting)
+
+  pairs_have_commutes = after.regulars.all_changes(before.regulars, (pair, _, now) => {
+    now is none or (after.commutes.has(pair.driving) and after.commutes.has(pair.riding))
+  })
+
+  none_left_behind = after.commutes.all_changes(before.commutes, (id, _, now) => {
+    now is not none or after.regulars_of(id).is_empty()
+  })
+
+  tx.guard_rule("a regular goes with either commute", pairs_have_commutes and none_left_behind)
 }

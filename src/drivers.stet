@@ -74,10 +74,18 @@ fn withdraw(caller: SignedIn<Text>, request: Request, id: Str) -> Response {
   })
 }
 
-fn accept(caller: SignedIn<Text>, request: Request, id: Str, ride: Str) -> Response {
+// Whether an answer is for all of a commute's rides.
+pub data Scope is http.Query { always: Bool = false }
+
+fn accept(caller: SignedIn<Text>, request: Request, id: Str, ride: Str, scope: Scope) -> Response {
   database.write(request, caller, (state, tx) => {
     _ = access.own_route(state, tx.user_id, id)
-    matching.accept(edit state, edit tx, id, ride)
+    if scope.always {
+      _ = matching.accept_always(edit state, edit tx, id, ride)
+    } else {
+      matching.accept(edit state, edit tx, id, ride)
+    }
+
     http.json_of(200, replies.route(state, tx.members, tx.now, tx.user_id, id))
   })
 }

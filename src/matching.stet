@@ -1,11 +1,13 @@
 // Pairs rides with cars. A ride is proposed to one driver at a time. It waits, or stays with a
 // driver who is overdue, only while no other car can take it.
+part regulars
+
 import error
 import unicode
 import server/saved_state { Tx }
 import ./car { Car, Fit, Rider }
 import ./notices
-import ./state { Proposal, Ride, Route, State, Status, Vacancy }
+import ./state { Origin, Pair, Proposal, Regular, Ride, Route, State, Status, Vacancy }
 import ./window { longest_window }
 
 // Cars are compared by the meters that a ride adds, then by the end of their departure window, and

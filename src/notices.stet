@@ -103,8 +103,14 @@ fn confirmation(state: State, members: Members, now: Moment, notice: Notice) -> 
   route = state.route(notice.route)
   if route.car.departure.has_passed(now) { return none }
   driver = try members.get(route.driver)
+  as_regular = if state.is_regular(ride, route) {
+    " You are their regular, so your commute's rides are confirmed in their car whenever they fit."
+  } else {
+    ""
+  }
+
   text = """
-    {driver.name} will take you from {place(ride.journey.pickup)} to {place(ride.journey.drop_off)}.
+    {driver.name} will take you from {place(ride.journey.pickup)} to {place(ride.journey.drop_off)}.{as_regular}
     The car sets off {during(route.car.departure)}. That may change within your own window, as others join or leave.
 
     For the latest: GET /rides/{notice.ride}

@@ -77,7 +77,7 @@ pub fn set_away(edit state: State, edit tx: Tx, id: Str, away: Away) {
 }
 
 pub fn delete(edit state: State, edit tx: Tx, id: Str) {
-  state.commutes.remove(id)
+  state.remove_commute(id)
   remove_unopened(edit state, edit tx, id, _ => true)
 }
 

@@ -164,6 +164,7 @@ pub type State {
   pub rides: store.Table<Text, Ride, store.InMemory, RideIndexes> = store.Table(),
   pub vacancies: store.Table<Text, Vacancy, store.InMemory, VacancyIndexes> = store.Table(),
   pub commutes: store.Table<Text, Commute, store.InMemory, CommuteIndexes> = store.Table(),
+  pub regulars: store.Table<Pair, Regular, store.InMemory, RegularIndexes> = store.Table(),
 }
 
 pub State is store.Tables
@@ -226,7 +227,7 @@ pub State is saved_state.Stored {
   // saved.
   fn rules(before: State, after: State, edit tx: Tx) {
     // A new table won't compile until it's listed here.
-    State { routes, rides, vacancies: _, commutes: _ } = after
+    State { routes, rides, vacancies: _, commutes: _, regulars: _ } = after
 
     only_own_routes = routes.all_changes(before.routes, (_, was, now) => match (was, now) {
       (some(earlier), some(later)) => earlier.driver == later.driver
@@ -330,6 +331,7 @@ pub State is saved_state.Stored {
 
     tx.guard_rule("nobody has two trips at the same time", routes_apart and rides_apart)
     guard_commutes(before, after, edit tx)
+    guard_regulars(before, after, edit tx)
 
     // These are proved too, for every route and job.
     if not tx.skips_proof {

@@ -240,3 +240,43 @@ test "a commute makes each day at most once" {
   expect broken_at(now, removed, "", state => make_day(edit state, "back")) == rule
   expect broken_at(now, removed, "", state => set_next(edit state, 0)) == rule
 }
+
+// ## Regulars
+
+const bo_with_fay = Pair { driving: "fay's", riding: "bo's" }
+
+// Fay and Bo each have a commute and its first trip. Bo's is proposed to Fay.
+fn two_commutes() -> State {
+  var state = with_bos_commute()
+  make_day(edit state, "bo's")
+  plan = Driving { waypoints: [at(0.0), at(0.2)], seats: 2, max_detour: 1_000 }
+  state.commutes.insert("fay's", Commute { ..commute_of("fay"), plan: :driving(plan) })
+  origin = Origin { commute: "fay's", date: thursday(0) }
+  state.routes.insert("fay's", Route { ..route_of("fay"), origin })
+  propose(edit state, "fay's", "bo's")
+  state
+}
+
+fn pair_up(edit state: State) { state.regulars.insert(bo_with_fay, Regular { order: "1" }) }
+
+fn accept_always(edit state: State) {
+  seat(edit state, "fay's", "bo's")
+  pair_up(edit state)
+}
+
+test "only a driver makes a regular, by accepting one of their rides" {
+  rule = "only a driver makes a regular, by accepting one of their rides"
+  (now, before) = (Moment.epoch(), two_commutes())
+  expect broken_at(now, before, "fay", accept_always) == ""
+  expect broken_at(now, before, "bo", accept_always) != ""
+  expect broken_at(now, before, each("fay", "bo", ""), pair_up) == rule
+}
+
+test "a regular goes with either commute" {
+  var paired = two_commutes()
+  accept_always(edit paired)
+  (now, owner) = (Moment.epoch(), each("fay", "bo"))
+  expect broken_at(now, paired, owner, state => state.remove_commute("{owner}'s")) == ""
+  expect broken_at(now, paired, owner, state => state.commutes.remove("{owner}'s"))
+    == "a regular goes with either commute"
+}

@@ -45,8 +45,8 @@ pub fn remove_all(edit state: State, edit tx: Tx, member: Str) {
   claim state.adds_nothing_to(old state)
 
   // A new table won't compile until it's listed here.
-  State { routes: _, rides: _, vacancies: _, commutes: _ } = state
-  for id in state.commutes_of(member) { state.commutes.remove(id) }
+  State { routes: _, rides: _, vacancies: _, commutes: _, regulars: _ } = state
+  for id in state.commutes_of(member) { state.remove_commute(id) }
 
   for id in state.rides_of(member) { matching.cancel(edit state, edit tx, id) }
 

@@ -156,6 +156,11 @@ fn car_view(state: State, members: Members, route_id: Str, answer_by: Moment?) -
 
 // ## For a commute's owner
 
+// `regulars` has the id of each commute that's paired with this one, and its owner's.
+pub data OwnCommute { id: Text, commute: Commute, regulars: List<(Text, Text)> }
+
+data RegularView { commute: Text, email: Text? }
+
 pub type CommuteView {
   id: Text,
   waypoints: List<Coordinates>? = none,
@@ -165,13 +170,23 @@ pub type CommuteView {
   drop_off: Coordinates? = none,
   weekly: Weekly,
   away: Away?,
+  regulars: List<RegularView>,
 }
 
 pub CommuteView is Json
 
-pub fn commute(id: Str, shown: Commute) -> CommuteView {
-  common = CommuteView { id, weekly: shown.weekly, away: shown.away }
-  match shown.plan {
+pub fn commute(members: Members, shown: OwnCommute) -> CommuteView {
+  common = CommuteView {
+    id: shown.id,
+    weekly: shown.commute.weekly,
+    away: shown.commute.away,
+    regulars: shown.regulars.map(((id, owner)) => RegularView {
+      commute: id,
+      email: email_of(members, owner),
+    }),
+  }
+
+  match shown.commute.plan {
     :driving(plan) => CommuteView {
       ..common,
       waypoints: plan.waypoints.map(at => at.coordinates()),
