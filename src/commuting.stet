@@ -86,6 +86,31 @@ pub fn State.is_regular(self, ride: Ride, route: Route) -> Bool {
   @regulars.has(Pair { driving: driving.commute, riding: riding.commute })
 }
 
+// The ids of the rides of a route's regulars that need a car at a time when it could go.
+pub fn State.regular_rides(self, route_id: Str) -> List<Text> {
+  Route { origin, car, .. } = @route(route_id)
+  day = origin else return []
+  @regulars_of(day.commute).flat_map(pair => @rides_from(pair.riding)).filter(id => {
+    ride = @ride(id)
+    ride.needs_car() and ride.journey.window.overlaps(car.offer.window)
+  })
+}
+
+// Whether a ride is without a seat that this route could give it as a regular.
+fn State.is_left_out(self, ride: Ride, route: Route, now: Moment) -> Bool {
+  ride.needs_car()
+    and not ride.has_refused(route)
+    and route.car.fit(ride.journey, now) is not none
+    and @is_regular(ride, route)
+}
+
+fn State.is_left_out_anywhere(self, ride: Ride, now: Moment) -> Bool {
+  origin = ride.origin else return false
+  ride.needs_car() and @regulars_of(origin.commute).any(pair => {
+    @routes_from(pair.driving).any(id => @is_left_out(ride, @route(id), now))
+  })
+}
+
 // Its trips stay.
 pub fn State.remove_commute(edit self, id: Str) {
   for pair in @regulars_of(id) { @regulars.remove(pair) }
@@ -195,4 +220,23 @@ fn guard_regulars(before: State, after: State, edit tx: Tx) {
   })
 
   tx.guard_rule("a regular goes with either commute", pairs_have_commutes and none_left_behind)
+
+  rides_served = after.rides.all_changes(before.rides, (_, _, now) => {
+    not after.is_left_out_anywhere(now else return true, tx.now)
+  })
+
+  cars_offered = after.routes.all_changes(before.routes, (id, _, now) => {
+    route = now else return true
+    not after.regular_rides(id)
+      .any(ride_id => after.is_left_out(after.ride(ride_id), route, tx.now))
+  })
+
+  pairs_served = after.regulars.all_changes(before.regulars, (pair, _, _) => {
+    not after.rides_from(pair.riding).any(id => after.is_left_out_anywhere(after.ride(id), tx.now))
+  })
+
+  tx.guard_rule(
+    "a regular never goes without a seat that their driver's car could give them",
+    rides_served and cars_offered and pairs_served,
+  )
 }

@@ -1,7 +1,8 @@
 // Regulars, who keep the same driver from day to day.
-import server/scenarios { Checkpoint, TestClient, checkpoint, last_as_reply, wait }
+import server/scenarios { Checkpoint, TestClient, checkpoint, kill, last_as_reply, start, wait }
+import ./oxford { eves_home }
 import ./scene { sign_up }
-import ./week { from_sunday, standings, subjects }
+import ./week { from_sunday, set_clock, standings, subjects, trip }
 
 with scenarios
 
@@ -39,7 +40,7 @@ test "unless both trips come from commutes, accepting for always changes nothing
     dans = if odd_one == "dated route" { week.dated(dan, "routes", "05") } else { week.drive(dan) }
     _ = if odd_one == "dated ride" { week.dated(ann, "rides", "05") } else { week.ride(ann) }
     if odd_one == "deleted commute" {
-      week.set_clock("05T07:31")
+      set_clock("05T07:31")
       _ = dan.delete("/commutes/{dans}")
     }
 
@@ -47,7 +48,7 @@ test "unless both trips come from commutes, accepting for always changes nothing
     since = checkpoint()
     reply = week.answer(dan, ann, "05", "accept?always=true")
     expect reply.status() == 409 and reply.text_at("error") == "not_a_commute"
-    expect week.trip(ann, "rides", "05").text_at("status") == "proposed"
+    expect trip(ann, "rides", "05").text_at("status") == "proposed"
     expect subjects(since, "ann") == []
   })
 }
@@ -69,5 +70,135 @@ test "a regular ends with either commute, or either account" {
     wait(3s)
     expect regulars(other) == "[]"
     if is_driver { expect standings(ann).ends_with("waiting") }
+  })
+}
+
+// ## Seats
+
+fn make_regular(driver: TestClient, owner: TestClient, day: Str = "05") {
+  expect week.answer(driver, owner, day, "accept?always=true").status() == 200
+}
+
+fn turn_down(owner: TestClient, day: Str, query: Str = "") -> scenarios.Reply {
+  ride = trip(owner, "rides", day)
+  owner.post("/rides/{ride.text_at("id")}/proposals/{ride.text_at("car.route")}/refuse{query}", "")
+}
+
+fn status_on(owner: TestClient, day: Str) -> Text {
+  wait(3s)
+  trip(owner, "rides", day).text_at("status")
+}
+
+test "a regular goes ahead of a proposal, but never of a seated rider" {
+  bob_is_seated = each(false, true)
+  from_sunday(() => {
+    (dan, ann, bob) = (sign_up("dan"), sign_up("ann"), sign_up("bob"))
+    _ = week.drive(dan, seats: 1)
+    _ = (week.dated(bob, "rides", "06"), week.dated(bob, "rides", "13"))
+    expect standings(bob) == "06 proposed dan, 13 waiting"
+    if bob_is_seated { _ = week.answer(dan, bob, "06", "accept") }
+    _ = week.ride(ann)
+    since = checkpoint()
+    make_regular(dan, ann)
+    if bob_is_seated {
+      expect status_on(bob, "06") == "confirmed" and status_on(ann, "06") == "waiting"
+      week.remove(bob, "rides", "06")
+    } else {
+      expect standings(bob) == "06 13 waiting"
+    }
+
+    expect trip(ann, "rides", "06").text_at("status") == "confirmed"
+    expect trip(ann, "rides", "06").json_at("asked") == `["dan@example.com"]`
+    expect subjects(since, "ann") == [confirmed]
+  })
+}
+
+test "the newest request is the one that moves on, and a regular's old proposal goes to the line" {
+  from_sunday(() => {
+    (dan, eve, ann) = (sign_up("dan"), sign_up("eve"), sign_up("ann"))
+    (bob, cy, di) = (sign_up("bob"), sign_up("cy"), sign_up("di"))
+    _ = (week.drive(dan, seats: 2), week.drive(eve, eves_home, seats: 1))
+    _ = (week.dated(bob, "rides", "06"), week.dated(cy, "rides", "06"))
+    _ = (week.ride(ann), week.dated(di, "rides", "06"))
+    expect standings(ann) == "05 proposed dan, 06 proposed eve, 07 08 09 proposed dan"
+    make_regular(dan, ann)
+    expect standings(bob) == "06 proposed dan"
+    expect standings(cy) == "06 waiting"
+    expect standings(di) == "06 proposed eve"
+  })
+}
+
+test "a refusal of one ride keeps it from that car, and leaves the others as a regular's" {
+  is_by_rider = each(false, true)
+  from_sunday(() => {
+    (dan, ann) = (sign_up("dan"), sign_up("ann"))
+    _ = (week.drive(dan), week.ride(ann))
+    if not is_by_rider { _ = week.answer(dan, ann, "06", "refuse") }
+    make_regular(dan, ann)
+    if is_by_rider { expect turn_down(ann, "06").status() == 200 }
+    expect standings(ann).starts_with("05 confirmed dan, 06 waiting, 07 08 09")
+    expect standings(ann).ends_with("confirmed dan")
+  })
+}
+
+test "a regular who loses a seat is mailed as before, and warned if they have no other" {
+  from_sunday(() => {
+    (dan, eve, ann) = (sign_up("dan"), sign_up("eve"), sign_up("ann"))
+    _ = (week.drive(dan), week.ride(ann))
+    make_regular(dan, ann)
+    _ = week.drive(eve, eves_home)
+    wait(5s)
+    since = checkpoint()
+    week.remove(dan, "routes", "07")
+    expect subjects(since, "ann") == ["Your driver has withdrawn"]
+    kill()
+    start([])
+    expect standings(ann).starts_with("05 06 confirmed dan, 07 proposed eve, 08")
+    expect week.days(dan, "routes") == "05 06 08 09 12"
+
+    set_clock("06T19:29")
+    expect subjects(since, "ann").size == 1
+    set_clock("06T19:30")
+    expect subjects(since, "ann") == ["Your driver has withdrawn", "You have no seat yet"]
+    expect last_text(since, "ann").contains("2035-03-07T07:30")
+  })
+}
+
+test "a regular who loses a seat is confirmed at once with their other driver, and told" {
+  is_by_rider = each(false, true)
+  from_sunday(() => {
+    (dan, eve, ann) = (sign_up("dan"), sign_up("eve"), sign_up("ann"))
+    _ = (week.drive(dan), week.drive(eve, eves_home), week.ride(ann))
+    _ = week.answer(dan, ann, "06", "refuse")
+    make_regular(dan, ann)
+    make_regular(eve, ann, "06")
+    wait(5s)
+    since = checkpoint()
+    if is_by_rider { _ = turn_down(ann, "07") } else { week.remove(dan, "routes", "07") }
+    moved = trip(ann, "rides", "07")
+    expect moved.text_at("status") == "confirmed"
+    expect moved.json_at("asked") == `["dan@example.com","eve@example.com"]`
+    expect subjects(since, "ann") == [confirmed] and subjects(since, "eve") == []
+    expect last_text(since, "ann").contains("eve@example.com will take you")
+  })
+}
+
+test "a seat that comes free goes to the regular who was accepted first, who is told if warned" {
+  from_sunday(() => {
+    (dan, ann, bob, cy) = (sign_up("dan"), sign_up("ann"), sign_up("bob"), sign_up("cy"))
+    _ = (week.drive(dan, seats: 1), week.dated(cy, "rides", "05"))
+    _ = week.answer(dan, cy, "05", "accept")
+
+    // Ann's requests are the older, but Bob is accepted first.
+    _ = (week.ride(ann), week.ride(bob))
+    _ = week.answer(dan, ann, "06", "refuse")
+    make_regular(dan, bob, "06")
+    week.remove(bob, "rides", "07")
+    make_regular(dan, ann, "07")
+    set_clock("04T20:00")
+    since = checkpoint()
+    week.remove(cy, "rides", "05")
+    expect status_on(bob, "05") == "confirmed" and status_on(ann, "05") == "waiting"
+    expect subjects(since, "bob") == [confirmed] and subjects(since, "ann") == []
   })
 }

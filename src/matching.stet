@@ -142,19 +142,24 @@ pub fn accept(edit state: State, edit tx: Tx, route_id: Str, ride_id: Str) {
 
   ride = proposed_ride(state, route_id, ride_id)
   if is_about_to_move(state, ride, tx.now) { fail no_proposal() }
+
+  // `trim_proposals` withdraws a proposal that stops fitting for any other reason.
+  if not put_in_car(edit state, route_id, ride_id, tx.now) { fail window_passed() }
+  notices.queue(state, edit tx, :confirmed, route_id, ride_id)
+  review(edit state, edit tx, route_id)
+}
+
+// Puts a ride in a car, or returns false if it doesn't fit. The caller sees to the car's proposals.
+fn put_in_car(edit state: State, route_id: Str, ride_id: Str, now: Moment) -> Bool {
   var route = state.route(route_id)
+  rider = Rider { ride: ride_id, journey: state.ride(ride_id).journey }
 
   // allow(slow-guard): It looks through at most 20 riders.
-  if not route.car.seat(Rider { ride: ride_id, journey: ride.journey }, tx.now) {
-    // `review` withdraws a proposal that stops fitting for any other reason.
-    fail window_passed()
-  }
-
+  if not route.car.seat(rider, now) { return false }
   route.seat_changes += 1
   state.routes.put(route_id, route)
   state.set_status(ride_id, :seated(route_id))
-  notices.queue(state, edit tx, :confirmed, route_id, ride_id)
-  review(edit state, edit tx, route_id)
+  true
 }
 
 // Turns a proposal down, for either side, and finds the ride its next best car.
@@ -162,7 +167,9 @@ pub fn refuse(edit state: State, edit tx: Tx, route_id: Str, ride_id: Str) {
   claim if succeeds { is_rid_of(state, route_id, ride_id) }
 
   _ = proposed_ride(state, route_id, ride_id)
-  search_elsewhere(edit state, edit tx, route_id, ride_id)
+  note_refusal(edit state, route_id, ride_id)
+  state.set_status(ride_id, :searching(tx.now))
+  search(edit state, edit tx, ride_id)
   fill(edit state, edit tx, route_id)
 }
 
@@ -176,20 +183,25 @@ pub fn refuse_as_rider(edit state: State, edit tx: Tx, route_id: Str, ride_id: S
 
   if state.route(route_id).car.departure.has_passed(tx.now) { fail window_passed() }
   unseat(edit state, edit tx, route_id, ride_id)
-  search_elsewhere(edit state, edit tx, route_id, ride_id)
+  state.lose_seat(ride_id, tx.now)
+  note_refusal(edit state, route_id, ride_id)
+  seat_regulars(edit state, edit tx, state.regular_rides(route_id) + [ride_id])
+  search_if_unseated(edit state, edit tx, ride_id)
   review(edit state, edit tx, route_id)
 }
 
-fn search_elsewhere(edit state: State, edit tx: Tx, route_id: Str, ride_id: Str) {
-  claim is_rid_of(state, route_id, ride_id)
-
+fn note_refusal(edit state: State, route_id: Str, ride_id: Str) {
   var ride = state.ride(ride_id)
   route = state.route(route_id)
   ride.refused.push(route.driver)
   if route.mailbox is some(mailbox) { ride.refused.push(mailbox) }
-  ride.status = :searching(tx.now)
   state.rides.put(ride_id, ride)
-  search(edit state, edit tx, ride_id)
+}
+
+// Follows `seat_regulars`, for a ride that was searching.
+pub fn search_if_unseated(edit state: State, edit tx: Tx, ride_id: Str) {
+  // allow(slow-guard): It's one lookup.
+  if state.ride(ride_id).status is :searching(_) { search(edit state, edit tx, ride_id) }
 }
 
 // Removes a ride, and offers any room that it had to others.
@@ -206,6 +218,7 @@ pub fn cancel(edit state: State, edit tx: Tx, ride_id: Str) {
     :proposed(proposal) => fill(edit state, edit tx, proposal.route)
     :seated(route_id) => {
       unseat(edit state, edit tx, route_id, ride_id)
+      seat_regulars(edit state, edit tx, state.regular_rides(route_id))
       review(edit state, edit tx, route_id)
     }
   }
@@ -223,6 +236,13 @@ fn unseat(edit state: State, edit tx: Tx, route_id: Str, ride_id: Str) {
 // Removes a route. Those who were proposed to it look for another car. So do its riders, unless it
 // has set off, since that would be their second car for the trip. They are told either way.
 pub fn withdraw(edit state: State, edit tx: Tx, route_id: Str) {
+  riders = state.route(route_id).car.riders.map(rider => rider.ride)
+  remove_route(edit state, edit tx, route_id)
+  seat_regulars(edit state, edit tx, riders)
+}
+
+// The same, but the caller sees to the regulars who were in it.
+pub fn remove_route(edit state: State, edit tx: Tx, route_id: Str) {
   claim if (old state).seats_agree() { state.seats_agree() }
   claim if (old state).journeys_agree() { state.journeys_agree() }
   claim if (old state).seats_agree() { state.keeps_gone(old state, tx.now) }
@@ -250,7 +270,7 @@ pub fn withdraw(edit state: State, edit tx: Tx, route_id: Str) {
       state.set_status(rider.ride, :departed)
       notices.queue(state, edit tx, :withdrawn_late(car.departure.latest), route_id, rider.ride)
     } else {
-      state.set_status(rider.ride, :searching(tx.now))
+      state.lose_seat(rider.ride, tx.now)
       notices.queue(state, edit tx, :withdrawn, route_id, rider.ride)
     }
   }
@@ -278,17 +298,31 @@ fn review(edit state: State, edit tx: Tx, route_id: Str) {
   claim heeds_refusals(state, old state)
   claim gives_time(state, old state, tx.now)
 
+  _ = trim_proposals(edit state, route_id, tx.now)
+  fill(edit state, edit tx, route_id)
+}
+
+// Keeps the oldest of a car's proposals that still fit, as many as it has free seats. Returns
+// whether any had to move on.
+fn trim_proposals(edit state: State, route_id: Str, now: Moment) -> Bool {
   car = state.route(route_id).car
-  for ride_id in state.proposals_to(route_id) {
+  proposed = state.proposals_to(route_id)
+  var kept = 0
+  for ride_id in proposed {
     Ride { journey, status, .. } = state.ride(ride_id)
     :proposed(proposal) = status else panic("it's one of the route's proposals")
-    state.set_status(ride_id, match car.fit(journey, tx.now) {
-      some(fit) => :proposed(Proposal { ..proposal, lapses_after: fit.departure.latest })
-      none => :searching(tx.now)
-    })
+    if kept < car.free_seats() and car.fit(journey, now) is some(fit) {
+      kept += 1
+      state.set_status(ride_id, :proposed(Proposal {
+        ..proposal,
+        lapses_after: fit.departure.latest,
+      }))
+    } else {
+      state.set_status(ride_id, :searching(now))
+    }
   }
 
-  fill(edit state, edit tx, route_id)
+  kept < proposed.size
 }
 
 // Offers the line a car that may have gained room, and then the room that overdue rides leave for

@@ -10,10 +10,78 @@ pub fn accept_always(edit state: State, edit tx: Tx, route_id: Str, ride_id: Str
   }
 
   if not state.regulars.has(pair) { state.regulars.insert(pair, Regular { order: tx.new_id() }) }
+  seat_regulars(edit state, edit tx, state.rides_from(pair.riding))
   pair
 }
 
 fn commute_of(state: State, origin: Origin?) -> Text {
   if origin is some(day) and state.commutes.has(day.commute) { return day.commute }
   fail error.conflict("Only a commute's trips can be answered for always.", code: "not_a_commute")
+}
+
+// Seats each of these rides that a regular driver's car can take. Call it in any change that could
+// make that so, and before anyone is proposed: for a ride that's new or has lost its seat, and for
+// the `regular_rides` of a car that's new or has lost a rider.
+pub fn seat_regulars(edit state: State, edit tx: Tx, ride_ids: [Text]) {
+  var joined = List<Text>(), with_room = List<Text>()
+  var choices = ride_ids.filter_map(id => choose(state, id, tx.now))
+  while choices.min_by(choice => choice.order[..]) is some(next) {
+    Choice { ride: ride_id, route: route_id, .. } = copy next
+    if state.ride(ride_id).status is :proposed(proposal) { with_room.push_unique(proposal.route) }
+    joined.push_unique(route_id)
+
+    // allow(slow-guard): It's a few lookups.
+    seat_regular(edit state, edit tx, route_id, ride_id)
+    choices = choices.filter_map(choice => {
+      if choice.fitting.has(route_id) { choose(state, choice.ride, tx.now) } else { choice }
+    })
+  }
+
+  // This waits until now, since a regular who left a proposal may have made room for another.
+  for route_id in joined {
+    if trim_proposals(edit state, route_id, tx.now) { with_room.push_unique(route_id) }
+  }
+
+  for route_id in with_room { fill(edit state, edit tx, route_id) }
+}
+
+// A ride's best car among those of its regular drivers, and its place in that driver's order.
+// `fitting` has all of their cars that it fits.
+data Choice { ride: Text, route: Text, order: Text, fitting: List<Text> }
+
+// Open proposals don't count against a car's room here, since regulars go ahead of them.
+fn choose(state: State, ride_id: Str, now: Moment) -> Choice? {
+  ride = state.ride(ride_id)
+  origin = try ride.origin
+  if not ride.needs_car() { return none }
+
+  var cars = List<(Rank, Pair)>()
+  for pair in state.regulars_of(origin.commute) {
+    for route_id in state.routes_from(pair.driving) {
+      route = state.route(route_id)
+      if ride.has_refused(route) { continue }
+      fit = route.car.fit(ride.journey, now) else continue
+      cars.push(((fit.insertion.added, route.car.departure.latest, route_id), pair))
+    }
+  }
+
+  ((_, _, best), pair) = try cars.min()
+  Regular { order } = state.regulars.get(pair) else panic("it has just been listed")
+  Choice { ride: ride_id, route: best, order, fitting: cars.map(((rank, _)) => rank.2) }
+}
+
+fn seat_regular(edit state: State, edit tx: Tx, route_id: Str, ride_id: Str) {
+  require state.rides.get(ride_id) is some(ride)
+    and state.routes.get(route_id) is some(route)
+    and ride.needs_car()
+    and state.is_regular(ride, route)
+
+  if not put_in_car(edit state, route_id, ride_id, tx.now) {
+    panic("it has just been found to fit")
+  }
+
+  var seated = state.ride(ride_id)
+  seated.note_asked(state.route(route_id))
+  if seated.awaits_mail { notices.queue(state, edit tx, :confirmed, route_id, ride_id) }
+  state.rides.put(ride_id, seated)
 }

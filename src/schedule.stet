@@ -25,9 +25,14 @@ pub fn make_next(edit state: State, edit tx: Tx, id: Str) {
 
   trip_id = add_trip(edit state, edit tx, id, commute, commute.next) else return
   match commute.plan {
-    :driving(_) => matching.fill(edit state, edit tx, trip_id)
-    // allow(slow-guard): It's one lookup.
-    :riding(_) => matching.search(edit state, edit tx, trip_id)
+    :driving(_) => {
+      matching.seat_regulars(edit state, edit tx, state.regular_rides(trip_id))
+      matching.fill(edit state, edit tx, trip_id)
+    }
+    :riding(_) => {
+      matching.seat_regulars(edit state, edit tx, [trip_id])
+      matching.search_if_unseated(edit state, edit tx, trip_id)
+    }
   }
 }
 
@@ -65,7 +70,11 @@ fn warning_time(window: Window, now: Moment) -> Moment? {
 pub fn warn(edit state: State, edit tx: Tx, ride_id: Str) {
   var ride = state.ride(ride_id)
   ride.warn_at = none
-  if ride.needs_car() { notices.queue(state, edit tx, :no_seat, "", ride_id) }
+  if ride.needs_car() {
+    ride.awaits_mail = true
+    notices.queue(state, edit tx, :no_seat, "", ride_id)
+  }
+
   state.rides.put(ride_id, ride)
 }
 

@@ -63,8 +63,10 @@ pub fn Proposal.last_moment(self) -> Moment { @lapses_after else @answer_by }
 pub type Status = searching(Moment) | waiting | proposed(Proposal) | seated(Text) | departed
 
 // `refused` has the id and the mailbox of each driver that it won't be proposed to again.
-// `asked` has the address of each driver that it has been proposed to, in the order first asked.
-// `warn_at` is when to warn the rider if it has no seat, until that time has come.
+// `asked` has the address of each driver that it has had, proposed or not, in the order first
+// asked. `warn_at` is when to warn the rider if it has no seat, until that time has come.
+// `awaits_mail` says that it has lost a seat or been warned, so even a regular is told when it gets
+// one.
 pub data Ride {
   rider: Text,
   journey: Journey,
@@ -73,6 +75,7 @@ pub data Ride {
   asked: List<Text> = [],
   origin: Origin? = none,
   warn_at: Moment? = none,
+  awaits_mail: Bool = false,
 }
 
 // A refusal covers the driver's other routes, even those that they post from a new account.
@@ -108,6 +111,11 @@ pub fn Ride.is_in_line(self) -> Bool { @status is :waiting or @is_overdue() }
 // The route that it's seated in.
 pub fn Ride.seat(self) -> Text? {
   if @status is :seated(route_id) { route_id } else { none }
+}
+
+// The route that it's seated in or proposed to.
+fn Ride.car(self) -> Text? {
+  if @status is :proposed(proposal) { proposal.route } else { @seat() }
 }
 
 // Whether it has had no car yet, or has lost one that hadn't set off.
@@ -188,6 +196,11 @@ pub fn State.set_status(edit self, ride_id: Str, take status: Status) {
   @rides.put(ride_id, ride)
 }
 
+// The caller takes it out of the car.
+pub fn State.lose_seat(edit self, ride_id: Str, now: Moment) {
+  @rides.put(ride_id, Ride { ..@ride(ride_id), status: :searching(now), awaits_mail: true })
+}
+
 // The ids of the rides that a route's driver has yet to answer, oldest first.
 pub fn State.proposals_to(self, route_id: Str) -> List<Text> {
   claim every id: Text {
@@ -258,13 +271,16 @@ pub State is saved_state.Stored {
 
     is_accepted = rides.all_changes(before.rides, (_, was, now) => {
       route_id = now?.seat() else return true
-      ride = was else return false
-      ride.seat() == route_id
-        or (ride.is_proposed_to(route_id) and routes.get(route_id)?.driver == tx.user_id)
+      if was?.seat() == route_id { return true }
+      (ride, route) = (now else return true, routes.get(route_id) else return false)
+      after.is_regular(ride, route)
+        or (was?.is_proposed_to(route_id) == true and route.driver == tx.user_id)
     })
 
-    kept_is_accepted =
-      tx.keeps_rule("a ride is seated only by the driver that it was proposed to", is_accepted)
+    kept_is_accepted = tx.keeps_rule(
+      "a ride is seated only by the driver that it was proposed to, or as a regular",
+      is_accepted,
+    )
     proved require kept_is_accepted
 
     refusals_last = rides.all_changes(before.rides, (_, was, now) => {
@@ -273,25 +289,28 @@ pub State is saved_state.Stored {
         return false
       }
 
-      :proposed(proposal) = ride.status else return true
-      routes.get(proposal.route) is some(route) and not ride.has_refused(route)
+      // A driver's refusal of a whole commute leaves the seats that they have given.
+      route_id = ride.car() else return true
+      (was?.seat() == route_id and ride.seat() == route_id)
+        or (routes.get(route_id) is some(route) and not ride.has_refused(route))
     })
 
     tx.guard_rule("a refusal keeps that driver from that ride for good", refusals_last)
 
-    // A ride is seated only where it was proposed, so this covers a car's riders too.
     asked_are_listed = rides.all_changes(before.rides, (_, was, now) => {
       ride = now else return true
       if was is some(earlier) and ride.asked.first_items(earlier.asked.size) != earlier.asked {
         return false
       }
 
-      :proposed(proposal) = ride.status else return true
-      was?.is_proposed_to(proposal.route) == true
-        or (routes.get(proposal.route) is some(route) and ride.has_asked(route))
+      route_id = ride.car() else return true
+      was?.car() == route_id or (routes.get(route_id) is some(route) and ride.has_asked(route))
     })
 
-    tx.guard_rule("a ride lists every driver that it has been proposed to", asked_are_listed)
+    tx.guard_rule(
+      "a ride lists every driver that it has been proposed to or seated with",
+      asked_are_listed,
+    )
 
     stays_gone = rides.all_changes(before.rides, (_, was, now) => {
       (earlier, later) = (was else return true, now else return true)

@@ -88,7 +88,7 @@ test "only its rider asks for or cancels a ride, and its journey stays" {
 }
 
 test "a ride is seated only by the driver that it was proposed to" {
-  rule = "a ride is seated only by the driver that it was proposed to"
+  rule = "a ride is seated only by the driver that it was proposed to, or as a regular"
   expect broken_by("dan", state => seat(edit state, "dan's", "ann's")) == ""
   expect broken_by("ann", state => seat(edit state, "dan's", "ann's")) == rule
   expect broken_by("eve", state => seat(edit state, "eve's", "ann's")) == rule
@@ -115,7 +115,7 @@ fn list_on_anns(edit state: State, take asked: List<Text>) {
 }
 
 test "a ride lists every driver that it has been proposed to" {
-  rule = "a ride lists every driver that it has been proposed to"
+  rule = "a ride lists every driver that it has been proposed to or seated with"
   expect broken_by("", state => propose(edit state, "eve's", "ann's")) == ""
   expect broken_by("", state => propose_unlisted(edit state, "eve's", "ann's")) == rule
   expect broken_by("", state => propose_unlisted(edit state, "dan's", "di's")) == rule
@@ -279,4 +279,58 @@ test "a regular goes with either commute" {
   expect broken_at(now, paired, owner, state => state.remove_commute("{owner}'s")) == ""
   expect broken_at(now, paired, owner, state => state.commutes.remove("{owner}'s"))
     == "a regular goes with either commute"
+}
+
+// Bo is Fay's regular, but his ride has yet to be seated.
+fn regular_waiting() -> State {
+  var state = two_commutes()
+  pair_up(edit state)
+  state.set_status("bo's", :waiting)
+  state
+}
+
+test "anyone's change may seat a regular, but only in that commute's car, listed and not refused" {
+  (now, before) = (Moment.epoch(), regular_waiting())
+  expect broken_at(now, before, "", state => seat(edit state, "fay's", "bo's")) == ""
+
+  rule = "a ride is seated only by the driver that it was proposed to, or as a regular"
+  expect broken_at(now, before, "", state => seat(edit state, "dan's", "bo's")) == rule
+  expect broken_at(now, before, "", state => seat(edit state, "fay's", "di's")) == rule
+  expect broken_at(now, two_commutes(), "", state => seat(edit state, "fay's", "bo's")) == rule
+
+  var unlisted = copy before, refused = copy before
+  expect unlisted.rides.update("bo's", ride => ride.asked.clear())
+  expect refused.rides.update("bo's", ride => ride.refused.push("fay"))
+  expect broken_at(now, unlisted, "", state => seat(edit state, "fay's", "bo's"))
+    == "a ride lists every driver that it has been proposed to or seated with"
+  expect broken_at(now, refused, "", state => seat(edit state, "fay's", "bo's"))
+    == "a refusal keeps that driver from that ride for good"
+}
+
+test "a regular never goes without a seat that their driver's car could give them" {
+  rule = "a regular never goes without a seat that their driver's car could give them"
+  (now, before) = (Moment.epoch(), regular_waiting())
+  expect broken_at(now, before, "", state => propose(edit state, "dan's", "bo's")) == rule
+  expect broken_at(hour(9).latest, before, "", state => propose(edit state, "dan's", "bo's")) == ""
+
+  // Fay's car has room for two.
+  var full = copy before
+  for ride in ["ann's", "di's"] { seat(edit full, "fay's", ride) }
+  expect rule == broken_at(now, full, "di", state => {
+    state.rides.remove("di's")
+    expect state.routes.update("fay's", route => route.car.unseat("di's", now))
+  })
+
+  var next_week = two_commutes()
+  next_week.routes.insert("fay's next", Route {
+    ..before.route("fay's"),
+    car: route_of("fay", hour(176)).car,
+  })
+
+  next_week.rides.insert("bo's next", Ride {
+    ..before.ride("bo's"),
+    journey: ride_of("bo", hour(176)).journey,
+  })
+
+  expect broken_at(now, next_week, "fay", accept_always) == rule
 }

@@ -65,6 +65,6 @@ pub fn remove_when_old(edit router: http.Router<Text>) {
 
 fn remove_old_route(edit state: State, edit tx: Tx, id: Str) {
   riders = state.route(id).car.riders
-  matching.withdraw(edit state, edit tx, id)
+  matching.remove_route(edit state, edit tx, id)
   for rider in riders { state.rides.remove(rider.ride) }
 }
