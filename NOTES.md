@@ -116,9 +116,13 @@ None.
 - Their rider is mailed only if that ride had lost a seat, even by their own refusal, or they were
   warned about it. The driver isn't mailed.
 - Regulars go ahead of open proposals, and never of seated riders. Proposals that are left without
-  room move on, with the newest request first.
+  room move on, with the newest request first. Any room that a regular leaves elsewhere is offered to
+  the line before they look.
 - A regular's ride is made early, as soon as a route of their driver's commute shares a moment with
   its window, whether or not it fits. So a new route seats its regulars before anyone is proposed.
+  A day that's skipped then for a clash stays skipped, but one that's `away` is still not yet due.
+- Routes that fall due at the same moment and share regulars are made together, up to 20 at a time, so
+  that each regular gets the best of them. Otherwise new routes count as posted one after another.
 - A refusal with `?always=true` keeps that driver from all of that commute's rides for good, in any of
   their cars, and ends every regular between the two. If it's the rider's, they also leave that
   driver's cars that haven't set off. If it's the driver's, seats already given stay.

@@ -18,7 +18,7 @@ pub fn Riding.journey(self, window: Window) -> Journey {
 pub type Plan = driving(Driving) | riding(Riding)
 
 // `mailbox` and `address` are the owner's, as on a route. Each day before `next` has been made or
-// skipped for good.
+// skipped for good, and so has each in `done_early`, which only a regular has.
 pub data Commute {
   owner: Text,
   mailbox: Text?,
@@ -26,11 +26,15 @@ pub data Commute {
   plan: Plan,
   weekly: Weekly,
   next: Day,
+  done_early: List<Date> = [],
   away: Away? = none,
 }
 
+// Whether it has yet to make a trip for that day.
 pub fn Commute.wants(self, date: Date) -> Bool {
-  @weekly.runs_on(date) and not (@away is some(away) and away.covers(date))
+  @weekly.runs_on(date)
+    and not @is_done_with(date)
+    and not (@away is some(away) and away.covers(date))
 }
 
 // When the next day is to be made. Routes have a day's start, so that rides find them there.
@@ -41,7 +45,7 @@ pub fn Commute.due_at(self) -> Moment {
   }
 }
 
-pub fn Commute.is_done_with(self, date: Date) -> Bool { date < @next.date }
+fn Commute.is_done_with(self, date: Date) -> Bool { date < @next.date or @done_early.has(date) }
 
 // The commute that made a trip, and for which day. A trip can outlast its commute.
 pub data Origin { commute: Text, date: Date }
@@ -181,6 +185,7 @@ fn guard_commutes(before: State, after: State, edit tx: Tx) {
   days_stay_done = after.commutes.all_changes(before.commutes, (_, was, now) => {
     (earlier, later) = (was else return true, now else return true)
     earlier.next.date <= later.next.date
+      and earlier.done_early.all(date => later.is_done_with(date))
   })
 
   made_once = after.routes.all_new_values(

@@ -81,7 +81,7 @@ fn accept(caller: SignedIn<Text>, request: Request, id: Str, ride: Str, scope: S
   database.write(request, caller, (state, tx) => {
     _ = access.own_route(state, tx.user_id, id)
     if scope.always {
-      _ = matching.accept_always(edit state, edit tx, id, ride)
+      matching.accept_always(edit state, edit tx, id, ride)
     } else {
       matching.accept(edit state, edit tx, id, ride)
     }

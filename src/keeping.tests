@@ -2,7 +2,7 @@
 import server/scenarios { Checkpoint, TestClient, checkpoint, kill, last_as_reply, start, wait }
 import ./oxford { eves_home }
 import ./scene { sign_up }
-import ./week { from_sunday, set_clock, standings, subjects, trip }
+import ./week { car, days, from_sunday, rider, set_clock, standings, subjects, trip, weekly }
 
 with scenarios
 
@@ -110,6 +110,9 @@ test "a regular goes ahead of a proposal, but never of a seated rider" {
     expect trip(ann, "rides", "06").text_at("status") == "confirmed"
     expect trip(ann, "rides", "06").json_at("asked") == `["dan@example.com"]`
     expect subjects(since, "ann") == [confirmed]
+
+    set_clock("05T07:30")
+    expect status_on(ann, "13") == "confirmed" and trip(bob, "rides", "13").json_at("asked") == "[]"
   })
 }
 
@@ -154,7 +157,7 @@ test "a regular who loses a seat is mailed as before, and warned if they have no
     kill()
     start([])
     expect standings(ann).starts_with("05 06 confirmed dan, 07 proposed eve, 08")
-    expect week.days(dan, "routes") == "05 06 08 09 12"
+    expect days(dan, "routes") == "05 06 08 09 12"
 
     set_clock("06T19:29")
     expect subjects(since, "ann").size == 1
@@ -200,5 +203,122 @@ test "a seat that comes free goes to the regular who was accepted first, who is 
     week.remove(cy, "rides", "05")
     expect status_on(bob, "05") == "confirmed" and status_on(ann, "05") == "waiting"
     expect subjects(since, "bob") == [confirmed] and subjects(since, "ann") == []
+  })
+}
+
+// ## Rides that are made early
+
+// Ann is Dan's regular, and all mail about that has been sent.
+data Regulars { dan: TestClient, ann: TestClient, dans: Text, anns: Text }
+
+fn dan_and_ann() -> Regulars {
+  (dan, ann) = (sign_up("dan"), sign_up("ann"))
+  (dans, anns) = (week.drive(dan), week.ride(ann))
+  make_regular(dan, ann)
+  wait(5s)
+  Regulars { dan, ann, dans, anns }
+}
+
+test "a regular has a seat in each of their driver's routes, from the moment that it's made" {
+  from_sunday(() => {
+    Regulars { dan, ann, .. } = dan_and_ann()
+    expect standings(ann) == "05 06 07 08 09 12 confirmed dan"
+    since = checkpoint()
+    set_clock("05T07:30")
+    expect standings(ann) == "05 06 07 08 09 12 13 confirmed dan"
+    expect subjects(since, "ann") == [] and subjects(since, "dan") == []
+    for day in ["05", "06", "07", "08", "09", "12", "13"] {
+      route = trip(dan, "routes", day)
+      expect route.int_at("detour_m") == 817 and route.int_at("proposals.size") == 0
+      expect trip(ann, "rides", day).json_at("asked") == `["dan@example.com"]`
+    }
+  })
+}
+
+test "a regular waits while their driver is away, and has their seat again afterwards" {
+  from_sunday(() => {
+    Regulars { dan, ann, dans, .. } = dan_and_ann()
+    _ = week.away(dan, dans, "09", "14")
+    expect standings(ann) == "05 06 07 08 confirmed dan, 09 12 waiting"
+    set_clock("07T07:29")
+    expect days(dan, "routes") == "05 06 07 08"
+    set_clock("07T07:30")
+    expect standings(ann) == "05 06 07 08 confirmed dan, 09 12 13 14 waiting, 15 confirmed dan"
+  })
+}
+
+test "a driver who deletes their commute still takes the regular whose window has opened" {
+  from_sunday(() => {
+    Regulars { dan, ann, dans, .. } = dan_and_ann()
+    set_clock("05T07:45")
+    expect dan.delete("/commutes/{dans}").status() == 204
+    expect standings(ann) == "05 confirmed dan, 06 07 08 09 12 13 waiting"
+    expect days(dan, "routes") == "05" and regulars(ann) == "[]"
+  })
+}
+
+test "an early ride that's removed isn't made again when its day falls due" {
+  is_by_away = each(false, true)
+  from_sunday(() => {
+    Regulars { ann, anns, .. } = dan_and_ann()
+    if is_by_away { _ = week.away(ann, anns, "12", "12") } else { week.remove(ann, "rides", "12") }
+    _ = week.away(ann, anns, "30", "30")
+    set_clock("05T07:30")
+    expect standings(ann) == "05 06 07 08 09 13 confirmed dan"
+  })
+}
+
+test "a regular who turns out not to be away gets their early ride at once" {
+  from_sunday(() => {
+    Regulars { ann, anns, .. } = dan_and_ann()
+    _ = week.away(ann, anns, "13", "14")
+    set_clock("05T07:30")
+    expect days(ann, "rides").ends_with("09 12")
+    _ = week.away(ann, anns, "14", "14")
+    expect standings(ann).ends_with("09 12 13 confirmed dan")
+  })
+}
+
+test "a ride is made early even if its driver's car is full, and then looks for another" {
+  from_sunday(() => {
+    (dan, eve, ann, bob) = (sign_up("dan"), sign_up("eve"), sign_up("ann"), sign_up("bob"))
+    _ = (week.drive(dan, seats: 1), week.ride(ann), week.ride(bob))
+    make_regular(dan, ann)
+    week.remove(ann, "rides", "05")
+    make_regular(dan, bob)
+    _ = week.drive(eve, eves_home)
+    set_clock("05T07:30")
+    expect standings(ann) == "06 07 08 09 12 13 confirmed dan"
+    expect standings(bob) == "05 confirmed dan, 06 07 08 09 12 13 proposed eve"
+  })
+}
+
+test "a ride is made early for a route that opens on the day before" {
+  from_sunday(() => {
+    (dan, ann) = (sign_up("dan"), sign_up("ann"))
+    _ = week.post(dan, car(), weekly(`"sun"`, "23:45", "00:15"))
+    _ = week.post(ann, rider(), weekly(`"mon"`, "00:15", "01:00"))
+    make_regular(dan, ann)
+    expect standings(ann) == "05 12 confirmed dan"
+  })
+}
+
+// Eve's commute is the older, and she accepts Ann first. Dan's is the better for Ann.
+test "a regular takes the best of the cars that are made at the same moment" {
+  is_after_downtime = each(false, true)
+  from_sunday(() => {
+    (dan, eve, ann) = (sign_up("dan"), sign_up("eve"), sign_up("ann"))
+    _ = (week.drive(eve, eves_home), week.ride(ann))
+    make_regular(eve, ann)
+    _ = week.drive(dan)
+    week.remove(eve, "routes", "06")
+    wait(3s)
+    make_regular(dan, ann, "06")
+    if is_after_downtime { kill() }
+    set_clock("06T07:30")
+    if is_after_downtime { start([]) }
+    expect standings(ann).ends_with("07 08 09 12 confirmed eve, 13 14 confirmed dan")
+    expect trip(ann, "rides", "14").json_at("asked") == `["dan@example.com"]`
+    expect days(dan, "routes").ends_with("12 13 14") and days(eve, "routes").ends_with("12 13 14")
   })
 }

@@ -7,6 +7,7 @@ import unicode
 import server/saved_state { Tx }
 import ./car { Car, Fit, Rider }
 import ./notices
+import ./schedule
 import ./state { Origin, Pair, Proposal, Regular, Ride, Route, State, Status, Vacancy }
 import ./window { longest_window }
 

@@ -2,7 +2,7 @@
 part of matching
 
 // Accepts a ride, and makes its commute a regular of the route's.
-pub fn accept_always(edit state: State, edit tx: Tx, route_id: Str, ride_id: Str) -> Pair {
+pub fn accept_always(edit state: State, edit tx: Tx, route_id: Str, ride_id: Str) {
   accept(edit state, edit tx, route_id, ride_id)
   pair = Pair {
     driving: commute_of(state, state.route(route_id).origin),
@@ -10,8 +10,7 @@ pub fn accept_always(edit state: State, edit tx: Tx, route_id: Str, ride_id: Str
   }
 
   if not state.regulars.has(pair) { state.regulars.insert(pair, Regular { order: tx.new_id() }) }
-  seat_regulars(edit state, edit tx, state.rides_from(pair.riding))
-  pair
+  schedule.serve_regular(edit state, edit tx, pair.riding)
 }
 
 fn commute_of(state: State, origin: Origin?) -> Text {

@@ -239,6 +239,12 @@ test "a commute makes each day at most once" {
   set_next(edit removed, 1)
   expect broken_at(now, removed, "", state => make_day(edit state, "back")) == rule
   expect broken_at(now, removed, "", state => set_next(edit state, 0)) == rule
+
+  // The same goes for a day that was made early.
+  var early = copy before
+  early.commutes.put("bo's", Commute { ..commute_of("bo"), done_early: [thursday(0)] })
+  expect broken_at(now, early, "", state => make_day(edit state, "back")) == rule
+  expect broken_at(now, early, "", state => state.commutes.put("bo's", commute_of("bo"))) == rule
 }
 
 // ## Regulars
