@@ -124,6 +124,7 @@ None.
 - Routes that fall due at the same moment and share regulars are made together, up to 20 at a time, so
   that each regular gets the best of them. Otherwise new routes count as posted one after another.
 - A refusal with `?always=true` keeps that driver from all of that commute's rides for good, in any of
-  their cars, and ends every regular between the two. If it's the rider's, they also leave that
-  driver's cars that haven't set off. If it's the driver's, seats already given stay.
-- Ending a regular does the same, and mails the other side.
+  their cars, and ends its being a regular of any commute of theirs. If it's the rider's, those rides
+  also leave that driver's cars that haven't set off. If it's the driver's, seats already given stay.
+- Ending a regular does the same, and mails the other side. Neither covers the rider's other commutes,
+  or one that they post afresh.

@@ -8,6 +8,7 @@ import ./car { DetourLimit, Seats }
 import ./drivers { Waypoints }
 import ./geo { Coordinates, Point }
 import ./mailbox
+import ./matching
 import ./replies { Commutes }
 import ./schedule
 import ./state { Commute, database, Driving, Plan, Riding, State }
@@ -26,6 +27,7 @@ pub fn add_routes(edit router: http.Router<Text>) {
   router.read("GET /commutes/:id", show)
   router.write("PUT /commutes/:id/away", set_away)
   router.write("DELETE /commutes/:id", delete)
+  router.write("DELETE /commutes/:id/regulars/:other", end_regular)
 }
 
 // It has a route's three fields or a ride's two, and none of the other's.
@@ -108,6 +110,14 @@ fn delete(caller: SignedIn<Text>, request: Request, id: Str) -> Response {
   database.write(request, caller, (state, tx) => {
     _ = access.own_commute(state, tx.user_id, id)
     schedule.delete(edit state, edit tx, id)
+    http.empty(204)
+  })
+}
+
+fn end_regular(caller: SignedIn<Text>, request: Request, id: Str, other: Str) -> Response {
+  database.write(request, caller, (state, tx) => {
+    _ = access.own_commute(state, tx.user_id, id)
+    matching.end_regular(edit state, edit tx, id, other)
     http.empty(204)
   })
 }

@@ -18,7 +18,8 @@ pub fn Riding.journey(self, window: Window) -> Journey {
 pub type Plan = driving(Driving) | riding(Riding)
 
 // `mailbox` and `address` are the owner's, as on a route. Each day before `next` has been made or
-// skipped for good, and so has each in `done_early`, which only a regular has.
+// skipped for good, and so has each in `done_early`, which only a regular has. Each new ride starts
+// with `refused`.
 pub data Commute {
   owner: Text,
   mailbox: Text?,
@@ -28,6 +29,12 @@ pub data Commute {
   next: Day,
   done_early: List<Date> = [],
   away: Away? = none,
+  refused: List<Text> = [],
+}
+
+// The same as the `driver_names` of its routes.
+pub fn Commute.owner_names(self) -> List<Text> {
+  if @mailbox is some(mailbox) { [@owner, mailbox] } else { [@owner] }
 }
 
 // Whether it has yet to make a trip for that day.
@@ -157,6 +164,12 @@ fn State.has_planned_ride(self, ride: Ride) -> Bool {
   owner == ride.rider and plan is :riding(riding) and riding.journey(journey.window) == journey
 }
 
+fn State.has_commutes_refusals(self, ride: Ride) -> Bool {
+  origin = ride.origin else return true
+  commute = @commutes.get(origin.commute) else return true
+  commute.refused.all(name => ride.refused.has(name))
+}
+
 fn State.is_done_with(self, day: Origin) -> Bool {
   @commutes.get(day.commute) is some(commute) and commute.is_done_with(day.date)
 }
@@ -200,6 +213,22 @@ fn guard_commutes(before: State, after: State, edit tx: Tx) {
     )
 
   tx.guard_rule("a commute makes each day at most once", days_stay_done and made_once)
+
+  refusals_spread = after.commutes.all_changes(before.commutes, (id, was, now) => {
+    (earlier, later) = (was else return true, now else return true)
+    earlier.refused == later.refused
+      or (later.refused.first_items(earlier.refused.size) == earlier.refused
+        and after.rides_from(id).all(ride_id => after.has_commutes_refusals(after.ride(ride_id))))
+  })
+
+  refusals_inherited = after.rides.all_changes(before.rides, (_, was, now) => {
+    was is not none or after.has_commutes_refusals(now else return true)
+  })
+
+  tx.guard_rule(
+    "a refusal for always covers all of that commute's rides",
+    refusals_spread and refusals_inherited,
+  )
 }
 
 fn guard_regulars(before: State, after: State, edit tx: Tx) {

@@ -90,10 +90,15 @@ fn accept(caller: SignedIn<Text>, request: Request, id: Str, ride: Str, scope: S
   })
 }
 
-fn refuse(caller: SignedIn<Text>, request: Request, id: Str, ride: Str) -> Response {
+fn refuse(caller: SignedIn<Text>, request: Request, id: Str, ride: Str, scope: Scope) -> Response {
   database.write(request, caller, (state, tx) => {
     _ = access.own_route(state, tx.user_id, id)
-    matching.refuse(edit state, edit tx, id, ride)
+    if scope.always {
+      matching.refuse_always(edit state, edit tx, id, ride, :driver)
+    } else {
+      matching.refuse(edit state, edit tx, id, ride)
+    }
+
     http.json_of(200, replies.route(state, tx.members, tx.now, tx.user_id, id))
   })
 }

@@ -322,3 +322,113 @@ test "a regular takes the best of the cars that are made at the same moment" {
     expect days(dan, "routes").ends_with("12 13 14") and days(eve, "routes").ends_with("12 13 14")
   })
 }
+
+// ## Parting
+
+const ended = "A regular has ended"
+
+test "a driver who ends a regular leaves their seats, and is never asked again" {
+  from_sunday(() => {
+    Regulars { dan, ann, dans, anns } = dan_and_ann()
+    _ = week.drive(sign_up("eve"), eves_home)
+    since = checkpoint()
+    expect dan.delete("/commutes/{dans}/regulars/{anns}").status() == 204
+    expect subjects(since, "ann") == [ended] and subjects(since, "dan") == []
+    expect last_text(since, "ann").contains("dan@example.com no longer takes you")
+    expect regulars(dan) == "[]" and regulars(ann) == "[]"
+    expect dan.delete("/commutes/{dans}/regulars/{anns}").status() == 404
+
+    set_clock("06T07:29")
+    expect standings(ann) == "05 06 07 08 09 12 confirmed dan"
+    set_clock("06T07:30")
+    week.remove(dan, "routes", "08")
+    _ = week.dated(dan, "routes", "08")
+    expect standings(ann)
+      == "05 06 07 confirmed dan, 08 proposed eve, 09 12 confirmed dan, 13 proposed eve"
+  })
+}
+
+test "a rider who parts from a driver leaves all of their cars at once" {
+  is_by_refusal = each(false, true)
+  from_sunday(() => {
+    Regulars { dan, ann, dans, anns } = dan_and_ann()
+    _ = week.drive(sign_up("eve"), eves_home)
+    since = checkpoint()
+    if is_by_refusal {
+      expect turn_down(ann, "07", "?always=true").text_at("car.driver") == "eve@example.com"
+    } else {
+      expect ann.delete("/commutes/{anns}/regulars/{dans}").status() == 204
+    }
+
+    expect trip(ann, "rides", "12").text_at("status") == "proposed"
+    expect standings(ann) == "05 06 07 08 09 12 proposed eve"
+    expect regulars(dan) == "[]" and regulars(ann) == "[]"
+    mail = subjects(since, "dan")
+    expect mail.count(subject => subject == "A rider has left your car") == 6
+    expect mail.has(ended) != is_by_refusal and subjects(since, "ann") == []
+  })
+}
+
+test "a rider who parts stays in a car that has set off" {
+  from_sunday(() => {
+    Regulars { ann, dans, anns, .. } = dan_and_ann()
+    set_clock("05T08:01")
+    expect turn_down(ann, "05", "?always=true").text_at("error") == "window_passed"
+    expect regulars(ann) == only(dans, "dan")
+    _ = ann.delete("/commutes/{anns}/regulars/{dans}")
+    expect standings(ann) == "05 confirmed dan, 06 07 08 09 12 13 waiting"
+  })
+}
+
+test "a refusal for always moves every proposal on, and covers that driver's other accounts" {
+  is_by_rider = each(false, true)
+  from_sunday(() => {
+    (dan, eve, ann) = (sign_up("dan"), sign_up("eve"), sign_up("ann"))
+    _ = (week.drive(dan), week.drive(eve, eves_home), week.ride(ann))
+    reply = if is_by_rider {
+      turn_down(ann, "05", "?always=true")
+    } else {
+      week.answer(dan, ann, "05", "refuse?always=true")
+    }
+
+    expect reply.status() == 200 and standings(ann) == "05 06 07 08 09 proposed eve"
+    _ = week.drive(sign_up("dan+2"))
+    set_clock("05T07:30")
+    expect standings(ann) == "05 06 07 08 09 12 proposed eve"
+  })
+}
+
+test "a refusal for always needs a commute's ride, but any route will do" {
+  is_by_rider = each(false, true)
+  from_sunday(() => {
+    (dan, ann) = (sign_up("dan"), sign_up("ann"))
+    for day in ["05", "06", "10"] { _ = week.dated(dan, "routes", day) }
+    _ = (week.ride(ann), week.dated(ann, "rides", "10"))
+    replies = ["10", "05"].map(day => if is_by_rider {
+      turn_down(ann, day, "?always=true")
+    } else {
+      week.answer(dan, ann, day, "refuse?always=true")
+    })
+
+    expect replies[0].status() == 409 and replies[0].text_at("error") == "not_a_commute"
+    expect standings(ann) == "05 06 07 08 09 waiting, 10 proposed dan"
+  })
+}
+
+test "only the owner of either commute can end a regular" {
+  from_sunday(() => {
+    Regulars { dan, ann, dans, anns } = dan_and_ann()
+    eve = sign_up("eve")
+    eves = week.drive(eve, eves_home)
+    for (client, id, other) in [
+      (eve, dans, anns),
+      (eve, eves, anns),
+      (dan, anns, dans),
+      (dan, dans, dans),
+    ] {
+      expect client.delete("/commutes/{id}/regulars/{other}").status() == 404
+    }
+
+    expect regulars(ann) == only(dans, "dan")
+  })
+}

@@ -1,6 +1,6 @@
 // Pairs rides with cars. A ride is proposed to one driver at a time. It waits, or stays with a
 // driver who is overdue, only while no other car can take it.
-part regulars
+part parting, regulars
 
 import error
 import unicode
@@ -8,7 +8,7 @@ import server/saved_state { Tx }
 import ./car { Car, Fit, Rider }
 import ./notices
 import ./schedule
-import ./state { Origin, Pair, Proposal, Regular, Ride, Route, State, Status, Vacancy }
+import ./state { Commute, Origin, Pair, Proposal, Regular, Ride, Route, State, Status, Vacancy }
 import ./window { longest_window }
 
 // Cars are compared by the meters that a ride adds, then by the end of their departure window, and
@@ -168,7 +168,7 @@ pub fn refuse(edit state: State, edit tx: Tx, route_id: Str, ride_id: Str) {
   claim if succeeds { is_rid_of(state, route_id, ride_id) }
 
   _ = proposed_ride(state, route_id, ride_id)
-  note_refusal(edit state, route_id, ride_id)
+  note_refusal(edit state, ride_id, state.route(route_id).driver_names())
   state.set_status(ride_id, :searching(tx.now))
   search(edit state, edit tx, ride_id)
   fill(edit state, edit tx, route_id)
@@ -185,17 +185,15 @@ pub fn refuse_as_rider(edit state: State, edit tx: Tx, route_id: Str, ride_id: S
   if state.route(route_id).car.departure.has_passed(tx.now) { fail window_passed() }
   unseat(edit state, edit tx, route_id, ride_id)
   state.lose_seat(ride_id, tx.now)
-  note_refusal(edit state, route_id, ride_id)
+  note_refusal(edit state, ride_id, state.route(route_id).driver_names())
   seat_regulars(edit state, edit tx, state.regular_rides(route_id) + [ride_id])
   search_if_unseated(edit state, edit tx, ride_id)
   review(edit state, edit tx, route_id)
 }
 
-fn note_refusal(edit state: State, route_id: Str, ride_id: Str) {
+fn note_refusal(edit state: State, ride_id: Str, driver: [Text]) {
   var ride = state.ride(ride_id)
-  route = state.route(route_id)
-  ride.refused.push(route.driver)
-  if route.mailbox is some(mailbox) { ride.refused.push(mailbox) }
+  ride.refused.extend(driver)
   state.rides.put(ride_id, ride)
 }
 

@@ -10,13 +10,25 @@ import ./state { database, Proposal, Route, State }
 import ./window { Window }
 
 // The driver is told that a ride is proposed, or that a rider has left. The rider is told that
-// their seat is confirmed, that the route has been withdrawn, or that they still have no seat,
-// which names no route. A late withdrawal has the last moment at which its car could have set off.
-pub type Event = proposed | left | confirmed | withdrawn | withdrawn_late(Moment) | no_seat
+// their seat is confirmed, that the route has been withdrawn, or that they still have no seat. A
+// late withdrawal has the last moment at which its car could have set off. Either is told that the
+// other has ended a regular.
+pub type Event =
+  | proposed
+  | left
+  | confirmed
+  | withdrawn
+  | withdrawn_late(Moment)
+  | no_seat
+  | parted(Parting)
+
+// The member who ended it, and the recipient's commute.
+pub data Parting { by: Text, commute: Text }
 
 // For this long after a car should have set off, its riders may still be waiting for it.
 const late_withdrawal_matters_for = 2h
 
+// `route` or `ride` is "" if the event has none.
 pub data Notice { to: Text, event: Event, route: Text, ride: Text }
 Notice is Json { is_saved = true }
 
@@ -32,6 +44,7 @@ pub fn queue(state: State, edit tx: Tx, event: Event, route: Str, ride: Str) {
   to = match event {
     :proposed | :left => state.route(route).driver
     :confirmed | :withdrawn | :withdrawn_late(_) | :no_seat => state.ride(ride).rider
+    :parted(parting) => state.commute(parting.commute).owner
   }
 
   Notices {}.add(edit tx, to, Notice { to, event, route, ride })
@@ -62,6 +75,7 @@ pub fn write(state: State, members: Members, now: Moment, notice: Notice) -> Let
     :withdrawn => withdrawal(state, now, notice)
     :withdrawn_late(last_moment) => late_withdrawal(state, now, notice, last_moment)
     :no_seat => warning(state, now, notice)
+    :parted(parting) => parting_letter(state, members, notice.to, parting)
   }
 }
 
@@ -153,6 +167,23 @@ fn warning(state: State, now: Moment, notice: Notice) -> Letter? {
     For the latest: GET /rides/{notice.ride}
     """
   Letter { subject: "You have no seat yet", text }
+}
+
+fn parting_letter(state: State, members: Members, to: Str, parting: Parting) -> Letter? {
+  commute = try state.commutes.get(parting.commute)
+  if to != commute.owner { panic("a parting is mailed to the commute's owner") }
+  other = members.get(parting.by)?.name else "A colleague"
+  news = match commute.plan {
+    :driving(_) => "{other} is no longer your regular, and has left your cars that haven't set off."
+    :riding(_) => "{other} no longer takes you as a regular. You keep the seats that you have."
+  }
+
+  text = """
+    {news}
+
+    For your regulars as they are now: GET /commutes/{parting.commute}
+    """
+  Letter { subject: "A regular has ended", text }
 }
 
 fn place(point: Point) -> Text {

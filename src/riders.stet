@@ -4,6 +4,7 @@ import server/http { Created, Reply, Request, Response, SignedIn }
 import server/verbs { Verbs }
 import ./access
 import ./car { Journey }
+import ./drivers { Scope }
 import ./geo { Coordinates, Point }
 import ./matching
 import ./replies { Rides }
@@ -53,10 +54,15 @@ fn cancel(caller: SignedIn<Text>, request: Request, id: Str) -> Response {
   })
 }
 
-fn refuse(caller: SignedIn<Text>, request: Request, id: Str, route: Str) -> Response {
+fn refuse(caller: SignedIn<Text>, request: Request, id: Str, route: Str, scope: Scope) -> Response {
   database.write(request, caller, (state, tx) => {
     _ = access.own_ride(state, tx.user_id, id)
-    matching.refuse_as_rider(edit state, edit tx, route, id)
+    if scope.always {
+      matching.refuse_always(edit state, edit tx, route, id, :rider)
+    } else {
+      matching.refuse_as_rider(edit state, edit tx, route, id)
+    }
+
     http.json_of(200, replies.ride(state, tx.members, tx.now, tx.user_id, id))
   })
 }

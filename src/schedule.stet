@@ -112,6 +112,7 @@ fn add_trip(edit state: State, edit tx: Tx, id: Str, commute: Commute, day: Day)
       rider: commute.owner,
       journey: plan.journey(day.window),
       status: :searching(tx.now),
+      refused: commute.refused,
       origin,
       warn_at: warning_time(day.window, tx.now),
     })

@@ -28,6 +28,11 @@ pub data Route {
   origin: Origin? = none,
 }
 
+// What a list of refusals knows its driver by.
+pub fn Route.driver_names(self) -> List<Text> {
+  if @mailbox is some(mailbox) { [@driver, mailbox] } else { [@driver] }
+}
+
 // `departs` has the last moment at which a car that has a free seat may set off.
 pub data RouteIndexes {
   driver: store.Index<Text>,
@@ -114,7 +119,7 @@ pub fn Ride.seat(self) -> Text? {
 }
 
 // The route that it's seated in or proposed to.
-fn Ride.car(self) -> Text? {
+pub fn Ride.car(self) -> Text? {
   if @status is :proposed(proposal) { proposal.route } else { @seat() }
 }
 

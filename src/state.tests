@@ -340,3 +340,20 @@ test "a regular never goes without a seat that their driver's car could give the
 
   expect broken_at(now, next_week, "fay", accept_always) == rule
 }
+
+fn refuse_dan_always(edit state: State) {
+  expect state.commutes.update("bo's", commute => commute.refused.push("dan"))
+}
+
+test "a refusal for always covers all of that commute's rides" {
+  (rule, now) = ("a refusal for always covers all of that commute's rides", Moment.epoch())
+  expect broken_at(now, two_commutes(), "bo", refuse_dan_always) == rule
+
+  var refused = with_bos_commute()
+  refuse_dan_always(edit refused)
+  heeding = Ride { ..ride_of("bo"), refused: ["dan"] }
+  expect broken_at(now, refused, "", state => make_day(edit state, "new", heeding)) == ""
+  expect broken_at(now, refused, "", state => make_day(edit state, "new")) == rule
+  expect broken_at(now, refused, "bo", state => state.commutes.put("bo's", commute_of("bo")))
+    == rule
+}
