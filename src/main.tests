@@ -19,6 +19,7 @@ fn set_up_customer(name: Str) -> Customer {
   _ = reset_password(mailed_code("{name}@example.com", "/forgot"), "{name} password")
   (driver, spare) = (log_in(name), log_in(name))
   (seated, asking) = (sign_up("{name}1"), sign_up("{name}2"))
+  set_up_commutes(driver, asking, north)
   withdrawn = post_route(driver, north).text_at("id")
   _ = driver.delete("/routes/{withdrawn}")
   route = post_route(driver, north, seats: 3).text_at("id")
@@ -42,22 +43,35 @@ fn set_up_customer(name: Str) -> Customer {
   home = post_route(seated, north, earliest: "17:00", latest: "18:00").text_at("id")
   evening = ask_for_ride(driver, place(5, north), place(20, north), "17:00", "18:00").text_at("id")
   _ = answer(seated, home, evening, "accept")
-  set_up_commutes(driver, asking, north)
   Customer {
     people: [driver, asking, seated],
     leavers: [(spare, spare.new_request("POST", "/logout", ""))],
   }
 }
 
-// At noon on Wednesdays, the driver takes the rider.
+// The rider is the driver's regular on Thursdays. A parting is for good, so each kind has a commute
+// of its own, which is then deleted. That leaves Wednesdays free for the request search to repeat.
 fn set_up_commutes(driver: TestClient, rider: TestClient, north: Int) {
   (home, office) = (json.encode(place(0, north)), json.encode(place(20, north)))
-  noon = week.weekly(`"wed"`, "12:00", "12:30")
-  _ = week.post(driver, week.car(home, office: office), noon)
-  deleted = week.post(rider, week.rider(home, office), noon).text_at("id")
-  _ = rider.delete("/commutes/{deleted}")
-  riding = week.post(rider, week.rider(home, office), noon).text_at("id")
-  _ = week.away(rider, riding, "09", "14")
+  both_days = week.weekly(`"wed","thu"`, "12:00", "12:30")
+  driving = week.post(driver, week.car(home, office: office), both_days).text_at("id")
+  for ending in ["none", "driver refuses", "rider refuses", "regular ends"] {
+    (weekday, date) = if ending == "none" { (`"thu"`, "04") } else { (`"wed"`, "03") }
+    noon = week.weekly(weekday, "12:00", "12:30")
+    riding = week.post(rider, week.rider(home, office), noon).text_at("id")
+    shown = week.trip(rider, "rides", date)
+    (ride, route) = (shown.text_at("id"), shown.text_at("car.route"))
+    word = if ending == "driver refuses" { "refuse" } else { "accept" }
+    expect answer(driver, route, ride, "{word}?always=true").status() == 200
+    match ending {
+      "none" => _ = week.away(rider, riding, "09", "14")
+      "rider refuses" => _ = rider.post("/rides/{ride}/proposals/{route}/refuse?always=true", "")
+      "regular ends" => _ = driver.delete("/commutes/{driving}/regulars/{riding}")
+      else => {}
+    }
+
+    if ending != "none" { _ = rider.delete("/commutes/{riding}") }
+  }
 }
 
 fn ask_at(rider: TestClient, north: Int, earliest: Str = "07:00", latest: Str = "08:00") -> Text {

@@ -3,6 +3,7 @@
 import server/scenarios { Reply, TestClient, anonymous }
 import server/two_worlds
 import ./scene { answer, ask_for_ride, place, post_route, seat, sign_up, standing, with_server }
+import ./week
 
 with scenarios
 
@@ -19,6 +20,8 @@ fn ask_secretly(edit worlds: two_worlds.Worlds, ann: TestClient, outsiders: [Tes
     () => ask_for_ride(ann, pickup: place(12, -2)),
   )
 
+  // These aren't at the secret ride's time. They show the test how a commute is posted.
+  for outsider in outsiders { _ = week.post(outsider, week.rider(), week.weekly(`"sat"`)) }
   asked.text_at("id")
 }
 
@@ -53,5 +56,24 @@ test "a pickup is hidden from a driver once either side has refused, and from on
     }
 
     expect refusal.status() == 200 and standing(ann) == "proposed {eves}"
+  }, except: about_accounts)
+}
+
+test "a regular's pickup is hidden from the driver's other regulars, and from other drivers" {
+  set_time_limit(5m)
+  two_worlds.run(with_server, worlds => {
+    (dan, eve, ann, bo) = (sign_up("dan"), sign_up("eve"), sign_up("ann"), sign_up("bo"))
+    tuesdays = week.weekly(`"tue"`)
+    _ = (week.post(dan, week.car(), tuesdays), week.post(bo, week.rider(), tuesdays))
+    expect week.answer(dan, bo, "02", "accept?always=true").status() == 200
+    _ = worlds.secretly_either(
+      owner: ann,
+      outsiders: [bo, eve],
+      () => week.post(ann, week.rider(`{"lat":51.67,"lon":-1.25}`), tuesdays),
+      () => week.post(ann, week.rider(`{"lat":51.62,"lon":-1.28}`), tuesdays),
+    )
+
+    expect week.answer(dan, ann, "02", "accept?always=true").status() == 200
+    _ = week.post(eve, week.car(), tuesdays)
   }, except: about_accounts)
 }
