@@ -323,6 +323,32 @@ test "a regular takes the best of the cars that are made at the same moment" {
   })
 }
 
+// Each car has one seat. Eve accepts Ann and then Bob, and Dan accepts Cy and then Ann.
+test "a regular who misses their best car keeps their place in their other driver's order" {
+  from_sunday(() => {
+    (dan, eve) = (sign_up("dan"), sign_up("eve"))
+    (ann, bob, cy) = (sign_up("ann"), sign_up("bob"), sign_up("cy"))
+    _ = (week.drive(eve, eves_home, seats: 1), week.ride(ann))
+    make_regular(eve, ann)
+    week.remove(ann, "rides", "05")
+    _ = week.ride(bob)
+    make_regular(eve, bob)
+    for day in ["06", "07", "08", "09", "12"] { week.remove(bob, "rides", day) }
+
+    _ = (week.drive(dan, seats: 1), week.ride(cy))
+    make_regular(dan, cy)
+    week.remove(cy, "rides", "06")
+    week.remove(eve, "routes", "06")
+    wait(3s)
+    make_regular(dan, ann, "06")
+
+    set_clock("05T07:30")
+    expect standings(cy).ends_with("13 confirmed dan")
+      and standings(ann).ends_with("13 confirmed eve")
+    expect status_on(bob, "13") == "waiting"
+  })
+}
+
 // ## Parting
 
 const ended = "A regular has ended"

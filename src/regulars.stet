@@ -24,8 +24,8 @@ fn commute_of(state: State, origin: Origin?) -> Text {
 pub fn seat_regulars(edit state: State, edit tx: Tx, ride_ids: [Text]) {
   var joined = List<Text>(), with_room = List<Text>()
   var choices = ride_ids.filter_map(id => choose(state, id, tx.now))
-  while choices.min_by(choice => choice.order[..]) is some(next) {
-    Choice { ride: ride_id, route: route_id, .. } = copy next
+  while next_choice(choices) is some(next) {
+    Choice { ride: ride_id, route: route_id, .. } = next
     if state.ride(ride_id).status is :proposed(proposal) { with_room.push_unique(proposal.route) }
     joined.push_unique(route_id)
 
@@ -45,8 +45,21 @@ pub fn seat_regulars(edit state: State, edit tx: Tx, ride_ids: [Text]) {
 }
 
 // A ride's best car among those of its regular drivers, and its place in that driver's order.
-// `fitting` has all of their cars that it fits.
-data Choice { ride: Text, route: Text, order: Text, fitting: List<Text> }
+// `fitting` has the same two for each of their cars that it fits.
+data Choice { ride: Text, route: Text, order: Text, fitting: Map<Text, Text> }
+
+// Regulars go in the order accepted. But one is held back while an earlier regular of that car,
+// who would rather have another, may yet need it.
+fn next_choice(choices: [Choice]) -> Choice? {
+  var earliest = Map<Text, Text>()
+  for choice in choices {
+    for route_id, order in choice.fitting {
+      if order < earliest.get_or_insert(route_id, order) { earliest[route_id] = order }
+    }
+  }
+
+  choices.min_by(choice => (earliest.get(choice.route) != choice.order, choice.order[..]))
+}
 
 // Open proposals don't count against a car's room here, since regulars go ahead of them.
 fn choose(state: State, ride_id: Str, now: Moment) -> Choice? {
@@ -54,19 +67,20 @@ fn choose(state: State, ride_id: Str, now: Moment) -> Choice? {
   origin = try ride.origin
   if not ride.needs_car() { return none }
 
-  var cars = List<(Rank, Pair)>()
+  var ranks = List<(Rank, Text)>(), fitting = Map<Text, Text>()
   for pair in state.regulars_of(origin.commute) {
+    Regular { order } = state.regulars.get(pair) else panic("it has just been listed")
     for route_id in state.routes_from(pair.driving) {
       route = state.route(route_id)
       if ride.has_refused(route) { continue }
       fit = route.car.fit(ride.journey, now) else continue
-      cars.push(((fit.insertion.added, route.car.departure.latest, route_id), pair))
+      ranks.push(((fit.insertion.added, route.car.departure.latest, route_id), order))
+      fitting[route_id] = order
     }
   }
 
-  ((_, _, best), pair) = try cars.min()
-  Regular { order } = state.regulars.get(pair) else panic("it has just been listed")
-  Choice { ride: ride_id, route: best, order, fitting: cars.map(((rank, _)) => rank.2) }
+  ((_, _, best), order) = try ranks.min()
+  Choice { ride: ride_id, route: best, order, fitting }
 }
 
 fn seat_regular(edit state: State, edit tx: Tx, route_id: Str, ride_id: Str) {
