@@ -11,9 +11,9 @@ import ./trips
 import ./window { Window }
 
 // Everything comes from a few values, so that people compete for seats and costs tie.
-type Few = Int where 0 <= it <= 3
+pub type Few = Int where 0 <= it <= 3
 type Person = Int where 0 <= it <= 7
-data Spot { east: Few, north: Few }
+pub data Spot { east: Few, north: Few }
 data Slot { start: Few, length: Few }
 
 type Step =
@@ -28,7 +28,7 @@ type Step =
   | leave_and_repost(Person)
   | pass_time
 
-fn Spot.point(self) -> Point {
+pub fn Spot.point(self) -> Point {
   Point(Coordinates { lat: 51.0 + F64(@north) / 100.0, lon: F64(@east) / 100.0 })
 }
 
@@ -43,9 +43,9 @@ fn Slot.window(self) -> Window {
 fn person_of(member: Str) -> Str { member.cut('.').0 }
 
 // The judge's own list of each ride's id, with a person who mustn't be asked about it again.
-type Refusals = List<(Text, Text)>
+pub type Refusals = List<(Text, Text)>
 
-fn is_refused(refusals: Refusals, ride_id: Str, route: Route) -> Bool {
+pub fn is_refused(refusals: Refusals, ride_id: Str, route: Route) -> Bool {
   refusals.any(((id, person)) => id == ride_id and person == person_of(route.driver))
 }
 
@@ -56,7 +56,7 @@ fn driven(points: [Point]) -> Int {
 }
 
 // The least that a journey adds to a car's drive, or none if the car can't take it.
-fn cost(state: State, car: Car, journey: Journey, now: Moment) -> Int? {
+pub fn cost(state: State, car: Car, journey: Journey, now: Moment) -> Int? {
   if car.riders.size >= car.offer.seats { return none }
   windows = car.riders.map(rider => state.ride(rider.ride).journey.window) + [car.offer.window]
   if car.departure.latest < now { return none }  // It has gone.
@@ -79,7 +79,7 @@ fn cost(state: State, car: Car, journey: Journey, now: Moment) -> Int? {
   shortest - driven(points)
 }
 
-fn asked_about(state: State, route_id: Str) -> Int {
+pub fn asked_about(state: State, route_id: Str) -> Int {
   state.rides.all().values().count(ride => ride.status is :proposed(p) and p.route == route_id)
 }
 
@@ -148,7 +148,7 @@ fn judge(before: State, state: State, refusals: Refusals, now: Moment) {
 }
 
 // Once the background has caught up, no ride is kept from a car that could take it.
-fn judge_line(state: State, refusals: Refusals, now: Moment) {
+pub fn judge_line(state: State, refusals: Refusals, now: Moment) {
   for (id, ride) in state.rides.all().to_list() {
     if ride.status is :waiting { expect choices(state, refusals, id, now).is_empty() }
     if ride.status is :proposed(proposal) and proposal.answer_by < now {
@@ -308,4 +308,4 @@ test "the same holds through a busy morning" (seed: u32) {
   }
 }
 
-fn any_spot(edit rng: random.Rng) -> Spot { Spot { east: rng.below(4), north: rng.below(4) } }
+pub fn any_spot(edit rng: random.Rng) -> Spot { Spot { east: rng.below(4), north: rng.below(4) } }
