@@ -1,5 +1,8 @@
 // Regulars, who keep the same driver from day to day.
-import server/scenarios { Checkpoint, TestClient, checkpoint, kill, last_as_reply, start, wait }
+import tasks
+import server/scenarios {
+  Checkpoint, TestClient, becomes_true, checkpoint, kill, last_as_reply, move_clock, start, wait,
+}
 import ./oxford { eves_home }
 import ./scene { sign_up }
 import ./week { car, days, from_sunday, rider, set_clock, standings, subjects, trip, weekly }
@@ -128,6 +131,18 @@ test "the newest request is the one that moves on, and a regular's old proposal 
     expect standings(bob) == "06 proposed dan"
     expect standings(cy) == "06 waiting"
     expect standings(di) == "06 proposed eve"
+  })
+}
+
+test "proposals that no longer fit beside a regular move on, and the line gets their room" {
+  from_sunday(() => {
+    (dan, ann) = (sign_up("dan"), sign_up("ann"))
+    (bob, cy, di) = (sign_up("bob"), sign_up("cy"), sign_up("di"))
+    _ = week.drive(dan, seats: 2)
+    for early in [bob, cy] { _ = week.dated(early, "rides", "06", latest: "07:35") }
+    _ = (week.dated(di, "rides", "06"), week.post(ann, rider(), weekly(earliest: "07:45")))
+    make_regular(dan, ann)
+    expect [bob, cy, di].map(standings) == ["06 waiting", "06 waiting", "06 proposed dan"]
   })
 }
 
@@ -456,5 +471,67 @@ test "only the owner of either commute can end a regular" {
     }
 
     expect regulars(ann) == only(dans, "dan")
+  })
+}
+
+// ## Races and faults
+
+test "when a driver accepts a stranger and a regular at once, the seat goes to just one" {
+  from_sunday(() => {
+    (dan, ann, bob) = (sign_up("dan"), sign_up("ann"), sign_up("bob"))
+    _ = week.drive(dan, seats: 1)
+    (bobs, _) = (week.dated(bob, "rides", "06"), week.ride(ann))
+    (monday, tuesday) = (trip(ann, "rides", "05"), trip(dan, "routes", "06").text_at("id"))
+    (for_always, for_once) = simulate(
+      only: [],
+      () => tasks.all(
+        () => scene.answer(
+          dan,
+          monday.text_at("car.route"),
+          monday.text_at("id"),
+          "accept?always=true",
+        ),
+        () => scene.answer(dan, tuesday, bobs, "accept"),
+      ),
+    )
+
+    expect for_always.status() == 200
+    seen = (for_once.status(), status_on(bob, "06"), status_on(ann, "06"))
+    expect seen == (200, "confirmed", "waiting") or seen == (404, "waiting", "confirmed")
+  })
+}
+
+test "when both sides end a regular at once, one of them does and the other is mailed" {
+  from_sunday(() => {
+    Regulars { dan, ann, dans, anns } = dan_and_ann()
+    since = checkpoint()
+    (by_dan, by_ann) = simulate(
+      only: [],
+      () => tasks.all(
+        () => dan.delete("/commutes/{dans}/regulars/{anns}"),
+        () => ann.delete("/commutes/{anns}/regulars/{dans}"),
+      ),
+    )
+
+    told = ["dan", "ann"].filter(name => subjects(since, name).has(ended)).join(" ")
+    seen = (by_dan.status(), by_ann.status(), told, status_on(ann, "12"))
+    expect seen == (204, 404, "ann", "confirmed") or seen == (404, 204, "dan", "waiting")
+  })
+}
+
+test "whatever fails as a day falls due, it's made once, with its regular seated" {
+  set_time_limit(5m)
+  from_sunday(() => {
+    Regulars { dan, ann, .. } = dan_and_ann()
+    week.remove(dan, "routes", "12")
+    set_clock("05T07:29")
+    simulate(() => {
+      move_clock(1m)
+      wait(5s)
+    })
+
+    expected = "05 06 07 08 09 confirmed dan, 12 waiting, 13 confirmed dan"
+    expect becomes_true(5m, () => standings(ann) == expected)
+    expect days(dan, "routes") == "05 06 07 08 09 13"
   })
 }
