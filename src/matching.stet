@@ -8,7 +8,10 @@ import server/saved_state { Tx }
 import ./car { Car, Fit, Rider }
 import ./notices
 import ./schedule
-import ./state { Commute, Origin, Pair, Proposal, Regular, Ride, Route, State, Status, Vacancy }
+import ./state {
+  leaving_keeps_rules, Commute, Origin, Pair, Proposal, Regular, Ride, Route, State, Status,
+  Vacancy,
+}
 import ./window { longest_window }
 
 // Cars are compared by the meters that a ride adds, then by the end of their departure window, and
@@ -165,6 +168,7 @@ fn put_in_car(edit state: State, route_id: Str, ride_id: Str, now: Moment) -> Bo
 
 // Turns a proposal down, for either side, and finds the ride its next best car.
 pub fn refuse(edit state: State, edit tx: Tx, route_id: Str, ride_id: Str) {
+  claim state.has_seats_of(old state)
   claim if succeeds { is_rid_of(state, route_id, ride_id) }
 
   _ = proposed_ride(state, route_id, ride_id)
@@ -176,6 +180,7 @@ pub fn refuse(edit state: State, edit tx: Tx, route_id: Str, ride_id: Str) {
 
 // A rider's refusal, which also takes them out of a car that has accepted them.
 pub fn refuse_as_rider(edit state: State, edit tx: Tx, route_id: Str, ride_id: Str) {
+  claim state.keeps_rules(old state, tx.now)
   claim if succeeds { is_rid_of(state, route_id, ride_id) }
 
   if state.ride(ride_id).seat() != route_id {
@@ -183,15 +188,30 @@ pub fn refuse_as_rider(edit state: State, edit tx: Tx, route_id: Str, ride_id: S
   }
 
   if state.route(route_id).car.departure.has_passed(tx.now) { fail window_passed() }
-  unseat(edit state, edit tx, route_id, ride_id)
-  state.lose_seat(ride_id, tx.now)
+  give_up_seat(edit state, edit tx, route_id, ride_id)
   note_refusal(edit state, ride_id, state.route(route_id).driver_names())
+  prove is_rid_of(state, route_id, ride_id)
   seat_regulars(edit state, edit tx, state.regular_rides(route_id) + [ride_id])
+  prove is_rid_of(state, route_id, ride_id)
   search_if_unseated(edit state, edit tx, ride_id)
+  prove is_rid_of(state, route_id, ride_id)
   review(edit state, edit tx, route_id)
 }
 
+// Takes a ride out of a car that hasn't set off, to look for another.
+fn give_up_seat(edit state: State, edit tx: Tx, route_id: Str, ride_id: Str) {
+  proved require state.is_seated(route_id, ride_id)
+  proved require state.routes.row(route_id) is some(route) and tx.now <= route.car.departure.latest
+  claim state.shrinks_from(old state, tx.now)
+
+  unseat(edit state, edit tx, route_id, ride_id)
+  state.lose_seat(ride_id, tx.now)
+  proof leaving_keeps_rules(old state, state, route_id, ride_id, tx.now)
+}
+
 fn note_refusal(edit state: State, ride_id: Str, driver: [Text]) {
+  claim state.has_seats_of(old state)
+
   var ride = state.ride(ride_id)
   ride.refused.extend(driver)
   state.rides.put(ride_id, ride)
@@ -199,16 +219,16 @@ fn note_refusal(edit state: State, ride_id: Str, driver: [Text]) {
 
 // Follows `seat_regulars`, for a ride that was searching.
 pub fn search_if_unseated(edit state: State, edit tx: Tx, ride_id: Str) {
+  claim state.has_seats_of(old state)
+  claim heeds_refusals(state, old state)
+
   // allow(slow-guard): It's one lookup.
   if state.ride(ride_id).status is :searching(_) { search(edit state, edit tx, ride_id) }
 }
 
 // Removes a ride, and offers any room that it had to others.
 pub fn cancel(edit state: State, edit tx: Tx, ride_id: Str) {
-  claim if (old state).seats_agree() { state.seats_agree() }
-  claim if (old state).journeys_agree() { state.journeys_agree() }
-  claim if (old state).seats_agree() { state.keeps_gone(old state, tx.now) }
-  claim state.adds_nothing_to(old state)
+  claim state.shrinks_from(old state, tx.now)
 
   status = state.ride(ride_id).status
   state.rides.remove(ride_id)
@@ -217,6 +237,7 @@ pub fn cancel(edit state: State, edit tx: Tx, ride_id: Str) {
     :proposed(proposal) => fill(edit state, edit tx, proposal.route)
     :seated(route_id) => {
       unseat(edit state, edit tx, route_id, ride_id)
+      proof leaving_keeps_rules(old state, state, route_id, ride_id, tx.now)
       seat_regulars(edit state, edit tx, state.regular_rides(route_id))
       review(edit state, edit tx, route_id)
     }
@@ -225,6 +246,10 @@ pub fn cancel(edit state: State, edit tx: Tx, ride_id: Str) {
 
 // Takes a rider out of a car, and tells its driver. The caller sees to the ride.
 fn unseat(edit state: State, edit tx: Tx, route_id: Str, ride_id: Str) {
+  claim identical(state.rides, (old state).rides)
+    and identical(state.regulars, (old state).regulars)
+  claim state.has_let_out(old state, route_id, ride_id, tx.now)
+
   var route = state.route(route_id)
   route.car.unseat(ride_id, tx.now)
   route.seat_changes += 1
@@ -235,6 +260,8 @@ fn unseat(edit state: State, edit tx: Tx, route_id: Str, ride_id: Str) {
 // Removes a route. Those who were proposed to it look for another car. So do its riders, unless it
 // has set off, since that would be their second car for the trip. They are told either way.
 pub fn withdraw(edit state: State, edit tx: Tx, route_id: Str) {
+  claim state.shrinks_from(old state, tx.now)
+
   riders = state.route(route_id).car.riders.map(rider => rider.ride)
   remove_route(edit state, edit tx, route_id)
   seat_regulars(edit state, edit tx, riders)
@@ -242,10 +269,11 @@ pub fn withdraw(edit state: State, edit tx: Tx, route_id: Str) {
 
 // The same, but the caller sees to the regulars who were in it.
 pub fn remove_route(edit state: State, edit tx: Tx, route_id: Str) {
-  claim if (old state).seats_agree() { state.seats_agree() }
-  claim if (old state).journeys_agree() { state.journeys_agree() }
-  claim if (old state).seats_agree() { state.keeps_gone(old state, tx.now) }
-  claim state.adds_nothing_to(old state)
+  claim every rider in (old state).route(route_id).car.riders {
+    state.rides.row(rider.ride)?.status is not some(:seated(_))
+  }
+
+  claim state.shrinks_from(old state, tx.now)
 
   for ride_id in state.proposals_to(route_id) {
     invariant state.has_seats_of(old state)
@@ -257,6 +285,7 @@ pub fn remove_route(edit state: State, edit tx: Tx, route_id: Str) {
   riders = car.riders
   for done, rider in riders {
     invariant identical(state.routes, (old state).routes)
+    invariant state.has_rides_of(old state)
     invariant if (old state).seats_agree() { state.keeps_gone(old state, tx.now) }
     invariant every route: Text {
       every ride: Text {
@@ -304,6 +333,10 @@ fn review(edit state: State, edit tx: Tx, route_id: Str) {
 // Keeps the oldest of a car's proposals that still fit, as many as it has free seats. Returns
 // whether any had to move on.
 fn trim_proposals(edit state: State, route_id: Str, now: Moment) -> Bool {
+  claim state.has_seats_of(old state)
+  claim heeds_refusals(state, old state)
+  claim gives_time(state, old state, now)
+
   car = state.route(route_id).car
   proposed = state.proposals_to(route_id)
   var kept = 0
@@ -573,29 +606,29 @@ spec fn is_proposed(state: State, route_id: Str, ride_id: Str) -> Bool {
   state.rides.row(ride_id)?.status is some(:proposed(proposal)) and proposal.route == route_id
 }
 
-// The ride needs a car, and the route's driver has lost sight of it for good, even if they have
-// another car that it would fit, or another account.
+// The ride needs a car or has another, and the route's driver has lost sight of it for good, even
+// if they have another car that it would fit, or another account.
 spec fn is_rid_of(state: State, route_id: Str, ride_id: Str) -> Bool {
   ride = state.rides.row(ride_id) else return false
   refused = state.routes.row(route_id) else return false
-  ride.needs_car()
+  ride.status is not :departed
     and ride.refused.has(refused.driver)
     and (if refused.mailbox is some(mailbox) { ride.refused.has(mailbox) })
-    and (if ride.status is :proposed(proposal) {
-      state.routes.row(proposal.route) is some(route)
+    and (if ride.car() is some(car_id) {
+      state.routes.row(car_id) is some(route)
         and route.driver != refused.driver
         and (if refused.mailbox is not none { route.mailbox != refused.mailbox })
     })
 }
 
-// No refusal has changed, and no ride has been proposed in spite of one.
+// No refusal has changed, and no ride has been proposed or seated in spite of one.
 spec fn heeds_refusals(state: State, before: State) -> Bool {
   every id: Text {
     if before.rides.row(id) is some(was) and state.rides.row(id) is some(ride) {
       identical(ride.refused, was.refused)
-        and (if ride.status is :proposed(proposal) {
-          was.is_proposed_to(proposal.route)
-            or (before.routes.row(proposal.route) is some(route) and not was.has_refused(route))
+        and (if ride.car() is some(route_id) {
+          was.car() == route_id
+            or (before.routes.row(route_id) is some(route) and not was.has_refused(route))
         })
     }
   }

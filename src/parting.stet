@@ -5,6 +5,8 @@ pub type Side = driver | rider
 
 // A refusal, for the ride's whole commute.
 pub fn refuse_always(edit state: State, edit tx: Tx, route_id: Str, ride_id: Str, side: Side) {
+  claim state.keeps_rules(old state, tx.now)
+
   route = state.routes.get(route_id) else fail no_proposal()
   if side is :rider and state.ride(ride_id).seat() == route_id {
     if route.car.departure.has_passed(tx.now) { fail window_passed() }
@@ -18,6 +20,8 @@ pub fn refuse_always(edit state: State, edit tx: Tx, route_id: Str, ride_id: Str
 
 // The owner of the commute `id` ends its regular with the commute `other`, whose owner is told.
 pub fn end_regular(edit state: State, edit tx: Tx, id: Str, other: Str) {
+  claim state.keeps_rules(old state, tx.now)
+
   pair = error.found(state.regulars_of(id).first_where(it => it.other_than(id) == other))
   notices.queue(state, edit tx, :parted(notices.Parting { by: tx.user_id, commute: other }), "", "")
   side: Side = if pair.driving == id { :driver } else { :rider }
@@ -27,6 +31,8 @@ pub fn end_regular(edit state: State, edit tx: Tx, id: Str, other: Str) {
 fn is_same_person(a: [Text], b: [Text]) -> Bool { a.any(name => b.has(name)) }
 
 fn part_ways(edit state: State, edit tx: Tx, riding: Str, driver: [Text], side: Side) {
+  claim state.keeps_rules(old state, tx.now)
+
   commute = state.commute(riding)
   state.commutes.put(riding, Commute { ..commute, refused: commute.refused + driver })
   for pair in state.regulars_of(riding) {
@@ -37,6 +43,8 @@ fn part_ways(edit state: State, edit tx: Tx, riding: Str, driver: [Text], side: 
 
   var ride_ids = List<Text>(), route_ids = List<Text>()
   for ride_id in state.rides_from(riding) {
+    invariant state.keeps_rules(old state, tx.now)
+
     note_refusal(edit state, ride_id, driver)
     route_id = leave_driver(edit state, edit tx, ride_id, driver, side) else continue
     ride_ids.push(ride_id)
@@ -44,13 +52,24 @@ fn part_ways(edit state: State, edit tx: Tx, riding: Str, driver: [Text], side: 
   }
 
   seat_regulars(edit state, edit tx, route_ids.flat_map(id => state.regular_rides(id)) + ride_ids)
-  for ride_id in ride_ids { search_if_unseated(edit state, edit tx, ride_id) }
-  for route_id in route_ids { review(edit state, edit tx, route_id) }
+  for ride_id in ride_ids {
+    invariant state.keeps_rules(old state, tx.now)
+
+    search_if_unseated(edit state, edit tx, ride_id)
+  }
+
+  for route_id in route_ids {
+    invariant state.keeps_rules(old state, tx.now)
+
+    review(edit state, edit tx, route_id)
+  }
 }
 
 // Takes a ride from its car if that's this driver's, and returns the route's id. Only a rider gives
 // up a seat, and only until the car sets off.
 fn leave_driver(edit state: State, edit tx: Tx, ride_id: Str, driver: [Text], side: Side) -> Text? {
+  claim state.shrinks_from(old state, tx.now)
+
   ride = state.ride(ride_id)
   route_id = try ride.car()
   route = state.route(route_id)
@@ -59,8 +78,7 @@ fn leave_driver(edit state: State, edit tx: Tx, ride_id: Str, driver: [Text], si
     state.set_status(ride_id, :searching(tx.now))
   } else {
     if side is :driver or route.car.departure.has_passed(tx.now) { return none }
-    unseat(edit state, edit tx, route_id, ride_id)
-    state.lose_seat(ride_id, tx.now)
+    give_up_seat(edit state, edit tx, route_id, ride_id)
   }
 
   route_id

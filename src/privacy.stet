@@ -19,11 +19,15 @@ spec fn may_see(state: State, viewer: Str, ride: Ride) -> Bool {
 }
 
 spec fn rides_look_alike(a: Ride, b: Ride) -> Bool {
-  a.rider == b.rider and identical(a.status, b.status) and a.journey.window == b.journey.window
+  a.rider == b.rider
+    and identical(a.origin, b.origin)
+    and identical(a.status, b.status)
+    and a.journey.window == b.journey.window
 }
 
 spec fn routes_look_alike(a: Route, b: Route) -> Bool {
   a.driver == b.driver
+    and identical(a.origin, b.origin)
     and a.seat_changes == b.seat_changes
     and a.car.offer.window == b.car.offer.window
     and a.car.offer.seats == b.car.offer.seats
@@ -34,7 +38,8 @@ spec fn routes_look_alike(a: Route, b: Route) -> Bool {
 
 // Both have the same people in the same cars. But the rides that the viewer may not see can begin
 // and end anywhere, and other drivers' cars can have any waypoints, stops and detours. Any ride but
-// the viewer's own can have asked and refused any drivers.
+// the viewer's own can have asked and refused any drivers. Other people's commutes can differ in
+// all but their owners and regulars.
 spec fn are_alike_to(viewer: Str, a: State, b: State) -> Bool {
   rides_match = every id: Text {
     match (a.rides.row(id), b.rides.row(id)) {
@@ -52,7 +57,14 @@ spec fn are_alike_to(viewer: Str, a: State, b: State) -> Bool {
     }
   }
 
-  rides_match and routes_match
+  commutes_match = every id: Text {
+    match (a.commutes.row(id), b.commutes.row(id)) {
+      (some(x), some(y)) => x.owner == y.owner and (identical(x, y) or x.owner != viewer)
+      (x, y) => x is none and y is none
+    }
+  }
+
+  rides_match and routes_match and commutes_match and identical(a.regulars, b.regulars)
 }
 
 type Outcome<T> = replied(T) | refused(error.Error)
@@ -117,6 +129,32 @@ pub fn same_routes(a: State, b: State, by: Asker) -> ProofOnly<Bool> fails nothi
   proof_only(identical(one, other))
 }
 
+pub fn same_commute(a: State, b: State, by: Asker, id: Str) -> ProofOnly<Bool> fails nothing {
+  proved require are_alike_to(by.viewer, a, b)
+  claim result
+
+  proof same_own_commute(a, b, by.viewer, id)
+  one = outcome(() => replies.commute(a, by.members, by.viewer, id))
+  other = outcome(() => replies.commute(b, by.members, by.viewer, id))
+  proof_only(identical(one, other))
+}
+
+pub fn same_commutes(a: State, b: State, by: Asker) -> ProofOnly<Bool> fails nothing {
+  proved require are_alike_to(by.viewer, a, b)
+  claim result
+
+  (in_a, in_b) = (a.commutes_of(by.viewer), b.commutes_of(by.viewer))
+  proof same_ids(in_a, in_b)
+  (own_a, own_b) = (access.own_commutes(a, by.viewer), access.own_commutes(b, by.viewer))
+  prove every i in 0..in_a.size { identical(own_a[i], own_b[i]) } by {
+    same_own_commute(a, b, by.viewer, in_a[i])
+  }
+
+  one = replies.commutes(a, by.members, by.viewer)
+  other = replies.commutes(b, by.members, by.viewer)
+  proof_only(identical(one, other))
+}
+
 // This covers the live counts too, which are sent when its answer changes.
 pub fn same_seats(a: State, b: State, viewer: Str, id: Str) -> ProofOnly<Bool> fails nothing {
   proved require are_alike_to(viewer, a, b)
@@ -166,6 +204,16 @@ proof fn same_own_route(a: State, b: State, viewer: Str, id: Str) {
       every ride in in_a {
         identical(a.rides.row(ride)?.journey, b.rides.row(ride)?.journey)
       }
+    }
+  }
+}
+
+proof fn same_own_commute(a: State, b: State, viewer: Str, id: Str) {
+  require are_alike_to(viewer, a, b)
+  claim if a.commutes.row(id) is some(commute) {
+    if access.with_regulars(a, id, commute) returns one
+        and access.with_regulars(b, id, commute) returns other {
+      identical(one, other)
     }
   }
 }

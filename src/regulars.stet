@@ -3,14 +3,19 @@ part of matching
 
 // Accepts a ride, and makes its commute a regular of the route's.
 pub fn accept_always(edit state: State, edit tx: Tx, route_id: Str, ride_id: Str) {
-  accept(edit state, edit tx, route_id, ride_id)
+  claim if succeeds { state.keeps_rules(old state, tx.now) }
+
   pair = Pair {
+    riding: commute_of(state, proposed_ride(state, route_id, ride_id).origin),
     driving: commute_of(state, state.route(route_id).origin),
-    riding: commute_of(state, state.ride(ride_id).origin),
   }
 
   if not state.regulars.has(pair) { state.regulars.insert(pair, Regular { order: tx.new_id() }) }
+  spec paired = state
+  accept(edit state, edit tx, route_id, ride_id)
+  prove state.grows_from(paired, tx.now)
   schedule.serve_regular(edit state, edit tx, pair.riding)
+  prove state.keeps_rules(paired, tx.now)
 }
 
 fn commute_of(state: State, origin: Origin?) -> Text {
@@ -22,9 +27,17 @@ fn commute_of(state: State, origin: Origin?) -> Text {
 // make that so, and before anyone is proposed: for a ride that's new or has lost its seat, and for
 // the `regular_rides` of a car that's new or has lost a rider.
 pub fn seat_regulars(edit state: State, edit tx: Tx, ride_ids: [Text]) {
+  claim state.keeps_rules(old state, tx.now)
+  claim state.has_trips_of(old state)
+  claim heeds_refusals(state, old state)
+
   var joined = List<Text>(), with_room = List<Text>()
   var choices = ride_ids.filter_map(id => choose(state, id, tx.now))
   while next_choice(choices) is some(next) {
+    invariant state.keeps_rules(old state, tx.now)
+    invariant state.has_trips_of(old state)
+    invariant heeds_refusals(state, old state)
+
     Choice { ride: ride_id, route: route_id, .. } = next
     if state.ride(ride_id).status is :proposed(proposal) { with_room.push_unique(proposal.route) }
     joined.push_unique(route_id)
@@ -38,10 +51,20 @@ pub fn seat_regulars(edit state: State, edit tx: Tx, ride_ids: [Text]) {
 
   // This waits until now, since a regular who left a proposal may have made room for another.
   for route_id in joined {
+    invariant state.keeps_rules(old state, tx.now)
+    invariant state.has_trips_of(old state)
+    invariant heeds_refusals(state, old state)
+
     if trim_proposals(edit state, route_id, tx.now) { with_room.push_unique(route_id) }
   }
 
-  for route_id in with_room { fill(edit state, edit tx, route_id) }
+  for route_id in with_room {
+    invariant state.keeps_rules(old state, tx.now)
+    invariant state.has_trips_of(old state)
+    invariant heeds_refusals(state, old state)
+
+    fill(edit state, edit tx, route_id)
+  }
 }
 
 // A ride's best car among those of its regular drivers, and its place in that driver's order.
@@ -87,7 +110,11 @@ fn seat_regular(edit state: State, edit tx: Tx, route_id: Str, ride_id: Str) {
   require state.rides.get(ride_id) is some(ride)
     and state.routes.get(route_id) is some(route)
     and ride.needs_car()
+    and not ride.has_refused(route)
     and state.is_regular(ride, route)
+  claim state.keeps_rules(old state, tx.now)
+  claim state.has_trips_of(old state)
+  claim heeds_refusals(state, old state)
 
   if not put_in_car(edit state, route_id, ride_id, tx.now) {
     panic("it has just been found to fit")

@@ -11,12 +11,20 @@ import ./window { Window }
 
 // Makes all of a commute's days that are due.
 pub fn catch_up(edit state: State, edit tx: Tx, id: Str) {
-  while state.commute(id).due_at() <= tx.now { make_next(edit state, edit tx, id) }
+  claim state.grows_from(old state, tx.now)
+
+  while state.commute(id).due_at() <= tx.now {
+    invariant state.grows_from(old state, tx.now)
+
+    make_next(edit state, edit tx, id)
+  }
 }
 
 // Runs in the background. It moves on by just one date, even if the commute doesn't run then. So
 // after downtime all commutes catch up in step, and each day's routes are made ahead of its rides.
 pub fn make_next(edit state: State, edit tx: Tx, id: Str) {
+  claim state.grows_from(old state, tx.now)
+
   if state.commute(id).plan is :driving(_) { return make_routes(edit state, edit tx, id) }
   ride_id = add_next_trip(edit state, edit tx, id) else return
   matching.seat_regulars(edit state, edit tx, [ride_id])
@@ -25,10 +33,16 @@ pub fn make_next(edit state: State, edit tx: Tx, id: Str) {
 
 // A new route seats its regulars before anyone is proposed to it.
 fn make_routes(edit state: State, edit tx: Tx, id: Str) {
+  claim state.grows_from(old state, tx.now)
+
   var route_ids = List<Text>()
   for driving in due_together(state, id) {
+    invariant state.grows_from(old state, tx.now)
+
     route_id = add_next_trip(edit state, edit tx, driving) else continue
     for pair in state.regulars_of(driving) {
+      invariant state.grows_from(old state, tx.now)
+
       add_early_rides(edit state, edit tx, pair.riding, route_id)
     }
 
@@ -37,7 +51,11 @@ fn make_routes(edit state: State, edit tx: Tx, id: Str) {
 
   rides = Set.of(route_ids.flat_map(route_id => state.regular_rides(route_id))).keys()
   matching.seat_regulars(edit state, edit tx, rides)
-  for route_id in route_ids { matching.fill(edit state, edit tx, route_id) }
+  for route_id in route_ids {
+    invariant state.grows_from(old state, tx.now)
+
+    matching.fill(edit state, edit tx, route_id)
+  }
 }
 
 // Other writers wait for a change, so it makes no more routes than this.
@@ -63,6 +81,8 @@ fn due_together(state: State, id: Str) -> List<Text> {
 
 // Moves a commute on by one date, and returns the id of that day's trip if it makes one.
 fn add_next_trip(edit state: State, edit tx: Tx, id: Str) -> Text? {
+  claim state.grows_from(old state, tx.now)
+
   commute = state.commute(id)
   following = commute.next.date.plus_days(1) else panic("the year is before 10000")
   next = commute.weekly.day(max(following, oldest_open_date(tx.now)))
@@ -74,8 +94,12 @@ fn add_next_trip(edit state: State, edit tx: Tx, id: Str) -> Text? {
 
 // Makes a regular's rides that share a moment with their driver's route.
 fn add_early_rides(edit state: State, edit tx: Tx, id: Str, route_id: Str) {
+  claim state.grows_from(old state, tx.now)
+
   window = state.route(route_id).car.offer.window
   for day in state.commute(id).weekly.days_between(window.earliest, window.latest) {
+    invariant state.grows_from(old state, tx.now)
+
     var commute = state.commute(id)
     if not commute.wants(day.date) { continue }
     commute.done_early.push(day.date)
@@ -87,8 +111,14 @@ fn add_early_rides(edit state: State, edit tx: Tx, id: Str, route_id: Str) {
 // Gives a rider's commute the rides and the seats that its drivers' routes call for. The background
 // searches for any new ride that gets no seat.
 pub fn serve_regular(edit state: State, edit tx: Tx, id: Str) {
+  claim state.grows_from(old state, tx.now)
+
   for pair in state.regulars_of(id) {
+    invariant state.grows_from(old state, tx.now)
+
     for route_id in state.routes_from(pair.driving) {
+      invariant state.grows_from(old state, tx.now)
+
       add_early_rides(edit state, edit tx, id, route_id)
     }
   }
@@ -98,6 +128,8 @@ pub fn serve_regular(edit state: State, edit tx: Tx, id: Str) {
 
 // Returns the new trip's id, or none if the day is skipped. The caller sees to its matching.
 fn add_trip(edit state: State, edit tx: Tx, id: Str, commute: Commute, day: Day) -> Text? {
+  claim state.grows_from(old state, tx.now)
+
   trips.check_new(state, commute.owner, day.window, tx.now) catch _ { return none }
   (trip_id, origin) = (tx.new_id(), Origin { commute: id, date: day.date })
   match commute.plan {
@@ -140,6 +172,8 @@ pub fn warn(edit state: State, edit tx: Tx, ride_id: Str) {
 }
 
 pub fn set_away(edit state: State, edit tx: Tx, id: Str, away: Away) {
+  claim state.keeps_rules(old state, tx.now)
+
   // The background may be behind, and days that are already due go by the old dates.
   catch_up(edit state, edit tx, id)
   state.commutes.put(id, Commute { ..state.commute(id), away })
@@ -148,13 +182,19 @@ pub fn set_away(edit state: State, edit tx: Tx, id: Str, away: Away) {
 }
 
 pub fn delete(edit state: State, edit tx: Tx, id: Str) {
+  claim state.keeps_rules(old state, tx.now)
+
   state.remove_commute(id)
   remove_unopened(edit state, edit tx, id, _ => true)
 }
 
 // Removes a commute's trips for some dates, unless their windows have opened.
 fn remove_unopened(edit state: State, edit tx: Tx, id: Str, is_unwanted: fn(Date) -> Bool) {
+  claim state.shrinks_from(old state, tx.now)
+
   for ride_id in state.rides_from(id) {
+    invariant state.shrinks_from(old state, tx.now)
+
     Ride { origin, journey, .. } = state.ride(ride_id)
     if origin is some(day) and is_unwanted(day.date) and tx.now < journey.window.earliest {
       matching.cancel(edit state, edit tx, ride_id)
@@ -162,6 +202,8 @@ fn remove_unopened(edit state: State, edit tx: Tx, id: Str, is_unwanted: fn(Date
   }
 
   for route_id in state.routes_from(id) {
+    invariant state.shrinks_from(old state, tx.now)
+
     Route { origin, car, .. } = state.route(route_id)
     if origin is some(day) and is_unwanted(day.date) and tx.now < car.offer.window.earliest {
       matching.withdraw(edit state, edit tx, route_id)

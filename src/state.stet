@@ -282,11 +282,10 @@ pub State is saved_state.Stored {
         or (was?.is_proposed_to(route_id) == true and route.driver == tx.user_id)
     })
 
-    kept_is_accepted = tx.keeps_rule(
+    tx.guard_rule(
       "a ride is seated only by the driver that it was proposed to, or as a regular",
       is_accepted,
     )
-    proved require kept_is_accepted
 
     refusals_last = rides.all_changes(before.rides, (_, was, now) => {
       ride = now else return true
@@ -360,6 +359,7 @@ pub State is saved_state.Stored {
     // These are proved too, for every route and job.
     if not tx.skips_proof {
       proved require if before.seats_agree() { after.seats_agree() }
+      proved require if before.seats_agree() { is_accepted }
       proved require if before.seats_agree() { stays_gone }
       proved require if before.trips_are_apart() { after.trips_are_apart() }
       proved require if before.seats_agree() and before.journeys_agree() { after.journeys_agree() }

@@ -40,17 +40,23 @@ pub fn check_new(state: State, member: Str, window: Window, now: Moment) {
 
 // Ends the commutes and the trips of a member who has left. The library calls it as that member.
 pub fn remove_all(edit state: State, edit tx: Tx, member: Str) {
-  claim if (old state).journeys_agree() { state.journeys_agree() }
-  claim if (old state).seats_agree() { state.keeps_gone(old state, tx.now) }
-  claim state.adds_nothing_to(old state)
+  claim state.keeps_rules(old state, tx.now)
 
   // A new table won't compile until it's listed here.
   State { routes: _, rides: _, vacancies: _, commutes: _, regulars: _ } = state
   for id in state.commutes_of(member) { state.remove_commute(id) }
 
-  for id in state.rides_of(member) { matching.cancel(edit state, edit tx, id) }
+  for id in state.rides_of(member) {
+    invariant state.keeps_rules(old state, tx.now)
 
-  for id in state.routes_of(member) { matching.withdraw(edit state, edit tx, id) }
+    matching.cancel(edit state, edit tx, id)
+  }
+
+  for id in state.routes_of(member) {
+    invariant state.keeps_rules(old state, tx.now)
+
+    matching.withdraw(edit state, edit tx, id)
+  }
 }
 
 pub fn remove_when_old(edit router: http.Router<Text>) {
