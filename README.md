@@ -3,8 +3,9 @@
 An HTTP service that pairs an employer's staff who need a ride with colleagues who drive their way.
 A driver posts a route, and a rider asks for a ride. The service proposes it to the car whose route
 it lengthens least, and the driver accepts or refuses. If they haven't by the proposal's `answer_by`,
-it moves to another car. Both are told by mail, and can watch the car's seats fill. NOTES.md has the
-open questions and the finer rules.
+it moves to another car. Both are told by mail, and can watch the car's seats fill. A trip that
+repeats each week can be posted once, as a commute, and a driver can keep its rider as a regular.
+NOTES.md has the open questions and the finer rules.
 
 **Riders should name a public meeting point as their pickup, and not their home.** Each driver who is
 asked is shown it, and a colleague who asks for many rides can work it out from which ones fit.
@@ -41,6 +42,16 @@ Dan posts a route, Ann asks for a ride, and Dan accepts it. ROUTE and RIDE are t
     curl 127.0.0.1:8080/routes/ROUTE/seats -H 'Authorization: Bearer ANNS_TOKEN'
     curl -N 127.0.0.1:8080/routes/ROUTE/seats/changes -H 'Authorization: Bearer ANNS_TOKEN'
 
+A commute has `weekly` in place of `window`. Its routes are made eight days ahead, and its rides
+seven. If both have posted one, Dan can add `?always=true` as he accepts, and Ann's rides are then
+confirmed in his car whenever they fit:
+
+    curl 127.0.0.1:8080/commutes -H 'Authorization: Bearer ANNS_TOKEN' --json '{
+      "pickup": {"lat": 51.67, "lon": -1.24}, "drop_off": {"lat": 51.57, "lon": -1.31},
+      "weekly": {"days": ["mon", "tue"], "earliest": "07:30", "latest": "08:00", "zone": "Europe/London"}}'
+
+The time zones are built in, so build it again when a country that you serve changes its clock rules.
+
 ## Requests
 
 | Request | What it does |
@@ -48,21 +59,27 @@ Dan posts a route, Ann asks for a ride, and Dan accepts it. ROUTE and RIDE are t
 | `POST /codes`, `POST /join` | Mails a code to `email`, and joins with `email`, `password` and `code` |
 | `POST /login`, `POST /logout` | Starts a session with `email` and `password`, and ends one |
 | `POST /forgot`, `POST /reset` | Mails a code to `email`, and sets a new `password` with that `code` |
-| `DELETE /me` | Deletes the account and its trips. Ten minutes after logging in, it takes the `password` |
+| `DELETE /me` | Deletes the account, its commutes and its trips. Ten minutes after logging in, it takes the `password` |
 | `POST /routes` | Posts a route |
 | `GET /routes`, `GET /routes/:id` | The driver's routes, with their stops, detour, riders and proposals. Each proposal has an `answer_by` |
-| `POST /routes/:id/proposals/:ride/accept`, `…/refuse` | The driver's answer |
+| `POST /routes/:id/proposals/:ride/accept`, `…/refuse` | The driver's answer. With `?always=true`, accepting makes the rider a regular, and refusing covers all of their commute's rides |
 | `DELETE /routes/:id` | Withdraws a route |
 | `POST /rides` | Asks for a ride |
 | `GET /rides`, `GET /rides/:id` | The rider's rides, each `searching`, `waiting`, `proposed`, `confirmed`, `departed` or `expired`. `asked` lists the drivers who have been shown the pickup |
-| `POST /rides/:id/proposals/:route/refuse` | The rider turns their car down, even once accepted, until it sets off |
+| `POST /rides/:id/proposals/:route/refuse` | The rider turns their car down, even once accepted, until it sets off. With `?always=true`, that covers all of their commute's rides |
 | `DELETE /rides/:id` | Cancels a ride, and leaves its car |
+| `POST /commutes` | Posts a commute, with a route's or a ride's body. Each trip that it makes shows its owner the `commute` id |
+| `GET /commutes`, `GET /commutes/:id` | The member's commutes, with their `regulars` and any `away` |
+| `PUT /commutes/:id/away` | Skips the local dates from `first` to `last`, and returns the commute |
+| `DELETE /commutes/:id` | Removes a commute, its regulars, and its trips whose windows haven't opened |
+| `DELETE /commutes/:id/regulars/:other` | Ends a regular for good, from either side. `:other` is the other commute's id |
 | `GET /routes/:id/seats` | A car's `total`, `taken` and `free` seats |
 | `GET /routes/:id/seats/changes` | Server-sent events: `changed` comes at once and whenever a rider joins or leaves, to say that the seats should be read again |
 | `GET /healthz` | Whether the server is ready |
 
 A refusal has a code and a sentence, as in `{"error": "same_trip", "message": "…"}`. A write about
-a route or a ride gets its first reply if it repeats an `Idempotency-Key` header within a day.
+a route, a ride or a commute gets its first reply if it repeats an `Idempotency-Key` header within a
+day.
 
 ## What's proved, checked and tested
 
@@ -85,9 +102,9 @@ Of every request and job, starting from an empty store:
 - No ride is in two cars, and nobody has two trips whose windows overlap. So nobody is in two cars
   that may set off at the same moment, as a rider or a driver.
 - A ride whose car has set off never looks for another.
-- A ride is seated only by the driver that it was proposed to.
-- These rest on a check, at every call, that a ride still needs a car when one is sought for it or
-  offered it.
+- A ride is seated only by the driver that it was proposed to, or as a regular of that car's commute.
+- These rest on checks, at every call, that a ride still needs a car when one is sought for it or
+  offered it, and that one which is seated as a regular is a regular.
 
 Of matching, for one search or one offer of a car:
 - A search proposes a ride to the car that it lengthens least, of those that it fits, that have room
@@ -99,36 +116,49 @@ Of matching, for one search or one offer of a car:
   the last moment. That a proposal is given it, and keeps it, is only tested.
 - A car that's offered to waiting and overdue rides is proposed only those that it could take, no
   more than it has room for, and none ahead of one with a lower id.
-- After a refusal by either side, the ride is in no car, and isn't proposed to any car of that
-  driver's. Recognizing their new account by its address is only tested.
+- After either side refuses one ride, it isn't in any car of that driver's, or proposed to one. For a
+  regular's ride, that rests on a check as it's seated. Recognizing their new account by its address
+  is only tested.
 - That these run whenever they should, that ids go in order of age, that a car's room is then all
   used, and that the room an overdue ride leaves is passed on in order, are only tested.
 
 Of who sees a pickup:
-- What a member is told of routes, rides and seats doesn't depend on the places of anyone else's ride,
-  unless it's in their car or proposed to it, or on the waypoints, stops or detour of anyone else's
-  car. That covers the refusal of a read, and the mail about trips, whose recipient is checked
-  whenever a letter names a place.
-- Nor does it depend on the `asked` of anyone else's ride.
+- What a member is told of routes, rides, commutes and seats doesn't depend on the places of anyone
+  else's ride, unless it's in their car or proposed to it, or on the waypoints, stops or detour of
+  anyone else's car. That covers the refusal of a read, and the mail about trips, whose recipient is
+  checked whenever a letter names a place.
+- Nor does it depend on the `asked` of anyone else's ride, or on the places, schedule or `away` that
+  are stored with anyone else's commute.
 - The proof compares stores that have the same people in the same cars, so it doesn't cover what
   being matched gives away, which can be enough to find a pickup (see NOTES.md). Nor does it cover
   timing. That each handler passes its real caller, and what a write's refusal or the log says, are
   only tested.
 
 **Checked at every change,** which isn't saved if it fails:
-- Only its owner adds a trip, or removes one that's still to come.
-- A ride is never proposed again to a driver who refused it, or whom its rider refused.
-- A ride's `asked` has each driver that it's proposed to, and never loses one. That the address is the
-  driver's own, and that rides from an older build list their present driver, are only tested.
+- Only its owner posts or deletes a commute. Only its owner or their commute adds a trip, and only its
+  owner removes one that's still to come.
+- A ride is never again proposed to or seated with a driver who refused it, or whom its rider refused.
+  A refusal that's recorded for a commute is on all of its rides, now and later.
+- A ride's `asked` has each driver that it's proposed to or seated with, and never loses one. That the
+  address is the driver's own, and that rides from an older build list their present driver, are only
+  tested.
+- A commute never makes two trips for one day, or brings back one that was removed.
+- Only a driver makes a regular, by accepting one of their rides, and it ends with either commute.
+- No regular's ride is left without a seat that their driver's car could give it. That the ride is
+  made in time is only tested.
 
 **Only tested:**
 - Random days are played through the server, beside a slow model that says which car each ride has,
   its deadline, who is mailed, who sees each pickup and whom its rider is told of.
+- Random weeks of commutes are judged by a plain reading of their rules: when each day is made or
+  skipped, which car a regular takes, who goes first, and what parting undoes.
 - Scenes that differ in one pickup are compared on every route about trips, for riders in the same car,
-  a refused driver and a driver who wasn't asked.
+  a fellow regular, a refused driver and a driver who wasn't asked.
 - A search of generated requests looks for a broken rule or a 500. It can't read a mailed code, so
   joining and resetting a password have tests of their own.
 - Examples cover turning latitudes and longitudes into meters, confirming addresses, the mail about a
   late withdrawal, dropping mail that's no longer true, the limit on new trips, repeated writes, the
-  live counts and recovery from crashes.
-- slow/overdue.py, which is run by hand, has one new car move 3,000 overdue rides.
+  live counts and recovery from crashes. They also cover local times and clock changes, the limits on
+  commutes, the warning of no seat, the mail to regulars, and which proposals make way for them.
+- Two scripts are run by hand. slow/overdue.py has one new car move 3,000 overdue rides, and
+  slow/commutes.py has a day fall due for 500 drivers and 2,000 regulars.

@@ -1,14 +1,17 @@
 // A carpool service for one employer's staff. NOTES.md lists the rules that must always hold, and
 // this is where each is kept:
 // - The detour, the seats and the order of the stops: the claims on `Car`, in car.stet.
-// - One car for a trip, and only with its driver's say: `State.rules`, in state.stet, and
-//   seating.stet.
+// - One car for a trip, and only with its driver's say or as their regular: `State.rules`, in
+//   state.stet, and seating.stet.
 // - A confirmed address: accounts.stet, where nobody can join without one.
 // - Who sees where a rider is picked up: access.stet finds the rows, and views.stet and
 //   notices.stet choose what's shown of them. privacy.stet proves that nothing else gets through.
 // - A rider knows who has seen their pickup: `State.rules`, and upgrade.stet for older rides.
 // - An overdue proposal keeps no ride from another car: `search_again` and `fill`, in
 //   matching.stet.
+// - A regular gets any seat that their driver could give: `seat_regulars`, in regulars.stet, which
+//   `guard_regulars` checks, in commuting.stet.
+// - A commute makes each day at most once: schedule.stet, which `guard_commutes` checks.
 
 import cores
 import settings
