@@ -121,8 +121,9 @@ None.
 - A regular's ride is made early, as soon as a route of their driver's commute shares a moment with
   its window, whether or not it fits. So a new route seats its regulars before anyone is proposed.
   A day that's skipped then for a clash stays skipped, but one that's `away` is still not yet due.
-- Routes that fall due at the same moment and share regulars are made together, up to 20 at a time, so
-  that each regular gets the best of them. Otherwise new routes count as posted one after another.
+- Routes that fall due at the same moment and share regulars are made together, so that each regular
+  gets the best of them. That stops at 20 routes, or at 400 regulars. Otherwise new routes count as
+  posted one after another.
 - A refusal with `?always=true` keeps that driver from all of that commute's rides for good, in any of
   their cars, and ends its being a regular of any commute of theirs. If it's the rider's, those rides
   also leave that driver's cars that haven't set off. If it's the driver's, seats already given stay.

@@ -32,7 +32,7 @@ pub fn seat_regulars(edit state: State, edit tx: Tx, ride_ids: [Text]) {
   claim heeds_refusals(state, old state)
 
   var joined = List<Text>(), with_room = List<Text>()
-  var choices = ride_ids.filter_map(id => choose(state, id, tx.now))
+  var choices = ride_ids.filter_map(id => choose(state, id, regular_cars(state, id), tx.now))
   while next_choice(choices) is some(next) {
     invariant state.keeps_rules(old state, tx.now)
     invariant state.has_trips_of(old state)
@@ -44,8 +44,11 @@ pub fn seat_regulars(edit state: State, edit tx: Tx, ride_ids: [Text]) {
 
     // allow(slow-guard): It's a few lookups.
     seat_regular(edit state, edit tx, route_id, ride_id)
+
+    // A car that a ride didn't fit still doesn't, with one more rider.
     choices = choices.filter_map(choice => {
-      if choice.fitting.has(route_id) { choose(state, choice.ride, tx.now) } else { choice }
+      if not choice.fitting.has(route_id) { return choice }
+      choose(state, choice.ride, choice.fitting, tx.now)
     })
   }
 
@@ -84,22 +87,30 @@ fn next_choice(choices: [Choice]) -> Choice? {
   choices.min_by(choice => (earliest.get(choice.route) != choice.order, choice.order[..]))
 }
 
+// The routes of a ride's regular drivers, with its place in each one's order.
+fn regular_cars(state: State, ride_id: Str) -> Map<Text, Text> {
+  var cars = Map<Text, Text>()
+  origin = state.ride(ride_id).origin else return cars
+  for pair in state.regulars_of(origin.commute) {
+    Regular { order } = state.regulars.get(pair) else panic("it has just been listed")
+    for route_id in state.routes_from(pair.driving) { cars[route_id] = order }
+  }
+
+  cars
+}
+
 // Open proposals don't count against a car's room here, since regulars go ahead of them.
-fn choose(state: State, ride_id: Str, now: Moment) -> Choice? {
+fn choose(state: State, ride_id: Str, cars: Map<Text, Text>, now: Moment) -> Choice? {
   ride = state.ride(ride_id)
-  origin = try ride.origin
   if not ride.needs_car() { return none }
 
   var ranks = List<(Rank, Text)>(), fitting = Map<Text, Text>()
-  for pair in state.regulars_of(origin.commute) {
-    Regular { order } = state.regulars.get(pair) else panic("it has just been listed")
-    for route_id in state.routes_from(pair.driving) {
-      route = state.route(route_id)
-      if ride.has_refused(route) { continue }
-      fit = route.car.fit(ride.journey, now) else continue
-      ranks.push(((fit.insertion.added, route.car.departure.latest, route_id), order))
-      fitting[route_id] = order
-    }
+  for route_id, order in cars {
+    route = state.route(route_id)
+    if ride.has_refused(route) { continue }
+    fit = route.car.fit(ride.journey, now) else continue
+    ranks.push(((fit.insertion.added, route.car.departure.latest, route_id), order))
+    fitting[route_id] = order
   }
 
   ((_, _, best), order) = try ranks.min()

@@ -58,19 +58,25 @@ fn make_routes(edit state: State, edit tx: Tx, id: Str) {
   }
 }
 
-// Other writers wait for a change, so it makes no more routes than this.
+// Other writers wait for a change, so it takes on no more routes once it has this many of them, or
+// of their regulars.
 const routes_per_change = 20
+const regulars_per_change = 400
 
 // A driver's commute, and those that fall due at the same moment and are linked to it by regulars.
 // If their routes were made one by one, a regular would take the first car and not the best.
 fn due_together(state: State, id: Str) -> List<Text> {
   due_at = state.commute(id).due_at()
-  var group: List<Text> = [id], done = 0
+  var group: List<Text> = [id], done = 0, regulars = state.regulars_of(id).size
   while done < group.size {
     for pair in state.regulars_of(group[done]).flat_map(own => state.regulars_of(own.riding)) {
       if group.has(pair.driving) or state.commute(pair.driving).due_at() != due_at { continue }
+      if group.size >= routes_per_change or regulars >= regulars_per_change {
+        return group.sorted()
+      }
+
       group.push(pair.driving)
-      if group.size == routes_per_change { return group.sorted() }
+      regulars += state.regulars_of(pair.driving).size
     }
 
     done += 1
