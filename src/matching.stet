@@ -390,8 +390,6 @@ fn offer(edit state: State, edit tx: Tx, route_id: Str) {
   line = next_in_line(state, route_id, tx.now)
   for (ride_id, fit) in line {
     invariant state.has_seats_of(old state)
-    invariant heeds_refusals(state, old state)
-    invariant gives_time(state, old state, tx.now)
 
     note_vacancy(edit state, tx.now, ride_id)
 

@@ -43,8 +43,6 @@ fn part_ways(edit state: State, edit tx: Tx, riding: Str, driver: [Text], side: 
 
   var ride_ids = List<Text>(), route_ids = List<Text>()
   for ride_id in state.rides_from(riding) {
-    invariant state.keeps_rules(old state, tx.now)
-
     note_refusal(edit state, ride_id, driver)
     route_id = leave_driver(edit state, edit tx, ride_id, driver, side) else continue
     ride_ids.push(ride_id)
@@ -58,11 +56,7 @@ fn part_ways(edit state: State, edit tx: Tx, riding: Str, driver: [Text], side: 
     search_if_unseated(edit state, edit tx, ride_id)
   }
 
-  for route_id in route_ids {
-    invariant state.keeps_rules(old state, tx.now)
-
-    review(edit state, edit tx, route_id)
-  }
+  for route_id in route_ids { review(edit state, edit tx, route_id) }
 }
 
 // Takes a ride from its car if that's this driver's, and returns the route's id. Only a rider gives

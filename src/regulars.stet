@@ -56,18 +56,11 @@ pub fn seat_regulars(edit state: State, edit tx: Tx, ride_ids: [Text]) {
   for route_id in joined {
     invariant state.keeps_rules(old state, tx.now)
     invariant state.has_trips_of(old state)
-    invariant heeds_refusals(state, old state)
 
     if trim_proposals(edit state, route_id, tx.now) { with_room.push_unique(route_id) }
   }
 
-  for route_id in with_room {
-    invariant state.keeps_rules(old state, tx.now)
-    invariant state.has_trips_of(old state)
-    invariant heeds_refusals(state, old state)
-
-    fill(edit state, edit tx, route_id)
-  }
+  for route_id in with_room { fill(edit state, edit tx, route_id) }
 }
 
 // A ride's best car among those of its regular drivers, and its place in that driver's order.

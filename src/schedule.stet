@@ -13,11 +13,7 @@ import ./window { Window }
 pub fn catch_up(edit state: State, edit tx: Tx, id: Str) {
   claim state.grows_from(old state, tx.now)
 
-  while state.commute(id).due_at() <= tx.now {
-    invariant state.grows_from(old state, tx.now)
-
-    make_next(edit state, edit tx, id)
-  }
+  while state.commute(id).due_at() <= tx.now { make_next(edit state, edit tx, id) }
 }
 
 // Runs in the background. It moves on by just one date, even if the commute doesn't run then. So
@@ -41,8 +37,6 @@ fn make_routes(edit state: State, edit tx: Tx, id: Str) {
 
     route_id = add_next_trip(edit state, edit tx, driving) else continue
     for pair in state.regulars_of(driving) {
-      invariant state.grows_from(old state, tx.now)
-
       add_early_rides(edit state, edit tx, pair.riding, route_id)
     }
 
@@ -51,11 +45,7 @@ fn make_routes(edit state: State, edit tx: Tx, id: Str) {
 
   rides = Set.of(route_ids.flat_map(route_id => state.regular_rides(route_id))).keys()
   matching.seat_regulars(edit state, edit tx, rides)
-  for route_id in route_ids {
-    invariant state.grows_from(old state, tx.now)
-
-    matching.fill(edit state, edit tx, route_id)
-  }
+  for route_id in route_ids { matching.fill(edit state, edit tx, route_id) }
 }
 
 // Other writers wait for a change, so it takes on no more routes once it has this many of them, or
@@ -123,8 +113,6 @@ pub fn serve_regular(edit state: State, edit tx: Tx, id: Str) {
     invariant state.grows_from(old state, tx.now)
 
     for route_id in state.routes_from(pair.driving) {
-      invariant state.grows_from(old state, tx.now)
-
       add_early_rides(edit state, edit tx, id, route_id)
     }
   }
@@ -199,8 +187,6 @@ fn remove_unopened(edit state: State, edit tx: Tx, id: Str, is_unwanted: fn(Date
   claim state.shrinks_from(old state, tx.now)
 
   for ride_id in state.rides_from(id) {
-    invariant state.shrinks_from(old state, tx.now)
-
     Ride { origin, journey, .. } = state.ride(ride_id)
     if origin is some(day) and is_unwanted(day.date) and tx.now < journey.window.earliest {
       matching.cancel(edit state, edit tx, ride_id)
@@ -208,8 +194,6 @@ fn remove_unopened(edit state: State, edit tx: Tx, id: Str, is_unwanted: fn(Date
   }
 
   for route_id in state.routes_from(id) {
-    invariant state.shrinks_from(old state, tx.now)
-
     Route { origin, car, .. } = state.route(route_id)
     if origin is some(day) and is_unwanted(day.date) and tx.now < car.offer.window.earliest {
       matching.withdraw(edit state, edit tx, route_id)

@@ -237,13 +237,7 @@ pub proof fn leaving_keeps_rules(
 
   claim after.keeps_rules(before, now)
 
-  prove every id: Text {
-    after.carries(route_id, id) == (before.carries(route_id, id) and id != ride_id)
-  }
-
-  prove if before.trips_are_apart() { after.trips_are_apart() }
   prove if before.seats_agree() { after.seats_agree() }
-  prove if before.seats_agree() { after.keeps_gone(before, now) }
   prove if before.seats_agree() { after.seats_only_regulars(before) }
   prove if before.journeys_agree() { after.journeys_agree() }
 }

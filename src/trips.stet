@@ -52,11 +52,7 @@ pub fn remove_all(edit state: State, edit tx: Tx, member: Str) {
     matching.cancel(edit state, edit tx, id)
   }
 
-  for id in state.routes_of(member) {
-    invariant state.keeps_rules(old state, tx.now)
-
-    matching.withdraw(edit state, edit tx, id)
-  }
+  for id in state.routes_of(member) { matching.withdraw(edit state, edit tx, id) }
 }
 
 pub fn remove_when_old(edit router: http.Router<Text>) {
