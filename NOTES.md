@@ -1,7 +1,9 @@
 # Notes
 
 ## Open questions
-None.
+- **Should a parting outlast the rider's commute?** It covers that one commute. So a rider who deletes
+  it and posts it again, as they must to change its times, can be proposed to that driver again,
+  whichever of them refused.
 
 ## Rules that must always hold
 1. A driver never has to go further out of their way than they said they would.
