@@ -1,9 +1,10 @@
 # Notes
 
 ## Open questions
-- **Should a parting outlast the rider's commute?** It covers that one commute. So a rider who deletes
-  it and posts it again, as they must to change its times, can be proposed to that driver again,
-  whichever of them refused.
+- **What should happen when a driver asks for less than their riders already use?** The ticket
+  doesn't say. Fewer seats than are taken, or a limit below the present detour, would break rule 1, 2
+  or 12, so it's refused with 409 `too_few_seats` or `limit_too_low`. A driver who really has lost a
+  taken seat still has to withdraw the route, or ask a rider to leave.
 
 ## Rules that must always hold
 1. A driver never has to go further out of their way than they said they would.
@@ -19,6 +20,8 @@
    been asked.
 10. A regular never goes without a seat that their driver's car could give them.
 11. A commute never makes two trips for one day, or brings back one that was removed.
+12. Changing a route never costs a rider the seat that its driver gave them.
+13. Only its driver can change a route, and a change that's refused changes nothing.
 
 ## Other rules
 - An address is an email address. Everyone confirms theirs by a mailed code as they join, and anyone
@@ -60,10 +63,12 @@
   left for it is offered. If that moves many rides it takes a while, and a ride that's asked for, loses
   its car or becomes overdue meanwhile may get a seat ahead of them.
 - A proposal moves to the next best car if either side refuses it, if it stops fitting once another
-  rider is accepted, or if its time to set off passes. A refusal keeps that driver from that ride for good,
-  even if they join again with that address, in any case or with a +tag.
-- A route or a ride can't be edited: remove it and add another. A driver can't put out one accepted
-  rider. If they withdraw the route, its riders are mailed, and look for another car.
+  rider is accepted or the route is changed, or if its time to set off passes. A refusal keeps that
+  driver from that ride for good, even if they join again with that address, in any case or with a
+  +tag.
+- Only a route's seats and detour limit can be changed. For anything else, or for a ride, remove it
+  and add another. A driver can't put out one accepted rider. If they withdraw the route, its riders
+  are mailed, and look for another car.
 - A rider can refuse a driver who has accepted them. They leave the car as if they had cancelled, and
   the same ride looks for its next best car. Once the car has set off, that gets 409 `window_passed`.
 - If a route is removed after its car has set off, its rides are `departed`. Their riders aren't
@@ -86,8 +91,19 @@
   and a write that repeats its `Idempotency-Key` still gets its first reply.
 - A trip is deleted 48 hours after its window ends, and a seated ride goes with its route.
 - A member has at most 200 trips, and can try to add 300 in an hour, counting routes and rides
-  together, and a commute as ten. Joining again doesn't reset that count, but restarting the server
-  does.
+  together, a commute as ten, and a try at changing a route as one, even if it gets 404 or 409.
+  Joining again doesn't reset that count, but restarting the server does.
+
+### Changing a route
+- A change needs `seats`, `max_detour_m` or both, in the ranges for posting. A null is a bad value.
+  Once the car has set off, which a rider's window can bring forward, it gets 409 `window_passed`.
+- The route's riders aren't mailed. Room that it gains is used at once, as when a rider leaves: by
+  regulars first, and then by the line.
+- Proposals that no longer fit move on, and so do those left without room, with the newest request
+  first. They are `searching` for a moment. That isn't a refusal, so they can be proposed to that
+  driver again, with a new `answer_by`. Those that stay keep theirs.
+- Those who watch the car's seats get `changed` if the total changes, and not for the limit alone.
+- On a commute's route it changes that day alone, and the route still belongs to the commute.
 
 ### Commutes
 - A member has at most 10 commutes, and a new one mustn't share a moment with another of theirs in
@@ -129,5 +145,5 @@
 - A refusal with `?always=true` keeps that driver from all of that commute's rides for good, in any of
   their cars, and ends its being a regular of any commute of theirs. If it's the rider's, those rides
   also leave that driver's cars that haven't set off. If it's the driver's, seats already given stay.
-- Ending a regular does the same, and mails the other side. Neither covers the rider's other commutes,
-  or one that they post afresh.
+- Ending a regular does the same, and mails the other side. Either kind of parting covers that one
+  commute of the rider's, and ends with it.
