@@ -10,6 +10,10 @@ NOTES.md has the open questions and the finer rules.
 **Riders should name a public meeting point as their pickup, and not their home.** Each driver who is
 asked is shown it, and a colleague who asks for many rides can work it out from which ones fit.
 
+**Parting from a driver covers one commute, and ends with it.** If you delete your commute and post it
+afresh, as you must to change its times, its pickup can be shown to a driver you had parted from,
+whichever of you ended it.
+
 ## Running it
 
     stet build
