@@ -191,6 +191,22 @@ pub fn Car.unseat(edit self, ride: Str, now: Moment) {
   self = Car { offer: @offer, riders, stops, detour, departure }
 }
 
+// Gives the car a new total of seats and a new detour limit, unless its riders already use more.
+pub fn Car.set_limits(edit self, seats: Seats, max_detour: DetourLimit) {
+  claim succeeds == (old @riders.size <= seats and old @detour <= max_detour)
+  claim if fails { identical(self, old self) }
+  claim if succeeds {
+    identical(self, Car { ..old self, offer: Offer { ..old @offer, seats, max_detour } })
+  }
+
+  if seats < @riders.size { fail InUse.seats }
+  if max_detour < @detour { fail InUse.detour }
+  @offer = Offer { ..@offer, seats, max_detour }
+}
+
+// What a car's riders use more of than its driver would now give.
+pub type InUse = seats | detour
+
 // Each end of the window is someone's own limit, so no time that suits them all is left out.
 spec fn is_widest(offer: Offer, riders: [Rider], window: Window) -> Bool {
   (window.earliest == offer.window.earliest

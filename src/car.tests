@@ -82,3 +82,18 @@ test "a car that has set off takes nobody else, even if its rider cancels" {
   car.unseat("ann", minute(21))
   expect not car.seat(rider("bo", at(-3), at(3)), minute(21))
 }
+
+test "a car's limits can come down to what its riders use, and no further" {
+  var car = car_with(seats: 3)
+  expect car.seat(rider("ann", at(-2, 2), at(4), between(0, 20)), minute(0))
+  expect car.seat(rider("bo", at(-4), at(4)), minute(0))
+  before = copy car
+  expect car.set_limits(1, 9_000) fails InUse.seats
+  expect car.set_limits(4, 1_842) fails InUse.detour
+  expect car == before
+
+  car.set_limits(2, 1_843)
+  expect (car.free_seats(), car.offer.max_detour) == (0, 1_843)
+  car.set_limits(3, 5_000)
+  expect car == before
+}
