@@ -251,14 +251,34 @@ pub State is saved_state.Stored {
       (some(earlier), some(later)) => earlier.driver == later.driver
         and earlier.mailbox == later.mailbox
         and (earlier.address is none or earlier.address == later.address)
-        and earlier.car.offer == later.car.offer
+        and earlier.car.offer.waypoints == later.car.offer.waypoints
+        and earlier.car.offer.window == later.car.offer.window
         and earlier.origin == later.origin
       (none, some(route)) => route.driver == tx.user_id or after.has_planned_route(route)
       (some(route), none) => route.driver == tx.user_id or route.car.offer.window.has_passed(tx.now)
       (none, none) => true
     })
 
-    tx.guard_rule("only its driver posts or withdraws a route, and its terms stay", only_own_routes)
+    tx.guard_rule(
+      "only its driver posts or withdraws a route, and its waypoints and window stay",
+      only_own_routes,
+    )
+
+    changed_by_driver = routes.all_changes(before.routes, (_, was, now) => {
+      (earlier, later) = (was else return true, now else return true)
+      earlier.car.offer == later.car.offer
+        or (earlier.driver == tx.user_id and tx.now <= earlier.car.departure.latest)
+    })
+
+    tx.guard_rule("only its driver changes a route, until it sets off", changed_by_driver)
+
+    riders_stay = routes.all_changes(before.routes, (_, was, now) => {
+      (earlier, later) = (was else return true, now else return true)
+      earlier.car.offer == later.car.offer
+        or earlier.car.riders.all(rider => later.car.carries(rider.ride))
+    })
+
+    tx.guard_rule("changing a route costs no rider their seat", riders_stay)
 
     only_own_rides = rides.all_changes(before.rides, (_, was, now) => match (was, now) {
       (some(earlier), some(later)) => earlier.rider == later.rider

@@ -63,19 +63,45 @@ fn broken_at(now: Moment, before: State, user_id: Str, make_edit: fn(edit State)
   if tx.broken_rule is some(rule) { "{rule.text()}" } else { "" }
 }
 
-test "only its driver posts or withdraws a route, and its terms stay" {
-  rule = "only its driver posts or withdraws a route, and its terms stay"
+test "only its driver posts or withdraws a route, and its waypoints and window stay" {
+  rule = "only its driver posts or withdraws a route, and its waypoints and window stay"
   expect broken_by("dan", state => state.routes.remove("dan's")) == ""
   expect broken_by("bo", state => state.routes.remove("dan's")) == rule
   expect broken_by("bo", state => state.routes.insert("new", route_of("dan", hour(17)))) == rule
   expect broken_by("bo", state => state.routes.put("dan's", route_of("bo"))) == rule
-  expect broken_by("dan", state => state.routes.put("dan's", route_of("dan", seats: 3))) == rule
 
-  renamed = each(
+  elsewhere = Offer { ..route_of("dan").car.offer, waypoints: [at(0.0), at(0.3)] }
+  changed = each(
+    route_of("dan", hour(9)),
+    Route { ..route_of("dan"), car: Car(elsewhere) },
     Route { ..route_of("dan"), mailbox: "another" },
     Route { ..route_of("dan"), address: "another" },
   )
-  expect broken_by("dan", state => state.routes.put("dan's", renamed)) == rule
+  expect broken_by("dan", state => state.routes.put("dan's", changed)) == rule
+}
+
+fn change_eves(edit state: State, seats: Seats, max_detour: DetourLimit) {
+  var route = state.route("eve's")
+  route.car.set_limits(seats, max_detour) catch _ { panic("Cy needs no more than that") }
+  state.routes.put("eve's", route)
+}
+
+test "only its driver changes a route, until it sets off" {
+  (rule, last) = ("only its driver changes a route, until it sets off", hour(8).latest)
+  (seats, limit) = each((3, 1_000), (2, 999))
+  expect broken_at(last, example(), "eve", state => change_eves(edit state, seats, limit)) == ""
+  expect rule
+    == broken_at(last + 1ms, example(), "eve", state => change_eves(edit state, seats, limit))
+  expect broken_by(each("dan", "cy", ""), state => change_eves(edit state, seats, limit)) == rule
+}
+
+test "changing a route costs no rider their seat" {
+  (seats, limit) = each((1, 1_000), (2, 0))
+  expect "changing a route costs no rider their seat" == broken_by("eve", state => {
+    expect state.routes.update("eve's", route => route.car.unseat("cy's", Moment.epoch()))
+    state.lose_seat("cy's", Moment.epoch())
+    change_eves(edit state, seats, limit)
+  })
 }
 
 test "only its rider asks for or cancels a ride, and its journey stays" {
@@ -219,7 +245,7 @@ test "a commute makes trips only for its owner, and on its terms" {
 
   route = Route { ..route_of("bo"), origin: Origin { commute: "bo's", date: thursday(0) } }
   expect broken_at(now, before, "", state => state.routes.insert("new", route))
-    == "only its driver posts or withdraws a route, and its terms stay"
+    == "only its driver posts or withdraws a route, and its waypoints and window stay"
 }
 
 test "a commute makes each day at most once" {
