@@ -17,6 +17,7 @@ pub fn add_routes(edit router: http.Router<Text>) {
   router.write("POST /routes", post)
   router.read("GET /routes", list)
   router.read("GET /routes/:id", show)
+  router.write("PATCH /routes/:id", change)
   router.write("DELETE /routes/:id", withdraw)
   router.write("POST /routes/:id/proposals/:ride/accept", accept)
   router.write("POST /routes/:id/proposals/:ride/refuse", refuse)
@@ -64,6 +65,22 @@ fn list(caller: SignedIn<Text>, request: Request) -> Routes {
 fn show(caller: SignedIn<Text>, request: Request, id: Str) -> RouteView {
   (members, now) = (database.members(), Clock.now())
   database.read(request, state => replies.route(state, members, now, caller.id, id))
+}
+
+data NewLimits { seats: Seats?, max_detour_m: DetourLimit? }
+  where seats is not none or max_detour_m is not none, "must have seats, max_detour_m or both"
+
+NewLimits is Json { null_is_none = false }
+
+fn change(caller: SignedIn<Text>, request: Request, id: Str, new: NewLimits) -> Response {
+  over_limit = trips.count_try(caller.id)
+  database.write(request, caller, (state, tx) => {
+    offer = access.own_route(state, tx.user_id, id).car.offer
+    if over_limit is some(refusal) { fail refusal }
+    (seats, max_detour) = (new.seats else offer.seats, new.max_detour_m else offer.max_detour)
+    matching.change_route(edit state, edit tx, id, seats, max_detour)
+    http.json_of(200, replies.route(state, tx.members, tx.now, tx.user_id, id))
+  })
 }
 
 fn withdraw(caller: SignedIn<Text>, request: Request, id: Str) -> Response {

@@ -12,6 +12,8 @@
 // - A regular gets any seat that their driver could give: `seat_regulars`, in regulars.stet, which
 //   `guard_regulars` checks, in commuting.stet.
 // - A commute makes each day at most once: schedule.stet, which `guard_commutes` checks.
+// - Only its driver changes a route, and its riders stay: `change_route`, in matching.stet, which
+//   `State.rules` checks.
 
 import cores
 import settings

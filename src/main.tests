@@ -24,6 +24,7 @@ fn set_up_customer(name: Str) -> Customer {
   _ = driver.delete("/routes/{withdrawn}")
   route = post_route(driver, north, seats: 3).text_at("id")
   _ = answer(driver, route, ask_at(seated, north), "accept")
+  expect driver.patch("/routes/{route}", `{"seats":3,"max_detour_m":4000}`).status() == 200
 
   // The request search repeats stretches of this. So each answer is to a ride that's then canceled,
   // and the rider's time and the car's last seat are left free for it to be asked for again.

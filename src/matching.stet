@@ -5,7 +5,7 @@ part parting, regulars
 import error
 import unicode
 import server/saved_state { Tx }
-import ./car { Car, Fit, Rider }
+import ./car { Car, DetourLimit, Fit, Rider, Seats }
 import ./notices
 import ./schedule
 import ./state {
@@ -257,6 +257,42 @@ fn unseat(edit state: State, edit tx: Tx, route_id: Str, ride_id: Str) {
   notices.queue(state, edit tx, :left, route_id, ride_id)
 }
 
+// Gives a route a new total of seats and a new detour limit. Its riders stay, and any room that it
+// gains is used as if one had left.
+pub fn change_route(
+  edit state: State,
+  edit tx: Tx,
+  route_id: Str,
+  seats: Seats,
+  max_detour: DetourLimit,
+) {
+  set_limits(edit state, route_id, seats, max_detour, tx.now)
+  seat_regulars(edit state, edit tx, state.regular_rides(route_id))
+  review(edit state, edit tx, route_id)
+}
+
+// The caller sees to the car's regulars and proposals.
+fn set_limits(
+  edit state: State,
+  route_id: Str,
+  seats: Seats,
+  max_detour: DetourLimit,
+  now: Moment,
+) {
+  var route = state.route(route_id)
+  if route.car.departure.has_passed(now) { fail window_passed() }
+  if seats != route.car.offer.seats { route.seat_changes += 1 }
+  route.car.set_limits(seats, max_detour) catch in_use {
+    fail match in_use {
+      :seats => error.conflict("Your riders have more seats than that.", code: "too_few_seats")
+      :detour =>
+        error.conflict("Your riders need a longer detour than that.", code: "limit_too_low")
+    }
+  }
+
+  state.routes.put(route_id, route)
+}
+
 // Removes a route. Those who were proposed to it look for another car. So do its riders, unless it
 // has set off, since that would be their second car for the trip. They are told either way.
 pub fn withdraw(edit state: State, edit tx: Tx, route_id: Str) {
@@ -320,7 +356,7 @@ fn window_passed() -> error.Error {
   error.conflict("The time to set off has passed.", code: "window_passed")
 }
 
-// Brings a car's proposals up to date, after its riders have changed.
+// Brings a car's proposals up to date, after its riders or its limits have changed.
 fn review(edit state: State, edit tx: Tx, route_id: Str) {
   claim state.has_seats_of(old state)
   claim heeds_refusals(state, old state)

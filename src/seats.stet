@@ -16,8 +16,8 @@ fn show(caller: SignedIn<Text>, id: Str) -> SeatCount {
   error.found(access.seats(database.state(), caller.id, id)).count
 }
 
-// Sends an event at once, and again whenever a rider joins or leaves. The stream ends when the
-// caller has nothing more to do with the car.
+// Sends an event at once, and again whenever a rider joins or leaves or the total changes. The
+// stream ends when the caller has nothing more to do with the car.
 fn watch(caller: SignedIn<Text>, edit out: http.Stream, request: Request, id: Str) {
   _ = show(caller, id)  // So a stranger gets 404, as elsewhere.
   updates.notify_on_change(request, caller.id, edit out, () => {

@@ -16,7 +16,8 @@ const kept_for = 48h
 pub data Expiry {}
 pub data Warning {}
 
-// `seat_changes` goes up whenever a rider joins or leaves, so that a watcher misses neither.
+// `seat_changes` goes up whenever a rider joins or leaves or the total changes, so that a watcher
+// misses none of those.
 // `mailbox` is the driver's key from mailbox.stet, which routes saved by older builds don't have.
 // upgrade.stet gives those an `address`, which is the driver's too, unless the driver has left.
 pub data Route {

@@ -14,8 +14,8 @@ const max_trips_per_member = 200
 // Each trip may mail colleagues, so adding and removing one in a loop would fill their inboxes.
 const adding = rate.Rate { name: "new trips", n: 300, per: 1h }
 
-// Counts a try at adding trips, and returns its refusal if it's over the limit. Fail with that
-// inside the write, so that a repeat of an earlier try still gets its first reply.
+// Counts a try at adding or changing trips, and returns its refusal if it's over the limit. Fail
+// with that inside the write, so that a repeat of an earlier try still gets its first reply.
 pub fn count_try(member: Str, trips: Int = 1) -> error.Error? {
   key = mailbox.of(database.members(), member) else member
   if rate.spend(adding, key, trips) { none } else { rate.over_limit_error(adding, key, trips) }

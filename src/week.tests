@@ -23,8 +23,13 @@ pub fn set_clock(to: Str) {
 
 // ## The parts of a body
 
-pub fn car(home: Str = oxford.dans_home, seats: Int = 3, office: Str = oxford.office) -> Text {
-  "\"waypoints\":[{home},{office}],\"seats\":{seats},\"max_detour_m\":5000"
+pub fn car(
+  home: Str = oxford.dans_home,
+  seats: Int = 3,
+  office: Str = oxford.office,
+  max_detour: Int = 5_000,
+) -> Text {
+  "\"waypoints\":[{home},{office}],\"seats\":{seats},\"max_detour_m\":{max_detour}"
 }
 
 pub fn rider(home: Str = oxford.anns_home, office: Str = oxford.office) -> Text {
@@ -60,8 +65,9 @@ pub fn dated(
   day: Str,
   earliest: Str = "07:30",
   latest: Str = "08:00",
+  offer: Str = car(),
 ) -> Text {
-  plan = if kind == "routes" { car() } else { rider() }
+  plan: Text = if kind == "routes" { offer } else { rider() }
   ends = "\"earliest\":\"2035-03-{day}T{earliest}:00Z\",\"latest\":\"2035-03-{day}T{latest}:00Z\""
   owner.post("/{kind}", "\{{plan},\"window\":\{{ends}}}").text_at("id")
 }

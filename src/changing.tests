@@ -1,0 +1,189 @@
+// Changing a route's seats or detour limit. Dated trips are on Tuesday 6 March.
+import server/scenarios { Reply, TestClient, checkpoint, kill, move_clock, start, wait }
+import ./oxford { eves_home }
+import ./scene { answer, asked, sign_up }
+import ./week { car, from_sunday, set_clock, standings, subjects, trip }
+
+with scenarios
+
+fn drive(driver: TestClient, offer: Str = car()) -> Text {
+  week.dated(driver, "routes", "06", offer: offer)
+}
+
+fn ask(rider: TestClient) -> Text { week.dated(rider, "rides", "06") }
+
+fn change(driver: TestClient, route: Str, body: Str) -> Reply {
+  driver.patch("/routes/{route}", body)
+}
+
+fn limits(route: Reply) -> (Int, Int) {
+  (route.int_at("seats.total"), route.int_at("max_detour_m"))
+}
+
+test "a new seat is offered at once, and the route keeps its rider, who isn't mailed" {
+  from_sunday(() => {
+    (dan, ann, bob) = (sign_up("dan"), sign_up("ann"), sign_up("bob"))
+    route = drive(dan, car(seats: 1))
+    before = answer(dan, route, ask(ann), "accept")
+    bobs = ask(bob)
+    expect standings(bob) == "06 waiting"
+    live = ann.stream("/routes/{route}/seats/changes")
+    expect live.read_for(5s).size == 1
+
+    since = checkpoint()
+    reply = change(dan, route, `{"seats":2}`)
+    expect reply.status() == 200 and reply.json_at("seats") == `{"total":2,"taken":1,"free":1}`
+    expect (reply.int_at("max_detour_m"), reply.int_at("detour_m")) == (5_000, 817)
+    for field in ["id", "window", "departure", "stops", "riders"] {
+      expect reply.json_at(field) == before.json_at(field)
+    }
+
+    expect reply.text_at("proposals.0.ride") == bobs and reply.int_at("proposals.0.added_m") == 0
+    expect subjects(since, "dan") == ["A colleague would like a ride"]
+    expect standings(ann) == "06 confirmed dan" and subjects(since, "ann") == []
+    expect live.read_for(2s).size == 1
+
+    kill()
+    start([])
+    expect dan.get("/routes/{route}").body == reply.body
+  })
+}
+
+test "a higher limit takes a waiting ride once it's enough" {
+  from_sunday(() => {
+    (dan, ann) = (sign_up("dan"), sign_up("ann"))
+    (route, ride) = (drive(dan, car(max_detour: 500)), ask(ann))
+    expect standings(ann) == "06 waiting"
+    expect limits(change(dan, route, `{"max_detour_m":816}`)) == (3, 816)
+    expect standings(ann) == "06 waiting"
+    expect change(dan, route, `{"max_detour_m":817}`).text_at("proposals.0.ride") == ride
+    expect answer(dan, route, ride, "accept").status() == 200
+  })
+}
+
+test "with fewer seats the newest requests move on, and the oldest keeps its deadline" {
+  from_sunday(() => {
+    (dan, eve) = (sign_up("dan"), sign_up("eve"))
+    (ann, bob, cy) = (sign_up("ann"), sign_up("bob"), sign_up("cy"))
+    (route, _) = (drive(dan), drive(eve, car(eves_home)))
+    for rider in [ann, bob, cy] {
+      expect rider.get("/rides/{ask(rider)}").text_at("car.route") == route
+    }
+
+    answer_by = trip(ann, "rides", "06").text_at("car.answer_by")
+    move_clock(1h)
+    for seats in [1, 3] {
+      expect limits(change(dan, route, "\{\"seats\":{seats}}")) == (seats, 5_000)
+      expect [ann, bob, cy].map(standings)
+        == ["06 proposed dan", "06 proposed eve", "06 proposed eve"]
+      expect trip(ann, "rides", "06").text_at("car.answer_by") == answer_by
+      expect [bob, cy].all(rider => asked(rider) == ["dan@example.com", "eve@example.com"])
+    }
+  })
+}
+
+test "a proposal that stops fitting moves on, but hasn't been refused" {
+  from_sunday(() => {
+    (dan, ann) = (sign_up("dan"), sign_up("ann"))
+    (route, ride) = (drive(dan), ask(ann))
+    expect change(dan, route, `{"max_detour_m":800}`).int_at("proposals.size") == 0
+    expect standings(ann) == "06 waiting"
+    late = answer(dan, route, ride, "accept")
+    expect late.status() == 404 and late.text_at("error") == "no_proposal"
+
+    expect limits(change(dan, route, `{"seats":4,"max_detour_m":5000}`)) == (4, 5_000)
+    expect standings(ann) == "06 proposed dan" and asked(ann) == ["dan@example.com"]
+  })
+}
+
+test "on a commute's route it changes that day alone, and a regular gets the new seat" {
+  from_sunday(() => {
+    (dan, ann, bob, cy) = (sign_up("dan"), sign_up("ann"), sign_up("bob"), sign_up("cy"))
+    commute = week.drive(dan, seats: 1)
+    route = trip(dan, "routes", "06").text_at("id")
+    _ = (answer(dan, route, ask(bob), "accept"), ask(cy), week.ride(ann))
+    _ = week.answer(dan, ann, "05", "accept?always=true")
+    expect standings(ann) == "05 confirmed dan, 06 waiting, 07 08 09 12 confirmed dan"
+
+    reply = change(dan, route, `{"seats":2}`)
+    expect reply.text_at("commute") == commute and reply.int_at("seats.taken") == 2
+    expect standings(ann) == "05 06 07 08 09 12 confirmed dan"
+    expect standings(bob) == "06 confirmed dan" and standings(cy) == "06 waiting"
+
+    set_clock("05T07:30")
+    expect dan.get("/commutes/{commute}").int_at("seats") == 1
+    for day in ["05", "07", "08", "09", "12", "13"] {
+      expect limits(trip(dan, "routes", day)) == (1, 5_000)
+    }
+
+    _ = week.away(dan, commute, "06", "06")
+    expect dan.get("/routes/{route}").status() == 404
+  })
+}
+
+// ## Refusals
+
+test "a bad body, someone else's change and a late one are refused, and change nothing" {
+  from_sunday(() => {
+    (dan, eve, ann) = (sign_up("dan"), sign_up("eve"), sign_up("ann"))
+    route = drive(dan)
+    before = answer(dan, route, ask(ann), "accept")
+    for body in [
+      `{}`,
+      `{"seats":0}`,
+      `{"seats":21}`,
+      `{"seats":4,"max_detour_m":-1}`,
+      `{"seats":4,"max_detour_m":1000001}`,
+      `{"seats":4,"max_detour_m":null}`,
+      `{"seats":4,"waypoints":[]}`,
+    ] {
+      expect change(dan, route, body).status() == 400
+      expect dan.get("/routes/{route}").body == before.body
+    }
+
+    for other in [ann, eve] { expect change(other, route, `{"seats":4}`).status() == 404 }
+    set_clock("06T08:01")
+    late = change(dan, route, `{"seats":4}`)
+    expect late.status() == 409 and late.text_at("error") == "window_passed"
+    expect dan.get("/routes/{route}").body == before.body and limits(before) == (3, 5_000)
+  })
+}
+
+test "a driver can come down to what their riders use, and no further" {
+  from_sunday(() => {
+    (dan, ann, bob, cy) = (sign_up("dan"), sign_up("ann"), sign_up("bob"), sign_up("cy"))
+    route = drive(dan)
+    for rider in [ann, bob] { _ = answer(dan, route, ask(rider), "accept") }
+    _ = ask(cy)
+    live = ann.stream("/routes/{route}/seats/changes")
+    expect live.read_for(5s).size == 1
+    (since, before) = (checkpoint(), dan.get("/routes/{route}"))
+    for (body, code) in [
+      (`{"seats":1}`, "too_few_seats"),
+      (`{"seats":1,"max_detour_m":9000}`, "too_few_seats"),
+      (`{"max_detour_m":816}`, "limit_too_low"),
+      (`{"seats":2,"max_detour_m":816}`, "limit_too_low"),
+    ] {
+      reply = change(dan, route, body)
+      expect reply.status() == 409 and reply.text_at("error") == code
+      expect dan.get("/routes/{route}").body == before.body
+    }
+
+    expect live.read_for(2s).is_empty()
+    expect limits(change(dan, route, `{"seats":2,"max_detour_m":817}`)) == (2, 817)
+    expect [ann, bob, cy].map(standings) == ["06 confirmed dan", "06 confirmed dan", "06 waiting"]
+    expect ["dan", "ann", "bob", "cy"].all(name => subjects(since, name) == [])
+  })
+}
+
+test "a car has set off once its rider's window has passed, though its driver's hasn't" {
+  from_sunday(() => {
+    (dan, ann) = (sign_up("dan"), sign_up("ann"))
+    route = drive(dan)
+    _ = answer(dan, route, week.dated(ann, "rides", "06", latest: "07:40"), "accept")
+    set_clock("06T07:39")
+    expect change(dan, route, `{"seats":4}`).status() == 200
+    set_clock("06T07:41")
+    expect change(dan, route, `{"seats":5}`).text_at("error") == "window_passed"
+  })
+}
