@@ -1,5 +1,8 @@
 // Changing a route's seats or detour limit. Dated trips are on Tuesday 6 March.
-import server/scenarios { Reply, TestClient, checkpoint, kill, move_clock, start, wait }
+import tasks
+import server/scenarios {
+  Reply, TestClient, becomes_true, checkpoint, kill, move_clock, start, wait,
+}
 import ./oxford { eves_home }
 import ./scene { answer, asked, sign_up }
 import ./week { car, from_sunday, set_clock, standings, subjects, trip }
@@ -121,6 +124,35 @@ test "on a commute's route it changes that day alone, and a regular gets the new
   })
 }
 
+test "an overdue ride moves to a car that gains room, and the line gets the room that it left" {
+  from_sunday(() => {
+    (dan, eve, ann, bob) = (sign_up("dan"), sign_up("eve"), sign_up("ann"), sign_up("bob"))
+    _ = drive(dan, car(seats: 1))
+    eves = drive(eve, car(eves_home, seats: 1, max_detour: 500))
+    _ = (ask(ann), ask(bob))
+    set_clock("05T00:01")
+    expect [ann, bob].map(standings) == ["06 proposed dan", "06 waiting"]
+    _ = change(eve, eves, `{"max_detour_m":1907}`)
+    expect [ann, bob].map(standings) == ["06 proposed eve", "06 proposed dan"]
+  })
+}
+
+test "a regular who fits under a higher limit goes ahead of a proposal" {
+  from_sunday(() => {
+    (dan, ann, bob) = (sign_up("dan"), sign_up("ann"), sign_up("bob"))
+    _ = (week.drive(dan, seats: 1), week.ride(ann))
+    route = trip(dan, "routes", "06").text_at("id")
+    _ = change(dan, route, `{"max_detour_m":500}`)
+    _ = week.answer(dan, ann, "05", "accept?always=true")
+    _ = week.post(bob, week.rider(oxford.dans_home), week.weekly(`"tue"`))
+    expect standings(ann).starts_with("05 confirmed dan, 06 waiting")
+    expect standings(bob) == "06 proposed dan"
+
+    expect change(dan, route, `{"max_detour_m":817}`).int_at("seats.taken") == 1
+    expect standings(ann) == "05 06 07 08 09 12 confirmed dan" and standings(bob) == "06 waiting"
+  })
+}
+
 // ## Refusals
 
 test "a bad body, someone else's change and a late one are refused, and change nothing" {
@@ -185,5 +217,65 @@ test "a car has set off once its rider's window has passed, though its driver's 
     expect change(dan, route, `{"seats":4}`).status() == 200
     set_clock("06T07:41")
     expect change(dan, route, `{"seats":5}`).text_at("error") == "window_passed"
+  })
+}
+
+// ## Races and faults
+
+test "when a driver gives a seat and takes it away at once, just one of those happens" {
+  from_sunday(() => {
+    (dan, ann, bob) = (sign_up("dan"), sign_up("ann"), sign_up("bob"))
+    route = drive(dan, car(seats: 2))
+    _ = answer(dan, route, ask(ann), "accept")
+    bobs = ask(bob)
+    (accepted, changed) = simulate(
+      only: [],
+      () => tasks.all(
+        () => answer(dan, route, bobs, "accept"),
+        () => change(dan, route, `{"seats":1}`),
+      ),
+    )
+
+    total = dan.get("/routes/{route}").int_at("seats.total")
+    seen = (accepted.status(), changed.status(), total, standings(bob))
+    expect seen == (200, 409, 2, "06 confirmed dan") or seen == (404, 200, 1, "06 waiting")
+    expect standings(ann) == "06 confirmed dan"
+  })
+}
+
+test "when the seats and the limit are changed at once, neither change is lost" {
+  from_sunday(() => {
+    dan = sign_up("dan")
+    route = drive(dan)
+    _ = simulate(
+      only: [],
+      () => tasks.all(
+        () => change(dan, route, `{"seats":2}`),
+        () => change(dan, route, `{"max_detour_m":900}`),
+      ),
+    )
+
+    expect limits(dan.get("/routes/{route}")) == (2, 900)
+  })
+}
+
+test "whatever fails, the rider keeps their seat, and a proposal moves on only if the change is saved" {
+  set_time_limit(5m)
+  from_sunday(() => {
+    (dan, ann, bob) = (sign_up("dan"), sign_up("ann"), sign_up("bob"))
+    route = drive(dan)
+    _ = (answer(dan, route, ask(ann), "accept"), ask(bob))
+    wait(5s)
+    reply = simulate(() => {
+      first = change(dan, route, `{"seats":1}`)
+      wait(2s)
+      first
+    })
+
+    is_saved = dan.get("/routes/{route}").int_at("seats.total") == 1
+    if reply.end is :status(200) { expect is_saved }
+    expected = if is_saved { "06 waiting" } else { "06 proposed dan" }
+    expect becomes_true(5m, () => standings(bob) == expected)
+    expect standings(ann) == "06 confirmed dan"
   })
 }

@@ -26,6 +26,20 @@ test "the driver and the riders see the count change as others join and leave" {
   })
 }
 
+test "they are told when the total changes, and not when it stays" {
+  with_server(() => {
+    (dan, ann) = (sign_up("dan"), sign_up("ann"))
+    route = post_route(dan, seats: 3).text_at("id")
+    _ = seat(ann, dan, route)
+    live = ann.stream("/routes/{route}/seats/changes")
+    expect counts(ann, route, live) == [2]
+    expect dan.patch("/routes/{route}", `{"seats":3,"max_detour_m":4000}`).status() == 200
+    expect counts(ann, route, live) == []
+    _ = dan.patch("/routes/{route}", `{"seats":1}`)
+    expect counts(ann, route, live) == [0]
+  })
+}
+
 test "a stranger can't watch a car, and nor can a rider who was refused" {
   with_server(() => {
     (dan, ann) = (sign_up("dan"), sign_up("ann"))

@@ -91,10 +91,23 @@ test "whichever trips someone adds and from whichever account, a colleague's mai
   })
 }
 
+test "changing a route counts as one trip" {
+  with_server(() => {
+    dan = sign_up("dan")
+    path = "/routes/{post_route(dan).text_at("id")}"
+    for _ in 0..299 { expect dan.patch(path, `{"seats":3}`).status() == 200 }
+    expect dan.patch(path, `{"seats":4}`).status() == 429
+    expect dan.get(path).int_at("seats.total") == 3
+    expect post_route(dan, earliest: "17:00", latest: "18:00").status() == 429
+    expect sign_up("eve").patch(path, `{"seats":4}`).status() == 404
+  })
+}
+
 // Makes every kind of write about trips, each with a key of its own, and returns the replies.
 fn write_everything(dan: TestClient, ann: TestClient) -> List<(Int, Text)> {
   var replies: List<Reply> = [post_route(keyed(dan, "post"))]
   route = replies[0].text_at("id")
+  replies.push(keyed(dan, "change").patch("/routes/{route}", `{"seats":3}`))
   for word in ["accept", "refuse", "pass"] {
     asked = ask_for_ride(keyed(ann, "ask-{word}"))
     ride = asked.text_at("id")
