@@ -48,6 +48,8 @@
 - A ride is proposed to one driver at a time, and isn't moved if a better car is posted later. Of
   two cars that it lengthens equally, it goes to the one whose departure window ends first, and
   then to the one that was posted first.
+- A member who deletes their account gives up their rides one at a time, oldest request first. So a
+  ride in line goes to the first car that this frees, even if the next would be better.
 - A proposal doesn't take a seat, but a car never has more open proposals than free seats. Overdue
   ones count, so two overdue rides in two cars that have no other room don't swap.
 - A proposal's `answer_by` is fixed when it's made. It's half the time then left until the car's last

@@ -196,9 +196,25 @@ fn World.post(edit self, person: Person, id: Str, offer: Offer) {
   })
 }
 
+// Leaving comes to the same as removing each trip in turn, so each of those is judged.
 fn World.leave(edit self, person: Person) {
   member = @member(person)
-  @change(member, (state, tx) => trips.remove_all(edit state, edit tx, member))
+  var left = copy @state, leaving = saved_state.fake_tx(member, @now)
+  trips.remove_all(edit left, edit leaving, member)
+  saved_state.run_rules(@state, left, edit leaving)
+  expect leaving.broken_rule is none
+
+  for id in @state.rides_of(member) {
+    @change(member, (state, tx) => matching.cancel(edit state, edit tx, id))
+  }
+
+  for id in @state.routes_of(member) {
+    @change(member, (state, tx) => matching.withdraw(edit state, edit tx, id))
+  }
+
+  expect left.rides.all().to_list() == @state.rides.all().to_list()
+  expect left.routes.all().to_list() == @state.routes.all().to_list()
+  expect left.vacancies.all().to_list() == @state.vacancies.all().to_list()
   @times_left[person] += 1
 }
 

@@ -145,3 +145,17 @@ test "every write about trips gives a repeat its first reply, whatever would ref
     expect write_everything(dan, ann) == first
   })
 }
+
+// Dan's car would be the better for Bo, but Ann's older ride is in Eve's.
+test "a member who leaves gives up their seats one at a time, oldest request first" {
+  with_server(() => {
+    (dan, eve, ann, bo) = (sign_up("dan"), sign_up("eve"), sign_up("ann"), sign_up("bo"))
+    eves = post_route(eve, north: 1, seats: 1, latest: "07:40").text_at("id")
+    dans = post_route(dan, seats: 1, earliest: "07:50").text_at("id")
+    _ = answer(eve, eves, ask_for_ride(ann, latest: "07:40").text_at("id"), "accept")
+    _ = answer(dan, dans, ask_for_ride(ann, earliest: "07:50").text_at("id"), "accept")
+    expect ask_for_ride(bo).text_at("status") == "waiting"
+    expect ann.call("DELETE", "/me", `{"password":"ann password"}`).status() == 204
+    expect becomes_true(5s, () => standing(bo) == "proposed {eves}")
+  })
+}
