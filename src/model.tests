@@ -23,6 +23,7 @@ type Step =
   | refuse(Person)
   | turn_down(Person)
   | cancel(Person)
+  | change_route(Person, Few, Few)
   | withdraw(Person)
   | leave(Person)
   | leave_and_repost(Person)
@@ -144,6 +145,36 @@ fn judge(before: State, state: State, refusals: Refusals, now: Moment) {
       }
       :searching(_) | :seated(_) | :departed => {}
     }
+  }
+}
+
+// A driver has asked for these limits.
+pub fn judge_limits(
+  before: State,
+  state: State,
+  route_id: Str,
+  seats: Int,
+  limit: Int,
+  now: Moment,
+) {
+  (was, car) = (before.route(route_id).car, state.route(route_id).car)
+  detour = driven(was.stops.map(stop => stop.at)) - driven(was.offer.waypoints)
+  if was.departure.latest < now or seats < was.riders.size or limit < detour {
+    expect car == was
+    return
+  }
+
+  expect car.offer == Offer { ..was.offer, seats, max_detour: limit }
+  expect car.riders.first_items(was.riders.size) == was.riders
+
+  // The oldest requests that fit stay, unless they are overdue and another car now has room.
+  var free = seats - car.riders.size
+  for (id, ride) in before.rides.all().to_list() {
+    if not ride.is_proposed_to(route_id) { continue }
+    stays = free > 0 and cost(state, car, ride.journey, now) is not none
+    if stays { free -= 1 }
+    expect state.ride(id).is_proposed_to(route_id) == stays or (stays and ride.is_overdue())
+    expect state.ride(id).refused == ride.refused
   }
 }
 
@@ -269,6 +300,15 @@ fn World.play(edit self, step: Step) {
       (ride_id, ride) = pick(@state.rides.all().to_list(), number) else return
       @change(ride.rider, (state, tx) => matching.cancel(edit state, edit tx, ride_id))
     }
+    :change_route(number, seats, detour) => {
+      (route_id, route) = pick(@state.routes.all().to_list(), number) else return
+      (before, limit) = (copy @state, detour * 2_500)
+      @change(route.driver, (state, tx) => {
+        matching.change_route(edit state, edit tx, route_id, seats + 1, limit)
+      })
+
+      judge_limits(before, @state, route_id, seats + 1, limit, @now)
+    }
     :withdraw(number) => {
       (route_id, route) = pick(@state.routes.all().to_list(), number) else return
       @change(route.driver, (state, tx) => matching.withdraw(edit state, edit tx, route_id))
@@ -305,11 +345,11 @@ test "each proposal is the best one open, and nobody waits whom a car could take
 // Generated lists are short, so this one plays long, crowded mornings.
 test "the same holds through a busy morning" (seed: u32) {
   var world = World {}, rng = random.new(seed)
-  for _ in 0..80 {
+  for _ in 0..95 {
     (a, b, c) = (any_spot(edit rng), any_spot(edit rng), any_spot(edit rng))
     slot = Slot { start: rng.below(4), length: rng.below(4) }
     person = rng.below(8)
-    world.play(match rng.below(34) {
+    world.play(match rng.below(40) {
       0..=3 => :post(person, a, b, c, slot, rng.below(4), rng.below(4))
       4..=14 => :ask(person, a, b, slot)
       15..=21 => :accept(person)
@@ -319,6 +359,7 @@ test "the same holds through a busy morning" (seed: u32) {
       28 => :leave(person)
       29..=30 => :leave_and_repost(person)
       31..=32 => :turn_down(person)
+      33..=38 => :change_route(person, rng.below(4), rng.below(4))
       else => :pass_time
     })
   }

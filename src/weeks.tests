@@ -6,7 +6,7 @@ import time { Date }
 import server/saved_state { Tx }
 import ./car { Car, Journey }
 import ./matching { Side }
-import ./model { any_spot, asked_about, cost, is_refused, judge_line, Refusals }
+import ./model { any_spot, asked_about, cost, is_refused, judge_limits, judge_line, Refusals }
 import ./schedule
 import ./state { Commute, Driving, Pair, Plan, Ride, Riding, Route, State }
 import ./trips
@@ -302,6 +302,20 @@ fn World.end_regular(edit self, pair: Pair, is_by_rider: Bool) {
   }
 }
 
+// It changes that route alone.
+fn World.change_route(edit self, id: Str, seats: Int, limit: Int) {
+  before = copy @state
+  @change(before.route(id).driver, (state, tx) => {
+    matching.change_route(edit state, edit tx, id, seats, limit)
+  })
+
+  judge_limits(before, @state, id, seats, limit, @now)
+  expect @state.commutes.all().to_list() == before.commutes.all().to_list()
+  for (other, route) in before.routes.all().to_list() {
+    expect other == id or @state.route(other).car == route.car
+  }
+}
+
 // Sets a commute's away, or deletes it if there's none.
 fn World.skip(edit self, at: Int, away: (Int, Int)?) {
   Posted { id, owner, .. } = copy @commutes[at]
@@ -331,7 +345,7 @@ fn World.play(edit self, edit rng: random.Rng) {
   (person, today) = ("{rng.below(9)}", time.date(@now).day_number())
   (rides, routes) = (@state.rides.all().to_list(), @state.routes.all().to_list())
   with_cars = rides.filter_map(((id, ride)) => (id, try ride.car(), ride.needs_car()))
-  match rng.below(40) {
+  match rng.below(46) {
     0..=6 => if @commutes.size < 9 {
       @post(person, drives: @commutes.count(it => it.drives) < 3, rng: edit rng)
     }
@@ -357,6 +371,12 @@ fn World.play(edit self, edit rng: random.Rng) {
         rng.below(@commutes.size),
         if rng.below(4) == 0 { none } else { (first, first + rng.below(3)) },
       )
+    }
+    34..=39 => {
+      wanted = routes.filter(((id, _)) => not @state.regular_rides(id).is_empty())
+      if rng.choice(if wanted.is_empty() { routes } else { wanted }) is some((id, _)) {
+        @change_route(id, seats: 1 + rng.below(3), limit: [0, 2_000, 14_000][rng.below(3)])
+      }
     }
     else => @now += [10m, 715m, 24h, 72h][rng.below(4)]
   }
@@ -385,5 +405,5 @@ test "each day is made once, and regulars get the seats that they should and no 
 ) {
   set_time_limit(5m)
   var world = World {}, rng = random.new(seed)
-  for _ in 0..90 { world.play(edit rng) }
+  for _ in 0..105 { world.play(edit rng) }
 }
