@@ -57,6 +57,9 @@ with Server() as server:
     for extra in listed("commutes", dan)[1:]:
         write("delete", 204, "DELETE", f"/commutes/{extra['id']}", dan)
 
+    last_day = f"/routes/{listed('routes', dan)[-1]['id']}"
+    write("change", 200, "PATCH", last_day, dan, {"seats": 1})
+
     # Each is accepted for the first day and then cancels it, which leaves room to accept the next.
     commutes = []
     for i, rider in enumerate(riders):
@@ -64,6 +67,8 @@ with Server() as server:
         first = listed("rides", rider)[0]
         accept(dan, first)
         write("cancel", 204, "DELETE", f"/rides/{first['id']}", rider)
+    assert riders_of(dan)[-1] == [0]
+    write("change", 200, "PATCH", last_day, dan, {"seats": 20})
     assert riders_of(dan) == [list(range(20))] * 7
     assert [it["commute"] for it in listed("commutes", dan)[0]["regulars"]] == commutes
 

@@ -53,6 +53,12 @@ with Server() as server:
         check(route)
         return route
 
+    def change(route, body, status=200):
+        began = time.monotonic()
+        reply = server.call(status, "PATCH", f"/routes/{route['id']}", body, bus)
+        print(f"changing to {body}: {time.monotonic() - began:.2f} s")
+        return reply
+
     def status(token):
         return server.call(200, "GET", "/rides", token=token)["rides"][0]["status"]
 
@@ -62,7 +68,9 @@ with Server() as server:
 
     # Half of the riders ask before there's a car, and the first car takes all that it can.
     at_once("asking early", lambda it: server.call(201, "POST", "/rides", *it), rides[::2])
-    server.call(201, "POST", "/routes", offer(20, 1_000_000), bus)
+    empty = server.call(201, "POST", "/routes", offer(20, 1_000_000), bus)
+    assert change(empty, {"seats": 1})["proposals"] == empty["proposals"][:1]
+    assert len(change(empty, {"seats": 20})["proposals"]) == 20
     full = accept_all(bus)
     assert full["seats"]["free"] == 0 and len(full["stops"]) == 140
 
@@ -73,6 +81,11 @@ with Server() as server:
     server.kill()
     server.start()
     assert server.call(200, "GET", f"/routes/{full['id']}", token=bus) == full
+
+    assert change(full, {"seats": 19}, 409)["error"] == "too_few_seats"
+    assert change(full, {"max_detour_m": full["detour_m"] - 1}, 409)["error"] == "limit_too_low"
+    assert change(full, {"max_detour_m": full["detour_m"]})["stops"] == full["stops"]
+    assert change(full, {"max_detour_m": 1_000_000}) == full
 
     # A rider turns the full car down, and is searched for among all the others.
     leaver = full["riders"][0]
