@@ -5,7 +5,7 @@ part parting, regulars
 import error
 import unicode
 import server/saved_state { Tx }
-import ./car { Car, DetourLimit, Fit, Rider, Seats }
+import ./car { Car, DetourLimit, Fit, Offer, Rider, Seats }
 import ./notices
 import ./schedule
 import ./state {
@@ -266,6 +266,32 @@ pub fn change_route(
   seats: Seats,
   max_detour: DetourLimit,
 ) {
+  claim state.keeps_rules(old state, tx.now)
+
+  // Nobody loses a seat, in this car or any other.
+  claim every id: Text {
+    if (old state).rides.row(id)?.status is some(:seated(seat)) { state.is_seated(seat, id) }
+  }
+
+  // It's refused only if the car has set off or its riders use more, and then nothing changes.
+  claim (old state).routes.row(route_id) is some(Route { car, .. })
+    and fails
+      == (car.departure.latest < tx.now or seats < car.riders.size or max_detour < car.detour)
+  claim if fails { identical(state, old state) }
+
+  // Those two terms of that one route are all that's offered differently.
+  claim if succeeds {
+    every id: Text {
+      if (old state).routes.row(id)?.car.offer is some(was) {
+        state.routes.row(id)?.car.offer is some(offer)
+          and identical(
+            offer,
+            if id == route_id { Offer { ..was, seats, max_detour } } else { was },
+          )
+      }
+    }
+  }
+
   set_limits(edit state, route_id, seats, max_detour, tx.now)
   seat_regulars(edit state, edit tx, state.regular_rides(route_id))
   review(edit state, edit tx, route_id)
@@ -279,6 +305,8 @@ fn set_limits(
   max_detour: DetourLimit,
   now: Moment,
 ) {
+  claim state.shrinks_from(old state, now)
+
   var route = state.route(route_id)
   if route.car.departure.has_passed(now) { fail window_passed() }
   if seats != route.car.offer.seats { route.seat_changes += 1 }
