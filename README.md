@@ -46,6 +46,11 @@ Dan posts a route, Ann asks for a ride, and Dan accepts it. ROUTE and RIDE are t
     curl 127.0.0.1:8080/routes/ROUTE/seats -H 'Authorization: Bearer ANNS_TOKEN'
     curl -N 127.0.0.1:8080/routes/ROUTE/seats/changes -H 'Authorization: Bearer ANNS_TOKEN'
 
+Until the car sets off, Dan can change its seats, its detour limit or both, and Ann keeps her seat:
+
+    curl -X PATCH 127.0.0.1:8080/routes/ROUTE -H 'Authorization: Bearer DANS_TOKEN' --json '{
+      "seats": 2, "max_detour_m": 3000}'
+
 A commute has `weekly` in place of `window`. Its routes are made eight days ahead, and its rides
 seven. If both have posted one, Dan can add `?always=true` as he accepts, and Ann's rides are then
 confirmed in his car whenever they fit:
@@ -66,6 +71,7 @@ The time zones are built in, so build it again when a country that you serve cha
 | `DELETE /me` | Deletes the account, its commutes and its trips. Ten minutes after logging in, it takes the `password` |
 | `POST /routes` | Posts a route |
 | `GET /routes`, `GET /routes/:id` | The driver's routes, with their stops, detour, riders and proposals. Each proposal has an `answer_by` |
+| `PATCH /routes/:id` | Changes the total of `seats`, the `max_detour_m` or both, for that day alone. Less than its riders already use gets 409 `too_few_seats` or `limit_too_low` |
 | `POST /routes/:id/proposals/:ride/accept`, `…/refuse` | The driver's answer. With `?always=true`, accepting makes the rider a regular, and refusing covers all of their commute's rides |
 | `DELETE /routes/:id` | Withdraws a route |
 | `POST /rides` | Asks for a ride |
@@ -78,7 +84,7 @@ The time zones are built in, so build it again when a country that you serve cha
 | `DELETE /commutes/:id` | Removes a commute, its regulars, and its trips whose windows haven't opened |
 | `DELETE /commutes/:id/regulars/:other` | Ends a regular for good, from either side. `:other` is the other commute's id |
 | `GET /routes/:id/seats` | A car's `total`, `taken` and `free` seats |
-| `GET /routes/:id/seats/changes` | Server-sent events: `changed` comes at once and whenever a rider joins or leaves, to say that the seats should be read again |
+| `GET /routes/:id/seats/changes` | Server-sent events: `changed` comes at once and whenever a rider joins or leaves or the total changes, to say that the seats should be read again |
 | `GET /healthz` | Whether the server is ready |
 
 A refusal has a code and a sentence, as in `{"error": "same_trip", "message": "…"}`. A write about
@@ -93,7 +99,7 @@ what it asks, with the places, times and limits that were sent, is only tested.
 Of a car:
 - Its detour is its length with its riders' stops minus its length without them, and is never over
   the driver's limit. A rider's leaving never makes it longer.
-- It never has more riders than the seats that were offered.
+- It never has more riders than the seats that are offered.
 - Each rider in it is picked up once, and later dropped off once, at the places that their ride asked
   for. The driver's waypoints keep their order.
 - Its departure window lies within the driver's window and each of its riders'. Until it sets off,
@@ -109,6 +115,14 @@ Of every request and job, starting from an empty store:
 - A ride is seated only by the driver that it was proposed to, or as a regular of that car's commute.
 - These rest on checks, at every call, that a ride still needs a car when one is sought for it or
   offered it, and that one which is seated as a regular is a regular.
+
+Of changing a route, for one change:
+- Everyone who had a seat still has it, in the same car.
+- It's turned down just when the car has set off, or its riders use more seats or detour than it would
+  leave, and then no route or ride changes. Otherwise that route has the new seats and limit, and
+  every route keeps its other terms.
+- The refusals of a bad body, of a stranger and at the hourly limit, and which proposals stay, are
+  only tested.
 
 Of matching, for one search or one offer of a car:
 - A search proposes a ride to the car that it lengthens least, of those that it fits, that have room
@@ -141,6 +155,8 @@ Of who sees a pickup:
 **Checked at every change,** which isn't saved if it fails:
 - Only its owner posts or deletes a commute. Only its owner or their commute adds a trip, and only its
   owner removes one that's still to come.
+- Only its driver changes a route's seats or limit, and only until it sets off. No rider leaves the
+  car in that change. A route's waypoints, window and commute never change.
 - A ride is never again proposed to or seated with a driver who refused it, or whom its rider refused.
   A refusal that's recorded for a commute is on all of its rides, now and later.
 - A ride's `asked` has each driver that it's proposed to or seated with, and never loses one. That the
@@ -156,6 +172,8 @@ Of who sees a pickup:
   its deadline, who is mailed, who sees each pickup and whom its rider is told of.
 - Random weeks of commutes are judged by a plain reading of their rules: when each day is made or
   skipped, which car a regular takes, who goes first, and what parting undoes.
+- Drivers also change their seats and limits in random mornings and weeks, which are judged on who
+  stays, who moves on and who gets the room.
 - Scenes that differ in one pickup are compared on every route about trips, for riders in the same car,
   a fellow regular, a refused driver and a driver who wasn't asked.
 - A search of generated requests looks for a broken rule or a 500. It can't read a mailed code, so
