@@ -94,7 +94,10 @@ day.
 ## What's proved, checked and tested
 
 **Proved,** taking the store's library on trust. These say what can't happen. That a request does
-what it asks, with the places, times and limits that were sent, is only tested.
+what it asks, with the places, times and limits that were sent, is only tested. In all of them:
+- Distances are straight lines from stop to stop, so a detour by road can be longer than the limit.
+- A car has "set off" once the last moment of its departure window has passed.
+- Each account counts as a person, so someone with two addresses counts as two.
 
 Of a car:
 - Its detour is its length with its riders' stops minus its length without them, and is never over
@@ -103,9 +106,9 @@ Of a car:
 - Each rider in it is picked up once, and later dropped off once, at the places that their ride asked
   for. The driver's waypoints keep their order.
 - Its departure window lies within the driver's window and each of its riders'. Until it sets off,
-  a rider's joining or leaving keeps every time that suits them all.
+  that window has every time that suits them all, whoever joins or leaves.
 - A new rider's stops go where they add the least distance, between the route's ends and with the
-  other stops left in order. A car is found not to fit a ride only if it's full, has no time left that
+  other stops left in order. A ride fails to fit only if the car is full, has no time left that
   suits, or would go over its limit.
 
 Of every request and job, starting from an empty store:
@@ -113,44 +116,46 @@ Of every request and job, starting from an empty store:
   that may set off at the same moment, as a rider or a driver.
 - A ride whose car has set off never looks for another.
 - A ride is seated only by the driver that it was proposed to, or as a regular of that car's commute.
-- These rest on checks, at every call, that a ride still needs a car when one is sought for it or
-  offered it, and that one which is seated as a regular is a regular.
+- These rest on two checks that run on every call: a ride that's being found a car still needs one,
+  and a ride that's being seated as a regular's really is one.
 
-Of changing a route, for one change:
+Of a driver's valid request to change their route:
 - Everyone who had a seat still has it, in the same car.
-- It's turned down just when the car has set off, or its riders use more seats or detour than it would
-  leave, and then no route or ride changes. Otherwise that route has the new seats and limit, and
-  every route keeps its other terms.
-- The refusals of a bad body, of a stranger and at the hourly limit, and which proposals stay, are
-  only tested.
+- It's refused if the car has set off, or if it asks for fewer seats or less detour than the riders
+  already use. Then no route or ride changes.
+- Otherwise the route gets the new seats and limit. Nothing else that any driver offered changes.
+- The refusals for a bad body, a stranger and the hourly limit are only tested. So are which proposals
+  stay, and who gets any new room.
 
 Of matching, for one search or one offer of a car:
-- A search proposes a ride to the car that it lengthens least, of those that it fits, that have room
-  for a proposal and whose driver it hasn't refused or been refused by. A tie goes to the departure
-  window that ends first, and then to the lower id. For an overdue ride, it leaves out the drivers
-  in its `asked` too. The ride waits, or stays with its overdue driver, only if there's no such car.
-- The search at a deadline leaves a ride with its driver only if no such car can take it.
-- The deadline that's worked out is half the time left, from 5 minutes to 12 hours, and never past
-  the last moment. That a proposal is given it, and keeps it, is only tested.
-- A car that's offered to waiting and overdue rides is proposed only those that it could take, no
-  more than it has room for, and none ahead of one with a lower id.
+- A car can take a ride if the ride fits, the car has room for a proposal, and neither side has
+  refused the other. If the ride is overdue, the driver also mustn't be in its `asked`.
+- A search proposes a ride to the car that it lengthens least, of those that can take it. A tie goes to
+  the departure window that ends first, and then to the older route. The ride waits, or stays with a
+  driver whose time is up, only if no car can take it.
+- A car that's offered to waiting and overdue rides gets only those that it can take, oldest request
+  first, and no more than it has room for.
+- A deadline is worked out as half the time left, from 5 minutes to 12 hours, and never past the last
+  moment to set off. That a proposal is given that deadline, and keeps it, is only tested.
 - After either side refuses one ride, it isn't in any car of that driver's, or proposed to one. For a
-  regular's ride, that rests on a check as it's seated. Recognizing their new account by its address
-  is only tested.
-- That these run whenever they should, that ids go in order of age, that a car's room is then all
-  used, and that the room an overdue ride leaves is passed on in order, are only tested.
+  regular's ride, that rests on a check as it's seated. That the refusal covers that driver's new
+  account, and keeps no other driver away, is only tested.
+- The rest is only tested: that searches and offers run whenever they should, that ids tell which is
+  older, that all of a car's room gets used, who gets the room that an overdue ride leaves, and which
+  car a regular takes.
 
 Of who sees a pickup:
-- What a member is told of routes, rides, commutes and seats doesn't depend on the places of anyone
-  else's ride, unless it's in their car or proposed to it, or on the waypoints, stops or detour of
-  anyone else's car. That covers the refusal of a read, and the mail about trips, whose recipient is
-  checked whenever a letter names a place.
-- Nor does it depend on the `asked` of anyone else's ride, or on the places, schedule or `away` that
-  are stored with anyone else's commute.
-- The proof compares stores that have the same people in the same cars, so it doesn't cover what
-  being matched gives away, which can be enough to find a pickup (see NOTES.md). Nor does it cover
-  timing. That each handler passes its real caller, and what a write's refusal or the log says, are
-  only tested.
+- A member isn't shown where anyone else's ride begins or ends, unless it's in a car that they drive or
+  proposed to one. Nor are they shown the waypoints, stops or detour of anyone else's car.
+- They aren't shown the `asked` of anyone else's ride, or the places, schedule or `away` that are
+  stored with anyone else's commute.
+- That covers what they're told of routes, rides, commutes and seats, the refusal of a read, and the
+  mail about trips. A letter that names a place has its recipient checked as it's written.
+- It doesn't cover timing, or what being matched gives away, which can be enough to find a pickup (see
+  NOTES.md). Nor does it cover a write that repeats its `Idempotency-Key`. For a day, that gets its
+  first reply, with any pickup that was in it, even if the rider has since left.
+- That a reply or a letter goes to the member it was made for, and what a write's refusal or the log
+  says, are only tested.
 
 **Checked at every change,** which isn't saved if it fails:
 - Only its owner posts or deletes a commute. Only its owner or their commute adds a trip, and only its
@@ -164,8 +169,8 @@ Of who sees a pickup:
   tested.
 - A commute never makes two trips for one day, or brings back one that was removed.
 - Only a driver makes a regular, by accepting one of their rides, and it ends with either commute.
-- No regular's ride is left without a seat that their driver's car could give it. That the ride is
-  made in time is only tested.
+- No regular's ride is left without a seat that their driver's car could give it. Finding the regulars
+  who want a car that gains room, and making their rides in time, are only tested.
 
 **Only tested:**
 - Random days are played through the server, beside a slow model that says which car each ride has,
