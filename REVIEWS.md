@@ -50,3 +50,64 @@ Earlier tickets settled these, and they still hold:
 - A driver whom a rider has parted from is asked about her dated rides, and her commute if she posts
   it afresh.
 - ann@ and ann+2@ were confirmed in two cars at the same time.
+
+## 2027-01-08, at dd29502
+Two bugs, both on unusual input. I found no lost data, panic, or broken seat or detour limit. The code
+is as it was for the review above, so its bug and its gaps still stand.
+
+### What I tried
+- The built server with a real STARTTLS relay on the loopback address. The relay bounced, deferred,
+  stalled, went down, and lacked SMTPUTF8 or TLS. Bad mailboxes delayed a code by 8 s at most, and
+  didn't delay a proposal.
+- Upgrades from four older builds (9b16dbc, cdde5ea, 40fa21e and 0b75305), each killed with seats,
+  proposals, a refusal and unsent mail.
+- Store files cut short, damaged, missing or reached through a link, and two servers on one folder.
+  It either refused to start or had all of its trips.
+- About 40 odd addresses, codes used for the wrong purpose or account, one key on different requests,
+  windows in the year 10000, and a stream after logging out, which ended in 27 s.
+- Many cars posted at once for a long line of overdue rides.
+- In scenes, the gaps in NOTES.md that the last review didn't list, and 100 days of a commute.
+
+### Bugs
+1. **A burst of new cars takes minutes to reach the line, and rides can expire beside empty seats.**
+   - Input: 1,000 drivers post 3-seat routes with two waypoints and a 5,000 m limit, from within
+     about 1 km of (51.75, -1.26) to (51.57, -1.31). Then 3,100 riders ask from the same area, all for
+     the drivers' window. So 3,000 are proposed and 100 wait. Nobody answers. Once all are overdue,
+     300 more drivers post such routes within 4 s.
+   - Right answer: all 3,100 have a new proposal within seconds, as there are 3,900 seats and each ride
+     "is proposed as soon as a car can take it". NOTES.md allows "a while", but when just one car is
+     posted, the same 3,000 overdue rides all move in 8 s.
+   - What it did: it took about 280 s, with a core busy throughout, and 163 s for 100 new cars. With
+     222 s left in the window, the 100 waiting rides became `expired` with an empty `asked`, and 333
+     others never left their silent driver. Other writes stayed fast.
+   - It takes both a long line and a burst. With 100 cars posted a second apart it took 33 s, and with
+     300 drivers, 930 riders and 30 new cars it took 5 s.
+2. **A driver can be shown a pickup without appearing in `asked`** (minor, as it takes a rare address).
+   - Input: sam@example.com and ſam@example.com (with U+017F) both join, as separate members. Sam posts
+     Dan's route from TICKET.md, and ſam posts Eve's. Ann asks, is proposed to Sam, and he withdraws.
+   - Right answer: her `asked` has both addresses, by rule 8 in NOTES.md. Or else, if the two differ
+     only in case, the second join gets 409 `taken`, as åsa@ does after Åsa@.
+   - What it did: ſam is shown and mailed her pickup, and is her `car.driver`, but her `asked` is
+     `["sam@example.com"]`. The same goes for kay@, and that name with the Kelvin sign, U+212A.
+
+### Gaps that could hurt someone, for the owner to decide
+I saw each of these. They follow README.md and NOTES.md, so I don't count them as bugs. Worst first:
+1. **Someone who leaves the company keeps their access, and their commute runs on.** A member whose
+   domain had been dropped from `STAFF_DOMAINS`, and whose mail bounced, logged in, posted a route and
+   was shown a waiting pickup. And 100 days after a driver's last request, his regular was still
+   `confirmed` for every day. An operator has no way to close an account.
+2. **`away` for today gets 200 and leaves today's car, once its window has opened.** Dan's window is
+   06:00 to 09:00, and his regular Ann's is 08:30 to 09:00. At 06:10 he sets today as `away`, and the
+   reply shows it. She stays `confirmed`, with no mail. He would have to delete the route too.
+3. **A rider isn't mailed when their car's time shrinks.** Ann is mailed that it sets off between 07:00
+   and 09:00, and that this may change. Dan then accepts Bob, whose window ends at 07:00. The car now
+   leaves at exactly 07:00, and she gets no mail.
+4. **Mail gives a commute's times in UTC.** In June, a 07:30 to 08:00 commute in Europe/London is
+   mailed as "between 2035-06-14T06:30:00.000Z and 2035-06-14T07:00:00.000Z".
+5. **One unanswered proposal keeps a car from everyone else, and dated rides expire with no mail.** Dan
+   has one seat and doesn't answer about Ann for four days. Bob waits, and is never proposed to him.
+   Both rides expire, and neither rider is told.
+6. **A relay without TLS leaves a server that nobody can join.** `/healthz` says ok and `POST /codes`
+   gets 202, but no code is sent, and only the log says why. README.md doesn't say that TLS is needed.
+7. **A rider who deletes their account has their driver mailed about past trips.** Dan got eight "A
+   rider has left your car" mails, two of them for trips that had ended on earlier days.
