@@ -1,10 +1,7 @@
 # Notes
 
 ## Open questions
-- **What should happen when a driver asks for less than their riders already use?** The ticket
-  doesn't say. Fewer seats than are taken, or a limit below the present detour, would break rule 1, 2
-  or 12, so it's refused with 409 `too_few_seats` or `limit_too_low`. A driver who really has lost a
-  taken seat still has to withdraw the route, or ask a rider to leave.
+None.
 
 ## Rules that must always hold
 1. A driver never has to go further out of their way than they said they would.
@@ -99,6 +96,8 @@
 ### Changing a route
 - A change needs `seats`, `max_detour_m` or both, in the ranges for posting. A null is a bad value.
   Once the car has set off, which a rider's window can bring forward, it gets 409 `window_passed`.
+- A change that asks for fewer seats than are taken, or a limit below the present detour, is refused
+  whole. A driver who has lost a taken seat has to withdraw the route, or ask a rider to leave.
 - The route's riders aren't mailed. Room that it gains is used at once, as when a rider leaves: by
   regulars first, and then by the line.
 - Proposals that no longer fit move on, and so do those left without room, with the newest request
