@@ -156,6 +156,26 @@ test "another away replaces the first, for days that aren't yet due" {
   })
 }
 
+test "a second away keeps the first, and each is listed until it has passed" {
+  from_sunday(() => {
+    (dan, ann) = (sign_up("dan"), sign_up("ann"))
+    (id, _) = (week.drive(dan), week.ride(ann))
+    _ = week.answer(dan, ann, "05", "accept?always=true")
+    _ = (week.away(dan, id, "15", "16"), week.away(dan, id, "26", "30"))
+    restart()
+    set_clock("09T12:00")
+    expect days(dan, "routes") == "08 09 12 13 14"
+    expect standings(ann) == "08 09 12 13 14 confirmed dan, 15 16 waiting"
+    expect dan.get("/commutes/{id}").json_at("away")
+      == `[{"first":"2035-03-15","last":"2035-03-16"},{"first":"2035-03-26","last":"2035-03-30"}]`
+
+    set_clock("23T12:00")
+    expect days(dan, "routes") == "" and standings(ann) == "26 27 28 29 30 waiting"
+    expect dan.get("/commutes").json_at("commutes.0.away")
+      == `[{"first":"2035-03-26","last":"2035-03-30"}]`
+  })
+}
+
 test "away goes by local dates" {
   from_sunday(() => {
     dan = sign_up("dan")
