@@ -23,7 +23,7 @@ data Posted {
   days: List<Weekday>,
   opens: Int,
   length: Int,
-  away: (Int, Int)? = none,
+  away: List<(Int, Int)> = [],
 }
 
 fn Posted.window(self, day: Int) -> Window {
@@ -32,7 +32,7 @@ fn Posted.window(self, day: Int) -> Window {
 }
 
 fn Posted.runs(self, day: Int) -> Bool { @days.has(Weekday.all[(day + 3) % 7]) }
-fn Posted.is_away(self, day: Int) -> Bool { @away is some((first, last)) and first <= day <= last }
+fn Posted.is_away(self, day: Int) -> Bool { @away.any(((first, last)) => first <= day <= last) }
 
 // `regulars` is in the order accepted. `over` has each commute's days that have had their turn, and
 // `parted` each commute's refused drivers.
@@ -316,7 +316,7 @@ fn World.change_route(edit self, id: Str, seats: Int, limit: Int) {
   }
 }
 
-// Sets a commute's away, or deletes it if there's none.
+// Adds to a commute's away, or deletes it if there's none.
 fn World.skip(edit self, at: Int, away: (Int, Int)?) {
   Posted { id, owner, .. } = copy @commutes[at]
   expected = trips_in(@state).filter(((_, window, day)) => {
@@ -326,7 +326,7 @@ fn World.skip(edit self, at: Int, away: (Int, Int)?) {
   })
 
   if away is some((first, last)) {
-    @commutes[at].away = away
+    @commutes[at].away.push((first, last))
     dates = Away { first: Date.from_day_number(first), last: Date.from_day_number(last) }
     @change(owner, (state, tx) => schedule.set_away(edit state, edit tx, id, dates), true)
   } else {
@@ -335,17 +335,14 @@ fn World.skip(edit self, at: Int, away: (Int, Int)?) {
     @change(owner, (state, tx) => schedule.delete(edit state, edit tx, id), true)
   }
 
-  // Only a regular who is no longer away gains a trip.
-  left = trips_in(@state)
-  expect expected.all(trip => left.has(trip))
-  expect left.all(trip => expected.has(trip) or trip.1.earliest > @now + 168h)
+  expect trips_in(@state) == expected
 }
 
 fn World.play(edit self, edit rng: random.Rng) {
   (person, today) = ("{rng.below(9)}", time.date(@now).day_number())
   (rides, routes) = (@state.rides.all().to_list(), @state.routes.all().to_list())
   with_cars = rides.filter_map(((id, ride)) => (id, try ride.car(), ride.needs_car()))
-  match rng.below(46) {
+  match rng.below(49) {
     0..=6 => if @commutes.size < 9 {
       @post(person, drives: @commutes.count(it => it.drives) < 3, rng: edit rng)
     }
@@ -365,14 +362,14 @@ fn World.play(edit self, edit rng: random.Rng) {
       @change(route.driver, (state, tx) => matching.withdraw(edit state, edit tx, id), true)
     }
     30 => if rng.choice(copy @regulars) is some(pair) { @end_regular(pair, rng.below(2) == 0) }
-    31..=33 => if @commutes.size > 0 {
-      first = today + rng.below(10)
+    31..=36 => if @commutes.size > 0 {
+      first = today + rng.below(14)
       @skip(
         rng.below(@commutes.size),
-        if rng.below(4) == 0 { none } else { (first, first + rng.below(3)) },
+        if rng.below(8) == 0 { none } else { (first, first + rng.below(3)) },
       )
     }
-    34..=39 => {
+    37..=42 => {
       wanted = routes.filter(((id, _)) => not @state.regular_rides(id).is_empty())
       if rng.choice(if wanted.is_empty() { routes } else { wanted }) is some((id, _)) {
         @change_route(id, seats: 1 + rng.below(3), limit: [0, 2_000, 14_000][rng.below(3)])
