@@ -117,8 +117,10 @@ None.
 - A day is skipped for good if, when it's to be made, it clashes with another of the member's trips or
   they have 200. So is a day whose trip is removed.
 - Being `away` skips the days from `first` to `last`, and removes their trips whose windows haven't
-  opened. A new `away` replaces the old one, but brings back no day that was already due, and no trip
-  that was removed.
+  opened. Each request adds its dates, and spans that overlap or adjoin are merged.
+- A span leaves `away` once its last date's window has passed, even if the commute doesn't run that
+  day. Until then it keeps its `first`. An empty `away` is left out.
+- Clearing `away` brings back no day that was already due, and no trip that was removed.
 - Deleting a commute ends its regulars, with no mail about that, and removes its trips whose windows
   haven't opened. A trip that stays still shows the `commute` id, but `?always=true` treats it as a
   dated trip.

@@ -80,7 +80,8 @@ The time zones are built in, so build it again when a country that you serve cha
 | `DELETE /rides/:id` | Cancels a ride, and leaves its car |
 | `POST /commutes` | Posts a commute, with a route's or a ride's body. Each trip that it makes shows its owner the `commute` id |
 | `GET /commutes`, `GET /commutes/:id` | The member's commutes, with their `regulars` and any `away` |
-| `PUT /commutes/:id/away` | Skips the local dates from `first` to `last`, and returns the commute |
+| `PUT /commutes/:id/away` | Adds the local dates from `first` to `last` to those that are skipped, and returns the commute. Its `away` lists them as spans, in date order |
+| `DELETE /commutes/:id/away` | Clears all of those dates |
 | `DELETE /commutes/:id` | Removes a commute, its regulars, and its trips whose windows haven't opened |
 | `DELETE /commutes/:id/regulars/:other` | Ends a regular for good, from either side. `:other` is the other commute's id |
 | `GET /routes/:id/seats` | A car's `total`, `taken` and `free` seats |

@@ -25,7 +25,8 @@ pub fn add_routes(edit router: http.Router<Text>) {
   router.write("POST /commutes", post)
   router.read("GET /commutes", list)
   router.read("GET /commutes/:id", show)
-  router.write("PUT /commutes/:id/away", set_away)
+  router.write("PUT /commutes/:id/away", add_away)
+  router.write("DELETE /commutes/:id/away", clear_away)
   router.write("DELETE /commutes/:id", delete)
   router.write("DELETE /commutes/:id/regulars/:other", end_regular)
 }
@@ -73,7 +74,7 @@ fn post(caller: SignedIn<Text>, request: Request, new: NewCommute) -> Response {
     })
 
     schedule.catch_up(edit state, edit tx, id)
-    Created(replies.commute(state, tx.members, tx.user_id, id)).respond()
+    Created(replies.commute(state, tx.members, tx.now, tx.user_id, id)).respond()
   })
 }
 
@@ -89,20 +90,28 @@ fn check_new(state: State, member: Str, weekly: Weekly, now: Moment) {
 }
 
 fn list(caller: SignedIn<Text>, request: Request) -> Commutes {
-  members = database.members()
-  database.read(request, state => replies.commutes(state, members, caller.id))
+  (members, now) = (database.members(), Clock.now())
+  database.read(request, state => replies.commutes(state, members, now, caller.id))
 }
 
 fn show(caller: SignedIn<Text>, request: Request, id: Str) -> CommuteView {
-  members = database.members()
-  database.read(request, state => replies.commute(state, members, caller.id, id))
+  (members, now) = (database.members(), Clock.now())
+  database.read(request, state => replies.commute(state, members, now, caller.id, id))
 }
 
-fn set_away(caller: SignedIn<Text>, request: Request, id: Str, away: Away) -> Response {
+fn add_away(caller: SignedIn<Text>, request: Request, id: Str, away: Away) -> Response {
   database.write(request, caller, (state, tx) => {
     _ = access.own_commute(state, tx.user_id, id)
-    schedule.set_away(edit state, edit tx, id, away)
-    http.json_of(200, replies.commute(state, tx.members, tx.user_id, id))
+    schedule.add_away(edit state, edit tx, id, away)
+    http.json_of(200, replies.commute(state, tx.members, tx.now, tx.user_id, id))
+  })
+}
+
+fn clear_away(caller: SignedIn<Text>, request: Request, id: Str) -> Response {
+  database.write(request, caller, (state, tx) => {
+    _ = access.own_commute(state, tx.user_id, id)
+    schedule.clear_away(edit state, edit tx, id)
+    http.empty(204)
   })
 }
 

@@ -19,8 +19,38 @@ pub type Plan = driving(Driving) | riding(Riding)
 
 // `mailbox` and `address` are the owner's, as on a route. Each day before `next` has been made or
 // skipped for good, and so has each in `done_early`, which only a regular has. Each new ride starts
-// with `refused`.
+// with `refused`. `away` is in date order, and keeps spans that have passed until it next changes.
 pub data Commute {
+  owner: Text,
+  mailbox: Text?,
+  address: Text,
+  plan: Plan,
+  weekly: Weekly,
+  next: Day,
+  done_early: List<Date> = [],
+  away: List<Away> = [],
+  refused: List<Text> = [],
+}
+
+pub Commute is store.Row {
+  version = 2
+  fn upgrade(take old: CommuteV1) -> Commute {
+    Commute {
+      owner: old.owner,
+      mailbox: old.mailbox,
+      address: old.address,
+      plan: old.plan,
+      weekly: old.weekly,
+      next: old.next,
+      done_early: old.done_early,
+      away: if old.away is some(span) { [span] } else { [] },
+      refused: old.refused,
+    }
+  }
+}
+
+// Older builds saved at most one span of `away`.
+data CommuteV1 {
   owner: Text,
   mailbox: Text?,
   address: Text,
@@ -32,6 +62,8 @@ pub data Commute {
   refused: List<Text> = [],
 }
 
+pub CommuteV1 is store.Row
+
 // The same as the `driver_names` of its routes.
 pub fn Commute.owner_names(self) -> List<Text> {
   if @mailbox is some(mailbox) { [@owner, mailbox] } else { [@owner] }
@@ -39,10 +71,10 @@ pub fn Commute.owner_names(self) -> List<Text> {
 
 // Whether it has yet to make a trip for that day.
 pub fn Commute.wants(self, date: Date) -> Bool {
-  @weekly.runs_on(date)
-    and not @is_done_with(date)
-    and not (@away is some(away) and away.covers(date))
+  @weekly.runs_on(date) and not @is_done_with(date) and not @is_away(date)
 }
+
+pub fn Commute.is_away(self, date: Date) -> Bool { @away.any(span => span.covers(date)) }
 
 // When the next day is to be made. Routes have a day's start, so that rides find them there.
 pub fn Commute.due_at(self) -> Moment {

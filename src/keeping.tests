@@ -277,7 +277,7 @@ test "an early ride that's removed isn't made again when its day falls due" {
   from_sunday(() => {
     Regulars { ann, anns, .. } = dan_and_ann()
     if is_by_away { _ = week.away(ann, anns, "12", "12") } else { week.remove(ann, "rides", "12") }
-    _ = week.away(ann, anns, "30", "30")
+    _ = ann.delete("/commutes/{anns}/away")
     set_clock("05T07:30")
     expect standings(ann) == "05 06 07 08 09 13 confirmed dan"
   })
@@ -289,7 +289,7 @@ test "a regular who turns out not to be away gets their early ride at once" {
     _ = week.away(ann, anns, "13", "14")
     set_clock("05T07:30")
     expect days(ann, "rides").ends_with("09 12")
-    _ = week.away(ann, anns, "14", "14")
+    _ = ann.delete("/commutes/{anns}/away")
     expect standings(ann).ends_with("09 12 13 confirmed dan")
   })
 }

@@ -65,7 +65,10 @@ fn set_up_commutes(driver: TestClient, rider: TestClient, north: Int) {
     word = if ending == "driver refuses" { "refuse" } else { "accept" }
     expect answer(driver, route, ride, "{word}?always=true").status() == 200
     match ending {
-      "none" => _ = week.away(rider, riding, "09", "14")
+      "none" => {
+        _ = rider.delete("/commutes/{riding}/away")
+        _ = week.away(rider, riding, "09", "14")
+      }
       "rider refuses" => _ = rider.post("/rides/{ride}/proposals/{route}/refuse?always=true", "")
       "regular ends" => _ = driver.delete("/commutes/{driving}/regulars/{riding}")
       else => {}

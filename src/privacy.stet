@@ -134,8 +134,8 @@ pub fn same_commute(a: State, b: State, by: Asker, id: Str) -> ProofOnly<Bool> f
   claim result
 
   proof same_own_commute(a, b, by.viewer, id)
-  one = outcome(() => replies.commute(a, by.members, by.viewer, id))
-  other = outcome(() => replies.commute(b, by.members, by.viewer, id))
+  one = outcome(() => replies.commute(a, by.members, by.now, by.viewer, id))
+  other = outcome(() => replies.commute(b, by.members, by.now, by.viewer, id))
   proof_only(identical(one, other))
 }
 
@@ -150,8 +150,8 @@ pub fn same_commutes(a: State, b: State, by: Asker) -> ProofOnly<Bool> fails not
     same_own_commute(a, b, by.viewer, in_a[i])
   }
 
-  one = replies.commutes(a, by.members, by.viewer)
-  other = replies.commutes(b, by.members, by.viewer)
+  one = replies.commutes(a, by.members, by.now, by.viewer)
+  other = replies.commutes(b, by.members, by.now, by.viewer)
   proof_only(identical(one, other))
 }
 

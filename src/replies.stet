@@ -28,13 +28,17 @@ pub fn rides(state: State, members: Members, now: Moment, viewer: Str) -> Rides 
   Rides { rides: own.map(((id, shown)) => views.ride(state, members, now, id, shown)) }
 }
 
-pub fn commute(state: State, members: Members, viewer: Str, id: Str) -> CommuteView {
-  views.commute(members, access.with_regulars(state, id, access.own_commute(state, viewer, id)))
+pub fn commute(state: State, members: Members, now: Moment, viewer: Str, id: Str) -> CommuteView {
+  views.commute(
+    members,
+    now,
+    access.with_regulars(state, id, access.own_commute(state, viewer, id)),
+  )
 }
 
 pub data Commutes is Json { commutes: List<CommuteView> }
 
-pub fn commutes(state: State, members: Members, viewer: Str) -> Commutes {
+pub fn commutes(state: State, members: Members, now: Moment, viewer: Str) -> Commutes {
   own = access.own_commutes(state, viewer)
-  Commutes { commutes: own.map(shown => views.commute(members, shown)) }
+  Commutes { commutes: own.map(shown => views.commute(members, now, shown)) }
 }

@@ -165,14 +165,23 @@ pub fn warn(edit state: State, edit tx: Tx, ride_id: Str) {
   state.rides.put(ride_id, ride)
 }
 
-pub fn set_away(edit state: State, edit tx: Tx, id: Str, away: Away) {
+pub fn add_away(edit state: State, edit tx: Tx, id: Str, span: Away) {
+  claim state.keeps_rules(old state, tx.now)
+
+  commute = state.commute(id)
+  earlier = commute.weekly.unfinished(commute.away, tx.now)
+  away = commute.weekly.unfinished(span.added_to(earlier), tx.now)
+  state.commutes.put(id, Commute { ..commute, away })
+  remove_unopened(edit state, edit tx, id, date => span.covers(date))
+}
+
+pub fn clear_away(edit state: State, edit tx: Tx, id: Str) {
   claim state.keeps_rules(old state, tx.now)
 
   // The background may be behind, and days that are already due go by the old dates.
   catch_up(edit state, edit tx, id)
-  state.commutes.put(id, Commute { ..state.commute(id), away })
+  state.commutes.put(id, Commute { ..state.commute(id), away: [] })
   if state.commute(id).plan is :riding(_) { serve_regular(edit state, edit tx, id) }
-  remove_unopened(edit state, edit tx, id, date => away.covers(date))
 }
 
 pub fn delete(edit state: State, edit tx: Tx, id: Str) {

@@ -136,20 +136,22 @@ test "being away skips those days, and removes their trips whose windows haven't
     expect days(dan, kind).starts_with("05 07 08 09 12")
 
     reply = week.away(dan, id, "09", "14")
-    expect reply.json_at("away") == `{"first":"2035-03-09","last":"2035-03-14"}`
+    expect reply.json_at("away")
+      == `[{"first":"2035-03-05","last":"2035-03-06"},{"first":"2035-03-09","last":"2035-03-14"}]`
     expect dan.get("/commutes/{id}").body == reply.body
     set_clock("08T09:00")
     expect days(dan, kind).starts_with("07 08 15")
   })
 }
 
-test "another away replaces the first, for days that aren't yet due" {
+test "clearing away frees just the days that aren't yet due" {
   from_sunday(() => {
     dan = sign_up("dan")
     id = week.drive(dan)
     _ = week.away(dan, id, "09", "14")
     set_clock("05T07:29")
     move_clock(1m)  // The 13th falls due, whether or not the background has seen that yet.
+    _ = dan.delete("/commutes/{id}/away")
     _ = week.away(dan, id, "15", "15")
     set_clock("08T09:00")
     expect days(dan, "routes") == "07 08 14 16"
@@ -173,6 +175,51 @@ test "a second away keeps the first, and each is listed until it has passed" {
     expect days(dan, "routes") == "" and standings(ann) == "26 27 28 29 30 waiting"
     expect dan.get("/commutes").json_at("commutes.0.away")
       == `[{"first":"2035-03-26","last":"2035-03-30"}]`
+  })
+}
+
+test "spans that adjoin are merged, and only their owner clears them" {
+  from_sunday(() => {
+    dan = sign_up("dan")
+    id = week.drive(dan)
+    _ = (week.away(dan, id, "12", "13"), week.away(dan, id, "15", "15"))
+    merged = week.away(dan, id, "14", "14")
+    expect merged.json_at("away") == `[{"first":"2035-03-12","last":"2035-03-15"}]`
+    expect sign_up("ann").delete("/commutes/{id}/away").status() == 404
+    expect dan.get("/commutes/{id}").body == merged.body
+
+    for _ in 0..2 { expect dan.delete("/commutes/{id}/away").status() == 204 }
+    expect not dan.get("/commutes/{id}").contains("away")
+    set_clock("08T12:00")
+    expect days(dan, "routes") == "07 08 09 13 14 15 16"
+  })
+}
+
+// The 10th is a Saturday, and its window would end on the Sunday.
+test "a span leaves once its last date's window has passed, and no later one merges with it" {
+  from_sunday(() => {
+    dan = sign_up("dan")
+    id = week.post(dan, car(), weekly(earliest: "23:45", latest: "00:15")).text_at("id")
+    expect not week.away(dan, id, "01", "03").contains("away")
+    _ = week.away(dan, id, "08", "10")
+    set_clock("11T00:14")
+    expect dan.get("/commutes/{id}").text_at("away.0.first") == "2035-03-08"
+    set_clock("11T00:15")
+    expect not dan.get("/commutes/{id}").contains("away")
+    expect week.away(dan, id, "11", "12").text_at("away.0.first") == "2035-03-11"
+  })
+}
+
+test "away may reach either end of the calendar" {
+  zone = each("Europe/London", "Pacific/Kiritimati", "Etc/GMT+12")
+  from_sunday(() => {
+    dan = sign_up("dan")
+    path =
+      "/commutes/{week.post(dan, car(), weekly(earliest: "23:45", zone: zone)).text_at("id")}/away"
+    expect dan.put(path, `{"first":"0000-01-01","last":"0000-01-01"}`).status() == 200
+    always = `{"first":"0000-01-01","last":"9999-12-31"}`
+    for _ in 0..2 { expect dan.put(path, always).json_at("away") == "[{always}]" }
+    expect days(dan, "routes") == ""
   })
 }
 

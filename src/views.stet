@@ -169,17 +169,18 @@ pub type CommuteView {
   pickup: Coordinates? = none,
   drop_off: Coordinates? = none,
   weekly: Weekly,
-  away: Away?,
+  away: List<Away>?,
   regulars: List<RegularView>,
 }
 
 pub CommuteView is Json
 
-pub fn commute(members: Members, shown: OwnCommute) -> CommuteView {
+pub fn commute(members: Members, now: Moment, shown: OwnCommute) -> CommuteView {
+  away = shown.commute.weekly.unfinished(shown.commute.away, now)
   common = CommuteView {
     id: shown.id,
     weekly: shown.commute.weekly,
-    away: shown.commute.away,
+    away: if away.is_empty() { none } else { away },
     regulars: shown.regulars.map(((id, owner)) => RegularView {
       commute: id,
       email: email_of(members, owner),

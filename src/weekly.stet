@@ -64,8 +64,31 @@ pub fn Weekly.overlaps(self, other: Weekly, now: Moment) -> Bool {
   @days_between(now, now + 168h).any(day => others.any(it => it.window.overlaps(day.window)))
 }
 
-// The local dates on which a commute is skipped. Both ends are included.
+// A span of local dates on which a commute is skipped. Both ends are included.
 pub data Away is Json { first: Date, last: Date }
   where first <= last, "must end no earlier than it begins"
 
 pub fn Away.covers(self, date: Date) -> Bool { @first <= date <= @last }
+
+// Adds a span to some that are in date order, and merges it with those that it overlaps or adjoins.
+pub fn Away.added_to(self, spans: [Away]) -> List<Away> {
+  var merged = self, apart = List<Away>()
+  for span in spans {
+    if span.has_gap_before(merged) or merged.has_gap_before(span) {
+      apart.push(span)
+    } else {
+      merged = Away { first: min(merged.first, span.first), last: max(merged.last, span.last) }
+    }
+  }
+
+  (apart + [merged]).sorted_by(span => span.first)
+}
+
+fn Away.has_gap_before(self, later: Away) -> Bool {
+  @last.day_number() + 1 < later.first.day_number()
+}
+
+// Leaves out the spans whose last date's window has passed, whether or not the commute runs then.
+pub fn Weekly.unfinished(self, spans: [Away], now: Moment) -> List<Away> {
+  spans.filter(span => not @day(span.last).window.has_passed(now))
+}

@@ -61,3 +61,21 @@ test "two schedules overlap if they share a moment in the coming week" {
 }
 
 expect ["7:30", "24:00", "07:60", "07:30:00", "0730", ""].all(text => not is_clock_time(text))
+
+type Offset = Int where 0 <= it < 40
+type Length = Int where 0 <= it < 5
+
+test "spans have just the dates that were added, in order and with gaps between them" (
+  added: List<(Offset, Length)>,
+) {
+  var spans = List<Away>(), days = Set<Int>()
+  for (first, length) in added {
+    span = Away { first: Date.from_day_number(first), last: Date.from_day_number(first + length) }
+    spans = span.added_to(spans)
+    for day in first..=first + length { days.add(day) }
+  }
+
+  listed = spans.flat_map(span => span.first.through(span.last))
+  expect listed.map(date => Int(date.day_number())) == days.keys().sorted()
+  expect spans.size == days.count(day => not days.has(day + 1))
+}

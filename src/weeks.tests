@@ -328,7 +328,7 @@ fn World.skip(edit self, at: Int, away: (Int, Int)?) {
   if away is some((first, last)) {
     @commutes[at].away.push((first, last))
     dates = Away { first: Date.from_day_number(first), last: Date.from_day_number(last) }
-    @change(owner, (state, tx) => schedule.set_away(edit state, edit tx, id, dates), true)
+    @change(owner, (state, tx) => schedule.add_away(edit state, edit tx, id, dates), true)
   } else {
     _ = @commutes.remove(at)
     @regulars.retain(pair => pair.driving != id and pair.riding != id)
@@ -338,11 +338,17 @@ fn World.skip(edit self, at: Int, away: (Int, Int)?) {
   expect trips_in(@state) == expected
 }
 
+fn World.clear_away(edit self, at: Int) {
+  Posted { id, owner, .. } = copy @commutes[at]
+  @commutes[at].away.clear()
+  @change(owner, (state, tx) => schedule.clear_away(edit state, edit tx, id))
+}
+
 fn World.play(edit self, edit rng: random.Rng) {
   (person, today) = ("{rng.below(9)}", time.date(@now).day_number())
   (rides, routes) = (@state.rides.all().to_list(), @state.routes.all().to_list())
   with_cars = rides.filter_map(((id, ride)) => (id, try ride.car(), ride.needs_car()))
-  match rng.below(49) {
+  match rng.below(51) {
     0..=6 => if @commutes.size < 9 {
       @post(person, drives: @commutes.count(it => it.drives) < 3, rng: edit rng)
     }
@@ -375,6 +381,7 @@ fn World.play(edit self, edit rng: random.Rng) {
         @change_route(id, seats: 1 + rng.below(3), limit: [0, 2_000, 14_000][rng.below(3)])
       }
     }
+    43..=44 => if @commutes.find_where(it => not it.away.is_empty()) is some(at) { @clear_away(at) }
     else => @now += [10m, 715m, 24h, 72h][rng.below(4)]
   }
 
