@@ -120,6 +120,7 @@ None.
   opened. Each request adds its dates, and spans that overlap or adjoin are merged.
 - A span leaves `away` once its last date's window has passed, even if the commute doesn't run that
   day. Until then it keeps its `first`. An empty `away` is left out.
+- A request that would leave over 20 spans gets 409 `too_many_aways`, and changes nothing.
 - Clearing `away` brings back no day that was already due, and no trip that was removed.
 - Deleting a commute ends its regulars, with no mail about that, and removes its trips whose windows
   haven't opened. A trip that stays still shows the `commute` id, but `?always=true` treats it as a

@@ -1,4 +1,5 @@
 // Turns each day of a commute into an ordinary trip, when it falls due.
+import error
 import time { Date }
 import server/saved_state { Tx }
 import ./car { Car }
@@ -165,12 +166,18 @@ pub fn warn(edit state: State, edit tx: Tx, ride_id: Str) {
   state.rides.put(ride_id, ride)
 }
 
+const max_away_spans = 20
+
 pub fn add_away(edit state: State, edit tx: Tx, id: Str, span: Away) {
   claim state.keeps_rules(old state, tx.now)
 
   commute = state.commute(id)
   earlier = commute.weekly.unfinished(commute.away, tx.now)
   away = commute.weekly.unfinished(span.added_to(earlier), tx.now)
+  if away.size > max_away_spans {
+    fail error.conflict("That commute has too many spans of days away.", code: "too_many_aways")
+  }
+
   state.commutes.put(id, Commute { ..commute, away })
   remove_unopened(edit state, edit tx, id, date => span.covers(date))
 }

@@ -1,4 +1,9 @@
-import server/scenarios { checkpoint, kill, last_as_reply, move_clock, set_peer, start, wait }
+import json
+import tasks
+import time
+import server/scenarios {
+  Reply, TestClient, checkpoint, kill, last_as_reply, move_clock, set_peer, start, wait,
+}
 import ./oxford { eves_home }
 import ./scene { sign_up }
 import ./week { car, days, from_sunday, rider, set_clock, standings, subjects, trip, weekly }
@@ -207,6 +212,47 @@ test "a span leaves once its last date's window has passed, and no later one mer
     set_clock("11T00:15")
     expect not dan.get("/commutes/{id}").contains("away")
     expect week.away(dan, id, "11", "12").text_at("away.0.first") == "2035-03-11"
+  })
+}
+
+test "a request that would leave over 20 spans changes nothing" {
+  from_sunday(() => {
+    dan = sign_up("dan")
+    id = week.drive(dan)
+    _ = week.away(dan, id, "05", "05")
+    set_clock("05T08:00")  // So that one no longer counts.
+    may = time.Date.of(2035, 5, 1) else panic("that's a date")
+    for i in 0..20 {
+      date = may.plus_days(2 * i) else panic("so is that")
+      expect away_on(dan, id, "{date}").int_at("away.size") == i + 1
+    }
+
+    before = (dan.get("/commutes").body, days(dan, "routes"))
+    for date in ["2035-06-10", "2035-03-07"] {
+      refused = away_on(dan, id, date)
+      expect refused.status() == 409 and refused.text_at("error") == "too_many_aways"
+    }
+
+    expect (dan.get("/commutes").body, days(dan, "routes")) == before
+    for date in ["2035-03-01", "2035-06-09"] {
+      expect away_on(dan, id, date).int_at("away.size") == 20
+    }
+
+    expect away_on(dan, id, "2035-05-02").int_at("away.size") == 19
+  })
+}
+
+fn away_on(owner: TestClient, commute: Str, date: Str) -> Reply {
+  owner.put("/commutes/{commute}/away", json.object().put("first", date).put("last", date).finish())
+}
+
+test "two aways that are sent at once are both kept" {
+  from_sunday(() => {
+    dan = sign_up("dan")
+    (id, dates) = (week.drive(dan), ["2035-03-06", "2035-03-08"])
+    _ = simulate(only: [], () => tasks.map_index(2, i => away_on(dan, id, dates[i])))
+    expect dan.get("/commutes/{id}").int_at("away.size") == 2
+    expect days(dan, "routes") == "05 07 09 12"
   })
 }
 
