@@ -262,6 +262,32 @@ test "a regular waits while their driver is away, and has their seat again after
   })
 }
 
+test "away for today removes today's trip, until its car has set off" {
+  from_sunday(() => {
+    (dan, ann) = (sign_up("dan"), sign_up("ann"))
+    dans = week.post(dan, car(), weekly(earliest: "06:00", latest: "09:00")).text_at("id")
+    anns = week.post(ann, rider(), weekly(earliest: "08:30", latest: "09:00")).text_at("id")
+    make_regular(dan, ann)
+    wait(5s)
+    since = checkpoint()
+    set_clock("05T06:10")
+    expect week.away(dan, dans, "05", "05").status() == 200
+    expect status_on(ann, "05") == "waiting" and days(dan, "routes").starts_with("06")
+    expect subjects(since, "ann") == ["Your driver has withdrawn"]
+
+    set_clock("06T08:40")
+    expect week.away(ann, anns, "06", "06").status() == 200
+    expect days(ann, "rides").starts_with("05 07")
+    expect subjects(since, "dan") == ["A rider has left your car"]
+
+    set_clock("07T09:01")
+    expect week.away(dan, dans, "07", "07").status() == 200
+    expect status_on(ann, "07") == "confirmed"
+      and trip(dan, "routes", "07").int_at("seats.taken") == 1
+    expect subjects(since, "ann").size == 1 and subjects(since, "dan").size == 1
+  })
+}
+
 test "a driver who deletes their commute still takes the regular whose window has opened" {
   from_sunday(() => {
     Regulars { dan, ann, dans, .. } = dan_and_ann()
