@@ -74,7 +74,7 @@ pub fn Commute.wants(self, date: Date) -> Bool {
   @weekly.runs_on(date) and not @is_done_with(date) and not @is_away(date)
 }
 
-pub fn Commute.is_away(self, date: Date) -> Bool { @away.any(span => span.covers(date)) }
+fn Commute.is_away(self, date: Date) -> Bool { @away.any(span => span.covers(date)) }
 
 // When the next day is to be made. Routes have a day's start, so that rides find them there.
 pub fn Commute.due_at(self) -> Moment {
@@ -181,6 +181,32 @@ pub fn State.rides_from(self, commute_id: Str) -> List<Text> {
   @rides.all_with_key(it => it.commute, commute_id).keys()
 }
 
+// The ids of a commute's routes that are still to set off on dates when it's away.
+pub fn State.routes_while_away(self, commute_id: Str, now: Moment) -> List<Text> {
+  @routes_from(commute_id).filter(id => {
+    route = @route(id)
+    @is_away(route.origin) and not route.car.departure.has_passed(now)
+  })
+}
+
+pub fn State.rides_while_away(self, commute_id: Str, now: Moment) -> List<Text> {
+  @rides_from(commute_id).filter(id => {
+    ride = @ride(id)
+    @is_away(ride.origin)
+      and not ride.journey.window.has_passed(now)
+      and not @has_set_off(ride, now)
+  })
+}
+
+pub fn State.has_trips_while_away(self, commute_id: Str, now: Moment) -> Bool {
+  not (@routes_while_away(commute_id, now) + @rides_while_away(commute_id, now)).is_empty()
+}
+
+fn State.is_away(self, origin: Origin?) -> Bool {
+  day = origin else return false
+  @commutes.get(day.commute) is some(commute) and commute.is_away(day.date)
+}
+
 // Whether a route is on the terms of a commute that its driver posted.
 fn State.has_planned_route(self, route: Route) -> Bool {
   origin = route.origin else return false
@@ -261,6 +287,27 @@ fn guard_commutes(before: State, after: State, edit tx: Tx) {
     "a refusal for always covers all of that commute's rides",
     refusals_spread and refusals_inherited,
   )
+}
+
+fn guard_away(before: State, after: State, edit tx: Tx) {
+  set_by_owner = after.commutes.all_changes(before.commutes, (_, was, now) => {
+    (earlier, later) = (was else return true, now else return true)
+    earlier.away == later.away or later.owner == tx.user_id
+  })
+
+  tx.guard_rule("only its owner changes when a commute is away", set_by_owner)
+
+  none_left = after.commutes.all_changes(before.commutes, (id, was, now) => {
+    was?.away == now?.away or not after.has_trips_while_away(id, tx.now)
+  })
+
+  none_made = after.routes.all_new_values(
+    before.routes,
+    it => it.origin,
+    it => not after.is_away(it),
+  ) and after.rides.all_new_values(before.rides, it => it.origin, it => not after.is_away(it))
+
+  tx.guard_rule("a commute has no trip still to set off while it's away", none_left and none_made)
 }
 
 fn guard_regulars(before: State, after: State, edit tx: Tx) {

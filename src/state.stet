@@ -375,6 +375,7 @@ pub State is saved_state.Stored {
 
     tx.guard_rule("nobody has two trips at the same time", routes_apart and rides_apart)
     guard_commutes(before, after, edit tx)
+    guard_away(before, after, edit tx)
     guard_regulars(before, after, edit tx)
 
     // These are proved too, for every route and job.

@@ -273,6 +273,31 @@ test "a commute makes each day at most once" {
   expect broken_at(now, early, "", state => state.commutes.put("bo's", commute_of("bo"))) == rule
 }
 
+fn set_away(edit state: State, commute: Str, week: Int) {
+  span = Away { first: thursday(week), last: thursday(week) }
+  expect state.commutes.update(commute, row => row.away.push(span))
+}
+
+test "only its owner changes when a commute is away" {
+  (now, before) = (Moment.epoch(), with_bos_commute())
+  expect broken_at(now, before, "bo", state => set_away(edit state, "bo's", 0)) == ""
+  expect broken_at(now, before, each("cy", ""), state => set_away(edit state, "bo's", 0))
+    == "only its owner changes when a commute is away"
+}
+
+test "a commute has no trip still to set off while it's away" {
+  (rule, last) = ("a commute has no trip still to set off while it's away", hour(8).latest)
+  (before, owner) = (two_commutes(), each("fay", "bo"))
+  id = "{owner}'s"
+  expect broken_at(last, before, owner, state => set_away(edit state, id, 0)) == rule
+  expect broken_at(last, before, owner, state => set_away(edit state, id, 1)) == ""
+  expect broken_at(last + 1ms, before, owner, state => set_away(edit state, id, 0)) == ""
+
+  var away = with_bos_commute()
+  set_away(edit away, "bo's", 0)
+  expect broken_at(last, away, "", state => make_day(edit state, "new")) == rule
+}
+
 // ## Regulars
 
 const bo_with_fay = Pair { driving: "fay's", riding: "bo's" }

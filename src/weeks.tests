@@ -316,26 +316,43 @@ fn World.change_route(edit self, id: Str, seats: Int, limit: Int) {
   }
 }
 
-// Adds to a commute's away, or deletes it if there's none.
-fn World.skip(edit self, at: Int, away: (Int, Int)?) {
+fn World.delete(edit self, at: Int) {
+  Posted { id, owner, .. } = @commutes.remove(at)
+  expected = trips_in(@state).filter(((_, window, day)) => day?.0 != id or window.earliest <= @now)
+  @regulars.retain(pair => pair.driving != id and pair.riding != id)
+  @change(owner, (state, tx) => schedule.delete(edit state, edit tx, id), true)
+  expect trips_in(@state) == expected
+}
+
+// Whether a commute's trip for that day drove or rode in a car that has left.
+fn World.has_left(self, day: (Text, Int)) -> Bool {
+  @state.routes.all().values().any(route => {
+    origins = route.car.riders.map(rider => @state.ride(rider.ride).origin) + [route.origin]
+    route.car.departure.latest < @now and origins.any(origin => day_of(origin) == day)
+  })
+}
+
+fn World.add_away(edit self, at: Int, first: Int, last: Int) {
   Posted { id, owner, .. } = copy @commutes[at]
-  expected = trips_in(@state).filter(((_, window, day)) => {
-    (commute, number) = day else return true
-    is_skipped = away is none or (away is some((first, last)) and first <= number <= last)
-    commute != id or window.earliest <= @now or not is_skipped
+  expected = trips_in(@state).filter(((_, window, origin)) => {
+    day = origin else return true
+    day.0 != id or not (first <= day.1 <= last) or window.latest < @now or @has_left(day)
   })
 
-  if away is some((first, last)) {
-    @commutes[at].away.push((first, last))
-    dates = Away { first: Date.from_day_number(first), last: Date.from_day_number(last) }
-    @change(owner, (state, tx) => schedule.add_away(edit state, edit tx, id, dates), true)
-  } else {
-    _ = @commutes.remove(at)
-    @regulars.retain(pair => pair.driving != id and pair.riding != id)
-    @change(owner, (state, tx) => schedule.delete(edit state, edit tx, id), true)
-  }
-
+  @commutes[at].away.push((first, last))
+  span = Away { first: Date.from_day_number(first), last: Date.from_day_number(last) }
+  @change(owner, (state, tx) => schedule.add_away(edit state, edit tx, id, span), true)
   expect trips_in(@state) == expected
+}
+
+// Sets a commute's next day as away, this long after its window opens.
+fn World.fall_ill(edit self, at: Int, delay: Duration) {
+  coming = trips_in(@state).filter(it => it.2?.0 == @commutes[at].id and @now < it.1.earliest)
+  some((_, window, some((_, day)))) = coming.first() else return
+  @now = window.earliest + delay
+  @run_background()
+  @judge_days()
+  @add_away(at, day, day)
 }
 
 fn World.clear_away(edit self, at: Int) {
@@ -368,12 +385,11 @@ fn World.play(edit self, edit rng: random.Rng) {
       @change(route.driver, (state, tx) => matching.withdraw(edit state, edit tx, id), true)
     }
     30 => if rng.choice(copy @regulars) is some(pair) { @end_regular(pair, rng.below(2) == 0) }
-    31..=36 => if @commutes.size > 0 {
+    31 => if @commutes.size > 0 { @delete(rng.below(@commutes.size)) }
+    32 => if @commutes.size > 0 { @fall_ill(rng.below(@commutes.size), 10m * rng.below(6)) }
+    33..=36 => if @commutes.size > 0 {
       first = today + rng.below(14)
-      @skip(
-        rng.below(@commutes.size),
-        if rng.below(8) == 0 { none } else { (first, first + rng.below(3)) },
-      )
+      @add_away(rng.below(@commutes.size), first, first + rng.below(3))
     }
     37..=42 => {
       wanted = routes.filter(((id, _)) => not @state.regular_rides(id).is_empty())
