@@ -19,6 +19,7 @@ None.
 11. A commute never makes two trips for one day, or brings back one that was removed.
 12. Changing a route never costs a rider the seat that its driver gave them.
 13. Only its driver can change a route, and a change that's refused changes nothing.
+14. While a date is in a commute's `away`, it has no trip for that date that's still to set off.
 
 ## Other rules
 - An address is an email address. Everyone confirms theirs by a mailed code as they join, and anyone
@@ -116,8 +117,9 @@ None.
   due are made at once, on posting or after downtime, unless their windows have passed.
 - A day is skipped for good if, when it's to be made, it clashes with another of the member's trips or
   they have 200. So is a day whose trip is removed.
-- Being `away` skips the days from `first` to `last`, and removes their trips whose windows haven't
-  opened. Each request adds its dates, and spans that overlap or adjoin are merged.
+- Being `away` skips the days from `first` to `last`, and removes their trips as deleting each would.
+  A trip stays only if its car has set off or its window has passed. Each request adds its dates, and
+  spans that overlap or adjoin are merged.
 - A span leaves `away` once its last date's window has passed, even if the commute doesn't run that
   day. Until then it keeps its `first`. An empty `away` is left out.
 - A request that would leave over 20 spans gets 409 `too_many_aways`, and changes nothing.

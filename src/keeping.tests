@@ -288,6 +288,21 @@ test "away for today removes today's trip, until its car has set off" {
   })
 }
 
+test "away leaves a trip whose car has set off, though its own window is still open" {
+  (is_driver, has_withdrawn) = each((true, false), (false, false), (false, true))
+  from_sunday(() => {
+    Regulars { dan, ann, dans, anns } = dan_and_ann()
+    bob = sign_up("bob")
+    _ = week.dated(bob, "rides", "05", latest: "07:40")
+    _ = week.answer(dan, bob, "05", "accept")
+    set_clock("05T07:41")
+    if has_withdrawn { week.remove(dan, "routes", "05") }
+    (owner, id) = if is_driver { (dan, dans) } else { (ann, anns) }
+    expect week.away(owner, id, "05", "05").status() == 200
+    expect status_on(ann, "05") == if has_withdrawn { "departed" } else { "confirmed" }
+  })
+}
+
 test "a driver who deletes their commute still takes the regular whose window has opened" {
   from_sunday(() => {
     Regulars { dan, ann, dans, .. } = dan_and_ann()

@@ -14,6 +14,7 @@
 // - A commute makes each day at most once: schedule.stet, which `guard_commutes` checks.
 // - Only its driver changes a route, and its riders stay: `change_route`, in matching.stet, which
 //   `State.rules` checks.
+// - No trip is still to set off on a day away: schedule.stet, which `guard_away` checks.
 
 import cores
 import settings

@@ -1,6 +1,5 @@
 // Turns each day of a commute into an ordinary trip, when it falls due.
 import error
-import time { Date }
 import server/saved_state { Tx }
 import ./car { Car }
 import ./matching
@@ -179,7 +178,19 @@ pub fn add_away(edit state: State, edit tx: Tx, id: Str, span: Away) {
   }
 
   state.commutes.put(id, Commute { ..commute, away })
-  remove_unopened(edit state, edit tx, id, date => span.covers(date))
+  remove_trips_while_away(edit state, edit tx, id)
+}
+
+pub fn remove_trips_while_away(edit state: State, edit tx: Tx, id: Str) {
+  claim state.shrinks_from(old state, tx.now)
+
+  for ride_id in state.rides_while_away(id, tx.now) {
+    matching.cancel(edit state, edit tx, ride_id)
+  }
+
+  for route_id in state.routes_while_away(id, tx.now) {
+    matching.withdraw(edit state, edit tx, route_id)
+  }
 }
 
 pub fn clear_away(edit state: State, edit tx: Tx, id: Str) {
@@ -195,23 +206,21 @@ pub fn delete(edit state: State, edit tx: Tx, id: Str) {
   claim state.keeps_rules(old state, tx.now)
 
   state.remove_commute(id)
-  remove_unopened(edit state, edit tx, id, _ => true)
+  remove_unopened(edit state, edit tx, id)
 }
 
-// Removes a commute's trips for some dates, unless their windows have opened.
-fn remove_unopened(edit state: State, edit tx: Tx, id: Str, is_unwanted: fn(Date) -> Bool) {
+// Removes a commute's trips, unless their windows have opened.
+fn remove_unopened(edit state: State, edit tx: Tx, id: Str) {
   claim state.shrinks_from(old state, tx.now)
 
   for ride_id in state.rides_from(id) {
-    Ride { origin, journey, .. } = state.ride(ride_id)
-    if origin is some(day) and is_unwanted(day.date) and tx.now < journey.window.earliest {
+    if tx.now < state.ride(ride_id).journey.window.earliest {
       matching.cancel(edit state, edit tx, ride_id)
     }
   }
 
   for route_id in state.routes_from(id) {
-    Route { origin, car, .. } = state.route(route_id)
-    if origin is some(day) and is_unwanted(day.date) and tx.now < car.offer.window.earliest {
+    if tx.now < state.route(route_id).car.offer.window.earliest {
       matching.withdraw(edit state, edit tx, route_id)
     }
   }

@@ -131,14 +131,14 @@ test "deleting a commute removes just its trips whose windows haven't opened" {
   })
 }
 
-test "being away skips those days, and removes their trips whose windows haven't opened" {
+test "being away skips those days, and removes their trips even if their windows have opened" {
   (kind, plan) = each(("routes", car()), ("rides", rider()))
   from_sunday(() => {
     dan = sign_up("dan")
     id = week.post(dan, plan).text_at("id")
     set_clock("05T07:30")
     expect week.away(dan, id, "05", "06").status() == 200
-    expect days(dan, kind).starts_with("05 07 08 09 12")
+    expect days(dan, kind).starts_with("07 08 09 12")
 
     reply = week.away(dan, id, "09", "14")
     expect reply.json_at("away")
