@@ -248,6 +248,7 @@ pub State is saved_state.Stored {
     // A new table won't compile until it's listed here.
     State { routes, rides, vacancies: _, commutes: _, regulars: _ } = after
 
+    // Setting a day as away is its owner's word to remove its trip.
     only_own_routes = routes.all_changes(before.routes, (_, was, now) => match (was, now) {
       (some(earlier), some(later)) => earlier.driver == later.driver
         and earlier.mailbox == later.mailbox
@@ -256,7 +257,9 @@ pub State is saved_state.Stored {
         and earlier.car.offer.window == later.car.offer.window
         and earlier.origin == later.origin
       (none, some(route)) => route.driver == tx.user_id or after.has_planned_route(route)
-      (some(route), none) => route.driver == tx.user_id or route.car.offer.window.has_passed(tx.now)
+      (some(route), none) => route.driver == tx.user_id
+        or route.car.offer.window.has_passed(tx.now)
+        or before.is_away(route.origin)
       (none, none) => true
     })
 
@@ -286,7 +289,9 @@ pub State is saved_state.Stored {
         and earlier.journey == later.journey
         and earlier.origin == later.origin
       (none, some(ride)) => ride.rider == tx.user_id or after.has_planned_ride(ride)
-      (some(ride), none) => ride.rider == tx.user_id or ride.journey.window.has_passed(tx.now)
+      (some(ride), none) => ride.rider == tx.user_id
+        or ride.journey.window.has_passed(tx.now)
+        or before.is_away(ride.origin)
       (none, none) => true
     })
 

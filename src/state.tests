@@ -2,6 +2,7 @@
 // would notice if a rule were weakened or removed.
 import ./car { Rider }
 import ./geo { Coordinates, Point }
+import ./schedule
 import ./window { Window }
 
 fn at(lon: F64) -> Point { Point(Coordinates { lat: 0.0, lon }) }
@@ -296,6 +297,18 @@ test "a commute has no trip still to set off while it's away" {
   var away = with_bos_commute()
   set_away(edit away, "bo's", 0)
   expect broken_at(last, away, "", state => make_day(edit state, "new")) == rule
+}
+
+test "a trip that an older build left on a day away can be removed with no caller" {
+  (now, id) = (hour(8).earliest, each("fay's", "bo's"))
+  var before = two_commutes()
+  accept_always(edit before)
+  set_away(edit before, id, 0)
+
+  var after = copy before, tx = saved_state.fake_tx("", now)
+  schedule.remove_trips_while_away(edit after, edit tx, id)
+  expect after.routes_from(id) + after.rides_from(id) == []
+  expect broken_at(now, before, "", state => { state = copy after }) == ""
 }
 
 // ## Regulars

@@ -1,11 +1,17 @@
 // Brings what an older build saved up to date, before any request is served.
 import server/rules
+import ./schedule
 import ./state { database, State }
 
 // Each has at most 20 rides, so this keeps one change to under 10,000 rows.
 const routes_per_change = 400
 
 pub fn run() {
+  add_addresses()
+  remove_trips_while_away()
+}
+
+fn add_addresses() {
   saved = database.state()
   ids = saved.routes.all().keys().filter(id => saved.route(id).address is none)
 
@@ -31,4 +37,14 @@ fn add_address(edit state: State, route_id: Str, address: Str) {
   }
 
   state.routes.put(route_id, route)
+}
+
+// Setting a day as away used to leave its trip, if the window had opened.
+fn remove_trips_while_away() {
+  (saved, now) = (database.state(), Clock.now())
+  for id in saved.commutes.all().keys().filter(id => saved.has_trips_while_away(id, now)) {
+    database.change(rules.no_caller(), (state, tx) => {
+      schedule.remove_trips_while_away(edit state, edit tx, id)
+    })
+  }
 }
