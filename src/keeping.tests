@@ -221,6 +221,50 @@ test "a seat that comes free goes to the regular who was accepted first, who is 
   })
 }
 
+// ## Seats at short notice
+
+const left = "A rider has left your car"
+const joined = "A regular has joined your car"
+const may_have_left = "The car may already have left, so check with your driver."
+
+// Returns Dan, Ann and Bob. Ann is Dan's regular, but Bob has his one seat on the 6th.
+fn ann_behind_bob() -> (TestClient, TestClient, TestClient) {
+  (dan, ann, bob) = (sign_up("dan"), sign_up("ann"), sign_up("bob"))
+  _ = (week.drive(dan, seats: 1), week.dated(bob, "rides", "06"))
+  _ = (week.answer(dan, bob, "06", "accept"), week.ride(ann))
+  make_regular(dan, ann)
+  expect standings(ann) == "05 confirmed dan, 06 waiting, 07 08 09 12 confirmed dan"
+  (dan, ann, bob)
+}
+
+test "both sides are told when a regular is seated at short notice" {
+  at = each("05T19:00", "05T19:29", "05T19:30", "05T20:00", "06T07:58")
+  from_sunday(() => {
+    (_, ann, bob) = ann_behind_bob()
+    set_clock(at)
+    wait(5s)
+    since = checkpoint()
+    week.remove(bob, "rides", "06")
+    expect status_on(ann, "06") == "confirmed"
+    if at < "05T19:30" {
+      expect subjects(since, "dan") == [left] and subjects(since, "ann") == []
+      return
+    }
+
+    expect subjects(since, "dan").sorted() == [joined, left]
+    expect since.outgoing_calls("MAIL dan@").any(mail => {
+      [
+        "ann@example.com",
+        "from (51.670000, -1.240000) to (51.570000, -1.310000)",
+        "between 2035-03-06T07:30:00.000Z and 2035-03-06T08:00:00.000Z",
+      ].all(words => last_as_reply([mail]).body.contains(words))
+    })
+
+    expect subjects(since, "ann") == [confirmed]
+    expect last_text(since, "ann").contains(may_have_left) == (at == "06T07:58")
+  })
+}
+
 // ## Rides that are made early
 
 // Ann is Dan's regular, and all mail about that has been sent.
