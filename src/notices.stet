@@ -32,9 +32,9 @@ const late_withdrawal_matters_for = 2h
 pub data Notice { to: Text, event: Event, route: Text, ride: Text }
 Notice is Json { is_saved = true }
 
-data Notices {}
+pub data Notices {}
 
-Notices is jobs.Queue {
+pub Notices is jobs.Queue {
   name = "notices"
   Value = Notice
 }

@@ -3,10 +3,12 @@
 import error
 import random
 import time { Date }
+import server/jobs { Queue }
 import server/saved_state { Tx }
 import ./car { Car, Journey }
 import ./matching { Side }
 import ./model { any_spot, asked_about, cost, is_refused, judge_limits, judge_line, Refusals }
+import ./notices { Notice, Notices }
 import ./schedule
 import ./state { Commute, Driving, Pair, Plan, Ride, Riding, Route, State }
 import ./trips
@@ -157,7 +159,38 @@ fn World.judge_best(self, before: State, ride_id: Str, chosen: Route) {
   }
 }
 
+// Whatever the change was, both sides hear of a seat that's given unasked within 12 hours of its
+// ride's window. Before that the driver doesn't.
+fn World.judge_mail(self, before: State, accepted: Str, mail: [Notice]) {
+  for (id, ride) in @state.rides.all().to_list() {
+    route_id = ride.seat() else continue
+    if id == accepted or before.rides.get(id)?.seat() == route_id { continue }
+    told = mail
+      .filter(it => it.ride == id and it.route == route_id and it.event is not :proposed)
+      .map(it => it.to)
+    if ride.journey.window.earliest - @now <= 12h {
+      expect told.sorted() == [ride.rider, @state.route(route_id).driver].sorted()
+    } else {
+      expect told == if ride.awaits_mail { [ride.rider] } else { [] }
+    }
+  }
+}
+
+fn take_mail(edit tx: Tx) -> List<Notice> {
+  var mail = List<Notice>()
+  for person in 0..people {
+    while Notices {}.first_for(tx, "{person}") is some(job) {
+      mail.push(job.value)
+      Notices {}.cancel(edit tx, job)
+    }
+  }
+
+  mail
+}
+
 // ## The game
+
+const people = 9
 
 // Makes one change as the store would, and judges it. `may_unseat` says whether it's a removal or a
 // rider's refusal.
@@ -185,6 +218,7 @@ fn World.change(
   expect @state.regulars.all().keys() == @regulars.sorted()
   @judge_new_trips(before)
   @judge_seats(before, accepted)
+  @judge_mail(before, accepted, take_mail(edit tx))
 }
 
 fn World.new_id(edit self) -> Text {
@@ -349,10 +383,14 @@ fn World.add_away(edit self, at: Int, first: Int, last: Int) {
 fn World.fall_ill(edit self, at: Int, delay: Duration) {
   coming = trips_in(@state).filter(it => it.2?.0 == @commutes[at].id and @now < it.1.earliest)
   some((_, window, some((_, day)))) = coming.first() else return
-  @now = window.earliest + delay
+  @wait_until(window.earliest + delay)
+  @add_away(at, day, day)
+}
+
+fn World.wait_until(edit self, moment: Moment) {
+  @now = max(@now, moment)
   @run_background()
   @judge_days()
-  @add_away(at, day, day)
 }
 
 fn World.clear_away(edit self, at: Int) {
@@ -362,7 +400,7 @@ fn World.clear_away(edit self, at: Int) {
 }
 
 fn World.play(edit self, edit rng: random.Rng) {
-  (person, today) = ("{rng.below(9)}", time.date(@now).day_number())
+  (person, today) = ("{rng.below(people)}", time.date(@now).day_number())
   (rides, routes) = (@state.rides.all().to_list(), @state.routes.all().to_list())
   with_cars = rides.filter_map(((id, ride)) => (id, try ride.car(), ride.needs_car()))
   match rng.below(51) {
@@ -393,7 +431,11 @@ fn World.play(edit self, edit rng: random.Rng) {
     }
     37..=42 => {
       wanted = routes.filter(((id, _)) => not @state.regular_rides(id).is_empty())
-      if rng.choice(if wanted.is_empty() { routes } else { wanted }) is some((id, _)) {
+      if rng.choice(if wanted.is_empty() { routes } else { wanted }) is some((id, route)) {
+        if not wanted.is_empty() and rng.below(2) == 0 {
+          @wait_until(route.car.offer.window.earliest - [730m, 12h, 700m, 0m][rng.below(4)])
+        }
+
         @change_route(id, seats: 1 + rng.below(3), limit: [0, 2_000, 14_000][rng.below(3)])
       }
     }
