@@ -20,6 +20,7 @@ None.
 12. Changing a route never costs a rider the seat that its driver gave them.
 13. Only its driver can change a route, and a change that's refused changes nothing.
 14. While a date is in a commute's `away`, it has no trip for that date that's still to set off.
+15. A driver is told when a regular gets a seat in their car at short notice.
 
 ## Other rules
 - An address is an email address. Everyone confirms theirs by a mailed code as they join, and anyone
@@ -137,8 +138,12 @@ None.
   of its drivers' commutes that it fits, unless either refused the other for that ride. It isn't moved
   if a better one comes later. Regulars who want the same car go in the order that its driver first
   accepted them.
-- Their rider is mailed only if that ride had lost a seat, even by their own refusal, or they were
-  warned about it. The driver isn't mailed.
+- A regular's seat is at short notice from 12 hours before their ride's window opens, unless the driver
+  accepts that very ride. Both sides are then mailed, unless the rider leaves or the car sets off
+  before it's sent. If the departure window has opened by then, the rider's mail says that the car may
+  already have left. No other confirmation says so.
+- For an earlier seat the driver isn't mailed. The rider is only if that ride had lost a seat, even by
+  their own refusal.
 - Regulars go ahead of open proposals, and never of seated riders. Proposals that are left without
   room move on, with the newest request first. Any room that a regular leaves elsewhere is offered to
   the line before they look.

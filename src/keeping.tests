@@ -1,7 +1,8 @@
 // Regulars, who keep the same driver from day to day.
 import tasks
 import server/scenarios {
-  Checkpoint, TestClient, becomes_true, checkpoint, kill, last_as_reply, move_clock, start, wait,
+  Checkpoint, TestClient, becomes_true, checkpoint, kill, last_as_reply, move_clock, power_loss,
+  set_peer, start, wait,
 }
 import ./oxford { eves_home }
 import ./scene { sign_up }
@@ -262,6 +263,44 @@ test "both sides are told when a regular is seated at short notice" {
 
     expect subjects(since, "ann") == [confirmed]
     expect last_text(since, "ann").contains(may_have_left) == (at == "06T07:58")
+  })
+}
+
+test "mail about such a seat that's held up says what's true when it's sent" {
+  event = each("window opens", "car sets off", "rider cancels", "rider refuses")
+  from_sunday(() => {
+    (_, ann, bob) = ann_behind_bob()
+    set_clock("05T20:00")
+    wait(5s)
+    set_peer("smtp", :down)
+    week.remove(bob, "rides", "06")
+    if event == "rider cancels" { week.remove(ann, "rides", "06") }
+    if event == "rider refuses" { _ = turn_down(ann, "06") }
+    power_loss()
+    set_clock(if event == "car sets off" { "06T08:00" } else { "06T07:30" })
+    set_peer("smtp", :ok)
+    since = checkpoint()
+    start([])
+    wait(1m)
+    is_sent = event == "window opens"
+    expect subjects(since, "dan").has(joined) == is_sent
+    expect subjects(since, "ann") == if is_sent { [confirmed] } else { [] }
+    if is_sent { expect last_text(since, "ann").contains(may_have_left) }
+  })
+}
+
+test "a ride that its driver accepts isn't at short notice, but the rider's others can be" {
+  day = each("05", "06")
+  from_sunday(() => {
+    (dan, ann) = (sign_up("dan"), sign_up("ann"))
+    set_clock("05T07:45")
+    _ = (week.drive(dan), week.ride(ann))
+    wait(5s)
+    since = checkpoint()
+    make_regular(dan, ann, day)
+    expect subjects(since, "dan") == if day == "05" { [] } else { [joined] }
+    cautions = since.outgoing_calls("MAIL ann@").map(mail => mail.contains(may_have_left))
+    expect cautions.sorted() == if day == "05" { [false] } else { [false, true] }
   })
 }
 

@@ -15,6 +15,7 @@
 // - Only its driver changes a route, and its riders stay: `change_route`, in matching.stet, which
 //   `State.rules` checks.
 // - No trip is still to set off on a day away: schedule.stet, which `guard_away` checks.
+// - A driver hears of a regular who's seated at short notice: `seat_regular`, in regulars.stet.
 
 import cores
 import settings

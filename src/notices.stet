@@ -12,11 +12,14 @@ import ./window { Window }
 // The driver is told that a ride is proposed, or that a rider has left. The rider is told that
 // their seat is confirmed, that the route has been withdrawn, or that they still have no seat. A
 // late withdrawal has the last moment at which its car could have set off. Either is told that the
-// other has ended a regular.
+// other has ended a regular. When a regular is seated at short notice, the driver gets
+// `joined_late` and the rider `confirmed_late`.
 pub type Event =
   | proposed
   | left
+  | joined_late
   | confirmed
+  | confirmed_late
   | withdrawn
   | withdrawn_late(Moment)
   | no_seat
@@ -42,8 +45,9 @@ pub Notices is jobs.Queue {
 // Call this while the route is still there, and the ride too if the mail is for its rider.
 pub fn queue(state: State, edit tx: Tx, event: Event, route: Str, ride: Str) {
   to = match event {
-    :proposed | :left => state.route(route).driver
-    :confirmed | :withdrawn | :withdrawn_late(_) | :no_seat => state.ride(ride).rider
+    :proposed | :left | :joined_late => state.route(route).driver
+    :confirmed | :confirmed_late | :withdrawn | :withdrawn_late(_) | :no_seat =>
+      state.ride(ride).rider
     :parted(parting) => state.commute(parting.commute).owner
   }
 
@@ -71,7 +75,8 @@ pub fn write(state: State, members: Members, now: Moment, notice: Notice) -> Let
   match notice.event {
     :proposed => proposal(state, members, now, notice)
     :left => rider_left(state, notice)
-    :confirmed => confirmation(state, members, now, notice)
+    :joined_late => regular_joined(state, members, now, notice)
+    :confirmed | :confirmed_late => confirmation(state, members, now, notice)
     :withdrawn => withdrawal(state, now, notice)
     :withdrawn_late(last_moment) => late_withdrawal(state, now, notice, last_moment)
     :no_seat => warning(state, now, notice)
@@ -110,6 +115,22 @@ fn rider_left(state: State, notice: Notice) -> Letter? {
   Letter { subject: "A rider has left your car", text }
 }
 
+fn regular_joined(state: State, members: Members, now: Moment, notice: Notice) -> Letter? {
+  ride = try state.rides.get(notice.ride)
+  if ride.seat() != notice.route { return none }
+  Route { driver, car, .. } = state.route(notice.route)
+  if notice.to != driver { panic("a regular's pickup is mailed to their driver") }
+  if car.departure.has_passed(now) { return none }
+  rider = try members.get(ride.rider)
+  text = """
+    {rider.name} is your regular, and now has a seat from {place(ride.journey.pickup)} to {place(ride.journey.drop_off)}.
+    You set off {during(car.departure)}.
+
+    For your stops as they are now: GET /routes/{notice.route}
+    """
+  Letter { subject: "A regular has joined your car", text }
+}
+
 fn confirmation(state: State, members: Members, now: Moment, notice: Notice) -> Letter? {
   ride = try state.rides.get(notice.ride)
   if ride.seat() != notice.route { return none }
@@ -123,9 +144,15 @@ fn confirmation(state: State, members: Members, now: Moment, notice: Notice) -> 
     ""
   }
 
+  caution = if notice.event is :confirmed_late and route.car.departure.earliest <= now {
+    " The car may already have left, so check with your driver."
+  } else {
+    ""
+  }
+
   text = """
     {driver.name} will take you from {place(ride.journey.pickup)} to {place(ride.journey.drop_off)}.{as_regular}
-    The car sets off {during(route.car.departure)}. That may change within your own window, as others join or leave.
+    The car sets off {during(route.car.departure)}. That may change within your own window, as others join or leave.{caution}
 
     For the latest: GET /rides/{notice.ride}
     """

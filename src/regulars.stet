@@ -110,6 +110,9 @@ fn choose(state: State, ride_id: Str, cars: Map<Text, Text>, now: Moment) -> Cho
   Choice { ride: ride_id, route: best, order, fitting }
 }
 
+// From this long before a ride's window opens, its driver may not look at their route again.
+const short_notice = 12h
+
 fn seat_regular(edit state: State, edit tx: Tx, route_id: Str, ride_id: Str) {
   require state.rides.get(ride_id) is some(ride)
     and state.routes.get(route_id) is some(route)
@@ -126,6 +129,12 @@ fn seat_regular(edit state: State, edit tx: Tx, route_id: Str, ride_id: Str) {
 
   var seated = state.ride(ride_id)
   seated.note_asked(state.route(route_id))
-  if seated.awaits_mail { notices.queue(state, edit tx, :confirmed, route_id, ride_id) }
+  if seated.journey.window.earliest - short_notice <= tx.now {
+    notices.queue(state, edit tx, :joined_late, route_id, ride_id)
+    notices.queue(state, edit tx, :confirmed_late, route_id, ride_id)
+  } else if seated.awaits_mail {
+    notices.queue(state, edit tx, :confirmed, route_id, ride_id)
+  }
+
   state.rides.put(ride_id, seated)
 }
