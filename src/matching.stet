@@ -470,8 +470,10 @@ fn note_vacancy(edit state: State, now: Moment, ride_id: Str) {
 }
 
 // Each overdue ride that moves can make room for another, so one new seat may move them all. Other
-// writers would wait for that, so a change walks the line this many times and leaves the rest.
+// writers would wait for that, so a change walks the line this many times and leaves the rest. A
+// walk stops once it has tried this many pairs of a ride and a car.
 const walks_per_change = 12
+const tries_per_walk = 2_000
 
 // Finds the oldest ride in line that a vacancy could take, moves it to its best car, and so on.
 fn pass_on(edit state: State, edit tx: Tx) {
@@ -480,38 +482,72 @@ fn pass_on(edit state: State, edit tx: Tx) {
   claim gives_time(state, old state, tx.now)
 
   for _ in 0..walks_per_change {
-    (route_id, vacancy) =
-      state.vacancies.all().to_list().min_by(((_, it)) => it.first[..]) else return
-    ride_id = first_in_line(state, route_id, vacancy, tx.now) else {
-      state.vacancies.remove(route_id)
-      continue
-    }
-
-    state.vacancies.put(route_id, Vacancy { ..vacancy, first: ride_id })
-    if state.vacancies.all().values().all(other => ride_id <= other.first) {
-      note_vacancy(edit state, tx.now, ride_id)
-      search(edit state, edit tx, ride_id)
-    }
+    if state.vacancies.size() == 0 { return }
+    ride_id = walk_line(edit state, tx.now) else continue
+    note_vacancy(edit state, tx.now, ride_id)
+    search(edit state, edit tx, ride_id)
   }
 }
 
-// Every vacancy asks this again after each move, so it tries only the rides that could be the
-// answer.
-fn first_in_line(state: State, route_id: Str, vacancy: Vacancy, now: Moment) -> Text? {
-  route = state.route(route_id)
-  car = route.car
-  if open_seats(state, route_id, car) <= 0 { return none }
+// A vacancy, with its route and that route's id.
+data Opening { id: Text, route: Route, vacancy: Vacancy }
 
-  var oldest: Text? = none
-  (first, last) = (max(car.departure.earliest, now), car.departure.latest + longest_window)
-  for row in state.rides.all_by(it => it.waits_until).from(first).through(last) {
-    id = row.key()
-    if id < vacancy.first or (oldest is some(found) and found < id) { continue }
-    ride = row.value()
-    if ride.may_ask(route) and car.fit(ride.journey, now) is not none { oldest = id }
+// Returns the oldest ride in line that any vacancy could take, if it gets that far. All vacancies
+// share the walk, and each remembers how far it got, so that none tries a ride twice in vain.
+fn walk_line(edit state: State, now: Moment) -> Text? {
+  claim identical(state, State { ..old state, vacancies: state.vacancies })
+
+  openings = open_vacancies(edit state)
+  var tries = 0, tried = 0
+  for ride_id in line_for(state, openings, now) {
+    reached = openings.partition_point(it => it.vacancy.first <= ride_id)
+    if reached == 0 { continue }
+    ride = state.ride(ride_id)
+    if tries >= tries_per_walk or openings[..reached].any(it => fits(ride, it.route, now)) {
+      for Opening { id, vacancy, .. } in openings[..tried] {
+        state.vacancies.put(id, Vacancy { ..vacancy, first: ride_id })
+      }
+
+      return if tries < tries_per_walk { ride_id } else { none }
+    }
+
+    // A car at another time costs next to nothing to try.
+    tries += openings[..reached].count(it => it.route.car.departure.overlaps(ride.journey.window))
+    tried = reached
   }
 
-  oldest
+  for opening in openings { state.vacancies.remove(opening.id) }
+  none
+}
+
+fn fits(ride: Ride, route: Route, now: Moment) -> Bool {
+  route.car.fit(ride.journey, now) is not none and ride.may_ask(route)
+}
+
+// Removes the vacancies whose room has been taken, and returns the rest, furthest behind first.
+fn open_vacancies(edit state: State) -> List<Opening> {
+  var openings = List<Opening>()
+  for (id, vacancy) in state.vacancies.all().to_list() {
+    route = state.route(id)
+    if open_seats(state, id, route.car) > 0 {
+      openings.push(Opening { id, route, vacancy })
+    } else {
+      state.vacancies.remove(id)
+    }
+  }
+
+  openings.sort_by(it => it.vacancy.first[..])
+  openings
+}
+
+// The ids of the rides in line at about these cars' times, with the oldest request first.
+fn line_for(state: State, openings: [Opening], now: Moment) -> List<Text> {
+  earliest = openings.map(it => it.route.car.departure.earliest).min() else return []
+  latest = openings.map(it => it.route.car.departure.latest).max() else return []
+  (first, last) = (max(earliest, now), latest + longest_window)
+  var ids = state.rides.all_by(it => it.waits_until).from(first).through(last).keys()
+  ids.sort()
+  ids
 }
 
 // Runs in the background for as long as there's a vacancy.
