@@ -47,6 +47,14 @@ test "only a staff address is sent a code" {
   })
 }
 
+test "an address that differs only in case is taken" {
+  with_server(() => {
+    _ = sign_up("Åsa")
+    again = join_with("åsa", mailed_code("åsa@example.com"))
+    expect again.status() == 409 and again.text_at("error") == "taken"
+  })
+}
+
 test "a mailed code sets a new password once, and ends the old sessions" {
   with_server(() => {
     ann = sign_up("ann")

@@ -169,6 +169,23 @@ test "a driver who is asked again from a new account is listed once for each add
   })
 }
 
+test "drivers whose addresses only look alike are each listed" {
+  (name, other) = each(("sam", "\u{17f}am"), ("kay", "\u{212a}ay"))
+  withdraws = each(true, false)
+  with_server(() => {
+    (ann, first, second) = (sign_up("ann"), sign_up(name), sign_up(other))
+    (firsts, seconds) = (oxford.drive(first, dans_home), oxford.drive(second, eves_home))
+    ride = oxford.ask(ann)
+    if withdraws { _ = first.delete("/routes/{firsts}") } else { set_clock("02T09:00") }
+    wait(3s)
+    expect standing(ann) == "proposed {seconds}"
+    expect asked(ann) == ["{name}@example.com", "{other}@example.com"]
+
+    // A refusal covers them both.
+    expect ann.post("/rides/{ride}/proposals/{seconds}/refuse", "").text_at("status") == "waiting"
+  })
+}
+
 test "a rider can turn down a driver who has accepted them, for good" {
   with_server(() => {
     (ann, dan, eve) = (sign_up("ann"), sign_up("dan"), sign_up("eve"))
