@@ -1,5 +1,8 @@
 // These tests break each rule in `State.rules` on purpose. The routes never do, so nothing else
 // would notice if a rule were weakened or removed.
+import random
+import unicode
+import server/members
 import ./car { Rider }
 import ./geo { Coordinates, Point }
 import ./schedule
@@ -148,6 +151,67 @@ test "a ride lists every driver that it has been proposed to" {
   expect broken_by("", state => propose_unlisted(edit state, "dan's", "di's")) == rule
   expect broken_by("", state => list_on_anns(edit state, [])) == rule
   expect broken_by("", state => list_on_anns(edit state, ["eve@", "dan@"])) == rule
+}
+
+// The library decides who may join, so this asks it.
+fn can_both_join(one: Str, other: Str) -> Bool {
+  var tx = saved_state.fake_tx("", Moment.epoch())
+  _ = members.add_account(edit tx, one, members.no_password(), database)
+  _ = members.add_account(edit tx, other, members.no_password(), database) catch refusal {
+    expect refusal.server_kind() is :name_taken
+    return false
+  }
+
+  true
+}
+
+fn judge_listing(one: Str, other: Str) {
+  var ride = ride_of("ann")
+  for address in [one, other] { ride.note_asked(Route { ..route_of("dan"), address }) }
+  differs_in_case = unicode.equals_no_case(one, other) and not can_both_join(one, other)
+  expect ride.asked.join(" ") == if differs_in_case { "{one}" } else { "{one} {other}" }
+}
+
+test "whichever letter two addresses differ in, both are listed if both can join" {
+  for code in 0x41..0x20000 {
+    letter = Char.of(u32(code)) else continue
+    folded = unicode.fold_char(letter)
+    if folded == letter { continue }
+    judge_listing("{letter}@", "{folded}@")
+    judge_listing("{letter}Å@", "{letter}å@")
+  }
+}
+
+// Each has the cases of one character. The last few combine with a letter, or are another way to
+// write an ASCII sign.
+const spellings: List<Text> = [
+  "aA",
+  "iI",
+  "sS\u{17f}",
+  "kK\u{212a}",
+  "åÅ\u{212b}",
+  "ßẞ",
+  "αΑ",
+  "σΣς",
+  "ιΙ\u{345}\u{1fbe}",
+  "\u{301}",
+  "\u{307}",
+  "\u{30a}",
+  "\u{37e}",
+  "\u{1fef}",
+]
+
+test "the same goes for addresses that differ in several ways" (seed: u32) {
+  var rng = random.new(seed)
+  for _ in 0..100 {
+    var names: List<Text> = ["x", "x"]
+    for _ in 0..3 {
+      cases = spellings[rng.below(spellings.size)].char_list()
+      for edit name in names { name.push_char(cases[rng.below(cases.size)]) }
+    }
+
+    judge_listing("{names[0]}@", "{names[1]}@")
+  }
 }
 
 fn withdraw_eves(edit state: State, cys: Status) {
