@@ -82,10 +82,10 @@ None.
   their window has passed. So if the relay is down until that other car has set off, the rider's
   last mail still names the first driver. After a crash a mail may arrive twice.
 - Nobody is mailed when a ride expires.
-- A ride's `asked` has the address of each driver that it has been proposed to or seated with, once
-  each whatever its case, in the order first asked. Only its rider sees it, and an address stays
-  until the ride is deleted. A ride from before there was such a list starts with the driver that it
-  has now.
+- A ride's `asked` has the address of each driver that it has been proposed to or seated with, in the
+  order first asked. Two that differ only in case are listed once, unless they can be separate members,
+  as sam@ and ſam@ (U+017F) can. Only its rider sees it, and an address stays until the ride is
+  deleted. If an older build left drivers out, only the one that the ride has now is added.
 - A rider never sees the car's stops or its other riders, and sees the driver's address from the
   proposal on. A car's seats can be watched by its driver, its riders and those who are proposed to it.
 - A driver stops seeing a pickup once its ride leaves their car or their proposals. They keep the mail,

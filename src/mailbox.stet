@@ -17,3 +17,21 @@ fn key(address: Str) -> Text {
 
 expect key("Åsa+car+2@Example.com") == key("åsa@example.com")
 expect key("dan@example.com") != key("dan@example.org")
+
+// Whether two addresses differ only in case, and can't be separate members.
+pub fn is_same_address(a: Str, b: Str) -> Bool {
+  unicode.equals_no_case(a, b) and member_key(a) == member_key(b)
+}
+
+// The library tells members apart in this way, and state.tests checks that it still does. If an
+// address has a lookalike, such as the Kelvin sign, it ignores case only in the ASCII letters.
+fn member_key(address: Str) -> Text {
+  if address.char_list().any(passes_for_ascii) {
+    address.lower_ascii()
+  } else {
+    normalized(address)
+  }
+}
+
+fn passes_for_ascii(c: Char) -> Bool { c.utf8_size() > 1 and normalized("{c}").is_ascii() }
+fn normalized(text: Str) -> Text { unicode.nfc(unicode.fold_simple(unicode.nfc(text))) }

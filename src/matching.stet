@@ -3,9 +3,9 @@
 part parting, regulars
 
 import error
-import unicode
 import server/saved_state { Tx }
 import ./car { Car, DetourLimit, Fit, Offer, Rider, Seats }
+import ./mailbox { is_same_address }
 import ./notices
 import ./schedule
 import ./state {
@@ -674,9 +674,7 @@ spec fn is_open_to(ride: Ride, route: Route) -> Bool {
   address = route.address else return false
   not ride.has_refused(route)
     and (if ride.status is :proposed(proposal) and proposal.is_overdue {
-      every other in ride.asked {
-        other != address and not unicode.equals_no_case(other, address)
-      }
+      every other in ride.asked { other != address and not is_same_address(other, address) }
     })
 }
 

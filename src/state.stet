@@ -2,11 +2,11 @@
 part commuting, seating
 
 import time { Date }
-import unicode
 import server/saved_state { Tx }
 import server/store
 import ./car { Car, DetourLimit, Journey, Offer, Seats }
 import ./geo { Point }
+import ./mailbox { is_same_address }
 import ./weekly { Away, Day, Weekly }
 import ./window { Window }
 
@@ -89,10 +89,9 @@ pub fn Ride.has_refused(self, route: Route) -> Bool {
   @refused.has(route.driver) or (route.mailbox is some(mailbox) and @refused.has(mailbox))
 }
 
-// Addresses that differ only in case are one member's.
 pub fn Ride.has_asked(self, route: Route) -> Bool {
   address = route.address else return false
-  @asked.has(address) or @asked.any(other => unicode.equals_no_case(other, address))
+  @asked.has(address) or @asked.any(other => is_same_address(other, address))
 }
 
 pub fn Ride.note_asked(edit self, route: Route) {

@@ -13,7 +13,7 @@ pub fn run() {
 
 fn add_addresses() {
   saved = database.state()
-  ids = saved.routes.all().keys().filter(id => saved.route(id).address is none)
+  ids = saved.routes.all().keys().filter(id => lacks_address(saved, id))
 
   for some_ids in ids.chunks(routes_per_change) {
     database.change(rules.no_caller(), (state, tx) => {
@@ -26,11 +26,21 @@ fn add_addresses() {
   }
 }
 
+// Older builds kept no address, and later ones left it off a ride that had another much like it.
+fn lacks_address(state: State, route_id: Str) -> Bool {
+  route = state.route(route_id)
+  route.address is none or shown_to(state, route_id).any(id => not state.ride(id).has_asked(route))
+}
+
+fn shown_to(state: State, route_id: Str) -> List<Text> {
+  state.route(route_id).car.riders.map(rider => rider.ride) + state.proposals_to(route_id)
+}
+
 // Gives a route its driver's address, and lists that on the rides whose pickups they can see.
 fn add_address(edit state: State, route_id: Str, address: Str) {
   var route = state.route(route_id)
   route.address = address
-  for ride_id in route.car.riders.map(rider => rider.ride) + state.proposals_to(route_id) {
+  for ride_id in shown_to(state, route_id) {
     var ride = state.ride(ride_id)
     ride.note_asked(route)
     state.rides.put(ride_id, ride)

@@ -27,4 +27,15 @@ test "a driver from before the upgrade is listed on the rides that they can stil
   expect after.route("dan's").address == "dan@example.com"
   expect after.rides.all().values().map(ride => ride.asked.join(", "))
     == ["dan@example.com", "dan@example.com", ""]
+  expect lacks_address(before, "dan's") and not lacks_address(after, "dan's")
+
+  // A lookalike address used to count as listed.
+  before.routes.put("dan's", Route { ..before.route("dan's"), address: "\u{17f}am@" })
+  for id in ["ann's", "bo's"] {
+    expect before.rides.update(id, ride => ride.asked.push("sam@"))
+  }
+
+  expect lacks_address(before, "dan's")
+  add_address(edit before, "dan's", "\u{17f}am@")
+  expect before.ride("bo's").asked == ["sam@", "\u{17f}am@"]
 }
