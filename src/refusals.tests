@@ -1,4 +1,4 @@
-import server/scenarios { Reply, anonymous }
+import server/scenarios { Reply, anonymous, served_routes, set_disk_fault }
 import ./scene { mailed_code, post_route, reset_password, sign_up, with_server }
 
 with scenarios
@@ -38,5 +38,43 @@ test "someone who's over a limit is told to try again later" {
     expect reply.text_at("error") == "too_many"
     expect reply.text_at("message").contains("try again later")
     expect reply.header("retry-after").to_int() is some(1..=3_600)
+  })
+}
+
+const bodies: List<Text> = [
+  "",
+  "\{}",
+  `{"email":"dan@example.com"}`,
+  `{"email":"not an address@example.com"}`,
+  `{"email":"dan@example.com","password":"a wrong password"}`,
+  `{"email":"dan@example.com","password":"a long password","code":"a guess"}`,
+  `{"password":"a long password","code":"a guess"}`,
+  `{"password":"a wrong password"}`,
+  `{"first":"2035-03-05","last":"2035-03-05"}`,
+  `{"seats":1}`,
+]
+
+test "whatever a route refuses, its message is in words" {
+  set_time_limit(2m)
+  trouble = each("none", "signed out", "used key", "full disk", "broken disk")
+  with_server(() => {
+    dan = sign_up("dan")
+    keyed = dan.with_header("idempotency-key", "k")
+    _ = post_route(keyed)
+    scenarios.wait(11m)  // So that leaving takes his password.
+    if trouble == "full disk" { set_disk_fault(:full) }
+    if trouble == "broken disk" { set_disk_fault(:error) }
+    caller = match trouble {
+      "signed out" => anonymous()
+      "used key" => keyed
+      else => dan
+    }
+
+    for (method, path) in served_routes().sorted_by(route => route.1 == "/logout") {
+      for body in bodies {
+        reply = caller.call(method, path, body)
+        if reply.status() >= 400 { expect reply.text_at("message").contains(" ") }
+      }
+    }
   })
 }
