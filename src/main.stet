@@ -33,6 +33,7 @@ import ./mailer { Mailer }
 import ./matching
 import ./notices
 import ./privacy
+import ./refusals
 import ./riders
 import ./schedule
 import ./seats
@@ -103,7 +104,7 @@ fn main() {
           port,
           http_config,
           sign_in,
-          http.coded_errors,
+          refusals.respond,
           router => add_routes(edit router, mail),
           store: database.upkeep(),
         )
