@@ -5,6 +5,7 @@ import ./scene {
   answer, ask_for_ride, asked, join_with, mailed_code, place, post_route, seat, sign_up, standing,
   with_server,
 }
+import ./week
 
 with scenarios
 
@@ -111,6 +112,26 @@ test "a window may be 24 hours long and in any time zone, but no longer" {
       + `"earliest":"9999-12-30T07:00:00+01:00","latest":"9999-12-31T06:00:`
     expect ann.post("/rides", start + `01Z"}}`).contains("within 24 hours")
     expect ann.post("/rides", start + `00Z"}}`).text_at("status") == "waiting"
+  })
+}
+
+test "a ride or a commute whose pickup is its drop-off gets 400, but a round trip is a route" {
+  week.from_sunday(() => {
+    (dan, ann) = (sign_up("dan"), sign_up("ann"))
+    route = week.dated(dan, "routes", "06")
+    since = checkpoint()
+    nowhere = week.rider(office: oxford.anns_home)
+    window = `"window":{"earliest":"2035-03-06T07:30:00Z","latest":"2035-03-06T08:00:00Z"}`
+    expect ann.post("/rides", "\{{nowhere},{window}}").status() == 400
+    expect week.post(ann, nowhere).status() == 400
+    expect ann.get("/rides").int_at("rides.size") == 0
+    expect ann.get("/commutes").int_at("commutes.size") == 0
+    expect dan.get("/routes/{route}").int_at("proposals.size") == 0
+    expect week.subjects(since, "dan") == []
+
+    round_trip = week.car(office: dans_home)
+    expect ann.post("/routes", "\{{round_trip},{window}}").status() == 201
+    expect week.post(ann, round_trip).status() == 201
   })
 }
 
