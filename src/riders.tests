@@ -135,6 +135,36 @@ test "a ride or a commute whose pickup is its drop-off gets 400, but a round tri
   })
 }
 
+type MicroLat = Int where -89_000_000 <= it <= 89_000_000
+type MicroLon = Int where -179_000_000 <= it <= 179_000_000
+
+// Places are kept and shown to a millionth of a degree.
+test "wherever and however a ride is asked for, it's taken just if its ends are shown apart" (
+  lat: MicroLat,
+  lon: MicroLon,
+) {
+  with_server(() => {
+    ann = sign_up("ann")
+    pickup = Coordinates { lat: F64(lat) / 1e6, lon: F64(lon) / 1e6 }
+    for (north, east, status) in [
+      (0.0, 0.0, 400),
+      (2e-7, -2e-7, 400),
+      (1e-6, 0.0, 201),
+      (0.0, -1e-6, 201),
+    ] {
+      drop_off = Coordinates { lat: pickup.lat + north, lon: pickup.lon + east }
+      dated = ask_for_ride(ann, pickup, drop_off)
+      commute = week.post(ann, week.rider(json.encode(pickup), json.encode(drop_off)))
+      for (kind, reply) in [("rides", dated), ("commutes", commute)] {
+        expect reply.status() == status
+        if status == 400 { continue }
+        expect reply.json_at("pickup") != reply.json_at("drop_off")
+        _ = ann.delete("/{kind}/{reply.text_at("id")}")
+      }
+    }
+  })
+}
+
 test "a rider who is at the limit still gets the first reply to a repeat" {
   with_server(() => {
     ann = sign_up("ann")
