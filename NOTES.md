@@ -39,6 +39,8 @@ None.
 - A member's password can't be their own address.
 - A route has 2 to 100 waypoints, 1 to 20 seats and a detour limit of up to 1,000 km. A window
   includes both of its ends, is at most 24 hours long, and mustn't have passed.
+- A new ride or rider's commute gets 400 if its pickup and drop-off have the same coordinates, to the
+  millionth of a degree that's kept. Stored ones carry on, and a route may end where it begins.
 - Each leg is a straight line, rounded up to a whole meter, so even a stop that's right on the road
   can add a few.
 - Stops go between the driver's first and last waypoints. A rider holds a seat for the whole drive.

@@ -10,8 +10,9 @@ import ./geo { Coordinates, Point }
 import ./mailbox
 import ./matching
 import ./replies { Commutes }
+import ./riders
 import ./schedule
-import ./state { Commute, database, Driving, Plan, Riding, State }
+import ./state { Commute, database, Driving, Plan, State }
 import ./trips
 import ./views { CommuteView }
 import ./weekly { Away, oldest_open_date, Weekly }
@@ -45,8 +46,7 @@ fn NewCommute.plan(self) -> Plan {
   match (@waypoints, @seats, @max_detour_m, @pickup, @drop_off) {
     (some(places), some(seats), some(max_detour), none, none) =>
       :driving(Driving { waypoints: places.map(place => Point(place)), seats, max_detour })
-    (none, none, none, some(pickup), some(drop_off)) =>
-      :riding(Riding { pickup: Point(pickup), drop_off: Point(drop_off) })
+    (none, none, none, some(pickup), some(drop_off)) => :riding(riders.plan(pickup, drop_off))
     else => fail error.bad_request(
       "Send either waypoints, seats and max_detour_m, or pickup and drop_off."
     )

@@ -8,6 +8,11 @@ pub type Longitude = F64 where -180.0 <= it <= 180.0
 // A place as clients write it, in degrees.
 pub data Coordinates is Json { lat: Latitude, lon: Longitude }
 
+// Whether the two would be stored and shown differently.
+pub fn Coordinates.differs_from(self, other: Coordinates) -> Bool {
+  millionths(@lat) != millionths(other.lat) or millionths(@lon) != millionths(other.lon)
+}
+
 const earth_radius = 6_371_000
 
 // Meters from the Earth's center, along one axis.

@@ -1,14 +1,14 @@
 // The requests that riders make.
+import error
 import json { Json }
 import server/http { Created, Reply, Request, Response, SignedIn }
 import server/verbs { Verbs }
 import ./access
-import ./car { Journey }
 import ./drivers { Scope }
 import ./geo { Coordinates, Point }
 import ./matching
 import ./replies { Rides }
-import ./state { database, Ride }
+import ./state { database, Ride, Riding }
 import ./trips
 import ./views { RideView }
 import ./window { Window }
@@ -23,9 +23,15 @@ pub fn add_routes(edit router: http.Router<Text>) {
 
 data NewRide is Json { pickup: Coordinates, drop_off: Coordinates, window: Window }
 
+// Reads the places of a new ride or commute. Those that older builds stored may be the same.
+pub fn plan(pickup: Coordinates, drop_off: Coordinates) -> Riding {
+  error.check(drop_off.differs_from(pickup), "The drop_off must differ from the pickup.")
+  Riding { pickup: Point(pickup), drop_off: Point(drop_off) }
+}
+
 fn ask(caller: SignedIn<Text>, request: Request, new: NewRide) -> Response {
+  journey = plan(new.pickup, new.drop_off).journey(new.window)
   over_limit = trips.count_try(caller.id)
-  journey = Journey { pickup: Point(new.pickup), drop_off: Point(new.drop_off), window: new.window }
   database.write(request, caller, (state, tx) => {
     if over_limit is some(refusal) { fail refusal }
     trips.check_new(state, tx.user_id, journey.window, tx.now)
