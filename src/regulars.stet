@@ -123,6 +123,12 @@ fn seat_regular(edit state: State, edit tx: Tx, route_id: Str, ride_id: Str) {
   claim state.has_trips_of(old state)
   claim heeds_refusals(state, old state)
 
+  // A driver is never left unaware of a new rider in a car that may set off within 12 hours.
+  claim if state.routes.row(route_id) is some(Route { car, .. })
+      and car.departure.earliest - tx.now <= 12h {
+    notices.queue(event: :joined_late, route: route_id, ride: ride_id) called
+  }
+
   if not put_in_car(edit state, route_id, ride_id, tx.now) {
     panic("it has just been found to fit")
   }

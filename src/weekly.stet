@@ -72,8 +72,17 @@ pub fn Away.covers(self, date: Date) -> Bool { @first <= date <= @last }
 
 // Adds a span to some that are in date order, and merges it with those that it overlaps or adjoins.
 pub fn Away.added_to(self, spans: [Away]) -> List<Away> {
+  claim every date: Date {
+    has_date(result, date) == (has_date(spans, date) or @first <= date <= @last)
+  }
+
   var merged = self, apart = List<Away>()
-  for span in spans {
+  for done, span in spans {
+    invariant every date: Date {
+      (has_date(apart, date) or merged.covers(date))
+        == (has_date(spans[..done], date) or @covers(date))
+    }
+
     if span.has_gap_before(merged) or merged.has_gap_before(span) {
       apart.push(span)
     } else {
@@ -82,6 +91,10 @@ pub fn Away.added_to(self, spans: [Away]) -> List<Away> {
   }
 
   (apart + [merged]).sorted_by(span => span.first)
+}
+
+spec fn has_date(spans: [Away], date: Date) -> Bool {
+  any span in spans { span.first <= date <= span.last }
 }
 
 fn Away.has_gap_before(self, later: Away) -> Bool {
