@@ -85,6 +85,14 @@ with Server() as server:
     write("delete", 204, "DELETE", f"/commutes/{commutes[3]}", riders[3])
     assert riders_of(dan) == [list(range(4, 24))] * 7
 
+    # As many spans as a commute may have, none of them yet due.
+    for owner, commute in (dan, dans), (riders[4], commutes[4]):
+        for i in range(21):
+            day = f"{NOW + timedelta(days=20 + 2 * i):%F}"
+            write("away", 200 if i < 20 else 409, "PUT", f"/commutes/{commute}/away", owner, {"first": day, "last": day})
+        write("back", 204, "DELETE", f"/commutes/{commute}/away", owner)
+        assert "away" not in listed("commutes", owner)[0]
+
     post(eve, BUS)
     assert [len(route["proposals"]) for route in listed("routes", eve)[1:]] == [20] * 7
     write("away", 200, "PUT", f"/commutes/{dans}/away", dan, fortnight)
