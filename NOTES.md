@@ -1,7 +1,9 @@
 # Notes
 
 ## Open questions
-None.
+- **Should every confirmation say when the car may already have left?** The ticket asks for that of a
+  regular's seat at short notice, so only that one does. If the driver accepts the ride, or a regular
+  was seated earlier, the mail doesn't, even if it's held up until the window has opened.
 
 ## Rules that must always hold
 1. A driver never has to go further out of their way than they said they would.
@@ -143,7 +145,7 @@ None.
 - A regular's seat is at short notice from 12 hours before their ride's window opens, unless the driver
   accepts that very ride. Both sides are then mailed, unless the rider leaves or the car sets off
   before it's sent. If the departure window has opened by then, the rider's mail says that the car may
-  already have left. No other confirmation says so.
+  already have left.
 - For an earlier seat the driver isn't mailed. The rider is only if that ride had lost a seat, even by
   their own refusal.
 - Regulars go ahead of open proposals, and never of seated riders. Proposals that are left without

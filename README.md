@@ -61,6 +61,9 @@ confirmed in his car whenever they fit:
 
 The time zones are built in, so build it again when a country that you serve changes its clock rules.
 
+Back up the data before you upgrade. A new build opens an older one's data, but the older may not
+start on it again.
+
 ## Requests
 
 | Request | What it does |
@@ -130,7 +133,8 @@ Of a driver's valid request to change their route:
 
 Of matching, for one search or one offer of a car:
 - A car can take a ride if the ride fits, the car has room for a proposal, and neither side has
-  refused the other. If the ride is overdue, the driver also mustn't be in its `asked`.
+  refused the other. If the ride is overdue, the driver also mustn't be in its `asked`. Which
+  spellings count as one address is only tested.
 - A search proposes a ride to the car that it lengthens least, of those that can take it. A tie goes to
   the departure window that ends first, and then to the older route. The ride waits, or stays with a
   driver whose time is up, only if no car can take it.
@@ -144,6 +148,12 @@ Of matching, for one search or one offer of a car:
 - The rest is only tested: that searches and offers run whenever they should, that ids tell which is
   older, that all of a car's room gets used, who gets the room that an overdue ride leaves, and which
   car a regular takes.
+
+Of commutes:
+- Merging a span into a list of days away loses no date, and adds only its own. Their order, and when a
+  span leaves the list, are only tested.
+- Seating a regular in a car whose departure window then opens within 12 hours, or has opened, queues
+  the notice that they have joined. That it reaches the driver, and the rider's mail, are only tested.
 
 Of who sees a pickup:
 - A member isn't shown where anyone else's ride begins or ends, unless it's in a car that they drive or
@@ -160,15 +170,18 @@ Of who sees a pickup:
 
 **Checked at every change,** which isn't saved if it fails:
 - Only its owner posts or deletes a commute. Only its owner or their commute adds a trip, and only its
-  owner removes one that's still to come.
+  owner removes one that's still to come, unless they have set its date as away.
 - Only its driver changes a route's seats or limit, and only until it sets off. No rider leaves the
   car in that change. A route's waypoints, window and commute never change.
 - A ride is never again proposed to or seated with a driver who refused it, or whom its rider refused.
   A refusal that's recorded for a commute is on all of its rides, now and later.
 - A ride's `asked` has each driver that it's proposed to or seated with, and never loses one. That the
-  address is the driver's own, and that rides from an older build list their present driver, are only
-  tested.
+  address is the driver's own, that two members' addresses never count as one, and that rides from an
+  older build list their present driver, are only tested.
 - A commute never makes two trips for one day, or brings back one that was removed.
+- Only its owner changes a commute's `away`, and it has no trip that's still to set off on those dates.
+  That the right trips are found, and that an upgrade removes any that an older build left, are only
+  tested.
 - Only a driver makes a regular, by accepting one of their rides, and it ends with either commute.
 - No regular's ride is left without a seat that their driver's car could give it. Finding the regulars
   who want a car that gains room, and making their rides in time, are only tested.
@@ -177,7 +190,10 @@ Of who sees a pickup:
 - Random days are played through the server, beside a slow model that says which car each ride has,
   its deadline, who is mailed, who sees each pickup and whom its rider is told of.
 - Random weeks of commutes are judged by a plain reading of their rules: when each day is made or
-  skipped, which car a regular takes, who goes first, and what parting undoes.
+  skipped, what being away removes, which car a regular takes, who goes first, who is told, and what
+  parting undoes.
+- Random bursts of new cars are judged on which overdue and waiting rides get which car, and on how
+  many changes that takes.
 - Drivers also change their seats and limits in random mornings and weeks, which are judged on who
   stays, who moves on and who gets the room.
 - Scenes that differ in one pickup are compared on every route about trips, for riders in the same car,
@@ -187,6 +203,7 @@ Of who sees a pickup:
 - Examples cover turning latitudes and longitudes into meters, confirming addresses, the mail about a
   late withdrawal, dropping mail that's no longer true, the limit on new trips, repeated writes, the
   live counts and recovery from crashes. They also cover local times and clock changes, the limits on
-  commutes, the warning of no seat, the mail to regulars, and which proposals make way for them.
-- Two scripts are run by hand. slow/overdue.py has one new car move 3,000 overdue rides, and
-  slow/commutes.py has a day fall due for 500 drivers and 2,000 regulars.
+  commutes, the warning of no seat, the mail to regulars, which proposals make way for them, and the
+  words of each route's refusals.
+- Three scripts are run by hand. slow/overdue.py has one new car move 3,000 overdue rides, slow/burst.py
+  has 300 do it at once, and slow/commutes.py has a day fall due for 500 drivers and 2,000 regulars.
