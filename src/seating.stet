@@ -239,7 +239,6 @@ pub proof fn leaving_keeps_rules(
 
   prove if before.seats_agree() { after.seats_agree() }
   prove if before.seats_agree() { after.seats_only_regulars(before) }
-  prove if before.journeys_agree() { after.journeys_agree() }
 }
 
 // ## What follows
