@@ -2,7 +2,7 @@ import json
 import tasks
 import server/scenarios { anonymous, as_user, becomes_true, checkpoint, stored_rows, wait }
 import ./scene {
-  join_with, standing, mailed_code, post_route, reset_password, seat, sign_up, with_server,
+  join_with, mailed_code, post_route, reset_password, seat, sign_up, standing, with_server,
 }
 
 with scenarios

@@ -4,8 +4,8 @@ import server/scenarios {
   Reply, TestClient, becomes_true, checkpoint, kill, move_clock, start, wait,
 }
 import ./oxford { eves_home }
-import ./scene { answer, asked, sign_up }
-import ./week { car, from_sunday, set_clock, standings, subjects, trip }
+import ./scene { answer, asked, set_clock, sign_up, with_server }
+import ./week { car, standings, subjects, trip }
 
 with scenarios
 
@@ -24,7 +24,7 @@ fn limits(route: Reply) -> (Int, Int) {
 }
 
 test "a new seat is offered at once, and the route keeps its rider, who isn't mailed" {
-  from_sunday(() => {
+  with_server(() => {
     (dan, ann, bob) = (sign_up("dan"), sign_up("ann"), sign_up("bob"))
     route = drive(dan, car(seats: 1))
     before = answer(dan, route, ask(ann), "accept")
@@ -53,7 +53,7 @@ test "a new seat is offered at once, and the route keeps its rider, who isn't ma
 }
 
 test "a higher limit takes a waiting ride once it's enough" {
-  from_sunday(() => {
+  with_server(() => {
     (dan, ann) = (sign_up("dan"), sign_up("ann"))
     (route, ride) = (drive(dan, car(max_detour: 500)), ask(ann))
     expect standings(ann) == "06 waiting"
@@ -65,7 +65,7 @@ test "a higher limit takes a waiting ride once it's enough" {
 }
 
 test "with fewer seats the newest requests move on, and the oldest keeps its deadline" {
-  from_sunday(() => {
+  with_server(() => {
     (dan, eve) = (sign_up("dan"), sign_up("eve"))
     (ann, bob, cy) = (sign_up("ann"), sign_up("bob"), sign_up("cy"))
     (route, _) = (drive(dan), drive(eve, car(eves_home)))
@@ -86,7 +86,7 @@ test "with fewer seats the newest requests move on, and the oldest keeps its dea
 }
 
 test "a proposal that stops fitting moves on, but hasn't been refused" {
-  from_sunday(() => {
+  with_server(() => {
     (dan, ann) = (sign_up("dan"), sign_up("ann"))
     (route, ride) = (drive(dan), ask(ann))
     expect change(dan, route, `{"max_detour_m":800}`).int_at("proposals.size") == 0
@@ -100,7 +100,7 @@ test "a proposal that stops fitting moves on, but hasn't been refused" {
 }
 
 test "on a commute's route it changes that day alone, and a regular gets the new seat" {
-  from_sunday(() => {
+  with_server(() => {
     (dan, ann, bob, cy) = (sign_up("dan"), sign_up("ann"), sign_up("bob"), sign_up("cy"))
     commute = week.drive(dan, seats: 1)
     route = trip(dan, "routes", "06").text_at("id")
@@ -125,7 +125,7 @@ test "on a commute's route it changes that day alone, and a regular gets the new
 }
 
 test "an overdue ride moves to a car that gains room, and the line gets the room that it left" {
-  from_sunday(() => {
+  with_server(() => {
     (dan, eve, ann, bob) = (sign_up("dan"), sign_up("eve"), sign_up("ann"), sign_up("bob"))
     _ = drive(dan, car(seats: 1))
     eves = drive(eve, car(eves_home, seats: 1, max_detour: 500))
@@ -138,7 +138,7 @@ test "an overdue ride moves to a car that gains room, and the line gets the room
 }
 
 test "a regular who fits under a higher limit goes ahead of a proposal" {
-  from_sunday(() => {
+  with_server(() => {
     (dan, ann, bob) = (sign_up("dan"), sign_up("ann"), sign_up("bob"))
     _ = (week.drive(dan, seats: 1), week.ride(ann))
     route = trip(dan, "routes", "06").text_at("id")
@@ -156,7 +156,7 @@ test "a regular who fits under a higher limit goes ahead of a proposal" {
 // ## Refusals
 
 test "a bad body, someone else's change and a late one are refused, and change nothing" {
-  from_sunday(() => {
+  with_server(() => {
     (dan, eve, ann) = (sign_up("dan"), sign_up("eve"), sign_up("ann"))
     route = drive(dan)
     before = answer(dan, route, ask(ann), "accept")
@@ -182,7 +182,7 @@ test "a bad body, someone else's change and a late one are refused, and change n
 }
 
 test "a driver can come down to what their riders use, and no further" {
-  from_sunday(() => {
+  with_server(() => {
     (dan, ann, bob, cy) = (sign_up("dan"), sign_up("ann"), sign_up("bob"), sign_up("cy"))
     route = drive(dan)
     for rider in [ann, bob] { _ = answer(dan, route, ask(rider), "accept") }
@@ -209,7 +209,7 @@ test "a driver can come down to what their riders use, and no further" {
 }
 
 test "a car has set off once its rider's window has passed, though its driver's hasn't" {
-  from_sunday(() => {
+  with_server(() => {
     (dan, ann) = (sign_up("dan"), sign_up("ann"))
     route = drive(dan)
     _ = answer(dan, route, week.dated(ann, "rides", "06", latest: "07:40"), "accept")
@@ -223,7 +223,7 @@ test "a car has set off once its rider's window has passed, though its driver's 
 // ## Races and faults
 
 test "when a driver gives a seat and takes it away at once, just one of those happens" {
-  from_sunday(() => {
+  with_server(() => {
     (dan, ann, bob) = (sign_up("dan"), sign_up("ann"), sign_up("bob"))
     route = drive(dan, car(seats: 2))
     _ = answer(dan, route, ask(ann), "accept")
@@ -244,7 +244,7 @@ test "when a driver gives a seat and takes it away at once, just one of those ha
 }
 
 test "when the seats and the limit are changed at once, neither change is lost" {
-  from_sunday(() => {
+  with_server(() => {
     dan = sign_up("dan")
     route = drive(dan)
     _ = simulate(
@@ -261,7 +261,7 @@ test "when the seats and the limit are changed at once, neither change is lost" 
 
 test "whatever fails, the rider keeps their seat, and a proposal moves on only if the change is saved" {
   set_time_limit(5m)
-  from_sunday(() => {
+  with_server(() => {
     (dan, ann, bob) = (sign_up("dan"), sign_up("ann"), sign_up("bob"))
     route = drive(dan)
     _ = (answer(dan, route, ask(ann), "accept"), ask(bob))

@@ -1,6 +1,6 @@
 import server/scenarios { becomes_true, stored_rows }
 import ./scene { ask_for_ride, sign_up, with_server }
-import ./week { car, from_sunday, rider, weekly }
+import ./week { car, rider, weekly }
 
 with scenarios
 
@@ -10,7 +10,7 @@ fn is_conflict(reply: scenarios.Reply, code: Str) -> Bool {
 
 test "a commute is shown as it was posted, and only to its owner" {
   plan = each(car(), rider())
-  from_sunday(() => {
+  with_server(() => {
     (dan, ann) = (sign_up("dan"), sign_up("ann"))
     posted = week.post(dan, plan)
     id = posted.text_at("id")
@@ -28,7 +28,7 @@ test "a commute is shown as it was posted, and only to its owner" {
 }
 
 test "a bad schedule, or a body that's neither a route's nor a ride's, gets 400" {
-  from_sunday(() => {
+  with_server(() => {
     dan = sign_up("dan")
     schedules = [
       weekly(days: ""),
@@ -48,7 +48,7 @@ test "a bad schedule, or a body that's neither a route's nor a ride's, gets 400"
 }
 
 test "a member has at most ten commutes, and no two that overlap" {
-  from_sunday(() => {
+  with_server(() => {
     dan = sign_up("dan")
     expect week.post(dan, car()).status() == 201
     expect is_conflict(week.post(dan, car()), "same_trip")
@@ -77,7 +77,7 @@ test "posting a commute counts as ten trips toward the hourly limit" {
 }
 
 test "deleting an account removes its commutes" {
-  from_sunday(() => {
+  with_server(() => {
     dan = sign_up("dan")
     _ = (week.post(dan, car()), week.post(dan, rider(), weekly(`"sat"`)))
     expect dan.call("DELETE", "/me", `{"password":"dan password"}`).status() == 204

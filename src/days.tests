@@ -8,7 +8,7 @@ import server/scenarios {
   Reply, TestClient, checkpoint, kill, last_as_reply, move_clock, start, wait,
 }
 import ./geo { Coordinates, distance, Point }
-import ./scene { answer, ask_for_ride, post_route, sign_up, with_server }
+import ./scene { answer, ask_for_ride, moment, post_route, set_clock, sign_up, with_server }
 
 with scenarios
 
@@ -19,9 +19,7 @@ data Hours { first: Int, last: Int }
 
 fn clock(hour: Int) -> Text { "{hour.zero_pad(2)}:00" }
 
-fn on_the_hour(hour: Int) -> Moment {
-  time.parse("2027-03-02T{clock(hour)}:00Z") else panic("that isn't an hour")
-}
+fn on_the_hour(hour: Int) -> Moment { moment("06T{clock(hour)}") }
 
 data Stop is Json { kind: Text, at: Coordinates, ride: Text? }
 
@@ -375,8 +373,8 @@ fn Game.play(edit self, edit rng: random.Rng) {
 
 fn shown(hours: Hours) -> Text {
   json.object()
-    .put("earliest", "2027-03-02T{clock(hours.first)}:00.000Z")
-    .put("latest", "2027-03-02T{clock(hours.last)}:00.000Z")
+    .put("earliest", "2035-03-06T{clock(hours.first)}:00.000Z")
+    .put("latest", "2035-03-06T{clock(hours.last)}:00.000Z")
     .finish()
 }
 
@@ -459,7 +457,7 @@ test "the server matches, mails and shows pickups just as the model does" (day: 
   set_time_limit(5m)
   with_server(() => {
     var game = Game { people: names.map(name => sign_up(name)) }, rng = random.new(day)
-    move_clock(14h + 30m)
+    set_clock("05T23:30")
     for _ in 0..90 {
       since = checkpoint()
       game.model.mail.clear()

@@ -1,6 +1,6 @@
 import tasks
 import server/scenarios { anonymous, becomes_true, day, move_clock }
-import ./scene { answer, ask_for_ride, post_route, sign_up, with_server }
+import ./scene { answer, ask_for_ride, post_route, set_clock, sign_up, with_server }
 
 with scenarios
 
@@ -22,7 +22,7 @@ test "a route that makes no sense is refused" {
     expect post_route(dan, waypoints: `[{"lat":0,"lon":0}]`).contains("must have 2 to 100 places")
     expect post_route(dan, waypoints: `[{"lat":0,"lon":0},{"lat":90.1,"lon":0}]`).status() == 400
 
-    move_clock(day)
+    set_clock("06T09:00")
     expect post_route(dan).text_at("error") == "window_passed"
   })
 }

@@ -5,8 +5,8 @@ import server/scenarios {
   set_peer, start, wait,
 }
 import ./oxford { eves_home }
-import ./scene { sign_up }
-import ./week { car, days, from_sunday, rider, set_clock, standings, subjects, trip, weekly }
+import ./scene { set_clock, sign_up, with_server }
+import ./week { car, days, rider, standings, subjects, trip, weekly }
 
 with scenarios
 
@@ -24,7 +24,7 @@ fn last_text(since: Checkpoint, name: Str) -> Text {
 
 test "accepting for always makes a regular, as the rider's mail says" {
   is_for_always = each(false, true)
-  from_sunday(() => {
+  with_server(() => {
     (dan, ann) = (sign_up("dan"), sign_up("ann"))
     (dans, anns) = (week.drive(dan), week.ride(ann))
     since = checkpoint()
@@ -39,7 +39,7 @@ test "accepting for always makes a regular, as the rider's mail says" {
 
 test "unless both trips come from commutes, accepting for always changes nothing" {
   odd_one = each("dated ride", "dated route", "deleted commute")
-  from_sunday(() => {
+  with_server(() => {
     (dan, ann) = (sign_up("dan"), sign_up("ann"))
     dans = if odd_one == "dated route" { week.dated(dan, "routes", "05") } else { week.drive(dan) }
     _ = if odd_one == "dated ride" { week.dated(ann, "rides", "05") } else { week.ride(ann) }
@@ -59,7 +59,7 @@ test "unless both trips come from commutes, accepting for always changes nothing
 
 test "a regular ends with either commute, or either account" {
   (is_driver, deletes_account) = (each(false, true), each(false, true))
-  from_sunday(() => {
+  with_server(() => {
     (dan, ann) = (sign_up("dan"), sign_up("ann"))
     (dans, anns) = (week.drive(dan), week.ride(ann))
     _ = week.answer(dan, ann, "05", "accept?always=true")
@@ -95,7 +95,7 @@ fn status_on(owner: TestClient, day: Str) -> Text {
 
 test "a regular goes ahead of a proposal, but never of a seated rider" {
   bob_is_seated = each(false, true)
-  from_sunday(() => {
+  with_server(() => {
     (dan, ann, bob) = (sign_up("dan"), sign_up("ann"), sign_up("bob"))
     _ = week.drive(dan, seats: 1)
     _ = (week.dated(bob, "rides", "06"), week.dated(bob, "rides", "13"))
@@ -121,7 +121,7 @@ test "a regular goes ahead of a proposal, but never of a seated rider" {
 }
 
 test "the newest request is the one that moves on, and a regular's old proposal goes to the line" {
-  from_sunday(() => {
+  with_server(() => {
     (dan, eve, ann) = (sign_up("dan"), sign_up("eve"), sign_up("ann"))
     (bob, cy, di) = (sign_up("bob"), sign_up("cy"), sign_up("di"))
     _ = (week.drive(dan, seats: 2), week.drive(eve, eves_home, seats: 1))
@@ -136,7 +136,7 @@ test "the newest request is the one that moves on, and a regular's old proposal 
 }
 
 test "proposals that no longer fit beside a regular move on, and the line gets their room" {
-  from_sunday(() => {
+  with_server(() => {
     (dan, ann) = (sign_up("dan"), sign_up("ann"))
     (bob, cy, di) = (sign_up("bob"), sign_up("cy"), sign_up("di"))
     _ = week.drive(dan, seats: 2)
@@ -149,7 +149,7 @@ test "proposals that no longer fit beside a regular move on, and the line gets t
 
 test "a refusal of one ride keeps it from that car, and leaves the others as a regular's" {
   is_by_rider = each(false, true)
-  from_sunday(() => {
+  with_server(() => {
     (dan, ann) = (sign_up("dan"), sign_up("ann"))
     _ = (week.drive(dan), week.ride(ann))
     if not is_by_rider { _ = week.answer(dan, ann, "06", "refuse") }
@@ -161,7 +161,7 @@ test "a refusal of one ride keeps it from that car, and leaves the others as a r
 }
 
 test "a regular who loses a seat is mailed as before, and warned if they have no other" {
-  from_sunday(() => {
+  with_server(() => {
     (dan, eve, ann) = (sign_up("dan"), sign_up("eve"), sign_up("ann"))
     _ = (week.drive(dan), week.ride(ann))
     make_regular(dan, ann)
@@ -185,7 +185,7 @@ test "a regular who loses a seat is mailed as before, and warned if they have no
 
 test "a regular who loses a seat is confirmed at once with their other driver, and told" {
   is_by_rider = each(false, true)
-  from_sunday(() => {
+  with_server(() => {
     (dan, eve, ann) = (sign_up("dan"), sign_up("eve"), sign_up("ann"))
     _ = (week.drive(dan), week.drive(eve, eves_home), week.ride(ann))
     _ = week.answer(dan, ann, "06", "refuse")
@@ -203,7 +203,7 @@ test "a regular who loses a seat is confirmed at once with their other driver, a
 }
 
 test "a seat that comes free goes to the regular who was accepted first, who is told if warned" {
-  from_sunday(() => {
+  with_server(() => {
     (dan, ann, bob, cy) = (sign_up("dan"), sign_up("ann"), sign_up("bob"), sign_up("cy"))
     _ = (week.drive(dan, seats: 1), week.dated(cy, "rides", "05"))
     _ = week.answer(dan, cy, "05", "accept")
@@ -240,7 +240,7 @@ fn ann_behind_bob() -> (TestClient, TestClient, TestClient) {
 
 test "both sides are told when a regular is seated at short notice" {
   at = each("05T19:00", "05T19:29", "05T19:30", "05T20:00", "06T07:58")
-  from_sunday(() => {
+  with_server(() => {
     (_, ann, bob) = ann_behind_bob()
     set_clock(at)
     wait(5s)
@@ -268,7 +268,7 @@ test "both sides are told when a regular is seated at short notice" {
 
 test "mail about such a seat that's held up says what's true when it's sent" {
   event = each("window opens", "car sets off", "rider cancels", "rider refuses")
-  from_sunday(() => {
+  with_server(() => {
     (_, ann, bob) = ann_behind_bob()
     set_clock("05T20:00")
     wait(5s)
@@ -291,7 +291,7 @@ test "mail about such a seat that's held up says what's true when it's sent" {
 
 test "a ride that its driver accepts isn't at short notice, but the rider's others can be" {
   day = each("05", "06")
-  from_sunday(() => {
+  with_server(() => {
     (dan, ann) = (sign_up("dan"), sign_up("ann"))
     set_clock("05T07:45")
     _ = (week.drive(dan), week.ride(ann))
@@ -318,7 +318,7 @@ fn dan_and_ann() -> Regulars {
 }
 
 test "a regular has a seat in each of their driver's routes, from the moment that it's made" {
-  from_sunday(() => {
+  with_server(() => {
     Regulars { dan, ann, .. } = dan_and_ann()
     expect standings(ann) == "05 06 07 08 09 12 confirmed dan"
     since = checkpoint()
@@ -334,7 +334,7 @@ test "a regular has a seat in each of their driver's routes, from the moment tha
 }
 
 test "a regular waits while their driver is away, and has their seat again afterwards" {
-  from_sunday(() => {
+  with_server(() => {
     Regulars { dan, ann, dans, .. } = dan_and_ann()
     _ = week.away(dan, dans, "09", "14")
     expect standings(ann) == "05 06 07 08 confirmed dan, 09 12 waiting"
@@ -346,7 +346,7 @@ test "a regular waits while their driver is away, and has their seat again after
 }
 
 test "away for today removes today's trip, until its car has set off" {
-  from_sunday(() => {
+  with_server(() => {
     (dan, ann) = (sign_up("dan"), sign_up("ann"))
     dans = week.post(dan, car(), weekly(earliest: "06:00", latest: "09:00")).text_at("id")
     anns = week.post(ann, rider(), weekly(earliest: "08:30", latest: "09:00")).text_at("id")
@@ -373,7 +373,7 @@ test "away for today removes today's trip, until its car has set off" {
 
 test "away leaves a trip whose car has set off, though its own window is still open" {
   (is_driver, has_withdrawn) = each((true, false), (false, false), (false, true))
-  from_sunday(() => {
+  with_server(() => {
     Regulars { dan, ann, dans, anns } = dan_and_ann()
     bob = sign_up("bob")
     _ = week.dated(bob, "rides", "05", latest: "07:40")
@@ -387,7 +387,7 @@ test "away leaves a trip whose car has set off, though its own window is still o
 }
 
 test "a driver who deletes their commute still takes the regular whose window has opened" {
-  from_sunday(() => {
+  with_server(() => {
     Regulars { dan, ann, dans, .. } = dan_and_ann()
     set_clock("05T07:45")
     expect dan.delete("/commutes/{dans}").status() == 204
@@ -398,7 +398,7 @@ test "a driver who deletes their commute still takes the regular whose window ha
 
 test "an early ride that's removed isn't made again when its day falls due" {
   is_by_away = each(false, true)
-  from_sunday(() => {
+  with_server(() => {
     Regulars { ann, anns, .. } = dan_and_ann()
     if is_by_away { _ = week.away(ann, anns, "12", "12") } else { week.remove(ann, "rides", "12") }
     _ = ann.delete("/commutes/{anns}/away")
@@ -408,7 +408,7 @@ test "an early ride that's removed isn't made again when its day falls due" {
 }
 
 test "a regular who turns out not to be away gets their early ride at once" {
-  from_sunday(() => {
+  with_server(() => {
     Regulars { ann, anns, .. } = dan_and_ann()
     _ = week.away(ann, anns, "13", "14")
     set_clock("05T07:30")
@@ -419,7 +419,7 @@ test "a regular who turns out not to be away gets their early ride at once" {
 }
 
 test "a ride is made early even if its driver's car is full, and then looks for another" {
-  from_sunday(() => {
+  with_server(() => {
     (dan, eve, ann, bob) = (sign_up("dan"), sign_up("eve"), sign_up("ann"), sign_up("bob"))
     _ = (week.drive(dan, seats: 1), week.ride(ann), week.ride(bob))
     make_regular(dan, ann)
@@ -433,7 +433,7 @@ test "a ride is made early even if its driver's car is full, and then looks for 
 }
 
 test "a ride is made early for a route that opens on the day before" {
-  from_sunday(() => {
+  with_server(() => {
     (dan, ann) = (sign_up("dan"), sign_up("ann"))
     _ = week.post(dan, car(), weekly(`"sun"`, "23:45", "00:15"))
     _ = week.post(ann, rider(), weekly(`"mon"`, "00:15", "01:00"))
@@ -445,7 +445,7 @@ test "a ride is made early for a route that opens on the day before" {
 // Eve's commute is the older, and she accepts Ann first. Dan's is the better for Ann.
 test "a regular takes the best of the cars that are made at the same moment" {
   is_after_downtime = each(false, true)
-  from_sunday(() => {
+  with_server(() => {
     (dan, eve, ann) = (sign_up("dan"), sign_up("eve"), sign_up("ann"))
     _ = (week.drive(eve, eves_home), week.ride(ann))
     make_regular(eve, ann)
@@ -464,7 +464,7 @@ test "a regular takes the best of the cars that are made at the same moment" {
 
 // Each car has one seat. Eve accepts Ann and then Bob, and Dan accepts Cy and then Ann.
 test "a regular who misses their best car keeps their place in their other driver's order" {
-  from_sunday(() => {
+  with_server(() => {
     (dan, eve) = (sign_up("dan"), sign_up("eve"))
     (ann, bob, cy) = (sign_up("ann"), sign_up("bob"), sign_up("cy"))
     _ = (week.drive(eve, eves_home, seats: 1), week.ride(ann))
@@ -493,7 +493,7 @@ test "a regular who misses their best car keeps their place in their other drive
 const ended = "A regular has ended"
 
 test "a driver who ends a regular leaves their seats, and is never asked again" {
-  from_sunday(() => {
+  with_server(() => {
     Regulars { dan, ann, dans, anns } = dan_and_ann()
     _ = week.drive(sign_up("eve"), eves_home)
     since = checkpoint()
@@ -515,7 +515,7 @@ test "a driver who ends a regular leaves their seats, and is never asked again" 
 
 test "a rider who parts from a driver leaves all of their cars at once" {
   is_by_refusal = each(false, true)
-  from_sunday(() => {
+  with_server(() => {
     Regulars { dan, ann, dans, anns } = dan_and_ann()
     _ = week.drive(sign_up("eve"), eves_home)
     since = checkpoint()
@@ -535,7 +535,7 @@ test "a rider who parts from a driver leaves all of their cars at once" {
 }
 
 test "a rider who parts stays in a car that has set off" {
-  from_sunday(() => {
+  with_server(() => {
     Regulars { ann, dans, anns, .. } = dan_and_ann()
     set_clock("05T08:01")
     expect turn_down(ann, "05", "?always=true").text_at("error") == "window_passed"
@@ -547,7 +547,7 @@ test "a rider who parts stays in a car that has set off" {
 
 test "a refusal for always moves every proposal on, and covers that driver's other accounts" {
   is_by_rider = each(false, true)
-  from_sunday(() => {
+  with_server(() => {
     (dan, eve, ann) = (sign_up("dan"), sign_up("eve"), sign_up("ann"))
     _ = (week.drive(dan), week.drive(eve, eves_home), week.ride(ann))
     reply = if is_by_rider {
@@ -565,7 +565,7 @@ test "a refusal for always moves every proposal on, and covers that driver's oth
 
 test "a refusal for always needs a commute's ride, but any route will do" {
   is_by_rider = each(false, true)
-  from_sunday(() => {
+  with_server(() => {
     (dan, ann) = (sign_up("dan"), sign_up("ann"))
     for day in ["05", "06", "10"] { _ = week.dated(dan, "routes", day) }
     _ = (week.ride(ann), week.dated(ann, "rides", "10"))
@@ -581,7 +581,7 @@ test "a refusal for always needs a commute's ride, but any route will do" {
 }
 
 test "only the owner of either commute can end a regular" {
-  from_sunday(() => {
+  with_server(() => {
     Regulars { dan, ann, dans, anns } = dan_and_ann()
     eve = sign_up("eve")
     eves = week.drive(eve, eves_home)
@@ -601,7 +601,7 @@ test "only the owner of either commute can end a regular" {
 // ## Races and faults
 
 test "when a driver accepts a stranger and a regular at once, the seat goes to just one" {
-  from_sunday(() => {
+  with_server(() => {
     (dan, ann, bob) = (sign_up("dan"), sign_up("ann"), sign_up("bob"))
     _ = week.drive(dan, seats: 1)
     (bobs, _) = (week.dated(bob, "rides", "06"), week.ride(ann))
@@ -626,7 +626,7 @@ test "when a driver accepts a stranger and a regular at once, the seat goes to j
 }
 
 test "when both sides end a regular at once, one of them does and the other is mailed" {
-  from_sunday(() => {
+  with_server(() => {
     Regulars { dan, ann, dans, anns } = dan_and_ann()
     since = checkpoint()
     (by_dan, by_ann) = simulate(
@@ -645,7 +645,7 @@ test "when both sides end a regular at once, one of them does and the other is m
 
 test "whatever fails as a day falls due, it's made once, with its regular seated" {
   set_time_limit(5m)
-  from_sunday(() => {
+  with_server(() => {
     Regulars { dan, ann, .. } = dan_and_ann()
     week.remove(dan, "routes", "12")
     set_clock("05T07:29")

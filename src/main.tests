@@ -5,11 +5,15 @@ import server/request_search
 import server/scenarios { TestClient, becomes_true, checkpoint, wait }
 import ./scene {
   answer, ask_for_ride, log_in, mailed_code, place, post_route, reset_password, sign_up, standing,
-  with_server,
+  with_server, with_unset_clock,
 }
 import ./week
 
 with scenarios
+
+// The request search finds nobody signed in if the clock has been set. So the customers begin at
+// the library's own date, Monday 1 March 2027, and their dated trips are on the next day.
+const tuesday = "2027-03-02"
 
 // A customer is a driver and the riders in their car. Each drives far from the others, so that they
 // are never matched with each other's riders.
@@ -20,9 +24,9 @@ fn set_up_customer(name: Str) -> Customer {
   (driver, spare) = (log_in(name), log_in(name))
   (seated, asking) = (sign_up("{name}1"), sign_up("{name}2"))
   set_up_commutes(driver, asking, north)
-  withdrawn = post_route(driver, north).text_at("id")
+  withdrawn = post_route(driver, north, date: tuesday).text_at("id")
   _ = driver.delete("/routes/{withdrawn}")
-  route = post_route(driver, north, seats: 3).text_at("id")
+  route = post_route(driver, north, seats: 3, date: tuesday).text_at("id")
   _ = answer(driver, route, ask_at(seated, north), "accept")
   expect driver.patch("/routes/{route}", `{"seats":3,"max_detour_m":4000}`).status() == 200
 
@@ -41,8 +45,8 @@ fn set_up_customer(name: Str) -> Customer {
   _ = driver.get("/routes/{route}")
 
   // In the evening the driver is a rider.
-  home = post_route(seated, north, earliest: "17:00", latest: "18:00").text_at("id")
-  evening = ask_for_ride(driver, place(5, north), place(20, north), "17:00", "18:00").text_at("id")
+  home = post_route(seated, north, earliest: "17:00", latest: "18:00", date: tuesday).text_at("id")
+  evening = ask_at(driver, north, "17:00", "18:00")
   _ = answer(seated, home, evening, "accept")
   Customer {
     people: [driver, asking, seated],
@@ -79,19 +83,19 @@ fn set_up_commutes(driver: TestClient, rider: TestClient, north: Int) {
 }
 
 fn ask_at(rider: TestClient, north: Int, earliest: Str = "07:00", latest: Str = "08:00") -> Text {
-  ask_for_ride(rider, place(5, north), place(20, north), earliest, latest).text_at("id")
+  ask_for_ride(rider, place(5, north), place(20, north), earliest, latest, tuesday).text_at("id")
 }
 
 test "each route keeps strangers apart" {
   set_time_limit(5m)
-  access_test.run(with_server, set_up_customer)
+  access_test.run(with_unset_clock, set_up_customer)
 }
 
 // This sends thousands of generated requests, and fails if one breaks a rule in state.stet, causes
 // a panic or gets a 500. It can't read a mailed code, so accounts.tests tries those that need one.
 test "no sequence of requests breaks a rule" (seed: request_search.Seed) {
   set_time_limit(5m)
-  request_search.run(with_server, seed, set_up_customer, except: ["POST /join", "POST /reset"])
+  request_search.run(with_unset_clock, seed, set_up_customer, except: ["POST /join", "POST /reset"])
 }
 
 // This runs many times, each with a different fault: a crash, a power loss, a full disk, a failed

@@ -1,8 +1,8 @@
 import tasks
 import server/scenarios { as_user, becomes_true, checkpoint, consistently, move_clock }
 import ./scene {
-  answer, ask_for_ride, join_with, mailed_code, place, post_route, seat, sign_up, standing,
-  with_server,
+  answer, ask_for_ride, join_with, mailed_code, place, post_route, seat, set_clock, sign_up,
+  standing, with_server,
 }
 
 with scenarios
@@ -21,7 +21,7 @@ test "a driver accepts a proposal, and both sides see the seat taken" {
     expect 1_846 <= accepted.int_at("detour_m") <= 1_850  // 2 * hypot(5, 3) - 10, times 1,112 m
     expect List.filled_by(5, i => accepted.text_at("stops.{i}.kind"))
       == ["waypoint", "pickup", "waypoint", "drop_off", "waypoint"]
-    expect accepted.text_at("departure.latest") == "2027-03-02T07:45:00.000Z"
+    expect accepted.text_at("departure.latest") == "2035-03-06T07:45:00.000Z"
     expect accepted.int_at("proposals.size") == 0 and accepted.int_at("seats.free") == 1
 
     expect standing(ann) == "confirmed {route}"
@@ -114,7 +114,7 @@ test "a proposal that isn't answered before the car leaves goes to a later car, 
     (dan, ann) = (sign_up("dan"), sign_up("ann"))
     early = post_route(dan).text_at("id")
     late = post_route(sign_up("eve"), north: 1, earliest: "08:30", latest: "09:00").text_at("id")
-    move_clock(22h + 56m)  // So Dan has until he leaves to answer.
+    set_clock("06T07:56")  // So Dan has until he leaves to answer.
     ride = ask_for_ride(ann, latest: "09:00").text_at("id")
     move_clock(2m)
     expect consistently(5s, () => standing(ann) == "proposed {early}")
@@ -180,7 +180,7 @@ test "a rider whose car has set off isn't found another if its route is removed"
     _ = answer(dan, dans, anns, "accept")
     _ = seat(bo, dan, dans)  // His window ends at 08:00, so the car has gone by then.
     _ = post_route(eve, earliest: "08:30", latest: "09:00")
-    move_clock(23h + 1m)
+    set_clock("06T08:01")
 
     // Ten minutes after logging in, leaving takes the password.
     since = checkpoint()
@@ -203,7 +203,7 @@ test "until its last moment to set off, a withdrawn car's riders look for anothe
     dans = post_route(dan).text_at("id")
     _ = seat(ann, dan, dans)
     eves = post_route(sign_up("eve")).text_at("id")
-    move_clock(22h + 58m)
+    set_clock("06T07:58")
     expect dan.delete("/routes/{dans}").status() == 204
     expect becomes_true(10s, () => standing(ann) == "proposed {eves}")
   })
@@ -215,7 +215,7 @@ test "a proposal that runs out of time makes room for a waiting ride" {
     route = post_route(sign_up("dan"), seats: 1).text_at("id")
     _ = ask_for_ride(ann, latest: "07:40")
     expect ask_for_ride(bo).text_at("status") == "waiting"
-    move_clock(22h + 45m)
+    set_clock("06T07:45")
     expect becomes_true(5s, () => [standing(ann), standing(bo)] == ["expired", "proposed {route}"])
   })
 }

@@ -2,8 +2,8 @@ import server/scenarios {
   checkpoint, last_as_reply, listen_at, mail_relay_address, move_clock, power_loss, set_peer, start,
   wait,
 }
-import ./oxford { dans_home, eves_home, set_clock }
-import ./scene { answer, ask_for_ride, post_route, seat, sign_up, standing, with_server }
+import ./oxford { dans_home, eves_home }
+import ./scene { answer, ask_for_ride, post_route, seat, set_clock, sign_up, standing, with_server }
 
 with scenarios
 
@@ -36,7 +36,7 @@ test "the driver is mailed the proposal, and the rider the confirmation" {
     _ = answer(dan, route, ride, "accept")
     expect subjects(since, "ann") == ["Your ride is confirmed"]
     expect last_text(since, "ann").contains("dan@example.com will take you")
-    expect last_text(since, "ann").contains("2027-03-02T07:45:00")
+    expect last_text(since, "ann").contains("2035-03-06T07:45:00")
     expect since.places_reached("0.030000") == [:mail("dan@example.com"), :mail("ann@example.com")]
   })
 }
@@ -74,10 +74,10 @@ test "mail outlasts an outage and a power failure, but isn't sent once it's untr
   })
 }
 
-// Ends an outage of the relay once the clock has moved on, and gives the queued mail time to go.
-fn end_outage_after(time: Duration) -> scenarios.Checkpoint {
+// Ends an outage of the relay at this time, and gives the queued mail time to go.
+fn end_outage_at(time: Str) -> scenarios.Checkpoint {
   wait(5s)
-  move_clock(time)
+  set_clock(time, pause: 0s)
   since = checkpoint()
   set_peer("smtp", :ok)
   wait(20m)
@@ -93,7 +93,7 @@ test "a proposal or a confirmation that's held up isn't sent once the car has se
     _ = ask_for_ride(bo, latest: "09:00")
 
     has_set_off = each(false, true)
-    since = end_outage_after(if has_set_off { 23h + 1m } else { 22h })
+    since = end_outage_at(if has_set_off { "06T08:01" } else { "06T07:00" })
     expect subjects(since, "ann") == if has_set_off { [] } else { ["Your ride is confirmed"] }
     expect subjects(since, "dan")
       == if has_set_off { [] } else { ["A colleague would like a ride"] }
@@ -117,10 +117,10 @@ test "a withdrawal that's held up is sent only while a new driver could still ac
     expect answer(eve, eves, rides[0], "accept").status() == 200
     later = post_route(dan, seats: 1, earliest: "08:50", latest: "09:00").text_at("id")
     expect answer(dan, later, rides[1], "accept").status() == 200
-    move_clock(23h + 3m)
+    set_clock("06T08:03")
     _ = eve.delete("/routes/{eves}")
 
-    since = end_outage_after(1m)
+    since = end_outage_at("06T08:04")
     expect subjects(since, "ann") == []
     expect subjects(since, "bo") == ["Your driver has withdrawn"]  // That's Eve, and not Dan.
     expect last_text(since, "bo").contains("If you weren't picked up")
@@ -130,7 +130,7 @@ test "a withdrawal that's held up is sent only while a new driver could still ac
 }
 
 test "riders are told if a route is removed within two hours after its car's last moment" {
-  (removed_at, is_told) = each(("09T08:05", true), ("09T09:59", true), ("09T10:01", false))
+  (removed_at, is_told) = each(("06T08:05", true), ("06T09:59", true), ("06T10:01", false))
   with_server(() => {
     (dan, ann) = (sign_up("dan"), sign_up("ann"))
     (dans, _) = (oxford.drive(dan, dans_home), oxford.drive(sign_up("eve"), eves_home))
@@ -167,7 +167,7 @@ test "whenever and however a route goes, each rider who may be waiting for it is
     }
 
     wait(5s)
-    set_clock("02T07:40")
+    set_clock("06T07:40")
     move_clock(1m * minutes + 30s)
     since = checkpoint()
     path = if deletes_account { "/me" } else { "/routes/{route}" }
@@ -186,11 +186,11 @@ test "a late withdrawal that's held up is dropped if the ride is canceled, or th
     _ = answer(dan, route, ask_for_ride(ann, latest: "09:00").text_at("id"), "accept")
     bos = seat(bo, dan, route)  // The two hours begin when his window ends, at 08:00.
     wait(5s)
-    set_clock("02T09:00")
+    set_clock("06T09:00")
     set_peer("smtp", :down)
     _ = (dan.delete("/routes/{route}"), bo.delete("/rides/{bos}"))
 
-    since = end_outage_after(if is_in_time { 58m } else { 61m })
+    since = end_outage_at(if is_in_time { "06T09:58" } else { "06T10:01" })
     expect subjects(since, "ann") == if is_in_time { ["Your driver has withdrawn"] } else { [] }
     expect subjects(since, "bo") == []
   })
@@ -222,7 +222,7 @@ test "a confirmation isn't sent if it stops being true while the relay is slow" 
       () => { _ = answer(dan, route, ride, "accept") },
       () => {
         if event == "withdrawal" { _ = dan.delete("/routes/{route}") }
-        if event == "setting off" { move_clock(23h + 1m) }
+        if event == "setting off" { set_clock("06T08:01", pause: 0s) }
       },
     )
 
@@ -262,6 +262,6 @@ test "a mail that changes while the relay is slow is written again, and sent" {
     start(["SMTP={mail_relay_address("smtp")}"])
     wait(1m)
     expect subjects(since, "ann") == ["Your ride is confirmed"]
-    expect last_text(since, "ann").contains("2027-03-02T07:40:00")
+    expect last_text(since, "ann").contains("2035-03-06T07:40:00")
   })
 }

@@ -1,15 +1,20 @@
-// Drivers who don't answer. A scene's first day is a Monday, as is the 8th.
+// Drivers who don't answer. The trips are on Tuesday the 6th.
 import tasks
+import time
 import server/scenarios {
   Checkpoint, TestClient, checkpoint, kill, last_as_reply, move_clock, start, wait,
 }
-import ./oxford { dans_home, eves_home, is_about, set_clock }
-import ./scene { answer, ask_for_ride, asked, place, post_route, sign_up, standing, with_server }
+import ./oxford { dans_home, eves_home }
+import ./scene {
+  answer, ask_for_ride, asked, moment, place, post_route, set_clock, sign_up, standing, with_server,
+}
 
 with scenarios
 
+// It may be later by the few seconds that a scene's steps take.
 fn has_deadline(rider: TestClient, expected: Str) -> Bool {
-  is_about(rider.get("/rides"), "rides.0.car.answer_by", expected)
+  time.parse(rider.get("/rides").text_at("rides.0.car.answer_by")) is some(shown)
+    and 0s <= shown - moment(expected) < 10s
 }
 
 fn mails_to(since: Checkpoint, name: Str) -> Int {
@@ -19,10 +24,10 @@ fn mails_to(since: Checkpoint, name: Str) -> Int {
 
 test "a driver has half the time that's left, from 5 minutes to 12 hours, until the car leaves" {
   (asked_at, expected) = each(
-    ("08T18:00", "09T01:00"),
-    ("01T18:00", "02T06:00"),
-    ("09T07:52", "09T07:57"),
-    ("09T07:58", "09T08:00"),
+    ("05T18:00", "06T01:00"),
+    ("04T18:00", "05T06:00"),
+    ("06T07:52", "06T07:57"),
+    ("06T07:58", "06T08:00"),
   )
 
   with_server(() => {
@@ -55,7 +60,7 @@ data Evening {
 fn monday_evening() -> Evening {
   (ann, dan, eve) = (sign_up("ann"), sign_up("dan"), sign_up("eve"))
   (dans, eves) = (oxford.drive(dan, dans_home), oxford.drive(eve, eves_home))
-  set_clock("08T18:00")
+  set_clock("05T18:00", pause: 0s)
   ride = oxford.ask(ann)
   wait(3s)
   Evening { ann, dan, eve, ride, dans, eves }
@@ -66,18 +71,17 @@ test "a ride moves on from a silent driver, with or without a restart" {
   with_server(() => {
     Evening { ann, dan, eve, ride, dans, eves } = monday_evening()
     since = checkpoint()
-    set_clock("09T00:00")
+    set_clock("06T00:00")
     if restarts {
       kill()
       start([])
     }
 
-    set_clock("09T00:59")
-    wait(59s)
+    set_clock("06T00:59", pause: 59s)
     expect standing(ann) == "proposed {dans}"
 
     wait(3s)
-    expect standing(ann) == "proposed {eves}" and has_deadline(ann, "09T04:30")
+    expect standing(ann) == "proposed {eves}" and has_deadline(ann, "06T04:30")
     expect mails_to(since, "eve") == 1
     expect eve.get("/routes/{eves}").int_at("proposals.0.added_m") == 1_907
     expect dan.get("/routes/{dans}").int_at("proposals.size") == 0
@@ -90,7 +94,7 @@ test "a ride moves on from a silent driver, with or without a restart" {
 test "a late answer loses to another car, even before the ride has been moved" {
   with_server(() => {
     Evening { ann, dan, ride, dans, eves, .. } = monday_evening()
-    set_clock("09T01:01")
+    set_clock("06T01:01", pause: 0s)
     expect answer(dan, dans, ride, "accept").text_at("error") == "no_proposal"
     wait(3s)
     expect standing(ann) == "proposed {eves}"
@@ -103,10 +107,9 @@ test "once every driver has been asked, the last proposal stays open until somet
     fay = sign_up("fay")
     Evening { ann, eve, ride, dans, eves, .. } = monday_evening()
     since = checkpoint()
-    for time in ["09T01:00", "09T05:00"] {
-      set_clock(time)
-      wait(3s)
-      expect standing(ann) == "proposed {eves}" and has_deadline(ann, "09T04:30")
+    for at in ["06T01:00", "06T05:00"] {
+      set_clock(at)
+      expect standing(ann) == "proposed {eves}" and has_deadline(ann, "06T04:30")
     }
 
     expect mails_to(since, "dan") == 0
@@ -124,13 +127,13 @@ test "once every driver has been asked, the last proposal stays open until somet
       }
 
       expect mails_to(since, "dan") == 1
-      expect standing(ann) == "proposed {dans}" and has_deadline(ann, "09T06:30")
+      expect standing(ann) == "proposed {dans}" and has_deadline(ann, "06T06:30")
       expect asked(ann) == ["dan@example.com", "eve@example.com"]
     }
   })
 }
 
-// ## On the other scenes' road, where a proposal that's made at the start is overdue by the evening
+// ## On the equator, where a proposal that's made at the start is overdue after 12 hours
 
 fn pass_deadlines() {
   move_clock(12h)
@@ -147,8 +150,7 @@ test "a silent driver's other route doesn't count as another car" {
     expect standing(ann) == "proposed {first}"
 
     // Once the first has left, she has lost her car.
-    move_clock(11h + 1m)
-    wait(3s)
+    set_clock("06T08:01")
     expect standing(ann) == "proposed {second}" and asked(ann) == ["dan@example.com"]
   })
 }
@@ -159,14 +161,13 @@ test "a deadline stays as others join and leave, but a proposal ends when its ca
     (dan, ann, bo) = (sign_up("dan"), sign_up("ann"), sign_up("bo"))
     route = post_route(dan, latest: "09:00").text_at("id")
     bos = ask_for_ride(bo, latest: "07:40").text_at("id")
-    set_clock("02T07:00")
+    set_clock("06T07:00")
     _ = ask_for_ride(ann, latest: "09:00")
     expect answer(dan, route, bos, "accept").status() == 200
     if has_left { _ = bo.delete("/rides/{bos}") }
-    expect has_deadline(ann, "02T08:00")
+    expect has_deadline(ann, "06T08:00")
 
-    set_clock("02T07:41")
-    wait(3s)
+    set_clock("06T07:41")
     expect standing(ann) == if has_left { "proposed {route}" } else { "waiting" }
   })
 }

@@ -65,7 +65,7 @@ test "a regular's pickup is hidden from the driver's other regulars, and from ot
     (dan, eve, ann, bo) = (sign_up("dan"), sign_up("eve"), sign_up("ann"), sign_up("bo"))
     tuesdays = week.weekly(`"tue"`)
     _ = (week.post(dan, week.car(), tuesdays), week.post(bo, week.rider(), tuesdays))
-    expect week.answer(dan, bo, "02", "accept?always=true").status() == 200
+    expect week.answer(dan, bo, "06", "accept?always=true").status() == 200
     _ = worlds.secretly_either(
       owner: ann,
       outsiders: [bo, eve],
@@ -73,7 +73,7 @@ test "a regular's pickup is hidden from the driver's other regulars, and from ot
       () => week.post(ann, week.rider(`{"lat":51.62,"lon":-1.28}`), tuesdays),
     )
 
-    expect week.answer(dan, ann, "02", "accept?always=true").status() == 200
+    expect week.answer(dan, ann, "06", "accept?always=true").status() == 200
     _ = week.post(eve, week.car(), tuesdays)
   }, except: about_accounts)
 }

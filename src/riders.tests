@@ -1,9 +1,9 @@
 import tasks
 import server/scenarios { anonymous, as_user, checkpoint, last_as_reply, wait }
-import ./oxford { dans_home, eves_home, set_clock }
+import ./oxford { dans_home, eves_home }
 import ./scene {
-  answer, ask_for_ride, asked, join_with, mailed_code, place, post_route, seat, sign_up, standing,
-  with_server,
+  answer, ask_for_ride, asked, join_with, mailed_code, place, post_route, seat, set_clock, sign_up,
+  standing, with_server,
 }
 import ./week
 
@@ -116,7 +116,7 @@ test "a window may be 24 hours long and in any time zone, but no longer" {
 }
 
 test "a ride or a commute whose pickup is its drop-off gets 400, but a round trip is a route" {
-  week.from_sunday(() => {
+  with_server(() => {
     (dan, ann) = (sign_up("dan"), sign_up("ann"))
     route = week.dated(dan, "routes", "06")
     since = checkpoint()
@@ -227,7 +227,7 @@ test "drivers whose addresses only look alike are each listed" {
     (ann, first, second) = (sign_up("ann"), sign_up(name), sign_up(other))
     (firsts, seconds) = (oxford.drive(first, dans_home), oxford.drive(second, eves_home))
     ride = oxford.ask(ann)
-    if withdraws { _ = first.delete("/routes/{firsts}") } else { set_clock("02T09:00") }
+    if withdraws { _ = first.delete("/routes/{firsts}") } else { set_clock("05T09:00") }
     wait(3s)
     expect standing(ann) == "proposed {seconds}"
     expect asked(ann) == ["{name}@example.com", "{other}@example.com"]
@@ -271,7 +271,7 @@ test "a rider can't turn down a car that has set off, and its driver can't put t
     put_out = answer(dan, dans, ride, "refuse")
     expect put_out.status() == 404 and put_out.text_at("error") == "no_proposal"
 
-    set_clock("09T08:01")
+    set_clock("06T08:01")
     refused = ann.post("/rides/{ride}/proposals/{dans}/refuse", "")
     expect refused.status() == 409 and refused.text_at("error") == "window_passed"
     expect standing(ann) == "confirmed {dans}" and dan.get("/routes/{dans}").body == accepted.body

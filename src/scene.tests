@@ -1,19 +1,39 @@
 // Helpers for the tests that run the real server on a simulated network, disk and clock. A scene
-// begins on 2027-03-01, just after 09:00 UTC.
+// begins at 12:00 UTC on Sunday 4 March 2035, and a dated trip is on Tuesday the 6th by default.
 import json
+import time
 import server/scenarios {
   Reply, TestClient, anonymous, as_user, becomes_true, checkpoint, last_as_reply,
-  mail_relay_address,
+  mail_relay_address, move_clock, wait,
 }
 import ./geo { Coordinates }
 import ./main
 
 pub fn with_server(scene: fn()) {
+  with_unset_clock(() => {
+    set_clock("04T12:00")
+    scene()
+  })
+}
+
+// Leaves the clock at the library's date. That's for main.tests, which says why.
+pub fn with_unset_clock(scene: fn()) {
   scenarios.run(main.main, scene, settings: [
     "SMTP={mail_relay_address("smtp")}",
     "MAIL_FROM=carpool@example.com",
     "STAFF_DOMAINS=example.com,Example.org",
   ])
+}
+
+// A day of March 2035 and a time in UTC, such as "05T07:30".
+pub fn moment(text: Str) -> Moment {
+  time.parse("2035-03-{text}:00Z") else panic("that isn't a time")
+}
+
+// Moves to such a moment. The pause then lets the background catch up.
+pub fn set_clock(to: Str, pause: Duration = 3s) {
+  move_clock(moment(to) - Moment.from_ms(checkpoint().at))
+  if pause > 0s { wait(pause) }
 }
 
 // Asks for a code, and reads it from the mail.
@@ -51,11 +71,9 @@ pub fn place(east: Int, north: Int = 0) -> Coordinates {
   Coordinates { lat: F64(north) / 100.0, lon: F64(east) / 100.0 }
 }
 
-// A window on the scene's second day.
-pub fn between(earliest: Str, latest: Str) -> json.RawJson {
-  window = json.object()
-    .put("earliest", "2027-03-02T{earliest}:00Z")
-    .put("latest", "2027-03-02T{latest}:00Z")
+fn between(date: Str, earliest: Str, latest: Str) -> json.RawJson {
+  window =
+    json.object().put("earliest", "{date}T{earliest}:00Z").put("latest", "{date}T{latest}:00Z")
   raw(window.finish())
 }
 
@@ -72,11 +90,12 @@ pub fn post_route(
   earliest: Str = "07:30",
   latest: Str = "08:00",
   waypoints: Str? = none,
+  date: Str = "2035-03-06",
 ) -> Reply {
   due_east: List<Coordinates> = [place(0, north), place(10, north), place(20, north)]
   body = json.object()
     .put("waypoints", raw(waypoints else json.encode(due_east)))
-    .put("window", between(earliest, latest))
+    .put("window", between(date, earliest, latest))
     .put("seats", seats)
     .put("max_detour_m", max_detour)
   driver.post("/routes", body.finish())
@@ -89,9 +108,10 @@ pub fn ask_for_ride(
   drop_off: Coordinates = place(20),
   earliest: Str = "07:00",
   latest: Str = "08:00",
+  date: Str = "2035-03-06",
 ) -> Reply {
   body = json.object().put("pickup", pickup).put("drop_off", drop_off)
-  rider.post("/rides", body.put("window", between(earliest, latest)).finish())
+  rider.post("/rides", body.put("window", between(date, earliest, latest)).finish())
 }
 
 // The status of a rider's first ride, and its car's route if it has one.

@@ -5,8 +5,8 @@ import server/scenarios {
   Reply, TestClient, checkpoint, kill, last_as_reply, move_clock, set_peer, start, wait,
 }
 import ./oxford { eves_home }
-import ./scene { sign_up }
-import ./week { car, days, from_sunday, rider, set_clock, standings, subjects, trip, weekly }
+import ./scene { set_clock, sign_up, with_server }
+import ./week { car, days, rider, standings, subjects, trip, weekly }
 
 with scenarios
 
@@ -17,7 +17,7 @@ fn restart() {
 }
 
 test "routes are made 192 hours ahead, and rides 168" {
-  from_sunday(() => {
+  with_server(() => {
     (dan, ann) = (sign_up("dan"), sign_up("ann"))
     (dans, anns) = (week.drive(dan), week.ride(ann))
     expect days(dan, "routes") == "05 06 07 08 09 12"
@@ -39,7 +39,7 @@ test "routes are made 192 hours ahead, and rides 168" {
 
 test "today's trip is made on posting unless its window has passed" {
   (now, first) = each(("05T07:59", "05"), ("05T08:00", "06"))
-  from_sunday(() => {
+  with_server(() => {
     ann = sign_up("ann")
     set_clock(now)
     _ = week.ride(ann)
@@ -48,7 +48,7 @@ test "today's trip is made on posting unless its window has passed" {
 }
 
 test "a day that clashes is skipped for good, as are days that pass while the server is down" {
-  from_sunday(() => {
+  with_server(() => {
     ann = sign_up("ann")
     _ = week.dated(ann, "rides", "07", "07:00", "07:30")
     _ = week.ride(ann)
@@ -64,7 +64,7 @@ test "a day that clashes is skipped for good, as are days that pass while the se
 
 test "after downtime, each new ride has all of its day's cars to choose from" {
   back_at = each("09T09:00", "12T07:45", "13T07:50", "13T09:00")
-  from_sunday(() => {
+  with_server(() => {
     (ann, eve, dan) = (sign_up("ann"), sign_up("eve"), sign_up("dan"))
     _ = week.post(ann, rider(), weekly(`"fri"`, latest: "07:40"))
     _ = (week.drive(eve, eves_home), week.drive(dan))
@@ -78,7 +78,7 @@ test "after downtime, each new ride has all of its day's cars to choose from" {
 
 test "a trip that's removed stays away, even if the clock is set back" {
   (kind, plan) = each(("routes", car()), ("rides", rider()))
-  from_sunday(() => {
+  with_server(() => {
     dan = sign_up("dan")
     _ = week.post(dan, plan)
     week.remove(dan, kind, "07")
@@ -93,7 +93,7 @@ test "a trip that's removed stays away, even if the clock is set back" {
 }
 
 test "a day that would be a member's 201st trip is skipped for good" {
-  from_sunday(() => {
+  with_server(() => {
     ann = sign_up("ann")
     for i in 0..198 {
       at = "{(i / 60).zero_pad(2)}:{(i % 60).zero_pad(2)}"
@@ -108,7 +108,7 @@ test "a day that would be a member's 201st trip is skipped for good" {
 }
 
 test "a commute's routes follow the clocks when they change" {
-  from_sunday(() => {
+  with_server(() => {
     dan = sign_up("dan")
     _ = week.drive(dan)
     set_clock("20T12:00")
@@ -120,7 +120,7 @@ test "a commute's routes follow the clocks when they change" {
 
 test "deleting a commute removes just its trips whose windows haven't opened" {
   (kind, plan) = each(("routes", car()), ("rides", rider()))
-  from_sunday(() => {
+  with_server(() => {
     dan = sign_up("dan")
     id = week.post(dan, plan).text_at("id")
     _ = week.dated(dan, kind, "10")
@@ -133,7 +133,7 @@ test "deleting a commute removes just its trips whose windows haven't opened" {
 
 test "being away skips those days, and removes their trips even if their windows have opened" {
   (kind, plan) = each(("routes", car()), ("rides", rider()))
-  from_sunday(() => {
+  with_server(() => {
     dan = sign_up("dan")
     id = week.post(dan, plan).text_at("id")
     set_clock("05T07:30")
@@ -150,7 +150,7 @@ test "being away skips those days, and removes their trips even if their windows
 }
 
 test "clearing away frees just the days that aren't yet due" {
-  from_sunday(() => {
+  with_server(() => {
     dan = sign_up("dan")
     id = week.drive(dan)
     _ = week.away(dan, id, "09", "14")
@@ -164,7 +164,7 @@ test "clearing away frees just the days that aren't yet due" {
 }
 
 test "a second away keeps the first, and each is listed until it has passed" {
-  from_sunday(() => {
+  with_server(() => {
     (dan, ann) = (sign_up("dan"), sign_up("ann"))
     (id, _) = (week.drive(dan), week.ride(ann))
     _ = week.answer(dan, ann, "05", "accept?always=true")
@@ -184,7 +184,7 @@ test "a second away keeps the first, and each is listed until it has passed" {
 }
 
 test "spans that adjoin are merged, and only their owner clears them" {
-  from_sunday(() => {
+  with_server(() => {
     dan = sign_up("dan")
     id = week.drive(dan)
     _ = (week.away(dan, id, "12", "13"), week.away(dan, id, "15", "15"))
@@ -202,7 +202,7 @@ test "spans that adjoin are merged, and only their owner clears them" {
 
 // The 10th is a Saturday, and its window would end on the Sunday.
 test "a span leaves once its last date's window has passed, and no later one merges with it" {
-  from_sunday(() => {
+  with_server(() => {
     dan = sign_up("dan")
     id = week.post(dan, car(), weekly(earliest: "23:45", latest: "00:15")).text_at("id")
     expect not week.away(dan, id, "01", "03").contains("away")
@@ -216,7 +216,7 @@ test "a span leaves once its last date's window has passed, and no later one mer
 }
 
 test "a request that would leave over 20 spans changes nothing" {
-  from_sunday(() => {
+  with_server(() => {
     dan = sign_up("dan")
     id = week.drive(dan)
     _ = week.away(dan, id, "05", "05")
@@ -247,7 +247,7 @@ fn away_on(owner: TestClient, commute: Str, date: Str) -> Reply {
 }
 
 test "two aways that are sent at once are both kept" {
-  from_sunday(() => {
+  with_server(() => {
     dan = sign_up("dan")
     (id, dates) = (week.drive(dan), ["2035-03-06", "2035-03-08"])
     _ = simulate(only: [], () => tasks.map_index(2, i => away_on(dan, id, dates[i])))
@@ -258,7 +258,7 @@ test "two aways that are sent at once are both kept" {
 
 test "away may reach either end of the calendar" {
   zone = each("Europe/London", "Pacific/Kiritimati", "Etc/GMT+12")
-  from_sunday(() => {
+  with_server(() => {
     dan = sign_up("dan")
     path =
       "/commutes/{week.post(dan, car(), weekly(earliest: "23:45", zone: zone)).text_at("id")}/away"
@@ -270,7 +270,7 @@ test "away may reach either end of the calendar" {
 }
 
 test "away goes by local dates" {
-  from_sunday(() => {
+  with_server(() => {
     dan = sign_up("dan")
     id = week.post(dan, car(), weekly(`"tue","wed"`, zone: "Pacific/Auckland")).text_at("id")
     expect days(dan, "routes") == "05 06"
@@ -280,7 +280,7 @@ test "away goes by local dates" {
 }
 
 test "only its owner sets a commute's away, with real dates that are in order" {
-  from_sunday(() => {
+  with_server(() => {
     dan = sign_up("dan")
     id = week.drive(dan)
     expect week.away(sign_up("ann"), id, "09", "14").status() == 404
@@ -294,7 +294,7 @@ const no_seat = "You have no seat yet"
 
 test "a rider is warned once if they have no seat 12 hours before their window opens" {
   standing = each("waiting", "proposed", "confirmed")
-  from_sunday(() => {
+  with_server(() => {
     (dan, ann) = (sign_up("dan"), sign_up("ann"))
     if standing != "waiting" { _ = week.drive(dan) }
     _ = week.ride(ann)
@@ -316,7 +316,7 @@ test "a rider is warned once if they have no seat 12 hours before their window o
 }
 
 test "there's no warning for a dated ride, or for one that's made too late" {
-  from_sunday(() => {
+  with_server(() => {
     (ann, bob) = (sign_up("ann"), sign_up("bob"))
     since = checkpoint()
     _ = week.dated(bob, "rides", "05")
@@ -329,7 +329,7 @@ test "there's no warning for a dated ride, or for one that's made too late" {
 
 test "a warning that's held up is dropped once the ride has a seat, or its window has passed" {
   (event, expected) = each(("nothing", no_seat), ("seat", "Your ride is confirmed"), ("passed", ""))
-  from_sunday(() => {
+  with_server(() => {
     (dan, ann) = (sign_up("dan"), sign_up("ann"))
     _ = (week.drive(dan), week.ride(ann))
     wait(5s)

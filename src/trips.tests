@@ -2,7 +2,9 @@ import server/scenarios {
   Reply, TestClient, becomes_true, checkpoint, consistently, day, kill, move_clock, start,
   stored_rows, wait,
 }
-import ./scene { answer, ask_for_ride, place, post_route, seat, sign_up, standing, with_server }
+import ./scene {
+  answer, ask_for_ride, place, post_route, seat, set_clock, sign_up, standing, with_server,
+}
 
 with scenarios
 
@@ -13,7 +15,7 @@ test "trips are deleted two days after their windows end" {
     _ = seat(ann, dan, route)
     _ = ask_for_ride(bo)
 
-    move_clock(day * 2 + 22h + 58m)
+    set_clock("08T07:58")
     expect becomes_true(5s, () => standing(bo) == "expired")
     expect consistently(5s, () => standing(ann) == "confirmed {route}")
     move_clock(2m)
@@ -29,7 +31,7 @@ test "so is a ride whose route was removed after it set off" {
     (dan, ann) = (sign_up("dan"), sign_up("ann"))
     route = post_route(dan).text_at("id")
     _ = seat(ann, dan, route)
-    move_clock(day * 2 + 22h + 58m)
+    set_clock("08T07:58")
     _ = dan.delete("/routes/{route}")
     expect consistently(5s, () => standing(ann) == "departed")
     move_clock(2m)
@@ -133,10 +135,11 @@ test "every write about trips gives a repeat its first reply, whatever would ref
   event = each("allowance spent", "window passed")
   with_server(() => {
     (dan, ann) = (sign_up("dan"), sign_up("ann"))
+    set_clock("05T09:00")  // A first reply is kept for a day.
     first = write_everything(dan, ann)
     expect first.all(((status, _)) => status < 300)
     if event == "window passed" {
-      move_clock(23h + 1m)
+      set_clock("06T08:01")
     } else {
       for _ in 0..300 { _ = (post_route(dan), ask_for_ride(ann)) }
       expect post_route(dan).status() == 429 and ask_for_ride(ann).status() == 429

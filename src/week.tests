@@ -1,25 +1,9 @@
-// Helpers for scenes of commutes from Oxford, which begin at 12:00 UTC on Sunday 4 March 2035. Ann
-// adds 817 m to Dan's route, and 1,907 m to Eve's.
-import time
+// Helpers for scenes of commutes from Oxford. Ann adds 817 m to Dan's route, and 1,907 m to Eve's.
 import server/scenarios {
   Checkpoint, Reply, TestClient, checkpoint, last_as_reply, move_clock, wait,
 }
 import ./oxford
-import ./scene { with_server }
-
-pub fn from_sunday(scene: fn()) {
-  with_server(() => {
-    set_clock("04T12:00")
-    scene()
-  })
-}
-
-// Moves to a day of March 2035 and a time, such as "05T07:30", and lets the background catch up.
-pub fn set_clock(to: Str) {
-  moment = time.parse("2035-03-{to}:00Z") else panic("that isn't a time")
-  move_clock(moment - Moment.from_ms(checkpoint().at))
-  wait(3s)
-}
+import ./scene
 
 // ## The parts of a body
 
