@@ -1,7 +1,7 @@
 import json
 import tasks
 import server/scenarios { anonymous, as_user, becomes_true, checkpoint, stored_rows, wait }
-import ./scene {
+import ./scene_helpers {
   join_with, mailed_code, post_route, reset_password, seat, sign_up, standing, with_server,
 }
 
@@ -82,7 +82,7 @@ fn try_password(password: Str) -> Bool {
   expect ann.get("/rides").status() == if is_saved { 401 } else { 200 }
   login = anonymous().post("/login", (copy given).finish())
   expect (login.status() == 200) == is_saved
-  current = if is_saved { as_user("ann").with_login(login) } else { scene.log_in("ann") }
+  current = if is_saved { as_user("ann").with_login(login) } else { scene_helpers.log_in("ann") }
   expect standing(current) == "confirmed {route}"
 
   expect current.delete("/me").status() == 204

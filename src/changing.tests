@@ -3,17 +3,13 @@ import tasks
 import server/scenarios {
   Reply, TestClient, becomes_true, checkpoint, kill, move_clock, start, wait,
 }
-import ./oxford { eves_home }
-import ./scene { answer, asked, set_clock, sign_up, with_server }
-import ./week { car, standings, subjects, trip }
-
-with scenarios
-
-fn drive(driver: TestClient, offer: Str = car()) -> Text {
-  week.dated(driver, "routes", "06", offer: offer)
+import ./scene_helpers {
+  answer, answer_on, asked, car, dans_home, drive_once, drive_weekly, eves_home, journey,
+  post_commute, ride_once, ride_weekly, set_away, set_clock, sign_up, standings, subjects, trip,
+  weekly, with_server,
 }
 
-fn ask(rider: TestClient) -> Text { week.dated(rider, "rides", "06") }
+with scenarios
 
 fn change(driver: TestClient, route: Str, body: Str) -> Reply {
   driver.patch("/routes/{route}", body)
@@ -26,9 +22,9 @@ fn limits(route: Reply) -> (Int, Int) {
 test "a new seat is offered at once, and the route keeps its rider, who isn't mailed" {
   with_server(() => {
     (dan, ann, bob) = (sign_up("dan"), sign_up("ann"), sign_up("bob"))
-    route = drive(dan, car(seats: 1))
-    before = answer(dan, route, ask(ann), "accept")
-    bobs = ask(bob)
+    route = drive_once(dan, offer: car(seats: 1))
+    before = answer(dan, route, ride_once(ann), "accept")
+    bobs = ride_once(bob)
     expect standings(bob) == "06 waiting"
     live = ann.stream("/routes/{route}/seats/changes")
     expect live.read_for(5s).size == 1
@@ -55,7 +51,7 @@ test "a new seat is offered at once, and the route keeps its rider, who isn't ma
 test "a higher limit takes a waiting ride once it's enough" {
   with_server(() => {
     (dan, ann) = (sign_up("dan"), sign_up("ann"))
-    (route, ride) = (drive(dan, car(max_detour: 500)), ask(ann))
+    (route, ride) = (drive_once(dan, offer: car(max_detour: 500)), ride_once(ann))
     expect standings(ann) == "06 waiting"
     expect limits(change(dan, route, `{"max_detour_m":816}`)) == (3, 816)
     expect standings(ann) == "06 waiting"
@@ -68,9 +64,9 @@ test "with fewer seats the newest requests move on, and the oldest keeps its dea
   with_server(() => {
     (dan, eve) = (sign_up("dan"), sign_up("eve"))
     (ann, bob, cy) = (sign_up("ann"), sign_up("bob"), sign_up("cy"))
-    (route, _) = (drive(dan), drive(eve, car(eves_home)))
+    (route, _) = (drive_once(dan), drive_once(eve, offer: car(eves_home)))
     for rider in [ann, bob, cy] {
-      expect rider.get("/rides/{ask(rider)}").text_at("car.route") == route
+      expect rider.get("/rides/{ride_once(rider)}").text_at("car.route") == route
     }
 
     answer_by = trip(ann, "rides", "06").text_at("car.answer_by")
@@ -88,7 +84,7 @@ test "with fewer seats the newest requests move on, and the oldest keeps its dea
 test "a proposal that stops fitting moves on, but hasn't been refused" {
   with_server(() => {
     (dan, ann) = (sign_up("dan"), sign_up("ann"))
-    (route, ride) = (drive(dan), ask(ann))
+    (route, ride) = (drive_once(dan), ride_once(ann))
     expect change(dan, route, `{"max_detour_m":800}`).int_at("proposals.size") == 0
     expect standings(ann) == "06 waiting"
     late = answer(dan, route, ride, "accept")
@@ -102,10 +98,10 @@ test "a proposal that stops fitting moves on, but hasn't been refused" {
 test "on a commute's route it changes that day alone, and a regular gets the new seat" {
   with_server(() => {
     (dan, ann, bob, cy) = (sign_up("dan"), sign_up("ann"), sign_up("bob"), sign_up("cy"))
-    commute = week.drive(dan, seats: 1)
+    commute = drive_weekly(dan, seats: 1)
     route = trip(dan, "routes", "06").text_at("id")
-    _ = (answer(dan, route, ask(bob), "accept"), ask(cy), week.ride(ann))
-    _ = week.answer(dan, ann, "05", "accept?always=true")
+    _ = (answer(dan, route, ride_once(bob), "accept"), ride_once(cy), ride_weekly(ann))
+    _ = answer_on(dan, ann, "05", "accept?always=true")
     expect standings(ann) == "05 confirmed dan, 06 waiting, 07 08 09 12 confirmed dan"
 
     reply = change(dan, route, `{"seats":2}`)
@@ -119,7 +115,7 @@ test "on a commute's route it changes that day alone, and a regular gets the new
       expect limits(trip(dan, "routes", day)) == (1, 5_000)
     }
 
-    _ = week.away(dan, commute, "06", "06")
+    _ = set_away(dan, commute, "06", "06")
     expect dan.get("/routes/{route}").status() == 404
   })
 }
@@ -127,9 +123,9 @@ test "on a commute's route it changes that day alone, and a regular gets the new
 test "an overdue ride moves to a car that gains room, and the line gets the room that it left" {
   with_server(() => {
     (dan, eve, ann, bob) = (sign_up("dan"), sign_up("eve"), sign_up("ann"), sign_up("bob"))
-    _ = drive(dan, car(seats: 1))
-    eves = drive(eve, car(eves_home, seats: 1, max_detour: 500))
-    _ = (ask(ann), ask(bob))
+    _ = drive_once(dan, offer: car(seats: 1))
+    eves = drive_once(eve, offer: car(eves_home, seats: 1, max_detour: 500))
+    _ = (ride_once(ann), ride_once(bob))
     set_clock("05T00:01")
     expect [ann, bob].map(standings) == ["06 proposed dan", "06 waiting"]
     _ = change(eve, eves, `{"max_detour_m":1907}`)
@@ -140,11 +136,11 @@ test "an overdue ride moves to a car that gains room, and the line gets the room
 test "a regular who fits under a higher limit goes ahead of a proposal" {
   with_server(() => {
     (dan, ann, bob) = (sign_up("dan"), sign_up("ann"), sign_up("bob"))
-    _ = (week.drive(dan, seats: 1), week.ride(ann))
+    _ = (drive_weekly(dan, seats: 1), ride_weekly(ann))
     route = trip(dan, "routes", "06").text_at("id")
     _ = change(dan, route, `{"max_detour_m":500}`)
-    _ = week.answer(dan, ann, "05", "accept?always=true")
-    _ = week.post(bob, week.rider(oxford.dans_home), week.weekly(`"tue"`))
+    _ = answer_on(dan, ann, "05", "accept?always=true")
+    _ = post_commute(bob, journey(dans_home), weekly(`"tue"`))
     expect standings(ann).starts_with("05 confirmed dan, 06 waiting")
     expect standings(bob) == "06 proposed dan"
 
@@ -158,8 +154,8 @@ test "a regular who fits under a higher limit goes ahead of a proposal" {
 test "a bad body, someone else's change and a late one are refused, and change nothing" {
   with_server(() => {
     (dan, eve, ann) = (sign_up("dan"), sign_up("eve"), sign_up("ann"))
-    route = drive(dan)
-    before = answer(dan, route, ask(ann), "accept")
+    route = drive_once(dan)
+    before = answer(dan, route, ride_once(ann), "accept")
     for body in [
       `{}`,
       `{"seats":0}`,
@@ -184,9 +180,9 @@ test "a bad body, someone else's change and a late one are refused, and change n
 test "a driver can come down to what their riders use, and no further" {
   with_server(() => {
     (dan, ann, bob, cy) = (sign_up("dan"), sign_up("ann"), sign_up("bob"), sign_up("cy"))
-    route = drive(dan)
-    for rider in [ann, bob] { _ = answer(dan, route, ask(rider), "accept") }
-    _ = ask(cy)
+    route = drive_once(dan)
+    for rider in [ann, bob] { _ = answer(dan, route, ride_once(rider), "accept") }
+    _ = ride_once(cy)
     live = ann.stream("/routes/{route}/seats/changes")
     expect live.read_for(5s).size == 1
     (since, before) = (checkpoint(), dan.get("/routes/{route}"))
@@ -211,8 +207,8 @@ test "a driver can come down to what their riders use, and no further" {
 test "a car has set off once its rider's window has passed, though its driver's hasn't" {
   with_server(() => {
     (dan, ann) = (sign_up("dan"), sign_up("ann"))
-    route = drive(dan)
-    _ = answer(dan, route, week.dated(ann, "rides", "06", latest: "07:40"), "accept")
+    route = drive_once(dan)
+    _ = answer(dan, route, ride_once(ann, "06", latest: "07:40"), "accept")
     set_clock("06T07:39")
     expect change(dan, route, `{"seats":4}`).status() == 200
     set_clock("06T07:41")
@@ -225,9 +221,9 @@ test "a car has set off once its rider's window has passed, though its driver's 
 test "when a driver gives a seat and takes it away at once, just one of those happens" {
   with_server(() => {
     (dan, ann, bob) = (sign_up("dan"), sign_up("ann"), sign_up("bob"))
-    route = drive(dan, car(seats: 2))
-    _ = answer(dan, route, ask(ann), "accept")
-    bobs = ask(bob)
+    route = drive_once(dan, offer: car(seats: 2))
+    _ = answer(dan, route, ride_once(ann), "accept")
+    bobs = ride_once(bob)
     (accepted, changed) = simulate(
       only: [],
       () => tasks.all(
@@ -246,7 +242,7 @@ test "when a driver gives a seat and takes it away at once, just one of those ha
 test "when the seats and the limit are changed at once, neither change is lost" {
   with_server(() => {
     dan = sign_up("dan")
-    route = drive(dan)
+    route = drive_once(dan)
     _ = simulate(
       only: [],
       () => tasks.all(
@@ -263,8 +259,8 @@ test "whatever fails, the rider keeps their seat, and a proposal moves on only i
   set_time_limit(5m)
   with_server(() => {
     (dan, ann, bob) = (sign_up("dan"), sign_up("ann"), sign_up("bob"))
-    route = drive(dan)
-    _ = (answer(dan, route, ask(ann), "accept"), ask(bob))
+    route = drive_once(dan)
+    _ = (answer(dan, route, ride_once(ann), "accept"), ride_once(bob))
     wait(5s)
     reply = simulate(() => {
       first = change(dan, route, `{"seats":1}`)

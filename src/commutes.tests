@@ -1,6 +1,5 @@
 import server/scenarios { becomes_true, stored_rows }
-import ./scene { ask_for_ride, sign_up, with_server }
-import ./week { car, rider, weekly }
+import ./scene_helpers { ask_for_ride, car, journey, post_commute, sign_up, weekly, with_server }
 
 with scenarios
 
@@ -9,10 +8,10 @@ fn is_conflict(reply: scenarios.Reply, code: Str) -> Bool {
 }
 
 test "a commute is shown as it was posted, and only to its owner" {
-  plan = each(car(), rider())
+  plan = each(car(), journey())
   with_server(() => {
     (dan, ann) = (sign_up("dan"), sign_up("ann"))
-    posted = week.post(dan, plan)
+    posted = post_commute(dan, plan)
     id = posted.text_at("id")
     expect posted.status() == 201
     expect posted.body == "\{\"id\":\"{id}\",{plan},{weekly()},\"regulars\":[]}"
@@ -38,10 +37,10 @@ test "a bad schedule, or a body that's neither a route's nor a ride's, gets 400"
       weekly(zone: "Europe/Oxford"),
       weekly(zone: ""),
     ]
-    for schedule in schedules { expect week.post(dan, car(), schedule).status() == 400 }
+    for schedule in schedules { expect post_commute(dan, car(), schedule).status() == 400 }
 
-    plans = ["{car()},{rider()}", "{rider()},\"seats\":3", car(seats: 21), copy `"seats":3`]
-    for plan in plans { expect week.post(dan, plan).status() == 400 }
+    plans = ["{car()},{journey()}", "{journey()},\"seats\":3", car(seats: 21), copy `"seats":3`]
+    for plan in plans { expect post_commute(dan, plan).status() == 400 }
 
     expect dan.get("/commutes").int_at("commutes.size") == 0
   })
@@ -50,15 +49,15 @@ test "a bad schedule, or a body that's neither a route's nor a ride's, gets 400"
 test "a member has at most ten commutes, and no two that overlap" {
   with_server(() => {
     dan = sign_up("dan")
-    expect week.post(dan, car()).status() == 201
-    expect is_conflict(week.post(dan, car()), "same_trip")
-    expect is_conflict(week.post(dan, rider(), weekly(`"sun"`, "23:00", "07:30")), "same_trip")
+    expect post_commute(dan, car()).status() == 201
+    expect is_conflict(post_commute(dan, car()), "same_trip")
+    expect is_conflict(post_commute(dan, journey(), weekly(`"sun"`, "23:00", "07:30")), "same_trip")
     for hour in 11..20 {
-      expect week.post(dan, rider(), weekly(`"sat"`, "{hour}:00", "{hour}:30")).status() == 201
+      expect post_commute(dan, journey(), weekly(`"sat"`, "{hour}:00", "{hour}:30")).status() == 201
     }
 
-    expect is_conflict(week.post(dan, car(), weekly(`"sun"`)), "too_many_commutes")
-    expect week.post(sign_up("eve"), car()).status() == 201
+    expect is_conflict(post_commute(dan, car(), weekly(`"sun"`)), "too_many_commutes")
+    expect post_commute(sign_up("eve"), car()).status() == 201
   })
 }
 
@@ -66,11 +65,11 @@ test "posting a commute counts as ten trips toward the hourly limit" {
   with_server(() => {
     ann = sign_up("ann")
     for _ in 0..29 {
-      expect week.post(ann, car(), weekly(`"sat"`)).status() != 429
+      expect post_commute(ann, car(), weekly(`"sat"`)).status() != 429
     }
 
     expect ask_for_ride(ann).status() == 201
-    expect week.post(ann, car(), weekly(`"sun"`)).status() == 429
+    expect post_commute(ann, car(), weekly(`"sun"`)).status() == 429
     for _ in 0..9 { expect is_conflict(ask_for_ride(ann), "same_trip") }
     expect ask_for_ride(ann).status() == 429
   })
@@ -79,7 +78,7 @@ test "posting a commute counts as ten trips toward the hourly limit" {
 test "deleting an account removes its commutes" {
   with_server(() => {
     dan = sign_up("dan")
-    _ = (week.post(dan, car()), week.post(dan, rider(), weekly(`"sat"`)))
+    _ = (post_commute(dan, car()), post_commute(dan, journey(), weekly(`"sat"`)))
     expect dan.call("DELETE", "/me", `{"password":"dan password"}`).status() == 204
     expect becomes_true(5s, () => stored_rows("commutes").is_empty())
   })

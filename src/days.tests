@@ -8,7 +8,7 @@ import server/scenarios {
   Reply, TestClient, checkpoint, kill, last_as_reply, move_clock, start, wait,
 }
 import ./geo { Coordinates, distance, Point }
-import ./scene { answer, ask_for_ride, moment, post_route, set_clock, sign_up, with_server }
+import ./scene_helpers { answer, ask_for_ride, moment, post_route, set_clock, sign_up, with_server }
 
 with scenarios
 

@@ -1,6 +1,6 @@
 import tasks
-import server/scenarios { anonymous, becomes_true, day, move_clock }
-import ./scene { answer, ask_for_ride, post_route, set_clock, sign_up, with_server }
+import server/scenarios { anonymous, becomes_true }
+import ./scene_helpers { answer, ask_for_ride, post_route, set_clock, sign_up, with_server }
 
 with scenarios
 

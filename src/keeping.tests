@@ -4,9 +4,11 @@ import server/scenarios {
   Checkpoint, TestClient, becomes_true, checkpoint, kill, last_as_reply, move_clock, power_loss,
   set_peer, start, wait,
 }
-import ./oxford { eves_home }
-import ./scene { set_clock, sign_up, with_server }
-import ./week { car, days, rider, standings, subjects, trip, weekly }
+import ./scene_helpers {
+  answer, answer_on, car, days, drive_once, drive_weekly, eves_home, journey, post_commute,
+  remove_trip, ride_once, ride_weekly, set_away, set_clock, sign_up, standings, subjects, trip,
+  weekly, with_server,
+}
 
 with scenarios
 
@@ -26,9 +28,9 @@ test "accepting for always makes a regular, as the rider's mail says" {
   is_for_always = each(false, true)
   with_server(() => {
     (dan, ann) = (sign_up("dan"), sign_up("ann"))
-    (dans, anns) = (week.drive(dan), week.ride(ann))
+    (dans, anns) = (drive_weekly(dan), ride_weekly(ann))
     since = checkpoint()
-    expect week.answer(dan, ann, "05", "accept?always={is_for_always}").int_at("seats.taken") == 1
+    expect answer_on(dan, ann, "05", "accept?always={is_for_always}").int_at("seats.taken") == 1
     expect regulars(dan) == if is_for_always { only(anns, "ann") } else { "[]" }
     expect regulars(ann) == if is_for_always { only(dans, "dan") } else { "[]" }
     expect subjects(since, "ann") == [confirmed]
@@ -41,8 +43,8 @@ test "unless both trips come from commutes, accepting for always changes nothing
   odd_one = each("dated ride", "dated route", "deleted commute")
   with_server(() => {
     (dan, ann) = (sign_up("dan"), sign_up("ann"))
-    dans = if odd_one == "dated route" { week.dated(dan, "routes", "05") } else { week.drive(dan) }
-    _ = if odd_one == "dated ride" { week.dated(ann, "rides", "05") } else { week.ride(ann) }
+    dans = if odd_one == "dated route" { drive_once(dan, "05") } else { drive_weekly(dan) }
+    _ = if odd_one == "dated ride" { ride_once(ann, "05") } else { ride_weekly(ann) }
     if odd_one == "deleted commute" {
       set_clock("05T07:31")
       _ = dan.delete("/commutes/{dans}")
@@ -50,7 +52,7 @@ test "unless both trips come from commutes, accepting for always changes nothing
 
     wait(5s)
     since = checkpoint()
-    reply = week.answer(dan, ann, "05", "accept?always=true")
+    reply = answer_on(dan, ann, "05", "accept?always=true")
     expect reply.status() == 409 and reply.text_at("error") == "not_a_commute"
     expect trip(ann, "rides", "05").text_at("status") == "proposed"
     expect subjects(since, "ann") == []
@@ -61,8 +63,8 @@ test "a regular ends with either commute, or either account" {
   (is_driver, deletes_account) = (each(false, true), each(false, true))
   with_server(() => {
     (dan, ann) = (sign_up("dan"), sign_up("ann"))
-    (dans, anns) = (week.drive(dan), week.ride(ann))
-    _ = week.answer(dan, ann, "05", "accept?always=true")
+    (dans, anns) = (drive_weekly(dan), ride_weekly(ann))
+    _ = answer_on(dan, ann, "05", "accept?always=true")
     (leaver, name, own, other) = if is_driver {
       (dan, "dan", dans, ann)
     } else {
@@ -80,7 +82,7 @@ test "a regular ends with either commute, or either account" {
 // ## Seats
 
 fn make_regular(driver: TestClient, owner: TestClient, day: Str = "05") {
-  expect week.answer(driver, owner, day, "accept?always=true").status() == 200
+  expect answer_on(driver, owner, day, "accept?always=true").status() == 200
 }
 
 fn turn_down(owner: TestClient, day: Str, query: Str = "") -> scenarios.Reply {
@@ -97,16 +99,16 @@ test "a regular goes ahead of a proposal, but never of a seated rider" {
   bob_is_seated = each(false, true)
   with_server(() => {
     (dan, ann, bob) = (sign_up("dan"), sign_up("ann"), sign_up("bob"))
-    _ = week.drive(dan, seats: 1)
-    _ = (week.dated(bob, "rides", "06"), week.dated(bob, "rides", "13"))
+    _ = drive_weekly(dan, seats: 1)
+    _ = (ride_once(bob, "06"), ride_once(bob, "13"))
     expect standings(bob) == "06 proposed dan, 13 waiting"
-    if bob_is_seated { _ = week.answer(dan, bob, "06", "accept") }
-    _ = week.ride(ann)
+    if bob_is_seated { _ = answer_on(dan, bob, "06", "accept") }
+    _ = ride_weekly(ann)
     since = checkpoint()
     make_regular(dan, ann)
     if bob_is_seated {
       expect status_on(bob, "06") == "confirmed" and status_on(ann, "06") == "waiting"
-      week.remove(bob, "rides", "06")
+      remove_trip(bob, "rides", "06")
     } else {
       expect standings(bob) == "06 13 waiting"
     }
@@ -124,9 +126,9 @@ test "the newest request is the one that moves on, and a regular's old proposal 
   with_server(() => {
     (dan, eve, ann) = (sign_up("dan"), sign_up("eve"), sign_up("ann"))
     (bob, cy, di) = (sign_up("bob"), sign_up("cy"), sign_up("di"))
-    _ = (week.drive(dan, seats: 2), week.drive(eve, eves_home, seats: 1))
-    _ = (week.dated(bob, "rides", "06"), week.dated(cy, "rides", "06"))
-    _ = (week.ride(ann), week.dated(di, "rides", "06"))
+    _ = (drive_weekly(dan, seats: 2), drive_weekly(eve, eves_home, seats: 1))
+    _ = (ride_once(bob, "06"), ride_once(cy, "06"))
+    _ = (ride_weekly(ann), ride_once(di, "06"))
     expect standings(ann) == "05 proposed dan, 06 proposed eve, 07 08 09 proposed dan"
     make_regular(dan, ann)
     expect standings(bob) == "06 proposed dan"
@@ -139,9 +141,9 @@ test "proposals that no longer fit beside a regular move on, and the line gets t
   with_server(() => {
     (dan, ann) = (sign_up("dan"), sign_up("ann"))
     (bob, cy, di) = (sign_up("bob"), sign_up("cy"), sign_up("di"))
-    _ = week.drive(dan, seats: 2)
-    for early in [bob, cy] { _ = week.dated(early, "rides", "06", latest: "07:35") }
-    _ = (week.dated(di, "rides", "06"), week.post(ann, rider(), weekly(earliest: "07:45")))
+    _ = drive_weekly(dan, seats: 2)
+    for early in [bob, cy] { _ = ride_once(early, "06", latest: "07:35") }
+    _ = (ride_once(di, "06"), post_commute(ann, journey(), weekly(earliest: "07:45")))
     make_regular(dan, ann)
     expect [bob, cy, di].map(standings) == ["06 waiting", "06 waiting", "06 proposed dan"]
   })
@@ -151,8 +153,8 @@ test "a refusal of one ride keeps it from that car, and leaves the others as a r
   is_by_rider = each(false, true)
   with_server(() => {
     (dan, ann) = (sign_up("dan"), sign_up("ann"))
-    _ = (week.drive(dan), week.ride(ann))
-    if not is_by_rider { _ = week.answer(dan, ann, "06", "refuse") }
+    _ = (drive_weekly(dan), ride_weekly(ann))
+    if not is_by_rider { _ = answer_on(dan, ann, "06", "refuse") }
     make_regular(dan, ann)
     if is_by_rider { expect turn_down(ann, "06").status() == 200 }
     expect standings(ann).starts_with("05 confirmed dan, 06 waiting, 07 08 09")
@@ -163,12 +165,12 @@ test "a refusal of one ride keeps it from that car, and leaves the others as a r
 test "a regular who loses a seat is mailed as before, and warned if they have no other" {
   with_server(() => {
     (dan, eve, ann) = (sign_up("dan"), sign_up("eve"), sign_up("ann"))
-    _ = (week.drive(dan), week.ride(ann))
+    _ = (drive_weekly(dan), ride_weekly(ann))
     make_regular(dan, ann)
-    _ = week.drive(eve, eves_home)
+    _ = drive_weekly(eve, eves_home)
     wait(5s)
     since = checkpoint()
-    week.remove(dan, "routes", "07")
+    remove_trip(dan, "routes", "07")
     expect subjects(since, "ann") == ["Your driver has withdrawn"]
     kill()
     start([])
@@ -187,13 +189,13 @@ test "a regular who loses a seat is confirmed at once with their other driver, a
   is_by_rider = each(false, true)
   with_server(() => {
     (dan, eve, ann) = (sign_up("dan"), sign_up("eve"), sign_up("ann"))
-    _ = (week.drive(dan), week.drive(eve, eves_home), week.ride(ann))
-    _ = week.answer(dan, ann, "06", "refuse")
+    _ = (drive_weekly(dan), drive_weekly(eve, eves_home), ride_weekly(ann))
+    _ = answer_on(dan, ann, "06", "refuse")
     make_regular(dan, ann)
     make_regular(eve, ann, "06")
     wait(5s)
     since = checkpoint()
-    if is_by_rider { _ = turn_down(ann, "07") } else { week.remove(dan, "routes", "07") }
+    if is_by_rider { _ = turn_down(ann, "07") } else { remove_trip(dan, "routes", "07") }
     moved = trip(ann, "rides", "07")
     expect moved.text_at("status") == "confirmed"
     expect moved.json_at("asked") == `["dan@example.com","eve@example.com"]`
@@ -205,18 +207,18 @@ test "a regular who loses a seat is confirmed at once with their other driver, a
 test "a seat that comes free goes to the regular who was accepted first, who is told if warned" {
   with_server(() => {
     (dan, ann, bob, cy) = (sign_up("dan"), sign_up("ann"), sign_up("bob"), sign_up("cy"))
-    _ = (week.drive(dan, seats: 1), week.dated(cy, "rides", "05"))
-    _ = week.answer(dan, cy, "05", "accept")
+    _ = (drive_weekly(dan, seats: 1), ride_once(cy, "05"))
+    _ = answer_on(dan, cy, "05", "accept")
 
     // Ann's requests are the older, but Bob is accepted first.
-    _ = (week.ride(ann), week.ride(bob))
-    _ = week.answer(dan, ann, "06", "refuse")
+    _ = (ride_weekly(ann), ride_weekly(bob))
+    _ = answer_on(dan, ann, "06", "refuse")
     make_regular(dan, bob, "06")
-    week.remove(bob, "rides", "07")
+    remove_trip(bob, "rides", "07")
     make_regular(dan, ann, "07")
     set_clock("04T20:00")
     since = checkpoint()
-    week.remove(cy, "rides", "05")
+    remove_trip(cy, "rides", "05")
     expect status_on(bob, "05") == "confirmed" and status_on(ann, "05") == "waiting"
     expect subjects(since, "bob") == [confirmed] and subjects(since, "ann") == []
   })
@@ -231,8 +233,8 @@ const may_have_left = "The car may already have left, so check with your driver.
 // Returns Dan, Ann and Bob. Ann is Dan's regular, but Bob has his one seat on the 6th.
 fn ann_behind_bob() -> (TestClient, TestClient, TestClient) {
   (dan, ann, bob) = (sign_up("dan"), sign_up("ann"), sign_up("bob"))
-  _ = (week.drive(dan, seats: 1), week.dated(bob, "rides", "06"))
-  _ = (week.answer(dan, bob, "06", "accept"), week.ride(ann))
+  _ = (drive_weekly(dan, seats: 1), ride_once(bob, "06"))
+  _ = (answer_on(dan, bob, "06", "accept"), ride_weekly(ann))
   make_regular(dan, ann)
   expect standings(ann) == "05 confirmed dan, 06 waiting, 07 08 09 12 confirmed dan"
   (dan, ann, bob)
@@ -245,7 +247,7 @@ test "both sides are told when a regular is seated at short notice" {
     set_clock(at)
     wait(5s)
     since = checkpoint()
-    week.remove(bob, "rides", "06")
+    remove_trip(bob, "rides", "06")
     expect status_on(ann, "06") == "confirmed"
     if at < "05T19:30" {
       expect subjects(since, "dan") == [left] and subjects(since, "ann") == []
@@ -273,8 +275,8 @@ test "mail about such a seat that's held up says what's true when it's sent" {
     set_clock("05T20:00")
     wait(5s)
     set_peer("smtp", :down)
-    week.remove(bob, "rides", "06")
-    if event == "rider cancels" { week.remove(ann, "rides", "06") }
+    remove_trip(bob, "rides", "06")
+    if event == "rider cancels" { remove_trip(ann, "rides", "06") }
     if event == "rider refuses" { _ = turn_down(ann, "06") }
     power_loss()
     set_clock(if event == "car sets off" { "06T08:00" } else { "06T07:30" })
@@ -294,7 +296,7 @@ test "a ride that its driver accepts isn't at short notice, but the rider's othe
   with_server(() => {
     (dan, ann) = (sign_up("dan"), sign_up("ann"))
     set_clock("05T07:45")
-    _ = (week.drive(dan), week.ride(ann))
+    _ = (drive_weekly(dan), ride_weekly(ann))
     wait(5s)
     since = checkpoint()
     make_regular(dan, ann, day)
@@ -311,7 +313,7 @@ data Regulars { dan: TestClient, ann: TestClient, dans: Text, anns: Text }
 
 fn dan_and_ann() -> Regulars {
   (dan, ann) = (sign_up("dan"), sign_up("ann"))
-  (dans, anns) = (week.drive(dan), week.ride(ann))
+  (dans, anns) = (drive_weekly(dan), ride_weekly(ann))
   make_regular(dan, ann)
   wait(5s)
   Regulars { dan, ann, dans, anns }
@@ -336,7 +338,7 @@ test "a regular has a seat in each of their driver's routes, from the moment tha
 test "a regular waits while their driver is away, and has their seat again afterwards" {
   with_server(() => {
     Regulars { dan, ann, dans, .. } = dan_and_ann()
-    _ = week.away(dan, dans, "09", "14")
+    _ = set_away(dan, dans, "09", "14")
     expect standings(ann) == "05 06 07 08 confirmed dan, 09 12 waiting"
     set_clock("07T07:29")
     expect days(dan, "routes") == "05 06 07 08"
@@ -348,23 +350,23 @@ test "a regular waits while their driver is away, and has their seat again after
 test "away for today removes today's trip, until its car has set off" {
   with_server(() => {
     (dan, ann) = (sign_up("dan"), sign_up("ann"))
-    dans = week.post(dan, car(), weekly(earliest: "06:00", latest: "09:00")).text_at("id")
-    anns = week.post(ann, rider(), weekly(earliest: "08:30", latest: "09:00")).text_at("id")
+    dans = post_commute(dan, car(), weekly(earliest: "06:00", latest: "09:00")).text_at("id")
+    anns = post_commute(ann, journey(), weekly(earliest: "08:30", latest: "09:00")).text_at("id")
     make_regular(dan, ann)
     wait(5s)
     since = checkpoint()
     set_clock("05T06:10")
-    expect week.away(dan, dans, "05", "05").status() == 200
+    expect set_away(dan, dans, "05", "05").status() == 200
     expect status_on(ann, "05") == "waiting" and days(dan, "routes").starts_with("06")
     expect subjects(since, "ann") == ["Your driver has withdrawn"]
 
     set_clock("06T08:40")
-    expect week.away(ann, anns, "06", "06").status() == 200
+    expect set_away(ann, anns, "06", "06").status() == 200
     expect days(ann, "rides").starts_with("05 07")
     expect subjects(since, "dan") == ["A rider has left your car"]
 
     set_clock("07T09:01")
-    expect week.away(dan, dans, "07", "07").status() == 200
+    expect set_away(dan, dans, "07", "07").status() == 200
     expect status_on(ann, "07") == "confirmed"
       and trip(dan, "routes", "07").int_at("seats.taken") == 1
     expect subjects(since, "ann").size == 1 and subjects(since, "dan").size == 1
@@ -376,12 +378,12 @@ test "away leaves a trip whose car has set off, though its own window is still o
   with_server(() => {
     Regulars { dan, ann, dans, anns } = dan_and_ann()
     bob = sign_up("bob")
-    _ = week.dated(bob, "rides", "05", latest: "07:40")
-    _ = week.answer(dan, bob, "05", "accept")
+    _ = ride_once(bob, "05", latest: "07:40")
+    _ = answer_on(dan, bob, "05", "accept")
     set_clock("05T07:41")
-    if has_withdrawn { week.remove(dan, "routes", "05") }
+    if has_withdrawn { remove_trip(dan, "routes", "05") }
     (owner, id) = if is_driver { (dan, dans) } else { (ann, anns) }
-    expect week.away(owner, id, "05", "05").status() == 200
+    expect set_away(owner, id, "05", "05").status() == 200
     expect status_on(ann, "05") == if has_withdrawn { "departed" } else { "confirmed" }
   })
 }
@@ -400,7 +402,7 @@ test "an early ride that's removed isn't made again when its day falls due" {
   is_by_away = each(false, true)
   with_server(() => {
     Regulars { ann, anns, .. } = dan_and_ann()
-    if is_by_away { _ = week.away(ann, anns, "12", "12") } else { week.remove(ann, "rides", "12") }
+    if is_by_away { _ = set_away(ann, anns, "12", "12") } else { remove_trip(ann, "rides", "12") }
     _ = ann.delete("/commutes/{anns}/away")
     set_clock("05T07:30")
     expect standings(ann) == "05 06 07 08 09 13 confirmed dan"
@@ -410,7 +412,7 @@ test "an early ride that's removed isn't made again when its day falls due" {
 test "a regular who turns out not to be away gets their early ride at once" {
   with_server(() => {
     Regulars { ann, anns, .. } = dan_and_ann()
-    _ = week.away(ann, anns, "13", "14")
+    _ = set_away(ann, anns, "13", "14")
     set_clock("05T07:30")
     expect days(ann, "rides").ends_with("09 12")
     _ = ann.delete("/commutes/{anns}/away")
@@ -421,11 +423,11 @@ test "a regular who turns out not to be away gets their early ride at once" {
 test "a ride is made early even if its driver's car is full, and then looks for another" {
   with_server(() => {
     (dan, eve, ann, bob) = (sign_up("dan"), sign_up("eve"), sign_up("ann"), sign_up("bob"))
-    _ = (week.drive(dan, seats: 1), week.ride(ann), week.ride(bob))
+    _ = (drive_weekly(dan, seats: 1), ride_weekly(ann), ride_weekly(bob))
     make_regular(dan, ann)
-    week.remove(ann, "rides", "05")
+    remove_trip(ann, "rides", "05")
     make_regular(dan, bob)
-    _ = week.drive(eve, eves_home)
+    _ = drive_weekly(eve, eves_home)
     set_clock("05T07:30")
     expect standings(ann) == "06 07 08 09 12 13 confirmed dan"
     expect standings(bob) == "05 confirmed dan, 06 07 08 09 12 13 proposed eve"
@@ -435,8 +437,8 @@ test "a ride is made early even if its driver's car is full, and then looks for 
 test "a ride is made early for a route that opens on the day before" {
   with_server(() => {
     (dan, ann) = (sign_up("dan"), sign_up("ann"))
-    _ = week.post(dan, car(), weekly(`"sun"`, "23:45", "00:15"))
-    _ = week.post(ann, rider(), weekly(`"mon"`, "00:15", "01:00"))
+    _ = post_commute(dan, car(), weekly(`"sun"`, "23:45", "00:15"))
+    _ = post_commute(ann, journey(), weekly(`"mon"`, "00:15", "01:00"))
     make_regular(dan, ann)
     expect standings(ann) == "05 12 confirmed dan"
   })
@@ -447,10 +449,10 @@ test "a regular takes the best of the cars that are made at the same moment" {
   is_after_downtime = each(false, true)
   with_server(() => {
     (dan, eve, ann) = (sign_up("dan"), sign_up("eve"), sign_up("ann"))
-    _ = (week.drive(eve, eves_home), week.ride(ann))
+    _ = (drive_weekly(eve, eves_home), ride_weekly(ann))
     make_regular(eve, ann)
-    _ = week.drive(dan)
-    week.remove(eve, "routes", "06")
+    _ = drive_weekly(dan)
+    remove_trip(eve, "routes", "06")
     wait(3s)
     make_regular(dan, ann, "06")
     if is_after_downtime { kill() }
@@ -467,17 +469,17 @@ test "a regular who misses their best car keeps their place in their other drive
   with_server(() => {
     (dan, eve) = (sign_up("dan"), sign_up("eve"))
     (ann, bob, cy) = (sign_up("ann"), sign_up("bob"), sign_up("cy"))
-    _ = (week.drive(eve, eves_home, seats: 1), week.ride(ann))
+    _ = (drive_weekly(eve, eves_home, seats: 1), ride_weekly(ann))
     make_regular(eve, ann)
-    week.remove(ann, "rides", "05")
-    _ = week.ride(bob)
+    remove_trip(ann, "rides", "05")
+    _ = ride_weekly(bob)
     make_regular(eve, bob)
-    for day in ["06", "07", "08", "09", "12"] { week.remove(bob, "rides", day) }
+    for day in ["06", "07", "08", "09", "12"] { remove_trip(bob, "rides", day) }
 
-    _ = (week.drive(dan, seats: 1), week.ride(cy))
+    _ = (drive_weekly(dan, seats: 1), ride_weekly(cy))
     make_regular(dan, cy)
-    week.remove(cy, "rides", "06")
-    week.remove(eve, "routes", "06")
+    remove_trip(cy, "rides", "06")
+    remove_trip(eve, "routes", "06")
     wait(3s)
     make_regular(dan, ann, "06")
 
@@ -495,7 +497,7 @@ const ended = "A regular has ended"
 test "a driver who ends a regular leaves their seats, and is never asked again" {
   with_server(() => {
     Regulars { dan, ann, dans, anns } = dan_and_ann()
-    _ = week.drive(sign_up("eve"), eves_home)
+    _ = drive_weekly(sign_up("eve"), eves_home)
     since = checkpoint()
     expect dan.delete("/commutes/{dans}/regulars/{anns}").status() == 204
     expect subjects(since, "ann") == [ended] and subjects(since, "dan") == []
@@ -506,8 +508,8 @@ test "a driver who ends a regular leaves their seats, and is never asked again" 
     set_clock("06T07:29")
     expect standings(ann) == "05 06 07 08 09 12 confirmed dan"
     set_clock("06T07:30")
-    week.remove(dan, "routes", "08")
-    _ = week.dated(dan, "routes", "08")
+    remove_trip(dan, "routes", "08")
+    _ = drive_once(dan, "08")
     expect standings(ann)
       == "05 06 07 confirmed dan, 08 proposed eve, 09 12 confirmed dan, 13 proposed eve"
   })
@@ -517,7 +519,7 @@ test "a rider who parts from a driver leaves all of their cars at once" {
   is_by_refusal = each(false, true)
   with_server(() => {
     Regulars { dan, ann, dans, anns } = dan_and_ann()
-    _ = week.drive(sign_up("eve"), eves_home)
+    _ = drive_weekly(sign_up("eve"), eves_home)
     since = checkpoint()
     if is_by_refusal {
       expect turn_down(ann, "07", "?always=true").text_at("car.driver") == "eve@example.com"
@@ -549,15 +551,15 @@ test "a refusal for always moves every proposal on, and covers that driver's oth
   is_by_rider = each(false, true)
   with_server(() => {
     (dan, eve, ann) = (sign_up("dan"), sign_up("eve"), sign_up("ann"))
-    _ = (week.drive(dan), week.drive(eve, eves_home), week.ride(ann))
+    _ = (drive_weekly(dan), drive_weekly(eve, eves_home), ride_weekly(ann))
     reply = if is_by_rider {
       turn_down(ann, "05", "?always=true")
     } else {
-      week.answer(dan, ann, "05", "refuse?always=true")
+      answer_on(dan, ann, "05", "refuse?always=true")
     }
 
     expect reply.status() == 200 and standings(ann) == "05 06 07 08 09 proposed eve"
-    _ = week.drive(sign_up("dan+2"))
+    _ = drive_weekly(sign_up("dan+2"))
     set_clock("05T07:30")
     expect standings(ann) == "05 06 07 08 09 12 proposed eve"
   })
@@ -567,12 +569,12 @@ test "a refusal for always needs a commute's ride, but any route will do" {
   is_by_rider = each(false, true)
   with_server(() => {
     (dan, ann) = (sign_up("dan"), sign_up("ann"))
-    for day in ["05", "06", "10"] { _ = week.dated(dan, "routes", day) }
-    _ = (week.ride(ann), week.dated(ann, "rides", "10"))
+    for day in ["05", "06", "10"] { _ = drive_once(dan, day) }
+    _ = (ride_weekly(ann), ride_once(ann, "10"))
     replies = ["10", "05"].map(day => if is_by_rider {
       turn_down(ann, day, "?always=true")
     } else {
-      week.answer(dan, ann, day, "refuse?always=true")
+      answer_on(dan, ann, day, "refuse?always=true")
     })
 
     expect replies[0].status() == 409 and replies[0].text_at("error") == "not_a_commute"
@@ -584,7 +586,7 @@ test "only the owner of either commute can end a regular" {
   with_server(() => {
     Regulars { dan, ann, dans, anns } = dan_and_ann()
     eve = sign_up("eve")
-    eves = week.drive(eve, eves_home)
+    eves = drive_weekly(eve, eves_home)
     for (client, id, other) in [
       (eve, dans, anns),
       (eve, eves, anns),
@@ -603,19 +605,14 @@ test "only the owner of either commute can end a regular" {
 test "when a driver accepts a stranger and a regular at once, the seat goes to just one" {
   with_server(() => {
     (dan, ann, bob) = (sign_up("dan"), sign_up("ann"), sign_up("bob"))
-    _ = week.drive(dan, seats: 1)
-    (bobs, _) = (week.dated(bob, "rides", "06"), week.ride(ann))
+    _ = drive_weekly(dan, seats: 1)
+    (bobs, _) = (ride_once(bob, "06"), ride_weekly(ann))
     (monday, tuesday) = (trip(ann, "rides", "05"), trip(dan, "routes", "06").text_at("id"))
     (for_always, for_once) = simulate(
       only: [],
       () => tasks.all(
-        () => scene.answer(
-          dan,
-          monday.text_at("car.route"),
-          monday.text_at("id"),
-          "accept?always=true",
-        ),
-        () => scene.answer(dan, tuesday, bobs, "accept"),
+        () => answer(dan, monday.text_at("car.route"), monday.text_at("id"), "accept?always=true"),
+        () => answer(dan, tuesday, bobs, "accept"),
       ),
     )
 
@@ -647,7 +644,7 @@ test "whatever fails as a day falls due, it's made once, with its regular seated
   set_time_limit(5m)
   with_server(() => {
     Regulars { dan, ann, .. } = dan_and_ann()
-    week.remove(dan, "routes", "12")
+    remove_trip(dan, "routes", "12")
     set_clock("05T07:29")
     simulate(() => {
       move_clock(1m)

@@ -3,11 +3,10 @@ import json
 import server/access_test { Customer }
 import server/request_search
 import server/scenarios { TestClient, becomes_true, checkpoint, wait }
-import ./scene {
-  answer, ask_for_ride, log_in, mailed_code, place, post_route, reset_password, sign_up, standing,
-  with_server, with_unset_clock,
+import ./scene_helpers {
+  answer, ask_for_ride, car, journey, log_in, mailed_code, place, post_commute, post_route,
+  reset_password, set_away, sign_up, standing, trip, weekly, with_server, with_unset_clock,
 }
-import ./week
 
 with scenarios
 
@@ -58,20 +57,20 @@ fn set_up_customer(name: Str) -> Customer {
 // of its own, which is then deleted. That leaves Wednesdays free for the request search to repeat.
 fn set_up_commutes(driver: TestClient, rider: TestClient, north: Int) {
   (home, office) = (json.encode(place(0, north)), json.encode(place(20, north)))
-  both_days = week.weekly(`"wed","thu"`, "12:00", "12:30")
-  driving = week.post(driver, week.car(home, office: office), both_days).text_at("id")
+  both_days = weekly(`"wed","thu"`, "12:00", "12:30")
+  driving = post_commute(driver, car(home, office: office), both_days).text_at("id")
   for ending in ["none", "driver refuses", "rider refuses", "regular ends"] {
     (weekday, date) = if ending == "none" { (`"thu"`, "04") } else { (`"wed"`, "03") }
-    noon = week.weekly(weekday, "12:00", "12:30")
-    riding = week.post(rider, week.rider(home, office), noon).text_at("id")
-    shown = week.trip(rider, "rides", date)
+    noon = weekly(weekday, "12:00", "12:30")
+    riding = post_commute(rider, journey(home, office), noon).text_at("id")
+    shown = trip(rider, "rides", date)
     (ride, route) = (shown.text_at("id"), shown.text_at("car.route"))
     word = if ending == "driver refuses" { "refuse" } else { "accept" }
     expect answer(driver, route, ride, "{word}?always=true").status() == 200
     match ending {
       "none" => {
         _ = rider.delete("/commutes/{riding}/away")
-        _ = week.away(rider, riding, "09", "14")
+        _ = set_away(rider, riding, "09", "14")
       }
       "rider refuses" => _ = rider.post("/rides/{ride}/proposals/{route}/refuse?always=true", "")
       "regular ends" => _ = driver.delete("/commutes/{driving}/regulars/{riding}")

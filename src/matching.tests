@@ -1,6 +1,6 @@
 import tasks
 import server/scenarios { as_user, becomes_true, checkpoint, consistently, move_clock }
-import ./scene {
+import ./scene_helpers {
   answer, ask_for_ride, join_with, mailed_code, place, post_route, seat, set_clock, sign_up,
   standing, with_server,
 }

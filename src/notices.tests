@@ -2,8 +2,10 @@ import server/scenarios {
   checkpoint, last_as_reply, listen_at, mail_relay_address, move_clock, power_loss, set_peer, start,
   wait,
 }
-import ./oxford { dans_home, eves_home }
-import ./scene { answer, ask_for_ride, post_route, seat, set_clock, sign_up, standing, with_server }
+import ./scene_helpers {
+  answer, ask_for_ride, car, drive_once, eves_home, post_route, ride_once, seat, set_clock, sign_up,
+  standing, with_server,
+}
 
 with scenarios
 
@@ -24,7 +26,7 @@ test "the driver is mailed the proposal, and the rider the confirmation" {
     _ = post_route(sign_up("eve"), north: -1)
     route = post_route(dan).text_at("id")
     since = checkpoint()
-    ride = ask_for_ride(ann, pickup: scene.place(5, 3), latest: "07:45").text_at("id")
+    ride = ask_for_ride(ann, pickup: scene_helpers.place(5, 3), latest: "07:45").text_at("id")
     expect subjects(since, "dan") == ["A colleague would like a ride"]
     expect subjects(since, "ann") == []
     added = dan.get("/routes/{route}").int_at("proposals.0.added_m")
@@ -133,8 +135,8 @@ test "riders are told if a route is removed within two hours after its car's las
   (removed_at, is_told) = each(("06T08:05", true), ("06T09:59", true), ("06T10:01", false))
   with_server(() => {
     (dan, ann) = (sign_up("dan"), sign_up("ann"))
-    (dans, _) = (oxford.drive(dan, dans_home), oxford.drive(sign_up("eve"), eves_home))
-    ride = oxford.ask(ann)
+    (dans, _) = (drive_once(dan), drive_once(sign_up("eve"), offer: car(eves_home)))
+    ride = ride_once(ann)
     _ = answer(dan, dans, ride, "accept")
     wait(5s)
     set_clock(removed_at)

@@ -4,9 +4,9 @@ import time
 import server/scenarios {
   Checkpoint, TestClient, checkpoint, kill, last_as_reply, move_clock, start, wait,
 }
-import ./oxford { dans_home, eves_home }
-import ./scene {
-  answer, ask_for_ride, asked, moment, place, post_route, set_clock, sign_up, standing, with_server,
+import ./scene_helpers {
+  answer, ask_for_ride, asked, car, drive_once, eves_home, moment, place, post_route, ride_once,
+  set_clock, sign_up, standing, with_server,
 }
 
 with scenarios
@@ -32,10 +32,10 @@ test "a driver has half the time that's left, from 5 minutes to 12 hours, until 
 
   with_server(() => {
     (dan, ann) = (sign_up("dan"), sign_up("ann"))
-    (dans, _) = (oxford.drive(dan, dans_home), oxford.drive(sign_up("eve"), eves_home))
+    (dans, _) = (drive_once(dan), drive_once(sign_up("eve"), offer: car(eves_home)))
     set_clock(asked_at)
     since = checkpoint()
-    _ = oxford.ask(ann)
+    _ = ride_once(ann)
     expect standing(ann) == "proposed {dans}" and has_deadline(ann, expected)
 
     answer_by = ann.get("/rides").text_at("rides.0.car.answer_by")
@@ -59,9 +59,9 @@ data Evening {
 
 fn monday_evening() -> Evening {
   (ann, dan, eve) = (sign_up("ann"), sign_up("dan"), sign_up("eve"))
-  (dans, eves) = (oxford.drive(dan, dans_home), oxford.drive(eve, eves_home))
+  (dans, eves) = (drive_once(dan), drive_once(eve, offer: car(eves_home)))
   set_clock("05T18:00", pause: 0s)
-  ride = oxford.ask(ann)
+  ride = ride_once(ann)
   wait(3s)
   Evening { ann, dan, eve, ride, dans, eves }
 }
@@ -117,7 +117,7 @@ test "once every driver has been asked, the last proposal stays open until somet
       expect answer(eve, eves, ride, "accept").status() == 200
       expect standing(ann) == "confirmed {eves}" and not ann.get("/rides").contains("answer_by")
     } else if event == "new car" {
-      fays = oxford.drive(fay, eves_home)
+      fays = drive_once(fay, offer: car(eves_home))
       expect standing(ann) == "proposed {fays}"
     } else {
       _ = if event == "refuse" {

@@ -1,9 +1,11 @@
 // Each test plays a scene twice, with Ann's pickup in two places. The outsiders then try every
 // route with every id, and have to be sent the same bytes in both.
-import server/scenarios { Reply, TestClient, anonymous }
+import server/scenarios { TestClient, anonymous }
 import server/two_worlds
-import ./scene { answer, ask_for_ride, place, post_route, seat, sign_up, standing, with_server }
-import ./week
+import ./scene_helpers {
+  answer, answer_on, ask_for_ride, car, journey, place, post_commute, post_route, seat, sign_up,
+  standing, weekly, with_server,
+}
 
 with scenarios
 
@@ -21,7 +23,7 @@ fn ask_secretly(edit worlds: two_worlds.Worlds, ann: TestClient, outsiders: [Tes
   )
 
   // These aren't at the secret ride's time. They show the test how a commute is posted.
-  for outsider in outsiders { _ = week.post(outsider, week.rider(), week.weekly(`"sat"`)) }
+  for outsider in outsiders { _ = post_commute(outsider, journey(), weekly(`"sat"`)) }
   asked.text_at("id")
 }
 
@@ -63,17 +65,17 @@ test "a regular's pickup is hidden from the driver's other regulars, and from ot
   set_time_limit(5m)
   two_worlds.run(with_server, worlds => {
     (dan, eve, ann, bo) = (sign_up("dan"), sign_up("eve"), sign_up("ann"), sign_up("bo"))
-    tuesdays = week.weekly(`"tue"`)
-    _ = (week.post(dan, week.car(), tuesdays), week.post(bo, week.rider(), tuesdays))
-    expect week.answer(dan, bo, "06", "accept?always=true").status() == 200
+    tuesdays = weekly(`"tue"`)
+    _ = (post_commute(dan, car(), tuesdays), post_commute(bo, journey(), tuesdays))
+    expect answer_on(dan, bo, "06", "accept?always=true").status() == 200
     _ = worlds.secretly_either(
       owner: ann,
       outsiders: [bo, eve],
-      () => week.post(ann, week.rider(`{"lat":51.67,"lon":-1.25}`), tuesdays),
-      () => week.post(ann, week.rider(`{"lat":51.62,"lon":-1.28}`), tuesdays),
+      () => post_commute(ann, journey(`{"lat":51.67,"lon":-1.25}`), tuesdays),
+      () => post_commute(ann, journey(`{"lat":51.62,"lon":-1.28}`), tuesdays),
     )
 
-    expect week.answer(dan, ann, "06", "accept?always=true").status() == 200
-    _ = week.post(eve, week.car(), tuesdays)
+    expect answer_on(dan, ann, "06", "accept?always=true").status() == 200
+    _ = post_commute(eve, car(), tuesdays)
   }, except: about_accounts)
 }

@@ -1,5 +1,5 @@
 import server/scenarios { Reply, anonymous, served_routes, set_disk_fault }
-import ./scene { mailed_code, post_route, reset_password, sign_up, with_server }
+import ./scene_helpers { mailed_code, post_route, reset_password, sign_up, with_server }
 
 with scenarios
 

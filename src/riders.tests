@@ -1,11 +1,10 @@
 import tasks
 import server/scenarios { anonymous, as_user, checkpoint, last_as_reply, wait }
-import ./oxford { dans_home, eves_home }
-import ./scene {
-  answer, ask_for_ride, asked, join_with, mailed_code, place, post_route, seat, set_clock, sign_up,
-  standing, with_server,
+import ./scene_helpers {
+  anns_home, answer, ask_for_ride, asked, car, dans_home, drive_once, eves_home, join_with, journey,
+  mailed_code, place, post_commute, post_route, ride_once, seat, set_clock, sign_up, standing,
+  subjects, with_server,
 }
-import ./week
 
 with scenarios
 
@@ -118,20 +117,20 @@ test "a window may be 24 hours long and in any time zone, but no longer" {
 test "a ride or a commute whose pickup is its drop-off gets 400, but a round trip is a route" {
   with_server(() => {
     (dan, ann) = (sign_up("dan"), sign_up("ann"))
-    route = week.dated(dan, "routes", "06")
+    route = drive_once(dan, "06")
     since = checkpoint()
-    nowhere = week.rider(office: oxford.anns_home)
+    nowhere = journey(office: anns_home)
     window = `"window":{"earliest":"2035-03-06T07:30:00Z","latest":"2035-03-06T08:00:00Z"}`
     expect ann.post("/rides", "\{{nowhere},{window}}").status() == 400
-    expect week.post(ann, nowhere).status() == 400
+    expect post_commute(ann, nowhere).status() == 400
     expect ann.get("/rides").int_at("rides.size") == 0
     expect ann.get("/commutes").int_at("commutes.size") == 0
     expect dan.get("/routes/{route}").int_at("proposals.size") == 0
-    expect week.subjects(since, "dan") == []
+    expect subjects(since, "dan") == []
 
-    round_trip = week.car(office: dans_home)
+    round_trip = car(office: dans_home)
     expect ann.post("/routes", "\{{round_trip},{window}}").status() == 201
-    expect week.post(ann, round_trip).status() == 201
+    expect post_commute(ann, round_trip).status() == 201
   })
 }
 
@@ -154,7 +153,7 @@ test "wherever and however a ride is asked for, it's taken just if its ends are 
     ] {
       drop_off = Coordinates { lat: pickup.lat + north, lon: pickup.lon + east }
       dated = ask_for_ride(ann, pickup, drop_off)
-      commute = week.post(ann, week.rider(json.encode(pickup), json.encode(drop_off)))
+      commute = post_commute(ann, journey(json.encode(pickup), json.encode(drop_off)))
       for (kind, reply) in [("rides", dated), ("commutes", commute)] {
         expect reply.status() == status
         if status == 400 { continue }
@@ -179,17 +178,17 @@ test "a rider who is at the limit still gets the first reply to a repeat" {
 test "a rider sees who has been shown their pickup, even if that driver refuses and leaves" {
   with_server(() => {
     (ann, mal, dan) = (sign_up("ann"), sign_up("mal"), sign_up("dan"))
-    ride = oxford.ask(ann)
+    ride = ride_once(ann)
     expect standing(ann) == "waiting" and asked(ann) == []
 
-    mals = oxford.drive(mal, dans_home, max_detour: 1_000_000)
+    mals = drive_once(mal, offer: car(max_detour: 1_000_000))
     expect answer(mal, mals, ride, "refuse").status() == 200
     expect mal.delete("/me").status() == 204
     wait(5s)
     expect standing(ann) == "waiting" and asked(ann) == ["mal@example.com"]
 
     since = checkpoint()
-    dans = oxford.drive(dan, dans_home)
+    dans = drive_once(dan)
     expect ann.get("/rides/{ride}").text_at("car.driver") == "dan@example.com"
     expect asked(ann) == ["mal@example.com", "dan@example.com"]
 
@@ -225,8 +224,8 @@ test "drivers whose addresses only look alike are each listed" {
   withdraws = each(true, false)
   with_server(() => {
     (ann, first, second) = (sign_up("ann"), sign_up(name), sign_up(other))
-    (firsts, seconds) = (oxford.drive(first, dans_home), oxford.drive(second, eves_home))
-    ride = oxford.ask(ann)
+    (firsts, seconds) = (drive_once(first), drive_once(second, offer: car(eves_home)))
+    ride = ride_once(ann)
     if withdraws { _ = first.delete("/routes/{firsts}") } else { set_clock("05T09:00") }
     wait(3s)
     expect standing(ann) == "proposed {seconds}"
@@ -240,8 +239,8 @@ test "drivers whose addresses only look alike are each listed" {
 test "a rider can turn down a driver who has accepted them, for good" {
   with_server(() => {
     (ann, dan, eve) = (sign_up("ann"), sign_up("dan"), sign_up("eve"))
-    (dans, eves) = (oxford.drive(dan, dans_home), oxford.drive(eve, eves_home))
-    ride = oxford.ask(ann)
+    (dans, eves) = (drive_once(dan), drive_once(eve, offer: car(eves_home)))
+    ride = ride_once(ann)
     expect answer(dan, dans, ride, "accept").int_at("detour_m") == 817
     live = dan.stream("/routes/{dans}/seats/changes")
     expect live.read_for(2s).size == 1
@@ -265,8 +264,8 @@ test "a rider can turn down a driver who has accepted them, for good" {
 test "a rider can't turn down a car that has set off, and its driver can't put them out" {
   with_server(() => {
     (ann, dan) = (sign_up("ann"), sign_up("dan"))
-    (dans, _) = (oxford.drive(dan, dans_home), oxford.drive(sign_up("eve"), eves_home))
-    ride = oxford.ask(ann)
+    (dans, _) = (drive_once(dan), drive_once(sign_up("eve"), offer: car(eves_home)))
+    ride = ride_once(ann)
     accepted = answer(dan, dans, ride, "accept")
     put_out = answer(dan, dans, ride, "refuse")
     expect put_out.status() == 404 and put_out.text_at("error") == "no_proposal"

@@ -4,9 +4,11 @@ import time
 import server/scenarios {
   Reply, TestClient, checkpoint, kill, last_as_reply, move_clock, set_peer, start, wait,
 }
-import ./oxford { eves_home }
-import ./scene { set_clock, sign_up, with_server }
-import ./week { car, days, rider, standings, subjects, trip, weekly }
+import ./scene_helpers {
+  answer_on, car, days, drive_once, drive_weekly, eves_home, journey, post_commute, remove_trip,
+  ride_once, ride_weekly, set_away, set_clock, sign_up, standings, subjects, trip, weekly,
+  with_server,
+}
 
 with scenarios
 
@@ -19,7 +21,7 @@ fn restart() {
 test "routes are made 192 hours ahead, and rides 168" {
   with_server(() => {
     (dan, ann) = (sign_up("dan"), sign_up("ann"))
-    (dans, anns) = (week.drive(dan), week.ride(ann))
+    (dans, anns) = (drive_weekly(dan), ride_weekly(ann))
     expect days(dan, "routes") == "05 06 07 08 09 12"
     expect standings(ann) == "05 06 07 08 09 proposed dan"
     for day in ["05", "06", "07", "08", "09"] {
@@ -42,7 +44,7 @@ test "today's trip is made on posting unless its window has passed" {
   with_server(() => {
     ann = sign_up("ann")
     set_clock(now)
-    _ = week.ride(ann)
+    _ = ride_weekly(ann)
     expect days(ann, "rides").starts_with(first) and days(ann, "rides").ends_with("09 12")
   })
 }
@@ -50,9 +52,9 @@ test "today's trip is made on posting unless its window has passed" {
 test "a day that clashes is skipped for good, as are days that pass while the server is down" {
   with_server(() => {
     ann = sign_up("ann")
-    _ = week.dated(ann, "rides", "07", "07:00", "07:30")
-    _ = week.ride(ann)
-    week.remove(ann, "rides", "07")
+    _ = ride_once(ann, "07", "07:00", "07:30")
+    _ = ride_weekly(ann)
+    remove_trip(ann, "rides", "07")
     expect standings(ann) == "05 06 08 09 waiting"
 
     kill()
@@ -66,8 +68,8 @@ test "after downtime, each new ride has all of its day's cars to choose from" {
   back_at = each("09T09:00", "12T07:45", "13T07:50", "13T09:00")
   with_server(() => {
     (ann, eve, dan) = (sign_up("ann"), sign_up("eve"), sign_up("dan"))
-    _ = week.post(ann, rider(), weekly(`"fri"`, latest: "07:40"))
-    _ = (week.drive(eve, eves_home), week.drive(dan))
+    _ = post_commute(ann, journey(), weekly(`"fri"`, latest: "07:40"))
+    _ = (drive_weekly(eve, eves_home), drive_weekly(dan))
     kill()
     set_clock(back_at)
     start([])
@@ -77,11 +79,11 @@ test "after downtime, each new ride has all of its day's cars to choose from" {
 }
 
 test "a trip that's removed stays away, even if the clock is set back" {
-  (kind, plan) = each(("routes", car()), ("rides", rider()))
+  (kind, plan) = each(("routes", car()), ("rides", journey()))
   with_server(() => {
     dan = sign_up("dan")
-    _ = week.post(dan, plan)
-    week.remove(dan, kind, "07")
+    _ = post_commute(dan, plan)
+    remove_trip(dan, kind, "07")
     left = days(dan, kind)
     restart()
     expect days(dan, kind) == left
@@ -97,11 +99,11 @@ test "a day that would be a member's 201st trip is skipped for good" {
     ann = sign_up("ann")
     for i in 0..198 {
       at = "{(i / 60).zero_pad(2)}:{(i % 60).zero_pad(2)}"
-      _ = week.dated(ann, "rides", "30", at, at)
+      _ = ride_once(ann, "30", at, at)
     }
 
-    _ = week.ride(ann)
-    week.remove(ann, "rides", "30")
+    _ = ride_weekly(ann)
+    remove_trip(ann, "rides", "30")
     set_clock("05T07:30")
     expect days(ann, "rides").starts_with("05 06 12 30")
   })
@@ -110,7 +112,7 @@ test "a day that would be a member's 201st trip is skipped for good" {
 test "a commute's routes follow the clocks when they change" {
   with_server(() => {
     dan = sign_up("dan")
-    _ = week.drive(dan)
+    _ = drive_weekly(dan)
     set_clock("20T12:00")
     expect trip(dan, "routes", "23").text_at("window.earliest") == "2035-03-23T07:30:00.000Z"
     expect trip(dan, "routes", "26").json_at("window")
@@ -119,11 +121,11 @@ test "a commute's routes follow the clocks when they change" {
 }
 
 test "deleting a commute removes just its trips whose windows haven't opened" {
-  (kind, plan) = each(("routes", car()), ("rides", rider()))
+  (kind, plan) = each(("routes", car()), ("rides", journey()))
   with_server(() => {
     dan = sign_up("dan")
-    id = week.post(dan, plan).text_at("id")
-    _ = week.dated(dan, kind, "10")
+    id = post_commute(dan, plan).text_at("id")
+    _ = if kind == "routes" { drive_once(dan, "10") } else { ride_once(dan, "10") }
     set_clock("05T07:30")
     expect dan.delete("/commutes/{id}").status() == 204
     set_clock("06T09:00")
@@ -132,15 +134,15 @@ test "deleting a commute removes just its trips whose windows haven't opened" {
 }
 
 test "being away skips those days, and removes their trips even if their windows have opened" {
-  (kind, plan) = each(("routes", car()), ("rides", rider()))
+  (kind, plan) = each(("routes", car()), ("rides", journey()))
   with_server(() => {
     dan = sign_up("dan")
-    id = week.post(dan, plan).text_at("id")
+    id = post_commute(dan, plan).text_at("id")
     set_clock("05T07:30")
-    expect week.away(dan, id, "05", "06").status() == 200
+    expect set_away(dan, id, "05", "06").status() == 200
     expect days(dan, kind).starts_with("07 08 09 12")
 
-    reply = week.away(dan, id, "09", "14")
+    reply = set_away(dan, id, "09", "14")
     expect reply.json_at("away")
       == `[{"first":"2035-03-05","last":"2035-03-06"},{"first":"2035-03-09","last":"2035-03-14"}]`
     expect dan.get("/commutes/{id}").body == reply.body
@@ -152,12 +154,12 @@ test "being away skips those days, and removes their trips even if their windows
 test "clearing away frees just the days that aren't yet due" {
   with_server(() => {
     dan = sign_up("dan")
-    id = week.drive(dan)
-    _ = week.away(dan, id, "09", "14")
+    id = drive_weekly(dan)
+    _ = set_away(dan, id, "09", "14")
     set_clock("05T07:29")
     move_clock(1m)  // The 13th falls due, whether or not the background has seen that yet.
     _ = dan.delete("/commutes/{id}/away")
-    _ = week.away(dan, id, "15", "15")
+    _ = set_away(dan, id, "15", "15")
     set_clock("08T09:00")
     expect days(dan, "routes") == "07 08 14 16"
   })
@@ -166,9 +168,9 @@ test "clearing away frees just the days that aren't yet due" {
 test "a second away keeps the first, and each is listed until it has passed" {
   with_server(() => {
     (dan, ann) = (sign_up("dan"), sign_up("ann"))
-    (id, _) = (week.drive(dan), week.ride(ann))
-    _ = week.answer(dan, ann, "05", "accept?always=true")
-    _ = (week.away(dan, id, "15", "16"), week.away(dan, id, "26", "30"))
+    (id, _) = (drive_weekly(dan), ride_weekly(ann))
+    _ = answer_on(dan, ann, "05", "accept?always=true")
+    _ = (set_away(dan, id, "15", "16"), set_away(dan, id, "26", "30"))
     restart()
     set_clock("09T12:00")
     expect days(dan, "routes") == "08 09 12 13 14"
@@ -186,9 +188,9 @@ test "a second away keeps the first, and each is listed until it has passed" {
 test "spans that adjoin are merged, and only their owner clears them" {
   with_server(() => {
     dan = sign_up("dan")
-    id = week.drive(dan)
-    _ = (week.away(dan, id, "12", "13"), week.away(dan, id, "15", "15"))
-    merged = week.away(dan, id, "14", "14")
+    id = drive_weekly(dan)
+    _ = (set_away(dan, id, "12", "13"), set_away(dan, id, "15", "15"))
+    merged = set_away(dan, id, "14", "14")
     expect merged.json_at("away") == `[{"first":"2035-03-12","last":"2035-03-15"}]`
     expect sign_up("ann").delete("/commutes/{id}/away").status() == 404
     expect dan.get("/commutes/{id}").body == merged.body
@@ -204,22 +206,22 @@ test "spans that adjoin are merged, and only their owner clears them" {
 test "a span leaves once its last date's window has passed, and no later one merges with it" {
   with_server(() => {
     dan = sign_up("dan")
-    id = week.post(dan, car(), weekly(earliest: "23:45", latest: "00:15")).text_at("id")
-    expect not week.away(dan, id, "01", "03").contains("away")
-    _ = week.away(dan, id, "08", "10")
+    id = post_commute(dan, car(), weekly(earliest: "23:45", latest: "00:15")).text_at("id")
+    expect not set_away(dan, id, "01", "03").contains("away")
+    _ = set_away(dan, id, "08", "10")
     set_clock("11T00:14")
     expect dan.get("/commutes/{id}").text_at("away.0.first") == "2035-03-08"
     set_clock("11T00:15")
     expect not dan.get("/commutes/{id}").contains("away")
-    expect week.away(dan, id, "11", "12").text_at("away.0.first") == "2035-03-11"
+    expect set_away(dan, id, "11", "12").text_at("away.0.first") == "2035-03-11"
   })
 }
 
 test "a request that would leave over 20 spans changes nothing" {
   with_server(() => {
     dan = sign_up("dan")
-    id = week.drive(dan)
-    _ = week.away(dan, id, "05", "05")
+    id = drive_weekly(dan)
+    _ = set_away(dan, id, "05", "05")
     set_clock("05T08:00")  // So that one no longer counts.
     may = time.Date.of(2035, 5, 1) else panic("that's a date")
     for i in 0..20 {
@@ -249,7 +251,7 @@ fn away_on(owner: TestClient, commute: Str, date: Str) -> Reply {
 test "two aways that are sent at once are both kept" {
   with_server(() => {
     dan = sign_up("dan")
-    (id, dates) = (week.drive(dan), ["2035-03-06", "2035-03-08"])
+    (id, dates) = (drive_weekly(dan), ["2035-03-06", "2035-03-08"])
     _ = simulate(only: [], () => tasks.map_index(2, i => away_on(dan, id, dates[i])))
     expect dan.get("/commutes/{id}").int_at("away.size") == 2
     expect days(dan, "routes") == "05 07 09 12"
@@ -260,8 +262,7 @@ test "away may reach either end of the calendar" {
   zone = each("Europe/London", "Pacific/Kiritimati", "Etc/GMT+12")
   with_server(() => {
     dan = sign_up("dan")
-    path =
-      "/commutes/{week.post(dan, car(), weekly(earliest: "23:45", zone: zone)).text_at("id")}/away"
+    path = "/commutes/{post_commute(dan, car(), weekly(earliest: "23:45", zone: zone)).text_at("id")}/away"
     expect dan.put(path, `{"first":"0000-01-01","last":"0000-01-01"}`).status() == 200
     always = `{"first":"0000-01-01","last":"9999-12-31"}`
     for _ in 0..2 { expect dan.put(path, always).json_at("away") == "[{always}]" }
@@ -272,9 +273,9 @@ test "away may reach either end of the calendar" {
 test "away goes by local dates" {
   with_server(() => {
     dan = sign_up("dan")
-    id = week.post(dan, car(), weekly(`"tue","wed"`, zone: "Pacific/Auckland")).text_at("id")
+    id = post_commute(dan, car(), weekly(`"tue","wed"`, zone: "Pacific/Auckland")).text_at("id")
     expect days(dan, "routes") == "05 06"
-    _ = week.away(dan, id, "06", "06")
+    _ = set_away(dan, id, "06", "06")
     expect days(dan, "routes") == "06"
   })
 }
@@ -282,10 +283,10 @@ test "away goes by local dates" {
 test "only its owner sets a commute's away, with real dates that are in order" {
   with_server(() => {
     dan = sign_up("dan")
-    id = week.drive(dan)
-    expect week.away(sign_up("ann"), id, "09", "14").status() == 404
-    expect week.away(dan, id, "09", "08").status() == 400
-    expect week.away(dan, id, "09", "32").status() == 400
+    id = drive_weekly(dan)
+    expect set_away(sign_up("ann"), id, "09", "14").status() == 404
+    expect set_away(dan, id, "09", "08").status() == 400
+    expect set_away(dan, id, "09", "32").status() == 400
     expect not dan.get("/commutes/{id}").contains("away")
   })
 }
@@ -296,9 +297,9 @@ test "a rider is warned once if they have no seat 12 hours before their window o
   standing = each("waiting", "proposed", "confirmed")
   with_server(() => {
     (dan, ann) = (sign_up("dan"), sign_up("ann"))
-    if standing != "waiting" { _ = week.drive(dan) }
-    _ = week.ride(ann)
-    if standing == "confirmed" { _ = week.answer(dan, ann, "05", "accept") }
+    if standing != "waiting" { _ = drive_weekly(dan) }
+    _ = ride_weekly(ann)
+    if standing == "confirmed" { _ = answer_on(dan, ann, "05", "accept") }
     wait(5s)
     since = checkpoint()
     set_clock("04T19:29")
@@ -319,9 +320,9 @@ test "there's no warning for a dated ride, or for one that's made too late" {
   with_server(() => {
     (ann, bob) = (sign_up("ann"), sign_up("bob"))
     since = checkpoint()
-    _ = week.dated(bob, "rides", "05")
+    _ = ride_once(bob, "05")
     set_clock("04T19:30")
-    _ = week.ride(ann)
+    _ = ride_weekly(ann)
     set_clock("05T07:00")
     expect subjects(since, "ann") == [] and subjects(since, "bob") == []
   })
@@ -331,11 +332,11 @@ test "a warning that's held up is dropped once the ride has a seat, or its windo
   (event, expected) = each(("nothing", no_seat), ("seat", "Your ride is confirmed"), ("passed", ""))
   with_server(() => {
     (dan, ann) = (sign_up("dan"), sign_up("ann"))
-    _ = (week.drive(dan), week.ride(ann))
+    _ = (drive_weekly(dan), ride_weekly(ann))
     wait(5s)
     set_peer("smtp", :down)
     set_clock("04T19:30")
-    if event == "seat" { _ = week.answer(dan, ann, "05", "accept") }
+    if event == "seat" { _ = answer_on(dan, ann, "05", "accept") }
     set_clock(if event == "passed" { "05T08:01" } else { "05T07:00" })
     since = checkpoint()
     set_peer("smtp", :ok)

@@ -1,5 +1,5 @@
 import server/scenarios { OpenStream, TestClient }
-import ./scene { answer, ask_for_ride, post_route, seat, sign_up, with_server }
+import ./scene_helpers { answer, ask_for_ride, post_route, seat, sign_up, with_server }
 
 with scenarios
 

@@ -2,8 +2,8 @@ import server/scenarios {
   Reply, TestClient, becomes_true, checkpoint, consistently, day, kill, move_clock, start,
   stored_rows, wait,
 }
-import ./scene {
-  answer, ask_for_ride, place, post_route, seat, set_clock, sign_up, standing, with_server,
+import ./scene_helpers {
+  answer, ask_for_ride, post_route, seat, set_clock, sign_up, standing, with_server,
 }
 
 with scenarios

@@ -1,7 +1,7 @@
 import server/saved_state
 import ./car { Car, Journey, Offer, Rider }
 import ./geo { Point }
-import ./scene { place }
+import ./scene_helpers { place }
 import ./state { Proposal, Ride, Route }
 import ./window { Window }
 
