@@ -2,7 +2,8 @@ import json
 import tasks
 import server/scenarios { anonymous, as_user, becomes_true, checkpoint, stored_rows, wait }
 import ./scene_helpers {
-  join_with, mailed_code, post_route, reset_password, seat, sign_up, standing, with_server,
+  delete_account, join_with, mailed_code, post_route, reset_password, seat, sign_up, standing,
+  with_server,
 }
 
 with scenarios
@@ -130,7 +131,7 @@ test "an old session needs the password to delete the account, and its rows go w
     expect post_route(dan, earliest: "17:00", latest: "18:00").status() == 201
     wait(1h)
     expect dan.delete("/me").status() == 403
-    expect dan.call("DELETE", "/me", `{"password":"dan password"}`).status() == 204
+    expect delete_account(dan, "dan").status() == 204
     expect becomes_true(10s, () => stored_rows("rides").is_empty())
     expect stored_rows("routes").size == 1 and eve.get("/routes/{eves}").int_at("seats.taken") == 0
   })

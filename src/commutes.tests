@@ -1,5 +1,7 @@
 import server/scenarios { becomes_true, stored_rows }
-import ./scene_helpers { ask_for_ride, car, journey, post_commute, sign_up, weekly, with_server }
+import ./scene_helpers {
+  ask_for_ride, car, delete_account, journey, post_commute, sign_up, weekly, with_server,
+}
 
 with scenarios
 
@@ -79,7 +81,7 @@ test "deleting an account removes its commutes" {
   with_server(() => {
     dan = sign_up("dan")
     _ = (post_commute(dan, car()), post_commute(dan, journey(), weekly(`"sat"`)))
-    expect dan.call("DELETE", "/me", `{"password":"dan password"}`).status() == 204
+    expect delete_account(dan, "dan").status() == 204
     expect becomes_true(5s, () => stored_rows("commutes").is_empty())
   })
 }

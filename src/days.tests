@@ -8,7 +8,9 @@ import server/scenarios {
   Reply, TestClient, checkpoint, kill, last_as_reply, move_clock, start, wait,
 }
 import ./geo { Coordinates, distance, Point }
-import ./scene_helpers { answer, ask_for_ride, moment, post_route, set_clock, sign_up, with_server }
+import ./scene_helpers {
+  answer, ask_for_ride, moment, post_route, set_clock, sign_up, turn_down, with_server,
+}
 
 with scenarios
 
@@ -287,7 +289,7 @@ fn Game.accept(edit self, at: Int, route: Str) {
 fn Game.refuse(edit self, at: Int, route: Str, is_by_rider: Bool) {
   (ride, driver) = (@model.rides[at], @model.cars[@model.car_at(route)].driver)
   if is_by_rider {
-    expect @people[ride.rider].post("/rides/{ride.id}/proposals/{route}/refuse", "").status() == 200
+    expect turn_down(@people[ride.rider], route, ride.id).status() == 200
   } else {
     reply = answer(@people[driver], route, ride.id, "refuse")
     expect reply.status() == 200 and not reply.contains("{ride.pickup.lat}")
@@ -307,7 +309,7 @@ fn Game.cancel(edit self, at: Int) {
 fn Game.turn_down(edit self, at: Int, car: Car) {
   ride = @model.rides[at]
   if ride.standing == :proposed(car.id) { return @refuse(at, car.id, is_by_rider: true) }
-  reply = @people[ride.rider].post("/rides/{ride.id}/proposals/{car.id}/refuse", "")
+  reply = turn_down(@people[ride.rider], car.id, ride.id)
   if ride.standing != :confirmed(car.id) { return expect_refusal(reply, "no_proposal") }
   if car.departure.last < @model.hour { return expect_refusal(reply, "window_passed") }
 

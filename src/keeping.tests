@@ -1,13 +1,13 @@
 // Regulars, who keep the same driver from day to day.
 import tasks
 import server/scenarios {
-  Checkpoint, TestClient, becomes_true, checkpoint, kill, last_as_reply, move_clock, power_loss,
-  set_peer, start, wait,
+  TestClient, becomes_true, checkpoint, kill, last_as_reply, move_clock, power_loss, set_peer,
+  start, wait,
 }
 import ./scene_helpers {
-  answer, answer_on, car, days, drive_once, drive_weekly, eves_home, journey, post_commute,
-  remove_trip, ride_once, ride_weekly, set_away, set_clock, sign_up, standings, subjects, trip,
-  weekly, with_server,
+  answer, answer_on, car, days, drive_once, drive_weekly, eves_home, journey, last_text,
+  post_commute, remove_trip, ride_once, ride_weekly, set_away, set_clock, sign_up, standings,
+  subjects, trip, turn_down_on, weekly, with_server,
 }
 
 with scenarios
@@ -18,10 +18,6 @@ fn regulars(owner: TestClient) -> Text { owner.get("/commutes").json_at("commute
 
 fn only(commute: Str, name: Str) -> Text {
   "[\{\"commute\":\"{commute}\",\"email\":\"{name}@example.com\"}]"
-}
-
-fn last_text(since: Checkpoint, name: Str) -> Text {
-  last_as_reply(since.outgoing_calls("MAIL {name}@")).body
 }
 
 test "accepting for always makes a regular, as the rider's mail says" {
@@ -83,11 +79,6 @@ test "a regular ends with either commute, or either account" {
 
 fn make_regular(driver: TestClient, owner: TestClient, day: Str = "05") {
   expect answer_on(driver, owner, day, "accept?always=true").status() == 200
-}
-
-fn turn_down(owner: TestClient, day: Str, query: Str = "") -> scenarios.Reply {
-  ride = trip(owner, "rides", day)
-  owner.post("/rides/{ride.text_at("id")}/proposals/{ride.text_at("car.route")}/refuse{query}", "")
 }
 
 fn status_on(owner: TestClient, day: Str) -> Text {
@@ -156,7 +147,7 @@ test "a refusal of one ride keeps it from that car, and leaves the others as a r
     _ = (drive_weekly(dan), ride_weekly(ann))
     if not is_by_rider { _ = answer_on(dan, ann, "06", "refuse") }
     make_regular(dan, ann)
-    if is_by_rider { expect turn_down(ann, "06").status() == 200 }
+    if is_by_rider { expect turn_down_on(ann, "06").status() == 200 }
     expect standings(ann).starts_with("05 confirmed dan, 06 waiting, 07 08 09")
     expect standings(ann).ends_with("confirmed dan")
   })
@@ -195,7 +186,7 @@ test "a regular who loses a seat is confirmed at once with their other driver, a
     make_regular(eve, ann, "06")
     wait(5s)
     since = checkpoint()
-    if is_by_rider { _ = turn_down(ann, "07") } else { remove_trip(dan, "routes", "07") }
+    if is_by_rider { _ = turn_down_on(ann, "07") } else { remove_trip(dan, "routes", "07") }
     moved = trip(ann, "rides", "07")
     expect moved.text_at("status") == "confirmed"
     expect moved.json_at("asked") == `["dan@example.com","eve@example.com"]`
@@ -277,7 +268,7 @@ test "mail about such a seat that's held up says what's true when it's sent" {
     set_peer("smtp", :down)
     remove_trip(bob, "rides", "06")
     if event == "rider cancels" { remove_trip(ann, "rides", "06") }
-    if event == "rider refuses" { _ = turn_down(ann, "06") }
+    if event == "rider refuses" { _ = turn_down_on(ann, "06") }
     power_loss()
     set_clock(if event == "car sets off" { "06T08:00" } else { "06T07:30" })
     set_peer("smtp", :ok)
@@ -522,7 +513,7 @@ test "a rider who parts from a driver leaves all of their cars at once" {
     _ = drive_weekly(sign_up("eve"), eves_home)
     since = checkpoint()
     if is_by_refusal {
-      expect turn_down(ann, "07", "?always=true").text_at("car.driver") == "eve@example.com"
+      expect turn_down_on(ann, "07", "?always=true").text_at("car.driver") == "eve@example.com"
     } else {
       expect ann.delete("/commutes/{anns}/regulars/{dans}").status() == 204
     }
@@ -540,7 +531,7 @@ test "a rider who parts stays in a car that has set off" {
   with_server(() => {
     Regulars { ann, dans, anns, .. } = dan_and_ann()
     set_clock("05T08:01")
-    expect turn_down(ann, "05", "?always=true").text_at("error") == "window_passed"
+    expect turn_down_on(ann, "05", "?always=true").text_at("error") == "window_passed"
     expect regulars(ann) == only(dans, "dan")
     _ = ann.delete("/commutes/{anns}/regulars/{dans}")
     expect standings(ann) == "05 confirmed dan, 06 07 08 09 12 13 waiting"
@@ -553,7 +544,7 @@ test "a refusal for always moves every proposal on, and covers that driver's oth
     (dan, eve, ann) = (sign_up("dan"), sign_up("eve"), sign_up("ann"))
     _ = (drive_weekly(dan), drive_weekly(eve, eves_home), ride_weekly(ann))
     reply = if is_by_rider {
-      turn_down(ann, "05", "?always=true")
+      turn_down_on(ann, "05", "?always=true")
     } else {
       answer_on(dan, ann, "05", "refuse?always=true")
     }
@@ -572,7 +563,7 @@ test "a refusal for always needs a commute's ride, but any route will do" {
     for day in ["05", "06", "10"] { _ = drive_once(dan, day) }
     _ = (ride_weekly(ann), ride_once(ann, "10"))
     replies = ["10", "05"].map(day => if is_by_rider {
-      turn_down(ann, day, "?always=true")
+      turn_down_on(ann, day, "?always=true")
     } else {
       answer_on(dan, ann, day, "refuse?always=true")
     })

@@ -5,7 +5,8 @@ import server/request_search
 import server/scenarios { TestClient, becomes_true, checkpoint, wait }
 import ./scene_helpers {
   answer, ask_for_ride, car, journey, log_in, mailed_code, place, post_commute, post_route,
-  reset_password, set_away, sign_up, standing, trip, weekly, with_server, with_unset_clock,
+  reset_password, set_away, sign_up, standing, trip, turn_down, weekly, with_server,
+  with_unset_clock,
 }
 
 with scenarios
@@ -38,7 +39,7 @@ fn set_up_customer(name: Str) -> Customer {
   }
 
   passed = ask_at(asking, north, earliest: "07:45")
-  _ = asking.post("/rides/{passed}/proposals/{route}/refuse", "")
+  _ = turn_down(asking, route, passed)
   _ = asking.delete("/rides/{passed}")
   _ = ask_at(asking, north, latest: "07:40")
   _ = driver.get("/routes/{route}")
@@ -72,7 +73,7 @@ fn set_up_commutes(driver: TestClient, rider: TestClient, north: Int) {
         _ = rider.delete("/commutes/{riding}/away")
         _ = set_away(rider, riding, "09", "14")
       }
-      "rider refuses" => _ = rider.post("/rides/{ride}/proposals/{route}/refuse?always=true", "")
+      "rider refuses" => _ = turn_down(rider, route, ride, "?always=true")
       "regular ends" => _ = driver.delete("/commutes/{driving}/regulars/{riding}")
       else => {}
     }

@@ -2,7 +2,7 @@ import tasks
 import server/scenarios { as_user, becomes_true, checkpoint, consistently, move_clock }
 import ./scene_helpers {
   answer, ask_for_ride, join_with, mailed_code, place, post_route, seat, set_clock, sign_up,
-  standing, with_server,
+  standing, turn_down, with_server,
 }
 
 with scenarios
@@ -42,7 +42,7 @@ test "only the driver who was asked can answer" {
       expect answer(eve, eves, ride, word).status() == 404
     }
 
-    expect eve.post("/rides/{ride}/proposals/{dans}/refuse", "").status() == 404
+    expect turn_down(eve, dans, ride).status() == 404
     expect standing(ann) == "proposed {dans}"
   })
 }
@@ -57,7 +57,7 @@ test "a refused ride goes to the next best car, and its place to a waiting ride"
 
     expect answer(dan, dans, ride, "refuse").text_at("proposals.0.email") == "bo@example.com"
     expect standing(ann) == "proposed {eves}"
-    expect ann.post("/rides/{ride}/proposals/{eves}/refuse", "").text_at("status") == "waiting"
+    expect turn_down(ann, eves, ride).text_at("status") == "waiting"
 
     // Posting the route again doesn't get round that.
     _ = eve.delete("/routes/{eves}")
@@ -71,7 +71,7 @@ test "a refused driver can't get the ride back with a new account" {
     (dan, ann) = (sign_up("dan"), sign_up("ann"))
     route = post_route(dan).text_at("id")
     ride = ask_for_ride(ann).text_at("id")
-    expect ann.post("/rides/{ride}/proposals/{route}/refuse", "").status() == 200
+    expect turn_down(ann, route, ride).status() == 200
     expect dan.delete("/me").status() == 204
 
     joined = join_with(name, mailed_code("{name.lower_ascii()}@example.com"))

@@ -1,24 +1,12 @@
 import server/scenarios {
-  checkpoint, last_as_reply, listen_at, mail_relay_address, move_clock, power_loss, set_peer, start,
-  wait,
+  checkpoint, listen_at, mail_relay_address, move_clock, power_loss, set_peer, start, wait,
 }
 import ./scene_helpers {
-  answer, ask_for_ride, car, drive_once, eves_home, post_route, ride_once, seat, set_clock, sign_up,
-  standing, with_server,
+  answer, ask_for_ride, car, drive_once, eves_home, last_text, post_route, ride_once, seat,
+  set_clock, sign_up, standing, subjects, turn_down, with_server,
 }
 
 with scenarios
-
-// The subjects of the mail that someone has been sent since a checkpoint.
-fn subjects(since: scenarios.Checkpoint, name: Str) -> List<Text> {
-  wait(5s)
-  since.outgoing_calls("MAIL {name}@example.com")
-    .map(call => last_as_reply([call]).header("subject"))
-}
-
-fn last_text(since: scenarios.Checkpoint, name: Str) -> Text {
-  last_as_reply(since.outgoing_calls("MAIL {name}@example.com")).body
-}
 
 test "the driver is mailed the proposal, and the rider the confirmation" {
   with_server(() => {
@@ -241,7 +229,7 @@ test "a pickup isn't mailed to a driver who is refused while the relay is slow" 
       () => { _ = ask_for_ride(ann) },
       () => {
         ride = ann.get("/rides").text_at("rides.0.id")
-        if is_refused { _ = ann.post("/rides/{ride}/proposals/{route}/refuse", "") }
+        if is_refused { _ = turn_down(ann, route, ride) }
       },
     )
 

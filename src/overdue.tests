@@ -1,12 +1,10 @@
 // Drivers who don't answer. The trips are on Tuesday the 6th.
 import tasks
 import time
-import server/scenarios {
-  Checkpoint, TestClient, checkpoint, kill, last_as_reply, move_clock, start, wait,
-}
+import server/scenarios { Checkpoint, TestClient, checkpoint, kill, move_clock, start, wait }
 import ./scene_helpers {
-  answer, ask_for_ride, asked, car, drive_once, eves_home, moment, place, post_route, ride_once,
-  set_clock, sign_up, standing, with_server,
+  answer, ask_for_ride, asked, car, drive_once, eves_home, last_text, moment, place, post_route,
+  ride_once, set_clock, sign_up, standing, with_server,
 }
 
 with scenarios
@@ -43,7 +41,7 @@ test "a driver has half the time that's left, from 5 minutes to 12 hours, until 
     expect shown.text_at("proposals.0.answer_by") == answer_by
     expect shown.int_at("proposals.0.added_m") == 817
     expect mails_to(since, "dan") == 1
-    expect last_as_reply(since.outgoing_calls("MAIL dan@")).body.contains("answer by {answer_by}")
+    expect last_text(since, "dan").contains("answer by {answer_by}")
   })
 }
 

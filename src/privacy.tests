@@ -4,7 +4,7 @@ import server/scenarios { TestClient, anonymous }
 import server/two_worlds
 import ./scene_helpers {
   answer, answer_on, ask_for_ride, car, journey, place, post_commute, post_route, seat, sign_up,
-  standing, weekly, with_server,
+  standing, turn_down, weekly, with_server,
 }
 
 with scenarios
@@ -52,7 +52,7 @@ test "a pickup is hidden from a driver once either side has refused, and from on
     _ = post_route(fay, north: 3, max_detour: 20_000)
     anns = ask_secretly(edit worlds, ann, [dan, fay])
     refusal = if is_by_rider {
-      ann.post("/rides/{anns}/proposals/{dans}/refuse", "")
+      turn_down(ann, dans, anns)
     } else {
       answer(dan, dans, anns, "refuse")
     }

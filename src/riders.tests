@@ -3,7 +3,7 @@ import server/scenarios { anonymous, as_user, checkpoint, last_as_reply, wait }
 import ./scene_helpers {
   anns_home, answer, ask_for_ride, asked, car, dans_home, drive_once, eves_home, join_with, journey,
   mailed_code, place, post_commute, post_route, ride_once, seat, set_clock, sign_up, standing,
-  subjects, with_server,
+  subjects, turn_down, with_server,
 }
 
 with scenarios
@@ -232,7 +232,7 @@ test "drivers whose addresses only look alike are each listed" {
     expect asked(ann) == ["{name}@example.com", "{other}@example.com"]
 
     // A refusal covers them both.
-    expect ann.post("/rides/{ride}/proposals/{seconds}/refuse", "").text_at("status") == "waiting"
+    expect turn_down(ann, seconds, ride).text_at("status") == "waiting"
   })
 }
 
@@ -244,10 +244,10 @@ test "a rider can turn down a driver who has accepted them, for good" {
     expect answer(dan, dans, ride, "accept").int_at("detour_m") == 817
     live = dan.stream("/routes/{dans}/seats/changes")
     expect live.read_for(2s).size == 1
-    expect ann.post("/rides/{ride}/proposals/{eves}/refuse", "").text_at("error") == "no_proposal"
+    expect turn_down(ann, eves, ride).text_at("error") == "no_proposal"
 
     since = checkpoint()
-    refused = ann.post("/rides/{ride}/proposals/{dans}/refuse", "")
+    refused = turn_down(ann, dans, ride)
     expect refused.status() == 200 and refused.text_at("id") == ride
     expect refused.text_at("status") == "proposed" and refused.text_at("car.route") == eves
     expect live.read_for(5s).size == 1
@@ -271,7 +271,7 @@ test "a rider can't turn down a car that has set off, and its driver can't put t
     expect put_out.status() == 404 and put_out.text_at("error") == "no_proposal"
 
     set_clock("06T08:01")
-    refused = ann.post("/rides/{ride}/proposals/{dans}/refuse", "")
+    refused = turn_down(ann, dans, ride)
     expect refused.status() == 409 and refused.text_at("error") == "window_passed"
     expect standing(ann) == "confirmed {dans}" and dan.get("/routes/{dans}").body == accepted.body
   })
@@ -284,10 +284,7 @@ test "when a rider refuses as the driver accepts, the seat goes to someone who's
     ride = ask_for_ride(ann).text_at("id")
     _ = ask_for_ride(bo)
     (_, refused) = simulate(only: [], () => {
-      tasks.all(
-        () => answer(dan, route, ride, "accept"),
-        () => ann.post("/rides/{ride}/proposals/{route}/refuse", ""),
-      )
+      tasks.all(() => answer(dan, route, ride, "accept"), () => turn_down(ann, route, ride))
     })
 
     expect refused.status() == 200 and dan.get("/routes/{route}").int_at("seats.taken") == 0

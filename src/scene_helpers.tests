@@ -66,6 +66,10 @@ pub fn reset_password(code: Str, password: Str) -> Reply {
   anonymous().post("/reset", json.object().put("code", code).put("password", password).finish())
 }
 
+pub fn delete_account(member: TestClient, name: Str) -> Reply {
+  member.call("DELETE", "/me", json.object().put("password", "{name} password").finish())
+}
+
 fn credentials(name: Str) -> json.Writer {
   json.object().put("email", "{name}@example.com").put("password", "{name} password")
 }
@@ -204,6 +208,17 @@ pub fn answer_on(driver: TestClient, rider: TestClient, day: Str, word: Str) -> 
   answer(driver, shown.text_at("car.route"), shown.text_at("id"), word)
 }
 
+// A rider's refusal.
+pub fn turn_down(rider: TestClient, route: Str, ride: Str, query: Str = "") -> Reply {
+  rider.post("/rides/{ride}/proposals/{route}/refuse{query}", "")
+}
+
+// The same, of the car that they have that day.
+pub fn turn_down_on(rider: TestClient, day: Str, query: Str = "") -> Reply {
+  shown = trip(rider, "rides", day)
+  turn_down(rider, shown.text_at("car.route"), shown.text_at("id"), query)
+}
+
 // Has a rider ask for a ride along the equator and the driver accept it. Returns the ride's id.
 pub fn seat(rider: TestClient, driver: TestClient, route: Str) -> Text {
   ride = ask_for_ride(rider).text_at("id")
@@ -274,5 +289,10 @@ pub fn standings(rider: TestClient) -> Text {
 // The subjects of the mail that someone has been sent since a checkpoint.
 pub fn subjects(since: Checkpoint, name: Str) -> List<Text> {
   wait(5s)
-  since.outgoing_calls("MAIL {name}@").map(call => last_as_reply([call]).header("subject"))
+  since.outgoing_calls("MAIL {name}@example.com")
+    .map(call => last_as_reply([call]).header("subject"))
+}
+
+pub fn last_text(since: Checkpoint, name: Str) -> Text {
+  last_as_reply(since.outgoing_calls("MAIL {name}@example.com")).body
 }

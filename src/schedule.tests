@@ -1,13 +1,11 @@
 import json
 import tasks
 import time
-import server/scenarios {
-  Reply, TestClient, checkpoint, kill, last_as_reply, move_clock, set_peer, start, wait,
-}
+import server/scenarios { Reply, TestClient, checkpoint, kill, move_clock, set_peer, start, wait }
 import ./scene_helpers {
-  answer_on, car, days, drive_once, drive_weekly, eves_home, journey, post_commute, remove_trip,
-  ride_once, ride_weekly, set_away, set_clock, sign_up, standings, subjects, trip, weekly,
-  with_server,
+  answer_on, car, days, drive_once, drive_weekly, eves_home, journey, last_text, post_commute,
+  remove_trip, ride_once, ride_weekly, set_away, set_clock, sign_up, standings, subjects, trip,
+  weekly, with_server,
 }
 
 with scenarios
@@ -310,9 +308,7 @@ test "a rider is warned once if they have no seat 12 hours before their window o
     restart()
     set_clock("05T07:00")
     expect subjects(since, "ann").size == if standing == "confirmed" { 0 } else { 1 }
-    if standing != "confirmed" {
-      expect last_as_reply(since.outgoing_calls("MAIL ann@")).body.contains("2035-03-05T07:30")
-    }
+    if standing != "confirmed" { expect last_text(since, "ann").contains("2035-03-05T07:30") }
   })
 }
 

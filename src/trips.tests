@@ -3,7 +3,8 @@ import server/scenarios {
   stored_rows, wait,
 }
 import ./scene_helpers {
-  answer, ask_for_ride, post_route, seat, set_clock, sign_up, standing, with_server,
+  answer, ask_for_ride, delete_account, post_route, seat, set_clock, sign_up, standing, turn_down,
+  with_server,
 }
 
 with scenarios
@@ -68,7 +69,7 @@ test "whichever trips someone adds and from whichever account, a colleague's mai
     since = checkpoint()
     for round in 0..305 {
       if round == 150 and next_name != "" {
-        expect dan.call("DELETE", "/me", `{"password":"dan password"}`).status() == 204
+        expect delete_account(dan, "dan").status() == 204
         dan = sign_up(next_name)
       }
 
@@ -116,7 +117,7 @@ fn write_everything(dan: TestClient, ann: TestClient) -> List<(Int, Text)> {
     replies.push(asked)
     replies.push(
       if word == "pass" {
-        keyed(ann, word).post("/rides/{ride}/proposals/{route}/refuse", "")
+        turn_down(keyed(ann, word), route, ride)
       } else {
         answer(keyed(dan, word), route, ride, word)
       }
@@ -158,7 +159,7 @@ test "a member who leaves gives up their seats one at a time, oldest request fir
     _ = answer(eve, eves, ask_for_ride(ann, latest: "07:40").text_at("id"), "accept")
     _ = answer(dan, dans, ask_for_ride(ann, earliest: "07:50").text_at("id"), "accept")
     expect ask_for_ride(bo).text_at("status") == "waiting"
-    expect ann.call("DELETE", "/me", `{"password":"ann password"}`).status() == 204
+    expect delete_account(ann, "ann").status() == 204
     expect becomes_true(5s, () => standing(bo) == "proposed {eves}")
   })
 }
