@@ -6,8 +6,10 @@ import time { Date }
 import server/jobs { Queue }
 import server/saved_state { Tx }
 import ./car { Car, Journey }
+import ./judge_helpers {
+  any_spot, asked_about, cost, is_refused, judge_limits, judge_line, Refusals,
+}
 import ./matching { Side }
-import ./model { any_spot, asked_about, cost, is_refused, judge_limits, judge_line, Refusals }
 import ./notices { Notice, Notices }
 import ./schedule
 import ./state { Commute, Driving, Pair, Plan, Ride, Riding, Route, State }

@@ -5,8 +5,8 @@ import random
 import server/saved_state
 import ./car { Car, Journey, Offer }
 import ./geo { Coordinates, Point }
+import ./judge_helpers { any_spot, cost }
 import ./matching
-import ./model { any_spot, cost }
 import ./state { Ride, Route, State }
 import ./window { Window }
 
