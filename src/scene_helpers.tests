@@ -4,8 +4,8 @@
 import json
 import time
 import server/scenarios {
-  Checkpoint, Reply, TestClient, anonymous, as_user, becomes_true, checkpoint, last_as_reply,
-  mail_relay_address, move_clock, wait,
+  Checkpoint, Reply, TestClient, anonymous, as_user, becomes_true, checkpoint, kill, last_as_reply,
+  mail_relay_address, move_clock, start, wait,
 }
 import ./geo { Coordinates }
 import ./main
@@ -37,6 +37,12 @@ pub fn moment(text: Str) -> Moment {
 pub fn set_clock(to: Str, pause: Duration = 3s) {
   move_clock(moment(to) - Moment.from_ms(checkpoint().at))
   if pause > 0s { wait(pause) }
+}
+
+pub fn restart() {
+  kill()
+  start([])
+  wait(3s)
 }
 
 // ## Members
@@ -226,6 +232,21 @@ pub fn seat(rider: TestClient, driver: TestClient, route: Str) -> Text {
   ride
 }
 
+pub fn make_regular(driver: TestClient, rider: TestClient, day: Str = "05") {
+  expect answer_on(driver, rider, day, "accept?always=true").status() == 200
+}
+
+// Ann is Dan's regular, and all mail about that has been sent.
+pub data Regulars { dan: TestClient, ann: TestClient, dans: Text, anns: Text }
+
+pub fn dan_and_ann() -> Regulars {
+  (dan, ann) = (sign_up("dan"), sign_up("ann"))
+  (dans, anns) = (drive_weekly(dan), ride_weekly(ann))
+  make_regular(dan, ann)
+  wait(5s)
+  Regulars { dan, ann, dans, anns }
+}
+
 // ## What a member sees
 
 // The status of a rider's first ride, and its car's route if it has one.
@@ -282,6 +303,21 @@ pub fn standings(rider: TestClient) -> Text {
   }
 
   groups.join(", ")
+}
+
+pub fn status_on(rider: TestClient, day: Str) -> Text {
+  wait(3s)
+  trip(rider, "rides", day).text_at("status")
+}
+
+// The `regulars` of their first commute, as JSON.
+pub fn listed_regulars(owner: TestClient) -> Text {
+  owner.get("/commutes").json_at("commutes.0.regulars")
+}
+
+// What that is if it has just this one.
+pub fn only_regular(commute: Str, name: Str) -> Text {
+  "[\{\"commute\":\"{commute}\",\"email\":\"{name}@example.com\"}]"
 }
 
 // ## Mail

@@ -5,20 +5,15 @@ import server/scenarios {
   start, wait,
 }
 import ./scene_helpers {
-  answer, answer_on, car, days, drive_once, drive_weekly, eves_home, journey, last_text,
-  post_commute, remove_trip, ride_once, ride_weekly, set_away, set_clock, sign_up, standings,
-  subjects, trip, turn_down_on, weekly, with_server,
+  Regulars, answer, answer_on, car, dan_and_ann, days, drive_once, drive_weekly, eves_home, journey,
+  last_text, listed_regulars, make_regular, only_regular, post_commute, remove_trip, ride_once,
+  ride_weekly, set_away, set_clock, sign_up, standings, status_on, subjects, trip, turn_down_on,
+  weekly, with_server,
 }
 
 with scenarios
 
 const confirmed = "Your ride is confirmed"
-
-fn regulars(owner: TestClient) -> Text { owner.get("/commutes").json_at("commutes.0.regulars") }
-
-fn only(commute: Str, name: Str) -> Text {
-  "[\{\"commute\":\"{commute}\",\"email\":\"{name}@example.com\"}]"
-}
 
 test "accepting for always makes a regular, as the rider's mail says" {
   is_for_always = each(false, true)
@@ -27,8 +22,8 @@ test "accepting for always makes a regular, as the rider's mail says" {
     (dans, anns) = (drive_weekly(dan), ride_weekly(ann))
     since = checkpoint()
     expect answer_on(dan, ann, "05", "accept?always={is_for_always}").int_at("seats.taken") == 1
-    expect regulars(dan) == if is_for_always { only(anns, "ann") } else { "[]" }
-    expect regulars(ann) == if is_for_always { only(dans, "dan") } else { "[]" }
+    expect listed_regulars(dan) == if is_for_always { only_regular(anns, "ann") } else { "[]" }
+    expect listed_regulars(ann) == if is_for_always { only_regular(dans, "dan") } else { "[]" }
     expect subjects(since, "ann") == [confirmed]
     expect last_text(since, "ann").contains("You are their regular") == is_for_always
     expect dan.get("/commutes/{anns}").status() == 404
@@ -70,21 +65,12 @@ test "a regular ends with either commute, or either account" {
     path = if deletes_account { "/me" } else { "/commutes/{own}" }
     expect leaver.call("DELETE", path, "\{\"password\":\"{name} password\"}").status() == 204
     wait(3s)
-    expect regulars(other) == "[]"
+    expect listed_regulars(other) == "[]"
     if is_driver { expect standings(ann).ends_with("waiting") }
   })
 }
 
 // ## Seats
-
-fn make_regular(driver: TestClient, owner: TestClient, day: Str = "05") {
-  expect answer_on(driver, owner, day, "accept?always=true").status() == 200
-}
-
-fn status_on(owner: TestClient, day: Str) -> Text {
-  wait(3s)
-  trip(owner, "rides", day).text_at("status")
-}
 
 test "a regular goes ahead of a proposal, but never of a seated rider" {
   bob_is_seated = each(false, true)
@@ -299,17 +285,6 @@ test "a ride that its driver accepts isn't at short notice, but the rider's othe
 
 // ## Rides that are made early
 
-// Ann is Dan's regular, and all mail about that has been sent.
-data Regulars { dan: TestClient, ann: TestClient, dans: Text, anns: Text }
-
-fn dan_and_ann() -> Regulars {
-  (dan, ann) = (sign_up("dan"), sign_up("ann"))
-  (dans, anns) = (drive_weekly(dan), ride_weekly(ann))
-  make_regular(dan, ann)
-  wait(5s)
-  Regulars { dan, ann, dans, anns }
-}
-
 test "a regular has a seat in each of their driver's routes, from the moment that it's made" {
   with_server(() => {
     Regulars { dan, ann, .. } = dan_and_ann()
@@ -326,66 +301,13 @@ test "a regular has a seat in each of their driver's routes, from the moment tha
   })
 }
 
-test "a regular waits while their driver is away, and has their seat again afterwards" {
-  with_server(() => {
-    Regulars { dan, ann, dans, .. } = dan_and_ann()
-    _ = set_away(dan, dans, "09", "14")
-    expect standings(ann) == "05 06 07 08 confirmed dan, 09 12 waiting"
-    set_clock("07T07:29")
-    expect days(dan, "routes") == "05 06 07 08"
-    set_clock("07T07:30")
-    expect standings(ann) == "05 06 07 08 confirmed dan, 09 12 13 14 waiting, 15 confirmed dan"
-  })
-}
-
-test "away for today removes today's trip, until its car has set off" {
-  with_server(() => {
-    (dan, ann) = (sign_up("dan"), sign_up("ann"))
-    dans = post_commute(dan, car(), weekly(earliest: "06:00", latest: "09:00")).text_at("id")
-    anns = post_commute(ann, journey(), weekly(earliest: "08:30", latest: "09:00")).text_at("id")
-    make_regular(dan, ann)
-    wait(5s)
-    since = checkpoint()
-    set_clock("05T06:10")
-    expect set_away(dan, dans, "05", "05").status() == 200
-    expect status_on(ann, "05") == "waiting" and days(dan, "routes").starts_with("06")
-    expect subjects(since, "ann") == ["Your driver has withdrawn"]
-
-    set_clock("06T08:40")
-    expect set_away(ann, anns, "06", "06").status() == 200
-    expect days(ann, "rides").starts_with("05 07")
-    expect subjects(since, "dan") == ["A rider has left your car"]
-
-    set_clock("07T09:01")
-    expect set_away(dan, dans, "07", "07").status() == 200
-    expect status_on(ann, "07") == "confirmed"
-      and trip(dan, "routes", "07").int_at("seats.taken") == 1
-    expect subjects(since, "ann").size == 1 and subjects(since, "dan").size == 1
-  })
-}
-
-test "away leaves a trip whose car has set off, though its own window is still open" {
-  (is_driver, has_withdrawn) = each((true, false), (false, false), (false, true))
-  with_server(() => {
-    Regulars { dan, ann, dans, anns } = dan_and_ann()
-    bob = sign_up("bob")
-    _ = ride_once(bob, "05", latest: "07:40")
-    _ = answer_on(dan, bob, "05", "accept")
-    set_clock("05T07:41")
-    if has_withdrawn { remove_trip(dan, "routes", "05") }
-    (owner, id) = if is_driver { (dan, dans) } else { (ann, anns) }
-    expect set_away(owner, id, "05", "05").status() == 200
-    expect status_on(ann, "05") == if has_withdrawn { "departed" } else { "confirmed" }
-  })
-}
-
 test "a driver who deletes their commute still takes the regular whose window has opened" {
   with_server(() => {
     Regulars { dan, ann, dans, .. } = dan_and_ann()
     set_clock("05T07:45")
     expect dan.delete("/commutes/{dans}").status() == 204
     expect standings(ann) == "05 confirmed dan, 06 07 08 09 12 13 waiting"
-    expect days(dan, "routes") == "05" and regulars(ann) == "[]"
+    expect days(dan, "routes") == "05" and listed_regulars(ann) == "[]"
   })
 }
 
@@ -397,17 +319,6 @@ test "an early ride that's removed isn't made again when its day falls due" {
     _ = ann.delete("/commutes/{anns}/away")
     set_clock("05T07:30")
     expect standings(ann) == "05 06 07 08 09 13 confirmed dan"
-  })
-}
-
-test "a regular who turns out not to be away gets their early ride at once" {
-  with_server(() => {
-    Regulars { ann, anns, .. } = dan_and_ann()
-    _ = set_away(ann, anns, "13", "14")
-    set_clock("05T07:30")
-    expect days(ann, "rides").ends_with("09 12")
-    _ = ann.delete("/commutes/{anns}/away")
-    expect standings(ann).ends_with("09 12 13 confirmed dan")
   })
 }
 
@@ -481,116 +392,6 @@ test "a regular who misses their best car keeps their place in their other drive
   })
 }
 
-// ## Parting
-
-const ended = "A regular has ended"
-
-test "a driver who ends a regular leaves their seats, and is never asked again" {
-  with_server(() => {
-    Regulars { dan, ann, dans, anns } = dan_and_ann()
-    _ = drive_weekly(sign_up("eve"), eves_home)
-    since = checkpoint()
-    expect dan.delete("/commutes/{dans}/regulars/{anns}").status() == 204
-    expect subjects(since, "ann") == [ended] and subjects(since, "dan") == []
-    expect last_text(since, "ann").contains("dan@example.com no longer takes you")
-    expect regulars(dan) == "[]" and regulars(ann) == "[]"
-    expect dan.delete("/commutes/{dans}/regulars/{anns}").status() == 404
-
-    set_clock("06T07:29")
-    expect standings(ann) == "05 06 07 08 09 12 confirmed dan"
-    set_clock("06T07:30")
-    remove_trip(dan, "routes", "08")
-    _ = drive_once(dan, "08")
-    expect standings(ann)
-      == "05 06 07 confirmed dan, 08 proposed eve, 09 12 confirmed dan, 13 proposed eve"
-  })
-}
-
-test "a rider who parts from a driver leaves all of their cars at once" {
-  is_by_refusal = each(false, true)
-  with_server(() => {
-    Regulars { dan, ann, dans, anns } = dan_and_ann()
-    _ = drive_weekly(sign_up("eve"), eves_home)
-    since = checkpoint()
-    if is_by_refusal {
-      expect turn_down_on(ann, "07", "?always=true").text_at("car.driver") == "eve@example.com"
-    } else {
-      expect ann.delete("/commutes/{anns}/regulars/{dans}").status() == 204
-    }
-
-    expect trip(ann, "rides", "12").text_at("status") == "proposed"
-    expect standings(ann) == "05 06 07 08 09 12 proposed eve"
-    expect regulars(dan) == "[]" and regulars(ann) == "[]"
-    mail = subjects(since, "dan")
-    expect mail.count(subject => subject == "A rider has left your car") == 6
-    expect mail.has(ended) != is_by_refusal and subjects(since, "ann") == []
-  })
-}
-
-test "a rider who parts stays in a car that has set off" {
-  with_server(() => {
-    Regulars { ann, dans, anns, .. } = dan_and_ann()
-    set_clock("05T08:01")
-    expect turn_down_on(ann, "05", "?always=true").text_at("error") == "window_passed"
-    expect regulars(ann) == only(dans, "dan")
-    _ = ann.delete("/commutes/{anns}/regulars/{dans}")
-    expect standings(ann) == "05 confirmed dan, 06 07 08 09 12 13 waiting"
-  })
-}
-
-test "a refusal for always moves every proposal on, and covers that driver's other accounts" {
-  is_by_rider = each(false, true)
-  with_server(() => {
-    (dan, eve, ann) = (sign_up("dan"), sign_up("eve"), sign_up("ann"))
-    _ = (drive_weekly(dan), drive_weekly(eve, eves_home), ride_weekly(ann))
-    reply = if is_by_rider {
-      turn_down_on(ann, "05", "?always=true")
-    } else {
-      answer_on(dan, ann, "05", "refuse?always=true")
-    }
-
-    expect reply.status() == 200 and standings(ann) == "05 06 07 08 09 proposed eve"
-    _ = drive_weekly(sign_up("dan+2"))
-    set_clock("05T07:30")
-    expect standings(ann) == "05 06 07 08 09 12 proposed eve"
-  })
-}
-
-test "a refusal for always needs a commute's ride, but any route will do" {
-  is_by_rider = each(false, true)
-  with_server(() => {
-    (dan, ann) = (sign_up("dan"), sign_up("ann"))
-    for day in ["05", "06", "10"] { _ = drive_once(dan, day) }
-    _ = (ride_weekly(ann), ride_once(ann, "10"))
-    replies = ["10", "05"].map(day => if is_by_rider {
-      turn_down_on(ann, day, "?always=true")
-    } else {
-      answer_on(dan, ann, day, "refuse?always=true")
-    })
-
-    expect replies[0].status() == 409 and replies[0].text_at("error") == "not_a_commute"
-    expect standings(ann) == "05 06 07 08 09 waiting, 10 proposed dan"
-  })
-}
-
-test "only the owner of either commute can end a regular" {
-  with_server(() => {
-    Regulars { dan, ann, dans, anns } = dan_and_ann()
-    eve = sign_up("eve")
-    eves = drive_weekly(eve, eves_home)
-    for (client, id, other) in [
-      (eve, dans, anns),
-      (eve, eves, anns),
-      (dan, anns, dans),
-      (dan, dans, dans),
-    ] {
-      expect client.delete("/commutes/{id}/regulars/{other}").status() == 404
-    }
-
-    expect regulars(ann) == only(dans, "dan")
-  })
-}
-
 // ## Races and faults
 
 test "when a driver accepts a stranger and a regular at once, the seat goes to just one" {
@@ -610,24 +411,6 @@ test "when a driver accepts a stranger and a regular at once, the seat goes to j
     expect for_always.status() == 200
     seen = (for_once.status(), status_on(bob, "06"), status_on(ann, "06"))
     expect seen == (200, "confirmed", "waiting") or seen == (404, "waiting", "confirmed")
-  })
-}
-
-test "when both sides end a regular at once, one of them does and the other is mailed" {
-  with_server(() => {
-    Regulars { dan, ann, dans, anns } = dan_and_ann()
-    since = checkpoint()
-    (by_dan, by_ann) = simulate(
-      only: [],
-      () => tasks.all(
-        () => dan.delete("/commutes/{dans}/regulars/{anns}"),
-        () => ann.delete("/commutes/{anns}/regulars/{dans}"),
-      ),
-    )
-
-    told = ["dan", "ann"].filter(name => subjects(since, name).has(ended)).join(" ")
-    seen = (by_dan.status(), by_ann.status(), told, status_on(ann, "12"))
-    expect seen == (204, 404, "ann", "confirmed") or seen == (404, 204, "dan", "waiting")
   })
 }
 
