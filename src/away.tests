@@ -4,9 +4,9 @@ import tasks
 import time
 import server/scenarios { Reply, TestClient, checkpoint, move_clock, wait }
 import ./scene_helpers {
-  Regulars, answer_on, car, dan_and_ann, days, drive_weekly, journey, make_regular, post_commute,
-  remove_trip, restart, ride_once, ride_weekly, set_away, set_clock, sign_up, standings, status_on,
-  subjects, trip, weekly, with_server,
+  Regulars, answer_on, car, dan_and_ann, days, drive_once, drive_weekly, journey, listed_regulars,
+  make_regular, only_regular, post_commute, remove_trip, restart, ride_once, ride_weekly, set_away,
+  set_clock, sign_up, standings, status_on, subjects, trip, weekly, with_server,
 }
 
 with scenarios
@@ -180,6 +180,21 @@ test "a regular waits while their driver is away, and has their seat again after
     expect days(dan, "routes") == "05 06 07 08"
     set_clock("07T07:30")
     expect standings(ann) == "05 06 07 08 confirmed dan, 09 12 13 14 waiting, 15 confirmed dan"
+  })
+}
+
+test "a driver who's away can post a dated route, where their regular is only proposed" {
+  with_server(() => {
+    Regulars { dan, ann, dans, anns } = dan_and_ann()
+    _ = set_away(dan, dans, "05", "16")
+    expect standings(ann) == "05 06 07 08 09 12 waiting"
+    again = post_commute(dan, car())
+    expect again.status() == 409 and again.text_at("error") == "same_trip"
+
+    route = drive_once(dan)
+    expect standings(ann) == "05 waiting, 06 proposed dan, 07 08 09 12 waiting"
+    expect trip(ann, "rides", "06").text_at("car.route") == route
+    expect listed_regulars(dan) == only_regular(anns, "ann")
   })
 }
 

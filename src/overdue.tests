@@ -4,7 +4,7 @@ import time
 import server/scenarios { Checkpoint, TestClient, checkpoint, kill, move_clock, start, wait }
 import ./scene_helpers {
   answer, ask_for_ride, asked, car, drive_once, eves_home, last_text, moment, place, post_route,
-  ride_once, set_clock, sign_up, standing, with_server,
+  ride_once, set_clock, sign_up, standing, standings, with_server,
 }
 
 with scenarios
@@ -128,6 +128,22 @@ test "once every driver has been asked, the last proposal stays open until somet
       expect standing(ann) == "proposed {dans}" and has_deadline(ann, "06T06:30")
       expect asked(ann) == ["dan@example.com", "eve@example.com"]
     }
+  })
+}
+
+test "two overdue rides swap cars only once one of those gains room" {
+  with_server(() => {
+    (dan, eve, ann, bob) = (sign_up("dan"), sign_up("eve"), sign_up("ann"), sign_up("bob"))
+    _ = drive_once(dan, offer: car(seats: 1))
+    eves = drive_once(eve, offer: car(eves_home, seats: 1))
+    _ = (ride_once(ann), ride_once(bob))
+    set_clock("05T00:05")
+    expect [ann, bob].map(standings) == ["06 proposed dan", "06 proposed eve"]
+
+    expect eve.patch("/routes/{eves}", `{"seats":2}`).status() == 200
+    expect [ann, bob].map(standings) == ["06 proposed eve", "06 proposed dan"]
+    expect asked(ann) == ["dan@example.com", "eve@example.com"]
+    expect asked(bob) == ["eve@example.com", "dan@example.com"]
   })
 }
 

@@ -1,10 +1,10 @@
 // Ending a regular, and refusing for always.
 import tasks
-import server/scenarios { checkpoint }
+import server/scenarios { checkpoint, last_as_reply, set_peer, wait }
 import ./scene_helpers {
-  Regulars, answer_on, dan_and_ann, drive_once, drive_weekly, eves_home, last_text, listed_regulars,
-  only_regular, remove_trip, ride_once, ride_weekly, set_clock, sign_up, standings, status_on,
-  subjects, trip, turn_down_on, with_server,
+  Regulars, answer_on, dan_and_ann, delete_account, drive_once, drive_weekly, eves_home, last_text,
+  listed_regulars, only_regular, remove_trip, restart, ride_once, ride_weekly, set_clock, sign_up,
+  standings, status_on, subjects, trip, turn_down_on, with_server,
 }
 
 with scenarios
@@ -114,6 +114,25 @@ test "only the owner of either commute can end a regular" {
     }
 
     expect listed_regulars(ann) == only_regular(dans, "dan")
+  })
+}
+
+test "mail about a parting that's held up doesn't name a rider who has since left" {
+  with_server(() => {
+    Regulars { ann, dans, anns, .. } = dan_and_ann()
+    set_peer("smtp", :down)
+    expect ann.delete("/commutes/{anns}/regulars/{dans}").status() == 204
+    expect delete_account(ann, "ann").status() == 204
+    restart()
+    since = checkpoint()
+    set_peer("smtp", :ok)
+    wait(20m)
+
+    mail = since.outgoing_calls("MAIL dan@").map(call => last_as_reply([call]))
+    partings = mail.filter(letter => letter.header("subject") == ended)
+    expect partings.size == 1
+    expect partings[0].body.starts_with("A colleague is no longer your regular")
+    expect not mail.any(letter => letter.contains("ann@"))
   })
 }
 

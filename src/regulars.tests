@@ -283,6 +283,26 @@ test "a ride that its driver accepts isn't at short notice, but the rider's othe
   })
 }
 
+test "a regular whose driver is away at the last minute is seated with their other one" {
+  with_server(() => {
+    (dan, eve, ann) = (sign_up("dan"), sign_up("eve"), sign_up("ann"))
+    (dans, _, _) = (drive_weekly(dan), drive_weekly(eve, eves_home), ride_weekly(ann))
+    _ = answer_on(dan, ann, "06", "refuse")
+    make_regular(dan, ann)
+    make_regular(eve, ann, "06")
+    set_clock("07T07:40")
+    wait(5s)
+    since = checkpoint()
+    _ = set_away(dan, dans, "07", "07")
+    moved = trip(ann, "rides", "07")
+    expect moved.text_at("status") == "confirmed"
+    expect moved.text_at("car.driver") == "eve@example.com"
+    expect trip(eve, "routes", "07").int_at("detour_m") == 1_907
+    expect subjects(since, "eve") == [joined] and subjects(since, "dan") == []
+    expect subjects(since, "ann") == [confirmed] and last_text(since, "ann").contains(may_have_left)
+  })
+}
+
 // ## Rides that are made early
 
 test "a regular has a seat in each of their driver's routes, from the moment that it's made" {
@@ -308,6 +328,32 @@ test "a driver who deletes their commute still takes the regular whose window ha
     expect dan.delete("/commutes/{dans}").status() == 204
     expect standings(ann) == "05 confirmed dan, 06 07 08 09 12 13 waiting"
     expect days(dan, "routes") == "05" and listed_regulars(ann) == "[]"
+  })
+}
+
+test "a regular who deletes their commute keeps the seat whose window has opened" {
+  with_server(() => {
+    Regulars { dan, ann, anns, .. } = dan_and_ann()
+    set_clock("05T07:45")
+    since = checkpoint()
+    expect ann.delete("/commutes/{anns}").status() == 204
+    expect standings(ann) == "05 confirmed dan"
+    expect trip(ann, "rides", "05").text_at("commute") == anns
+    mail = subjects(since, "dan")
+    expect mail.size == 6 and mail.all(subject => subject == "A rider has left your car")
+    expect subjects(since, "ann") == [] and listed_regulars(dan) == "[]"
+  })
+}
+
+test "an early ride that clashes with a dated one is skipped for good" {
+  with_server(() => {
+    Regulars { ann, .. } = dan_and_ann()
+    _ = ride_once(ann, "13")
+    set_clock("05T12:00")
+    expect standings(ann) == "05 06 07 08 09 12 confirmed dan, 13 proposed dan"
+    remove_trip(ann, "rides", "13")
+    set_clock("06T12:00")
+    expect standings(ann) == "05 06 07 08 09 12 14 confirmed dan"
   })
 }
 
