@@ -1,7 +1,7 @@
 // Ending a regular, and refusing for always.
 import tasks
 import server/scenarios { checkpoint, last_as_reply, set_peer, wait }
-import ./scene_helpers {
+import ../scene_helpers {
   Regulars, answer_on, dan_and_ann, delete_account, drive_once, drive_weekly, eves_home, last_text,
   listed_regulars, only_regular, remove_trip, restart, ride_once, ride_weekly, set_clock, sign_up,
   standings, status_on, subjects, trip, turn_down_on, with_server,

@@ -2,7 +2,7 @@
 import tasks
 import time
 import server/scenarios { Checkpoint, TestClient, checkpoint, kill, move_clock, start, wait }
-import ./scene_helpers {
+import ../scene_helpers {
   answer, ask_for_ride, asked, car, drive_once, eves_home, last_text, moment, place, post_route,
   ride_once, set_clock, sign_up, standing, standings, with_server,
 }

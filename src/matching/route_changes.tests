@@ -3,7 +3,7 @@ import tasks
 import server/scenarios {
   Reply, TestClient, becomes_true, checkpoint, kill, move_clock, start, wait,
 }
-import ./scene_helpers {
+import ../scene_helpers {
   answer, answer_on, asked, car, dans_home, drive_once, drive_weekly, eves_home, journey,
   post_commute, ride_once, ride_weekly, set_away, set_clock, sign_up, standings, subjects, trip,
   weekly, with_server,

@@ -4,7 +4,7 @@ import server/scenarios {
   TestClient, becomes_true, checkpoint, kill, last_as_reply, move_clock, power_loss, set_peer,
   start, wait,
 }
-import ./scene_helpers {
+import ../scene_helpers {
   Regulars, answer, answer_on, car, dan_and_ann, days, drive_once, drive_weekly, eves_home, journey,
   last_text, listed_regulars, make_regular, only_regular, post_commute, remove_trip, ride_once,
   ride_weekly, set_away, set_clock, sign_up, standings, status_on, subjects, trip, turn_down_on,
