@@ -52,7 +52,7 @@ fn post(caller: SignedIn<Text>, request: Request, new: NewRoute) -> Response {
       address: tx.members.get(tx.user_id)?.name,
     })
 
-    matching.fill(edit state, edit tx, id)
+    matching.fill_car_and_vacancies(edit state, edit tx, id)
     Created(replies.route(state, tx.members, tx.now, tx.user_id, id)).respond()
   })
 }

@@ -7,7 +7,7 @@
 // - Who sees where a rider is picked up: access.stet finds the rows, and views.stet and
 //   notices.stet choose what's shown of them. privacy.stet proves that nothing else gets through.
 // - A rider knows who has seen their pickup: `State.rules`, and upgrade.stet for older rides.
-// - An overdue proposal keeps no ride from another car: `search_again` and `fill`, in
+// - An overdue proposal keeps no ride from another car: `search_again` and `fill_car`, in
 //   matching.stet.
 // - A regular gets any seat that their driver could give: `seat_regulars`, in regulars.stet, which
 //   `guard_regulars` checks, in commuting.stet.
@@ -58,8 +58,8 @@ fn add_routes(edit router: http.Router<Text>, mail: Mailer) {
   router.background(() => {
     jobs.when_due(
       database,
-      state => state.vacancies.times(it => it.offer_at),
-      matching.pass_on_more,
+      state => state.vacancies.times(it => it.fill_at),
+      matching.keep_filling_vacancies,
     )
   })
 

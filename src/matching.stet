@@ -3,7 +3,7 @@
 //
 // This file makes a proposal, and its parts in matching/ decide when:
 // - search.stet finds a car for a ride, and line.stet finds rides for a car.
-// - vacancies.stet passes on the room that an overdue ride leaves when it moves.
+// - vacancies.stet fills the room that an overdue ride leaves when it moves.
 // - answers.stet accepts, refuses and cancels rides.
 // - route_changes.stet changes and withdraws routes.
 // - regulars.stet seats regulars, and parting.stet keeps a driver from a whole commute.

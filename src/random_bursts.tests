@@ -24,7 +24,7 @@ fn post_cars(edit state: State, count: Int, now: Moment, edit rng: random.Rng) {
     waypoints: List<Point> = [any_spot(edit rng).point(), any_spot(edit rng).point()]
     offer = Offer { waypoints, window: morning(), seats: 1 + rng.below(3), max_detour: 5_000 }
     state.routes.insert(id, Route { driver: id, car: Car(offer), address: id })
-    matching.fill(edit state, edit tx, id)
+    matching.fill_car_and_vacancies(edit state, edit tx, id)
   }
 }
 
@@ -83,7 +83,7 @@ test "after any burst of cars, the line moves in order, and many rides to a chan
   var changes = 0
   while state.vacancies.all().keys().first() is some(id) {
     before = line_length(state)
-    matching.pass_on_more(edit state, edit tx, id)
+    matching.keep_filling_vacancies(edit state, edit tx, id)
     changes += 1
 
     // Other writers wait for each change.

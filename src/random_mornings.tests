@@ -117,7 +117,7 @@ fn World.post(edit self, person: Person, id: Str, offer: Offer) {
     trips.check_new(state, tx.user_id, offer.window, tx.now)
     route = Route { driver: tx.user_id, car: Car(offer), mailbox: "{person}", address: "{person}" }
     state.routes.insert(id, route)
-    matching.fill(edit state, edit tx, id)
+    matching.fill_car_and_vacancies(edit state, edit tx, id)
   })
 }
 
@@ -223,7 +223,7 @@ fn World.play(edit self, step: Step) {
   }
 
   while @state.vacancies.all().keys().first() is some(route) {
-    @change("", (state, tx) => matching.pass_on_more(edit state, edit tx, route))
+    @change("", (state, tx) => matching.keep_filling_vacancies(edit state, edit tx, route))
   }
 
   judge_line(@state, @refusals, @now)

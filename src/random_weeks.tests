@@ -460,7 +460,7 @@ fn World.run_background(edit self) {
   }
 
   while @state.vacancies.all().keys().first() is some(id) {
-    @change("", (state, tx) => matching.pass_on_more(edit state, edit tx, id))
+    @change("", (state, tx) => matching.keep_filling_vacancies(edit state, edit tx, id))
   }
 }
 

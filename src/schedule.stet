@@ -45,7 +45,9 @@ fn make_routes(edit state: State, edit tx: Tx, id: Str) {
 
   rides = Set.of(route_ids.flat_map(route_id => state.regular_rides(route_id))).keys()
   matching.seat_regulars(edit state, edit tx, rides)
-  for route_id in route_ids { matching.fill(edit state, edit tx, route_id) }
+  for route_id in route_ids {
+    matching.fill_car_and_vacancies(edit state, edit tx, route_id)
+  }
 }
 
 // Other writers wait for a change, so it takes on no more routes once it has this many of them, or

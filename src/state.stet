@@ -110,7 +110,7 @@ pub fn Ride.may_ask(self, route: Route) -> Bool {
 
 pub fn Ride.is_overdue(self) -> Bool { @status is :proposed(proposal) and proposal.is_overdue }
 
-// Whether it's offered each car that gains room.
+// Whether it's tried in each car that gains room.
 pub fn Ride.is_in_line(self) -> Bool { @status is :waiting or @is_overdue() }
 
 // The route that it's seated in.
@@ -130,12 +130,12 @@ pub fn Ride.is_proposed_to(self, route_id: Str) -> Bool {
   @status is :proposed(proposal) and proposal.route == route_id
 }
 
-// `waits_until` has the end of the window of each ride that's in line.
+// `in_line_until` has the end of the window of each ride that's in line.
 pub data RideIndexes {
   rider: store.Index<Text>,
   commute: store.Index<Text>,
   proposed_to: store.Index<Text>,
-  waits_until: store.Index<Moment>,
+  in_line_until: store.Index<Moment>,
   search_at: store.Due,
   warn_at: store.Due<Warning>,
   expires: store.Due<Expiry>,
@@ -149,7 +149,7 @@ pub RideIndexes is store.Indexes<Text, Ride> {
 
     // A seated ride goes with its route.
     if ride.status is not :seated(_) { @expires.add(ride.journey.window.latest + kept_for) }
-    if ride.is_in_line() { @waits_until.add(ride.journey.window.latest) }
+    if ride.is_in_line() { @in_line_until.add(ride.journey.window.latest) }
     match ride.status {
       :searching(since) => @search_at.add(since)
       :proposed(proposal) => {
@@ -162,14 +162,15 @@ pub RideIndexes is store.Indexes<Text, Ride> {
   }
 }
 
-// Room that an overdue ride has left in a car, and that has yet to be offered to the line. It's
+// Room that an overdue ride has left in a car, and that has yet to be filled from the line. It's
 // kept under the route's id. The car can take no ride in line whose id is lower than `first`.
-pub data Vacancy { offer_at: Moment, first: Text = "" }
+pub data Vacancy { fill_at: Moment, first: Text = "" }
+pub Vacancy is store.Row { fill_at as "offer_at" }
 
-pub data VacancyIndexes { offer_at: store.Due }
+pub data VacancyIndexes { fill_at: store.Due }
 
 pub VacancyIndexes is store.Indexes<Text, Vacancy> {
-  fn add_keys(edit self, _id: Text, vacancy: Vacancy) { @offer_at.add(vacancy.offer_at) }
+  fn add_keys(edit self, _id: Text, vacancy: Vacancy) { @fill_at.add(vacancy.fill_at) }
 }
 
 pub type State {

@@ -11,7 +11,7 @@ pub fn accept(edit state: State, edit tx: Tx, route_id: Str, ride_id: Str) {
   // `trim_proposals` withdraws a proposal that stops fitting for any other reason.
   if not put_in_car(edit state, route_id, ride_id, tx.now) { fail window_passed() }
   notices.queue(state, edit tx, :confirmed, route_id, ride_id)
-  review(edit state, edit tx, route_id)
+  trim_and_refill(edit state, edit tx, route_id)
 }
 
 // Puts a ride in a car, or returns false if it doesn't fit. The caller sees to the car's proposals.
@@ -36,7 +36,7 @@ pub fn refuse(edit state: State, edit tx: Tx, route_id: Str, ride_id: Str) {
   note_refusal(edit state, ride_id, state.route(route_id).driver_names())
   state.set_status(ride_id, :searching(tx.now))
   search(edit state, edit tx, ride_id)
-  fill(edit state, edit tx, route_id)
+  fill_car_and_vacancies(edit state, edit tx, route_id)
 }
 
 // A rider's refusal, which also takes them out of a car that has accepted them.
@@ -56,7 +56,7 @@ pub fn refuse_as_rider(edit state: State, edit tx: Tx, route_id: Str, ride_id: S
   prove is_rid_of(state, route_id, ride_id)
   search_if_unseated(edit state, edit tx, ride_id)
   prove is_rid_of(state, route_id, ride_id)
-  review(edit state, edit tx, route_id)
+  trim_and_refill(edit state, edit tx, route_id)
 }
 
 // Takes a ride out of a car that hasn't set off, to look for another.
@@ -78,7 +78,7 @@ fn note_refusal(edit state: State, ride_id: Str, driver: [Text]) {
   state.rides.put(ride_id, ride)
 }
 
-// Removes a ride, and offers any room that it had to others.
+// Removes a ride, and gives any room that it had to others.
 pub fn cancel(edit state: State, edit tx: Tx, ride_id: Str) {
   claim state.shrinks_from(old state, tx.now)
 
@@ -86,12 +86,12 @@ pub fn cancel(edit state: State, edit tx: Tx, ride_id: Str) {
   state.rides.remove(ride_id)
   match status {
     :searching(_) | :waiting | :departed => {}
-    :proposed(proposal) => fill(edit state, edit tx, proposal.route)
+    :proposed(proposal) => fill_car_and_vacancies(edit state, edit tx, proposal.route)
     :seated(route_id) => {
       unseat(edit state, edit tx, route_id, ride_id)
       proof leaving_keeps_rules(old state, state, route_id, ride_id, tx.now)
       seat_regulars(edit state, edit tx, state.regular_rides(route_id))
-      review(edit state, edit tx, route_id)
+      trim_and_refill(edit state, edit tx, route_id)
     }
   }
 }

@@ -1,14 +1,17 @@
 // Finds rides for one car. They come from the line, which has the waiting and the overdue ones.
+// Each of these does what the next does, and more:
+// - `trim_and_refill` first drops proposals, so it's for a car whose riders or limits have changed.
+// - `fill_car_and_vacancies` is for a car that's new or has lost a proposal.
+// - `fill_car` fills that one car, and only notes the vacancies that this makes in others.
 part of matching
 
-// Brings a car's proposals up to date, after its riders or its limits have changed.
-fn review(edit state: State, edit tx: Tx, route_id: Str) {
+fn trim_and_refill(edit state: State, edit tx: Tx, route_id: Str) {
   claim state.has_seats_of(old state)
   claim heeds_refusals(state, old state)
   claim gives_time(state, old state, tx.now)
 
   _ = trim_proposals(edit state, route_id, tx.now)
-  fill(edit state, edit tx, route_id)
+  fill_car_and_vacancies(edit state, edit tx, route_id)
 }
 
 // Keeps the oldest of a car's proposals that still fit, as many as it has free seats. Returns
@@ -38,23 +41,21 @@ fn trim_proposals(edit state: State, route_id: Str, now: Moment) -> Bool {
   kept < proposed.size
 }
 
-// Offers the line a car that may have gained room, and then the room that overdue rides leave for
-// it.
-pub fn fill(edit state: State, edit tx: Tx, route_id: Str) {
+pub fn fill_car_and_vacancies(edit state: State, edit tx: Tx, route_id: Str) {
   claim state.has_seats_of(old state)
   claim heeds_refusals(state, old state)
   claim gives_time(state, old state, tx.now)
 
-  // If the background is already passing room on, it's left to that. So a change that fills many
-  // cars doesn't take a turn for each.
+  // If the background is already filling vacancies, they're left to it. So a change that fills
+  // many cars doesn't take a turn for each.
   is_underway = state.vacancies.size() > 0
-  offer(edit state, edit tx, route_id)
-  if not is_underway { pass_on(edit state, edit tx) }
+  fill_car(edit state, edit tx, route_id)
+  if not is_underway { fill_vacancies(edit state, edit tx) }
 }
 
 // Proposes rides in line to a car, with the oldest request first. No other car can take them, so
 // this one is their best.
-fn offer(edit state: State, edit tx: Tx, route_id: Str) {
+fn fill_car(edit state: State, edit tx: Tx, route_id: Str) {
   claim state.has_seats_of(old state)
   claim heeds_refusals(state, old state)
   claim gives_time(state, old state, tx.now)
@@ -82,13 +83,13 @@ fn offer(edit state: State, edit tx: Tx, route_id: Str) {
 // The oldest of the rides in line that a car could take, as many as it has room for.
 fn next_in_line(state: State, route_id: Str, now: Moment) -> List<(Text, Fit)> {
   claim result.size <= max(room_in(state, route_id), 0)
-  claim every (id, _) in result { is_waiting_for(state, route_id, id, now) }
+  claim every (id, _) in result { is_in_line_for_id(state, route_id, id, now) }
   claim every (_, fit) in result { now <= fit.departure.latest }
 
   // A ride is passed over only if older requests have taken all of the room. That the index gives
   // none of them twice is only tested.
   claim every id: Text {
-    if is_waiting_for(state, route_id, id, now) and every (next, _) in result { next != id } {
+    if is_in_line_for_id(state, route_id, id, now) and every (next, _) in result { next != id } {
       result.size >= room_in(state, route_id) and every (next, _) in result { next < id }
     }
   }
@@ -96,17 +97,17 @@ fn next_in_line(state: State, route_id: Str, now: Moment) -> List<(Text, Fit)> {
   route = state.route(route_id)
   open = open_seats(state, route_id, route.car)
   if open <= 0 { return [] }
-  var line = waiting_for(state, route, now)
+  var line = in_line_for(state, route, now)
   line.truncate(open)
   line
 }
 
 // The rides in line that a car could take, with the oldest request first.
-fn waiting_for(state: State, route: Route, now: Moment) -> List<(Text, Fit)> {
-  claim every (id, _) in result { waits_for(state, route, id, now) }
+fn in_line_for(state: State, route: Route, now: Moment) -> List<(Text, Fit)> {
+  claim every (id, _) in result { is_in_line_for(state, route, id, now) }
   claim every (_, fit) in result { now <= fit.departure.latest }
   claim every id: Text {
-    if waits_for(state, route, id, now) {
+    if is_in_line_for(state, route, id, now) {
       any (found, _) in result { found == id }
     }
   }
@@ -117,11 +118,11 @@ fn waiting_for(state: State, route: Route, now: Moment) -> List<(Text, Fit)> {
 
   car = route.car
   (first, last) = (max(car.departure.earliest, now), car.departure.latest + longest_window)
-  waiting = state.rides.all_by(it => it.waits_until).from(first).through(last)
+  waiting = state.rides.all_by(it => it.in_line_until).from(first).through(last)
 
   // That part of the index has every ride that the car could take.
   prove every id: Text {
-    if waits_for(state, route, id, now) {
+    if is_in_line_for(state, route, id, now) {
       state.rides.row(id) is some(ride)
         and ride.is_in_line()
         and first <= ride.journey.window.latest <= last
@@ -139,9 +140,9 @@ fn waiting_for(state: State, route: Route, now: Moment) -> List<(Text, Fit)> {
   var fitting = List<(Text, Fit)>()
   for row in waiting {
     invariant every (_, fit) in fitting { now <= fit.departure.latest }
-    invariant every (id, _) in fitting { waits_for(state, route, id, now) }
+    invariant every (id, _) in fitting { is_in_line_for(state, route, id, now) }
     invariant every id: Text {
-      if waits_for(state, route, id, now) {
+      if is_in_line_for(state, route, id, now) {
         _rest.rows_left().has(id) or any (found, _) in fitting { found == id }
       }
     }
@@ -161,13 +162,13 @@ spec fn is_proposed(state: State, route_id: Str, ride_id: Str) -> Bool {
   state.rides.row(ride_id)?.status is some(:proposed(proposal)) and proposal.route == route_id
 }
 
-spec fn waits_for(state: State, route: Route, ride_id: Str, now: Moment) -> Bool {
+spec fn is_in_line_for(state: State, route: Route, ride_id: Str, now: Moment) -> Bool {
   state.rides.row(ride_id) is some(ride)
     and (ride.status is :waiting or (ride.status is :proposed(proposal) and proposal.is_overdue))
     and is_open_to(ride, route)
     and route.car.fit(ride.journey, now) is not none
 }
 
-spec fn is_waiting_for(state: State, route_id: Str, ride_id: Str, now: Moment) -> Bool {
-  state.routes.row(route_id) is some(route) and waits_for(state, route, ride_id, now)
+spec fn is_in_line_for_id(state: State, route_id: Str, ride_id: Str, now: Moment) -> Bool {
+  state.routes.row(route_id) is some(route) and is_in_line_for(state, route, ride_id, now)
 }

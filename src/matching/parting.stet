@@ -56,7 +56,7 @@ fn part_ways(edit state: State, edit tx: Tx, riding: Str, driver: [Text], side: 
     search_if_unseated(edit state, edit tx, ride_id)
   }
 
-  for route_id in route_ids { review(edit state, edit tx, route_id) }
+  for route_id in route_ids { trim_and_refill(edit state, edit tx, route_id) }
 }
 
 // Takes a ride from its car if that's this driver's, and returns the route's id. Only a rider gives

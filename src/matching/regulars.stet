@@ -60,7 +60,7 @@ pub fn seat_regulars(edit state: State, edit tx: Tx, ride_ids: [Text]) {
     if trim_proposals(edit state, route_id, tx.now) { with_room.push_unique(route_id) }
   }
 
-  for route_id in with_room { fill(edit state, edit tx, route_id) }
+  for route_id in with_room { fill_car_and_vacancies(edit state, edit tx, route_id) }
 }
 
 // A ride's best car among those of its regular drivers, and its place in that driver's order.

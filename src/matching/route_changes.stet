@@ -38,7 +38,7 @@ pub fn change_route(
 
   set_limits(edit state, route_id, seats, max_detour, tx.now)
   seat_regulars(edit state, edit tx, state.regular_rides(route_id))
-  review(edit state, edit tx, route_id)
+  trim_and_refill(edit state, edit tx, route_id)
 }
 
 // The caller sees to the car's regulars and proposals.

@@ -123,7 +123,7 @@ pub fn search_again(edit state: State, edit tx: Tx, ride_id: Str) {
     search(edit state, edit tx, ride_id)
   }
 
-  fill(edit state, edit tx, proposal.route)
+  fill_car_and_vacancies(edit state, edit tx, proposal.route)
 }
 
 fn overdue(proposal: Proposal) -> Status { :proposed(Proposal { ..proposal, is_overdue: true }) }

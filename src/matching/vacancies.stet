@@ -1,10 +1,10 @@
-// Passes on the room that overdue rides leave behind them, in all such cars at once.
+// Fills the room that overdue rides leave behind them, in all such cars at once.
 part of matching
 
 // Call this before a ride in line is given a car, since an overdue one leaves another.
 fn note_vacancy(edit state: State, now: Moment, ride_id: Str) {
   if state.ride(ride_id).status is :proposed(proposal) {
-    state.vacancies.put(proposal.route, Vacancy { offer_at: now + 1ms })
+    state.vacancies.put(proposal.route, Vacancy { fill_at: now + 1ms })
   }
 }
 
@@ -15,7 +15,7 @@ const walks_per_change = 12
 const tries_per_walk = 2_000
 
 // Finds the oldest ride in line that a vacancy could take, moves it to its best car, and so on.
-fn pass_on(edit state: State, edit tx: Tx) {
+fn fill_vacancies(edit state: State, edit tx: Tx) {
   claim state.has_seats_of(old state)
   claim heeds_refusals(state, old state)
   claim gives_time(state, old state, tx.now)
@@ -84,13 +84,13 @@ fn line_for(state: State, openings: [Opening], now: Moment) -> List<Text> {
   earliest = openings.map(it => it.route.car.departure.earliest).min() else return []
   latest = openings.map(it => it.route.car.departure.latest).max() else return []
   (first, last) = (max(earliest, now), latest + longest_window)
-  var ids = state.rides.all_by(it => it.waits_until).from(first).through(last).keys()
+  var ids = state.rides.all_by(it => it.in_line_until).from(first).through(last).keys()
   ids.sort()
   ids
 }
 
 // Runs in the background for as long as there's a vacancy.
-pub fn pass_on_more(edit state: State, edit tx: Tx, route_id: Str) {
-  _ = state.vacancies.update(route_id, vacancy => { vacancy.offer_at = tx.now + 1ms })
-  pass_on(edit state, edit tx)
+pub fn keep_filling_vacancies(edit state: State, edit tx: Tx, route_id: Str) {
+  _ = state.vacancies.update(route_id, vacancy => { vacancy.fill_at = tx.now + 1ms })
+  fill_vacancies(edit state, edit tx)
 }
