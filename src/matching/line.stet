@@ -117,28 +117,15 @@ fn in_line_for(state: State, route: Route, now: Moment) -> List<(Text, Fit)> {
   }
 
   car = route.car
-  (first, last) = (max(car.departure.earliest, now), car.departure.latest + longest_window)
-  waiting = state.rides.all_by(it => it.in_line_until).from(first).through(last)
+  line = line_around(state, car.departure.earliest, car.departure.latest, now)
 
-  // That part of the index has every ride that the car could take.
+  // That part of the line has every ride that the car could take.
   prove every id: Text {
-    if is_in_line_for(state, route, id, now) {
-      state.rides.row(id) is some(ride)
-        and ride.is_in_line()
-        and first <= ride.journey.window.latest <= last
-    }
-  }
-
-  prove every id: Text {
-    if state.rides.row(id) is some(ride)
-        and ride.is_in_line()
-        and first <= ride.journey.window.latest <= last {
-      waiting.rows_left().has(id)
-    }
+    if is_in_line_for(state, route, id, now) { line.rows_left().has(id) }
   }
 
   var fitting = List<(Text, Fit)>()
-  for row in waiting {
+  for row in line {
     invariant every (_, fit) in fitting { now <= fit.departure.latest }
     invariant every (id, _) in fitting { is_in_line_for(state, route, id, now) }
     invariant every id: Text {
@@ -154,6 +141,19 @@ fn in_line_for(state: State, route: Route, now: Moment) -> List<(Text, Fit)> {
 
   fitting.sort_by(((id, _)) => id[..])  // Ids are made in order.
   fitting
+}
+
+// The part of the line that has every ride that could still set off between these two moments.
+fn line_around(
+  state: State,
+  earliest: Moment,
+  latest: Moment,
+  now: Moment,
+) -> store.Iter<Text, Ride, store.InMemory, store.ByIndex<Moment>> {
+  state.rides
+    .all_by(it => it.in_line_until)
+    .from(max(earliest, now))
+    .through(latest + longest_window)
 }
 
 // ## The terms of the claims

@@ -12,7 +12,7 @@ fn note_vacancy(edit state: State, now: Moment, ride_id: Str) {
 // writers would wait for that, so a change walks the line this many times and leaves the rest. A
 // walk stops once it has tried this many pairs of a ride and a car.
 const walks_per_change = 12
-const tries_per_walk = 2_000
+const pairs_per_walk = 2_000
 
 // Finds the oldest ride in line that a vacancy could take, moves it to its best car, and so on.
 fn fill_vacancies(edit state: State, edit tx: Tx) {
@@ -22,41 +22,52 @@ fn fill_vacancies(edit state: State, edit tx: Tx) {
 
   for _ in 0..walks_per_change {
     if state.vacancies.size() == 0 { return }
-    ride_id = walk_line(edit state, tx.now) else continue
-    note_vacancy(edit state, tx.now, ride_id)
-    search(edit state, edit tx, ride_id)
+    match walk_line(edit state, tx.now) {
+      :found(ride_id) => {
+        note_vacancy(edit state, tx.now, ride_id)
+        search(edit state, edit tx, ride_id)
+      }
+      :stopped_early => {}
+      :nobody_fits => return
+    }
   }
 }
 
 // A vacancy, with its route and that route's id.
 data Opening { id: Text, route: Route, vacancy: Vacancy }
 
-// Returns the oldest ride in line that any vacancy could take, if it gets that far. All vacancies
-// share the walk, and each remembers how far it got, so that none tries a ride twice in vain.
-fn walk_line(edit state: State, now: Moment) -> Text? {
+// If nobody fits, the vacancies have been removed. Otherwise the next walk goes on from this one.
+type Walk = found(Text) | stopped_early | nobody_fits
+
+// Looks for the oldest ride in line that any vacancy could take. All vacancies share the walk, and
+// each remembers how far it got, so that none tries a ride twice in vain.
+fn walk_line(edit state: State, now: Moment) -> Walk {
   claim identical(state, State { ..old state, vacancies: state.vacancies })
 
   openings = open_vacancies(edit state)
-  var tries = 0, tried = 0
-  for ride_id in line_for(state, openings, now) {
+  var pairs_tried = 0
+  var advanced = 0  // This many of the openings have got past a ride in this walk.
+  for ride_id in rides_to_try(state, openings, now) {
     reached = openings.partition_point(it => it.vacancy.first <= ride_id)
     if reached == 0 { continue }
     ride = state.ride(ride_id)
-    if tries >= tries_per_walk or openings[..reached].any(it => fits(ride, it.route, now)) {
-      for Opening { id, vacancy, .. } in openings[..tried] {
+    must_stop = pairs_tried >= pairs_per_walk
+    if must_stop or openings[..reached].any(it => fits(ride, it.route, now)) {
+      for Opening { id, vacancy, .. } in openings[..advanced] {
         state.vacancies.put(id, Vacancy { ..vacancy, first: ride_id })
       }
 
-      return if tries < tries_per_walk { ride_id } else { none }
+      return if must_stop { :stopped_early } else { :found(ride_id) }
     }
 
     // A car at another time costs next to nothing to try.
-    tries += openings[..reached].count(it => it.route.car.departure.overlaps(ride.journey.window))
-    tried = reached
+    window = ride.journey.window
+    pairs_tried += openings[..reached].count(it => it.route.car.departure.overlaps(window))
+    advanced = reached
   }
 
   for opening in openings { state.vacancies.remove(opening.id) }
-  none
+  :nobody_fits
 }
 
 fn fits(ride: Ride, route: Route, now: Moment) -> Bool {
@@ -80,11 +91,10 @@ fn open_vacancies(edit state: State) -> List<Opening> {
 }
 
 // The ids of the rides in line at about these cars' times, with the oldest request first.
-fn line_for(state: State, openings: [Opening], now: Moment) -> List<Text> {
+fn rides_to_try(state: State, openings: [Opening], now: Moment) -> List<Text> {
   earliest = openings.map(it => it.route.car.departure.earliest).min() else return []
   latest = openings.map(it => it.route.car.departure.latest).max() else return []
-  (first, last) = (max(earliest, now), latest + longest_window)
-  var ids = state.rides.all_by(it => it.in_line_until).from(first).through(last).keys()
+  var ids = line_around(state, earliest, latest, now).keys()
   ids.sort()
   ids
 }
