@@ -30,15 +30,20 @@ fn open_seats(state: State, route_id: Str, car: Car) -> Int {
 }
 
 fn propose(edit state: State, edit tx: Tx, ride_id: Str, route_id: Str, fit: Fit) {
-  require state.rides.get(ride_id)?.needs_car() != false
-
-  var ride = state.ride(ride_id)
+  var ride = ride_needing_car(state, ride_id)
   last = fit.departure.latest
   ride.status =
     :proposed(Proposal { route: route_id, answer_by: deadline(tx.now, last), lapses_after: last })
   ride.note_asked(state.route(route_id))
   state.rides.put(ride_id, ride)
   notices.queue(state, edit tx, :proposed, route_id, ride_id)
+}
+
+// Giving a car to any other ride could put it in two. As a `require`, this would cost a lookup.
+fn ride_needing_car(state: State, ride_id: Str) -> Ride {
+  ride = state.ride(ride_id)
+  if not ride.needs_car() { panic("a ride that's being found a car still needs one") }
+  ride
 }
 
 // When a driver who is asked now has to answer, given the last moment to set off. It's in whole

@@ -74,8 +74,6 @@ fn fill_car(edit state: State, edit tx: Tx, route_id: Str) {
     invariant state.has_seats_of(old state)
 
     note_vacancy(edit state, tx.now, ride_id)
-
-    // allow(slow-guard): It's one lookup.
     propose(edit state, edit tx, ride_id, route_id, fit)
   }
 }

@@ -8,7 +8,6 @@ type Rank = (Int, Moment, Text)
 // Proposes a ride to the car whose route it lengthens least, or else leaves it in line. That's
 // never the rider's own car, since one member's trips don't overlap.
 pub fn search(edit state: State, edit tx: Tx, ride_id: Str) {
-  require state.rides.get(ride_id)?.needs_car() != false
   claim state.has_seats_of(old state)
   claim heeds_refusals(state, old state)
   claim gives_time(state, old state, tx.now)
@@ -29,9 +28,8 @@ pub fn search(edit state: State, edit tx: Tx, ride_id: Str) {
     none => false
   }
 
-  ride = state.ride(ride_id)
+  ride = ride_needing_car(state, ride_id)
   match best_car(state, ride, tx.now) {
-    // allow(slow-guard): It's one lookup.
     some(((_, _, route_id), fit)) => propose(edit state, edit tx, ride_id, route_id, fit)
     none => if not ride.is_overdue() { state.set_status(ride_id, :waiting) }
   }
@@ -94,7 +92,6 @@ pub fn search_if_unseated(edit state: State, edit tx: Tx, ride_id: Str) {
   claim state.has_seats_of(old state)
   claim heeds_refusals(state, old state)
 
-  // allow(slow-guard): It's one lookup.
   if state.ride(ride_id).status is :searching(_) { search(edit state, edit tx, ride_id) }
 }
 
