@@ -12,7 +12,6 @@ part matching/answers, matching/route_changes, matching/regulars, matching/parti
 
 import error
 import server/saved_state { Tx }
-import server/store
 import ./car { Car, DetourLimit, Fit, Offer, Rider, Seats }
 import ./mailbox { is_same_address }
 import ./notices

@@ -115,11 +115,24 @@ fn in_line_for(state: State, route: Route, now: Moment) -> List<(Text, Fit)> {
   }
 
   car = route.car
-  line = line_around(state, car.departure.earliest, car.departure.latest, now)
+  (first, last) = line_range(car.departure.earliest, car.departure.latest, now)
+  line = state.rides.all_by(it => it.in_line_until).from(first).through(last)
 
-  // That part of the line has every ride that the car could take.
+  // That part of the index has every ride that the car could take.
   prove every id: Text {
-    if is_in_line_for(state, route, id, now) { line.rows_left().has(id) }
+    if is_in_line_for(state, route, id, now) {
+      state.rides.row(id) is some(ride)
+        and ride.is_in_line()
+        and first <= ride.journey.window.latest <= last
+    }
+  }
+
+  prove every id: Text {
+    if state.rides.row(id) is some(ride)
+        and ride.is_in_line()
+        and first <= ride.journey.window.latest <= last {
+      line.rows_left().has(id)
+    }
   }
 
   var fitting = List<(Text, Fit)>()
@@ -141,17 +154,9 @@ fn in_line_for(state: State, route: Route, now: Moment) -> List<(Text, Fit)> {
   fitting
 }
 
-// The part of the line that has every ride that could still set off between these two moments.
-fn line_around(
-  state: State,
-  earliest: Moment,
-  latest: Moment,
-  now: Moment,
-) -> store.Iter<Text, Ride, store.InMemory, store.ByIndex<Moment>> {
-  state.rides
-    .all_by(it => it.in_line_until)
-    .from(max(earliest, now))
-    .through(latest + longest_window)
+// The first and last `in_line_until` of the rides that could still set off between these moments.
+fn line_range(earliest: Moment, latest: Moment, now: Moment) -> (Moment, Moment) {
+  (max(earliest, now), latest + longest_window)
 }
 
 // ## The terms of the claims

@@ -94,7 +94,8 @@ fn open_vacancies(edit state: State) -> List<Opening> {
 fn rides_to_try(state: State, openings: [Opening], now: Moment) -> List<Text> {
   earliest = openings.map(it => it.route.car.departure.earliest).min() else return []
   latest = openings.map(it => it.route.car.departure.latest).max() else return []
-  var ids = line_around(state, earliest, latest, now).keys()
+  (first, last) = line_range(earliest, latest, now)
+  var ids = state.rides.all_by(it => it.in_line_until).from(first).through(last).keys()
   ids.sort()
   ids
 }
