@@ -2,7 +2,7 @@
 // this is where each is kept:
 // - The detour, the seats and the order of the stops: the claims on `Car`, in car.stet.
 // - One car for a trip, and only with its driver's say or as their regular: `State.rules`, in
-//   state.stet, and seating.stet.
+//   state.stet, and state/one_car_proof.stet.
 // - A confirmed address: accounts.stet, where nobody can join without one.
 // - Who sees where a rider is picked up: access.stet finds the rows, and views.stet and
 //   notices.stet choose what's shown of them. privacy.stet proves that nothing else gets through.
@@ -10,7 +10,7 @@
 // - An overdue proposal keeps no ride from another car: `search_again` and `fill_car`, in
 //   matching.stet.
 // - A regular gets any seat that their driver could give: `seat_regulars`, in regulars.stet, which
-//   `guard_regulars` checks, in commuting.stet.
+//   `guard_regulars` checks, in state/commute_rules.stet.
 // - A commute makes each day at most once: schedule.stet, which `guard_commutes` checks.
 // - Only its driver changes a route, and its riders stay: `change_route`, in matching.stet, which
 //   `State.rules` checks.

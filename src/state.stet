@@ -1,5 +1,7 @@
-// The stored data, and the rules that every change to it follows.
-part commuting, seating
+// The stored data, and the rules that every change to it follows. This file has the routes and the
+// rides. Its parts in state/ have the commutes, the guard for each rule, and the proof that nobody
+// is in two cars.
+part state/commute_rows, state/commute_rules, state/one_car_proof, state/trip_rules
 
 import time { Date }
 import server/saved_state { Tx }
@@ -207,6 +209,11 @@ pub fn State.lose_seat(edit self, ride_id: Str, now: Moment) {
   @rides.put(ride_id, Ride { ..@ride(ride_id), status: :searching(now), awaits_mail: true })
 }
 
+fn State.has_set_off(self, ride: Ride, now: Moment) -> Bool {
+  route_id = ride.seat() else return ride.status is :departed
+  @routes.get(route_id) is some(route) and route.car.departure.latest < now
+}
+
 // The ids of the rides that a route's driver has yet to answer, oldest first.
 pub fn State.proposals_to(self, route_id: Str) -> List<Text> {
   claim every id: Text {
@@ -246,139 +253,17 @@ pub State is saved_state.Stored {
   // saved.
   fn rules(before: State, after: State, edit tx: Tx) {
     // A new table won't compile until it's listed here.
-    State { routes, rides, vacancies: _, commutes: _, regulars: _ } = after
+    State { routes: _, rides: _, vacancies: _, commutes: _, regulars: _ } = after
 
-    // Setting a day as away is its owner's word to remove its trip.
-    only_own_routes = routes.all_changes(before.routes, (_, was, now) => match (was, now) {
-      (some(earlier), some(later)) => earlier.driver == later.driver
-        and earlier.mailbox == later.mailbox
-        and (earlier.address is none or earlier.address == later.address)
-        and earlier.car.offer.waypoints == later.car.offer.waypoints
-        and earlier.car.offer.window == later.car.offer.window
-        and earlier.origin == later.origin
-      (none, some(route)) => route.driver == tx.user_id or after.has_planned_route(route)
-      (some(route), none) => route.driver == tx.user_id
-        or route.car.offer.window.has_passed(tx.now)
-        or before.is_away(route.origin)
-      (none, none) => true
-    })
-
-    tx.guard_rule(
-      "only its driver posts or withdraws a route, and its waypoints and window stay",
-      only_own_routes,
-    )
-
-    changed_by_driver = routes.all_changes(before.routes, (_, was, now) => {
-      (earlier, later) = (was else return true, now else return true)
-      earlier.car.offer == later.car.offer
-        or (earlier.driver == tx.user_id and tx.now <= earlier.car.departure.latest)
-    })
-
-    tx.guard_rule("only its driver changes a route, until it sets off", changed_by_driver)
-
-    riders_stay = routes.all_changes(before.routes, (_, was, now) => {
-      (earlier, later) = (was else return true, now else return true)
-      earlier.car.offer == later.car.offer
-        or earlier.car.riders.all(rider => later.car.carries(rider.ride))
-    })
-
-    tx.guard_rule("changing a route costs no rider their seat", riders_stay)
-
-    only_own_rides = rides.all_changes(before.rides, (_, was, now) => match (was, now) {
-      (some(earlier), some(later)) => earlier.rider == later.rider
-        and earlier.journey == later.journey
-        and earlier.origin == later.origin
-      (none, some(ride)) => ride.rider == tx.user_id or after.has_planned_ride(ride)
-      (some(ride), none) => ride.rider == tx.user_id
-        or ride.journey.window.has_passed(tx.now)
-        or before.is_away(ride.origin)
-      (none, none) => true
-    })
-
-    tx.guard_rule(
-      "only its rider asks for or cancels a ride, and its journey stays",
-      only_own_rides,
-    )
-
-    is_accepted = rides.all_changes(before.rides, (_, was, now) => {
-      route_id = now?.seat() else return true
-      if was?.seat() == route_id { return true }
-      (ride, route) = (now else return true, routes.get(route_id) else return false)
-      after.is_regular(ride, route)
-        or (was?.is_proposed_to(route_id) == true and route.driver == tx.user_id)
-    })
-
-    tx.guard_rule(
-      "a ride is seated only by the driver that it was proposed to, or as a regular",
-      is_accepted,
-    )
-
-    refusals_last = rides.all_changes(before.rides, (_, was, now) => {
-      ride = now else return true
-      if was is some(earlier) and not earlier.refused.all(driver => ride.refused.has(driver)) {
-        return false
-      }
-
-      // A driver's refusal of a whole commute leaves the seats that they have given.
-      route_id = ride.car() else return true
-      (was?.seat() == route_id and ride.seat() == route_id)
-        or (routes.get(route_id) is some(route) and not ride.has_refused(route))
-    })
-
-    tx.guard_rule("a refusal keeps that driver from that ride for good", refusals_last)
-
-    asked_are_listed = rides.all_changes(before.rides, (_, was, now) => {
-      ride = now else return true
-      if was is some(earlier) and ride.asked.first_items(earlier.asked.size) != earlier.asked {
-        return false
-      }
-
-      route_id = ride.car() else return true
-      was?.car() == route_id or (routes.get(route_id) is some(route) and ride.has_asked(route))
-    })
-
-    tx.guard_rule(
-      "a ride lists every driver that it has been proposed to or seated with",
-      asked_are_listed,
-    )
-
-    stays_gone = rides.all_changes(before.rides, (_, was, now) => {
-      (earlier, later) = (was else return true, now else return true)
-      not before.has_set_off(earlier, tx.now)
-        or later.status == earlier.status
-        or later.status is :departed
-    })
-
-    tx.guard_rule("a ride whose car has set off never looks for another", stays_gone)
-
-    // A ride has one seat at most, so this keeps it out of a second car. Either table can break it.
-    cars_agree = routes.all_changes(before.routes, (id, was, now) => {
-      [was, now].all(row => {
-        route = row else return true
-        route.car.riders.all(rider => after.agrees_on(id, rider.ride))
-      })
-    })
-
-    rides_agree = rides.all_changes(before.rides, (id, was, now) => {
-      [was?.seat(), now?.seat()].all(seat => after.agrees_on(seat else return true, id))
-    })
-
-    tx.guard_rule("a car carries just the rides that are seated in it", cars_agree and rides_agree)
-
-    // A trip's window never changes, so only a new one needs testing. It overlaps itself.
-    routes_apart = routes.all_new_values(
-      before.routes,
-      route => (route.driver, route.car.offer.window),
-      ((member, window)) => after.trips_during(member, window) == 1,
-    )
-
-    rides_apart = rides.all_new_values(
-      before.rides,
-      ride => (ride.rider, ride.journey.window),
-      ((member, window)) => after.trips_during(member, window) == 1,
-    )
-
-    tx.guard_rule("nobody has two trips at the same time", routes_apart and rides_apart)
+    guard_own_routes(before, after, edit tx)
+    guard_route_changes(before, after, edit tx)
+    guard_own_rides(before, after, edit tx)
+    is_accepted = guard_accepting(before, after, edit tx)
+    guard_refusals(before, after, edit tx)
+    guard_asked(before, after, edit tx)
+    stays_gone = guard_setting_off(before, after, edit tx)
+    guard_one_car(before, after, edit tx)
+    guard_overlaps(before, after, edit tx)
     guard_commutes(before, after, edit tx)
     guard_away(before, after, edit tx)
     guard_regulars(before, after, edit tx)
@@ -392,19 +277,4 @@ pub State is saved_state.Stored {
       proved require if before.seats_agree() and before.journeys_agree() { after.journeys_agree() }
     }
   }
-}
-
-// Whether the car and the ride both say that it's seated there, or neither does.
-fn State.agrees_on(self, route_id: Str, ride_id: Str) -> Bool {
-  is_carried = @routes.get(route_id) is some(route) and route.car.carries(ride_id)
-  is_carried == (@rides.get(ride_id)?.seat() == route_id)
-}
-
-fn State.has_set_off(self, ride: Ride, now: Moment) -> Bool {
-  route_id = ride.seat() else return ride.status is :departed
-  @routes.get(route_id) is some(route) and route.car.departure.latest < now
-}
-
-fn State.trips_during(self, member: Str, window: Window) -> Int {
-  @windows_of(member).count(other => other.overlaps(window))
 }
