@@ -375,6 +375,40 @@ test "a trip that an older build left on a day away can be removed with no calle
   expect broken_at(now, before, "", state => { state = copy after }) == ""
 }
 
+// Fay's route and Bo's ride are both on a day away.
+fn both_away() -> State {
+  var state = two_commutes()
+  for id in ["fay's", "bo's"] { set_away(edit state, id, 0) }
+  state
+}
+
+const own_route = "only its driver posts or withdraws a route, and its waypoints and window stay"
+const own_ride = "only its rider asks for or cancels a ride, and its journey stays"
+
+test "a stranger can't remove a trip on a day away, and the cleanup can't on any other day" {
+  (before, caller) = each((both_away(), "cy"), (two_commutes(), ""))
+  now = hour(8).earliest
+  expect broken_at(now, before, caller, state => state.routes.remove("fay's")) == own_route
+  expect broken_at(now, before, caller, state => state.rides.remove("bo's")) == own_ride
+}
+
+test "the cleanup can't remove a trip whose car has set off, though its own window is open" {
+  var before = both_away()
+  last = hour(8).earliest
+  before.rides.insert("gus's", ride_of("gus", Window { earliest: last, latest: last }))
+  for ride in ["bo's", "gus's"] { seat(edit before, "fay's", ride) }
+
+  expect own_route == broken_at(last + 1ms, before, "", state => {
+    state.routes.remove("fay's")
+    for ride in ["bo's", "gus's"] { state.set_status(ride, :departed) }
+  })
+
+  expect own_ride == broken_at(last + 1ms, before, "", state => {
+    state.rides.remove("bo's")
+    expect state.routes.update("fay's", route => route.car.unseat("bo's", last + 1ms))
+  })
+}
+
 // ## Regulars
 
 const bo_with_fay = Pair { driving: "fay's", riding: "bo's" }

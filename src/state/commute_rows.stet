@@ -166,21 +166,22 @@ pub fn State.rides_from(self, commute_id: Str) -> List<Text> {
   @rides.all_with_key(it => it.commute, commute_id).keys()
 }
 
-// The ids of a commute's routes that are still to set off on dates when it's away.
+// Whether a trip is still to set off, on a date when its commute is away.
+fn State.is_route_while_away(self, route: Route, now: Moment) -> Bool {
+  @is_away(route.origin) and not route.car.departure.has_passed(now)
+}
+
+fn State.is_ride_while_away(self, ride: Ride, now: Moment) -> Bool {
+  @is_away(ride.origin) and not ride.journey.window.has_passed(now) and not @has_set_off(ride, now)
+}
+
+// The ids of a commute's trips of that kind.
 pub fn State.routes_while_away(self, commute_id: Str, now: Moment) -> List<Text> {
-  @routes_from(commute_id).filter(id => {
-    route = @route(id)
-    @is_away(route.origin) and not route.car.departure.has_passed(now)
-  })
+  @routes_from(commute_id).filter(id => @is_route_while_away(@route(id), now))
 }
 
 pub fn State.rides_while_away(self, commute_id: Str, now: Moment) -> List<Text> {
-  @rides_from(commute_id).filter(id => {
-    ride = @ride(id)
-    @is_away(ride.origin)
-      and not ride.journey.window.has_passed(now)
-      and not @has_set_off(ride, now)
-  })
+  @rides_from(commute_id).filter(id => @is_ride_while_away(@ride(id), now))
 }
 
 pub fn State.has_trips_while_away(self, commute_id: Str, now: Moment) -> Bool {

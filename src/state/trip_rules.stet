@@ -3,7 +3,6 @@
 part of state
 
 fn guard_own_routes(before: State, after: State, edit tx: Tx) {
-  // Setting a day as away is its owner's word to remove its trip.
   only_own_routes = after.routes.all_changes(before.routes, (_, was, now) => match (was, now) {
     (some(earlier), some(later)) => earlier.driver == later.driver
       and earlier.mailbox == later.mailbox
@@ -14,7 +13,7 @@ fn guard_own_routes(before: State, after: State, edit tx: Tx) {
     (none, some(route)) => route.driver == tx.user_id or after.has_planned_route(route)
     (some(route), none) => route.driver == tx.user_id
       or route.car.offer.window.has_passed(tx.now)
-      or before.is_away(route.origin)
+      or (may_clean_up(tx) and before.is_route_while_away(route, tx.now))
     (none, none) => true
   })
 
@@ -23,6 +22,11 @@ fn guard_own_routes(before: State, after: State, edit tx: Tx) {
     only_own_routes,
   )
 }
+
+// Older builds left trips that are still to set off on a day away, and upgrade.stet removes those
+// at startup, with no caller. A job has none either, but by then `guard_away` leaves it no such
+// trip.
+fn may_clean_up(tx: Tx) -> Bool { tx.user_id == "" }
 
 // Whether a route is on the terms of a commute that its driver posted.
 fn State.has_planned_route(self, route: Route) -> Bool {
@@ -58,7 +62,7 @@ fn guard_own_rides(before: State, after: State, edit tx: Tx) {
     (none, some(ride)) => ride.rider == tx.user_id or after.has_planned_ride(ride)
     (some(ride), none) => ride.rider == tx.user_id
       or ride.journey.window.has_passed(tx.now)
-      or before.is_away(ride.origin)
+      or (may_clean_up(tx) and before.is_ride_while_away(ride, tx.now))
     (none, none) => true
   })
 
