@@ -11,10 +11,10 @@
 //   matching.stet.
 // - A regular gets any seat that their driver could give: `seat_regulars`, in regulars.stet, which
 //   `guard_regulars` checks, in state/commute_rules.stet.
-// - A commute makes each day at most once: schedule.stet, which `guard_commutes` checks.
+// - A commute makes each day at most once: commutes/schedule.stet, which `guard_commutes` checks.
 // - Only its driver changes a route, and its riders stay: `change_route`, in matching.stet, which
 //   `State.rules` checks.
-// - No trip is still to set off on a day away: schedule.stet, which `guard_away` checks.
+// - No trip is still to set off on a day away: commutes/schedule.stet, which `guard_away` checks.
 // - A driver hears of a regular who's seated at short notice: `seat_regular`, in regulars.stet.
 
 import cores
@@ -27,16 +27,16 @@ import server/jobs
 import server/members
 import server/saved_state
 import ./accounts
-import ./commutes
+import ./commutes/requests as commute_requests
+import ./commutes/schedule
 import ./drivers
+import ./error_replies
 import ./mailer { Mailer }
 import ./matching
 import ./notices
 import ./privacy
-import ./refusals
 import ./riders
-import ./schedule
-import ./seats
+import ./seat_counts
 import ./state { database }
 import ./trips
 import ./upgrade
@@ -47,8 +47,8 @@ fn add_routes(edit router: http.Router<Text>, mail: Mailer) {
   accounts.add_routes(edit router, mail)
   drivers.add_routes(edit router)
   riders.add_routes(edit router)
-  commutes.add_routes(edit router)
-  seats.add_routes(edit router)
+  commute_requests.add_routes(edit router)
+  seat_counts.add_routes(edit router)
   trips.remove_when_old(edit router)
   router.background(() => notices.send_all(mail))
   router.background(() => {
@@ -104,7 +104,7 @@ fn main() {
           port,
           http_config,
           sign_in,
-          refusals.respond,
+          error_replies.respond,
           router => add_routes(edit router, mail),
           store: database.upkeep(),
         )

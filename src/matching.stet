@@ -13,9 +13,9 @@ part matching/answers, matching/route_changes, matching/regulars, matching/parti
 import error
 import server/saved_state { Tx }
 import ./car { Car, DetourLimit, Fit, Offer, Rider, Seats }
+import ./commutes/schedule
 import ./mailbox { is_same_address }
 import ./notices
-import ./schedule
 import ./state {
   leaving_keeps_rules, Commute, Origin, Pair, Proposal, Regular, Ride, Route, State, Status,
   Vacancy,

@@ -6,15 +6,15 @@ import time { Date }
 import server/jobs { Queue }
 import server/saved_state { Tx }
 import ./car { Car, Journey }
+import ./commutes/schedule
+import ./commutes/weekly { Away, oldest_open_date, Weekday, Weekly }
 import ./judge_helpers {
   any_spot, asked_about, cost, is_refused, judge_limits, judge_line, Refusals,
 }
 import ./matching { Side }
 import ./notices { Notice, Notices }
-import ./schedule
 import ./state { Commute, Driving, Pair, Plan, Ride, Riding, Route, State }
 import ./trips
-import ./weekly { Away, oldest_open_date, Weekday, Weekly }
 import ./window { Window }
 
 // ## The judge

@@ -7,9 +7,9 @@ import time { Date }
 import server/saved_state { Tx }
 import server/store
 import ./car { Car, DetourLimit, Journey, Offer, Seats }
+import ./commutes/weekly { Away, Day, Weekly }
 import ./geo { Point }
 import ./mailbox { is_same_address }
-import ./weekly { Away, Day, Weekly }
 import ./window { Window }
 
 // A trip says where someone lives, so it's deleted this long after its window ends.

@@ -4,8 +4,8 @@ import random
 import unicode
 import server/members
 import ./car { Rider }
+import ./commutes/schedule
 import ./geo { Coordinates, Point }
-import ./schedule
 import ./window { Window }
 
 fn at(lon: F64) -> Point { Point(Coordinates { lat: 0.0, lon }) }

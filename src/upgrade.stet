@@ -1,6 +1,6 @@
 // Brings what an older build saved up to date, before any request is served.
 import server/rules
-import ./schedule
+import ./commutes/schedule
 import ./state { database, State }
 
 // Each has at most 20 rides, so this keeps one change to under 10,000 rows.

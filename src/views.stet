@@ -3,10 +3,10 @@
 import json { Json }
 import server/members { Members }
 import ./car { Car, Journey }
+import ./commutes/weekly { Away, Weekly }
 import ./geo { Coordinates }
 import ./itinerary { Stop }
 import ./state { Commute, Ride, Route, State }
-import ./weekly { Away, Weekly }
 import ./window { Window }
 
 pub data SeatCount is Json { total: Int, taken: Int, free: Int }

@@ -1,13 +1,13 @@
 // Turns each day of a commute into an ordinary trip, when it falls due.
 import error
 import server/saved_state { Tx }
-import ./car { Car }
-import ./matching
-import ./notices
-import ./state { Commute, Origin, Ride, Route, State }
-import ./trips
+import ../car { Car }
+import ../matching
+import ../notices
+import ../state { Commute, Origin, Ride, Route, State }
+import ../trips
+import ../window { Window }
 import ./weekly { Away, Day, oldest_open_date }
-import ./window { Window }
 
 // Makes all of a commute's days that are due.
 pub fn catch_up(edit state: State, edit tx: Tx, id: Str) {

@@ -3,7 +3,7 @@ import json { Json }
 import time { Date, TimeOfDay }
 import tzdata
 import zone { LocalTime, Zone }
-import ./window { Window }
+import ../window { Window }
 
 pub type Weekday = mon | tue | wed | thu | fri | sat | sun
 pub type Weekdays = List<Weekday> where not it.is_empty(), "must have at least one day"

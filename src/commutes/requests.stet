@@ -3,18 +3,18 @@ import error
 import json { Json }
 import server/http { Created, Reply, Request, Response, SignedIn }
 import server/verbs { Verbs }
-import ./access
-import ./car { DetourLimit, Seats }
-import ./drivers { Waypoints }
-import ./geo { Coordinates, Point }
-import ./mailbox
-import ./matching
-import ./replies { Commutes }
-import ./riders
+import ../access
+import ../car { DetourLimit, Seats }
+import ../drivers { Waypoints }
+import ../geo { Coordinates, Point }
+import ../mailbox
+import ../matching
+import ../replies { Commutes }
+import ../riders
+import ../state { Commute, database, Driving, Plan, State }
+import ../trips
+import ../views { CommuteView }
 import ./schedule
-import ./state { Commute, database, Driving, Plan, State }
-import ./trips
-import ./views { CommuteView }
 import ./weekly { Away, oldest_open_date, Weekly }
 
 const max_commutes_per_member = 10

@@ -1,6 +1,6 @@
 import tasks
 import server/scenarios { kill, move_clock, start }
-import ./scene_helpers {
+import ../scene_helpers {
   car, days, drive_once, drive_weekly, eves_home, journey, post_commute, remove_trip, restart,
   ride_once, ride_weekly, set_clock, sign_up, standings, trip, weekly, with_server,
 }

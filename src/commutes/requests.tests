@@ -1,5 +1,5 @@
 import server/scenarios { becomes_true, stored_rows }
-import ./scene_helpers {
+import ../scene_helpers {
   ask_for_ride, car, delete_account, journey, post_commute, sign_up, weekly, with_server,
 }
 
