@@ -14,7 +14,7 @@
 // - A commute makes each day at most once: commutes/schedule.stet, which `guard_commutes` checks.
 // - Only its driver changes a route, and its riders stay: `change_route`, in matching.stet, which
 //   `State.rules` checks.
-// - No trip is still to set off on a day away: commutes/schedule.stet, which `guard_away` checks.
+// - No trip is still to set off on a day away: commutes/away.stet, which `guard_away` checks.
 // - A driver hears of a regular who's seated at short notice: `seat_regular`, in regulars.stet.
 
 import cores
@@ -29,6 +29,7 @@ import server/saved_state
 import ./accounts
 import ./commutes/requests as commute_requests
 import ./commutes/schedule
+import ./commutes/warnings
 import ./drivers
 import ./error_replies
 import ./mailer { Mailer }
@@ -68,7 +69,7 @@ fn add_routes(edit router: http.Router<Text>, mail: Mailer) {
   })
 
   router.background(() => {
-    jobs.when_due(database, state => state.rides.times(it => it.warn_at), schedule.warn)
+    jobs.when_due(database, state => state.rides.times(it => it.warn_at), warnings.warn)
   })
 
   router.health("/healthz", () => true)

@@ -6,6 +6,8 @@ import time { Date }
 import server/jobs { Queue }
 import server/saved_state { Tx }
 import ./car { Car, Journey }
+import ./commutes/away
+import ./commutes/deletion
 import ./commutes/schedule
 import ./commutes/weekly { Away, oldest_open_date, Weekday, Weekly }
 import ./judge_helpers {
@@ -356,7 +358,7 @@ fn World.delete(edit self, at: Int) {
   Posted { id, owner, .. } = @commutes.remove(at)
   expected = trips_in(@state).filter(((_, window, day)) => day?.0 != id or window.earliest <= @now)
   @regulars.retain(pair => pair.driving != id and pair.riding != id)
-  @change(owner, (state, tx) => schedule.delete(edit state, edit tx, id), true)
+  @change(owner, (state, tx) => deletion.delete(edit state, edit tx, id), true)
   expect trips_in(@state) == expected
 }
 
@@ -377,7 +379,7 @@ fn World.add_away(edit self, at: Int, first: Int, last: Int) {
 
   @commutes[at].away.push((first, last))
   span = Away { first: Date.from_day_number(first), last: Date.from_day_number(last) }
-  @change(owner, (state, tx) => schedule.add_away(edit state, edit tx, id, span), true)
+  @change(owner, (state, tx) => away.add(edit state, edit tx, id, span), true)
   expect trips_in(@state) == expected
 }
 
@@ -398,7 +400,7 @@ fn World.wait_until(edit self, moment: Moment) {
 fn World.clear_away(edit self, at: Int) {
   Posted { id, owner, .. } = copy @commutes[at]
   @commutes[at].away.clear()
-  @change(owner, (state, tx) => schedule.clear_away(edit state, edit tx, id))
+  @change(owner, (state, tx) => away.clear(edit state, edit tx, id))
 }
 
 fn World.play(edit self, edit rng: random.Rng) {

@@ -4,7 +4,7 @@ import random
 import unicode
 import server/members
 import ./car { Rider }
-import ./commutes/schedule
+import ./commutes/away
 import ./geo { Coordinates, Point }
 import ./window { Window }
 
@@ -370,7 +370,7 @@ test "a trip that an older build left on a day away can be removed with no calle
   set_away(edit before, id, 0)
 
   var after = copy before, tx = saved_state.fake_tx("", now)
-  schedule.remove_trips_while_away(edit after, edit tx, id)
+  away.remove_trips(edit after, edit tx, id)
   expect after.routes_from(id) + after.rides_from(id) == []
   expect broken_at(now, before, "", state => { state = copy after }) == ""
 }

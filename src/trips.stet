@@ -45,14 +45,15 @@ pub fn remove_all(edit state: State, edit tx: Tx, member: Str) {
   // A new table won't compile until it's listed here.
   State { routes: _, rides: _, vacancies: _, commutes: _, regulars: _ } = state
   for id in state.commutes_of(member) { state.remove_commute(id) }
+  remove_each(edit state, edit tx, state.rides_of(member), state.routes_of(member))
+}
 
-  for id in state.rides_of(member) {
-    invariant state.keeps_rules(old state, tx.now)
+// Removes trips one at a time, as deleting each would.
+pub fn remove_each(edit state: State, edit tx: Tx, ride_ids: [Text], route_ids: [Text]) {
+  claim state.shrinks_from(old state, tx.now)
 
-    matching.cancel(edit state, edit tx, id)
-  }
-
-  for id in state.routes_of(member) { matching.withdraw(edit state, edit tx, id) }
+  for id in ride_ids { matching.cancel(edit state, edit tx, id) }
+  for id in route_ids { matching.withdraw(edit state, edit tx, id) }
 }
 
 pub fn remove_when_old(edit router: http.Router<Text>) {

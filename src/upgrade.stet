@@ -1,6 +1,6 @@
 // Brings what an older build saved up to date, before any request is served.
 import server/rules
-import ./commutes/schedule
+import ./commutes/away
 import ./state { database, State }
 
 // Each has at most 20 rides, so this keeps one change to under 10,000 rows.
@@ -8,7 +8,7 @@ const routes_per_change = 400
 
 pub fn run() {
   add_addresses()
-  remove_trips_while_away()
+  clean_up_days_away()
 }
 
 fn add_addresses() {
@@ -50,11 +50,11 @@ fn add_address(edit state: State, route_id: Str, address: Str) {
 }
 
 // Setting a day as away used to leave its trip, if the window had opened.
-fn remove_trips_while_away() {
+fn clean_up_days_away() {
   (saved, now) = (database.state(), Clock.now())
   for id in saved.commutes.all().keys().filter(id => saved.has_trips_while_away(id, now)) {
     database.change(rules.no_caller(), (state, tx) => {
-      schedule.remove_trips_while_away(edit state, edit tx, id)
+      away.remove_trips(edit state, edit tx, id)
     })
   }
 }

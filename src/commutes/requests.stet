@@ -14,6 +14,8 @@ import ../riders
 import ../state { Commute, database, Driving, Plan, State }
 import ../trips
 import ../views { CommuteView }
+import ./away
+import ./deletion
 import ./schedule
 import ./weekly { Away, oldest_open_date, Weekly }
 
@@ -99,10 +101,10 @@ fn show(caller: SignedIn<Text>, request: Request, id: Str) -> CommuteView {
   database.read(request, state => replies.commute(state, members, now, caller.id, id))
 }
 
-fn add_away(caller: SignedIn<Text>, request: Request, id: Str, away: Away) -> Response {
+fn add_away(caller: SignedIn<Text>, request: Request, id: Str, span: Away) -> Response {
   database.write(request, caller, (state, tx) => {
     _ = access.own_commute(state, tx.user_id, id)
-    schedule.add_away(edit state, edit tx, id, away)
+    away.add(edit state, edit tx, id, span)
     http.json_of(200, replies.commute(state, tx.members, tx.now, tx.user_id, id))
   })
 }
@@ -110,7 +112,7 @@ fn add_away(caller: SignedIn<Text>, request: Request, id: Str, away: Away) -> Re
 fn clear_away(caller: SignedIn<Text>, request: Request, id: Str) -> Response {
   database.write(request, caller, (state, tx) => {
     _ = access.own_commute(state, tx.user_id, id)
-    schedule.clear_away(edit state, edit tx, id)
+    away.clear(edit state, edit tx, id)
     http.empty(204)
   })
 }
@@ -118,7 +120,7 @@ fn clear_away(caller: SignedIn<Text>, request: Request, id: Str) -> Response {
 fn delete(caller: SignedIn<Text>, request: Request, id: Str) -> Response {
   database.write(request, caller, (state, tx) => {
     _ = access.own_commute(state, tx.user_id, id)
-    schedule.delete(edit state, edit tx, id)
+    deletion.delete(edit state, edit tx, id)
     http.empty(204)
   })
 }

@@ -1,13 +1,11 @@
 // Turns each day of a commute into an ordinary trip, when it falls due.
-import error
 import server/saved_state { Tx }
 import ../car { Car }
 import ../matching
-import ../notices
 import ../state { Commute, Origin, Ride, Route, State }
 import ../trips
-import ../window { Window }
-import ./weekly { Away, Day, oldest_open_date }
+import ./warnings
+import ./weekly { Day, oldest_open_date }
 
 // Makes all of a commute's days that are due.
 pub fn catch_up(edit state: State, edit tx: Tx, id: Str) {
@@ -142,88 +140,9 @@ fn add_trip(edit state: State, edit tx: Tx, id: Str, commute: Commute, day: Day)
       status: :searching(tx.now),
       refused: commute.refused,
       origin,
-      warn_at: warning_time(day.window, tx.now),
+      warn_at: warnings.time_for(day.window, tx.now),
     })
   }
 
   trip_id
-}
-
-// A ride that's made later than this gets no warning.
-fn warning_time(window: Window, now: Moment) -> Moment? {
-  at = window.earliest - 12h
-  if now <= at { at } else { none }
-}
-
-// Runs in the background, once for each ride that has a `warn_at`.
-pub fn warn(edit state: State, edit tx: Tx, ride_id: Str) {
-  var ride = state.ride(ride_id)
-  ride.warn_at = none
-  if ride.needs_car() {
-    ride.awaits_mail = true
-    notices.queue(state, edit tx, :no_seat, "", ride_id)
-  }
-
-  state.rides.put(ride_id, ride)
-}
-
-const max_away_spans = 20
-
-pub fn add_away(edit state: State, edit tx: Tx, id: Str, span: Away) {
-  claim state.keeps_rules(old state, tx.now)
-
-  commute = state.commute(id)
-  earlier = commute.weekly.unfinished(commute.away, tx.now)
-  away = commute.weekly.unfinished(span.added_to(earlier), tx.now)
-  if away.size > max_away_spans {
-    fail error.conflict("That commute has too many spans of days away.", code: "too_many_aways")
-  }
-
-  state.commutes.put(id, Commute { ..commute, away })
-  remove_trips_while_away(edit state, edit tx, id)
-}
-
-pub fn remove_trips_while_away(edit state: State, edit tx: Tx, id: Str) {
-  claim state.shrinks_from(old state, tx.now)
-
-  for ride_id in state.rides_while_away(id, tx.now) {
-    matching.cancel(edit state, edit tx, ride_id)
-  }
-
-  for route_id in state.routes_while_away(id, tx.now) {
-    matching.withdraw(edit state, edit tx, route_id)
-  }
-}
-
-pub fn clear_away(edit state: State, edit tx: Tx, id: Str) {
-  claim state.keeps_rules(old state, tx.now)
-
-  // The background may be behind, and days that are already due go by the old dates.
-  catch_up(edit state, edit tx, id)
-  state.commutes.put(id, Commute { ..state.commute(id), away: [] })
-  if state.commute(id).plan is :riding(_) { serve_regular(edit state, edit tx, id) }
-}
-
-pub fn delete(edit state: State, edit tx: Tx, id: Str) {
-  claim state.keeps_rules(old state, tx.now)
-
-  state.remove_commute(id)
-  remove_unopened(edit state, edit tx, id)
-}
-
-// Removes a commute's trips, unless their windows have opened.
-fn remove_unopened(edit state: State, edit tx: Tx, id: Str) {
-  claim state.shrinks_from(old state, tx.now)
-
-  for ride_id in state.rides_from(id) {
-    if tx.now < state.ride(ride_id).journey.window.earliest {
-      matching.cancel(edit state, edit tx, ride_id)
-    }
-  }
-
-  for route_id in state.routes_from(id) {
-    if tx.now < state.route(route_id).car.offer.window.earliest {
-      matching.withdraw(edit state, edit tx, route_id)
-    }
-  }
 }

@@ -1,8 +1,8 @@
 import tasks
 import server/scenarios { kill, move_clock, start }
 import ../scene_helpers {
-  car, days, drive_once, drive_weekly, eves_home, journey, post_commute, remove_trip, restart,
-  ride_once, ride_weekly, set_clock, sign_up, standings, trip, weekly, with_server,
+  car, days, drive_weekly, eves_home, journey, post_commute, remove_trip, restart, ride_once,
+  ride_weekly, set_clock, sign_up, standings, trip, weekly, with_server,
 }
 
 with scenarios
@@ -106,18 +106,5 @@ test "a commute's routes follow the clocks when they change" {
     expect trip(dan, "routes", "23").text_at("window.earliest") == "2035-03-23T07:30:00.000Z"
     expect trip(dan, "routes", "26").json_at("window")
       == `{"earliest":"2035-03-26T06:30:00.000Z","latest":"2035-03-26T07:00:00.000Z"}`
-  })
-}
-
-test "deleting a commute removes just its trips whose windows haven't opened" {
-  (kind, plan) = each(("routes", car()), ("rides", journey()))
-  with_server(() => {
-    dan = sign_up("dan")
-    id = post_commute(dan, plan).text_at("id")
-    _ = if kind == "routes" { drive_once(dan, "10") } else { ride_once(dan, "10") }
-    set_clock("05T07:30")
-    expect dan.delete("/commutes/{id}").status() == 204
-    set_clock("06T09:00")
-    expect days(dan, kind) == "05 10"
   })
 }

@@ -3,7 +3,7 @@ import json
 import tasks
 import time
 import server/scenarios { Reply, TestClient, checkpoint, move_clock, wait }
-import ./scene_helpers {
+import ../scene_helpers {
   Regulars, answer_on, car, dan_and_ann, days, drive_once, drive_weekly, journey, listed_regulars,
   make_regular, only_regular, post_commute, remove_trip, restart, ride_once, ride_weekly, set_away,
   set_clock, sign_up, standings, status_on, subjects, trip, weekly, with_server,

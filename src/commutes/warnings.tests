@@ -1,6 +1,6 @@
 // The warning to a rider who has no seat yet.
 import server/scenarios { checkpoint, set_peer, wait }
-import ./scene_helpers {
+import ../scene_helpers {
   answer_on, drive_weekly, last_text, restart, ride_once, ride_weekly, set_clock, sign_up, subjects,
   with_server,
 }
