@@ -35,7 +35,7 @@ fn propose(edit state: State, edit tx: Tx, ride_id: Str, route_id: Str, fit: Fit
     :proposed(Proposal { route: route_id, answer_by: deadline(tx.now, last), lapses_after: last })
   ride.note_asked(state.route(route_id))
   state.rides.put(ride_id, ride)
-  notices.queue(state, edit tx, :proposed, route_id, ride_id)
+  notices.queue(state, edit tx, :proposed(route_id, ride_id))
 }
 
 // Giving a car to any other ride could put it in two. As a `require`, this would cost a lookup.

@@ -168,7 +168,7 @@ test "whenever and however a route goes, each rider who may be waiting for it is
   })
 }
 
-test "a late withdrawal that's held up is dropped if the ride is canceled, or the two hours pass" {
+test "a withdrawal after setting off is dropped if the ride is canceled, or the two hours pass" {
   is_in_time = each(false, true)
   with_server(() => {
     (dan, ann, bo) = (sign_up("dan"), sign_up("ann"), sign_up("bo"))
@@ -254,4 +254,25 @@ test "a mail that changes while the relay is slow is written again, and sent" {
     expect subjects(since, "ann") == ["Your ride is confirmed"]
     expect last_text(since, "ann").contains("2035-03-06T07:40:00")
   })
+}
+
+test "each kind of mail that an older build queued is read as the same event" {
+  events: List<(Text, Event)> = [
+    (`"proposed"`, :proposed("car", "trip")),
+    (`"left"`, :left("car", "trip")),
+    (`"joined_late"`, :joined_at_short_notice("car", "trip")),
+    (`"confirmed"`, :confirmed("car", "trip")),
+    (`"confirmed_late"`, :confirmed_at_short_notice("car", "trip")),
+    (`"withdrawn"`, :withdrawn("car", "trip")),
+    (
+      `{"withdrawn_late":"1970-01-01T00:00:00.000Z"}`,
+      :withdrawn_after_setting_off("car", "trip", Moment.epoch()),
+    ),
+    (`"no_seat"`, :no_seat("trip")),
+    (`{"parted":{"by":"ann","commute":"dan's"}}`, :parted(Parting { by: "ann", commute: "dan's" })),
+  ]
+  for (older, event) in events {
+    saved = `{"to":"dan","event":` + older + `,"route":"car","ride":"trip"}`
+    expect json.decode_saved<Notice>(saved) == Notice { to: "dan", event }
+  }
 }

@@ -169,14 +169,24 @@ fn World.judge_mail(self, before: State, accepted: Str, mail: [Notice]) {
   for (id, ride) in @state.rides.all().to_list() {
     route_id = ride.seat() else continue
     if id == accepted or before.rides.get(id)?.seat() == route_id { continue }
-    told = mail
-      .filter(it => it.ride == id and it.route == route_id and it.event is not :proposed)
-      .map(it => it.to)
+    told = mail.filter(it => is_about_seat(it.event, route_id, id)).map(it => it.to)
     if ride.journey.window.earliest - @now <= 12h {
       expect told.sorted() == [ride.rider, @state.route(route_id).driver].sorted()
     } else {
       expect told == if ride.awaits_mail { [ride.rider] } else { [] }
     }
+  }
+}
+
+fn is_about_seat(event: notices.Event, route_id: Str, ride_id: Str) -> Bool {
+  match event {
+    :proposed(_, _) | :no_seat(_) | :parted(_) => false
+    :left(route, ride)
+      | :joined_at_short_notice(route, ride)
+      | :confirmed(route, ride)
+      | :confirmed_at_short_notice(route, ride)
+      | :withdrawn(route, ride)
+      | :withdrawn_after_setting_off(route, ride, _) => route == route_id and ride == ride_id
   }
 }
 

@@ -16,7 +16,7 @@ pub fn warn(edit state: State, edit tx: Tx, ride_id: Str) {
   ride.warn_at = none
   if ride.needs_car() {
     ride.awaits_mail = true
-    notices.queue(state, edit tx, :no_seat, "", ride_id)
+    notices.queue(state, edit tx, :no_seat(ride_id))
   }
 
   state.rides.put(ride_id, ride)

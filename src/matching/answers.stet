@@ -10,7 +10,7 @@ pub fn accept(edit state: State, edit tx: Tx, route_id: Str, ride_id: Str) {
 
   // `trim_proposals` withdraws a proposal that stops fitting for any other reason.
   if not put_in_car(edit state, route_id, ride_id, tx.now) { fail window_passed() }
-  notices.queue(state, edit tx, :confirmed, route_id, ride_id)
+  notices.queue(state, edit tx, :confirmed(route_id, ride_id))
   trim_and_refill(edit state, edit tx, route_id)
 }
 
@@ -106,7 +106,7 @@ fn unseat(edit state: State, edit tx: Tx, route_id: Str, ride_id: Str) {
   route.car.unseat(ride_id, tx.now)
   route.seat_changes += 1
   state.routes.put(route_id, route)
-  notices.queue(state, edit tx, :left, route_id, ride_id)
+  notices.queue(state, edit tx, :left(route_id, ride_id))
 }
 
 fn proposed_ride(state: State, route_id: Str, ride_id: Str) -> Ride {

@@ -23,7 +23,7 @@ pub fn end_regular(edit state: State, edit tx: Tx, id: Str, other: Str) {
   claim state.keeps_rules(old state, tx.now)
 
   pair = error.found(state.regulars_of(id).first_where(it => it.other_than(id) == other))
-  notices.queue(state, edit tx, :parted(notices.Parting { by: tx.user_id, commute: other }), "", "")
+  notices.queue(state, edit tx, :parted(notices.Parting { by: tx.user_id, commute: other }))
   side: Side = if pair.driving == id { :driver } else { :rider }
   part_ways(edit state, edit tx, pair.riding, state.commute(pair.driving).owner_names(), side)
 }

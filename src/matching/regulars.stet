@@ -126,7 +126,7 @@ fn seat_regular(edit state: State, edit tx: Tx, route_id: Str, ride_id: Str) {
   // A driver is never left unaware of a new rider in a car that may set off within 12 hours.
   claim if state.routes.row(route_id) is some(Route { car, .. })
       and car.departure.earliest - tx.now <= 12h {
-    notices.queue(event: :joined_late, route: route_id, ride: ride_id) called
+    notices.queue(event: :joined_at_short_notice(route_id, ride_id)) called
   }
 
   if not put_in_car(edit state, route_id, ride_id, tx.now) {
@@ -136,10 +136,10 @@ fn seat_regular(edit state: State, edit tx: Tx, route_id: Str, ride_id: Str) {
   var seated = state.ride(ride_id)
   seated.note_asked(state.route(route_id))
   if seated.journey.window.earliest - short_notice <= tx.now {
-    notices.queue(state, edit tx, :joined_late, route_id, ride_id)
-    notices.queue(state, edit tx, :confirmed_late, route_id, ride_id)
+    notices.queue(state, edit tx, :joined_at_short_notice(route_id, ride_id))
+    notices.queue(state, edit tx, :confirmed_at_short_notice(route_id, ride_id))
   } else if seated.awaits_mail {
-    notices.queue(state, edit tx, :confirmed, route_id, ride_id)
+    notices.queue(state, edit tx, :confirmed(route_id, ride_id))
   }
 
   state.rides.put(ride_id, seated)

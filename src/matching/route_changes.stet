@@ -104,10 +104,14 @@ pub fn remove_route(edit state: State, edit tx: Tx, route_id: Str) {
 
     if car.departure.has_passed(tx.now) {
       state.set_status(rider.ride, :departed)
-      notices.queue(state, edit tx, :withdrawn_late(car.departure.latest), route_id, rider.ride)
+      notices.queue(
+        state,
+        edit tx,
+        :withdrawn_after_setting_off(route_id, rider.ride, car.departure.latest),
+      )
     } else {
       state.lose_seat(rider.ride, tx.now)
-      notices.queue(state, edit tx, :withdrawn, route_id, rider.ride)
+      notices.queue(state, edit tx, :withdrawn(route_id, rider.ride))
     }
   }
 
