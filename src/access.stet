@@ -5,10 +5,10 @@ import ./state { Commute, Ride, Route, State }
 import ./views { OwnCommute, OwnRoute, ProposedRide, SeatCount }
 
 pub fn own_route(state: State, member: Str, id: Str) -> Route {
-  claim if succeeds { result.driver == member }
+  claim if succeeds { result.driver.id == member }
 
   route = error.found(state.routes.get(id))
-  if route.driver != member { fail error.not_found() }
+  if route.driver.id != member { fail error.not_found() }
   route
 }
 
@@ -46,10 +46,10 @@ pub fn own_rides(state: State, member: Str) -> List<(Text, Ride)> {
 }
 
 pub fn own_commute(state: State, member: Str, id: Str) -> Commute {
-  claim if succeeds { result.owner == member }
+  claim if succeeds { result.owner.id == member }
 
   commute = error.found(state.commutes.get(id))
-  if commute.owner != member { fail error.not_found() }
+  if commute.owner.id != member { fail error.not_found() }
   commute
 }
 
@@ -60,7 +60,7 @@ pub fn own_commutes(state: State, member: Str) -> List<OwnCommute> {
 // A commute's owner may see whose its regulars are, and nothing else of those commutes.
 pub fn with_regulars(state: State, id: Str, commute: Commute) -> OwnCommute {
   others = state.regulars_of(id).map(pair => pair.other_than(id))
-  OwnCommute { id, commute, regulars: others.map(other => (other, state.commute(other).owner)) }
+  OwnCommute { id, commute, regulars: others.map(other => (other, state.commute(other).owner.id)) }
 }
 
 pub data Seats { count: SeatCount, changes: Int }
@@ -69,6 +69,9 @@ pub data Seats { count: SeatCount, changes: Int }
 pub fn seats(state: State, member: Str, route_id: Str) -> Seats? {
   route = try state.routes.get(route_id)
   rides = route.car.riders.map(rider => rider.ride) + state.proposals_to(route_id)
-  if route.driver != member and not rides.any(id => state.ride(id).rider == member) { return none }
+  if route.driver.id != member and not rides.any(id => state.ride(id).rider == member) {
+    return none
+  }
+
   Seats { count: views.seats(route.car), changes: route.seat_changes }
 }

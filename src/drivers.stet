@@ -5,7 +5,7 @@ import server/verbs { Verbs }
 import ./access
 import ./car { Car, DetourLimit, Offer, Seats }
 import ./geo { Coordinates, Point }
-import ./mailbox
+import ./identity
 import ./matching
 import ./replies { Routes }
 import ./state { database, Route }
@@ -45,12 +45,7 @@ fn post(caller: SignedIn<Text>, request: Request, new: NewRoute) -> Response {
     if over_limit is some(refusal) { fail refusal }
     trips.check_new(state, tx.user_id, offer.window, tx.now)
     id = tx.new_id()
-    state.routes.insert(id, Route {
-      driver: tx.user_id,
-      car: Car(offer),
-      mailbox: mailbox.of(tx.members, tx.user_id),
-      address: tx.members.get(tx.user_id)?.name,
-    })
+    state.routes.insert(id, Route { driver: identity.of(tx.members, tx.user_id), car: Car(offer) })
 
     matching.fill_car_and_vacancies(edit state, edit tx, id)
     Created(replies.route(state, tx.members, tx.now, tx.user_id, id)).respond()

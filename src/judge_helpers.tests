@@ -22,7 +22,7 @@ pub fn person_of(member: Str) -> Str { member.cut('.').0 }
 pub type Refusals = List<(Text, Text)>
 
 pub fn is_refused(refusals: Refusals, ride_id: Str, route: Route) -> Bool {
-  refusals.any(((id, person)) => id == ride_id and person == person_of(route.driver))
+  refusals.any(((id, person)) => id == ride_id and person == person_of(route.driver.id))
 }
 
 pub fn driven(points: [Point]) -> Int {
@@ -69,7 +69,7 @@ pub fn choices(
 ) -> List<Int> {
   state.routes.all().to_list().filter_map(((id, route)) => {
     is_taken = route.car.riders.size + asked_about(state, id) >= route.car.offer.seats
-    if is_taken or is_refused(refusals, ride_id, route) or but.has(person_of(route.driver)) {
+    if is_taken or is_refused(refusals, ride_id, route) or but.has(person_of(route.driver.id)) {
       none
     } else {
       cost(state, route.car, state.ride(ride_id).journey, now)

@@ -14,7 +14,7 @@ import error
 import server/saved_state { Tx }
 import ./car { Car, DetourLimit, Fit, Offer, Rider, Seats }
 import ./commutes/schedule
-import ./mailbox { is_same_address }
+import ./identity { Identity, is_same_address }
 import ./notices
 import ./state {
   leaving_keeps_rules, Commute, Origin, Pair, Proposal, Regular, Ride, Route, State, Status,
@@ -74,7 +74,7 @@ spec fn open_proposals(state: State, route_id: Str) -> Int {
 
 // This doesn't call `may_ask`, or a slip there would change the rule along with the code.
 spec fn is_open_to(ride: Ride, route: Route) -> Bool {
-  address = route.address else return false
+  address = route.driver.address else return false
   not ride.has_refused(route)
     and (if ride.status is :proposed(proposal) and proposal.is_overdue {
       every other in ride.asked { other != address and not is_same_address(other, address) }

@@ -48,13 +48,13 @@ pub Notices is jobs.Queue {
 pub fn queue(state: State, edit tx: Tx, take event: Event) {
   to = match event {
     :proposed(route, _) | :left(route, _) | :joined_at_short_notice(route, _) =>
-      state.route(route).driver
+      state.route(route).driver.id
     :confirmed(_, ride)
       | :confirmed_at_short_notice(_, ride)
       | :withdrawn(_, ride)
       | :withdrawn_after_setting_off(_, ride, _)
       | :no_seat(ride) => state.ride(ride).rider
-    :parted(parting) => state.commute(parting.commute).owner
+    :parted(parting) => state.commute(parting.commute).owner.id
   }
 
   Notices {}.add(edit tx, to, Notice { to, event })
@@ -107,7 +107,7 @@ fn proposal(
   :proposed(Proposal { route, answer_by, .. }) = ride.status else return none
   if route != route_id { return none }
   Route { driver, car, .. } = state.route(route_id)
-  if to != driver { panic("a proposal is mailed to the driver who is asked") }
+  if to != driver.id { panic("a proposal is mailed to the driver who is asked") }
   fit = try car.fit(ride.journey, now)
   rider = try members.get(ride.rider)
   path = "/routes/{route_id}/proposals/{ride_id}"
@@ -144,7 +144,7 @@ fn regular_joined(
   ride = try state.rides.get(ride_id)
   if ride.seat() != route_id { return none }
   Route { driver, car, .. } = state.route(route_id)
-  if to != driver { panic("a regular's pickup is mailed to their driver") }
+  if to != driver.id { panic("a regular's pickup is mailed to their driver") }
   if car.departure.has_passed(now) { return none }
   rider = try members.get(ride.rider)
   text = """
@@ -170,7 +170,7 @@ fn confirmation(
   if to != ride.rider { panic("a confirmation is mailed to its rider") }
   route = state.route(route_id)
   if route.car.departure.has_passed(now) { return none }
-  driver = try members.get(route.driver)
+  driver = try members.get(route.driver.id)
   as_regular = if state.is_regular(ride, route) {
     " You are their regular, so your commute's rides are confirmed in their car whenever they fit."
   } else {
@@ -236,7 +236,7 @@ fn warning(state: State, now: Moment, ride_id: Str) -> Letter? {
 
 fn parting_letter(state: State, members: Members, to: Str, parting: Parting) -> Letter? {
   commute = try state.commutes.get(parting.commute)
-  if to != commute.owner { panic("a parting is mailed to the commute's owner") }
+  if to != commute.owner.id { panic("a parting is mailed to the commute's owner") }
   other = members.get(parting.by)?.name else "A colleague"
   news = match commute.plan {
     :driving(_) => "{other} is no longer your regular, and has left your cars that haven't set off."

@@ -12,8 +12,8 @@ import ./state { is_ascending, Ride, Route, State }
 // doesn't call access.stet, or a slip there would change the rule along with the code.
 spec fn may_see(state: State, viewer: Str, ride: Ride) -> Bool {
   ride.rider == viewer or match ride.status {
-    :proposed(proposal) => state.routes.row(proposal.route)?.driver == viewer
-    :seated(route_id) => state.routes.row(route_id)?.driver == viewer
+    :proposed(proposal) => state.routes.row(proposal.route)?.driver.id == viewer
+    :seated(route_id) => state.routes.row(route_id)?.driver.id == viewer
     else => false
   }
 }
@@ -26,7 +26,7 @@ spec fn rides_look_alike(a: Ride, b: Ride) -> Bool {
 }
 
 spec fn routes_look_alike(a: Route, b: Route) -> Bool {
-  a.driver == b.driver
+  a.driver.id == b.driver.id
     and identical(a.origin, b.origin)
     and a.seat_changes == b.seat_changes
     and a.car.offer.window == b.car.offer.window
@@ -52,14 +52,14 @@ spec fn are_alike_to(viewer: Str, a: State, b: State) -> Bool {
 
   routes_match = every id: Text {
     match (a.routes.row(id), b.routes.row(id)) {
-      (some(x), some(y)) => routes_look_alike(x, y) and (identical(x, y) or x.driver != viewer)
+      (some(x), some(y)) => routes_look_alike(x, y) and (identical(x, y) or x.driver.id != viewer)
       (x, y) => x is none and y is none
     }
   }
 
   commutes_match = every id: Text {
     match (a.commutes.row(id), b.commutes.row(id)) {
-      (some(x), some(y)) => x.owner == y.owner and (identical(x, y) or x.owner != viewer)
+      (some(x), some(y)) => x.owner.id == y.owner.id and (identical(x, y) or x.owner.id != viewer)
       (x, y) => x is none and y is none
     }
   }
@@ -191,7 +191,7 @@ proof fn same_ids(a: [Text], b: [Text]) {
 
 proof fn same_own_route(a: State, b: State, viewer: Str, id: Str) {
   require are_alike_to(viewer, a, b)
-  claim if a.routes.row(id) is some(route) and route.driver == viewer {
+  claim if a.routes.row(id) is some(route) and route.driver.id == viewer {
     if access.with_rides(a, id, route) returns one
         and access.with_rides(b, id, route) returns other {
       identical(one, other)
@@ -200,7 +200,7 @@ proof fn same_own_route(a: State, b: State, viewer: Str, id: Str) {
 
   if a.proposals_to(id) returns in_a and b.proposals_to(id) returns in_b {
     same_ids(in_a, in_b)
-    prove if a.routes.row(id)?.driver == viewer {
+    prove if a.routes.row(id)?.driver.id == viewer {
       every ride in in_a {
         identical(a.rides.row(ride)?.journey, b.rides.row(ride)?.journey)
       }

@@ -5,6 +5,7 @@ import random
 import server/saved_state
 import ./car { Car, Journey, Offer }
 import ./geo { Coordinates, Point }
+import ./identity { Identity }
 import ./judge_helpers { any_spot, cost }
 import ./matching
 import ./state { Ride, Route, State }
@@ -23,7 +24,7 @@ fn post_cars(edit state: State, count: Int, now: Moment, edit rng: random.Rng) {
     id = state.routes.size().zero_pad(4)
     waypoints: List<Point> = [any_spot(edit rng).point(), any_spot(edit rng).point()]
     offer = Offer { waypoints, window: morning(), seats: 1 + rng.below(3), max_detour: 5_000 }
-    state.routes.insert(id, Route { driver: id, car: Car(offer), address: id })
+    state.routes.insert(id, Route { driver: Identity { id, address: id }, car: Car(offer) })
     matching.fill_car_and_vacancies(edit state, edit tx, id)
   }
 }
@@ -50,7 +51,7 @@ fn expected_cars(state: State) -> List<Text?> {
   var wanted = rides.map(
     ride => routes
       .filter_map(((id, route)) => {
-        if not ride.is_in_line() or ride.asked.has(route.driver) { return none }
+        if not ride.is_in_line() or ride.asked.has(route.driver.id) { return none }
         (try cost(state, route.car, ride.journey, later()), id)
       })
       .sorted()

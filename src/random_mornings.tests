@@ -4,6 +4,7 @@ import error
 import random
 import server/saved_state { Tx }
 import ./car { Car, Journey, Offer }
+import ./identity { Identity }
 import ./judge_helpers {
   Few, Refusals, Spot, any_spot, asked_about, choices, cost, driven, is_refused, judge_limits,
   judge_line, person_of,
@@ -45,7 +46,7 @@ fn left_by_overdue(before: State, state: State) -> List<Text> {
       return none
     }
 
-    person_of(before.route(proposal.route).driver)
+    person_of(before.route(proposal.route).driver.id)
   })
 }
 
@@ -63,9 +64,9 @@ fn judge(before: State, state: State, refusals: Refusals, now: Moment) {
       :proposed(proposal) => {
         if proposal.last_moment() < now { continue }  // Its search is due.
         route = state.route(proposal.route)
-        expect route.driver != ride.rider and not is_refused(refusals, id, route)
+        expect route.driver.id != ride.rider and not is_refused(refusals, id, route)
         added = cost(state, route.car, ride.journey, now) else panic("the proposal doesn't fit")
-        expect ride.asked.has(person_of(route.driver))
+        expect ride.asked.has(person_of(route.driver.id))
         was = before.rides.get(id)
         if was?.status is some(:proposed(earlier)) and earlier.route == proposal.route {
           expect proposal.answer_by == earlier.answer_by
@@ -115,8 +116,8 @@ fn pick<T: Copy>(rows: [T], number: Person) -> T? {
 fn World.post(edit self, person: Person, id: Str, offer: Offer) {
   @change(@member(person), (state, tx) => {
     trips.check_new(state, tx.user_id, offer.window, tx.now)
-    route = Route { driver: tx.user_id, car: Car(offer), mailbox: "{person}", address: "{person}" }
-    state.routes.insert(id, route)
+    driver = Identity { id: tx.user_id, mailbox: "{person}", address: "{person}" }
+    state.routes.insert(id, Route { driver, car: Car(offer) })
     matching.fill_car_and_vacancies(edit state, edit tx, id)
   })
 }
@@ -166,14 +167,14 @@ fn World.play(edit self, step: Step) {
     :accept(number) => {
       (route, ride) = pick(proposals, number) else return
       @change(
-        @state.route(route).driver,
+        @state.route(route).driver.id,
         (state, tx) => matching.accept(edit state, edit tx, route, ride),
       )
       expect @state.ride(ride).seat() == route
     }
     :refuse(number) => {
       (route, ride) = pick(proposals, number) else return
-      driver = copy @state.route(route).driver
+      driver = copy @state.route(route).driver.id
       @refusals.push((ride, person_of(driver)))
       @change(driver, (state, tx) => matching.refuse(edit state, edit tx, route, ride))
     }
@@ -183,7 +184,7 @@ fn World.play(edit self, step: Step) {
       route_id = ride.seat() else panic("it's seated")
       route = @state.route(route_id)
       has_gone = route.car.departure.latest < @now
-      if not has_gone { @refusals.push((ride_id, person_of(route.driver))) }
+      if not has_gone { @refusals.push((ride_id, person_of(route.driver.id))) }
       @change(
         ride.rider,
         (state, tx) => matching.refuse_as_rider(edit state, edit tx, route_id, ride_id),
@@ -197,7 +198,7 @@ fn World.play(edit self, step: Step) {
     :change_route(number, seats, detour) => {
       (route_id, route) = pick(@state.routes.all().to_list(), number) else return
       (before, limit) = (copy @state, detour * 2_500)
-      @change(route.driver, (state, tx) => {
+      @change(route.driver.id, (state, tx) => {
         matching.change_route(edit state, edit tx, route_id, seats + 1, limit)
       })
 
@@ -205,12 +206,12 @@ fn World.play(edit self, step: Step) {
     }
     :withdraw(number) => {
       (route_id, route) = pick(@state.routes.all().to_list(), number) else return
-      @change(route.driver, (state, tx) => matching.withdraw(edit state, edit tx, route_id))
+      @change(route.driver.id, (state, tx) => matching.withdraw(edit state, edit tx, route_id))
     }
     :leave(person) => @leave(person)
     :leave_and_repost(number) => {
       route = pick(@state.routes.all().values(), number) else return
-      person = Person(person_of(route.driver).to_int() else panic("a person is a number"))
+      person = Person(person_of(route.driver.id).to_int() else panic("a person is a number"))
       @leave(person)
       @post(person, id, route.car.offer)
     }

@@ -10,6 +10,7 @@ import ./commutes/away
 import ./commutes/deletion
 import ./commutes/schedule
 import ./commutes/weekly { Away, oldest_open_date, Weekday, Weekly }
+import ./identity { Identity }
 import ./judge_helpers {
   any_spot, asked_about, cost, is_refused, judge_limits, judge_line, Refusals,
 }
@@ -70,7 +71,7 @@ fn World.cost(self, car: Car, ride: Ride) -> Int? { cost(@state, car, ride.journ
 
 // Each trip's owner and window, and its commute and day if it has them.
 fn trips_in(state: State) -> List<(Text, Window, (Text, Int)?)> {
-  state.routes.all().values().map(it => (it.driver, it.car.offer.window, day_of(it.origin)))
+  state.routes.all().values().map(it => (it.driver.id, it.car.offer.window, day_of(it.origin)))
     + state.rides.all().values().map(it => (it.rider, it.journey.window, day_of(it.origin)))
 }
 
@@ -131,7 +132,7 @@ fn World.judge_seats(self, before: State, accepted: Str) {
       .map(rider => rider.ride)
       .filter(id => id != accepted and before.rides.get(id)?.seat() != route_id)
     for id in newcomers {
-      expect @place(id, route) is not none and @state.ride(id).asked.has(route.driver)
+      expect @place(id, route) is not none and @state.ride(id).asked.has(route.driver.id)
     }
 
     // A regular has no seat only if riders from before, and earlier regulars, leave no room.
@@ -171,7 +172,7 @@ fn World.judge_mail(self, before: State, accepted: Str, mail: [Notice]) {
     if id == accepted or before.rides.get(id)?.seat() == route_id { continue }
     told = mail.filter(it => is_about_seat(it.event, route_id, id)).map(it => it.to)
     if ride.journey.window.earliest - @now <= 12h {
-      expect told.sorted() == [ride.rider, @state.route(route_id).driver].sorted()
+      expect told.sorted() == [ride.rider, @state.route(route_id).driver.id].sorted()
     } else {
       expect told == if ride.awaits_mail { [ride.rider] } else { [] }
     }
@@ -266,9 +267,7 @@ fn World.post(edit self, owner: Str, drives: Bool, edit rng: random.Rng) {
   @commutes.push(posted)
   @change(owner, (state, tx) => {
     state.commutes.insert(posted.id, Commute {
-      owner,
-      mailbox: none,
-      address: owner,
+      owner: Identity { id: owner, address: owner },
       plan,
       weekly,
       next,
@@ -297,12 +296,12 @@ fn World.accept(edit self, ride_id: Str, route_id: Str, is_for_always: Bool) {
   (driving, riding) = (@live_commute(route.origin), @live_commute(@state.ride(ride_id).origin))
   if is_for_always and driving is some(d) and riding is some(r) {
     @regulars.push(Pair { driving: d, riding: r })
-    return @change(route.driver, accepted: ride_id, make: (state, tx) => {
+    return @change(route.driver.id, accepted: ride_id, make: (state, tx) => {
       matching.accept_always(edit state, edit tx, route_id, ride_id)
     })
   }
 
-  @change(route.driver, accepted: ride_id, make: (state, tx) => {
+  @change(route.driver.id, accepted: ride_id, make: (state, tx) => {
     matching.accept(edit state, edit tx, route_id, ride_id)
   })
 }
@@ -318,14 +317,14 @@ fn World.refuse(edit self, ride_id: Str, route_id: Str, edit rng: random.Rng) {
   (ride, route) = (@state.ride(ride_id), @state.route(route_id))
   if route.car.departure.latest < @now { return }
   side: Side = if ride.seat() is not none or rng.below(2) == 0 { :rider } else { :driver }
-  member = if side is :rider { ride.rider } else { route.driver }
+  member = if side is :rider { ride.rider } else { route.driver.id }
   if rng.below(3) == 0 and @live_commute(ride.origin) is some(riding) {
-    @note_parting(riding, route.driver)
+    @note_parting(riding, route.driver.id)
     @change(member, may_unseat: side is :rider, make: (state, tx) => {
       matching.refuse_always(edit state, edit tx, route_id, ride_id, side)
     })
   } else {
-    @refused.push((ride_id, route.driver))
+    @refused.push((ride_id, route.driver.id))
     @change(member, may_unseat: side is :rider, make: (state, tx) => {
       matching.refuse_as_rider(edit state, edit tx, route_id, ride_id)
     })
@@ -336,15 +335,15 @@ fn World.refuse(edit self, ride_id: Str, route_id: Str, edit rng: random.Rng) {
 
 fn World.end_regular(edit self, pair: Pair, is_by_rider: Bool) {
   (own, other) = if is_by_rider { (pair.riding, pair.driving) } else { (pair.driving, pair.riding) }
-  driver = copy @state.commute(pair.driving).owner
+  driver = copy @state.commute(pair.driving).owner.id
   @note_parting(pair.riding, driver)
-  @change(@state.commute(own).owner, may_unseat: is_by_rider, make: (state, tx) => {
+  @change(@state.commute(own).owner.id, may_unseat: is_by_rider, make: (state, tx) => {
     matching.end_regular(edit state, edit tx, own, other)
   })
 
   for ride in @state.rides.all().values() {
     route = @state.route(ride.seat() else continue)
-    if is_by_rider and ride.origin?.commute == own and route.driver == driver {
+    if is_by_rider and ride.origin?.commute == own and route.driver.id == driver {
       expect route.car.departure.latest < @now
     }
   }
@@ -353,7 +352,7 @@ fn World.end_regular(edit self, pair: Pair, is_by_rider: Bool) {
 // It changes that route alone.
 fn World.change_route(edit self, id: Str, seats: Int, limit: Int) {
   before = copy @state
-  @change(before.route(id).driver, (state, tx) => {
+  @change(before.route(id).driver.id, (state, tx) => {
     matching.change_route(edit state, edit tx, id, seats, limit)
   })
 
@@ -434,7 +433,7 @@ fn World.play(edit self, edit rng: random.Rng) {
       @change(ride.rider, (state, tx) => matching.cancel(edit state, edit tx, id), true)
     }
     27..=29 => if rng.choice(routes) is some((id, route)) {
-      @change(route.driver, (state, tx) => matching.withdraw(edit state, edit tx, id), true)
+      @change(route.driver.id, (state, tx) => matching.withdraw(edit state, edit tx, id), true)
     }
     30 => if rng.choice(copy @regulars) is some(pair) { @end_regular(pair, rng.below(2) == 0) }
     31 => if @commutes.size > 0 { @delete(rng.below(@commutes.size)) }

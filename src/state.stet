@@ -1,7 +1,8 @@
 // The stored data, and the rules that every change to it follows. This file has the routes and the
-// rides. Its parts in state/ have the commutes, the guard for each rule, and the proof that nobody
-// is in two cars.
+// rides. Its parts in state/ have the commutes, the guard for each rule, the proof that nobody is
+// in two cars, and the rows as older builds saved them.
 part state/commute_rows, state/commute_rules, state/one_car_proof, state/trip_rules
+part state/older_rows
 
 import time { Date }
 import server/saved_state { Tx }
@@ -9,7 +10,7 @@ import server/store
 import ./car { Car, DetourLimit, Journey, Offer, Seats }
 import ./commutes/weekly { Away, Day, Weekly }
 import ./geo { Point }
-import ./mailbox { is_same_address }
+import ./identity { Identity }
 import ./window { Window }
 
 // A trip says where someone lives, so it's deleted this long after its window ends.
@@ -20,20 +21,11 @@ pub data Warning {}
 
 // `seat_changes` goes up whenever a rider joins or leaves or the total changes, so that a watcher
 // misses none of those.
-// `mailbox` is the driver's key from mailbox.stet, which routes saved by older builds don't have.
-// upgrade.stet gives those an `address`, which is the driver's too, unless the driver has left.
-pub data Route {
-  driver: Text,
-  car: Car,
-  seat_changes: Int = 0,
-  mailbox: Text? = none,
-  address: Text? = none,
-  origin: Origin? = none,
-}
+pub data Route { driver: Identity, car: Car, seat_changes: Int = 0, origin: Origin? = none }
 
-// What a list of refusals knows its driver by.
-pub fn Route.driver_names(self) -> List<Text> {
-  if @mailbox is some(mailbox) { [@driver, mailbox] } else { [@driver] }
+pub Route is store.Row {
+  version = 2
+  fn upgrade(take old: RouteV1) -> Route { old.upgraded() }
 }
 
 // `departs` has the last moment at which a car that has a free seat may set off.
@@ -46,7 +38,7 @@ pub data RouteIndexes {
 
 pub RouteIndexes is store.Indexes<Text, Route> {
   fn add_keys(edit self, _id: Text, route: Route) {
-    @driver.add(route.driver)
+    @driver.add(route.driver.id)
     if route.origin is some(origin) { @commute.add(origin.commute) }
     @expires.add(route.car.offer.window.latest + kept_for)
     if route.car.free_seats() > 0 { @departs.add(route.car.departure.latest) }
@@ -70,7 +62,7 @@ pub fn Proposal.last_moment(self) -> Moment { @lapses_after else @answer_by }
 // removed after the car set off.
 pub type Status = searching(Moment) | waiting | proposed(Proposal) | seated(Text) | departed
 
-// `refused` has the id and the mailbox of each driver that it won't be proposed to again.
+// `refused` has the `refusal_keys` of each driver that it won't be proposed to again.
 // `asked` has the address of each driver that it has had, proposed or not, in the order first
 // asked. `warn_at` is when to warn the rider if it has no seat, until that time has come.
 // `awaits_mail` says that it has lost a seat or been warned, so even a regular is told when it gets
@@ -86,26 +78,19 @@ pub data Ride {
   awaits_mail: Bool = false,
 }
 
-// A refusal covers the driver's other routes, even those that they post from a new account.
-pub fn Ride.has_refused(self, route: Route) -> Bool {
-  @refused.has(route.driver) or (route.mailbox is some(mailbox) and @refused.has(mailbox))
-}
-
-pub fn Ride.has_asked(self, route: Route) -> Bool {
-  address = route.address else return false
-  @asked.has(address) or @asked.any(other => is_same_address(other, address))
-}
+pub fn Ride.has_refused(self, route: Route) -> Bool { route.driver.is_refused_by(@refused) }
+pub fn Ride.has_asked(self, route: Route) -> Bool { route.driver.is_listed_in(@asked) }
 
 pub fn Ride.note_asked(edit self, route: Route) {
   if not @has_asked(route) {
-    @asked.push(route.address else panic("the driver has an address"))
+    @asked.push(route.driver.address else panic("the driver has an address"))
   }
 }
 
 // Whether it may be proposed to this route's driver. One with no address couldn't be listed, and an
 // overdue ride moves only to a driver who is new to it.
 pub fn Ride.may_ask(self, route: Route) -> Bool {
-  route.address is not none
+  route.driver.address is not none
     and not @has_refused(route)
     and not (@is_overdue() and @has_asked(route))
 }
@@ -226,7 +211,7 @@ pub fn State.proposals_to(self, route_id: Str) -> List<Text> {
 }
 
 pub fn State.routes_of(self, member: Str) -> List<Text> {
-  claim every id: Text { result.has(id) == (@routes.row(id)?.driver == member) }
+  claim every id: Text { result.has(id) == (@routes.row(id)?.driver.id == member) }
   claim is_ascending(result)
 
   @routes.all_with_key(it => it.driver, member).keys()

@@ -14,9 +14,11 @@ fn hour(number: Int) -> Window {
   Window { earliest: Moment.epoch() + 1h * number, latest: Moment.epoch() + 1h * number + 30m }
 }
 
+fn member_called(name: Str) -> Identity { Identity { id: name, address: "{name}@" } }
+
 fn route_of(driver: Str, window: Window = hour(8), seats: Int = 2) -> Route {
   offer = Offer { waypoints: [at(0.0), at(0.2)], window, seats, max_detour: 1_000 }
-  Route { driver, car: Car(offer), address: "{driver}@" }
+  Route { driver: member_called(driver), car: Car(offer) }
 }
 
 fn ride_of(rider: Str, window: Window = hour(8)) -> Ride {
@@ -78,8 +80,8 @@ test "only its driver posts or withdraws a route, and its waypoints and window s
   changed = each(
     route_of("dan", hour(9)),
     Route { ..route_of("dan"), car: Car(elsewhere) },
-    Route { ..route_of("dan"), mailbox: "another" },
-    Route { ..route_of("dan"), address: "another" },
+    Route { ..route_of("dan"), driver: Identity { ..member_called("dan"), mailbox: "another" } },
+    Route { ..route_of("dan"), driver: Identity { id: "dan", address: "another" } },
   )
   expect broken_by("dan", state => state.routes.put("dan's", changed)) == rule
 }
@@ -135,7 +137,7 @@ test "a refusal keeps that driver from that ride for good" {
   expect broken_at(now, refused, "di", state => state.rides.put("di's", ride_of("di"))) == rule
 
   // Eve's account turns out to be a second one of Dan's.
-  refused.routes.put("eve's", Route { ..refused.route("eve's"), mailbox: "dan's mailbox" })
+  expect refused.routes.update("eve's", route => { route.driver.mailbox = "dan's mailbox" })
   refused.rides.put("di's", Ride { ..ride_of("di"), refused: ["dan", "dan's mailbox"] })
   expect broken_at(now, refused, "", state => propose(edit state, "eve's", "di's")) == rule
 }
@@ -167,7 +169,10 @@ fn can_both_join(one: Str, other: Str) -> Bool {
 
 fn judge_listing(one: Str, other: Str) {
   var ride = ride_of("ann")
-  for address in [one, other] { ride.note_asked(Route { ..route_of("dan"), address }) }
+  for address in [one, other] {
+    ride.note_asked(Route { ..route_of("dan"), driver: Identity { id: "dan", address } })
+  }
+
   differs_in_case = unicode.equals_no_case(one, other) and not can_both_join(one, other)
   expect ride.asked.join(" ") == if differs_in_case { "{one}" } else { "{one} {other}" }
 }
@@ -255,9 +260,7 @@ test "nobody has two trips at the same time" {
 
 fn commute_of(owner: Str) -> Commute {
   Commute {
-    owner,
-    mailbox: none,
-    address: "{owner}@",
+    owner: member_called(owner),
     plan: :riding(Riding { pickup: at(0.05), drop_off: at(0.2) }),
     weekly: Weekly { days: [:thu], earliest: "08:00", latest: "08:30", zone: "UTC" },
     next: Day { date: thursday(0), window: hour(8) },
@@ -518,4 +521,18 @@ test "a refusal for always covers all of that commute's rides" {
   expect broken_at(now, refused, "", state => make_day(edit state, "new")) == rule
   expect broken_at(now, refused, "bo", state => state.commutes.put("bo's", commute_of("bo")))
     == rule
+}
+
+// ## Older rows
+
+test "an older build's route and commute keep who their driver is" {
+  (route, commute) = (route_of("dan"), commute_of("dan"))
+  dan = Identity { id: "dan", mailbox: "hash", address: "dan@" }
+  expect RouteV1 { driver: "dan", car: route.car }.upgraded().driver == Identity { id: "dan" }
+  expect RouteV1 { driver: "dan", car: route.car, mailbox: "hash", address: "dan@" }.upgraded()
+    == Route { ..route, driver: dan }
+
+  Commute { plan, weekly, next, .. } = commute
+  older = CommuteV2 { owner: "dan", mailbox: "hash", address: "dan@", plan, weekly, next }
+  expect older.upgraded() == Commute { ..commute, owner: dan }
 }

@@ -4,7 +4,7 @@ import server/http
 import server/jobs
 import server/rate
 import server/saved_state { Tx }
-import ./mailbox
+import ./identity
 import ./matching
 import ./state { database, State }
 import ./window { Window }
@@ -17,7 +17,7 @@ const adding = rate.Rate { name: "new trips", n: 300, per: 1h }
 // Counts a try at adding or changing trips, and returns its refusal if it's over the limit. Fail
 // with that inside the write, so that a repeat of an earlier try still gets its first reply.
 pub fn count_try(member: Str, trips: Int = 1) -> error.Error? {
-  key = mailbox.of(database.members(), member) else member
+  key = identity.of(database.members(), member).mailbox else member
   if rate.spend(adding, key, trips) { none } else { rate.over_limit_error(adding, key, trips) }
 }
 

@@ -13,23 +13,30 @@ pub fn run() {
 
 fn add_addresses() {
   saved = database.state()
-  ids = saved.routes.all().keys().filter(id => lacks_address(saved, id))
+  ids = saved.routes.all()
+    .keys()
+    .filter(id => lacks_address(saved, id) or is_missing_from_asked(saved, id))
 
   for some_ids in ids.chunks(routes_per_change) {
     database.change(rules.no_caller(), (state, tx) => {
       for id in some_ids {
         // A driver who has left can be shown nothing, and their route is about to be removed.
-        driver = tx.members.get(state.route(id).driver) else continue
+        driver = tx.members.get(state.route(id).driver.id) else continue
         add_address(edit state, id, driver.name)
       }
     })
   }
 }
 
-// Older builds kept no address, and later ones left it off a ride that had another much like it.
+// The oldest builds kept no address on a route.
 fn lacks_address(state: State, route_id: Str) -> Bool {
+  state.route(route_id).driver.address is none
+}
+
+// Later ones left it out of a ride's `asked` if that had another much like it.
+fn is_missing_from_asked(state: State, route_id: Str) -> Bool {
   route = state.route(route_id)
-  route.address is none or shown_to(state, route_id).any(id => not state.ride(id).has_asked(route))
+  shown_to(state, route_id).any(id => not state.ride(id).has_asked(route))
 }
 
 fn shown_to(state: State, route_id: Str) -> List<Text> {
@@ -39,7 +46,7 @@ fn shown_to(state: State, route_id: Str) -> List<Text> {
 // Gives a route its driver's address, and lists that on the rides whose pickups they can see.
 fn add_address(edit state: State, route_id: Str, address: Str) {
   var route = state.route(route_id)
-  route.address = address
+  route.driver.address = address
   for ride_id in shown_to(state, route_id) {
     var ride = state.ride(ride_id)
     ride.note_asked(route)

@@ -1,6 +1,7 @@
 import server/saved_state
 import ./car { Car, Journey, Offer, Rider }
 import ./geo { Point }
+import ./identity { Identity }
 import ./scene_helpers { place }
 import ./state { Proposal, Ride, Route }
 import ./window { Window }
@@ -14,7 +15,7 @@ test "a driver from before the upgrade is listed on the rides that they can stil
   expect car.seat(Rider { ride: "ann's", journey }, now)
 
   var before = State {}
-  before.routes.insert("dan's", Route { driver: "dan", car })
+  before.routes.insert("dan's", Route { driver: Identity { id: "dan" }, car })
   before.rides.insert("ann's", Ride { rider: "ann", journey, status: :seated("dan's") })
   proposal = Proposal { route: "dan's", answer_by: window.latest }
   before.rides.insert("bo's", Ride { rider: "bo", journey, status: :proposed(proposal) })
@@ -24,18 +25,19 @@ test "a driver from before the upgrade is listed on the rides that they can stil
   add_address(edit after, "dan's", "dan@example.com")
   saved_state.run_rules(before, after, edit tx)
   expect tx.broken_rule is none
-  expect after.route("dan's").address == "dan@example.com"
+  expect after.route("dan's").driver.address == "dan@example.com"
   expect after.rides.all().values().map(ride => ride.asked.join(", "))
     == ["dan@example.com", "dan@example.com", ""]
   expect lacks_address(before, "dan's") and not lacks_address(after, "dan's")
+  expect not is_missing_from_asked(after, "dan's")
 
   // A lookalike address used to count as listed.
-  before.routes.put("dan's", Route { ..before.route("dan's"), address: "\u{17f}am@" })
+  expect before.routes.update("dan's", route => { route.driver.address = "\u{17f}am@" })
   for id in ["ann's", "bo's"] {
     expect before.rides.update(id, ride => ride.asked.push("sam@"))
   }
 
-  expect lacks_address(before, "dan's")
+  expect is_missing_from_asked(before, "dan's")
   add_address(edit before, "dan's", "\u{17f}am@")
   expect before.ride("bo's").asked == ["sam@", "\u{17f}am@"]
 }

@@ -147,7 +147,7 @@ fn car_view(state: State, members: Members, route_id: Str, answer_by: Moment?) -
   Route { driver, car, .. } = state.route(route_id)
   CarView {
     route: route_id,
-    driver: email_of(members, driver),
+    driver: email_of(members, driver.id),
     departure: car.departure,
     seats: seats(car),
     answer_by,

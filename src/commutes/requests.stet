@@ -7,7 +7,7 @@ import ../access
 import ../car { DetourLimit, Seats }
 import ../drivers { Waypoints }
 import ../geo { Coordinates, Point }
-import ../mailbox
+import ../identity
 import ../matching
 import ../replies { Commutes }
 import ../riders
@@ -67,9 +67,7 @@ fn post(caller: SignedIn<Text>, request: Request, new: NewCommute) -> Response {
     check_new(state, tx.user_id, new.weekly, tx.now)
     id = tx.new_id()
     state.commutes.insert(id, Commute {
-      owner: tx.user_id,
-      mailbox: mailbox.of(tx.members, tx.user_id),
-      address: error.found(tx.members.get(tx.user_id)).name,
+      owner: identity.of(tx.members, tx.user_id),
       plan,
       weekly: new.weekly,
       next: new.weekly.day(oldest_open_date(tx.now)),

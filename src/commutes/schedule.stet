@@ -124,18 +124,16 @@ pub fn serve_regular(edit state: State, edit tx: Tx, id: Str) {
 fn add_trip(edit state: State, edit tx: Tx, id: Str, commute: Commute, day: Day) -> Text? {
   claim state.grows_from(old state, tx.now)
 
-  trips.check_new(state, commute.owner, day.window, tx.now) catch _ { return none }
+  trips.check_new(state, commute.owner.id, day.window, tx.now) catch _ { return none }
   (trip_id, origin) = (tx.new_id(), Origin { commute: id, date: day.date })
   match commute.plan {
     :driving(plan) => state.routes.insert(trip_id, Route {
       driver: commute.owner,
       car: Car(plan.offer(day.window)),
-      mailbox: commute.mailbox,
-      address: commute.address,
       origin,
     })
     :riding(plan) => state.rides.insert(trip_id, Ride {
-      rider: commute.owner,
+      rider: commute.owner.id,
       journey: plan.journey(day.window),
       status: :searching(tx.now),
       refused: commute.refused,

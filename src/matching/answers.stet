@@ -33,7 +33,7 @@ pub fn refuse(edit state: State, edit tx: Tx, route_id: Str, ride_id: Str) {
   claim if succeeds { is_rid_of(state, route_id, ride_id) }
 
   _ = proposed_ride(state, route_id, ride_id)
-  note_refusal(edit state, ride_id, state.route(route_id).driver_names())
+  note_refusal(edit state, ride_id, state.route(route_id).driver)
   state.set_status(ride_id, :searching(tx.now))
   search(edit state, edit tx, ride_id)
   fill_car_and_vacancies(edit state, edit tx, route_id)
@@ -50,7 +50,7 @@ pub fn refuse_as_rider(edit state: State, edit tx: Tx, route_id: Str, ride_id: S
 
   if state.route(route_id).car.departure.has_passed(tx.now) { fail window_passed() }
   give_up_seat(edit state, edit tx, route_id, ride_id)
-  note_refusal(edit state, ride_id, state.route(route_id).driver_names())
+  note_refusal(edit state, ride_id, state.route(route_id).driver)
   prove is_rid_of(state, route_id, ride_id)
   seat_regulars(edit state, edit tx, state.regular_rides(route_id) + [ride_id])
   prove is_rid_of(state, route_id, ride_id)
@@ -70,11 +70,11 @@ fn give_up_seat(edit state: State, edit tx: Tx, route_id: Str, ride_id: Str) {
   proof leaving_keeps_rules(old state, state, route_id, ride_id, tx.now)
 }
 
-fn note_refusal(edit state: State, ride_id: Str, driver: [Text]) {
+fn note_refusal(edit state: State, ride_id: Str, driver: Identity) {
   claim state.has_seats_of(old state)
 
   var ride = state.ride(ride_id)
-  ride.refused.extend(driver)
+  ride.refused.extend(driver.refusal_keys())
   state.rides.put(ride_id, ride)
 }
 
@@ -122,11 +122,13 @@ spec fn is_rid_of(state: State, route_id: Str, ride_id: Str) -> Bool {
   ride = state.rides.row(ride_id) else return false
   refused = state.routes.row(route_id) else return false
   ride.status is not :departed
-    and ride.refused.has(refused.driver)
-    and (if refused.mailbox is some(mailbox) { ride.refused.has(mailbox) })
+    and ride.refused.has(refused.driver.id)
+    and (if refused.driver.mailbox is some(mailbox) { ride.refused.has(mailbox) })
     and (if ride.car() is some(car_id) {
       state.routes.row(car_id) is some(route)
-        and route.driver != refused.driver
-        and (if refused.mailbox is not none { route.mailbox != refused.mailbox })
+        and route.driver.id != refused.driver.id
+        and (if refused.driver.mailbox is not none {
+          route.driver.mailbox != refused.driver.mailbox
+        })
     })
 }

@@ -17,13 +17,11 @@ pub fn Riding.journey(self, window: Window) -> Journey {
 // A route or a ride, without its window.
 pub type Plan = driving(Driving) | riding(Riding)
 
-// `mailbox` and `address` are the owner's, as on a route. Each day before `next` has been made or
-// skipped for good, and so has each in `done_early`, which only a regular has. Each new ride starts
-// with `refused`. `away` is in date order, and keeps spans that have passed until it next changes.
+// Each day before `next` has been made or skipped for good, and so has each in `done_early`, which
+// only a regular has. Each new ride starts with `refused`. `away` is in date order, and keeps spans
+// that have passed until it next changes.
 pub data Commute {
-  owner: Text,
-  mailbox: Text?,
-  address: Text,
+  owner: Identity,
   plan: Plan,
   weekly: Weekly,
   next: Day,
@@ -33,40 +31,8 @@ pub data Commute {
 }
 
 pub Commute is store.Row {
-  version = 2
-  fn upgrade(take old: CommuteV1) -> Commute {
-    Commute {
-      owner: old.owner,
-      mailbox: old.mailbox,
-      address: old.address,
-      plan: old.plan,
-      weekly: old.weekly,
-      next: old.next,
-      done_early: old.done_early,
-      away: if old.away is some(span) { [span] } else { [] },
-      refused: old.refused,
-    }
-  }
-}
-
-// Older builds saved at most one span of `away`.
-data CommuteV1 {
-  owner: Text,
-  mailbox: Text?,
-  address: Text,
-  plan: Plan,
-  weekly: Weekly,
-  next: Day,
-  done_early: List<Date> = [],
-  away: Away? = none,
-  refused: List<Text> = [],
-}
-
-pub CommuteV1 is store.Row
-
-// The same as the `driver_names` of its routes.
-pub fn Commute.owner_names(self) -> List<Text> {
-  if @mailbox is some(mailbox) { [@owner, mailbox] } else { [@owner] }
+  version = 3
+  fn upgrade(take old: CommuteV2) -> Commute { old.upgraded() }
 }
 
 // Whether it has yet to make a trip for that day.
@@ -93,7 +59,7 @@ pub data CommuteIndexes { owner: store.Index<Text>, due_at: store.Due }
 
 pub CommuteIndexes is store.Indexes<Text, Commute> {
   fn add_keys(edit self, _id: Text, commute: Commute) {
-    @owner.add(commute.owner)
+    @owner.add(commute.owner.id)
     @due_at.add(commute.due_at())
   }
 }
@@ -151,7 +117,7 @@ pub fn State.commute(self, id: Str) -> Commute {
 
 // Oldest first.
 pub fn State.commutes_of(self, member: Str) -> List<Text> {
-  claim every id: Text { result.has(id) == (@commutes.row(id)?.owner == member) }
+  claim every id: Text { result.has(id) == (@commutes.row(id)?.owner.id == member) }
   claim is_ascending(result)
 
   @commutes.all_with_key(it => it.owner, member).keys()

@@ -3,12 +3,9 @@ part of state
 
 fn guard_commutes(before: State, after: State, edit tx: Tx) {
   only_own = after.commutes.all_changes(before.commutes, (_, was, now) => match (was, now) {
-    (some(earlier), some(later)) => earlier.owner == later.owner
-      and earlier.mailbox == later.mailbox
-      and earlier.address == later.address
-      and earlier.plan == later.plan
-      and earlier.weekly == later.weekly
-    (none, some(commute)) | (some(commute), none) => commute.owner == tx.user_id
+    (some(earlier), some(later)) =>
+      earlier.owner == later.owner and earlier.plan == later.plan and earlier.weekly == later.weekly
+    (none, some(commute)) | (some(commute), none) => commute.owner.id == tx.user_id
     (none, none) => true
   })
 
@@ -71,7 +68,7 @@ fn State.has_commutes_refusals(self, ride: Ride) -> Bool {
 fn guard_away(before: State, after: State, edit tx: Tx) {
   set_by_owner = after.commutes.all_changes(before.commutes, (_, was, now) => {
     (earlier, later) = (was else return true, now else return true)
-    earlier.away == later.away or later.owner == tx.user_id
+    earlier.away == later.away or later.owner.id == tx.user_id
   })
 
   tx.guard_rule("only its owner changes when a commute is away", set_by_owner)
@@ -96,7 +93,7 @@ fn guard_regulars(before: State, after: State, edit tx: Tx) {
       route_id = after.ride(id).seat() else return false
       before.rides.get(id)?.is_proposed_to(route_id) == true
         and after.routes.get(route_id) is some(route)
-        and route.driver == tx.user_id
+        and route.driver.id == tx.user_id
         and route.origin?.commute == pair.driving
     })
   })

@@ -47,7 +47,7 @@ spec fn are_apart(a: Window, b: Window) -> Bool { a.latest < b.earliest or b.lat
 // None of a member's trips shares a moment with this window.
 pub spec fn State.is_free(self, member: Str, window: Window) -> Bool {
   every id: Text {
-    (if @routes.row(id) is some(route) and route.driver == member {
+    (if @routes.row(id) is some(route) and route.driver.id == member {
       are_apart(route.car.offer.window, window)
     })
       and (if @rides.row(id) is some(ride) and ride.rider == member {
@@ -61,13 +61,13 @@ pub spec fn State.trips_are_apart(self) -> Bool {
   every one: Text {
     every other: Text {
       (if one != other and @routes.row(one) is some(a) and @routes.row(other) is some(b) {
-        a.driver != b.driver or are_apart(a.car.offer.window, b.car.offer.window)
+        a.driver.id != b.driver.id or are_apart(a.car.offer.window, b.car.offer.window)
       })
         and (if one != other and @rides.row(one) is some(a) and @rides.row(other) is some(b) {
           a.rider != b.rider or are_apart(a.journey.window, b.journey.window)
         })
         and (if @routes.row(one) is some(a) and @rides.row(other) is some(b) {
-          a.driver != b.rider or are_apart(a.car.offer.window, b.journey.window)
+          a.driver.id != b.rider or are_apart(a.car.offer.window, b.journey.window)
         })
     }
   }
@@ -89,8 +89,8 @@ pub spec fn State.has_rides_of(self, before: State) -> Bool {
 pub spec fn State.has_trips_of(self, before: State) -> Bool {
   identical(@regulars, before.regulars) and every id: Text {
     same_route = match (before.routes.row(id), @routes.row(id)) {
-      (some(was), some(route)) => was.driver == route.driver
-        and identical(was.mailbox, route.mailbox)
+      (some(was), some(route)) => was.driver.id == route.driver.id
+        and identical(was.driver.mailbox, route.driver.mailbox)
         and identical(was.car.offer, route.car.offer)
       (was, route) => was is none and route is none
     }
@@ -210,8 +210,8 @@ pub spec fn State.has_let_out(
   was = before.routes.row(route_id) else return false
   route = @routes.row(route_id) else return false
   @routes.differs_only_at(before.routes, route_id)
-    and route.driver == was.driver
-    and identical(route.mailbox, was.mailbox)
+    and route.driver.id == was.driver.id
+    and identical(route.driver.mailbox, was.driver.mailbox)
     and identical(route.origin, was.origin)
     and identical(route.car.offer, was.car.offer)
     and identical(route.car.riders, was.car.riders.filter(rider => rider.ride != ride_id))
@@ -249,7 +249,7 @@ pub proof fn all_holds_at_first() {
 
 // Whether a member drives this car, or rides in it.
 spec fn State.is_in(self, member: Str, route: Route) -> Bool {
-  route.driver == member
+  route.driver.id == member
     or any rider in route.car.riders { @rides.row(rider.ride)?.rider == member }
 }
 

@@ -4,14 +4,14 @@ part of state
 
 fn guard_own_routes(before: State, after: State, edit tx: Tx) {
   only_own_routes = after.routes.all_changes(before.routes, (_, was, now) => match (was, now) {
-    (some(earlier), some(later)) => earlier.driver == later.driver
-      and earlier.mailbox == later.mailbox
-      and (earlier.address is none or earlier.address == later.address)
+    (some(earlier), some(later)) => earlier.driver.id == later.driver.id
+      and earlier.driver.mailbox == later.driver.mailbox
+      and (earlier.driver.address is none or earlier.driver.address == later.driver.address)
       and earlier.car.offer.waypoints == later.car.offer.waypoints
       and earlier.car.offer.window == later.car.offer.window
       and earlier.origin == later.origin
-    (none, some(route)) => route.driver == tx.user_id or after.has_planned_route(route)
-    (some(route), none) => route.driver == tx.user_id
+    (none, some(route)) => route.driver.id == tx.user_id or after.has_planned_route(route)
+    (some(route), none) => route.driver.id == tx.user_id
       or route.car.offer.window.has_passed(tx.now)
       or (may_clean_up(tx) and before.is_route_while_away(route, tx.now))
     (none, none) => true
@@ -33,14 +33,14 @@ fn State.has_planned_route(self, route: Route) -> Bool {
   origin = route.origin else return false
   Commute { owner, plan, .. } = @commutes.get(origin.commute) else return false
   offer = route.car.offer
-  owner == route.driver and plan is :driving(driving) and driving.offer(offer.window) == offer
+  owner.id == route.driver.id and plan is :driving(driving) and driving.offer(offer.window) == offer
 }
 
 fn guard_route_changes(before: State, after: State, edit tx: Tx) {
   changed_by_driver = after.routes.all_changes(before.routes, (_, was, now) => {
     (earlier, later) = (was else return true, now else return true)
     earlier.car.offer == later.car.offer
-      or (earlier.driver == tx.user_id and tx.now <= earlier.car.departure.latest)
+      or (earlier.driver.id == tx.user_id and tx.now <= earlier.car.departure.latest)
   })
 
   tx.guard_rule("only its driver changes a route, until it sets off", changed_by_driver)
@@ -73,7 +73,7 @@ fn State.has_planned_ride(self, ride: Ride) -> Bool {
   origin = ride.origin else return false
   Commute { owner, plan, .. } = @commutes.get(origin.commute) else return false
   journey = ride.journey
-  owner == ride.rider and plan is :riding(riding) and riding.journey(journey.window) == journey
+  owner.id == ride.rider and plan is :riding(riding) and riding.journey(journey.window) == journey
 }
 
 fn guard_accepting(before: State, after: State, edit tx: Tx) -> Bool {
@@ -82,7 +82,7 @@ fn guard_accepting(before: State, after: State, edit tx: Tx) -> Bool {
     if was?.seat() == route_id { return true }
     (ride, route) = (now else return true, after.routes.get(route_id) else return false)
     after.is_regular(ride, route)
-      or (was?.is_proposed_to(route_id) == true and route.driver == tx.user_id)
+      or (was?.is_proposed_to(route_id) == true and route.driver.id == tx.user_id)
   })
 
   tx.guard_rule(
@@ -163,7 +163,7 @@ fn guard_overlaps(before: State, after: State, edit tx: Tx) {
   // A trip's window never changes, so only a new one needs testing. It overlaps itself.
   routes_apart = after.routes.all_new_values(
     before.routes,
-    route => (route.driver, route.car.offer.window),
+    route => (route.driver.id, route.car.offer.window),
     ((member, window)) => after.trips_during(member, window) == 1,
   )
 
