@@ -1,21 +1,30 @@
-// A carpool service for one employer's staff. NOTES.md lists the rules that must always hold, and
-// this is where each is kept:
+// A carpool service for one employer's staff. This is how its code is laid out:
+// - Requests come to accounts.stet, drivers.stet, riders.stet, seat_counts.stet and
+//   commutes/requests.stet. replies.stet and error_replies.stet answer them.
+// - matching.stet and its parts pair rides with cars, and notices.stet mails what happened.
+// - commutes/ makes, skips and removes the trips that repeat each week.
+// - state.stet and its parts hold the stored data and its rules.
+// - identity.stet says who a driver is.
+//
+// NOTES.md lists the rules that must always hold, and this is where each is kept. The guards run on
+// every change, and are in state/trip_rules.stet and state/commute_rules.stet.
 // - The detour, the seats and the order of the stops: the claims on `Car`, in car.stet.
-// - One car for a trip, and only with its driver's say or as their regular: `State.rules`, in
-//   state.stet, and state/one_car_proof.stet.
+// - One car for a trip, and only with its driver's say or as their regular: `guard_one_car`,
+//   `guard_overlaps` and `guard_accepting`, with state/one_car_proof.stet.
 // - A confirmed address: accounts.stet, where nobody can join without one.
 // - Who sees where a rider is picked up: access.stet finds the rows, and views.stet and
 //   notices.stet choose what's shown of them. privacy.stet proves that nothing else gets through.
-// - A rider knows who has seen their pickup: `State.rules`, and upgrade.stet for older rides.
-// - An overdue proposal keeps no ride from another car: `search_again` and `fill_car`, in
-//   matching.stet.
-// - A regular gets any seat that their driver could give: `seat_regulars`, in regulars.stet, which
-//   `guard_regulars` checks, in state/commute_rules.stet.
+// - A rider knows who has seen their pickup: `guard_asked`, and upgrade.stet for older rides.
+// - An overdue proposal keeps no ride from another car: `search_again`, `fill_car` and
+//   `fill_vacancies`, in matching/.
+// - A regular gets any seat that their driver could give: `seat_regulars`, in
+//   matching/regulars.stet, which `guard_regulars` checks.
 // - A commute makes each day at most once: commutes/schedule.stet, which `guard_commutes` checks.
-// - Only its driver changes a route, and its riders stay: `change_route`, in matching.stet, which
-//   `State.rules` checks.
+// - Only its driver changes a route, and its riders stay: matching/route_changes.stet, which
+//   `guard_route_changes` checks.
 // - No trip is still to set off on a day away: commutes/away.stet, which `guard_away` checks.
-// - A driver hears of a regular who's seated at short notice: `seat_regular`, in regulars.stet.
+// - A driver hears of a regular who's seated at short notice: `seat_regular`, in
+//   matching/regulars.stet.
 
 import cores
 import settings
